@@ -1,0 +1,16 @@
+// A season takes declarations until it closes, and is then drawn.
+import json { Json }
+import ./label { Label }
+
+// Members choose their region and provider from the season's lists. If they typed their own, "AT&T"
+// and "ATT" would count as two providers that fail apart.
+pub type Choices = List<Label>
+  where 1 <= it.size <= 200 and label.are_distinct(it), "must be 1 to 200 different names"
+
+// What the organizer decides.
+pub data Terms { name: Label, closes_at: Moment, regions: Choices, providers: Choices }
+pub Terms is Json
+
+pub type Status = open | drawing | drawn
+
+pub data Season { terms: Terms, status: Status }

@@ -1,0 +1,50 @@
+// These tests break each rule in `State.rules` on purpose. The routes never do, so nothing else
+// would notice if a rule were weakened or removed.
+import ./season { Status, Terms }
+
+const closing_time = Moment.from_seconds(100)
+
+fn season_that_is(status: Status) -> Season {
+  terms = Terms {
+    name: "Spring",
+    closes_at: closing_time,
+    regions: ["North"],
+    providers: ["Cable"],
+  }
+
+  Season { terms, status }
+}
+
+// A State with one season, whose id is "1".
+fn club(status: Status) -> State {
+  var state = State {}
+  state.seasons.put("1", season_that_is(status))
+  state
+}
+
+// Returns the rule that `user_id` breaks by this edit, if any. Olga is the organizer.
+fn broken_rule(
+  before: State,
+  user_id: Str,
+  make_edit: fn(edit State),
+  now: Moment = Moment.epoch(),
+) -> Text? {
+  role = if user_id == "olga" { organizer_role } else { 0 }
+  var after = copy before, tx = saved_state.fake_tx(user_id, now, role)
+  make_edit(edit after)
+  saved_state.run_rules(before, after, edit tx)
+  tx.broken_rule.map(rule => "{rule.text()}")
+}
+
+test "only an organizer sets a season's terms" {
+  rule = "only an organizer sets a season's terms"
+  next = season_that_is(:open)
+  expect broken_rule(club(:drawn), "olga", state => state.seasons.put("2", next)) is none
+  expect broken_rule(club(:drawn), "ann", state => state.seasons.put("2", next)) == rule
+}
+
+test "a season opens only once the last is drawn" {
+  before = club(each(Status.open, Status.drawing))
+  expect broken_rule(before, "olga", state => state.seasons.put("2", season_that_is(:open)))
+    == "a season opens only once the last is drawn"
+}
