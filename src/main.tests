@@ -28,6 +28,23 @@ test "a season needs a closing time to come, and choices that differ" with scena
   })
 }
 
+test "the organizer can postpone a season and add choices, but not remove any" with scenarios {
+  with_server(() => {
+    (olga, ann) = (log_in("olga"), sign_up("ann"))
+    path = open_season(olga)
+    later = `{"closes_at":"2027-04-01T00:00:00Z","regions":["North","South","East","West","Isles"]}`
+    expect ann.patch(path, later).status() == 403
+    expect olga.patch(path, later).status() == 200
+    expect olga.patch(path, `{"providers":["Cable"]}`).status() == 409
+
+    kill()
+    start([])
+    expect ann.get(path).text_at("regions.4") == "Isles"
+    expect ann.get("/seasons").text_at("seasons.0.closes_at").starts_with("2027-04-01")
+    expect ann.get("/seasons/other").status() == 404
+  })
+}
+
 test "an old session needs the password to delete the account" with scenarios {
   with_server(() => {
     ann = sign_up("ann")

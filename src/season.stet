@@ -14,3 +14,12 @@ pub Terms is Json
 pub type Status = open | drawing | drawn
 
 pub data Season { terms: Terms, status: Status }
+
+// A season is closed from its closing time on, even if the step that saves that runs late.
+pub fn Season.is_open(self, now: Moment) -> Bool { @status is :open and now < @terms.closes_at }
+
+// Members may already have chosen any of the earlier regions and providers.
+pub fn Terms.keeps_choices_of(self, earlier: Terms) -> Bool {
+  earlier.regions.all(region => @regions.has(region))
+    and earlier.providers.all(provider => @providers.has(provider))
+}

@@ -1,6 +1,6 @@
 // These tests break each rule in `State.rules` on purpose. The routes never do, so nothing else
 // would notice if a rule were weakened or removed.
-import ./season { Status, Terms }
+import ./season { Terms }
 
 const closing_time = Moment.from_seconds(100)
 
@@ -47,4 +47,11 @@ test "a season opens only once the last is drawn" {
   before = club(each(Status.open, Status.drawing))
   expect broken_rule(before, "olga", state => state.seasons.put("2", season_that_is(:open)))
     == "a season opens only once the last is drawn"
+}
+
+test "a season is never reopened, redrawn or removed" {
+  rule = "a season is never reopened, redrawn or removed"
+  earlier = season_that_is(each(Status.open, Status.drawing))
+  expect broken_rule(club(:drawn), "olga", state => state.seasons.put("1", earlier)) == rule
+  expect broken_rule(club(:open), "olga", state => state.seasons.remove("1")) == rule
 }

@@ -1,12 +1,17 @@
 // The organizer runs the seasons, and every member may see them.
 import error
 import json { Json }
-import server/http { Request, Response, Staff }
+import server/http { Request, Response, SignedIn, Staff }
 import server/verbs { Verbs }
 import /src/season { Choices, Season, Status, Terms }
 import /src/state { database }
 
-pub fn add_routes(edit router: http.Router<Text>) { router.write("POST /seasons", open) }
+pub fn add_routes(edit router: http.Router<Text>) {
+  router.read("GET /seasons", list)
+  router.read("GET /seasons/:id", show)
+  router.write("POST /seasons", open)
+  router.write("PATCH /seasons/:id", revise)
+}
 
 data SeasonView is Json {
   id: Text,
@@ -22,6 +27,22 @@ fn view(id: Str, shown: Season) -> SeasonView {
   SeasonView { id, name, status: shown.status, closes_at, regions, providers }
 }
 
+data Paging is http.Query { from: Text = "" }
+
+data SeasonPage { seasons: List<SeasonView>, next: Text? }
+SeasonPage is Json { writes_null = true }
+
+fn list(_: SignedIn<Text>, request: Request, paging: Paging) -> SeasonPage {
+  database.read(request, state => {
+    page = state.seasons.all().reversed().page(paging.from, 50, (id, listed) => view(id, listed))
+    SeasonPage { seasons: page.items, next: page.next }
+  })
+}
+
+fn show(_: SignedIn<Text>, id: Str) -> SeasonView {
+  view(id, error.found(database.state().seasons.get(id)))
+}
+
 fn open(caller: Staff<Text>, request: Request, terms: Terms) -> Response {
   database.write(request, caller, (state, tx) => {
     check_closes_later(terms, tx.now)
@@ -32,6 +53,21 @@ fn open(caller: Staff<Text>, request: Request, terms: Terms) -> Response {
     (id, opened) = (tx.new_id(), Season { terms, status: :open })
     state.seasons.insert(id, opened)
     http.json_of(201, view(id, opened))
+  })
+}
+
+fn revise(caller: Staff<Text>, request: Request, id: Str, patch: http.Patch<Terms>) -> Response {
+  database.write(request, caller, (state, tx) => {
+    current = state.season_if_open(id, tx.now)
+    terms = patch.applied_to(current.terms)
+    check_closes_later(terms, tx.now)
+    if not terms.keeps_choices_of(current.terms) {
+      fail error.conflict("regions and providers can only be added", code: "choice_removed")
+    }
+
+    revised = Season { ..current, terms }
+    state.seasons.put(id, revised)
+    http.json_of(200, view(id, revised))
   })
 }
 
