@@ -7,14 +7,21 @@ import server/auth
 import server/config
 import server/http
 import server/members
+import server/private_rows
 import server/saved_state
+import ./access
 import ./routes/accounts
+import ./routes/declarations
 import ./routes/seasons
 import ./state { database, organizer_role }
+
+// A private row is only read for its owner.
+claim never uses private_rows.read_as except [access.read_own]
 
 fn add_routes(edit router: http.Router<Text>) {
   accounts.add_routes(edit router)
   seasons.add_routes(edit router)
+  declarations.add_routes(edit router)
   router.health("/healthz", () => true)
 }
 

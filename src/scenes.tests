@@ -1,4 +1,5 @@
 // Steps for the tests that run the real server on a simulated network, disk and clock.
+import json
 import server/scenarios { Reply, TestClient, anonymous, as_user }
 
 pub const organizer_settings: List<Text> = [
@@ -21,4 +22,16 @@ pub const spring = `{"name":"Spring","closes_at":"2027-03-08T09:00:00Z","regions
 // Opens a season, and returns its path.
 pub fn open_season(organizer: TestClient) -> Text {
   "/seasons/{organizer.post("/seasons", spring).text_at("id")}"
+}
+
+// A declaration that offers 500 GB, and asks for two copies of 100 GB of photos.
+pub fn offer(region: Str, provider: Str, avoid: [Text] = []) -> Text {
+  """
+    \{"offered_gb":500,"upload_mbps":20,"region":"{region}","provider":"{provider}",
+    "avoid":{json.encode(copy avoid)},"backups":[\{"name":"photos","size_gb":100}]}
+    """
+}
+
+pub fn declare(member: TestClient, season: Str, body: Str) -> Reply {
+  member.put("{season}/declaration", body)
 }

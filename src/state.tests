@@ -1,5 +1,6 @@
 // These tests break each rule in `State.rules` on purpose. The routes never do, so nothing else
 // would notice if a rule were weakened or removed.
+import ./declaration { Site }
 import ./season { Terms }
 
 const closing_time = Moment.from_seconds(100)
@@ -54,4 +55,52 @@ test "a season is never reopened, redrawn or removed" {
   earlier = season_that_is(each(Status.open, Status.drawing))
   expect broken_rule(club(:drawn), "olga", state => state.seasons.put("1", earlier)) == rule
   expect broken_rule(club(:open), "olga", state => state.seasons.remove("1")) == rule
+}
+
+const home = Site { region: "North", provider: "Cable" }
+
+fn declaration_of(owner: Str) -> Private<Declaration> {
+  Private(owner, Declaration { offered_gb: 10, upload_mbps: 1, site: home, avoid: [], backups: [] })
+}
+
+fn declare(edit state: State, member: Str) {
+  state.declarations.put(("1", member), declaration_of(member))
+}
+
+test "a member changes only their own declaration" {
+  rule = "a member changes only their own declaration"
+  expect broken_rule(club(:open), "ann", state => declare(edit state, "ann")) is none
+  expect broken_rule(club(:open), each("bo", "olga", ""), state => declare(edit state, "ann"))
+    == rule
+  expect broken_rule(
+    club(:open),
+    "ann",
+    state => state.declarations.put(("1", "ann"), declaration_of("bo")),
+  ) == rule
+}
+
+test "declarations are fixed at closing" {
+  rule = "declarations are fixed at closing"
+  expect broken_rule(club(:open), "ann", state => declare(edit state, "ann"), now: closing_time)
+    == rule
+  expect broken_rule(
+    club(each(Status.drawing, Status.drawn)),
+    "ann",
+    state => declare(edit state, "ann"),
+  ) == rule
+}
+
+test "a season has at most 1,000 declarations" {
+  var before = club(:open)
+  for number in 0..999 { declare(edit before, "member {number}") }
+  expect broken_rule(before, "ann", state => declare(edit state, "ann")) is none
+  declare(edit before, "ann")
+  expect broken_rule(before, "bo", state => declare(edit state, "bo")) == "The season is full."
+}
+
+test "a removed member's rows are deleted, and nobody else's are" {
+  var state = club(:drawn), tx = saved_state.fake_tx("ann", Moment.epoch())
+  for member in ["ann", "bo"] { declare(edit state, member) }
+  state.remove_member(edit tx, "ann")
+  expect state.declarations.all().keys() == [("1", "bo")]
 }

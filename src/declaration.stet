@@ -1,0 +1,36 @@
+// What a member privately declares for one season.
+import json { Json }
+import ./label { Label }
+
+pub const max_gb = 10_000_000
+pub const max_copies = 5
+
+pub type Gigabytes = Int where 0 <= it <= max_gb
+pub type BackupSize = Int where 1 <= it <= max_gb
+pub type CopyCount = Int where 1 <= it <= max_copies
+pub type UploadMbps = Int where 1 <= it <= 1_000_000
+
+// A backup is known from one season to the next by its name.
+pub data Backup { name: Label, size_gb: BackupSize, copies: CopyCount = 2 }
+pub Backup is Json
+
+// The most important backup comes first.
+pub type Backups = List<Backup>
+  where it.size <= 20 and have_distinct_names(it), "must be up to 20 backups with different names"
+
+fn have_distinct_names(backups: [Backup]) -> Bool {
+  label.are_distinct(backups.map(backup => backup.name))
+}
+
+// What a household depends on, spelled as in the season's terms.
+pub data Site { region: Label, provider: Label }
+
+pub data Person { id: Text, name: Text }
+
+pub data Declaration {
+  offered_gb: Gigabytes,
+  upload_mbps: UploadMbps,
+  site: Site,
+  avoid: List<Person>,
+  backups: Backups,
+}
