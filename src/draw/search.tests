@@ -1,0 +1,31 @@
+import ./clubs { apart, house }
+
+fn hosts(households: [Household], needs: [Need]) -> List<List<Size>> {
+  assign(households, needs).backups.map(entry => entry.hosts.sorted())
+}
+
+const one_copy = Need { owner: 0, size_gb: 10, copies: 1 }
+const two_copies = Need { ..one_copy, copies: 2 }
+
+test "a club of nobody, or of one, places nothing" {
+  expect hosts([], []) == []
+  expect hosts(apart([100]), [two_copies]) == [[]]
+}
+
+test "every backup gets a first copy before any gets a second" {
+  expect hosts(apart([100, 10, 10]), [two_copies, two_copies]) == [[1], [2]]
+}
+
+test "an offer that's too small goes to the backup that's listed first" {
+  expect hosts(apart([25, 100]), [one_copy, Need { ..one_copy, size_gb: 20 }]) == [[1], []]
+}
+
+test "a host that won't fail with the owner is preferred, but a neighbor beats nobody" {
+  expect hosts([house(0, 0), house(0, 1), house(1, 0), house(1, 1, 10)], [one_copy]) == [[3]]
+  expect hosts([house(0, 0), house(0, 0)], [one_copy]) == [[1]]
+}
+
+test "a host that can restore quickly is preferred" {
+  slow = Household { ..house(1, 1), upload_mbps: 1 }
+  expect hosts([house(0, 0), slow, house(2, 2, 10)], [one_copy]) == [[2]]
+}
