@@ -29,3 +29,38 @@ test "a host that can restore quickly is preferred" {
   slow = Household { ..house(1, 1), upload_mbps: 1 }
   expect hosts([house(0, 0), slow, house(2, 2, 10)], [one_copy]) == [[2]]
 }
+
+test "a copy stays where it is, though a better host has joined" {
+  expect hosts(
+    [house(0, 0), house(0, 0, 10), house(1, 1)],
+    [Need { ..one_copy, former_hosts: [1] }],
+  ) == [[1]]
+}
+
+test "a newcomer goes around an existing second copy if it can" {
+  households = [
+    house(0, 0, avoids: [3]),
+    house(1, 1, 10),
+    house(2, 2, 19),
+    house(3, 3),
+    house(3, 3, 10),
+  ]
+  needs = [Need { ..one_copy, owner: 3 }, Need { ..two_copies, former_hosts: [1, 2] }]
+  expect hosts(households, needs) == [[4], [1, 2]]
+}
+
+test "an existing second copy gives way to a first one, and an existing first copy doesn't" {
+  households = [house(0, 0, avoids: [3]), house(1, 1, 10), house(2, 2, 10), house(3, 3)]
+  needs = [Need { ..two_copies, owner: 3 }, Need { ..two_copies, former_hosts: [1, 2] }]
+  expect hosts(households, needs) == [[2], [1]]
+}
+
+test "when two hosts come to share a provider, one copy moves" {
+  households = [house(0, 0), house(1, 1), house(2, 1), house(3, 3)]
+  expect hosts(households, [Need { ..two_copies, former_hosts: [1, 2] }]) == [[1, 3]]
+}
+
+test "when a host shrinks, the larger copy stays" {
+  small = Need { ..one_copy, former_hosts: [1] }
+  expect hosts(apart([100, 30, 100]), [small, Need { ..small, size_gb: 30 }]) == [[2], [1]]
+}
