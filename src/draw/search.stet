@@ -2,7 +2,8 @@
 // a first copy before any gets a second. The best assignment is too hard to find, since it includes
 // bin packing, so this is a heuristic.
 import /src/declaration { max_copies }
-import ./board { Board, Household, Need }
+import ./board { Board, Entry, Household, Need }
+import ./trade
 
 type Search {
   board: Board,
@@ -90,8 +91,22 @@ fn Search.keep_copy(edit self, backup: Size) -> Bool {
 // Gives the backup one more copy, and returns false if it finds no way to.
 fn Search.add_copy(edit self, backup: Size) -> Bool {
   if not @board.may_grow(backup) { return false }
-  host = @best_host(backup) else return false
+  host = @best_host(backup) else return @trade_hosts(backup)
   @board.add(backup, host)
+  true
+}
+
+fn Search.trade_hosts(edit self, backup: Size) -> Bool {
+  Entry { need, hosts } = @board.backups[backup]
+  candidates = indexes(@board.households.size)
+    .filter(host => need.size_gb <= @board.room_gb(host) and @board.may_pair(need.owner, host))
+    .map(host => (@drawbacks(backup, host), host))
+    .sorted()
+    .map(ranked => ranked.1)
+
+  found = trade.find(@board.households, hosts, candidates) else return false
+  for host in found.given_up { @board.remove(backup, host) }
+  for host in found.gained { @board.add(backup, host) }
   true
 }
 

@@ -64,3 +64,22 @@ test "when a host shrinks, the larger copy stays" {
   small = Need { ..one_copy, former_hosts: [1] }
   expect hosts(apart([100, 30, 100]), [small, Need { ..small, size_gb: 30 }]) == [[2], [1]]
 }
+
+test "a host that shuts out two others is traded for them" {
+  households = [house(0, 0), house(1, 1), house(1, 2, 10), house(2, 1, 10)]
+  expect hosts(households, [two_copies]) == [[2, 3]]
+}
+
+type Few = Int where 0 <= it < 4
+
+// Tries every subset of the sites.
+fn most_apart(sites: [(Few, Few)]) -> Int {
+  (region, provider) = sites.first() else return 0
+  others = sites[1..].filter(site => site.0 != region and site.1 != provider)
+  max(most_apart(sites[1..]), 1 + most_apart(others))
+}
+
+test "a backup with no rivals gets as many copies as there can be" (sites: [(Few, Few); 8]) {
+  households = [house(0, 0)] + sites.map(site => house(site.0, site.1))
+  expect hosts(households, [Need { ..one_copy, copies: 5 }])[0].size == most_apart(sites)
+}
