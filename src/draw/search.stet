@@ -5,19 +5,33 @@ import /src/declaration { max_copies }
 import ./board { Board, Entry, Household, Need }
 import ./trade
 
+// How many copies the search may try to move aside. These keep a crowded draw to seconds.
+const moves_per_copy = 100
+const moves_per_draw = 200_000
+
 type Search {
   board: Board,
   // For each backup, the former hosts that are set aside for its later rounds.
   standing: List<List<Size>>,
   // For each host, the space that's set aside in that way. It's only taken as a last resort.
   reserved_gb: List<Int>,
+  // For each host, the backups that it has a copy of.
+  guests: List<List<Size>>,
+  moves_tried: Int = 0,
 }
 
 // Ties go to the household or the backup that's listed first.
 pub fn assign(households: [Household], needs: [Need]) -> Board {
   turns = turn_order(needs)
   var search = Search(Board(households, needs))
-  for held in 0..max_copies { search.run_round(turns, held) }
+
+  // A trade or a move can free space for a backup whose turn has passed, so go on until it settles.
+  loop {
+    before = search.score()
+    for held in 0..max_copies { search.run_round(turns, held) }
+    for backup in turns { search.return_to_former_hosts(backup) }
+    if search.score() <= before { break }
+  }
 
   search.board
 }
@@ -27,7 +41,26 @@ fn Search.new(take empty: Board) -> Search {
   standing = kept.backups.map(entry => entry.hosts)
   reserved_gb =
     List.filled_by(empty.households.size, host => empty.room_gb(host) - kept.room_gb(host))
-  Search { board: empty, standing, reserved_gb }
+  guests = List.filled(empty.households.size, List<Size>())
+  Search { board: empty, standing, reserved_gb, guests }
+}
+
+// How many copies are placed, and how many of those haven't moved.
+fn Search.score(self) -> (Int, Int) {
+  placed = @board.backups.sum(entry => entry.hosts.size)
+  unmoved =
+    @board.backups.sum(entry => entry.hosts.count(host => entry.need.former_hosts.has(host)))
+  (placed, unmoved)
+}
+
+fn Search.add(edit self, backup: Size, host: Size) {
+  @board.add(backup, host)  // allow(slow-guard): a backup has at most five hosts to compare.
+  @guests[host].push(backup)
+}
+
+fn Search.remove(edit self, backup: Size, host: Size) {
+  @board.remove(backup, host)
+  @guests[host].retain(guest => guest != backup)
 }
 
 // Adds those of last season's copies that the rules still allow. Where they compete for space, the
@@ -80,7 +113,7 @@ fn Search.keep_copy(edit self, backup: Size) -> Bool {
     host = @standing[backup].remove(0)
     @reserved_gb[host] -= @board.backups[backup].need.size_gb
     if @board.can_add(backup, host) {
-      @board.add(backup, host)
+      @add(backup, host)
       return true
     }
   }
@@ -91,8 +124,8 @@ fn Search.keep_copy(edit self, backup: Size) -> Bool {
 // Gives the backup one more copy, and returns false if it finds no way to.
 fn Search.add_copy(edit self, backup: Size) -> Bool {
   if not @board.may_grow(backup) { return false }
-  host = @best_host(backup) else return @trade_hosts(backup)
-  @board.add(backup, host)
+  host = @best_host(backup) else return @trade_hosts(backup) or @squeeze_in(backup)
+  @add(backup, host)
   true
 }
 
@@ -105,9 +138,67 @@ fn Search.trade_hosts(edit self, backup: Size) -> Bool {
     .map(ranked => ranked.1)
 
   found = trade.find(@board.households, hosts, candidates) else return false
-  for host in found.given_up { @board.remove(backup, host) }
-  for host in found.gained { @board.add(backup, host) }
+  for host in found.given_up { @remove(backup, host) }
+  for host in found.gained { @add(backup, host) }
   true
+}
+
+// Adds a copy at a host that's too full for it, by moving some of that host's copies elsewhere.
+fn Search.squeeze_in(edit self, backup: Size) -> Bool {
+  size_gb = @board.backups[backup].need.size_gb
+  move_limit = min(@moves_tried + moves_per_copy, moves_per_draw)
+  crowded = indexes(@board.households.size)
+    .filter(host => size_gb <= @board.households[host].offered_gb and @board.suits(backup, host))
+    .sorted_by(host => -@board.room_gb(host))
+
+  for host in crowded {
+    if @moves_tried >= move_limit { break }
+    if @make_room(host, size_gb, move_limit) {
+      @add(backup, host)
+      return true
+    }
+  }
+
+  false
+}
+
+// If it can't free enough, it puts back what it moved and returns false.
+fn Search.make_room(edit self, host: Size, size_gb: Int, move_limit: Int) -> Bool {
+  // A copy that hasn't been uploaded yet costs nothing to move. Of the others, small ones cost
+  // least.
+  cheapest_first = @guests[host].sorted_by(guest => {
+    need = @board.backups[guest].need
+    (need.former_hosts.has(host), need.size_gb)
+  })
+
+  var moved = List<(Size, Size)>()
+  for guest in cheapest_first {
+    if @board.room_gb(host) >= size_gb or @moves_tried >= move_limit { break }
+    @moves_tried += 1
+    @remove(guest, host)
+    other = @best_host(guest, other_than: host)
+    @add(guest, other else host)
+    if other is some(new_host) { moved.push((guest, new_host)) }
+  }
+
+  if @board.room_gb(host) >= size_gb { return true }
+  for (guest, new_host) in moved {
+    @remove(guest, new_host)
+    @add(guest, host)
+  }
+
+  false
+}
+
+// Undoes each move that has turned out not to be needed.
+fn Search.return_to_former_hosts(edit self, backup: Size) {
+  Entry { need, hosts } = copy @board.backups[backup]
+  for host in hosts {
+    if need.former_hosts.has(host) { continue }
+    @remove(backup, host)
+    former = need.former_hosts.first_where(each => @board.can_add(backup, each))
+    @add(backup, former else host)
+  }
 }
 
 // What counts against a host, with the weightiest first.
@@ -136,12 +227,12 @@ fn Search.drawbacks(self, backup: Size, host: Size) -> Drawbacks {
   }
 }
 
-fn Search.best_host(self, backup: Size) -> Size? {
+fn Search.best_host(self, backup: Size, other_than: Size? = none) -> Size? {
   var best: (Size, Drawbacks)? = none
   for host in 0..@board.households.size {
     drawbacks = @drawbacks(backup, host)
     if best is some((_, fewest)) and fewest <= drawbacks { continue }
-    if @board.can_add(backup, host) { best = (host, drawbacks) }
+    if host != other_than and @board.can_add(backup, host) { best = (host, drawbacks) }
   }
 
   best.map(found => found.0)

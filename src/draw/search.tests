@@ -83,3 +83,39 @@ test "a backup with no rivals gets as many copies as there can be" (sites: [(Few
   households = [house(0, 0)] + sites.map(site => house(site.0, site.1))
   expect hosts(households, [Need { ..one_copy, copies: 5 }])[0].size == most_apart(sites)
 }
+
+test "a copy moves aside for a backup that has only one possible host" {
+  households = [
+    house(0, 0, avoids: [3]),
+    house(1, 1, 10),
+    house(2, 2, 10),
+    house(3, 3, avoids: [2]),
+  ]
+  expect hosts(households, [one_copy, Need { ..one_copy, owner: 3 }]) == [[2], [1]]
+}
+
+test "nothing moves aside if that wouldn't free enough" {
+  households = [house(0, 0, avoids: [3]), house(1, 1, 20), house(2, 2, 10), house(3, 3)]
+  settled = Need { ..one_copy, former_hosts: [1] }
+  expect hosts(households, [settled, settled, Need { ..one_copy, owner: 3, size_gb: 20 }])
+    == [[1], [1], []]
+}
+
+test "no backup is left short while a host could take it" (seed: Int) {
+  (households, needs) = clubs.crowded(seed)
+  drawn = assign(households, needs)
+  for backup in 0..needs.size {
+    expect not indexes(households.size).any(host => drawn.can_add(backup, host))
+  }
+}
+
+test "if nothing has changed, data only moves to give some backup more copies" (seed: Int) {
+  (households, needs) = clubs.crowded(seed)
+  first = hosts(households, needs)
+  second = hosts(households, List.filled_by(needs.size, at => Need {
+    ..needs[at],
+    former_hosts: first[at],
+  }))
+
+  expect second == first or indexes(needs.size).any(at => second[at].size > first[at].size)
+}
