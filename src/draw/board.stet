@@ -78,10 +78,15 @@ pub fn Board.new(take households: List<Household>, needs: [Need]) -> Board {
 
 pub fn Board.room_gb(self, host: Size) -> Int { @balances[host].room_gb }
 
-// Whether the backup is short of copies, and its owner's offer covers another.
+// Whether the backup's owner has offered enough to receive one more copy of it.
+pub fn Board.offer_covers_more(self, backup: Size) -> Bool {
+  need = @backups[backup].need
+  need.size_gb <= @balances[need.owner].allowance_gb
+}
+
 pub fn Board.may_grow(self, backup: Size) -> Bool {
   Entry { need, hosts } = @backups[backup]
-  hosts.size < need.copies and need.size_gb <= @balances[need.owner].allowance_gb
+  hosts.size < need.copies and @offer_covers_more(backup)
 }
 
 pub fn Board.may_pair(self, owner: Size, host: Size) -> Bool {

@@ -1,0 +1,59 @@
+import /src/declaration { BackupSize, Site }
+
+fn person(name: Str) -> Person { Person { id: name, name } }
+
+// Each entrant has a region and a provider of their own.
+fn entrant(
+  name: Str,
+  backups: [Backup] = [],
+  offered_gb: Gigabytes = 100,
+  avoid: [Str] = [],
+) -> Entrant {
+  site = Site { region: name, provider: name }
+  declared = Declaration { offered_gb, upload_mbps: 20, site, avoid: avoid.map(person), backups }
+  Entrant { person: person(name), declared }
+}
+
+fn photos(size_gb: BackupSize) -> Backup { Backup { name: "photos", size_gb, copies: 1 } }
+
+fn photos_with(buddy: Str) -> Arrangement {
+  Arrangement { buddy: person(buddy), backup: "photos", size_gb: 10 }
+}
+
+// Bo hosts 10 GB of Ann's photos.
+fn first_season() -> Map<Text, Placements> {
+  run([entrant("ann", [photos(10)]), entrant("bo")], Map())
+}
+
+test "both sides are told of a new copy" {
+  outcome = first_season()
+  expect outcome["ann"].stored() == [photos_with("bo")]
+  expect outcome["bo"].hosting == [photos_with("ann")]
+  expect outcome["ann"].backups[0].replicas is [Replica { upload_gb: 10, upload_minutes: 67, .. }]
+}
+
+test "a kept copy only needs its growth uploaded, however its name is now written" {
+  (size_gb, upload_gb) = each((4, 0), (10, 0), (13, 3))
+  backup = Backup { ..photos(size_gb), name: "Photos" }
+  outcome =
+    run([entrant("cy", offered_gb: 900), entrant("bo"), entrant("ann", [backup])], first_season())
+  expect outcome["ann"].backups[0].replicas.map(each => (each.host, each.upload_gb))
+    == [(person("bo"), upload_gb)]
+  expect outcome["ann"].no_longer_stored == [] and outcome["bo"].no_longer_hosting == []
+}
+
+test "a copy moves when its host sits out, shrinks or avoids its owner" {
+  var entrants: List<Entrant> = [entrant("ann", [photos(10)]), entrant("cy")]
+  bo: Entrant? = each(none, entrant("bo", offered_gb: 9), entrant("bo", avoid: ["ann"]))
+  if bo is some(changed) { entrants.push(changed) }
+
+  outcome = run(entrants, first_season())
+  expect outcome["ann"].stored() == [photos_with("cy")]
+  expect outcome["ann"].backups[0].replicas[0].upload_gb == 10
+  expect outcome["ann"].no_longer_stored == [photos_with("bo")]
+  expect outcome["bo"].no_longer_hosting == [photos_with("ann")]
+}
+
+test "an owner who sits out is told that their copies have ended" {
+  expect run([], first_season())["ann"] == Placements { no_longer_stored: [photos_with("bo")] }
+}

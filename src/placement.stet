@@ -1,0 +1,37 @@
+// What a draw gives one member.
+import ./declaration { Backup, BackupSize, Gigabytes, Person, Site }
+import ./label { Label }
+
+// One copy of a backup. `upload_gb` is how much of it the host didn't have last season.
+pub data Replica { host: Person, site: Site, upload_gb: Gigabytes, upload_minutes: Int }
+
+pub data PlacedBackup {
+  backup: Backup,
+  replicas: List<Replica>,
+  // Whether its owner's offer would have covered one more copy.
+  offer_covers_more: Bool,
+}
+
+// A copy as one side sees it. `buddy` is the other side.
+pub data Arrangement { buddy: Person, backup: Label, size_gb: BackupSize }
+
+pub data Placements {
+  home: Site? = none,  // This is none for a member who sat the season out.
+  backups: List<PlacedBackup> = [],
+  hosting: List<Arrangement> = [],
+  // Last season's copies that have ended, as an owner and as a host.
+  no_longer_stored: List<Arrangement> = [],
+  no_longer_hosting: List<Arrangement> = [],
+}
+
+// The member's copies at other houses.
+pub fn Placements.stored(self) -> List<Arrangement> {
+  @backups.flat_map(placed => placed.replicas.map(replica => {
+    Arrangement { buddy: replica.host, backup: placed.backup.name, size_gb: placed.backup.size_gb }
+  }))
+}
+
+pub fn Placements.backup_named(self, name: Str) -> read PlacedBackup? {
+  key = label.key(name)
+  @backups.first_where(placed => label.key(placed.backup.name) == key)
+}
