@@ -10,18 +10,25 @@ import server/members
 import server/private_rows
 import server/saved_state
 import ./access
+import ./closing
 import ./routes/accounts
 import ./routes/declarations
 import ./routes/seasons
 import ./state { database, organizer_role }
 
-// A private row is only read for its owner.
-claim never uses private_rows.read_as except [access.read_own]
+// A private row is only read for its owner, for the draw, whose results are private too, and for
+// the audit, which only says yes or no.
+claim never uses private_rows.read_as except [
+  access.read_own,
+  access.sealed_draw,
+  access.passes_audit,
+]
 
 fn add_routes(edit router: http.Router<Text>) {
   accounts.add_routes(edit router)
   seasons.add_routes(edit router)
   declarations.add_routes(edit router)
+  closing.add_work(edit router)
   router.health("/healthz", () => true)
 }
 

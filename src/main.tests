@@ -2,7 +2,9 @@
 import tasks
 import server/scenarios { anonymous, day, kill, start, wait }
 import server/two_worlds
-import ./scenes { declare, log_in, offer, open_season, sign_up, spring }
+import ./scenes {
+  close_and_draw, declare, log_in, offer, open_season, sign_up, spring, wait_for_draw,
+}
 
 fn with_server(scene: fn()) {
   scenarios.run(main, settings: scenes.organizer_settings, scene)
@@ -110,6 +112,32 @@ test "nothing changes after the closing time" with scenarios {
     expect declare(ann, path, offer("South", "Cable")).status() == 409
     expect ann.delete("{path}/declaration").status() == 409
     expect olga.patch(path, `{"closes_at":"2027-04-01T00:00:00Z"}`).status() == 409
+  })
+}
+
+test "a season is drawn once its closing time comes, even if the server was down then"
+    with scenarios {
+  with_server(() => {
+    olga = log_in("olga")
+    path = open_season(olga)
+    wait(day * 6)
+    expect olga.get(path).text_at("status") == "open"
+
+    kill()
+    wait(day * 2)
+    start([])
+    wait_for_draw(olga, path)
+  })
+}
+
+test "only the organizer closes a season early, and then the next can open" with scenarios {
+  with_server(() => {
+    (olga, ann) = (log_in("olga"), sign_up("ann"))
+    path = open_season(olga)
+    expect ann.post("{path}/close", "").status() == 403
+    close_and_draw(olga, path)
+    expect olga.post("{path}/close", "").status() == 409
+    expect olga.post("/seasons", spring).status() == 201
   })
 }
 

@@ -1,6 +1,6 @@
 // Steps for the tests that run the real server on a simulated network, disk and clock.
 import json
-import server/scenarios { Reply, TestClient, anonymous, as_user }
+import server/scenarios { Reply, TestClient, anonymous, as_user, becomes_true }
 
 pub const organizer_settings: List<Text> = [
   "ORGANIZER_NAME=olga",
@@ -34,4 +34,13 @@ pub fn offer(region: Str, provider: Str, avoid: [Text] = []) -> Text {
 
 pub fn declare(member: TestClient, season: Str, body: Str) -> Reply {
   member.put("{season}/declaration", body)
+}
+
+pub fn wait_for_draw(member: TestClient, season: Str) {
+  expect becomes_true(15m, () => member.get(season).text_at("status") == "drawn")
+}
+
+pub fn close_and_draw(organizer: TestClient, season: Str) {
+  expect organizer.post("{season}/close", "").status() == 202
+  wait_for_draw(organizer, season)
 }

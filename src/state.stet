@@ -3,7 +3,9 @@ import error
 import server/private_rows { Private }
 import server/saved_state { Tx }
 import server/store
+import ./access
 import ./declaration { Declaration }
+import ./placement { Placements }
 import ./season { Season, Status }
 
 pub const organizer_role = 1
@@ -11,11 +13,20 @@ pub const organizer_role = 1
 // This bounds the time that a draw takes, and the size of the change that saves it.
 const max_declarations_per_season = 1_000
 
+pub data SeasonIndexes { closes: store.Due }
+
+pub SeasonIndexes is store.Indexes<Text, Season> {
+  fn add_keys(edit self, _id: Text, row: Season) {
+    if row.status is :open { @closes.add(row.terms.closes_at) }
+  }
+}
+
 pub type State {
   // Ids sort by age, so the last season is the latest.
-  pub seasons: store.Table<Text, Season> = store.Table(),
-  // The key is the season's id and the member's.
+  pub seasons: store.Table<Text, Season, store.InMemory, SeasonIndexes> = store.Table(),
+  // The key of these two is the season's id and the member's.
   pub declarations: store.Table<(Text, Text), Private<Declaration>> = store.Table(),
+  pub placements: store.Table<(Text, Text), Private<Placements>> = store.Table(),
 }
 
 pub State is store.Tables
@@ -31,56 +42,49 @@ pub fn State.season_if_open(self, id: Str, now: Moment) -> Season {
   found
 }
 
+pub fn State.season_before(self, id: Str) -> Text? {
+  @seasons.all().before(id).reversed().limit(1).keys().first()
+}
+
 pub fn State.undrawn_season_count(self) -> Int {
   @seasons.all().map(row => row.value().status).count(status => status is not :drawn)
 }
 
 // Deletes a removed member's rows. The library calls it as that member.
 pub fn State.remove_member(edit self, edit tx: Tx, _member_id: Str) {
-  State { seasons: _, declarations: _ } = self  // A new table won't compile until it's listed here.
-  for season_id in @seasons.all().keys() { @declarations.remove((season_id, tx.user_id)) }
+  // A new table won't compile until it's listed here.
+  State { seasons: _, declarations: _, placements: _ } = self
+  for season_id in @seasons.all().keys() {
+    @declarations.remove((season_id, tx.user_id))
+    @placements.remove((season_id, tx.user_id))
+  }
 }
 
 pub State is saved_state.Stored {
   keeps_members = true
+  keeps_jobs = true
 
   fn rules(before: State, after: State, edit tx: Tx) {
-    State { seasons, declarations } = after  // A new table won't compile until it's listed here.
-
-    same_terms = seasons.all_changes(before.seasons, (_, was, now) => was?.terms == now?.terms)
-    tx.guard_rule(
-      "only an organizer sets a season's terms",
-      same_terms or tx.role >= organizer_role,
-    )
-
-    moves_forward =
-      seasons.all_changes(before.seasons, (_, was, now) => may_follow(was?.status, now?.status))
-    tx.guard_rule("a season is never reopened, redrawn or removed", moves_forward)
-
-    // Each draw starts from the one before it.
-    in_turn = seasons.size() <= before.seasons.size() or after.undrawn_season_count() == 1
-    tx.guard_rule("a season opens only once the last is drawn", in_turn)
-
-    only_own = declarations.all_changes(before.declarations, ((_, member_id), _, now) => {
-      member_id == tx.user_id and (now is none or now?.owner == member_id)
-    })
-
-    tx.guard_rule("a member changes only their own declaration", only_own)
-
-    has_left = tx.members.get(tx.user_id) is none
-    in_time = declarations.all_changes(before.declarations, ((season_id, _), _, now) => {
-      (now is none and has_left)
-        or (before.seasons.get(season_id) is some(current) and current.is_open(tx.now))
-    })
-
-    tx.guard_rule("declarations are fixed at closing", in_time)
-
-    has_room = declarations.all_changes(before.declarations, ((season_id, _), _, _) => {
-      declarations.count_under(season_id) <= max_declarations_per_season
-    })
-
-    tx.guard_rule("a season has a limited size", has_room, message: "The season is full.")
+    // A new table won't compile until it's listed here.
+    State { seasons: _, declarations: _, placements: _ } = after
+    guard_seasons(before, after, edit tx)
+    guard_declarations(before, after, edit tx)
+    guard_placements(before, after, edit tx)
   }
+}
+
+fn guard_seasons(before: State, after: State, edit tx: Tx) {
+  seasons = after.seasons
+  same_terms = seasons.all_changes(before.seasons, (_, was, now) => was?.terms == now?.terms)
+  tx.guard_rule("only an organizer sets a season's terms", same_terms or tx.role >= organizer_role)
+
+  moves_forward =
+    seasons.all_changes(before.seasons, (_, was, now) => may_follow(was?.status, now?.status))
+  tx.guard_rule("a season is never reopened, redrawn or removed", moves_forward)
+
+  // Each draw starts from the one before it.
+  in_turn = seasons.size() <= before.seasons.size() or after.undrawn_season_count() == 1
+  tx.guard_rule("a season opens only once the last is drawn", in_turn)
 }
 
 fn may_follow(was: Status?, now: Status?) -> Bool {
@@ -88,4 +92,54 @@ fn may_follow(was: Status?, now: Status?) -> Bool {
     (none, some(:open)) | (some(:open), some(:drawing)) | (some(:drawing), some(:drawn)) => true
     else => was == now
   }
+}
+
+fn guard_declarations(before: State, after: State, edit tx: Tx) {
+  declarations = after.declarations
+  only_own = declarations.all_changes(before.declarations, ((_, member_id), _, now) => {
+    member_id == tx.user_id and (now is none or now?.owner == member_id)
+  })
+
+  tx.guard_rule("a member changes only their own declaration", only_own)
+
+  in_time = declarations.all_changes(before.declarations, ((season_id, member_id), _, now) => {
+    (now is none and is_leaving(tx, member_id))
+      or (before.seasons.get(season_id) is some(current) and current.is_open(tx.now))
+  })
+
+  tx.guard_rule("declarations are fixed at closing", in_time)
+
+  has_room = declarations.all_changes(before.declarations, ((season_id, _), _, _) => {
+    declarations.count_under(season_id) <= max_declarations_per_season
+  })
+
+  tx.guard_rule("a season has a limited size", has_room, message: "The season is full.")
+}
+
+fn guard_placements(before: State, after: State, edit tx: Tx) {
+  is_final = after.placements.all_changes(
+    before.placements,
+    ((season_id, member_id), _, now) => match now {
+      some(row) => row.owner == member_id and is_being_drawn(before, after, season_id)
+      none => is_leaving(tx, member_id)
+    },
+  )
+
+  tx.guard_rule("placements are written by the draw, and never changed", is_final)
+
+  is_sound = after.seasons.all_changes(before.seasons, (id, _, _) => {
+    not is_being_drawn(before, after, id) or access.passes_audit(after, id)
+  })
+
+  tx.guard_rule("a draw passes the audit", is_sound)
+}
+
+fn is_being_drawn(before: State, after: State, season_id: Str) -> Bool {
+  before.seasons.get(season_id)?.status == :drawing
+    and after.seasons.get(season_id)?.status == :drawn
+}
+
+// Whether this change is for `member_id`, whose account is gone.
+fn is_leaving(tx: Tx, member_id: Str) -> Bool {
+  member_id == tx.user_id and tx.members.get(member_id) is none
 }

@@ -98,9 +98,48 @@ test "a season has at most 1,000 declarations" {
   expect broken_rule(before, "bo", state => declare(edit state, "bo")) == "The season is full."
 }
 
+fn place(edit state: State, member: Str) {
+  state.placements.put(("1", member), Private(member, Placements { home }))
+}
+
+fn mark_drawn(edit state: State) { state.seasons.put("1", season_that_is(:drawn)) }
+
+test "placements are written by the draw, and never changed" {
+  rule = "placements are written by the draw, and never changed"
+  expect broken_rule(
+    club(each(Status.all)),
+    each("ann", "olga", ""),
+    state => place(edit state, "ann"),
+  ) == rule
+
+  var drawn = club(:drawn)
+  place(edit drawn, "ann")
+  expect broken_rule(drawn, "bo", state => state.placements.remove(("1", "ann"))) == rule
+  expect broken_rule(
+    drawn,
+    "ann",
+    state => state.placements.put(("1", "ann"), Private("ann", Placements {})),
+  ) == rule
+}
+
+test "a draw passes the audit" {
+  var before = club(:drawing)
+  declare(edit before, "ann")
+  expect broken_rule(before, "", mark_drawn) == "a draw passes the audit"
+  expect broken_rule(before, "", state => {
+    place(edit state, "ann")
+    mark_drawn(edit state)
+  }) is none
+}
+
 test "a removed member's rows are deleted, and nobody else's are" {
   var state = club(:drawn), tx = saved_state.fake_tx("ann", Moment.epoch())
-  for member in ["ann", "bo"] { declare(edit state, member) }
+  for member in ["ann", "bo"] {
+    declare(edit state, member)
+    place(edit state, member)
+  }
+
   state.remove_member(edit tx, "ann")
   expect state.declarations.all().keys() == [("1", "bo")]
+  expect state.placements.all().keys() == [("1", "bo")]
 }

@@ -3,6 +3,7 @@ import error
 import json { Json }
 import server/http { Request, Response, SignedIn, Staff }
 import server/verbs { Verbs }
+import /src/closing
 import /src/season { Choices, Season, Status, Terms }
 import /src/state { database }
 
@@ -11,6 +12,7 @@ pub fn add_routes(edit router: http.Router<Text>) {
   router.read("GET /seasons/:id", show)
   router.write("POST /seasons", open)
   router.write("PATCH /seasons/:id", revise)
+  router.write("POST /seasons/:id/close", close_early)
 }
 
 data SeasonView is Json {
@@ -68,6 +70,16 @@ fn revise(caller: Staff<Text>, request: Request, id: Str, patch: http.Patch<Term
     revised = Season { ..current, terms }
     state.seasons.put(id, revised)
     http.json_of(200, view(id, revised))
+  })
+}
+
+fn close_early(caller: Staff<Text>, request: Request, id: Str) -> Response {
+  database.write(request, caller, (state, tx) => {
+    var ending = state.season_if_open(id, tx.now)
+    ending.terms.closes_at = tx.now
+    state.seasons.put(id, ending)
+    closing.close(edit state, edit tx, id)
+    http.json_of(202, view(id, error.found(state.seasons.get(id))))
   })
 }
 
