@@ -20,6 +20,10 @@ pub fn own_declaration(state: State, caller: http.SignedIn<Text>, season_id: Str
   read_own(caller, try state.declarations.get((season_id, caller.id)))
 }
 
+pub fn own_placements(state: State, caller: http.SignedIn<Text>, season_id: Str) -> Placements? {
+  read_own(caller, try state.placements.get((season_id, caller.id)))
+}
+
 // The draw has to read everyone's rows, so it returns each member's result already sealed for them.
 // Returns none if there are still rows of someone who has left.
 pub fn sealed_draw(

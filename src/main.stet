@@ -13,6 +13,7 @@ import ./access
 import ./closing
 import ./routes/accounts
 import ./routes/declarations
+import ./routes/results
 import ./routes/seasons
 import ./state { database, organizer_role }
 
@@ -28,6 +29,7 @@ fn add_routes(edit router: http.Router<Text>) {
   accounts.add_routes(edit router)
   seasons.add_routes(edit router)
   declarations.add_routes(edit router)
+  results.add_routes(edit router)
   closing.add_work(edit router)
   router.health("/healthz", () => true)
 }

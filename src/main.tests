@@ -1,6 +1,6 @@
 // These tests run the real server on a simulated network, disk and clock.
 import tasks
-import server/scenarios { anonymous, day, kill, start, wait }
+import server/scenarios { TestClient, anonymous, day, kill, start, wait }
 import server/two_worlds
 import ./scenes {
   close_and_draw, declare, log_in, offer, open_season, sign_up, spring, wait_for_draw,
@@ -150,7 +150,112 @@ test "while a season is open, nobody else can tell that Ann has declared" with s
       outsiders: [olga, bo, anonymous()],
       () => declare(ann, path, offer("North", "Cable", avoid: ["bo"])),
     )
-    _ = declare(bo, path, offer("South", "Fiber", avoid: ["ann"]))
+    for outsider in [olga, bo, anonymous()] {
+      _ = declare(outsider, path, offer("South", "Fiber", avoid: ["ann"]))
+      _ = outsider.delete("{path}/declaration")
+    }
+  })
+}
+
+// An open season in which three members, who share nothing, can each host the other two.
+data Trio { path: Text, olga: TestClient, ann: TestClient, bo: TestClient, cy: TestClient }
+
+fn Trio.new() -> Trio {
+  olga = log_in("olga")
+  trio = Trio {
+    path: open_season(olga),
+    olga,
+    ann: sign_up("ann"),
+    bo: sign_up("bo"),
+    cy: sign_up("cy"),
+  }
+
+  trio.declare_in(trio.path)
+  trio
+}
+
+fn Trio.declare_in(self, path: Str) {
+  expect declare(@ann, path, offer("North", "Cable")).status() == 200
+  expect declare(@bo, path, offer("South", "Fiber")).status() == 200
+  expect declare(@cy, path, offer("East", "Phone")).status() == 200
+}
+
+// The hosts of the member's first backup, by name.
+fn hosts_of(member: TestClient, path: Str) -> List<Text> {
+  list = member.get("{path}/placements")
+  List
+    .filled_by(
+      list.int_at("backups.0.copies.size"),
+      at => list.text_at("backups.0.copies.{at}.host"),
+    )
+    .sorted()
+}
+
+test "each member gets their own placement list once the season is drawn" with scenarios {
+  with_server(() => {
+    Trio { path, olga, ann, bo, .. } = Trio()
+    expect ann.get("{path}/placements").status() == 409
+    close_and_draw(olga, path)
+    expect hosts_of(ann, path) == ["bo", "cy"] and hosts_of(bo, path) == ["ann", "cy"]
+    expect olga.get("{path}/placements").status() == 404
+
+    list = ann.get("{path}/placements")
+    expect list.int_at("backups.0.copies_missing") == 0
+    expect list.int_at("hosting.size") == 2 and list.int_at("hosting_gb") == 200
+  })
+}
+
+test "a backup that's short is reported, with the reason" with scenarios {
+  with_server(() => {
+    Trio { path, olga, ann, bo, cy } = Trio()
+    expect declare(bo, path, offer("South", "Fiber", avoid: ["ann"])).status() == 200
+    expect declare(cy, path, offer("East", "Phone").replace("100", "300")).int_at("needed_gb")
+      == 600
+    close_and_draw(olga, path)
+    for (member, reason) in [
+      (ann, "no_host_found"),
+      (bo, "no_host_found"),
+      (cy, "offer_too_small"),
+    ] {
+      list = member.get("{path}/placements")
+      expect list.int_at("backups.0.copies_missing") == 1
+      expect list.text_at("backups.0.short_because.0") == reason
+    }
+  })
+}
+
+test "when a member leaves, what they hosted is short and what they stored is released"
+    with scenarios {
+  with_server(() => {
+    Trio { path, olga, ann, bo, .. } = Trio()
+    close_and_draw(olga, path)
+    expect bo.delete("/me").status() == 204
+    expect hosts_of(ann, path) == ["cy"]
+
+    list = ann.get("{path}/placements")
+    expect list.json_at("backups.0.short_because") == `["host_left"]`
+    expect list.json_at("no_longer_hosting") == `[{"member":"bo","backup":"photos","size_gb":100}]`
+    expect list.int_at("hosting_gb") == 100
+
+    // This draw would wait forever if Bo's rows weren't deleted.
+    close_and_draw(olga, open_season(olga))
+  })
+}
+
+test "the next season keeps the same hosts, though a roomier one has joined" with scenarios {
+  with_server(() => {
+    trio = Trio()
+    close_and_draw(trio.olga, trio.path)
+    first = trio.ann.get("{trio.path}/placements")
+
+    path = open_season(trio.olga)
+    trio.declare_in(path)
+    expect declare(sign_up("di"), path, offer("West", "Radio").replace("500", "9000")).status()
+      == 200
+    close_and_draw(trio.olga, path)
+    expect hosts_of(trio.ann, path) == ["bo", "cy"]
+    expect trio.ann.get("{path}/placements").int_at("backups.0.copies.0.upload_gb") == 0
+    expect trio.ann.get("{trio.path}/placements").body == first.body
   })
 }
 

@@ -1,0 +1,77 @@
+// What a member is told about their backups. A draw never changes, but a host may leave the club
+// after it, so these take `departed`, the ids of those who have, and don't count their copies.
+import json { Json }
+import ./placement { PlacedBackup, Replica }
+
+pub type ShortageReason = offer_too_small | no_host_found | host_left
+
+pub data CopyStatus {
+  host: Text,
+  region: Text,
+  provider: Text,
+  upload_gb: Int,
+  upload_minutes: Int,
+}
+
+pub data BackupStatus {
+  name: Text,
+  size_gb: Int,
+  copies_wanted: Int,
+  copies_missing: Int,
+  short_because: List<ShortageReason>,
+  copies: List<CopyStatus>,
+}
+
+pub BackupStatus is Json
+
+spec fn copies_held(placed: PlacedBackup, departed: Set<Text>) -> Int {
+  placed.replicas.count(replica => not departed.has(replica.host.id))
+}
+
+// Whether `status` says how many copies the backup lacks, with a reason just if it lacks any.
+spec fn tells_shortage(status: BackupStatus, placed: PlacedBackup, departed: Set<Text>) -> Bool {
+  held = copies_held(placed, departed)
+  status.name == placed.backup.name
+    and status.copies.size == held
+    and status.copies_missing == placed.backup.copies - held
+    and status.short_because.is_empty() == (held >= placed.backup.copies)
+}
+
+pub fn statuses(backups: [PlacedBackup], departed: Set<Text>) -> List<BackupStatus> {
+  claim result.size == backups.size
+  claim every at in 0..backups.size { tells_shortage(result[at], backups[at], departed) }
+
+  backups.map(placed => status_of(placed, departed))
+}
+
+fn status_of(placed: PlacedBackup, departed: Set<Text>) -> BackupStatus {
+  PlacedBackup { backup, replicas, offer_covers_more } = placed
+  held = replicas.filter(replica => not departed.has(replica.host.id))
+
+  var short_because = List<ShortageReason>()
+  if replicas.size < backup.copies {
+    short_because.push(if offer_covers_more { :no_host_found } else { :offer_too_small })
+  }
+
+  if held.size < replicas.size { short_because.push(:host_left) }
+
+  BackupStatus {
+    name: backup.name,
+    size_gb: backup.size_gb,
+    copies_wanted: backup.copies,
+    copies_missing: backup.copies - held.size,
+    short_because,
+    copies: held.map(copy_status),
+  }
+}
+
+fn copy_status(replica: Replica) -> CopyStatus {
+  Replica { host, site, upload_gb, upload_minutes } = replica
+  CopyStatus {
+    host: host.name,
+    region: site.region,
+    provider: site.provider,
+    upload_gb,
+    upload_minutes,
+  }
+}
