@@ -6,7 +6,6 @@ import ./placement { PlacedBackup, Placements }
 
 pub type Fault =
   | backups_differ
-  | too_many_copies
   | unknown_host
   | unwanted_host
   | shared_region_or_provider
@@ -40,7 +39,6 @@ fn backup_fault(
   placed: PlacedBackup,
   declarations: Map<Text, Declaration>,
 ) -> Fault? {
-  if placed.replicas.size > placed.backup.copies { return :too_many_copies }
   for at, replica in placed.replicas {
     host = declarations.get(replica.host.id) else return :unknown_host
     if host.site != replica.site { return :unknown_host }

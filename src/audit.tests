@@ -62,10 +62,6 @@ test "the audit finds each kind of fault" {
   expect fault_after((_, outcome) => outcome = Map()) == :backups_differ
   expect fault_after((_, outcome) => outcome["bo"].hosting = []) == :lists_disagree
   expect fault_after((_, outcome) => outcome["ann"].backups[0].replicas = []) == :lists_disagree
-  expect fault_after((declared, outcome) => {
-    outcome["ann"].backups[0].backup.copies = 1
-    declared["ann"].backups = [outcome["ann"].backups[0].backup]
-  }) == :too_many_copies
 }
 
 test "the audit finds two copies that share a region or a provider" {

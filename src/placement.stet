@@ -10,7 +10,7 @@ pub data PlacedBackup {
   replicas: List<Replica>,
   // Whether its owner's offer would have covered one more copy.
   offer_covers_more: Bool,
-}
+} where replicas.size <= backup.copies
 
 // A copy as one side sees it. `buddy` is the other side.
 pub data Arrangement { buddy: Person, backup: Label, size_gb: BackupSize }
