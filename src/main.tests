@@ -141,14 +141,16 @@ test "only the organizer closes a season early, and then the next can open" with
   })
 }
 
-test "while a season is open, nobody else can tell that Ann has declared" with scenarios {
+// The outsiders also close the season and read their results. Those rightly name their hosts, so
+// Ann avoids them both.
+test "nobody who isn't matched with Ann can tell that she has declared" with scenarios {
   two_worlds.run(with_server, worlds => {
     (olga, ann, bo) = (log_in("olga"), sign_up("ann"), sign_up("bo"))
     path = open_season(olga)
     _ = worlds.secretly(
       owner: ann,
       outsiders: [olga, bo, anonymous()],
-      () => declare(ann, path, offer("North", "Cable", avoid: ["bo"])),
+      () => declare(ann, path, offer("North", "Cable", avoid: ["bo", "olga"])),
     )
     for outsider in [olga, bo, anonymous()] {
       _ = declare(outsider, path, offer("South", "Fiber", avoid: ["ann"]))
@@ -205,6 +207,20 @@ test "each member gets their own placement list once the season is drawn" with s
   })
 }
 
+test "the report says what each outage would leave" with scenarios {
+  with_server(() => {
+    Trio { path, olga, ann, .. } = Trio()
+    close_and_draw(olga, path)
+    report = ann.get("{path}/report")
+    expect report.int_at("short_backups.size") == 0
+    expect report.int_at("region_outages.size") == 3
+    expect report.json_at("region_outages.0")
+      == `{"name":"East","home_is_down":false,"backups":[{"name":"photos","copies_left":1,"survives":true}]}`
+    expect report.json_at("provider_outages.0")
+      == `{"name":"Cable","home_is_down":true,"backups":[{"name":"photos","copies_left":2,"survives":true}]}`
+  })
+}
+
 test "a backup that's short is reported, with the reason" with scenarios {
   with_server(() => {
     Trio { path, olga, ann, bo, cy } = Trio()
@@ -220,6 +236,7 @@ test "a backup that's short is reported, with the reason" with scenarios {
       list = member.get("{path}/placements")
       expect list.int_at("backups.0.copies_missing") == 1
       expect list.text_at("backups.0.short_because.0") == reason
+      expect member.get("{path}/report").json_at("short_backups") == list.json_at("backups")
     }
   })
 }

@@ -1,7 +1,8 @@
 // What a member is told about their backups. A draw never changes, but a host may leave the club
 // after it, so these take `departed`, the ids of those who have, and don't count their copies.
 import json { Json }
-import ./placement { PlacedBackup, Replica }
+import ./declaration { Site }
+import ./placement { PlacedBackup, Placements, Replica }
 
 pub type ShortageReason = offer_too_small | no_host_found | host_left
 
@@ -46,7 +47,7 @@ pub fn statuses(backups: [PlacedBackup], departed: Set<Text>) -> List<BackupStat
 
 fn status_of(placed: PlacedBackup, departed: Set<Text>) -> BackupStatus {
   PlacedBackup { backup, replicas, offer_covers_more } = placed
-  held = replicas.filter(replica => not departed.has(replica.host.id))
+  held = held_replicas(placed, departed)
 
   var short_because = List<ShortageReason>()
   if replicas.size < backup.copies {
@@ -65,6 +66,10 @@ fn status_of(placed: PlacedBackup, departed: Set<Text>) -> BackupStatus {
   }
 }
 
+fn held_replicas(placed: PlacedBackup, departed: Set<Text>) -> List<Replica> {
+  placed.replicas.filter(replica => not departed.has(replica.host.id))
+}
+
 fn copy_status(replica: Replica) -> CopyStatus {
   Replica { host, site, upload_gb, upload_minutes } = replica
   CopyStatus {
@@ -74,4 +79,41 @@ fn copy_status(replica: Replica) -> CopyStatus {
     upload_gb,
     upload_minutes,
   }
+}
+
+pub type OutageKind = region | provider
+
+pub data Survival { name: Text, copies_left: Int, survives: Bool }
+
+pub data Outage { name: Text, home_is_down: Bool, backups: List<Survival> }
+pub Outage is Json
+
+fn OutageKind.of(self, site: Site) -> Text {
+  match self {
+    :region => site.region
+    :provider => site.provider
+  }
+}
+
+// What would be left if each region, or each provider, that the member depends on went down.
+pub fn outages(own: Placements, departed: Set<Text>, kind: OutageKind) -> List<Outage> {
+  home = own.home else return []
+  var names = Set.of([kind.of(home)])
+  for placed in own.backups {
+    for replica in held_replicas(placed, departed) { names.add(kind.of(replica.site)) }
+  }
+
+  names.keys().sorted().map(name => {
+    home_is_down = kind.of(home) == name
+    backups = own.backups.map(placed => {
+      copies_left = held_replicas(placed, departed).count(replica => kind.of(replica.site) != name)
+      Survival {
+        name: placed.backup.name,
+        copies_left,
+        survives: copies_left > 0 or not home_is_down,
+      }
+    })
+
+    Outage { name, home_is_down, backups }
+  })
 }

@@ -5,11 +5,12 @@ import server/http { SignedIn }
 import server/verbs { Verbs }
 import /src/access
 import /src/placement { Arrangement, Placements }
-import /src/report { BackupStatus }
+import /src/report { BackupStatus, Outage }
 import /src/state { database }
 
 pub fn add_routes(edit router: http.Router<Text>) {
   router.read("GET /seasons/:id/placements", show_placements)
+  router.read("GET /seasons/:id/report", show_report)
 }
 
 // Returns the caller's placements, and the ids of those in them who have since left the club.
@@ -49,5 +50,21 @@ fn show_placements(caller: SignedIn<Text>, id: Str) -> PlacementList {
     hosting: hosting.map(view),
     hosting_gb: hosting.sum(hosted => hosted.size_gb),
     no_longer_hosting: (own.no_longer_hosting + abandoned).map(view),
+  }
+}
+
+data OutageReport is Json {
+  short_backups: List<BackupStatus>,
+  region_outages: List<Outage>,
+  provider_outages: List<Outage>,
+}
+
+fn show_report(caller: SignedIn<Text>, id: Str) -> OutageReport {
+  (own, departed) = look_up(caller, id)
+  OutageReport {
+    short_backups: report.statuses(own.backups, departed)
+      .filter(status => status.copies_missing > 0),
+    region_outages: report.outages(own, departed, :region),
+    provider_outages: report.outages(own, departed, :provider),
   }
 }
