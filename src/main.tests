@@ -284,3 +284,12 @@ test "an old session needs the password to delete the account" with scenarios {
     expect ann.call("DELETE", "/me", `{"password":"ann password"}`).status() == 204
   })
 }
+
+test "a club with a join code only admits those who know it" with scenarios {
+  scenarios.run(main, settings: ["JOIN_CODE=sesame"], () => {
+    login = "name=ann&password=ann+password"
+    expect anonymous().post("/join", login, :form).status() == 400
+    expect anonymous().post("/join", "{login}&code=barley", :form).status() == 403
+    expect anonymous().post("/join", "{login}&code=sesame", :form).status() == 200
+  })
+}

@@ -1,7 +1,11 @@
 // Signing up, logging in and leaving.
+import error
+import settings
+import sha256
 import server/account
 import server/http { Anyone, NoLimit, Request, Response, SignedIn }
 import server/members
+import server/rate
 import server/verbs { Verbs }
 import /src/state { database, State }
 
@@ -18,12 +22,33 @@ pub fn add_routes(edit router: http.Router<Text>) {
   members.on_removed(edit router, database, State.remove_member)
 }
 
-// server/members limits these two itself. Give any other route that lets anyone write a rate limit
-// (`stet doc http.Limit`).
-fn join(_: Anyone<NoLimit>, request: Request) -> Response {
+// Members are sent one another's backups, so a club can keep strangers out with a shared code.
+pub type Door { code_hash: [u8; 32]? }
+
+pub fn Door.from_settings() -> Door {
+  Door { code_hash: settings.secret("JOIN_CODE").map(code => sha256.sha256(code.expose())) }
+}
+
+fn Door.admit(self, request: Request) {
+  expected = @code_hash else return
+  if not sha256.constant_time_eq(sha256.sha256(account.text_in(request, "code")), expected) {
+    fail error.forbidden("that isn't the club's code", code: "wrong_code")
+  }
+}
+
+// This slows down guesses at the code.
+type Joins {}
+
+Joins is http.Limit {
+  rate = rate.Rate { name: "joins", n: 600, per: 1h, burst: 600 }
+}
+
+fn join(_: Anyone<Joins>, request: Request) -> Response {
+  settings.Given<Door>.get().admit(request)
   members.sign_up_by_name(request, database)
 }
 
+// server/members limits this itself.
 fn log_in(_: Anyone<NoLimit>, request: Request) -> Response {
   members.log_in_by_name(request, database)
 }
