@@ -1,6 +1,8 @@
 // These tests run the real server on a simulated network, disk and clock.
 import tasks
-import server/scenarios { TestClient, anonymous, day, kill, start, wait }
+import server/access_test { Customer }
+import server/request_search
+import server/scenarios { TestClient, anonymous, day, kill, power_loss, start, wait }
 import server/two_worlds
 import ./scenes {
   close_and_draw, declare, log_in, offer, open_season, sign_up, spring, wait_for_draw,
@@ -276,6 +278,14 @@ test "the next season keeps the same hosts, though a roomier one has joined" wit
   })
 }
 
+test "a session that has logged out can't read its member's declaration" with scenarios {
+  with_server(() => {
+    Trio { path, ann, .. } = Trio()
+    expect ann.post("/logout", "").status() == 204
+    expect ann.get("{path}/declaration").status() == 401
+  })
+}
+
 test "an old session needs the password to delete the account" with scenarios {
   with_server(() => {
     ann = sign_up("ann")
@@ -292,4 +302,106 @@ test "a club with a join code only admits those who know it" with scenarios {
     expect anonymous().post("/join", "{login}&code=barley", :form).status() == 403
     expect anonymous().post("/join", "{login}&code=sesame", :form).status() == 200
   })
+}
+
+test "a declaration that races with closing is drawn just if it was accepted" with scenarios {
+  with_server(() => {
+    (trio, di) = (Trio(), sign_up("di"))
+    (declared, closed) = simulate(
+      only: [],
+      () => tasks.all(
+        () => declare(di, trio.path, offer("West", "Radio")).status(),
+        () => trio.olga.post("{trio.path}/close", "").status(),
+      ),
+    )
+
+    expect closed == 202
+    wait_for_draw(di, trio.path)
+    expect (declared, di.get("{trio.path}/placements").status()) is (200, 200) | (409, 404)
+  })
+}
+
+test "a member who leaves during the draw is never counted as a host" with scenarios {
+  with_server(() => {
+    Trio { path, olga, ann, bo, .. } = Trio()
+    simulate(only: [], () => {
+      expect tasks.all(
+        () => olga.post("{path}/close", "").status(),
+        () => bo.delete("/me").status(),
+      ) == (202, 204)
+      wait_for_draw(ann, path)
+    })
+
+    expect hosts_of(ann, path) == ["cy"]
+    expect ann.get("{path}/report").int_at("short_backups.0.copies_missing") == 1
+    close_and_draw(olga, open_season(olga))
+  })
+}
+
+test "whatever fails, a closed season is drawn whole, and the draw then stays as it is"
+    with scenarios {
+  with_server(() => {
+    Trio { path, olga, ann, cy, .. } = Trio()
+    closer = olga.with_header("idempotency-key", "close")
+    simulate(() => {
+      _ = closer.post("{path}/close", "")
+      wait(1s)
+    })
+
+    expect closer.post("{path}/close", "").status() == 202
+    wait_for_draw(ann, path)
+    expect hosts_of(ann, path) == ["bo", "cy"] and hosts_of(cy, path) == ["ann", "bo"]
+
+    first = ann.get("{path}/placements").body
+    power_loss()
+    start([])
+    wait(1m)
+    expect ann.get("{path}/placements").body == first
+  })
+}
+
+fn with_open_season(scene: fn()) {
+  with_server(() => {
+    _ = open_season(log_in("olga"))
+    scene()
+  })
+}
+
+// Each customer is one member. They take part in a season that's drawn, and declare in the next.
+// They offer nothing, since members who are matched are rightly told of one another.
+fn set_up_customer(name: Str) -> Customer {
+  (olga, member, spare) = (log_in("olga"), sign_up(name), log_in(name))
+  body = offer("North", "Cable").replace("photos", "{name} photos").replace("500", "0")
+  path = "/seasons/{member.get("/seasons").text_at("seasons.0.id")}"
+  expect declare(member, path, body).status() == 200
+  expect olga.post("{path}/close", "").status() == 202
+  wait(5s)
+  expect member.get("{path}/placements").status() == 200
+  expect member.get("{path}/report").status() == 200
+
+  next = open_season(olga)
+  expect olga.patch(next, spring).status() == 200
+  expect declare(member, next, body).status() == 200
+  expect member.delete("{next}/declaration").status() == 204
+  expect declare(member, next, body).status() == 200
+  Customer {
+    people: [member],
+    staff: [olga],
+    staff_only: ["POST /seasons", "PATCH /seasons/:id", "POST /seasons/:id/close"],
+    leavers: [(spare, spare.new_request("POST", "/logout", ""))],
+  }
+}
+
+test "each route keeps members apart" with scenarios {
+  set_time_limit(5m)
+
+  // Seasons belong to the whole club.
+  access_test.run(with_open_season, set_up_customer, [
+    :shared_input("/seasons/:id/*", "id"),
+    :shared_reply("GET /seasons"),
+  ])
+}
+
+test "no sequence of requests breaks a rule" (seed: request_search.Seed) with scenarios {
+  request_search.run(with_open_season, seed, set_up_customer)
 }
