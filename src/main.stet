@@ -15,7 +15,7 @@ import ./routes/accounts
 import ./routes/declarations
 import ./routes/results
 import ./routes/seasons
-import ./state { database, organizer_role }
+import ./state { database, organizer_role, store_options }
 
 // A private row is only read for its owner, for the draw, whose results are private too, and for
 // the audit, which only says yes or no.
@@ -47,7 +47,7 @@ fn main() {
 
   // Check the settings first, since opening the data may upgrade it, and that can't be undone.
   http_config.validate(host)
-  with saved_state.Store = database.open(), settings.Given = settings.give(door) {
+  with saved_state.Store = database.open(store_options), settings.Given = settings.give(door) {
     members.add_admin_from_env("ORGANIZER_NAME", "ORGANIZER_PASSWORD", database, organizer_role)
     cores.each(config.core_count(port), _ => {
       http.serve(

@@ -13,6 +13,9 @@ pub const organizer_role = 1
 // This bounds the time that a draw takes, and the size of the change that saves it.
 const max_declarations_per_season = 1_000
 
+// A draw is saved in one change, and the largest takes about 90 MB.
+pub const store_options = saved_state.Options { max_change_bytes: 256 << 20 }
+
 pub data SeasonIndexes { closes: store.Due }
 
 pub SeasonIndexes is store.Indexes<Text, Season> {

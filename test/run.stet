@@ -1,20 +1,164 @@
-// Tries the built server, for what a simulation can't show: real sockets and files.
+// Runs the largest club that the limits allow through the built server, for three seasons.
 import exec
+import json { Json }
 import settings
-import web
+import tasks
+import web { Client }
+
+const member_count = 1_000
+const backup_count = 20
+const copy_count = 5
+const choice_count = 200
+const avoid_count = 200
+
+data Login is Json { name: Text, password: Text }
+data Token is Json { token: Text }
+data Terms is Json { name: Text, closes_at: Moment, regions: List<Text>, providers: List<Text> }
+data Season is Json { id: Text, status: Text }
+data Backup { name: Text, size_gb: Int, copies: Int }
+
+data Form is Json {
+  offered_gb: Int,
+  upload_mbps: Int,
+  region: Text,
+  provider: Text,
+  avoid: List<Text>,
+  backups: List<Backup>,
+}
+
+data Site { region: Text, provider: Text }
+data Placed { size_gb: Int, copies_missing: Int, copies: List<Site> }
+data PlacementList is Json { backups: List<Placed>, hosting_gb: Int }
+
+// The second season renames every backup, which gives the most to save. The third is short of both
+// space and providers, which gives the most to search.
+table Shape | prefix: Str | offered_gb: Int | providers: Int | is_roomy: Bool {
+  roomy     | "old"       | 1_000_000       | 200            | true
+  renamed   | "new"       | 1_000_000       | 200            | true
+  crowded   | "new"       | 3_000           | 5              | false
+}
+
+fn long_name(prefix: Str, number: Int) -> Text { "{prefix}{number}".pad_end(64, 'x') }
+
+fn form_of(member: Int, shape: Shape) -> Form {
+  is_favorite = member == 0  // Most members' first choice, who gets the longest list.
+  Form {
+    offered_gb: if is_favorite { 10_000_000 } else { shape.offered_gb - member },
+    upload_mbps: if is_favorite { 1_000 } else { 1 + member % 97 },
+    region: long_name("region", member / 3 % choice_count),
+    provider: long_name("provider", member.isqrt() % shape.providers),
+    avoid: List.filled_by(avoid_count, at => long_name("member", (member + at * 3) % member_count)),
+    backups: List.filled_by(backup_count, at => {
+      Backup {
+        name: long_name(shape.prefix, at),
+        size_gb: 1 + (member + at * 7) % 50,
+        copies: copy_count,
+      }
+    }),
+  }
+}
 
 // Starts the server, and waits until it says that it's ready.
 fn start() -> exec.Child {
   program = settings.program("PROGRAM") else panic("PROGRAM isn't set")
-  options = exec.Start { output: :pipe, error: :inherit, overrides: exec.any_environment() }
+  options = exec.Start {
+    output: :pipe,
+    error: :inherit,
+    overrides: exec.any_environment(),
+    settings: [
+      exec.EnvVar { name: "ORGANIZER_NAME", value: "olga" },
+      exec.EnvVar { name: "ORGANIZER_PASSWORD", value: "a long password" },
+    ],
+  }
+
   :started(server) = exec.start(program, options) else panic("the server didn't start")
   if Exec.stream(server, :output)?.next() is none { panic("the server didn't start") }
   server
 }
 
-fn main() {
-  url = settings.url("URL") else panic("URL isn't set")
+fn restart(edit server: exec.Child) {
+  _ = exec.stop(server, :kill, 0s)
   server = start()
-  _ = web.Client { site: web.site(url) }.request("/healthz", web.Request {})
-  if exec.stop(server, :term, 10s) is not :exited(0) { panic("the server didn't stop cleanly") }
+}
+
+fn sign_in(route: Str, name: Str) -> Client {
+  url = settings.url("URL") else panic("URL isn't set")
+  var client = Client { site: web.site(url) }
+  token = client.post_json<Token>("/{route}", json.encode(Login {
+    name,
+    password: "a long password",
+  })).token
+
+  client.auth = web.bearer_from_secret(copy token, url)
+  client
+}
+
+// Returns the season's id, once it's drawn.
+fn run_season(organizer: Client, members: [Client], shape: Shape) -> Text {
+  terms = Terms {
+    name: shape.name,
+    closes_at: Clock.now() + 1h,
+    regions: List.filled_by(choice_count, at => long_name("region", at)),
+    providers: List.filled_by(choice_count, at => long_name("provider", at)),
+  }
+
+  id = organizer.post_json<Season>("/seasons", json.encode(terms)).id
+  for at, member in members {
+    _ = member.request("/seasons/{id}/declaration", web.Request {
+      method: "PUT",
+      body: :json(json.encode(form_of(at, shape))),
+    })
+  }
+
+  closed_at = Clock.monotonic()
+  _ = organizer.request("/seasons/{id}/close", web.Request { method: "POST" })
+  while organizer.get_json<Season>("/seasons/{id}").status != "drawn" {
+    if Clock.monotonic() - closed_at > 2m { panic("the draw didn't finish") }
+    _ = tasks.sleep(100ms)
+  }
+
+  Console.print("The {shape.name} season was drawn in {Clock.monotonic() - closed_at}.")
+  id
+}
+
+fn check_results(member: Client, id: Str, offered_gb: Int, is_roomy: Bool) {
+  list = member.get_json<PlacementList>("/seasons/{id}/placements")
+  if list.backups.size != backup_count { panic("a backup isn't listed") }
+  if list.hosting_gb > offered_gb { panic("a host has too much") }
+  if list.backups.sum(placed => placed.size_gb * placed.copies.size) > offered_gb {
+    panic("a member receives too much")
+  }
+
+  for Placed { copies, copies_missing, .. } in list.backups {
+    if copies.size + copies_missing != copy_count { panic("a shortage isn't reported") }
+    if is_roomy and copies_missing > 0 { panic("a backup is needlessly short") }
+    if Set.of(copies.map(site => site.region)).size != copies.size { panic("a region is shared") }
+    if Set.of(copies.map(site => site.provider)).size != copies.size {
+      panic("a provider is shared")
+    }
+  }
+}
+
+fn main() {
+  var server = start(), members = List<Client>()
+  organizer = sign_in("login", "olga")
+  for at in 0..member_count {
+    // One address may only sign up about 300 members at once, and a restart forgets the count.
+    if at % 250 == 0 { restart(edit server) }
+    members.push(sign_in("join", long_name("member", at)))
+  }
+
+  for shape in Shape.all {
+    id = run_season(organizer, members, shape)
+    restart(edit server)
+    for at, member in members {
+      check_results(member, id, form_of(at, shape).offered_gb, shape.is_roomy)
+    }
+
+    asked_at = Clock.monotonic()
+    for route in ["placements", "report"] { _ = members[0].get("/seasons/{id}/{route}") }
+    Console.print("Its longest list and report were read in {Clock.monotonic() - asked_at}.")
+  }
+
+  if exec.stop(server, :term, 30s) is not :exited(0) { panic("the server didn't stop cleanly") }
 }
