@@ -261,6 +261,19 @@ test "when a member leaves, what they hosted is short and what they stored is re
   })
 }
 
+test "a member who sits out is told what has ended, and gets no all-clear" with scenarios {
+  with_server(() => {
+    Trio { path, olga, ann, .. } = Trio()
+    close_and_draw(olga, path)
+    next = open_season(olga)
+    close_and_draw(olga, next)
+
+    list = ann.get("{next}/placements")
+    expect list.int_at("no_longer_stored.size") == 2 and list.int_at("no_longer_hosting.size") == 2
+    expect ann.get("{next}/report").status() == 404
+  })
+}
+
 test "the next season keeps the same hosts, though a roomier one has joined" with scenarios {
   with_server(() => {
     trio = Trio()

@@ -50,4 +50,4 @@ test "a backup can be short for two reasons" {
   expect status.copies_missing == 2 and status.short_because == [:no_host_found, :host_left]
 }
 
-test "a member who sat out has nothing to lose" { expect summary(Placements {}, :region) == [] }
+test "a member who sat out has no outages" { expect summary(Placements {}, :region) == [] }

@@ -32,6 +32,7 @@ pub fn run(entrants: [Entrant], previous: Map<Text, Placements>) -> Map<Text, Pl
 
   // Those who sit this season out are told what has ended too.
   for member_id, before in previous {
+    if before.backups.is_empty() and before.hosting.is_empty() { continue }
     edit now = outcome.get_or_insert(member_id, Placements {})
     now.no_longer_stored = ended(before.stored(), now.stored())
     now.no_longer_hosting = ended(before.hosting, now.hosting)

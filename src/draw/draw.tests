@@ -57,3 +57,7 @@ test "a copy moves when its host sits out, shrinks or avoids its owner" {
 test "an owner who sits out is told that their copies have ended" {
   expect run([], first_season())["ann"] == Placements { no_longer_stored: [photos_with("bo")] }
 }
+
+test "a member who goes on sitting out gets no more lists" {
+  expect run([], run([], first_season())).is_empty()
+}

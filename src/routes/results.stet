@@ -61,6 +61,10 @@ data OutageReport is Json {
 
 fn show_report(caller: SignedIn<Text>, id: Str) -> OutageReport {
   (own, departed) = look_up(caller, id)
+
+  // An empty report would read as if nothing were at risk.
+  if own.home is none { fail error.not_found("you didn't declare this season") }
+
   OutageReport {
     short_backups: report.statuses(own.backups, departed)
       .filter(status => status.copies_missing > 0),
