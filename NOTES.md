@@ -9,6 +9,8 @@
   offered. Every copy counts, so three copies of 100 GB need an offer of 300 GB.
 - **Which wins when space is short, an existing arrangement or a backup with fewer copies?** Taken as
   the backup with fewer copies: an old third copy gives way to a newcomer's first.
+- **Does a declaration carry over to the next season?** Taken as no. A member who doesn't declare
+  loses their copies and hosts none, so closing a season before anyone has declared ends them all.
 
 ## Rules that must always hold
 1. Two copies of my backup never share a region or a provider.
@@ -17,4 +19,33 @@
 4. If my backup is short of copies, I'm always told so.
 5. I never host for, or am hosted by, someone I avoid, and my copies are never at my own house.
 6. Nobody else, not even the organizer, can read or change my declaration or my placement list.
+   My hosts learn only my name and each hosted backup's name and size, and those I host learn my
+   name, region and provider.
 7. A season is drawn once, from what was declared before it closed, and the draw never changes.
+
+## Other rules
+- One server is one club, and a season opens only once the last is drawn.
+- Members choose a region and a provider from the season's lists, so that two spellings can't pass
+  for two providers. While the season is open, the organizer can add to those lists but not remove.
+- A copy goes whole to one host. Sizes are whole gigabytes of 10^9 bytes, and fractions are refused.
+- An offer or a backup is at most 10,000,000 GB, and a speed at most 1,000,000 Mbps. A name is at most
+  64 bytes. A season lists up to 200 regions and 200 providers, and a member avoids up to 200 people.
+- A declaration that asks for more than it offers is accepted, and its backups come out short.
+- Only a current member can be named in `avoid`, which follows their account and not their name.
+- A backup is known across seasons by its name, ignoring case. A renamed backup is a new one.
+- Every backup has its chance of a first copy before any gets a second. Within a round, existing
+  copies go first, then backups in the order that their owners listed them, then the larger. Ties go
+  by lot.
+- When existing copies no longer all fit, the larger stays, and then the slower uploader's.
+- A new copy goes, in order of preference, where it displaces no existing copy, where it shares
+  neither region nor provider with its owner, to a host that uploads at least as fast as its owner,
+  and to the host with the most room.
+- An existing copy may be moved to let some backup have one more.
+- A kept copy's `upload_gb` is what the backup has grown by. `upload_minutes` assumes the owner's full
+  speed, one copy at a time.
+- The report covers the regions and providers of a member's home and hosts. A backup survives if a
+  copy or the original at home is outside the outage.
+- A member who sits a season out gets a list of what has ended, and no report.
+- Leaving the club deletes a member's declarations and lists. Copies that they hosted count as
+  missing at once, and are replaced at the next draw. Their buddies' stored lists still mention them.
+- If the organizer's account is lost, starting the server with a new `ORGANIZER_NAME` adds another.
