@@ -209,6 +209,20 @@ test "each member gets their own placement list once the season is drawn" with s
   })
 }
 
+test "a copy is shown with its host's region and provider, and the owner's time to upload it"
+    with scenarios {
+  with_server(() => {
+    Trio { path, olga, ann, bo, cy } = Trio()
+    expect cy.delete("{path}/declaration").status() == 204
+    expect declare(bo, path, offer("South", "Fiber").replace("20", "400")).status() == 200
+    close_and_draw(olga, path)
+    expect ann.get("{path}/placements").json_at("backups.0.copies")
+      == `[{"host":"bo","region":"South","provider":"Fiber","upload_gb":100,"upload_minutes":667}]`
+    expect bo.get("{path}/placements").json_at("backups.0.copies")
+      == `[{"host":"ann","region":"North","provider":"Cable","upload_gb":100,"upload_minutes":34}]`
+  })
+}
+
 test "the report says what each outage would leave" with scenarios {
   with_server(() => {
     Trio { path, olga, ann, .. } = Trio()

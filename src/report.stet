@@ -25,22 +25,57 @@ pub data BackupStatus {
 
 pub BackupStatus is Json
 
+spec fn is_held(replica: Replica, departed: Set<Text>) -> Bool { not departed.has(replica.host.id) }
+
 spec fn copies_held(placed: PlacedBackup, departed: Set<Text>) -> Int {
-  placed.replicas.count(replica => not departed.has(replica.host.id))
+  placed.replicas.count(replica => is_held(replica, departed))
 }
 
 // Whether `status` says how many copies the backup lacks, with a reason just if it lacks any.
 spec fn tells_shortage(status: BackupStatus, placed: PlacedBackup, departed: Set<Text>) -> Bool {
   held = copies_held(placed, departed)
   status.name == placed.backup.name
+    and status.size_gb == placed.backup.size_gb
+    and status.copies_wanted == placed.backup.copies
     and status.copies.size == held
     and status.copies_missing == placed.backup.copies - held
     and status.short_because.is_empty() == (held >= placed.backup.copies)
 }
 
+spec fn tells_reasons(status: BackupStatus, placed: PlacedBackup, departed: Set<Text>) -> Bool {
+  was_drawn_short = placed.replicas.size < placed.backup.copies
+  status.short_because.has(:no_host_found) == (was_drawn_short and placed.offer_covers_more)
+    and status.short_because.has(:offer_too_small)
+      == (was_drawn_short and not placed.offer_covers_more)
+    and status.short_because.has(:host_left)
+      == (copies_held(placed, departed) < placed.replicas.size)
+}
+
+spec fn describes(shown: CopyStatus, replica: Replica) -> Bool {
+  shown.host == replica.host.name
+    and shown.region == replica.site.region
+    and shown.provider == replica.site.provider
+    and shown.upload_gb == replica.upload_gb
+    and shown.upload_minutes == replica.upload_minutes
+}
+
+// Whether `status` shows each copy that's still held as it was drawn, and no others.
+spec fn tells_copies(status: BackupStatus, placed: PlacedBackup, departed: Set<Text>) -> Bool {
+  (every replica in placed.replicas {
+    if is_held(replica, departed) {
+      any shown in status.copies { describes(shown, replica) }
+    }
+  })
+    and every shown in status.copies {
+      any replica in placed.replicas { is_held(replica, departed) and describes(shown, replica) }
+    }
+}
+
 pub fn statuses(backups: [PlacedBackup], departed: Set<Text>) -> List<BackupStatus> {
   claim result.size == backups.size
   claim every at in 0..backups.size { tells_shortage(result[at], backups[at], departed) }
+  claim every at in 0..backups.size { tells_reasons(result[at], backups[at], departed) }
+  claim every at in 0..backups.size { tells_copies(result[at], backups[at], departed) }
 
   backups.map(placed => status_of(placed, departed))
 }
