@@ -257,6 +257,35 @@ test "a backup that's short is reported, with the reason" with scenarios {
   })
 }
 
+test "a backup with no copies at all is reported as short, and as lost with the home"
+    with scenarios {
+  with_server(() => {
+    Trio { path, olga, ann, .. } = Trio()
+    expect declare(ann, path, offer("North", "Cable", avoid: ["bo", "cy"])).status() == 200
+    close_and_draw(olga, path)
+    report = ann.get("{path}/report")
+    expect report.int_at("short_backups.0.copies_missing") == 2
+    expect report.json_at("region_outages")
+      == `[{"name":"North","home_is_down":true,"backups":[{"name":"photos","copies_left":0,"survives":false}]}]`
+  })
+}
+
+test "a copy at a departed host survives no outage" with scenarios {
+  with_server(() => {
+    Trio { path, olga, ann, bo, cy } = Trio()
+    expect declare(cy, path, offer("North", "Cable")).status() == 200
+    close_and_draw(olga, path)
+    expect bo.delete("/me").status() == 204
+
+    report = ann.get("{path}/report")
+    for outages in ["region_outages", "provider_outages"] {
+      expect report.int_at("{outages}.size") == 1
+      expect report.json_at("{outages}.0.backups")
+        == `[{"name":"photos","copies_left":0,"survives":false}]`
+    }
+  })
+}
+
 test "when a member leaves, what they hosted is short and what they stored is released"
     with scenarios {
   with_server(() => {

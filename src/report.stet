@@ -130,15 +130,81 @@ fn OutageKind.of(self, site: Site) -> Text {
   }
 }
 
-// What would be left if each region, or each provider, that the member depends on went down.
-pub fn outages(own: Placements, departed: Set<Text>, kind: OutageKind) -> List<Outage> {
-  home = own.home else return []
-  var names = Set.of([kind.of(home)])
-  for placed in own.backups {
-    for replica in held_replicas(placed, departed) { names.add(kind.of(replica.site)) }
+spec fn is_hit(site: Site, kind: OutageKind, name: Text) -> Bool {
+  if kind is :region { site.region == name } else { site.provider == name }
+}
+
+// Whether `outage` says what it would leave of every backup.
+spec fn tells_survival(
+  outage: Outage,
+  own: Placements,
+  departed: Set<Text>,
+  kind: OutageKind,
+) -> Bool {
+  outage.home_is_down == (own.home is some(home) and is_hit(home, kind, outage.name))
+    and outage.backups.size == own.backups.size
+    and every at, placed in own.backups {
+      Survival { name, copies_left, survives } = outage.backups[at]
+      name == placed.backup.name
+        and copies_left == placed.replicas.count(replica => {
+          is_held(replica, departed) and not is_hit(replica.site, kind, outage.name)
+        })
+        and survives == (copies_left > 0 or not outage.home_is_down)
+    }
+}
+
+// Whether `listed` has the outage of the member's home and of each host, and is right about each.
+spec fn tells_outages(
+  listed: [Outage],
+  own: Placements,
+  departed: Set<Text>,
+  kind: OutageKind,
+) -> Bool {
+  home = own.home else return listed.size == 0
+  (every outage in listed { tells_survival(outage, own, departed, kind) })
+    and (any outage in listed { is_hit(home, kind, outage.name) })
+    and every placed in own.backups {
+      every replica in placed.replicas {
+        if is_held(replica, departed) {
+          any outage in listed { is_hit(replica.site, kind, outage.name) }
+        }
+      }
+    }
+}
+
+fn names_at_stake(
+  home: Site,
+  backups: [PlacedBackup],
+  departed: Set<Text>,
+  kind: OutageKind,
+) -> List<Text> {
+  claim result.has(kind.of(home))
+  claim every placed in backups {
+    every replica in placed.replicas {
+      if is_held(replica, departed) { result.has(kind.of(replica.site)) }
+    }
   }
 
-  names.keys().sorted().map(name => {
+  var names = Set.of([kind.of(home)])
+  for done, placed in backups {
+    invariant every at in 0..done {
+      every replica in backups[at].replicas {
+        if is_held(replica, departed) { names.has(kind.of(replica.site)) }
+      }
+    }
+
+    names.extend(held_replicas(placed, departed).map(replica => kind.of(replica.site)))
+  }
+
+  names.keys().sorted()
+}
+
+// What would be left if each region, or each provider, that the member depends on went down.
+fn outages(own: Placements, departed: Set<Text>, kind: OutageKind) -> List<Outage> {
+  claim tells_outages(result, own, departed, kind)
+
+  home = own.home else return []
+  names_at_stake(home, own.backups, departed, kind).map(name => {
     home_is_down = kind.of(home) == name
     backups = own.backups.map(placed => {
       copies_left = held_replicas(placed, departed).count(replica => kind.of(replica.site) != name)
@@ -151,4 +217,37 @@ pub fn outages(own: Placements, departed: Set<Text>, kind: OutageKind) -> List<O
 
     Outage { name, home_is_down, backups }
   })
+}
+
+pub data OutageReport {
+  short_backups: List<BackupStatus>,
+  region_outages: List<Outage>,
+  provider_outages: List<Outage>,
+}
+
+pub OutageReport is Json
+
+// Whether `listed` has every backup that lacks a copy, and no other.
+spec fn tells_short_backups(listed: [BackupStatus], own: Placements, departed: Set<Text>) -> Bool {
+  (every placed in own.backups {
+    if copies_held(placed, departed) < placed.backup.copies {
+      any status in listed { tells_shortage(status, placed, departed) }
+    }
+  })
+    and every status in listed {
+      status.copies_missing > 0
+        and any placed in own.backups { tells_shortage(status, placed, departed) }
+    }
+}
+
+pub fn outage_report(own: Placements, departed: Set<Text>) -> OutageReport {
+  claim tells_short_backups(result.short_backups, own, departed)
+  claim tells_outages(result.region_outages, own, departed, :region)
+  claim tells_outages(result.provider_outages, own, departed, :provider)
+
+  OutageReport {
+    short_backups: statuses(own.backups, departed).filter(status => status.copies_missing > 0),
+    region_outages: outages(own, departed, :region),
+    provider_outages: outages(own, departed, :provider),
+  }
 }

@@ -5,7 +5,7 @@ import server/http { SignedIn }
 import server/verbs { Verbs }
 import /src/access
 import /src/placement { Arrangement, Placements }
-import /src/report { BackupStatus, Outage }
+import /src/report { BackupStatus, OutageReport }
 import /src/state { database }
 
 pub fn add_routes(edit router: http.Router<Text>) {
@@ -53,22 +53,11 @@ fn show_placements(caller: SignedIn<Text>, id: Str) -> PlacementList {
   }
 }
 
-data OutageReport is Json {
-  short_backups: List<BackupStatus>,
-  region_outages: List<Outage>,
-  provider_outages: List<Outage>,
-}
-
 fn show_report(caller: SignedIn<Text>, id: Str) -> OutageReport {
   (own, departed) = look_up(caller, id)
 
   // An empty report would read as if nothing were at risk.
   if own.home is none { fail error.not_found("you didn't declare this season") }
 
-  OutageReport {
-    short_backups: report.statuses(own.backups, departed)
-      .filter(status => status.copies_missing > 0),
-    region_outages: report.outages(own, departed, :region),
-    provider_outages: report.outages(own, departed, :provider),
-  }
+  report.outage_report(own, departed)
 }
