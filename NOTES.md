@@ -5,6 +5,7 @@
   or provider, since that beats having no copy, but the draw prefers one that doesn't.
 - **How private are a host's region and provider?** An outage report can't be given without them, so
   an owner learns those of their own hosts. Nobody is shown anyone else's offer, speed or avoid list.
+  But those decide who is matched with whom, so a member can still make guesses from that.
 - **Does "offered others" mean what was offered, or what others ended up using?** Taken as what was
   offered. Every copy counts, so three copies of 100 GB need an offer of 300 GB.
 - **Which wins when space is short, an existing arrangement or a backup with fewer copies?** Taken as
@@ -43,6 +44,8 @@
 - An existing copy may be moved to let some backup have one more.
 - A kept copy's `upload_gb` is what the backup has grown by. `upload_minutes` assumes the owner's full
   speed, one copy at a time.
+- A backup's `copies`, and `no_longer_stored`, are in order of the hosts' names, since the draw's order
+  would give away which host is faster or has more room.
 - The report covers the regions and providers of a member's home and hosts. A backup survives if a
   copy or the original at home is outside the outage.
 - A member who sits a season out gets a list of what has ended, and no report.

@@ -223,6 +223,37 @@ test "a copy is shown with its host's region and provider, and the owner's time 
   })
 }
 
+// In both worlds, each of the three hosts the other two. Ann is the slowest and smallest host in
+// one, and the fastest and roomiest in the other. Nobody declares in the second season, which
+// lists every copy as ended.
+test "Ann's buddies can't tell her speed, her offer, whom she avoids or what they don't host"
+    with scenarios {
+  modest = offer("North", "Cable").replace("20", "1").replace("500", "200")
+  generous = offer("North", "Cable", avoid: ["olga"])
+    .replace("20", "900")
+    .replace("500", "9000")
+    .replace("100", `100,"copies":3},{"name":"films","size_gb":800`)
+
+  two_worlds.run(with_server, worlds => {
+    Trio { path, olga, ann, bo, cy } = Trio()
+    _ = worlds.secretly_either(
+      owner: ann,
+      outsiders: [bo, cy, olga],
+      () => declare(ann, path, modest),
+      () => declare(ann, path, generous),
+    )
+
+    for (buddy, body) in [(bo, offer("South", "Fiber")), (cy, offer("East", "Phone"))] {
+      expect buddy.delete("{path}/declaration").status() == 204
+      expect declare(buddy, path, body).status() == 200
+    }
+
+    close_and_draw(olga, path)
+    expect hosts_of(bo, path) == ["ann", "cy"] and hosts_of(ann, path) == ["bo", "cy"]
+    close_and_draw(olga, open_season(olga))
+  })
+}
+
 test "the report says what each outage would leave" with scenarios {
   with_server(() => {
     Trio { path, olga, ann, .. } = Trio()

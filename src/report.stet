@@ -97,7 +97,8 @@ fn status_of(placed: PlacedBackup, departed: Set<Text>) -> BackupStatus {
     copies_wanted: backup.copies,
     copies_missing: backup.copies - held.size,
     short_because,
-    copies: held.map(copy_status),
+    // The draw's order would tell the owner which host is faster or has more room.
+    copies: held.map(copy_status).sorted_by(shown => shown.host[..]),
   }
 }
 

@@ -46,7 +46,8 @@ fn show_placements(caller: SignedIn<Text>, id: Str) -> PlacementList {
   abandoned = own.hosting.filter(hosted => departed.has(hosted.buddy.id))
   PlacementList {
     backups: report.statuses(own.backups, departed),
-    no_longer_stored: own.no_longer_stored.map(view),
+    // Like a backup's copies, these mustn't be in the order in which the draw preferred the hosts.
+    no_longer_stored: own.no_longer_stored.map(view).sorted_by(shown => shown.member[..]),
     hosting: hosting.map(view),
     hosting_gb: hosting.sum(hosted => hosted.size_gb),
     no_longer_hosting: (own.no_longer_hosting + abandoned).map(view),
