@@ -71,16 +71,29 @@ spec fn tells_copies(status: BackupStatus, placed: PlacedBackup, departed: Set<T
     }
 }
 
+pub spec fn tells_backups(
+  listed: [BackupStatus],
+  backups: [PlacedBackup],
+  departed: Set<Text>,
+) -> Bool {
+  listed.size == backups.size and every at, placed in backups {
+    tells_shortage(listed[at], placed, departed)
+      and tells_reasons(listed[at], placed, departed)
+      and tells_copies(listed[at], placed, departed)
+  }
+}
+
 pub fn statuses(backups: [PlacedBackup], departed: Set<Text>) -> List<BackupStatus> {
-  claim result.size == backups.size
-  claim every at in 0..backups.size { tells_shortage(result[at], backups[at], departed) }
-  claim every at in 0..backups.size { tells_reasons(result[at], backups[at], departed) }
-  claim every at in 0..backups.size { tells_copies(result[at], backups[at], departed) }
+  claim tells_backups(result, backups, departed)
 
   backups.map(placed => status_of(placed, departed))
 }
 
 fn status_of(placed: PlacedBackup, departed: Set<Text>) -> BackupStatus {
+  claim tells_shortage(result, placed, departed)
+  claim tells_reasons(result, placed, departed)
+  claim tells_copies(result, placed, departed)
+
   PlacedBackup { backup, replicas, offer_covers_more } = placed
   held = held_replicas(placed, departed)
 
@@ -241,10 +254,14 @@ spec fn tells_short_backups(listed: [BackupStatus], own: Placements, departed: S
     }
 }
 
+pub spec fn is_true_to(sent: OutageReport, own: Placements, departed: Set<Text>) -> Bool {
+  tells_short_backups(sent.short_backups, own, departed)
+    and tells_outages(sent.region_outages, own, departed, :region)
+    and tells_outages(sent.provider_outages, own, departed, :provider)
+}
+
 pub fn outage_report(own: Placements, departed: Set<Text>) -> OutageReport {
-  claim tells_short_backups(result.short_backups, own, departed)
-  claim tells_outages(result.region_outages, own, departed, :region)
-  claim tells_outages(result.provider_outages, own, departed, :provider)
+  claim is_true_to(result, own, departed)
 
   OutageReport {
     short_backups: statuses(own.backups, departed).filter(status => status.copies_missing > 0),

@@ -1,64 +1,81 @@
-// A member reads what the draw gave them.
+// A member reads what the draw gave them. The handlers only pass their inputs on, so that the
+// claims here cover the whole reply.
 import error
-import json { Json }
 import server/http { SignedIn }
+import server/members { Members }
 import server/verbs { Verbs }
 import /src/access
-import /src/placement { Arrangement, Placements }
-import /src/report { BackupStatus, OutageReport }
-import /src/state { database }
+import /src/placement { Placements }
+import /src/placement_list { PlacementList }
+import /src/report { OutageReport }
+import /src/state { database, State }
 
 pub fn add_routes(edit router: http.Router<Text>) {
   router.read("GET /seasons/:id/placements", show_placements)
   router.read("GET /seasons/:id/report", show_report)
 }
 
-// Returns the caller's placements, and the ids of those in them who have since left the club.
-fn look_up(caller: SignedIn<Text>, season_id: Str) -> (Placements, Set<Text>) {
-  (state, club) = (database.state(), database.members())
-  if error.found(state.seasons.get(season_id)).status is not :drawn {
-    fail error.conflict("the season hasn't been drawn yet", code: "not_drawn")
-  }
-
-  own = error.found(access.own_placements(state, caller, season_id))
-  buddies = (own.stored() + own.hosting).map(arrangement => arrangement.buddy.id)
-  (own, Set.of(buddies.filter(id => club.get(id) is none)))
-}
-
-data ArrangementView { member: Text, backup: Text, size_gb: Int }
-
-fn view(arrangement: Arrangement) -> ArrangementView {
-  Arrangement { buddy, backup, size_gb } = arrangement
-  ArrangementView { member: buddy.name, backup, size_gb }
-}
-
-data PlacementList is Json {
-  backups: List<BackupStatus>,
-  no_longer_stored: List<ArrangementView>,
-  hosting: List<ArrangementView>,
-  hosting_gb: Int,
-  no_longer_hosting: List<ArrangementView>,
-}
-
 fn show_placements(caller: SignedIn<Text>, id: Str) -> PlacementList {
-  (own, departed) = look_up(caller, id)
-  hosting = own.hosting.filter(hosted => not departed.has(hosted.buddy.id))
-  abandoned = own.hosting.filter(hosted => departed.has(hosted.buddy.id))
-  PlacementList {
-    backups: report.statuses(own.backups, departed),
-    // Like a backup's copies, these mustn't be in the order in which the draw preferred the hosts.
-    no_longer_stored: own.no_longer_stored.map(view).sorted_by(shown => shown.member[..]),
-    hosting: hosting.map(view),
-    hosting_gb: hosting.sum(hosted => hosted.size_gb),
-    no_longer_hosting: (own.no_longer_hosting + abandoned).map(view),
-  }
+  list_for(database.state(), database.members(), caller, id)
 }
 
 fn show_report(caller: SignedIn<Text>, id: Str) -> OutageReport {
-  (own, departed) = look_up(caller, id)
+  report_for(database.state(), database.members(), caller, id)
+}
+
+spec fn is_drawn(state: State, season_id: Str) -> Bool {
+  state.seasons.row(season_id)?.status == :drawn
+}
+
+fn list_for(state: State, club: Members, caller: SignedIn<Text>, season_id: Str) -> PlacementList {
+  claim if is_drawn(state, season_id)
+      and access.own_placements(state, caller, season_id) is some(own) {
+    succeeds and placement_list.is_true_to(result, own, departed_buddies(own, club))
+  } else {
+    fails
+  }
+
+  own = look_up(state, caller, season_id)
+  PlacementList(own, departed_buddies(own, club))
+}
+
+fn report_for(state: State, club: Members, caller: SignedIn<Text>, season_id: Str) -> OutageReport {
+  claim if is_drawn(state, season_id)
+      and access.own_placements(state, caller, season_id) is some(own)
+      and own.home is not none {
+    succeeds and report.is_true_to(result, own, departed_buddies(own, club))
+  } else {
+    fails
+  }
+
+  own = look_up(state, caller, season_id)
 
   // An empty report would read as if nothing were at risk.
   if own.home is none { fail error.not_found("you didn't declare this season") }
 
-  report.outage_report(own, departed)
+  report.outage_report(own, departed_buddies(own, club))
+}
+
+fn look_up(state: State, caller: SignedIn<Text>, season_id: Str) -> Placements {
+  if error.found(state.seasons.get(season_id)).status is not :drawn {
+    fail error.conflict("the season hasn't been drawn yet", code: "not_drawn")
+  }
+
+  error.found(access.own_placements(state, caller, season_id))
+}
+
+// The ids of the member's hosts and guests who have since left the club.
+fn departed_buddies(own: Placements, club: Members) -> Set<Text> {
+  claim every placed in own.backups {
+    every replica in placed.replicas {
+      result.has(replica.host.id) == (club.get(replica.host.id) is none)
+    }
+  }
+
+  claim every hosted in own.hosting {
+    result.has(hosted.buddy.id) == (club.get(hosted.buddy.id) is none)
+  }
+
+  buddies = (own.stored() + own.hosting).map(arrangement => arrangement.buddy.id)
+  Set.of(buddies.filter(id => club.get(id) is none))
 }
