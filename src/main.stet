@@ -11,6 +11,7 @@ import server/private_rows
 import server/saved_state
 import ./access
 import ./closing
+import ./privacy
 import ./routes/accounts
 import ./routes/declarations
 import ./routes/results

@@ -9,7 +9,7 @@ import /src/access
 import /src/declaration { Backups, Declaration, Gigabytes, Person, Site, UploadMbps }
 import /src/label { Label }
 import /src/season { Terms }
-import /src/state { database }
+import /src/state { database, State }
 
 pub fn add_routes(edit router: http.Router<Text>) {
   router.read("GET /seasons/:id/declaration", show)
@@ -63,7 +63,8 @@ fn person_to_avoid(name: Str, club: Members) -> Person {
 
 // `needed_gb` is the offer that it takes to be allowed every copy. It lets a member see that theirs
 // is too small while they can still change it.
-data DeclarationView is Json { declaration: Form, needed_gb: Int }
+pub type DeclarationView { declaration: Form, needed_gb: Int }
+DeclarationView is Json
 
 fn view(declared: Declaration) -> DeclarationView {
   needed_gb = declared.backups.sum(backup => backup.size_gb * backup.copies)
@@ -71,7 +72,11 @@ fn view(declared: Declaration) -> DeclarationView {
 }
 
 fn show(caller: SignedIn<Text>, id: Str) -> DeclarationView {
-  view(error.found(access.own_declaration(database.state(), caller, id)))
+  view_for(database.state(), caller, id)
+}
+
+pub fn view_for(state: State, caller: SignedIn<Text>, season_id: Str) -> DeclarationView {
+  view(error.found(access.own_declaration(state, caller, season_id)))
 }
 
 fn declare(caller: SignedIn<Text>, request: Request, id: Str, form: Form) -> Response {

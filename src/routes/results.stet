@@ -27,7 +27,12 @@ spec fn is_drawn(state: State, season_id: Str) -> Bool {
   state.seasons.row(season_id)?.status == :drawn
 }
 
-fn list_for(state: State, club: Members, caller: SignedIn<Text>, season_id: Str) -> PlacementList {
+pub fn list_for(
+  state: State,
+  club: Members,
+  caller: SignedIn<Text>,
+  season_id: Str,
+) -> PlacementList {
   claim if is_drawn(state, season_id)
       and access.own_placements(state, caller, season_id) is some(own) {
     succeeds and placement_list.is_true_to(result, own, departed_buddies(own, club))
@@ -39,7 +44,12 @@ fn list_for(state: State, club: Members, caller: SignedIn<Text>, season_id: Str)
   PlacementList(own, departed_buddies(own, club))
 }
 
-fn report_for(state: State, club: Members, caller: SignedIn<Text>, season_id: Str) -> OutageReport {
+pub fn report_for(
+  state: State,
+  club: Members,
+  caller: SignedIn<Text>,
+  season_id: Str,
+) -> OutageReport {
   claim if is_drawn(state, season_id)
       and access.own_placements(state, caller, season_id) is some(own)
       and own.home is not none {
