@@ -38,6 +38,13 @@ pub type Board {
       and @balances[at].allowance_gb == @households[at].offered_gb - received_gb(@backups, at)
   }
 
+// Whether this is a draw among these households, for these needs.
+pub spec fn Board.is_for(self, households: [Household], needs: [Need]) -> Bool {
+  identical(@households, households)
+    and @backups.size == needs.size
+    and every at, need in needs { @backups[at].need == need }
+}
+
 spec fn is_well_placed(entry: Entry, households: [Household]) -> Bool {
   (owner, hosts) = (entry.need.owner, entry.hosts)
   owner < households.size

@@ -22,6 +22,9 @@ type Search {
 
 // Ties go to the household or the backup that's listed first.
 pub fn assign(households: [Household], needs: [Need]) -> Board {
+  // The board's own claims would also hold of one whose offers or sizes had been changed.
+  claim result.is_for(households, needs)
+
   turns = turn_order(needs)
   var search = Search(Board(households, needs))
 
