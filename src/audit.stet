@@ -3,6 +3,7 @@
 // Keep it independent of src/draw.
 import ./declaration { Declaration }
 import ./placement { PlacedBackup, Placements }
+import ./rules
 
 pub type Fault =
   | backups_differ
@@ -15,6 +16,8 @@ pub type Fault =
 
 // Both maps are keyed by member id.
 pub fn find_fault(declarations: Map<Text, Declaration>, outcome: Map<Text, Placements>) -> Fault? {
+  claim if result is none { rules.are_kept(declarations, outcome) }
+
   if not declarations.all((id, _) => outcome.has(id)) { return :backups_differ }
   for id, placements in outcome {
     declared = declarations.get(id)
@@ -39,6 +42,8 @@ fn backup_fault(
   placed: PlacedBackup,
   declarations: Map<Text, Declaration>,
 ) -> Fault? {
+  claim (result is none) == rules.is_well_placed(owner_id, placed, declarations)
+
   for at, replica in placed.replicas {
     host = declarations.get(replica.host.id) else return :unknown_host
     if host.site != replica.site { return :unknown_host }

@@ -26,6 +26,9 @@ pub data Placements {
 
 // The member's copies at other houses.
 pub fn Placements.stored(self) -> List<Arrangement> {
+  claim result.sum(each => each.size_gb)
+    == @backups.sum(placed => placed.backup.size_gb * placed.replicas.size)
+
   @backups.flat_map(placed => placed.replicas.map(replica => {
     Arrangement { buddy: replica.host, backup: placed.backup.name, size_gb: placed.backup.size_gb }
   }))
