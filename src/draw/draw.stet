@@ -1,4 +1,6 @@
 // Turns a season's declarations into each member's placements.
+part draw_proof
+
 import /src/declaration { Backup, Declaration, Gigabytes, Person, UploadMbps }
 import /src/label
 import /src/placement { Arrangement, PlacedBackup, Placements, Replica }
@@ -15,46 +17,46 @@ data Wish { owner: Size, backup: Backup, former: PlacedBackup? }
 // `previous` is the last season's result. Both are keyed by member id. Ties go to the entrant who
 // is listed first.
 pub fn run(entrants: [Entrant], previous: Map<Text, Placements>) -> Map<Text, Placements> {
-  var positions = Map<Text, Size>(), wishes = List<Wish>()
-  for owner, entrant in entrants {
-    positions[entrant.person.id] = owner
-    for backup in entrant.declared.backups {
-      wishes.push(Wish {
-        owner,
-        backup,
-        former: previous.get(entrant.person.id)?.backup_named(backup.name),
-      })
-    }
-  }
-
+  positions = positions_by(entrants, entrant => entrant.person.id)
+  wishes = wishes_of(entrants, previous)
   drawn = search.assign(households(entrants, positions), wishes.map(wish => wish.need(positions)))
-  var outcome = placements(entrants, wishes, drawn)
-
-  // Those who sit this season out are told what has ended too.
-  for member_id, before in previous {
-    if before.backups.is_empty() and before.hosting.is_empty() { continue }
-    edit now = outcome.get_or_insert(member_id, Placements {})
-    now.no_longer_stored = ended(before.stored(), now.stored())
-    now.no_longer_hosting = ended(before.hosting, now.hosting)
-  }
-
+  var outcome = by_member(entrants, placements(entrants, wishes, drawn))
+  add_endings(edit outcome, previous)
   outcome
 }
 
+// For each key, the position of an entrant who has it.
+fn positions_by(entrants: [Entrant], key: fn(Entrant) -> Text) -> Map<Text, Size> {
+  Map.of_pairs(List.filled_by(entrants.size, at => (key(entrants[at]), at)))
+}
+
+fn wishes_of(entrants: [Entrant], previous: Map<Text, Placements>) -> List<Wish> {
+  claim are_wishes_of(result, entrants)
+
+  var wishes = List<Wish>()
+  for owner, entrant in entrants {
+    invariant every wish in wishes { wish.owner < owner }
+    invariant every at in 0..owner { backups_of(wishes, at) == entrants[at].declared.backups }
+
+    wishes.append(entrant.declared.backups.map(backup => {
+      Wish { owner, backup, former: previous.get(entrant.person.id)?.backup_named(backup.name) }
+    }))
+  }
+
+  wishes
+}
+
 fn households(entrants: [Entrant], positions: Map<Text, Size>) -> List<Household> {
-  var numbers = Map<Text, Int>()
+  claim if are_positions_of(positions, entrants) { are_households_of(result, entrants) }
+
+  regions = positions_by(entrants, entrant => entrant.declared.site.region)
+  providers = positions_by(entrants, entrant => entrant.declared.site.provider)
   entrants.map(entrant => {
     Declaration { offered_gb, upload_mbps, site, avoid, .. } = entrant.declared
-    region = number_for(site.region, edit numbers)
-    provider = number_for(site.provider, edit numbers)
+    (region, provider) = (regions[site.region], providers[site.provider])
     avoided: List<Int> = avoid.filter_map(person => positions.get(person.id))
     Household { region, provider, offered_gb, upload_mbps, avoids: Set.of(avoided) }
   })
-}
-
-fn number_for(name: Str, edit numbers: Map<Text, Int>) -> Int {
-  next = numbers.size
-  numbers.get_or_insert(name, next)
 }
 
 fn Wish.need(self, positions: Map<Text, Size>) -> Need {
@@ -79,36 +81,50 @@ fn minutes_to_send(size_gb: Gigabytes, upload_mbps: UploadMbps) -> Int {
   (size_gb * megabits_per_gb).ceil_div(upload_mbps * 60)
 }
 
-fn placements(entrants: [Entrant], wishes: [Wish], drawn: Board) -> Map<Text, Placements> {
-  var outcome =
-    Map.of(entrants, entrant => (entrant.person.id, Placements { home: entrant.declared.site }))
+// Returns each entrant's list, in the entrants' order.
+fn placements(entrants: [Entrant], wishes: [Wish], drawn: Board) -> List<Placements> {
+  var lists = entrants.map(entrant => Placements { home: entrant.declared.site })
   for at, wish in wishes {
     owner = entrants[wish.owner]
-    replicas = drawn.backups[at].hosts.map(position => {
-      host = entrants[position]
-      upload_gb = wish.upload_gb(host.person)
-      upload_minutes = minutes_to_send(upload_gb, owner.declared.upload_mbps)
-      Replica { host: host.person, site: host.declared.site, upload_gb, upload_minutes }
-    })
-
+    hosts = drawn.backups[at].hosts
     hosted = Arrangement {
       buddy: owner.person,
       backup: wish.backup.name,
       size_gb: wish.backup.size_gb,
     }
 
-    for replica in replicas { outcome[replica.host.id].hosting.push(hosted) }
+    for host in hosts { lists[host].hosting.push(hosted) }
 
-    placed = PlacedBackup {
+    lists[wish.owner].backups.push(PlacedBackup {
       backup: wish.backup,
-      replicas,
+      replicas: hosts.map(host => wish.replica(owner, entrants[host])),
       offer_covers_more: drawn.offer_covers_more(at),
-    }
-
-    outcome[owner.person.id].backups.push(placed)
+    })
   }
 
+  lists
+}
+
+fn Wish.replica(self, owner: Entrant, host: Entrant) -> Replica {
+  upload_gb = @upload_gb(host.person)
+  upload_minutes = minutes_to_send(upload_gb, owner.declared.upload_mbps)
+  Replica { host: host.person, site: host.declared.site, upload_gb, upload_minutes }
+}
+
+fn by_member(entrants: [Entrant], take lists: List<Placements>) -> Map<Text, Placements> {
+  var outcome = Map<Text, Placements>()
+  for at, list in take lists { outcome[entrants[at].person.id] = list }
   outcome
+}
+
+// Those who sit this season out are told what has ended too.
+fn add_endings(edit outcome: Map<Text, Placements>, previous: Map<Text, Placements>) {
+  for member_id, before in previous {
+    if before.backups.is_empty() and before.hosting.is_empty() { continue }
+    edit now = outcome.get_or_insert(member_id, Placements {})
+    now.no_longer_stored = ended(before.stored(), now.stored())
+    now.no_longer_hosting = ended(before.hosting, now.hosting)
+  }
 }
 
 fn ended(before: [Arrangement], now: [Arrangement]) -> List<Arrangement> {
