@@ -45,7 +45,7 @@ pub spec fn Board.is_for(self, households: [Household], needs: [Need]) -> Bool {
     and every at, need in needs { @backups[at].need == need }
 }
 
-spec fn is_well_placed(entry: Entry, households: [Household]) -> Bool {
+pub spec fn is_well_placed(entry: Entry, households: [Household]) -> Bool {
   (owner, hosts) = (entry.need.owner, entry.hosts)
   owner < households.size
     and hosts.size <= entry.need.copies
@@ -63,11 +63,11 @@ spec fn is_well_placed(entry: Entry, households: [Household]) -> Bool {
     }
 }
 
-spec fn hosted_gb(backups: [Entry], host: Int) -> Int {
+pub spec fn hosted_gb(backups: [Entry], host: Int) -> Int {
   backups.sum(entry => entry.need.size_gb * entry.hosts.count(each => each == host))
 }
 
-spec fn received_gb(backups: [Entry], owner: Int) -> Int {
+pub spec fn received_gb(backups: [Entry], owner: Int) -> Int {
   backups.sum(entry => if entry.need.owner == owner {
     entry.need.size_gb * entry.hosts.size
   } else {

@@ -4,7 +4,8 @@ part draw_proof
 import /src/declaration { Backup, Declaration, Gigabytes, Person, UploadMbps }
 import /src/label
 import /src/placement { Arrangement, PlacedBackup, Placements, Replica }
-import ./board { Board, Household, Need }
+import /src/rules
+import ./board { Board, Entry, Household, Need }
 import ./search
 
 const megabits_per_gb = 8_000
@@ -14,14 +15,49 @@ pub data Entrant { person: Person, declared: Declaration }
 // A declared backup, and where it was last season. `owner` is a position among the entrants.
 data Wish { owner: Size, backup: Backup, former: PlacedBackup? }
 
+// Where a wish's copies go, with the entries for its owner's list and for its hosts' lists.
+data Award { owner: Size, hosts: List<Size>, placed: PlacedBackup, hosted: Arrangement }
+
+// Whether the entrants are just those who declared, each once.
+pub spec fn are_entrants_of(entrants: [Entrant], declarations: Map<Text, Declaration>) -> Bool {
+  has_no_repeats(entrants)
+    and (every entrant in entrants { declarations.get(entrant.person.id) == entrant.declared })
+    and every id, _ in declarations {
+      any entrant in entrants { entrant.person.id == id }
+    }
+}
+
 // `previous` is the last season's result. Both are keyed by member id. Ties go to the entrant who
 // is listed first.
 pub fn run(entrants: [Entrant], previous: Map<Text, Placements>) -> Map<Text, Placements> {
+  claim every declarations: Map<Text, Declaration> {
+    if are_entrants_of(entrants, declarations) { rules.are_kept(declarations, result) }
+  }
+
   positions = positions_by(entrants, entrant => entrant.person.id)
   wishes = wishes_of(entrants, previous)
   drawn = search.assign(households(entrants, positions), wishes.map(wish => wish.need(positions)))
-  var outcome = by_member(entrants, placements(entrants, wishes, drawn))
+  prove if has_no_repeats(entrants) { are_positions_of(positions, entrants) }
+  prove if has_no_repeats(entrants) { is_board_of(drawn, wishes, entrants) }
+
+  awards = awards_of(entrants, wishes, drawn)
+  lists = placements(entrants, awards)
+  spec listed = lists
+  var outcome = by_member(entrants, lists)
   add_endings(edit outcome, previous)
+  prove if has_no_repeats(entrants) { is_keyed_from(outcome, listed, entrants) }
+  prove every declarations: Map<Text, Declaration> {
+    if are_entrants_of(entrants, declarations) { rules.are_kept(declarations, outcome) }
+  } by {
+    prove every at, entrant in entrants {
+      rules.list_keeps_rules(entrant.person.id, listed[at], declarations)
+    } by {
+      list_keeps_rules(declarations, entrants, wishes, drawn, awards, at, listed[at])
+    }
+
+    outcome_keeps_rules(declarations, entrants, listed, outcome)
+  }
+
   outcome
 }
 
@@ -81,28 +117,54 @@ fn minutes_to_send(size_gb: Gigabytes, upload_mbps: UploadMbps) -> Int {
   (size_gb * megabits_per_gb).ceil_div(upload_mbps * 60)
 }
 
-// Returns each entrant's list, in the entrants' order.
-fn placements(entrants: [Entrant], wishes: [Wish], drawn: Board) -> List<Placements> {
-  var lists = entrants.map(entrant => Placements { home: entrant.declared.site })
-  for at, wish in wishes {
+fn awards_of(entrants: [Entrant], wishes: [Wish], drawn: Board) -> List<Award> {
+  claim are_awards_of(result, wishes, drawn, entrants)
+
+  List.filled_by(wishes.size, at => {
+    wish = wishes[at]
     owner = entrants[wish.owner]
     hosts = drawn.backups[at].hosts
+    placed = PlacedBackup {
+      backup: wish.backup,
+      replicas: hosts.map(host => wish.replica(owner, entrants[host])),
+      offer_covers_more: drawn.offer_covers_more(at),
+    }
+
     hosted = Arrangement {
       buddy: owner.person,
       backup: wish.backup.name,
       size_gb: wish.backup.size_gb,
     }
 
-    for host in hosts { lists[host].hosting.push(hosted) }
+    Award { owner: wish.owner, hosts, placed, hosted }
+  })
+}
 
-    lists[wish.owner].backups.push(PlacedBackup {
-      backup: wish.backup,
-      replicas: hosts.map(host => wish.replica(owner, entrants[host])),
-      offer_covers_more: drawn.offer_covers_more(at),
-    })
+// Returns each entrant's list, in the entrants' order.
+fn placements(entrants: [Entrant], awards: [Award]) -> List<Placements> {
+  claim result.size == entrants.size
+  claim every at, entrant in entrants { is_list_of(result[at], at, entrant, awards) }
+
+  var lists = entrants.map(entrant => Placements { home: entrant.declared.site })
+  for done, award in awards {
+    invariant every at, entrant in entrants { is_list_of(lists[at], at, entrant, awards[..done]) }
+
+    hand_out(award, edit lists)
   }
 
   lists
+}
+
+fn hand_out(award: Award, edit lists: [Placements]) {
+  claim every at, list in lists {
+    was = (old lists)[at]
+    list.home == was.home
+      and list.backups == was.backups + (if award.owner == at { [award.placed] } else { [] })
+      and list.hosting == was.hosting + hosted_at(award, at)
+  }
+
+  lists[award.owner].backups.push(award.placed)
+  for host in award.hosts { lists[host].hosting.push(award.hosted) }
 }
 
 fn Wish.replica(self, owner: Entrant, host: Entrant) -> Replica {
@@ -112,6 +174,9 @@ fn Wish.replica(self, owner: Entrant, host: Entrant) -> Replica {
 }
 
 fn by_member(entrants: [Entrant], take lists: List<Placements>) -> Map<Text, Placements> {
+  require lists.size == entrants.size
+  claim if has_no_repeats(entrants) { is_keyed_from(result, old lists, entrants) }
+
   var outcome = Map<Text, Placements>()
   for at, list in take lists { outcome[entrants[at].person.id] = list }
   outcome
@@ -119,6 +184,11 @@ fn by_member(entrants: [Entrant], take lists: List<Placements>) -> Map<Text, Pla
 
 // Those who sit this season out are told what has ended too.
 fn add_endings(edit outcome: Map<Text, Placements>, previous: Map<Text, Placements>) {
+  claim every id, _ in old outcome { outcome.has(id) }
+  claim every id, now in outcome {
+    has_same_copies(now, (old outcome).get(id) else Placements {})
+  }
+
   for member_id, before in previous {
     if before.backups.is_empty() and before.hosting.is_empty() { continue }
     edit now = outcome.get_or_insert(member_id, Placements {})

@@ -35,3 +35,173 @@ spec fn are_households_of(houses: [Household], entrants: [Entrant]) -> Bool {
       }
     }
 }
+
+spec fn has_no_repeats(entrants: [Entrant]) -> Bool {
+  entrants.all_distinct(entrant => entrant.person.id)
+}
+
+spec fn is_board_of(drawn: Board, wishes: [Wish], entrants: [Entrant]) -> Bool {
+  are_households_of(drawn.households, entrants)
+    and drawn.backups.size == wishes.size
+    and every at, wish in wishes {
+      drawn.backups[at].need.owner == wish.owner
+        and drawn.backups[at].need.size_gb == wish.backup.size_gb
+    }
+}
+
+spec fn is_award_of(award: Award, wish: Wish, entrants: [Entrant]) -> Bool {
+  award.owner == wish.owner
+    and award.placed.backup == wish.backup
+    and entrants.get(wish.owner)?.person == award.hosted.buddy
+    and award.hosted.backup == wish.backup.name
+    and award.hosted.size_gb == wish.backup.size_gb
+    and award.placed.replicas.size == award.hosts.size
+    and every at, replica in award.placed.replicas {
+      entrants.get(award.hosts[at]) is some(host)
+        and replica.host == host.person
+        and replica.site == host.declared.site
+    }
+}
+
+spec fn are_awards_of(awards: [Award], wishes: [Wish], drawn: Board, entrants: [Entrant]) -> Bool {
+  awards.size == wishes.size and every at, award in awards {
+    at < drawn.backups.size
+      and award.hosts == drawn.backups[at].hosts
+      and is_award_of(award, wishes[at], entrants)
+  }
+}
+
+spec fn hosted_at(award: Award, host: Int) -> [Arrangement] {
+  award.hosts.filter(each => each == host).map(_ => award.hosted)
+}
+
+spec fn hosted_by(awards: [Award], host: Int) -> [Arrangement] {
+  awards.flat_map(award => hosted_at(award, host))
+}
+
+spec fn placed_for(awards: [Award], owner: Int) -> [PlacedBackup] {
+  awards.filter(award => award.owner == owner).map(award => award.placed)
+}
+
+spec fn is_list_of(list: Placements, at: Int, entrant: Entrant, awards: [Award]) -> Bool {
+  list.home == entrant.declared.site
+    and list.backups == placed_for(awards, at)
+    and list.hosting == hosted_by(awards, at)
+}
+
+spec fn has_same_copies(one: Placements, other: Placements) -> Bool {
+  one.home == other.home and one.backups == other.backups and one.hosting == other.hosting
+}
+
+// Whether each entrant's list is under their id, and any other list has no copies.
+spec fn is_keyed_from(
+  outcome: Map<Text, Placements>,
+  lists: [Placements],
+  entrants: [Entrant],
+) -> Bool {
+  lists.size == entrants.size
+    and (every at, entrant in entrants {
+      outcome.get(entrant.person.id) is some(list) and has_same_copies(list, lists[at])
+    })
+    and every id, list in outcome {
+      has_same_copies(list, Placements {}) or any entrant in entrants { entrant.person.id == id }
+    }
+}
+
+proof fn list_keeps_rules(
+  declarations: Map<Text, Declaration>,
+  entrants: [Entrant],
+  wishes: [Wish],
+  drawn: Board,
+  awards: [Award],
+  at: Int,
+  list: Placements,
+) {
+  require are_entrants_of(entrants, declarations), are_wishes_of(wishes, entrants)
+  require is_board_of(drawn, wishes, entrants), are_awards_of(awards, wishes, drawn, entrants)
+  require 0 <= at < entrants.size, is_list_of(list, at, entrants[at], awards)
+  claim rules.list_keeps_rules(entrants[at].person.id, list, declarations)
+
+  awards_have_the_wishes(awards, wishes, at)
+  hosting_adds_up(awards, drawn.backups, at)
+  prove list.backups.sum(placed => placed.backup.size_gb * placed.replicas.size)
+    == board.received_gb(drawn.backups, at)
+  prove every index, award in awards {
+    rules.is_well_placed(award.hosted.buddy.id, award.placed, declarations)
+  } by {
+    award_is_well_placed(
+      declarations,
+      entrants,
+      drawn.households,
+      drawn.backups[index],
+      wishes[index],
+      award,
+    )
+  }
+}
+
+proof fn awards_have_the_wishes(awards: [Award], wishes: [Wish], owner: Int) {
+  require awards.size == wishes.size
+  require every at, award in awards {
+    award.owner == wishes[at].owner and award.placed.backup == wishes[at].backup
+  }
+
+  claim placed_for(awards, owner).map(placed => placed.backup) == backups_of(wishes, owner)
+
+  if awards.size > 0 {
+    awards_have_the_wishes(awards[..awards.size - 1], wishes[..wishes.size - 1], owner)
+  }
+}
+
+proof fn hosting_adds_up(awards: [Award], entries: [Entry], host: Int) {
+  require awards.size == entries.size
+  require every at, award in awards {
+    award.hosts == entries[at].hosts and award.hosted.size_gb == entries[at].need.size_gb
+  }
+
+  claim hosted_by(awards, host).sum(hosted => hosted.size_gb) == board.hosted_gb(entries, host)
+
+  if awards.last() is some(last) {
+    hosting_adds_up(awards[..awards.size - 1], entries[..entries.size - 1], host)
+    prove hosted_at(last, host).sum(hosted => hosted.size_gb)
+      == last.hosted.size_gb * last.hosts.count(each => each == host)
+  }
+}
+
+proof fn award_is_well_placed(
+  declarations: Map<Text, Declaration>,
+  entrants: [Entrant],
+  houses: [Household],
+  entry: Entry,
+  wish: Wish,
+  award: Award,
+) {
+  require are_entrants_of(entrants, declarations), are_households_of(houses, entrants)
+  require board.is_well_placed(entry, houses), is_award_of(award, wish, entrants)
+  require award.hosts == entry.hosts, award.owner == entry.need.owner
+  claim rules.is_well_placed(award.hosted.buddy.id, award.placed, declarations)
+
+  owner = entrants[award.owner]
+  prove every at, replica in award.placed.replicas {
+    rules.is_welcome(owner.person.id, replica, declarations)
+  } by {
+    host = entrants[award.hosts[at]]
+    prove host.person.id != owner.person.id
+    prove every person in owner.declared.avoid { person.id != host.person.id }
+    prove every person in host.declared.avoid { person.id != owner.person.id }
+  }
+}
+
+proof fn outcome_keeps_rules(
+  declarations: Map<Text, Declaration>,
+  entrants: [Entrant],
+  lists: [Placements],
+  outcome: Map<Text, Placements>,
+) {
+  require are_entrants_of(entrants, declarations), is_keyed_from(outcome, lists, entrants)
+  require every at, entrant in entrants {
+    rules.list_keeps_rules(entrant.person.id, lists[at], declarations)
+  }
+
+  claim rules.are_kept(declarations, outcome)
+}
