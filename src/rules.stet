@@ -4,6 +4,16 @@
 import ./declaration { Declaration }
 import ./placement { Arrangement, PlacedBackup, Placements, Replica }
 
+pub spec fn is_sound_draw(
+  declarations: Map<Text, Declaration>,
+  lists: Map<Text, Placements>,
+) -> Bool {
+  are_kept(declarations, lists)
+    and hosts_are_told(lists)
+    and owners_are_told(lists)
+    and every id, own in declarations { lists.get(id) is some(list) and fits_its_member(list, own) }
+}
+
 pub spec fn are_kept(declarations: Map<Text, Declaration>, lists: Map<Text, Placements>) -> Bool {
   (every id, _ in declarations { lists.has(id) })
     and every id, list in lists { list_keeps_rules(id, list, declarations) }
@@ -19,8 +29,12 @@ pub spec fn list_keeps_rules(
   own = declarations.get(id) else return list.backups.size == 0 and list.hosting.size == 0
   list.backups.map(placed => placed.backup) == own.backups
     and list.hosting.sum(hosted => hosted.size_gb) <= own.offered_gb
-    and list.backups.sum(placed => placed.backup.size_gb * placed.replicas.size) <= own.offered_gb
+    and received_gb(list) <= own.offered_gb
     and every placed in list.backups { is_well_placed(id, placed, declarations) }
+}
+
+pub spec fn received_gb(list: Placements) -> Int {
+  list.backups.sum(placed => placed.backup.size_gb * placed.replicas.size)
 }
 
 pub spec fn is_well_placed(
@@ -53,4 +67,61 @@ pub spec fn is_welcome(
     and replica.host.id != owner_id
     and (every person in owner.avoid { person.id != replica.host.id })
     and every person in host.avoid { person.id != owner_id }
+}
+
+// Whether each copy on an owner's list is on its host's list.
+pub spec fn hosts_are_told(lists: Map<Text, Placements>) -> Bool {
+  every owner_id, list in lists {
+    every placed in list.backups { is_known_to_hosts(owner_id, placed, lists) }
+  }
+}
+
+pub spec fn is_known_to_hosts(
+  owner_id: Text,
+  placed: PlacedBackup,
+  lists: Map<Text, Placements>,
+) -> Bool {
+  every replica in placed.replicas {
+    lists.get(replica.host.id) is some(host)
+      and any hosted in host.hosting { is_copy_of(hosted, owner_id, placed) }
+  }
+}
+
+// Whether each copy on a host's list is on its owner's list.
+pub spec fn owners_are_told(lists: Map<Text, Placements>) -> Bool {
+  every host_id, list in lists {
+    every hosted in list.hosting { is_known_to_owner(host_id, hosted, lists) }
+  }
+}
+
+pub spec fn is_known_to_owner(
+  host_id: Text,
+  hosted: Arrangement,
+  lists: Map<Text, Placements>,
+) -> Bool {
+  lists.get(hosted.buddy.id) is some(owner) and any placed in owner.backups {
+    is_copy_of(hosted, hosted.buddy.id, placed)
+      and any replica in placed.replicas { replica.host.id == host_id }
+  }
+}
+
+spec fn is_copy_of(hosted: Arrangement, owner_id: Text, placed: PlacedBackup) -> Bool {
+  hosted.buddy.id == owner_id
+    and hosted.backup == placed.backup.name
+    and hosted.size_gb == placed.backup.size_gb
+}
+
+// Whether the list's home, reasons and upload times follow from its own member's declaration. So
+// none of them can give away a host's offer or speed.
+pub spec fn fits_its_member(list: Placements, own: Declaration) -> Bool {
+  list.home == own.site and every placed in list.backups {
+    placed.offer_covers_more == (received_gb(list) + placed.backup.size_gb <= own.offered_gb)
+      and every replica in placed.replicas { is_timed_at(replica, own.upload_mbps) }
+  }
+}
+
+// Whether `upload_minutes` is the fewest whole minutes in which this speed sends `upload_gb`.
+pub spec fn is_timed_at(replica: Replica, upload_mbps: Int) -> Bool {
+  (megabits, per_minute) = (replica.upload_gb * 8_000, upload_mbps * 60)
+  (replica.upload_minutes - 1) * per_minute < megabits <= replica.upload_minutes * per_minute
 }

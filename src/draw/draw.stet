@@ -31,31 +31,23 @@ pub spec fn are_entrants_of(entrants: [Entrant], declarations: Map<Text, Declara
 // is listed first.
 pub fn run(entrants: [Entrant], previous: Map<Text, Placements>) -> Map<Text, Placements> {
   claim every declarations: Map<Text, Declaration> {
-    if are_entrants_of(entrants, declarations) { rules.are_kept(declarations, result) }
+    if are_entrants_of(entrants, declarations) { rules.is_sound_draw(declarations, result) }
   }
 
   positions = positions_by(entrants, entrant => entrant.person.id)
   wishes = wishes_of(entrants, previous)
   drawn = search.assign(households(entrants, positions), wishes.map(wish => wish.need(positions)))
-  prove if has_no_repeats(entrants) { are_positions_of(positions, entrants) }
-  prove if has_no_repeats(entrants) { is_board_of(drawn, wishes, entrants) }
-
   awards = awards_of(entrants, wishes, drawn)
   lists = placements(entrants, awards)
   spec listed = lists
   var outcome = by_member(entrants, lists)
   add_endings(edit outcome, previous)
-  prove if has_no_repeats(entrants) { is_keyed_from(outcome, listed, entrants) }
-  prove every declarations: Map<Text, Declaration> {
-    if are_entrants_of(entrants, declarations) { rules.are_kept(declarations, outcome) }
-  } by {
-    prove every at, entrant in entrants {
-      rules.list_keeps_rules(entrant.person.id, listed[at], declarations)
-    } by {
-      list_keeps_rules(declarations, entrants, wishes, drawn, awards, at, listed[at])
-    }
 
-    outcome_keeps_rules(declarations, entrants, listed, outcome)
+  prove every declarations: Map<Text, Declaration> {
+    if are_entrants_of(entrants, declarations) { rules.is_sound_draw(declarations, outcome) }
+  } by {
+    prove are_positions_of(positions, entrants)
+    draw_is_sound(declarations, entrants, wishes, drawn, awards, listed, outcome)
   }
 
   outcome
@@ -119,6 +111,9 @@ fn minutes_to_send(size_gb: Gigabytes, upload_mbps: UploadMbps) -> Int {
 
 fn awards_of(entrants: [Entrant], wishes: [Wish], drawn: Board) -> List<Award> {
   claim are_awards_of(result, wishes, drawn, entrants)
+  claim if is_board_of(drawn, wishes, entrants) {
+    every award in result { fits_its_owner(award, drawn, entrants) }
+  }
 
   List.filled_by(wishes.size, at => {
     wish = wishes[at]
@@ -168,6 +163,9 @@ fn hand_out(award: Award, edit lists: [Placements]) {
 }
 
 fn Wish.replica(self, owner: Entrant, host: Entrant) -> Replica {
+  claim result.host == host.person and result.site == host.declared.site
+  claim rules.is_timed_at(result, owner.declared.upload_mbps)
+
   upload_gb = @upload_gb(host.person)
   upload_minutes = minutes_to_send(upload_gb, owner.declared.upload_mbps)
   Replica { host: host.person, site: host.declared.site, upload_gb, upload_minutes }

@@ -108,6 +108,37 @@ spec fn is_keyed_from(
     }
 }
 
+proof fn draw_is_sound(
+  declarations: Map<Text, Declaration>,
+  entrants: [Entrant],
+  wishes: [Wish],
+  drawn: Board,
+  awards: [Award],
+  lists: [Placements],
+  outcome: Map<Text, Placements>,
+) {
+  require are_entrants_of(entrants, declarations), are_wishes_of(wishes, entrants)
+  require is_board_of(drawn, wishes, entrants), are_awards_of(awards, wishes, drawn, entrants)
+  require every award in awards { fits_its_owner(award, drawn, entrants) }
+  require is_keyed_from(outcome, lists, entrants)
+  require every at, entrant in entrants { is_list_of(lists[at], at, entrant, awards) }
+  claim rules.is_sound_draw(declarations, outcome)
+
+  prove every at, entrant in entrants {
+    rules.list_keeps_rules(entrant.person.id, lists[at], declarations)
+  } by {
+    list_keeps_rules(declarations, entrants, wishes, drawn, awards, at, lists[at])
+  }
+
+  prove every at, entrant in entrants { rules.fits_its_member(lists[at], entrant.declared) } by {
+    list_fits_its_member(entrants, wishes, drawn, awards, at, lists[at])
+  }
+
+  outcome_keeps_rules(declarations, entrants, lists, outcome)
+  hosts_are_told(entrants, wishes, awards, lists, outcome)
+  owners_are_told(entrants, wishes, awards, lists, outcome)
+}
+
 proof fn list_keeps_rules(
   declarations: Map<Text, Declaration>,
   entrants: [Entrant],
@@ -204,4 +235,85 @@ proof fn outcome_keeps_rules(
   }
 
   claim rules.are_kept(declarations, outcome)
+}
+
+spec fn fits_its_owner(award: Award, drawn: Board, entrants: [Entrant]) -> Bool {
+  own = entrants.get(award.owner)?.declared else return false
+  received_gb = board.received_gb(drawn.backups, award.owner)
+  award.placed.offer_covers_more == (received_gb + award.placed.backup.size_gb <= own.offered_gb)
+    and every replica in award.placed.replicas { rules.is_timed_at(replica, own.upload_mbps) }
+}
+
+proof fn list_fits_its_member(
+  entrants: [Entrant],
+  wishes: [Wish],
+  drawn: Board,
+  awards: [Award],
+  at: Int,
+  list: Placements,
+) {
+  require is_board_of(drawn, wishes, entrants), are_awards_of(awards, wishes, drawn, entrants)
+  require every award in awards { fits_its_owner(award, drawn, entrants) }
+  require 0 <= at < entrants.size, is_list_of(list, at, entrants[at], awards)
+  claim rules.fits_its_member(list, entrants[at].declared)
+
+  prove rules.received_gb(list) == board.received_gb(drawn.backups, at)
+}
+
+proof fn hosts_are_told(
+  entrants: [Entrant],
+  wishes: [Wish],
+  awards: [Award],
+  lists: [Placements],
+  outcome: Map<Text, Placements>,
+) {
+  require awards.size == wishes.size,
+    every at, award in awards { is_award_of(award, wishes[at], entrants) }
+  require is_keyed_from(outcome, lists, entrants)
+  require every at, entrant in entrants { is_list_of(lists[at], at, entrant, awards) }
+  claim rules.hosts_are_told(outcome)
+
+  prove every award in awards {
+    rules.is_known_to_hosts(award.hosted.buddy.id, award.placed, outcome)
+  } by {
+    prove every host in award.hosts { hosted_by(awards, host).has(award.hosted) }
+    prove every replica in award.placed.replicas {
+      outcome.get(replica.host.id) is some(host) and host.hosting.has(award.hosted)
+    }
+  }
+
+  prove every at, entrant in entrants {
+    every placed in lists[at].backups {
+      rules.is_known_to_hosts(entrant.person.id, placed, outcome)
+    }
+  }
+}
+
+proof fn owners_are_told(
+  entrants: [Entrant],
+  wishes: [Wish],
+  awards: [Award],
+  lists: [Placements],
+  outcome: Map<Text, Placements>,
+) {
+  require awards.size == wishes.size,
+    every at, award in awards { is_award_of(award, wishes[at], entrants) }
+  require is_keyed_from(outcome, lists, entrants)
+  require every at, entrant in entrants { is_list_of(lists[at], at, entrant, awards) }
+  claim rules.owners_are_told(outcome)
+
+  prove every award in awards {
+    every host in award.hosts {
+      rules.is_known_to_owner(entrants[host].person.id, award.hosted, outcome)
+    }
+  } by {
+    prove placed_for(awards, award.owner).has(award.placed)
+    prove outcome.get(award.hosted.buddy.id) is some(owner) and owner.backups.has(award.placed)
+  }
+
+  prove every at, entrant in entrants {
+    every hosted in lists[at].hosting {
+      rules.is_known_to_owner(entrant.person.id, hosted, outcome)
+    }
+  }
 }
