@@ -365,6 +365,31 @@ test "the next season keeps the same hosts, though a roomier one has joined" wit
   })
 }
 
+test "the third season starts from the second, and not from the first" with scenarios {
+  with_server(() => {
+    Trio { path, olga, ann, bo, cy } = Trio()
+    expect cy.delete("{path}/declaration").status() == 204
+    close_and_draw(olga, path)
+    expect hosts_of(ann, path) == ["bo"]
+
+    one_copy = offer("North", "Cable").replace("100", `100,"copies":1`)
+    second = open_season(olga)
+    expect declare(ann, second, one_copy).status() == 200
+    expect declare(cy, second, offer("East", "Phone")).status() == 200
+    close_and_draw(olga, second)
+
+    third = open_season(olga)
+    Trio { path, olga, ann, bo, cy }.declare_in(third)
+    expect declare(ann, third, one_copy).status() == 200
+    close_and_draw(olga, third)
+
+    list = ann.get("{third}/placements")
+    expect hosts_of(ann, third) == ["cy"]
+    expect list.int_at("backups.0.copies.0.upload_gb") == 0
+    expect list.int_at("no_longer_stored.size") == 0 and list.int_at("no_longer_hosting.size") == 0
+  })
+}
+
 test "a session that has logged out can't read its member's declaration" with scenarios {
   with_server(() => {
     Trio { path, ann, .. } = Trio()

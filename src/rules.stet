@@ -2,6 +2,7 @@
 // stored. Both are keyed by member id. Only claims use these, and they call none of the code that
 // they judge.
 import ./declaration { Declaration }
+import ./label
 import ./placement { Arrangement, PlacedBackup, Placements, Replica }
 
 pub spec fn is_sound_draw(
@@ -124,4 +125,22 @@ pub spec fn fits_its_member(list: Placements, own: Declaration) -> Bool {
 pub spec fn is_timed_at(replica: Replica, upload_mbps: Int) -> Bool {
   (megabits, per_minute) = (replica.upload_gb * 8_000, upload_mbps * 60)
   (replica.upload_minutes - 1) * per_minute < megabits <= replica.upload_minutes * per_minute
+}
+
+// Whether a host is told of each copy that they may delete, and of none that they have to keep.
+pub spec fn releases_host(list: Placements?, before: Placements) -> Bool {
+  now = list else return before.hosting.size == 0
+  are_endings(now.no_longer_hosting, before.hosting, now.hosting)
+}
+
+// Whether `ended` has just those of last season's copies that don't go on.
+pub spec fn are_endings(ended: [Arrangement], before: [Arrangement], now: [Arrangement]) -> Bool {
+  (every each in before { goes_on(each, now) or ended.has(each) })
+    and every each in ended { before.has(each) and not goes_on(each, now) }
+}
+
+spec fn goes_on(former: Arrangement, now: [Arrangement]) -> Bool {
+  any each in now {
+    each.buddy.id == former.buddy.id and label.key(each.backup) == label.key(former.backup)
+  }
 }

@@ -46,6 +46,14 @@ pub fn State.season_if_open(self, id: Str, now: Moment) -> Season {
 }
 
 pub fn State.season_before(self, id: Str) -> Text? {
+  // It's the latest of the earlier seasons, if there are any.
+  claim if result is some(found) { @seasons.row(found) is not none and found < id }
+  claim every earlier: Text {
+    if @seasons.row(earlier) is not none and earlier < id {
+      result is some(found) and earlier <= found
+    }
+  }
+
   @seasons.all().before(id).reversed().limit(1).keys().first()
 }
 

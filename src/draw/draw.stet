@@ -34,6 +34,8 @@ pub fn run(entrants: [Entrant], previous: Map<Text, Placements>) -> Map<Text, Pl
     if are_entrants_of(entrants, declarations) { rules.is_sound_draw(declarations, result) }
   }
 
+  claim every id, before in previous { rules.releases_host(result.get(id), before) }
+
   positions = positions_by(entrants, entrant => entrant.person.id)
   wishes = wishes_of(entrants, previous)
   drawn = search.assign(households(entrants, positions), wishes.map(wish => wish.need(positions)))
@@ -187,8 +189,15 @@ fn add_endings(edit outcome: Map<Text, Placements>, previous: Map<Text, Placemen
     has_same_copies(now, (old outcome).get(id) else Placements {})
   }
 
+  claim every id, before in previous { rules.releases_host(outcome.get(id), before) }
+
   for member_id, before in previous {
-    if before.backups.is_empty() and before.hosting.is_empty() { continue }
+    invariant every id, done in previous {
+      _rest.has(id) or rules.releases_host(outcome.get(id), done)
+    }
+
+    had_nothing = before.backups.is_empty() and before.hosting.is_empty()
+    if had_nothing and not outcome.has(member_id) { continue }
     edit now = outcome.get_or_insert(member_id, Placements {})
     now.no_longer_stored = ended(before.stored(), now.stored())
     now.no_longer_hosting = ended(before.hosting, now.hosting)
@@ -196,6 +205,8 @@ fn add_endings(edit outcome: Map<Text, Placements>, previous: Map<Text, Placemen
 }
 
 fn ended(before: [Arrangement], now: [Arrangement]) -> List<Arrangement> {
+  claim rules.are_endings(result, before, now)
+
   current = Set.of(now.map(each => (each.buddy.id, label.key(each.backup))))
   before.filter(each => not current.has((each.buddy.id, label.key(each.backup))))
 }
