@@ -390,6 +390,26 @@ test "the third season starts from the second, and not from the first" with scen
   })
 }
 
+// The backup is renamed each season, so that it has no former host to favor.
+test "a tie between two hosts goes by a new lot each season" with scenarios {
+  with_server(() => {
+    trio = Trio()
+    var path = trio.path, winners = Set<Text>()
+    for season in 0..24 {
+      body = offer("North", "Cable")
+        .replace("100", `100,"copies":1`)
+        .replace("photos", "photos {season}")
+      trio.declare_in(path)
+      expect declare(trio.ann, path, body).status() == 200
+      close_and_draw(trio.olga, path)
+      winners.extend(hosts_of(trio.ann, path))
+      path = open_season(trio.olga)
+    }
+
+    expect winners.keys().sorted() == ["bo", "cy"]
+  })
+}
+
 test "a session that has logged out can't read its member's declaration" with scenarios {
   with_server(() => {
     Trio { path, ann, .. } = Trio()

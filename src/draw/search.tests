@@ -30,6 +30,15 @@ test "a host that can restore quickly is preferred" {
   expect hosts([house(0, 0), slow, house(2, 2, 10)], [one_copy]) == [[2]]
 }
 
+test "being apart from the owner counts for more than speed" {
+  slow = Household { ..house(1, 1), upload_mbps: 1 }
+  expect hosts([house(0, 0), each(house(0, 2), house(2, 0)), slow], [one_copy]) == [[2]]
+}
+
+test "of hosts that are otherwise alike, the roomiest is preferred" {
+  expect hosts(apart([100, 20, 30, 20]), [one_copy]) == [[2]]
+}
+
 test "a copy stays where it is, though a better host has joined" {
   expect hosts(
     [house(0, 0), house(0, 0, 10), house(1, 1)],
@@ -63,6 +72,27 @@ test "when two hosts come to share a provider, one copy moves" {
 test "when a host shrinks, the larger copy stays" {
   small = Need { ..one_copy, former_hosts: [1] }
   expect hosts(apart([100, 30, 100]), [small, Need { ..small, size_gb: 30 }]) == [[2], [1]]
+}
+
+test "of two equal copies the slower uploader's stays, but a larger one beats it" {
+  (slow, fast) = each((0, 1), (1, 0))
+  (fast_gb, stays) = each((10, slow), (11, fast))
+  var households = apart([100, 100, 11])
+  households[fast].upload_mbps = 50
+  var needs = [0, 1].map(owner => Need { ..one_copy, owner, former_hosts: [2] })
+  needs[fast].size_gb = fast_gb
+  expect hosts(households, needs)[stays] == [2]
+}
+
+test "of two new backups that want the same space, the larger gets it" {
+  households = [house(0, 0, avoids: [1]), house(1, 1), house(2, 2, 20)]
+  expect hosts(households, [one_copy, Need { ..one_copy, owner: 1, size_gb: 11 }]) == [[], [2]]
+}
+
+test "one member's first backup goes before another's second, however large" {
+  households = [house(0, 0, avoids: [1]), house(1, 1), house(2, 2, 30)]
+  needs = [one_copy, Need { ..one_copy, size_gb: 20 }, Need { ..one_copy, owner: 1 }]
+  expect hosts(households, needs) == [[2], [], [2]]
 }
 
 test "a host that shuts out two others is traded for them" {
