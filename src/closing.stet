@@ -32,6 +32,8 @@ pub fn add_work(edit router: http.Router<Text>) {
 }
 
 pub fn close(edit state: State, edit tx: Tx, season_id: Str) {
+  require state.seasons.get(season_id)?.status == :open
+
   _ = state.seasons.update(season_id, season => { season.status = :drawing })
   queue_draw(edit tx, season_id)
 }
@@ -52,7 +54,17 @@ fn work_out(job: jobs.Job<Text>) -> List<Private<Placements>> {
 fn save(edit state: State, edit tx: Tx, season_id: Text, drawn: List<Private<Placements>>) {
   // Someone left while it was being worked out, so it's drawn afresh without them.
   if drawn.any(row => tx.members.get(row.owner) is none) { return queue_draw(edit tx, season_id) }
+  if state.seasons.get(season_id)?.status != :drawing {
+    panic("a closed season has one job, until it's drawn")
+  }
 
-  for row in drawn { state.placements.insert((season_id, row.owner), row) }
   _ = state.seasons.update(season_id, season => { season.status = :drawn })
+  for row in drawn {
+    invariant every key: (Text, Text) {
+      now = state.placements.row(key)
+      now == (old state).placements.row(key) or (key.0 == season_id and now?.owner == key.1)
+    }
+
+    state.placements.insert((season_id, row.owner), row)
+  }
 }

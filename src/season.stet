@@ -16,7 +16,12 @@ pub type Status = open | drawing | drawn
 pub data Season { terms: Terms, status: Status }
 
 // A season is closed from its closing time on, even if the step that saves that runs late.
-pub fn Season.is_open(self, now: Moment) -> Bool { @status is :open and now < @terms.closes_at }
+pub fn Season.is_open(self, now: Moment) -> Bool {
+  // The routes and the store's rules both call this, so they'd share a mistake in it.
+  claim if @status is not :open or now >= @terms.closes_at { not result } else { result }
+
+  @status is :open and now < @terms.closes_at
+}
 
 // Members may already have chosen any of the earlier regions and providers.
 pub fn Terms.keeps_choices_of(self, earlier: Terms) -> Bool {

@@ -63,9 +63,21 @@ pub fn State.undrawn_season_count(self) -> Int {
 
 // Deletes a removed member's rows. The library calls it as that member.
 pub fn State.remove_member(edit self, edit tx: Tx, _member_id: Str) {
+  require is_leaving(tx, tx.user_id)
+
   // A new table won't compile until it's listed here.
   State { seasons: _, declarations: _, placements: _ } = self
   for season_id in @seasons.all().keys() {
+    invariant every key: (Text, Text) {
+      @declarations.row(key) == (old @declarations).row(key)
+        or (key.1 == tx.user_id and @declarations.row(key) is none)
+    }
+
+    invariant every key: (Text, Text) {
+      @placements.row(key) == (old @placements).row(key)
+        or (key.1 == tx.user_id and @placements.row(key) is none)
+    }
+
     @declarations.remove((season_id, tx.user_id))
     @placements.remove((season_id, tx.user_id))
   }
@@ -75,27 +87,57 @@ pub State is saved_state.Stored {
   keeps_members = true
   keeps_jobs = true
 
+  // Each rule is checked at every change, and a `keeps_rule` is also proved of every route and job.
   fn rules(before: State, after: State, edit tx: Tx) {
     // A new table won't compile until it's listed here.
     State { seasons: _, declarations: _, placements: _ } = after
-    guard_seasons(before, after, edit tx)
-    guard_declarations(before, after, edit tx)
-    guard_placements(before, after, edit tx)
+
+    may_set_terms = has_same_terms(before, after) or tx.role >= organizer_role
+    kept_terms = tx.keeps_rule("only an organizer sets a season's terms", may_set_terms)
+    proved require kept_terms
+
+    kept_forward = tx.keeps_rule(
+      "a season is never reopened, redrawn or removed",
+      seasons_move_forward(before, after),
+    )
+    proved require kept_forward
+
+    // Each draw starts from the one before it.
+    in_turn = after.seasons.size() <= before.seasons.size() or after.undrawn_season_count() == 1
+    tx.guard_rule("a season opens only once the last is drawn", in_turn)
+
+    kept_own = tx.keeps_rule(
+      "a member changes only their own declaration",
+      changes_only_own(before, after, tx),
+    )
+    proved require kept_own
+
+    kept_in_time =
+      tx.keeps_rule("declarations are fixed at closing", declares_in_time(before, after, tx))
+    proved require kept_in_time
+
+    tx.guard_rule(
+      "a season has a limited size",
+      has_room(before, after),
+      message: "The season is full.",
+    )
+
+    kept_final = tx.keeps_rule(
+      "placements are written by the draw, and never changed",
+      placements_are_final(before, after, tx),
+    )
+    proved require kept_final
+
+    tx.guard_rule("a draw passes the audit", draws_pass_audit(before, after))
   }
 }
 
-fn guard_seasons(before: State, after: State, edit tx: Tx) {
-  seasons = after.seasons
-  same_terms = seasons.all_changes(before.seasons, (_, was, now) => was?.terms == now?.terms)
-  tx.guard_rule("only an organizer sets a season's terms", same_terms or tx.role >= organizer_role)
+fn has_same_terms(before: State, after: State) -> Bool {
+  after.seasons.all_changes(before.seasons, (_, was, now) => was?.terms == now?.terms)
+}
 
-  moves_forward =
-    seasons.all_changes(before.seasons, (_, was, now) => may_follow(was?.status, now?.status))
-  tx.guard_rule("a season is never reopened, redrawn or removed", moves_forward)
-
-  // Each draw starts from the one before it.
-  in_turn = seasons.size() <= before.seasons.size() or after.undrawn_season_count() == 1
-  tx.guard_rule("a season opens only once the last is drawn", in_turn)
+fn seasons_move_forward(before: State, after: State) -> Bool {
+  after.seasons.all_changes(before.seasons, (_, was, now) => may_follow(was?.status, now?.status))
 }
 
 fn may_follow(was: Status?, now: Status?) -> Bool {
@@ -105,44 +147,36 @@ fn may_follow(was: Status?, now: Status?) -> Bool {
   }
 }
 
-fn guard_declarations(before: State, after: State, edit tx: Tx) {
-  declarations = after.declarations
-  only_own = declarations.all_changes(before.declarations, ((_, member_id), _, now) => {
+fn changes_only_own(before: State, after: State, tx: Tx) -> Bool {
+  after.declarations.all_changes(before.declarations, ((_, member_id), _, now) => {
     member_id == tx.user_id and (now is none or now?.owner == member_id)
   })
+}
 
-  tx.guard_rule("a member changes only their own declaration", only_own)
-
-  in_time = declarations.all_changes(before.declarations, ((season_id, member_id), _, now) => {
+fn declares_in_time(before: State, after: State, tx: Tx) -> Bool {
+  after.declarations.all_changes(before.declarations, ((season_id, member_id), _, now) => {
     (now is none and is_leaving(tx, member_id))
       or (before.seasons.get(season_id) is some(current) and current.is_open(tx.now))
   })
-
-  tx.guard_rule("declarations are fixed at closing", in_time)
-
-  has_room = declarations.all_changes(before.declarations, ((season_id, _), _, _) => {
-    declarations.count_under(season_id) <= max_declarations_per_season
-  })
-
-  tx.guard_rule("a season has a limited size", has_room, message: "The season is full.")
 }
 
-fn guard_placements(before: State, after: State, edit tx: Tx) {
-  is_final = after.placements.all_changes(
-    before.placements,
-    ((season_id, member_id), _, now) => match now {
-      some(row) => row.owner == member_id and is_being_drawn(before, after, season_id)
-      none => is_leaving(tx, member_id)
-    },
-  )
+fn has_room(before: State, after: State) -> Bool {
+  after.declarations.all_changes(before.declarations, ((season_id, _), _, _) => {
+    after.declarations.count_under(season_id) <= max_declarations_per_season
+  })
+}
 
-  tx.guard_rule("placements are written by the draw, and never changed", is_final)
+fn placements_are_final(before: State, after: State, tx: Tx) -> Bool {
+  after.placements.all_changes(before.placements, ((season_id, member_id), _, now) => match now {
+    some(row) => row.owner == member_id and is_being_drawn(before, after, season_id)
+    none => is_leaving(tx, member_id)
+  })
+}
 
-  is_sound = after.seasons.all_changes(before.seasons, (id, _, _) => {
+fn draws_pass_audit(before: State, after: State) -> Bool {
+  after.seasons.all_changes(before.seasons, (id, _, _) => {
     not is_being_drawn(before, after, id) or access.passes_audit(after, id)
   })
-
-  tx.guard_rule("a draw passes the audit", is_sound)
 }
 
 fn is_being_drawn(before: State, after: State, season_id: Str) -> Bool {
