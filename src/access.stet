@@ -8,6 +8,7 @@ import ./audit
 import ./declaration { Declaration, Person }
 import ./draw/draw { Entrant }
 import ./placement { Placements }
+import ./sealed { SealedDraw }
 import ./state { State }
 
 fn read_own<T: Copy + Owned>(caller: http.SignedIn<Text>, stored: Private<T>) -> T? {
@@ -33,28 +34,37 @@ pub fn own_placements(state: State, caller: http.SignedIn<Text>, season_id: Str)
 
 // The draw has to read everyone's rows, so it returns each member's result already sealed for them.
 // Returns none if there are still rows of someone who has left.
-pub fn sealed_draw(
-  state: State,
-  club: Members,
-  season_id: Str,
-  seed: u64,
-) -> List<Private<Placements>>? {
-  var entrants = List<Entrant>(), previous = Map<Text, Placements>(), lots = random.new(seed)
-  for stored in state.declarations.all().under(season_id).values() {
-    member = try club.get(stored.owner)
-    entrants.push(Entrant {
-      person: Person { id: member.id, name: member.name },
-      declared: unseal(stored),
-    })
-  }
-
+pub fn sealed_draw(state: State, club: Members, season_id: Str, seed: u64) -> SealedDraw? {
+  var previous = Map<Text, Placements>()
   if state.season_before(season_id) is some(previous_id) {
     previous = unseal_season(state.placements, previous_id)
     if previous.any((id, _) => club.get(id) is none) { return none }
   }
 
+  basis = state.declarations.all().under(season_id).to_list()
+  declarations = unseal_season(state.declarations, season_id)
+  entrants = try entrants_by_lot(declarations, club, seed)
+  SealedDraw(basis, declarations, draw.run(entrants, previous))
+}
+
+// Returns none if one of them has left.
+fn entrants_by_lot(
+  declarations: Map<Text, Declaration>,
+  club: Members,
+  seed: u64,
+) -> List<Entrant>? {
+  claim if result is some(entrants) { draw.are_entrants_of(entrants, declarations) }
+
+  if declarations.any((id, _) => club.get(id) is none) { return none }
+  var lots = random.new(seed)
+  var entrants = declarations.map((id, declared) => {
+    member = club.get(id) else panic("nobody who declared has left")
+    Entrant { person: Person { id, name: member.name }, declared }
+  })
+
+  prove draw.are_entrants_of(entrants, declarations)
   lots.shuffle(edit entrants)
-  draw.run(entrants, previous).map((id, placements) => Private(id, placements))
+  entrants
 }
 
 pub fn passes_audit(state: State, season_id: Str) -> Bool {
@@ -70,5 +80,38 @@ fn unseal_season<T: store.Row + Copy + Owned>(
   rows: store.Table<(Text, Text), Private<T>>,
   season_id: Str,
 ) -> Map<Text, T> {
-  Map.of(rows.all().under(season_id).values(), stored => (stored.owner, unseal(stored)))
+  claim is_season_of(result, rows, season_id)
+
+  Map.of(
+    rows.all().under(season_id).to_list(),
+    (((_, member_id), stored)) => (member_id, unseal(stored)),
+  )
+}
+
+// What a row holds. Only claims can call this.
+pub spec fn contents<T: Copy + Owned>(stored: Private<T>?) -> T? {
+  row = try stored
+  row.read(private_rows.read_as(row.owner))
+}
+
+// Whether `opened` has just what these rows hold, by member id.
+pub spec fn opens_to<T: Copy + Owned>(
+  rows: [((Text, Text), Private<T>)],
+  opened: Map<Text, T>,
+) -> Bool {
+  (every (key, stored) in rows { identical(opened.get(key.1), contents(some(stored))) })
+    and every id, _ in opened {
+      any (key, _) in rows { key.1 == id }
+    }
+}
+
+// Whether `opened` has just what the season's rows hold, by member id.
+pub spec fn is_season_of<T: store.Row + Copy + Owned>(
+  opened: Map<Text, T>,
+  rows: store.Table<(Text, Text), Private<T>>,
+  season_id: Str,
+) -> Bool {
+  every id: Text {
+    identical(opened.get(id), contents(rows.row((season_id, id))))
+  }
 }

@@ -1,6 +1,6 @@
-// Checks a finished draw against the declarations, in the form in which both are stored. The
-// board's proofs don't cover the code that numbers the members and names them again, so this does.
-// Keep it independent of src/draw.
+// Checks a finished draw against the declarations, in the form in which both are stored. The draw
+// is proved to keep these rules, but it can never be undone, so it's checked too. Keep this
+// independent of src/draw.
 import ./declaration { Declaration }
 import ./placement { PlacedBackup, Placements }
 import ./rules

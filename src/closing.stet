@@ -5,10 +5,9 @@ import error
 import tasks
 import server/http
 import server/jobs
-import server/private_rows { Private }
 import server/saved_state { Tx }
 import ./access
-import ./placement { Placements }
+import ./sealed { SealedDraw }
 import ./state { database, State }
 
 // A job's value is the season's id.
@@ -42,7 +41,7 @@ fn queue_draw(edit tx: Tx, season_id: Str) {
   Draws {}.add(edit tx, owner: season_id, value: season_id)
 }
 
-fn work_out(job: jobs.Job<Text>) -> List<Private<Placements>> {
+fn work_out(job: jobs.Job<Text>) -> SealedDraw {
   (state, club, seed) = (database.state(), database.members(), Random.bytes(8).load_le64(0))
   drawn = cores.compute(() => access.sealed_draw(state.value, club.value, job.value, seed))
     else fail error.unavailable("the draw was interrupted")
@@ -51,20 +50,20 @@ fn work_out(job: jobs.Job<Text>) -> List<Private<Placements>> {
   drawn else fail jobs.again_in(1s)
 }
 
-fn save(edit state: State, edit tx: Tx, season_id: Text, drawn: List<Private<Placements>>) {
+fn save(edit state: State, edit tx: Tx, season_id: Text, drawn: SealedDraw) {
+  claim identical(state, old state) or sealed.saves_sound_draw(old state, state, season_id)
+
   // Someone left while it was being worked out, so it's drawn afresh without them.
-  if drawn.any(row => tx.members.get(row.owner) is none) { return queue_draw(edit tx, season_id) }
+  is_stale = drawn.rows.any(row => tx.members.get(row.owner) is none)
+    or drawn.basis != state.declarations.all().under(season_id).to_list()
+  if is_stale { return queue_draw(edit tx, season_id) }
   if state.seasons.get(season_id)?.status != :drawing {
     panic("a closed season has one job, until it's drawn")
   }
 
   _ = state.seasons.update(season_id, season => { season.status = :drawn })
-  for row in drawn {
-    invariant every key: (Text, Text) {
-      now = state.placements.row(key)
-      now == (old state).placements.row(key) or (key.0 == season_id and now?.owner == key.1)
-    }
-
-    state.placements.insert((season_id, row.owner), row)
-  }
+  drawn.insert_into(edit state.placements, season_id)
+  prove access.is_season_of(drawn.declarations, state.declarations, season_id)
+  prove sealed.saves(old state, state, season_id, drawn.declarations, drawn.lists)
+  prove sealed.saves_sound_draw(old state, state, season_id)
 }

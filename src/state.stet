@@ -6,6 +6,7 @@ import server/store
 import ./access
 import ./declaration { Declaration }
 import ./placement { Placements }
+import ./sealed
 import ./season { Season, Status }
 
 pub const organizer_role = 1
@@ -127,6 +128,13 @@ pub State is saved_state.Stored {
       placements_are_final(before, after, tx),
     )
     proved require kept_final
+
+    // The placement rules are proved here, and the audit checks them again by other means.
+    if not tx.skips_proof {
+      proved require every id: Text {
+        if is_being_drawn(before, after, id) { sealed.saves_sound_draw(before, after, id) }
+      }
+    }
 
     tx.guard_rule("a draw passes the audit", draws_pass_audit(before, after))
   }

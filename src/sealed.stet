@@ -1,0 +1,100 @@
+// A finished draw on its way to the store. Its claims bring the proof of the placement rules to the
+// change that saves it.
+import server/private_rows { Private }
+import server/store
+import ./access
+import ./declaration { Declaration }
+import ./placement { Placements }
+import ./rules
+import ./state { State }
+
+// A season's rows, with their keys.
+pub type Basis = List<((Text, Text), Private<Declaration>)>
+
+pub type SealedDraw {
+  pub readonly rows: List<Private<Placements>>,
+  // The declarations that it was drawn from.
+  pub readonly basis: Basis,
+  // What's sealed in those two.
+  pub readonly lists: ProofOnly<Map<Text, Placements>>,
+  pub readonly declarations: ProofOnly<Map<Text, Declaration>>,
+}
+  claim rules.is_sound_draw(@declarations, @lists)
+  claim access.opens_to(@basis, @declarations)
+  claim every row in @rows {
+    access.contents(row) is some(list) and @lists.get(row.owner) == list
+  }
+  claim every id, _ in @lists {
+    any row in @rows { row.owner == id }
+  }
+
+pub fn SealedDraw.new(
+  take basis: Basis,
+  declarations: Map<Text, Declaration>,
+  lists: Map<Text, Placements>,
+) -> SealedDraw {
+  proved require rules.is_sound_draw(declarations, lists)
+  proved require access.opens_to(basis, declarations)
+
+  rows = lists.map((id, list) => Private(id, list))
+  SealedDraw { rows, basis, lists: proof_only(lists), declarations: proof_only(declarations) }
+}
+
+pub fn SealedDraw.insert_into(
+  self,
+  edit saved: store.Table<(Text, Text), Private<Placements>>,
+  season_id: Str,
+) {
+  claim every key: (Text, Text) {
+    if key.0 == season_id and @lists.has(key.1) {
+      @has_list(saved.row(key), key.1)
+    } else {
+      saved.row(key) == (old saved).row(key)
+    }
+  }
+
+  for done, row in @rows {
+    invariant every at in 0..done {
+      @has_list(saved.row((season_id, @rows[at].owner)), @rows[at].owner)
+    }
+
+    invariant every key: (Text, Text) {
+      saved.row(key) == (old saved).row(key)
+        or (key.0 == season_id and @has_list(saved.row(key), key.1))
+    }
+
+    saved.insert((season_id, row.owner), row)
+  }
+}
+
+// Whether the row is this member's list, and is sealed for them.
+spec fn SealedDraw.has_list(self, row: Private<Placements>?, id: Text) -> Bool {
+  row?.owner == id and @lists.has(id) and access.contents(row) == @lists.get(id)
+}
+
+// Whether this change saves the whole of a sound draw of the season's stored declarations, and no
+// other list.
+pub spec fn saves_sound_draw(before: State, after: State, season_id: Str) -> Bool {
+  any drawn: SealedDraw {
+    saves(before, after, season_id, drawn.declarations, drawn.lists)
+  }
+}
+
+pub spec fn saves(
+  before: State,
+  after: State,
+  season_id: Str,
+  declarations: Map<Text, Declaration>,
+  lists: Map<Text, Placements>,
+) -> Bool {
+  rules.is_sound_draw(declarations, lists)
+    and access.is_season_of(declarations, after.declarations, season_id)
+    and every id: Text {
+      now = after.placements.row((season_id, id))
+      if lists.has(id) {
+        access.contents(now) == lists.get(id)
+      } else {
+        now == before.placements.row((season_id, id))
+      }
+    }
+}
