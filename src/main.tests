@@ -4,6 +4,7 @@ import server/access_test { Customer }
 import server/request_search
 import server/scenarios { TestClient, anonymous, day, kill, power_loss, start, wait }
 import server/two_worlds
+import ./club_model
 import ./scenes {
   close_and_draw, declare, log_in, offer, open_season, sign_up, spring, wait_for_draw,
 }
@@ -408,6 +409,11 @@ test "a tie between two hosts goes by a new lot each season" with scenarios {
 
     expect winners.keys().sorted() == ["bo", "cy"]
   })
+}
+
+test "season after season, every reply follows from what the members declared" (seed: Int)
+    with scenarios {
+  with_server(() => club_model.play(seed))
 }
 
 test "a session that has logged out can't read its member's declaration" with scenarios {

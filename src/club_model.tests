@@ -1,0 +1,242 @@
+// Plays a random club through several seasons, and judges each reply by what the members sent and
+// were told before. It knows only the HTTP API and NOTES.md, so keep it free of the server's code.
+import json { Json }
+import random { Rng }
+import server/scenarios { TestClient, kill, start }
+import ./scenes { close_and_draw, declare, log_in, open_season, sign_up }
+
+const names: List<Text> = ["ann", "bo", "cy", "di", "ed", "flo"]
+const regions: List<Text> = ["North", "South", "East", "West"]
+const providers: List<Text> = ["Cable", "Fiber", "Phone", "Radio"]
+
+data Wanted { name: Text, size_gb: Int, copies: Int }
+
+data Form is Json {
+  offered_gb: Int,
+  upload_mbps: Int,
+  region: Text,
+  provider: Text,
+  avoid: List<Text>,
+  backups: List<Wanted>,
+}
+
+data Held { host: Text, region: Text, provider: Text, upload_gb: Int, upload_minutes: Int }
+
+data Listed {
+  name: Text,
+  size_gb: Int,
+  copies_wanted: Int,
+  copies_missing: Int,
+  short_because: List<Text>,
+  copies: List<Held>,
+}
+
+data Line { member: Text, backup: Text, size_gb: Int }
+Line is Ordered
+
+data MemberList is Json {
+  backups: List<Listed>,
+  hosting: List<Line>,
+  hosting_gb: Int,
+  no_longer_stored: List<Line>,
+  no_longer_hosting: List<Line>,
+}
+
+data Survival { name: Text, copies_left: Int, survives: Bool }
+data Outage { name: Text, home_is_down: Bool, backups: List<Survival> }
+
+data Report is Json {
+  short_backups: List<Listed>,
+  region_outages: List<Outage>,
+  provider_outages: List<Outage>,
+}
+
+data Pairing { owner: Text, host: Text, backup: Text, size_gb: Int }
+
+// Which hosts are `drawn` is the server's choice, and all else in a reply follows from that.
+data Club {
+  members: Map<Text, TestClient>,
+  forms: Map<Text, Form> = Map(),
+  drawn: List<Pairing> = [],
+  drawn_before: List<Pairing> = [],
+}
+
+pub fn play(seed: Int) {
+  olga = log_in("olga")
+  var rng = random.new(seed), club = Club { members: Map.of(names, name => (name, sign_up(name))) }
+  for _ in 0..4 {
+    path = open_season(olga)
+    club.declare_at_random(path, edit rng)
+    close_and_draw(olga, path)
+    club.read_draw(path)
+    club.check_rules()
+    club.check_replies(path)
+
+    leaver = names[rng.below(names.size)]
+    if rng.below(2) == 0 and club.members.swap_remove(leaver) is some(member) {
+      expect member.delete("/me").status() == 204
+    }
+
+    kill()
+    start([])
+    club.check_replies(path)
+  }
+}
+
+fn Club.declare_at_random(edit self, path: Str, edit rng: Rng) {
+  @forms.clear()
+  for name, member in @members {
+    if rng.below(6) == 0 { continue }
+    form = Form {
+      offered_gb: rng.below(80),
+      upload_mbps: 1 + rng.below(50),
+      region: regions[rng.below(regions.size)],
+      provider: providers[rng.below(providers.size)],
+      avoid: @members.keys().filter(_ => rng.below(8) == 0),
+      backups: List.filled_by(rng.below(4), at => Wanted {
+        name: "disk {at}",
+        size_gb: 1 + rng.below(15),
+        copies: 1 + rng.below(4),
+      }),
+    }
+
+    expect json.decode<Form>(declare(member, path, json.encode(form)).json_at("declaration"))
+      == form
+    @forms[name] = form
+  }
+}
+
+fn Club.read_draw(edit self, path: Str) {
+  @drawn_before = replace(edit @drawn, [])
+  for owner, _ in @forms {
+    for listed in json.decode<MemberList>(@members[owner].get("{path}/placements").body).backups {
+      @drawn.append(listed.copies.map(held => Pairing {
+        owner,
+        host: held.host,
+        backup: listed.name,
+        size_gb: listed.size_gb,
+      }))
+    }
+  }
+}
+
+fn Club.hosts(self, owner: Str, backup: Str) -> List<Text> {
+  @drawn
+    .filter(each => each.owner == owner and each.backup == backup)
+    .map(each => each.host)
+    .sorted()
+}
+
+fn Club.received_gb(self, owner: Str) -> Int {
+  @drawn.filter(each => each.owner == owner).sum(each => each.size_gb)
+}
+
+fn Club.check_rules(self) {
+  for name, form in @forms {
+    expect @drawn.filter(each => each.host == name).sum(each => each.size_gb) <= form.offered_gb
+    expect @received_gb(name) <= form.offered_gb
+    for wanted in form.backups {
+      hosts = @hosts(name, wanted.name)
+      expect hosts.size <= wanted.copies
+      expect Set.of(hosts.map(host => @forms[host].region)).size == hosts.size
+      expect Set.of(hosts.map(host => @forms[host].provider)).size == hosts.size
+      expect not hosts.any(
+        host => host == name or form.avoid.has(host) or @forms[host].avoid.has(name)
+      )
+    }
+  }
+}
+
+fn Club.check_replies(self, path: Str) {
+  for name, member in @members {
+    (list, report) = (member.get("{path}/placements"), member.get("{path}/report"))
+    expected = @expected_list(name)
+    if @forms.has(name) or @drawn_before.any(each => each.owner == name or each.host == name) {
+      var sent = json.decode_strict<MemberList>(list.body)
+      sent.hosting.sort()  // These two are in the order of the lots.
+      sent.no_longer_hosting.sort()
+      expect sent == expected
+    }
+
+    if not @forms.has(name) {
+      expect report.status() == 404
+      continue
+    }
+
+    expect json.decode_strict<Report>(report.body) == Report {
+      short_backups: expected.backups.filter(listed => listed.copies.size < listed.copies_wanted),
+      region_outages: @expected_outages(name, expected.backups, form => form.region),
+      provider_outages: @expected_outages(name, expected.backups, form => form.provider),
+    }
+  }
+}
+
+fn find(pairings: [Pairing], owner: Str, host: Str, backup: Str) -> Pairing? {
+  pairings.first_where(each => each.owner == owner and each.host == host and each.backup == backup)
+}
+
+fn Pairing.line(self, member: Str) -> Line { Line { member, backup: @backup, size_gb: @size_gb } }
+
+fn guests_of(host: Str, pairings: [Pairing]) -> List<Line> {
+  pairings.filter(each => each.host == host).map(each => each.line(each.owner)).sorted()
+}
+
+fn Club.expected_list(self, name: Str) -> MemberList {
+  ended = @drawn_before.filter(each => find(@drawn, each.owner, each.host, each.backup) is none)
+  hosting = guests_of(name, @drawn.filter(each => @members.has(each.owner)))
+  MemberList {
+    backups: (@forms.get(name)?.backups else []).map(wanted => @expected_backup(name, wanted)),
+    hosting,
+    hosting_gb: hosting.sum(line => line.size_gb),
+    no_longer_stored: ended
+      .filter(each => each.owner == name)
+      .map(each => each.line(each.host))
+      .sorted(),
+    no_longer_hosting: guests_of(name, ended + @drawn.filter(each => not @members.has(each.owner))),
+  }
+}
+
+fn Club.expected_backup(self, owner: Str, wanted: Wanted) -> Listed {
+  Wanted { name, size_gb, copies: copies_wanted } = wanted
+  hosts = @hosts(owner, name)
+  copies = hosts.filter(host => @members.has(host)).map(host => {
+    Form { region, provider, .. } = @forms[host]
+    upload_gb = max(size_gb - (find(@drawn_before, owner, host, name)?.size_gb else 0), 0)
+    upload_minutes = (upload_gb * 8_000).ceil_div(@forms[owner].upload_mbps * 60)
+    Held { host, region, provider, upload_gb, upload_minutes }
+  })
+
+  var short_because = List<Text>()
+  if hosts.size < copies_wanted {
+    is_covered = @received_gb(owner) + size_gb <= @forms[owner].offered_gb
+    short_because.push(if is_covered { "no_host_found" } else { "offer_too_small" })
+  }
+
+  if copies.size < hosts.size { short_because.push("host_left") }
+  Listed {
+    name,
+    size_gb,
+    copies_wanted,
+    copies_missing: copies_wanted - copies.size,
+    short_because,
+    copies,
+  }
+}
+
+fn Club.expected_outages(
+  self,
+  owner: Str,
+  backups: [Listed],
+  depends_on: fn(Form) -> Text,
+) -> List<Outage> {
+  houses = backups.flat_map(listed => listed.copies.map(held => held.host)) + [copy owner]
+  Set.of(houses.map(house => depends_on(@forms[house]))).keys().sorted().map(name => {
+    home_is_down = depends_on(@forms[owner]) == name
+    survivals = backups.map(listed => {
+      copies_left = listed.copies.count(held => depends_on(@forms[held.host]) != name)
+      Survival { name: listed.name, copies_left, survives: copies_left > 0 or not home_is_down }
+    })
+
+    Outage { name, home_is_down, backups: survivals }
+  })
+}
