@@ -24,7 +24,7 @@ pub fn own_declaration(state: State, caller: http.SignedIn<Text>, season_id: Str
 pub fn own_placements(state: State, caller: http.SignedIn<Text>, season_id: Str) -> Placements? {
   claim if state.placements.row((season_id, caller.id)) is some(stored)
       and stored.owner == caller.id {
-    result == some(unseal(stored))
+    result == contents(some(stored))
   } else {
     result is none
   }
