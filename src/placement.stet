@@ -28,6 +28,11 @@ pub data Placements {
 pub fn Placements.stored(self) -> List<Arrangement> {
   claim result.sum(each => each.size_gb)
     == @backups.sum(placed => placed.backup.size_gb * placed.replicas.size)
+  claim every placed in @backups {
+    every replica in placed.replicas {
+      any each in result { each.buddy == replica.host }
+    }
+  }
 
   @backups.flat_map(placed => placed.replicas.map(replica => {
     Arrangement { buddy: replica.host, backup: placed.backup.name, size_gb: placed.backup.size_gb }
