@@ -65,6 +65,7 @@ fn wishes_of(entrants: [Entrant], previous: Map<Text, Placements>) -> List<Wish>
 
   var wishes = List<Wish>()
   for owner, entrant in entrants {
+    // Only the earlier entrants have wishes yet, and each has all of theirs.
     invariant every wish in wishes { wish.owner < owner }
     invariant every at in 0..owner { backups_of(wishes, at) == entrants[at].declared.backups }
 

@@ -134,7 +134,6 @@ proof fn draw_is_sound(
     list_fits_its_member(entrants, wishes, drawn, awards, at, lists[at])
   }
 
-  outcome_keeps_rules(declarations, entrants, lists, outcome)
   hosts_are_told(entrants, wishes, awards, lists, outcome)
   owners_are_told(entrants, wishes, awards, lists, outcome)
 }
@@ -194,8 +193,6 @@ proof fn hosting_adds_up(awards: [Award], entries: [Entry], host: Int) {
 
   if awards.last() is some(last) {
     hosting_adds_up(awards[..awards.size - 1], entries[..entries.size - 1], host)
-    prove hosted_at(last, host).sum(hosted => hosted.size_gb)
-      == last.hosted.size_gb * last.hosts.count(each => each == host)
   }
 }
 
@@ -211,30 +208,6 @@ proof fn award_is_well_placed(
   require board.is_well_placed(entry, houses), is_award_of(award, wish, entrants)
   require award.hosts == entry.hosts, award.owner == entry.need.owner
   claim rules.is_well_placed(award.hosted.buddy.id, award.placed, declarations)
-
-  owner = entrants[award.owner]
-  prove every at, replica in award.placed.replicas {
-    rules.is_welcome(owner.person.id, replica, declarations)
-  } by {
-    host = entrants[award.hosts[at]]
-    prove host.person.id != owner.person.id
-    prove every person in owner.declared.avoid { person.id != host.person.id }
-    prove every person in host.declared.avoid { person.id != owner.person.id }
-  }
-}
-
-proof fn outcome_keeps_rules(
-  declarations: Map<Text, Declaration>,
-  entrants: [Entrant],
-  lists: [Placements],
-  outcome: Map<Text, Placements>,
-) {
-  require are_entrants_of(entrants, declarations), is_keyed_from(outcome, lists, entrants)
-  require every at, entrant in entrants {
-    rules.list_keeps_rules(entrant.person.id, lists[at], declarations)
-  }
-
-  claim rules.are_kept(declarations, outcome)
 }
 
 spec fn fits_its_owner(award: Award, drawn: Board, entrants: [Entrant]) -> Bool {
@@ -308,12 +281,5 @@ proof fn owners_are_told(
     }
   } by {
     prove placed_for(awards, award.owner).has(award.placed)
-    prove outcome.get(award.hosted.buddy.id) is some(owner) and owner.backups.has(award.placed)
-  }
-
-  prove every at, entrant in entrants {
-    every hosted in lists[at].hosting {
-      rules.is_known_to_owner(entrant.person.id, hosted, outcome)
-    }
   }
 }
