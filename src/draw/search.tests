@@ -124,6 +124,30 @@ test "a copy moves aside for a backup that has only one possible host" {
   expect hosts(households, [one_copy, Need { ..one_copy, owner: 3 }]) == [[2], [1]]
 }
 
+test "a new copy moves aside before an existing one, and a small one before a large" {
+  households = [
+    house(0, 0, avoids: [3]),
+    house(1, 1, 25),
+    house(2, 2, 15),
+    house(3, 3, avoids: [2]),
+  ]
+  (small, newcomer) = (Need { ..one_copy, former_hosts: [1] }, Need { ..one_copy, owner: 3 })
+  expect hosts(households, [small, Need { ..one_copy, size_gb: 15 }, newcomer]) == [[1], [2], [1]]
+  expect hosts(households, [small, Need { ..small, size_gb: 15 }, newcomer]) == [[2], [1], [1]]
+}
+
+test "a copy that moves aside goes to a host that already has it" {
+  settled = Need { owner: 3, size_gb: 20, copies: 1, former_hosts: [1, 2] }
+  expect hosts(apart([50, 30, 20, 20]), [Need { ..one_copy, size_gb: 30 }, settled, one_copy])
+    == [[1], [2], [3]]
+}
+
+// Host 3 is held for a second copy, which the owner's offer turns out not to cover.
+test "a moved copy goes back to a former host that has come free" {
+  needs = [Need { ..one_copy, size_gb: 30 }, Need { ..two_copies, former_hosts: [2, 3] }]
+  expect hosts(apart([40, 20, 30, 10]), needs) == [[2], [3]]
+}
+
 test "nothing moves aside if that wouldn't free enough" {
   households = [house(0, 0, avoids: [3]), house(1, 1, 20), house(2, 2, 10), house(3, 3)]
   settled = Need { ..one_copy, former_hosts: [1] }
