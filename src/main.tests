@@ -42,6 +42,7 @@ test "the organizer can postpone a season and add choices, but not remove any" w
     expect ann.patch(path, later).status() == 403
     expect olga.patch(path, later).status() == 200
     expect olga.patch(path, `{"providers":["Cable"]}`).status() == 409
+    expect olga.patch(path, `{"regions":["North"]}`).status() == 409
 
     kill()
     start([])
@@ -56,6 +57,9 @@ test "a declaration is saved, replaced and withdrawn by its owner alone" with sc
     (olga, ann, bo) = (log_in("olga"), sign_up("ann"), sign_up("bo"))
     path = open_season(olga)
     expect declare(ann, path, offer("South", "Fiber")).int_at("needed_gb") == 200
+    two_backups =
+      offer("South", "Fiber").replace("100", `100,"copies":3},{"name":"mail","size_gb":7`)
+    expect declare(ann, path, two_backups).int_at("needed_gb") == 314
     expect declare(ann, path, offer(" north", "CABLE", avoid: ["BO"])).status() == 200
     for other in [olga, bo] {
       expect other.get("{path}/declaration").status() == 404

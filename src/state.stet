@@ -194,5 +194,8 @@ fn is_being_drawn(before: State, after: State, season_id: Str) -> Bool {
 
 // Whether this change is for `member_id`, whose account is gone.
 fn is_leaving(tx: Tx, member_id: Str) -> Bool {
+  // Two rules make an exception for this, and it never covers a current member or someone else.
+  claim if tx.members.get(member_id) is not none or member_id != tx.user_id { not result }
+
   member_id == tx.user_id and tx.members.get(member_id) is none
 }

@@ -57,6 +57,12 @@ test "a season is never reopened, redrawn or removed" {
   expect broken_rule(club(:open), "olga", state => state.seasons.remove("1")) == rule
 }
 
+// Otherwise it would get past the audit, which only looks at a season that was closed.
+test "a season can't be drawn without being closed first" {
+  before = each(State {}, club(:open))
+  expect broken_rule(before, "olga", mark_drawn) == "a season is never reopened, redrawn or removed"
+}
+
 const home = Site { region: "North", provider: "Cable" }
 
 fn declaration_of(owner: Str) -> Private<Declaration> {
@@ -88,6 +94,16 @@ test "declarations are fixed at closing" {
     "ann",
     state => declare(edit state, "ann"),
   ) == rule
+}
+
+test "nobody else can remove a declaration" {
+  var before = club(each(Status.all))
+  declare(edit before, "ann")
+  expect broken_rule(
+    before,
+    each("bo", "olga", ""),
+    state => state.declarations.remove(("1", "ann")),
+  ) == "a member changes only their own declaration"
 }
 
 test "a season has at most 1,000 declarations" {
