@@ -132,7 +132,7 @@ test "a new copy moves aside before an existing one, and a small one before a la
     house(3, 3, avoids: [2]),
   ]
   (small, newcomer) = (Need { ..one_copy, former_hosts: [1] }, Need { ..one_copy, owner: 3 })
-  expect hosts(households, [small, Need { ..one_copy, size_gb: 15 }, newcomer]) == [[1], [2], [1]]
+  expect hosts(households, [Need { ..one_copy, size_gb: 15 }, small, newcomer]) == [[2], [1], [1]]
   expect hosts(households, [small, Need { ..small, size_gb: 15 }, newcomer]) == [[2], [1], [1]]
 }
 
