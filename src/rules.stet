@@ -1,6 +1,6 @@
 // The placement rules of NOTES.md, stated of a season's declarations and placement lists as they're
-// stored. Both are keyed by member id. Only claims use these, and they call none of the code that
-// they judge.
+// stored. Both are keyed by member id. Only claims use these. They share just `label.key` with the
+// code that they judge.
 import ./declaration { Declaration }
 import ./label
 import ./placement { Arrangement, PlacedBackup, Placements, Replica }
@@ -47,7 +47,7 @@ pub spec fn is_well_placed(
     and every replica in placed.replicas { is_welcome(owner_id, replica, declarations) }
 }
 
-pub spec fn are_apart(replicas: [Replica]) -> Bool {
+spec fn are_apart(replicas: [Replica]) -> Bool {
   every i in 0..replicas.size {
     every j in 0..i {
       replicas[i].site.region != replicas[j].site.region
@@ -57,11 +57,7 @@ pub spec fn are_apart(replicas: [Replica]) -> Bool {
 }
 
 // Whether the copy is at the site that another member declared, and neither avoids the other.
-pub spec fn is_welcome(
-  owner_id: Text,
-  replica: Replica,
-  declarations: Map<Text, Declaration>,
-) -> Bool {
+spec fn is_welcome(owner_id: Text, replica: Replica, declarations: Map<Text, Declaration>) -> Bool {
   owner = declarations.get(owner_id) else return false
   host = declarations.get(replica.host.id) else return false
   replica.site == host.site
