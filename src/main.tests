@@ -306,6 +306,18 @@ test "a backup with no copies at all is reported as short, and as lost with the 
   })
 }
 
+test "someone I avoid can't get round it by leaving and joining again" with scenarios {
+  with_server(() => {
+    Trio { path, olga, ann, bo, .. } = Trio()
+    expect declare(ann, path, offer("North", "Cable", avoid: ["bo"])).status() == 200
+    expect bo.delete("/me").status() == 204
+    returned = sign_up(each("bo", "BO"))
+    expect declare(returned, path, offer("South", "Fiber")).status() == 200
+    close_and_draw(olga, path)
+    expect hosts_of(ann, path) == ["cy"] and hosts_of(returned, path) == ["cy"]
+  })
+}
+
 test "a copy at a departed host survives no outage" with scenarios {
   with_server(() => {
     Trio { path, olga, ann, bo, cy } = Trio()
