@@ -29,6 +29,7 @@ spec fn are_households_of(houses: [Household], entrants: [Entrant]) -> Bool {
             == (one.declared.site.region == other.declared.site.region)
           and (houses[i].provider == houses[j].provider)
             == (one.declared.site.provider == other.declared.site.provider)
+          and (if rules.avoids_name(one.declared, other.person.name) { houses[i].avoids.has(j) })
           and every person in one.declared.avoid {
             if person.id == other.person.id { houses[i].avoids.has(j) }
           }
@@ -134,6 +135,12 @@ proof fn draw_is_sound(
     list_fits_its_member(entrants, wishes, drawn, awards, at, lists[at])
   }
 
+  prove every at, entrant in entrants {
+    rules.names_nobody_avoided(lists[at], entrant.declared)
+  } by {
+    list_names_nobody_avoided(entrants, wishes, drawn, awards, at, lists[at])
+  }
+
   hosts_are_told(entrants, wishes, awards, lists, outcome)
   owners_are_told(entrants, wishes, awards, lists, outcome)
 }
@@ -231,6 +238,26 @@ proof fn list_fits_its_member(
   claim rules.fits_its_member(list, entrants[at].declared)
 
   prove rules.received_gb(list) == board.received_gb(drawn.backups, at)
+}
+
+proof fn list_names_nobody_avoided(
+  entrants: [Entrant],
+  wishes: [Wish],
+  drawn: Board,
+  awards: [Award],
+  at: Int,
+  list: Placements,
+) {
+  require is_board_of(drawn, wishes, entrants), are_awards_of(awards, wishes, drawn, entrants)
+  require 0 <= at < entrants.size, is_list_of(list, at, entrants[at], awards)
+  claim rules.names_nobody_avoided(list, entrants[at].declared)
+
+  prove every award in awards {
+    every host in award.hosts {
+      not rules.avoids_name(entrants[award.owner].declared, entrants[host].person.name)
+        and not rules.avoids_name(entrants[host].declared, entrants[award.owner].person.name)
+    }
+  }
 }
 
 proof fn hosts_are_told(
