@@ -32,7 +32,7 @@
 - An offer or a backup is at most 10,000,000 GB, and a speed at most 1,000,000 Mbps. A name is at most
   64 bytes. A season lists up to 200 regions and 200 providers, and a member avoids up to 200 people.
 - A declaration that asks for more than it offers is accepted, and its backups come out short.
-- Only a current member can be named in `avoid`, which follows their account and not their name.
+- Only a current member can be named in `avoid`. It also covers anyone who takes that name later.
 - A backup is known across seasons by its name, ignoring case. A renamed backup is a new one.
 - Every backup has its chance of a first copy before any gets a second. Within a round, existing
   copies go first, then backups in the order that their owners listed them, then the larger. Ties go

@@ -12,9 +12,7 @@ pub spec fn is_sound_draw(
   are_kept(declarations, lists)
     and hosts_are_told(lists)
     and owners_are_told(lists)
-    and every id, own in declarations {
-      lists.get(id) is some(list) and fits_its_member(list, own) and names_nobody_avoided(list, own)
-    }
+    and every id, own in declarations { lists.get(id) is some(list) and fits_its_member(list, own) }
 }
 
 pub spec fn are_kept(declarations: Map<Text, Declaration>, lists: Map<Text, Placements>) -> Bool {
@@ -68,8 +66,17 @@ spec fn is_welcome(owner_id: Text, replica: Replica, declarations: Map<Text, Dec
     and every person in host.avoid { person.id != owner_id }
 }
 
-// Whether no name that the member avoids is on their list, as a host or as a guest. Ids aren't
+// Whether no name that a member avoids is on their list, as a host or as a guest. Ids aren't
 // enough, since someone who leaves can join again under the same name.
+pub spec fn keeps_names_apart(
+  declarations: Map<Text, Declaration>,
+  lists: Map<Text, Placements>,
+) -> Bool {
+  every id, own in declarations {
+    lists.get(id) is some(list) and names_nobody_avoided(list, own)
+  }
+}
+
 pub spec fn names_nobody_avoided(list: Placements, own: Declaration) -> Bool {
   (every placed in list.backups {
     every replica in placed.replicas { not avoids_name(own, replica.host.name) }
@@ -77,6 +84,7 @@ pub spec fn names_nobody_avoided(list: Placements, own: Declaration) -> Bool {
 }
 
 pub spec fn avoids_name(own: Declaration, name: Text) -> Bool {
+  opaque
   any person in own.avoid { label.key(person.name) == label.key(name) }
 }
 

@@ -36,6 +36,10 @@ pub fn SealedDraw.new(
   proved require rules.is_sound_draw(declarations, lists)
   proved require access.opens_to(basis, declarations)
 
+  // This isn't among the type's claims, since the store's rule can't be proved with `label.key`
+  // there.
+  proved require rules.keeps_names_apart(declarations, lists)
+
   rows = lists.map((id, list) => Private(id, list))
   SealedDraw { rows, basis, lists: proof_only(lists), declarations: proof_only(declarations) }
 }

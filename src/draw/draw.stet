@@ -31,7 +31,9 @@ pub spec fn are_entrants_of(entrants: [Entrant], declarations: Map<Text, Declara
 // is listed first.
 pub fn run(entrants: [Entrant], previous: Map<Text, Placements>) -> Map<Text, Placements> {
   claim every declarations: Map<Text, Declaration> {
-    if are_entrants_of(entrants, declarations) { rules.is_sound_draw(declarations, result) }
+    if are_entrants_of(entrants, declarations) {
+      rules.is_sound_draw(declarations, result) and rules.keeps_names_apart(declarations, result)
+    }
   }
 
   claim every id, before in previous { rules.releases_host(result.get(id), before) }
@@ -46,7 +48,9 @@ pub fn run(entrants: [Entrant], previous: Map<Text, Placements>) -> Map<Text, Pl
   add_endings(edit outcome, previous)
 
   prove every declarations: Map<Text, Declaration> {
-    if are_entrants_of(entrants, declarations) { rules.is_sound_draw(declarations, outcome) }
+    if are_entrants_of(entrants, declarations) {
+      rules.is_sound_draw(declarations, outcome) and rules.keeps_names_apart(declarations, outcome)
+    }
   } by {
     prove are_positions_of(positions, entrants)
     draw_is_sound(declarations, entrants, wishes, drawn, awards, listed, outcome)
@@ -82,12 +86,31 @@ fn households(entrants: [Entrant], positions: Map<Text, Size>) -> List<Household
 
   regions = positions_by(entrants, entrant => entrant.declared.site.region)
   providers = positions_by(entrants, entrant => entrant.declared.site.provider)
+  name_keys = entrants.map(entrant => label.key(entrant.person.name))
   entrants.map(entrant => {
     Declaration { offered_gb, upload_mbps, site, avoid, .. } = entrant.declared
     (region, provider) = (regions[site.region], providers[site.provider])
-    avoided: List<Int> = avoid.filter_map(person => positions.get(person.id))
-    Household { region, provider, offered_gb, upload_mbps, avoids: Set.of(avoided) }
+    avoids = avoided(avoid, positions, name_keys)
+    Household { region, provider, offered_gb, upload_mbps, avoids }
   })
+}
+
+// The positions of these people, and of anyone who has joined since under one of their names.
+fn avoided(people: [Person], positions: Map<Text, Size>, name_keys: [Text]) -> Set<Int> {
+  claim every person in people {
+    (if positions.get(person.id) is some(at) { result.has(at) }) and every at, key in name_keys {
+      if key == label.key(person.name) { result.has(at) }
+    }
+  }
+
+  by_id: List<Int> = people.filter_map(person => positions.get(person.id))
+  unwanted = Set.of(people.map(person => label.key(person.name)))
+  var found = Set.of(by_id)
+  for at, key in name_keys {
+    if unwanted.has(key) { found.add(at) }
+  }
+
+  found
 }
 
 fn Wish.need(self, positions: Map<Text, Size>) -> Need {

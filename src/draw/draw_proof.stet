@@ -124,6 +124,7 @@ proof fn draw_is_sound(
   require is_keyed_from(outcome, lists, entrants)
   require every at, entrant in entrants { is_list_of(lists[at], at, entrant, awards) }
   claim rules.is_sound_draw(declarations, outcome)
+  claim rules.keeps_names_apart(declarations, outcome)
 
   prove every at, entrant in entrants {
     rules.list_keeps_rules(entrant.person.id, lists[at], declarations)
@@ -136,9 +137,10 @@ proof fn draw_is_sound(
   }
 
   prove every at, entrant in entrants {
-    rules.names_nobody_avoided(lists[at], entrant.declared)
+    outcome.get(entrant.person.id) is some(list)
+      and rules.names_nobody_avoided(list, entrant.declared)
   } by {
-    list_names_nobody_avoided(entrants, wishes, drawn, awards, at, lists[at])
+    list_names_nobody_avoided(entrants, wishes, drawn, awards, at, outcome[entrant.person.id])
   }
 
   hosts_are_told(entrants, wishes, awards, lists, outcome)
