@@ -318,6 +318,23 @@ test "someone I avoid can't get round it by leaving and joining again" with scen
   })
 }
 
+test "nobody is told both to keep and to delete a copy when its owner has joined again"
+    with scenarios {
+  with_server(() => {
+    trio = Trio()
+    close_and_draw(trio.olga, trio.path)
+    expect trio.bo.delete("/me").status() == 204
+
+    path = open_season(trio.olga)
+    Trio { ..trio, bo: sign_up("bo") }.declare_in(path)
+    close_and_draw(trio.olga, path)
+    list = trio.ann.get("{path}/placements")
+    expect hosts_of(trio.ann, path) == ["bo", "cy"] and list.int_at("hosting.size") == 2
+    expect list.int_at("backups.0.copies.0.upload_gb") == 100
+    expect list.json_at("no_longer_hosting") == "[]" and list.json_at("no_longer_stored") == "[]"
+  })
+}
+
 test "a copy at a departed host survives no outage" with scenarios {
   with_server(() => {
     Trio { path, olga, ann, bo, cy } = Trio()
