@@ -59,6 +59,8 @@ data Club {
   forms: Map<Text, Form> = Map(),
   drawn: List<Pairing> = [],
   drawn_before: List<Pairing> = [],
+  // Who has left and joined again under the same name, since `drawn_before`.
+  rejoined: Text? = none,
 }
 
 pub fn play(seed: Int) {
@@ -73,9 +75,7 @@ pub fn play(seed: Int) {
     club.check_replies(path)
 
     leaver = names[rng.below(names.size)]
-    if rng.below(2) == 0 and club.members.swap_remove(leaver) is some(member) {
-      expect member.delete("/me").status() == 204
-    }
+    if rng.below(2) == 0 { club.leave(leaver) }
 
     kill()
     start([])
@@ -85,25 +85,42 @@ pub fn play(seed: Int) {
 
 fn Club.declare_at_random(edit self, path: Str, edit rng: Rng) {
   @forms.clear()
-  for name, member in @members {
-    if rng.below(6) == 0 { continue }
-    form = Form {
-      offered_gb: rng.below(80),
-      upload_mbps: 1 + rng.below(50),
-      region: regions[rng.below(regions.size)],
-      provider: providers[rng.below(providers.size)],
-      avoid: @members.keys().filter(_ => rng.below(8) == 0),
-      backups: List.filled_by(rng.below(4), at => Wanted {
-        name: "disk {at}",
-        size_gb: 1 + rng.below(15),
-        copies: 1 + rng.below(4),
-      }),
-    }
-
-    expect json.decode<Form>(declare(member, path, json.encode(form)).json_at("declaration"))
-      == form
-    @forms[name] = form
+  for name in @members.keys() {
+    if rng.below(6) != 0 { @declare_for(name, path, edit rng) }
   }
+
+  // This comes last, so that others may already be avoiding the old account.
+  @rejoined = none
+  if rng.below(2) == 0 {
+    name = names[rng.below(names.size)]
+    @leave(name)
+    @members[name] = sign_up(name)
+    @declare_for(name, path, edit rng)
+    @rejoined = name
+  }
+}
+
+fn Club.leave(edit self, name: Str) {
+  if @members.swap_remove(name) is some(member) { expect member.delete("/me").status() == 204 }
+}
+
+fn Club.declare_for(edit self, name: Str, path: Str, edit rng: Rng) {
+  form = Form {
+    offered_gb: rng.below(80),
+    upload_mbps: 1 + rng.below(50),
+    region: regions[rng.below(regions.size)],
+    provider: providers[rng.below(providers.size)],
+    avoid: @members.keys().filter(_ => rng.below(8) == 0),
+    backups: List.filled_by(rng.below(4), at => Wanted {
+      name: "disk {at}",
+      size_gb: 1 + rng.below(15),
+      copies: 1 + rng.below(4),
+    }),
+  }
+
+  reply = declare(@members[name], path, json.encode(form))
+  expect json.decode<Form>(reply.json_at("declaration")) == form
+  @forms[name] = form
 }
 
 fn Club.read_draw(edit self, path: Str) {
@@ -182,7 +199,10 @@ fn guests_of(host: Str, pairings: [Pairing]) -> List<Line> {
 }
 
 fn Club.expected_list(self, name: Str) -> MemberList {
-  ended = @drawn_before.filter(each => find(@drawn, each.owner, each.host, each.backup) is none)
+  ended = @drawn_before.filter(each => {
+    name != @rejoined and find(@drawn, each.owner, each.host, each.backup) is none
+  })
+
   hosting = guests_of(name, @drawn.filter(each => @members.has(each.owner)))
   MemberList {
     backups: (@forms.get(name)?.backups else []).map(wanted => @expected_backup(name, wanted)),
@@ -201,7 +221,9 @@ fn Club.expected_backup(self, owner: Str, wanted: Wanted) -> Listed {
   hosts = @hosts(owner, name)
   copies = hosts.filter(host => @members.has(host)).map(host => {
     Form { region, provider, .. } = @forms[host]
-    upload_gb = max(size_gb - (find(@drawn_before, owner, host, name)?.size_gb else 0), 0)
+    is_fresh = owner == @rejoined or host == @rejoined
+    held_gb = if is_fresh { 0 } else { find(@drawn_before, owner, host, name)?.size_gb else 0 }
+    upload_gb = max(size_gb - held_gb, 0)
     upload_minutes = (upload_gb * 8_000).ceil_div(@forms[owner].upload_mbps * 60)
     Held { host, region, provider, upload_gb, upload_minutes }
   })

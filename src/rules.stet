@@ -157,8 +157,10 @@ pub spec fn are_endings(ended: [Arrangement], before: [Arrangement], now: [Arran
     and every each in ended { before.has(each) and not goes_on(each, now) }
 }
 
+// A list shows only names, so these decide whether two of its lines are about the same copy.
 spec fn goes_on(former: Arrangement, now: [Arrangement]) -> Bool {
   any each in now {
-    each.buddy.id == former.buddy.id and label.key(each.backup) == label.key(former.backup)
+    label.key(each.buddy.name) == label.key(former.buddy.name)
+      and label.key(each.backup) == label.key(former.backup)
   }
 }
