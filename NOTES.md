@@ -51,4 +51,6 @@
 - A member who sits a season out gets a list of what has ended, and no report.
 - Leaving the club deletes a member's declarations and lists. Copies that they hosted count as
   missing at once, and are replaced at the next draw. Their buddies' stored lists still mention them.
+- Someone who joins under a name that was used before starts afresh, and uploads everything. A copy
+  that's drawn with the same names as an old one replaces it, and isn't listed as ended.
 - If the organizer's account is lost, starting the server with a new `ORGANIZER_NAME` adds another.

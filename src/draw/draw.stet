@@ -231,6 +231,12 @@ fn add_endings(edit outcome: Map<Text, Placements>, previous: Map<Text, Placemen
 fn ended(before: [Arrangement], now: [Arrangement]) -> List<Arrangement> {
   claim rules.are_endings(result, before, now)
 
-  current = Set.of(now.map(each => (each.buddy.id, label.key(each.backup))))
-  before.filter(each => not current.has((each.buddy.id, label.key(each.backup))))
+  current = Set.of(now.map(copy_key))
+  before.filter(each => not current.has(copy_key(each)))
+}
+
+// This goes by the buddy's name, which is all that a list shows. By id, someone who has joined
+// again would have one copy listed both to keep and to delete.
+fn copy_key(arrangement: Arrangement) -> (Text, Text) {
+  (label.key(arrangement.buddy.name), label.key(arrangement.backup))
 }
