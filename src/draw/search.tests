@@ -20,6 +20,12 @@ test "an offer that's too small goes to the backup that's listed first" {
   expect hosts(apart([25, 100]), [one_copy, Need { ..one_copy, size_gb: 20 }]) == [[1], []]
 }
 
+test "an offer that backups have outgrown still goes to the one that's listed first" {
+  taxes = Need { ..one_copy, former_hosts: [1] }
+  films = Need { ..taxes, size_gb: 95 }
+  expect hosts(apart([100, 500]), [taxes, films]) == [[1], []]
+}
+
 test "a host that won't fail with the owner is preferred, but a neighbor beats nobody" {
   expect hosts([house(0, 0), house(0, 1), house(1, 0), house(1, 1, 10)], [one_copy]) == [[3]]
   expect hosts([house(0, 0), house(0, 0)], [one_copy]) == [[1]]
