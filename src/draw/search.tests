@@ -1,3 +1,4 @@
+import random
 import ./clubs { apart, house }
 
 fn hosts(households: [Household], needs: [Need]) -> List<List<Size>> {
@@ -24,6 +25,20 @@ test "an offer that backups have outgrown still goes to the one that's listed fi
   taxes = Need { ..one_copy, former_hosts: [1] }
   films = Need { ..taxes, size_gb: 95 }
   expect hosts(apart([100, 500]), [taxes, films]) == [[1], []]
+}
+
+test "an offer covers the same copies whether all of them are new or all exist" (seed: Int) {
+  var rng = random.new(seed)
+  households = apart([rng.below(150), 500, 500, 500])
+  fresh = List.filled_by(rng.below(6), _ => Need {
+    owner: 0,
+    size_gb: 1 + rng.below(30),
+    copies: 1 + rng.below(3),
+  })
+
+  settled = fresh.map(need => Need { ..need, former_hosts: [1, 2, 3] })
+  expect hosts(households, settled).map(held => held.size)
+    == hosts(households, fresh).map(held => held.size)
 }
 
 test "a host that won't fail with the owner is preferred, but a neighbor beats nobody" {
