@@ -85,6 +85,8 @@ pub fn Board.new(take households: List<Household>, needs: [Need]) -> Board {
 
 pub fn Board.room_gb(self, host: Size) -> Int { @balances[host].room_gb }
 
+pub fn Board.allowance_gb(self, owner: Size) -> Int { @balances[owner].allowance_gb }
+
 // Whether the backup's owner has offered enough to receive one more copy of it.
 pub fn Board.offer_covers_more(self, backup: Size) -> Bool {
   need = @backups[backup].need

@@ -26,7 +26,7 @@ pub fn assign(households: [Household], needs: [Need]) -> Board {
   claim result.is_for(households, needs)
 
   turns = turn_order(needs)
-  var search = Search(Board(households, needs))
+  var search = Search(Board(households, needs), turns)
 
   // A trade or a move can free space for a backup whose turn has passed, so go on until it settles.
   loop {
@@ -39,8 +39,8 @@ pub fn assign(households: [Household], needs: [Need]) -> Board {
   search.board
 }
 
-fn Search.new(take empty: Board) -> Search {
-  kept = with_former_copies(empty)
+fn Search.new(take empty: Board, turns: [Size]) -> Search {
+  kept = with_former_copies(empty, turns)
   standing = kept.backups.map(entry => entry.hosts)
   reserved_gb =
     List.filled_by(empty.households.size, host => empty.room_gb(host) - kept.room_gb(host))
@@ -66,23 +66,45 @@ fn Search.remove(edit self, backup: Size, host: Size) {
   @guests[host].retain(guest => guest != backup)
 }
 
-// Adds those of last season's copies that the rules still allow. Where they compete for space, the
-// largest stays, and then the one whose owner would be slowest to send it again.
-fn with_former_copies(take kept: Board) -> Board {
-  needs = kept.backups.map(entry => entry.need)
-  turns = indexes(needs.size).sorted_by(backup => {
-    (-needs[backup].size_gb, kept.households[needs[backup].owner].upload_mbps)
-  })
-
+// Adds those of last season's copies that the rules still allow.
+fn with_former_copies(take kept: Board, turns: [Size]) -> Board {
   for _ in 0..max_copies {
-    for backup in turns {
-      host =
-        needs[backup].former_hosts.first_where(former => kept.can_add(backup, former)) else continue
-      kept.add(backup, host)
+    keepers = turns.filter(backup => former_host(kept, backup) is not none)
+    for backup in keeping_order(kept, keepers) {
+      if former_host(kept, backup) is some(host) { kept.add(backup, host) }
     }
   }
 
   kept
+}
+
+// One that can have the backup now.
+fn former_host(drawn: Board, backup: Size) -> Size? {
+  drawn.backups[backup].need.former_hosts.first_where(host => drawn.can_add(backup, host))
+}
+
+// The order in which these backups each get to keep one more existing copy. An owner's offer goes
+// to their backups in turn. A host's space goes to the largest, and then to the one whose owner
+// would be slowest to send it again.
+fn keeping_order(drawn: Board, turns: [Size]) -> List<Size> {
+  var allowance_gb = List.filled_by(drawn.households.size, owner => drawn.allowance_gb(owner))
+  var covered = List<Size>(), uncovered = List<Size>()
+  for backup in turns {
+    Need { owner, size_gb, .. } = drawn.backups[backup].need
+    if size_gb <= allowance_gb[owner] {
+      allowance_gb[owner] -= size_gb
+      covered.push(backup)
+    } else {
+      uncovered.push(backup)
+    }
+  }
+
+  covered.sort_by(backup => {
+    need = drawn.backups[backup].need
+    (-need.size_gb, drawn.households[need.owner].upload_mbps)
+  })
+
+  covered + uncovered
 }
 
 fn indexes(count: Size) -> List<Size> { List.filled_by(count, index => index) }
@@ -199,8 +221,7 @@ fn Search.return_to_former_hosts(edit self, backup: Size) {
   for host in hosts {
     if need.former_hosts.has(host) { continue }
     @remove(backup, host)
-    former = need.former_hosts.first_where(each => @board.can_add(backup, each))
-    @add(backup, former else host)
+    @add(backup, former_host(@board, backup) else host)
   }
 }
 
