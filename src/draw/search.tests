@@ -95,6 +95,13 @@ test "when a host shrinks, the larger copy stays" {
   expect hosts(apart([100, 30, 100]), [small, Need { ..small, size_gb: 30 }]) == [[2], [1]]
 }
 
+test "when a newcomer takes some of a host's space, the larger copy stays" {
+  households = apart([500, 60, 60, 500]) + [house(4, 4, avoids: [0, 1, 3])]
+  small = Need { ..two_copies, former_hosts: [1, 2] }
+  needs = [small, Need { ..small, size_gb: 50 }, Need { ..one_copy, owner: 4 }]
+  expect hosts(households, needs) == [[1, 3], [1, 2], [2]]
+}
+
 test "of two equal copies the slower uploader's stays, but a larger one beats it" {
   (slow, fast) = each((0, 1), (1, 0))
   (fast_gb, stays) = each((10, slow), (11, fast))
