@@ -102,6 +102,24 @@ test "when a newcomer takes some of a host's space, the larger copy stays" {
   expect hosts(households, needs) == [[1, 3], [1, 2], [2]]
 }
 
+// Host 3 has just the room for everyone's second copies, and is the only host that the newcomer
+// has.
+test "the same copies stay whether a host's space is withdrawn or goes to a newcomer" (seed: Int) {
+  var rng = random.new(seed)
+  needs = List.filled_by(2 + rng.below(6), _ => {
+    Need { owner: rng.below(2), size_gb: 1 + rng.below(12), copies: 2, former_hosts: [2, 3] }
+  })
+
+  full_gb = needs.sum(need => need.size_gb)
+  lost_gb = 1 + rng.below(full_gb)
+  var households = apart([500, 500, 500, full_gb]) + [house(4, 4, avoids: [0, 1, 2])]
+  households[rng.below(2)].upload_mbps = 50
+  crowded_out = hosts(households, needs + [Need { owner: 4, size_gb: lost_gb, copies: 1 }])
+
+  households[3].offered_gb -= lost_gb
+  expect crowded_out == hosts(households, needs) + [[3]]
+}
+
 test "of two equal copies the slower uploader's stays, but a larger one beats it" {
   (slow, fast) = each((0, 1), (1, 0))
   (fast_gb, stays) = each((10, slow), (11, fast))
