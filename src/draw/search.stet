@@ -124,26 +124,20 @@ fn turn_order(needs: [Need]) -> List<Size> {
 // Offers another copy to each backup that has `held` of them. Those that can stay put go first.
 fn Search.run_round(edit self, turns: [Size], held: Int) {
   waiting = turns.filter(backup => @board.backups[backup].hosts.size == held)
-  var homeless = List<Size>()
-  for backup in waiting {
-    if not @keep_copy(backup) { homeless.push(backup) }
-  }
+  keepers = waiting.filter(backup => not @standing[backup].is_empty())
+  for backup in keeping_order(@board, keepers) { @keep_copy(backup) }
 
+  homeless = waiting.filter(backup => @board.backups[backup].hosts.size == held)
   for backup in homeless { _ = @add_copy(backup) }
 }
 
-// Returns false if none of the backup's standing hosts can still have it.
-fn Search.keep_copy(edit self, backup: Size) -> Bool {
+// Adds a copy at the first of the backup's standing hosts that can still have it, if any can.
+fn Search.keep_copy(edit self, backup: Size) {
   while not @standing[backup].is_empty() {
     host = @standing[backup].remove(0)
     @reserved_gb[host] -= @board.backups[backup].need.size_gb
-    if @board.can_add(backup, host) {
-      @add(backup, host)
-      return true
-    }
+    if @board.can_add(backup, host) { return @add(backup, host) }
   }
-
-  false
 }
 
 // Gives the backup one more copy, and returns false if it finds no way to.
