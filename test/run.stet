@@ -1,4 +1,4 @@
-// Runs the largest club that the limits allow through the built server, for three seasons.
+// Runs the largest club that the limits allow through the built server, for four seasons.
 import exec
 import json { Json }
 import settings
@@ -31,30 +31,88 @@ data Placed { size_gb: Int, copies_missing: Int, copies: List<Site> }
 data PlacementList is Json { backups: List<Placed>, hosting_gb: Int }
 
 // The second season renames every backup, which gives the most to save. The third is short of both
-// space and providers, which gives the most to search.
-table Shape | prefix: Str | offered_gb: Int | providers: Int | is_roomy: Bool {
-  roomy     | "old"       | 1_000_000       | 200            | true
-  renamed   | "new"       | 1_000_000       | 200            | true
-  crowded   | "new"       | 3_000           | 5              | false
-}
+// space and providers, which gives the most to search. The fourth takes the longest to settle.
+type Shape = roomy | renamed | crowded | chained
 
 fn long_name(prefix: Str, number: Int) -> Text { "{prefix}{number}".pad_end(64, 'x') }
 
+fn members_named(count: Int, number: fn(Int) -> Int) -> List<Text> {
+  List.filled_by(count, at => long_name("member", number(at)))
+}
+
 fn form_of(member: Int, shape: Shape) -> Form {
+  match shape {
+    :roomy => full_form(member, "old", offered_gb: 1_000_000, providers: choice_count)
+    :renamed => full_form(member, "new", offered_gb: 1_000_000, providers: choice_count)
+    :crowded => full_form(member, "new", offered_gb: 3_000, providers: 5)
+    :chained => chained_form(member)
+  }
+}
+
+fn full_form(member: Int, prefix: Str, offered_gb: Int, providers: Int) -> Form {
   is_favorite = member == 0  // Most members' first choice, who gets the longest list.
   Form {
-    offered_gb: if is_favorite { 10_000_000 } else { shape.offered_gb - member },
+    offered_gb: if is_favorite { 10_000_000 } else { offered_gb - member },
     upload_mbps: if is_favorite { 1_000 } else { 1 + member % 97 },
     region: long_name("region", member / 3 % choice_count),
-    provider: long_name("provider", member.isqrt() % shape.providers),
-    avoid: List.filled_by(avoid_count, at => long_name("member", (member + at * 3) % member_count)),
+    provider: long_name("provider", member.isqrt() % providers),
+    avoid: members_named(avoid_count, at => (member + at * 3) % member_count),
     backups: List.filled_by(backup_count, at => {
       Backup {
-        name: long_name(shape.prefix, at),
+        name: long_name(prefix, at),
         size_gb: 1 + (member + at * 7) % 50,
         copies: copy_count,
       }
     }),
+  }
+}
+
+// The first 400 members are on two sides, each of which fills one tight host. A backup can only
+// gain its second copy by trading that host for the other side's and a spare. There's one free
+// place, which each trade hands to the other side, so a pass of the search makes just two trades.
+// The rest of the club share a provider, and make each pass slow.
+fn chained_form(member: Int) -> Form {
+  (owner_count, side) = (400, member % 2)
+  size_gb = 10_001 - side
+  host = Form {
+    offered_gb: 10_000_000,
+    upload_mbps: 1,
+    region: long_name("region", side),
+    provider: long_name("provider", 0),
+    avoid: [],
+    backups: [],
+  }
+
+  others = Form { ..host, region: long_name("region", 2), provider: long_name("provider", 2) }
+  match member - owner_count {
+    0 | 1 => Form {
+      ..host,
+      offered_gb: 10_001 * (owner_count / 2 + side),
+      upload_mbps: 100 - 40 * side,
+      provider: long_name("provider", 1),
+    }
+    2 | 3 => Form { ..host, avoid: members_named(owner_count / 2, at => 2 * at + 1 - side) }
+    else => if member < owner_count {
+      Form {
+        ..others,
+        offered_gb: 2 * size_gb,
+        upload_mbps: 80 - 30 * side,
+        avoid: members_named(owner_count / 2, at => (member + at + 1) % owner_count),
+        backups: [Backup { name: "large", size_gb, copies: 2 }],
+      }
+    } else {
+      Form {
+        ..others,
+        offered_gb: 5_000 + member * 7_919 % 3_000,
+        upload_mbps: 1 + member * 31 % 97,
+        avoid: members_named(4, at => owner_count + at),
+        backups: List.filled_by(backup_count, at => Backup {
+          name: "small {at}",
+          size_gb: 1,
+          copies: copy_count,
+        }),
+      }
+    }
   }
 }
 
@@ -121,16 +179,17 @@ fn run_season(organizer: Client, members: [Client], shape: Shape) -> Text {
   id
 }
 
-fn check_results(member: Client, id: Str, offered_gb: Int, is_roomy: Bool) {
+fn check_results(member: Client, id: Str, form: Form, is_roomy: Bool) {
+  Form { offered_gb, backups, .. } = form
   list = member.get_json<PlacementList>("/seasons/{id}/placements")
-  if list.backups.size != backup_count { panic("a backup isn't listed") }
+  if list.backups.size != backups.size { panic("a backup isn't listed") }
   if list.hosting_gb > offered_gb { panic("a host has too much") }
   if list.backups.sum(placed => placed.size_gb * placed.copies.size) > offered_gb {
     panic("a member receives too much")
   }
 
-  for Placed { copies, copies_missing, .. } in list.backups {
-    if copies.size + copies_missing != copy_count { panic("a shortage isn't reported") }
+  for at, Placed { copies, copies_missing, .. } in list.backups {
+    if copies.size + copies_missing != backups[at].copies { panic("a shortage isn't reported") }
     if is_roomy and copies_missing > 0 { panic("a backup is needlessly short") }
     if Set.of(copies.map(site => site.region)).size != copies.size { panic("a region is shared") }
     if Set.of(copies.map(site => site.provider)).size != copies.size {
@@ -152,7 +211,7 @@ fn main() {
     id = run_season(organizer, members, shape)
     restart(edit server)
     for at, member in members {
-      check_results(member, id, form_of(at, shape).offered_gb, shape.is_roomy)
+      check_results(member, id, form_of(at, shape), is_roomy: shape is :roomy | :renamed)
     }
 
     asked_at = Clock.monotonic()
