@@ -25,6 +25,9 @@ pub fn assign(households: [Household], needs: [Need]) -> Board {
   // The board's own claims would also hold of one whose offers or sizes had been changed.
   claim result.is_for(households, needs)
 
+  // Whatever the members declare, they can't keep the search going. No season opens until it ends.
+  claim Search.run_round.calls.size <= 30
+
   turns = turn_order(needs)
   var search = Search(Board(households, needs), turns)
 
