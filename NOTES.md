@@ -42,7 +42,8 @@
 - A new copy goes, in order of preference, where it displaces no existing copy, where it shares
   neither region nor provider with its owner, to a host that uploads at least as fast as its owner,
   and to the host with the most room.
-- An existing copy may be moved to let some backup have one more.
+- An existing copy may be moved to let some backup have one more. The search tries to move up to 100
+  copies for each one, and stops after six passes. What it hasn't placed by then is reported short.
 - A kept copy's `upload_gb` is what the backup has grown by. `upload_minutes` assumes the owner's full
   speed, one copy at a time.
 - A backup's `copies`, and `no_longer_stored`, are in order of the hosts' names, since the draw's order

@@ -9,6 +9,9 @@ import ./trade
 const moves_per_copy = 100
 const moves_per_draw = 200_000
 
+// Ordinary clubs settle within four passes, but declarations can be made to need hundreds.
+const max_passes = 6
+
 type Search {
   board: Board,
   // For each backup, the former hosts that are set aside for its later rounds.
@@ -32,7 +35,7 @@ pub fn assign(households: [Household], needs: [Need]) -> Board {
   var search = Search(Board(households, needs), turns)
 
   // A trade or a move can free space for a backup whose turn has passed, so go on until it settles.
-  loop {
+  for _ in 0..max_passes {
     before = search.score()
     for held in 0..max_copies { search.run_round(turns, held) }
     for backup in turns { search.return_to_former_hosts(backup) }
