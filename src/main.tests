@@ -449,6 +449,21 @@ test "season after season, every reply follows from what the members declared" (
   with_server(() => club_model.play(seed))
 }
 
+test "one member can't fill the server's memory with stored replies" with scenarios {
+  set_time_limit(120s)
+  with_server(() => {
+    Trio { path, ann, bo, .. } = Trio()
+    body = offer("North", "Cable")
+    for key in 0..=1_000 {
+      reply = declare(ann.with_header("idempotency-key", "{key}"), path, body)
+      expect reply.status() == if key < 1_000 { 200 } else { 429 }
+    }
+
+    expect declare(ann, path, body).status() == 200
+    expect declare(bo.with_header("idempotency-key", "0"), path, body).status() == 200
+  })
+}
+
 test "a session that has logged out can't read its member's declaration" with scenarios {
   with_server(() => {
     Trio { path, ann, .. } = Trio()
