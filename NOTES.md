@@ -31,6 +31,7 @@
 - A copy goes whole to one host. Sizes are whole gigabytes of 10^9 bytes, and fractions are refused.
 - An offer or a backup is at most 10,000,000 GB, and a speed at most 1,000,000 Mbps. A name is at most
   64 bytes. A season lists up to 200 regions and 200 providers, and a member avoids up to 200 people.
+- A member may use 1,000 `idempotency-key`s a day, and then gets 429. Writes without one aren't counted.
 - A declaration that asks for more than it offers is accepted, and its backups come out short.
 - Only a current member can be named in `avoid`. It also covers anyone who takes that name later.
 - A backup is known across seasons by its name, ignoring case. A renamed backup is a new one.

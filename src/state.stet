@@ -14,8 +14,12 @@ pub const organizer_role = 1
 // This bounds the time that a draw takes, and the size of the change that saves it.
 const max_declarations_per_season = 1_000
 
-// A draw is saved in one change, and the largest takes about 90 MB.
-pub const store_options = saved_state.Options { max_change_bytes: 256 << 20 }
+pub const store_options = saved_state.Options {
+  // A draw is saved in one change, and the largest takes about 90 MB.
+  max_change_bytes: 256 << 20,
+  // Each key keeps its reply in memory for a day, and a declaration's can be 16 KB.
+  max_idempotency_keys_per_caller: 1_000,
+}
 
 pub data SeasonIndexes { closes: store.Due }
 
