@@ -259,6 +259,24 @@ test "Ann's buddies can't tell her speed, her offer, whom she avoids or what the
   })
 }
 
+test "Ann's hosts can't tell which of her backups matters more to her" with scenarios {
+  with_server(() => {
+    Trio { path, olga, ann, bo, cy } = Trio()
+    (first, second) = each(("diary", "photos"), ("photos", "diary"))
+    body = offer("North", "Cable")
+      .replace(`"photos"`, "\"{first}\",\"size_gb\":100},\{\"name\":\"{second}\"")
+    expect declare(ann, path, body).status() == 200
+    expect cy.delete("{path}/declaration").status() == 204
+    close_and_draw(olga, path)
+    next = open_season(olga)
+    close_and_draw(olga, next)
+
+    lines = `[{"member":"ann","backup":"diary","size_gb":100},{"member":"ann","backup":"photos","size_gb":100}]`
+    expect bo.get("{path}/placements").json_at("hosting") == lines
+    expect bo.get("{next}/placements").json_at("no_longer_hosting") == lines
+  })
+}
+
 test "the report says what each outage would leave" with scenarios {
   with_server(() => {
     Trio { path, olga, ann, .. } = Trio()
