@@ -169,10 +169,7 @@ fn Club.check_replies(self, path: Str) {
     (list, report) = (member.get("{path}/placements"), member.get("{path}/report"))
     expected = @expected_list(name)
     if @forms.has(name) or @drawn_before.any(each => each.owner == name or each.host == name) {
-      var sent = json.decode_strict<MemberList>(list.body)
-      sent.hosting.sort()  // These two are in the order of the lots.
-      sent.no_longer_hosting.sort()
-      expect sent == expected
+      expect json.decode_strict<MemberList>(list.body) == expected
     }
 
     if not @forms.has(name) {

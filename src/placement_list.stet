@@ -5,6 +5,7 @@ import ./placement { Arrangement, Placements }
 import ./report { BackupStatus }
 
 pub data ArrangementView { member: Text, backup: Text, size_gb: Int }
+pub ArrangementView is Ordered
 
 pub data PlacementList {
   backups: List<BackupStatus>,
@@ -36,6 +37,11 @@ pub spec fn is_true_to(list: PlacementList, own: Placements, departed: Set<Text>
 
 pub fn PlacementList.new(own: Placements, departed: Set<Text>) -> PlacementList {
   claim is_true_to(result, own, departed)
+
+  // The draw's order would give away an owner's priorities, or which host is faster or roomier.
+  claim result.hosting.is_sorted()
+    and result.no_longer_hosting.is_sorted()
+    and result.no_longer_stored.is_sorted()
 
   hosting = own.hosting.filter(hosted => not departed.has(hosted.buddy.id))
   abandoned = own.hosting.filter(hosted => departed.has(hosted.buddy.id))
