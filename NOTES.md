@@ -47,8 +47,8 @@
   copies for each one, and stops after six passes. What it hasn't placed by then is reported short.
 - A kept copy's `upload_gb` is what the backup has grown by. `upload_minutes` assumes the owner's full
   speed, one copy at a time.
-- A backup's `copies`, and `no_longer_stored`, are in order of the hosts' names, since the draw's order
-  would give away which host is faster or has more room.
+- Copies are listed in order of the buddies' names, and then the backups'. The draw's order would give
+  away which host is faster or has more room, and which backup its owner puts first.
 - The report covers the regions and providers of a member's home and hosts. A backup survives if a
   copy or the original at home is outside the outage.
 - A member who sits a season out gets a list of what has ended, and no report.

@@ -17,22 +17,27 @@ pub data PlacementList {
 
 pub PlacementList is Json
 
-spec fn describes(shown: ArrangementView, arrangement: Arrangement) -> Bool {
-  shown.member == arrangement.buddy.name
-    and shown.backup == arrangement.backup
-    and shown.size_gb == arrangement.size_gb
+// Whether `shown` has a line for each of these copies, in any order, and no other.
+spec fn tells_lines(shown: [ArrangementView], copies: [Arrangement]) -> Bool {
+  is_permutation(shown, copies.map(each => {
+    ArrangementView { member: each.buddy.name, backup: each.backup, size_gb: each.size_gb }
+  }))
 }
 
-// Whether `list` has the member host just what was drawn for those who are still in the club.
+// Whether `list` has the member host just what was drawn for those who are still in the club, and
+// release the rest along with what has ended.
 spec fn tells_hosting(list: PlacementList, own: Placements, departed: Set<Text>) -> Bool {
   kept = own.hosting.filter(hosted => not departed.has(hosted.buddy.id))
-  list.hosting.size == kept.size
-    and (every at, hosted in kept { describes(list.hosting[at], hosted) })
+  released = own.hosting.filter(hosted => departed.has(hosted.buddy.id))
+  tells_lines(list.hosting, kept)
     and list.hosting_gb == kept.sum(hosted => hosted.size_gb)
+    and tells_lines(list.no_longer_hosting, own.no_longer_hosting + released)
 }
 
 pub spec fn is_true_to(list: PlacementList, own: Placements, departed: Set<Text>) -> Bool {
-  report.tells_backups(list.backups, own.backups, departed) and tells_hosting(list, own, departed)
+  report.tells_backups(list.backups, own.backups, departed)
+    and tells_lines(list.no_longer_stored, own.no_longer_stored)
+    and tells_hosting(list, own, departed)
 }
 
 pub fn PlacementList.new(own: Placements, departed: Set<Text>) -> PlacementList {
@@ -47,12 +52,17 @@ pub fn PlacementList.new(own: Placements, departed: Set<Text>) -> PlacementList 
   abandoned = own.hosting.filter(hosted => departed.has(hosted.buddy.id))
   PlacementList {
     backups: report.statuses(own.backups, departed),
-    // Like a backup's copies, these mustn't be in the order in which the draw preferred the hosts.
-    no_longer_stored: own.no_longer_stored.map(view).sorted_by(shown => shown.member[..]),
-    hosting: hosting.map(view),
+    no_longer_stored: lines(own.no_longer_stored),
+    hosting: lines(hosting),
     hosting_gb: hosting.sum(hosted => hosted.size_gb),
-    no_longer_hosting: (own.no_longer_hosting + abandoned).map(view),
+    no_longer_hosting: lines(own.no_longer_hosting + abandoned),
   }
+}
+
+fn lines(copies: [Arrangement]) -> List<ArrangementView> {
+  claim tells_lines(result, copies) and result.is_sorted()
+
+  copies.map(view).sorted()
 }
 
 fn view(arrangement: Arrangement) -> ArrangementView {
