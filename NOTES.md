@@ -23,6 +23,7 @@
    My hosts learn only my name and each hosted backup's name and size, and those I host learn my
    name, region and provider.
 7. A season is drawn once, from what was declared before it closed, and the draw never changes.
+8. Only the organizer can close a season before its closing time.
 
 ## Other rules
 - One server is one club, and a season opens only once the last is drawn.

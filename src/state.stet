@@ -107,6 +107,12 @@ pub State is saved_state.Stored {
     )
     proved require kept_forward
 
+    // To close early, the organizer changes the closing time.
+    tx.guard_rule(
+      "a season closes only once its closing time has come",
+      closes_on_time(before, after, tx),
+    )
+
     // Each draw starts from the one before it.
     in_turn = after.seasons.size() <= before.seasons.size() or after.undrawn_season_count() == 1
     tx.guard_rule("a season opens only once the last is drawn", in_turn)
@@ -157,6 +163,13 @@ fn may_follow(was: Status?, now: Status?) -> Bool {
     (none, some(:open)) | (some(:open), some(:drawing)) | (some(:drawing), some(:drawn)) => true
     else => was == now
   }
+}
+
+fn closes_on_time(before: State, after: State, tx: Tx) -> Bool {
+  after.seasons.all_changes(before.seasons, (_, was, now) => {
+    is_closing = was?.status == :open and now?.status == :drawing
+    not is_closing or (now is some(closed) and closed.terms.closes_at <= tx.now)
+  })
 }
 
 fn changes_only_own(before: State, after: State, tx: Tx) -> Bool {

@@ -63,6 +63,28 @@ test "a season can't be drawn without being closed first" {
   expect broken_rule(before, "olga", mark_drawn) == "a season is never reopened, redrawn or removed"
 }
 
+test "a season closes only at its closing time, which only an organizer can bring forward" {
+  rule = "a season closes only once its closing time has come"
+  closed = season_that_is(:drawing)
+  user_id = each("ann", "olga", "")
+  expect broken_rule(
+    club(:open),
+    user_id,
+    state => state.seasons.put("1", closed),
+    now: closing_time - 1ms,
+  ) == rule
+  expect broken_rule(
+    club(:open),
+    user_id,
+    state => state.seasons.put("1", closed),
+    now: closing_time,
+  ) is none
+
+  early = Season { ..closed, terms: Terms { ..closed.terms, closes_at: Moment.epoch() } }
+  expect (broken_rule(club(:open), user_id, state => state.seasons.put("1", early)) is none)
+    == (user_id == "olga")
+}
+
 const home = Site { region: "North", provider: "Cable" }
 
 fn declaration_of(owner: Str) -> Private<Declaration> {
