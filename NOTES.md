@@ -7,11 +7,24 @@
   an owner learns those of their own hosts. Nobody is shown anyone else's offer, speed or avoid list.
   But those decide who is matched with whom, so a member can still make guesses from that.
 - **Does "offered others" mean what was offered, or what others ended up using?** Taken as what was
-  offered. Every copy counts, so three copies of 100 GB need an offer of 300 GB.
+  offered. Every copy counts, so three copies of 100 GB need an offer of 300 GB. A member who avoids
+  everyone that needs space can still receive it, and host nothing.
 - **Which wins when space is short, an existing arrangement or a backup with fewer copies?** Taken as
   the backup with fewer copies: an old third copy gives way to a newcomer's first.
 - **Does a declaration carry over to the next season?** Taken as no. A member who doesn't declare
   loses their copies and hosts none, so closing a season before anyone has declared ends them all.
+- **Should a new backup displace its owner's less important existing one?** Taken as no. If the offer
+  doesn't cover both, the existing copy stays, even if the new backup is listed first.
+- **How hard should the draw search?** It favors speed. A large backup can get no copy because over
+  100 small ones would have to move, and a newcomer can displace a large copy at one host where a
+  small one at another would have done. Shortages are reported. A deeper search would take longer.
+- **May a name be used again once its member has left?** Taken as yes, so a stranger can take it, even
+  the organizer's. A departed name can't be put in `avoid`, and someone who returns under a new name
+  isn't avoided. The alternative is to keep every name for good.
+- **Who controls the membership?** Anyone with the join code may make any number of accounts, enough
+  to fill a season, and the organizer can't remove one. Nobody can change a password, and the only
+  organizer may leave. The alternative is invitations, and a route that removes a member.
+- **How long are old seasons kept?** For good, and in memory. The largest takes about 90 MB to save.
 
 ## Rules that must always hold
 1. Two copies of my backup never share a region or a provider.
