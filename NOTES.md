@@ -52,8 +52,9 @@
 - Every backup has its chance of a first copy before any gets a second. Within a round, existing
   copies go first, then backups in the order that their owners listed them, then the larger. Ties go
   by lot.
-- When a member's offer no longer covers all their existing copies, those listed first stay. When a
-  host no longer has room for all of its copies, the larger stays, and then the slower uploader's.
+- Within a round, when a member's offer no longer covers all their existing copies, those listed
+  first stay. When a host no longer has room for them all, the larger stays, and then the slower
+  uploader's.
 - A new copy goes, in order of preference, where it displaces no existing copy, where it shares
   neither region nor provider with its owner, to a host that uploads at least as fast as its owner,
   and to the host with the most room.

@@ -34,7 +34,7 @@ pub fn assign(households: [Household], needs: [Need]) -> Board {
   turns = turn_order(needs)
   var search = Search(Board(households, needs), turns)
 
-  // A trade or a move can free space for a backup whose turn has passed, so go on until it settles.
+  // A trade or a move can free space for a backup whose turn has passed, so pass over them again.
   for _ in 0..max_passes {
     before = search.score()
     for held in 0..max_copies { search.run_round(turns, held) }
