@@ -1,4 +1,5 @@
 import random
+import /src/declaration { BackupSize }
 import ./clubs { apart, house }
 
 fn hosts(households: [Household], needs: [Need]) -> List<List<Size>> {
@@ -199,6 +200,30 @@ test "nothing moves aside if that wouldn't free enough" {
   settled = Need { ..one_copy, former_hosts: [1] }
   expect hosts(households, [settled, settled, Need { ..one_copy, owner: 3, size_gb: 20 }])
     == [[1], [1], []]
+}
+
+// Host 1 is full of copies of 1 GB, which could all move to host 2. Owner 3 can only use host 1.
+fn packed(count: BackupSize) -> (List<Household>, List<Need>) {
+  households = apart([count, count, count]) + [house(3, 3, count, avoids: [0, 2])]
+  (households, List.filled(count, Need { ..one_copy, size_gb: 1, former_hosts: [1] }))
+}
+
+test "up to 100 copies move for a new one" {
+  (size_gb, copies_placed) = each((100, 1), (101, 0))
+  (households, needs) = packed(size_gb)
+  drawn = hosts(households, needs + [Need { owner: 3, size_gb, copies: 1 }])
+  expect drawn[size_gb].size == copies_placed
+}
+
+// Host 2 lacks 1 GB, so each backup of 100 GB tries 100 moves in vain, before the last has its
+// turn.
+test "up to 200,000 moves are tried in a draw" {
+  (hopeless, copies_placed) = each((1_999, 1), (2_000, 0))
+  var (households, needs) = packed(100)
+  households[2].offered_gb = 99
+  needs.grow_by(hopeless, Need { owner: 3, size_gb: 100, copies: 1 })
+  drawn = hosts(households, needs + [Need { owner: 3, size_gb: 99, copies: 1 }])
+  expect drawn[needs.size].size == copies_placed
 }
 
 test "no backup is left short while a host could take it" (seed: Int) {

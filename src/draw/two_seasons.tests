@@ -1,0 +1,71 @@
+// Small clubs, each drawn for two seasons. What they expect holds whatever the lots.
+import random
+import /src/declaration { Backup, BackupSize, CopyCount, Declaration, Gigabytes, Person, Site }
+import /src/placement { Placements }
+import ./draw { Entrant }
+
+fn person(name: Str) -> Person { Person { id: name, name } }
+
+// A name may be followed by the number of a group, as in "ann 3".
+fn member(name: Str, offered_gb: Gigabytes, backups: [Backup] = [], avoid: [Str] = []) -> Entrant {
+  site = match name.cut(' ').0 {
+    "cy" | "di" => Site { region: "South", provider: "Fiber" }
+    "ed" => Site { region: "East", provider: "Phone" }
+    else => Site { region: "North", provider: "Cable" }
+  }
+
+  declared = Declaration { offered_gb, upload_mbps: 20, site, avoid: avoid.map(person), backups }
+  Entrant { person: person(name), declared }
+}
+
+fn backup(name: Str, size_gb: BackupSize, copies: CopyCount = 1) -> Backup {
+  Backup { name, size_gb, copies }
+}
+
+fn drawn(
+  seed: Int,
+  entrants: [Entrant],
+  previous: Map<Text, Placements> = Map(),
+) -> Map<Text, Placements> {
+  var lots = random.new(seed), shuffled = copy entrants
+  lots.shuffle(edit shuffled)
+  draw.run(shuffled, previous)
+}
+
+// The hosts of each backup, by name.
+fn hosts(list: Placements) -> List<List<Text>> {
+  list.backups.map(placed => placed.replicas.map(replica => replica.host.name).sorted())
+}
+
+fn upload_gb(list: Placements) -> Int {
+  list.backups.sum(placed => placed.replicas.sum(replica => replica.upload_gb))
+}
+
+// Only Cy can take Flo's vms, and only Ed can take Ann's twenty copies from Cy.
+fn group(number: Int) -> List<Entrant> {
+  flo = "flo {number}"
+  [
+    member("ann {number}", 200, List.filled_by(20, at => backup("disk {at}", 10)), avoid: [flo]),
+    member("cy {number}", 200),
+    member("ed {number}", 200, avoid: [flo]),
+    member(flo, 200, [backup("vms", 200)]),
+  ]
+}
+
+test "twenty small copies move for a large one, in one group or in each of eleven" (seed: Int) {
+  numbers = List.filled_by(each(1, 11), number => number)
+  groups = numbers.map(number => {
+    strangers = numbers.filter(other => other != number).flat_map(group).map(each => each.person)
+    var members = group(number)
+    for edit entrant in members { entrant.declared.avoid.extend(strangers) }
+    members
+  })
+
+  first = drawn(seed, groups.flat_map(members => copy members[..2]))
+  next = drawn(seed, groups.flat_map(members => copy members), first)
+  for number in numbers {
+    expect hosts(first["ann {number}"]).all(held => held == ["cy {number}"])
+    expect hosts(next["ann {number}"]).all(held => held == ["ed {number}"])
+    expect hosts(next["flo {number}"]) == [["cy {number}"]]
+  }
+}
