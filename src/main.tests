@@ -499,6 +499,25 @@ test "an old session needs the password to delete the account" with scenarios {
   })
 }
 
+fn add_organizer(name: Str) -> TestClient {
+  kill()
+  start(["ORGANIZER_NAME={name}", "ORGANIZER_PASSWORD={name} password"])
+  log_in(name)
+}
+
+test "an organizer may leave only while another remains" with scenarios {
+  with_server(() => {
+    olga = log_in("olga")
+    refusal = olga.delete("/me")
+    expect refusal.status() == 409 and refusal.text_at("error") == "last_organizer"
+    expect olga.post("/seasons", spring).status() == 201
+
+    pat = add_organizer("pat")
+    expect olga.delete("/me").status() == 204
+    expect pat.delete("/me").status() == 409
+  })
+}
+
 test "a club with a join code only admits those who know it" with scenarios {
   scenarios.run(main, settings: ["JOIN_CODE=sesame"], () => {
     login = "name=ann&password=ann+password"
