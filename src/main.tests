@@ -518,6 +518,35 @@ test "an organizer may leave only while another remains" with scenarios {
   })
 }
 
+test "when everyone leaves at once, just one organizer is kept" with scenarios {
+  with_server(() => {
+    added = List.filled_by(each(0..3), number => add_organizer("pat{number}"))
+    everyone = [sign_up("ann"), log_in("olga")] + added
+    statuses = simulate(
+      only: [],
+      () => tasks.map_index(everyone.size, at => everyone[at].delete("/me").status()),
+    )
+
+    expect statuses.sorted() == List.filled(everyone.size - 1, 204) + [409]
+    kept = everyone[statuses.find(409) else panic("one was refused")]
+    expect kept.post("/seasons", spring).status() == 201
+  })
+}
+
+test "taking a departed organizer's name doesn't count as being one" with scenarios {
+  with_server(() => {
+    pat = add_organizer("pat")
+    expect log_in("olga").delete("/me").status() == 204
+    namesake = sign_up("olga")
+    expect pat.delete("/me").status() == 409
+    expect namesake.delete("/me").status() == 204
+  })
+}
+
+test "a member may leave a club that has no organizer" with scenarios {
+  scenarios.run(main, () => { expect sign_up("ann").delete("/me").status() == 204 })
+}
+
 test "a club with a join code only admits those who know it" with scenarios {
   scenarios.run(main, settings: ["JOIN_CODE=sesame"], () => {
     login = "name=ann&password=ann+password"
