@@ -22,8 +22,8 @@
   the organizer's. A departed name can't be put in `avoid`, and someone who returns under a new name
   isn't avoided. The alternative is to keep every name for good.
 - **Who controls the membership?** Anyone with the join code may make any number of accounts, enough
-  to fill a season, and the organizer can't remove one. Nobody can change a password, and the only
-  organizer may leave. The alternative is invitations, and a route that removes a member.
+  to fill a season, and the organizer can't remove one. Nobody can change a password.
+  The alternative is invitations, and a route that removes a member.
 - **How long are old seasons kept?** For good, and in memory. The largest takes about 90 MB to save.
 
 ## Rules that must always hold
@@ -37,6 +37,7 @@
    name, region and provider.
 7. A season is drawn once, from what was declared before it closed, and the draw never changes.
 8. Only the organizer can close a season before its closing time.
+9. Leaving never leaves the club without an organizer.
 
 ## Other rules
 - One server is one club, and a season opens only once the last is drawn.
@@ -71,4 +72,5 @@
   missing at once, and are replaced at the next draw. Their buddies' stored lists still mention them.
 - Someone who joins under a name that was used before starts afresh, and uploads everything. A copy
   that's drawn with the same names as an old one replaces it, and isn't listed as ended.
-- If the organizer's account is lost, starting the server with a new `ORGANIZER_NAME` adds another.
+- Starting the server with a new `ORGANIZER_NAME` adds another organizer. The only one can't leave:
+  once their password has passed, they get 409 `last_organizer`, and nothing changes.

@@ -26,6 +26,12 @@ claim never uses private_rows.read_as except [
   access.passes_audit,
 ]
 
+// Nobody loses their account or their role without the check that an organizer remains.
+claim never uses members.delete_account
+claim never uses members.disable
+claim never uses members.set_role
+claim never uses members.remove_account except [accounts.remove_leaver]
+
 fn add_routes(edit router: http.Router<Text>) {
   accounts.add_routes(edit router)
   seasons.add_routes(edit router)

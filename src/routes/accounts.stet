@@ -6,8 +6,9 @@ import server/account
 import server/http { Anyone, NoLimit, Request, Response, SignedIn }
 import server/members
 import server/rate
+import server/saved_state { Tx }
 import server/verbs { Verbs }
-import /src/state { database, State }
+import /src/state { database, organizer_role, State }
 
 pub fn add_routes(edit router: http.Router<Text>) {
   router.write("POST /logout", log_out)
@@ -60,5 +61,21 @@ fn log_out(caller: SignedIn<Text>, request: Request) -> Response {
 // Ten minutes after logging in, a member has to send their password to do this.
 fn leave(caller: SignedIn<Text>, request: Request) -> Response {
   password = account.password_if_sent(request)
-  members.delete_account(request, caller, password, database, password_grace: 600s)
+  members.confirm_caller(request, caller, password, database, grace: 600s)
+  database.write(request, caller, (_, tx) => {
+    remove_leaver(edit tx)
+    http.empty(204)
+  })
+}
+
+// The check is in the same change as the removal, since two organizers may leave at once.
+fn remove_leaver(edit tx: Tx) {
+  is_last_organizer = tx.role >= organizer_role
+    and not tx.members.list().items
+      .any(other => other.id != tx.user_id and other.role >= organizer_role)
+  if is_last_organizer {
+    fail error.conflict("the club would have no organizer", code: "last_organizer")
+  }
+
+  members.remove_account(edit tx, tx.user_id, members.as_self(), database)
 }
