@@ -1,8 +1,11 @@
-// Finds hosts for the backups on a board. It goes in rounds, so that every backup has its chance of
-// a first copy before any gets a second. The best assignment is too hard to find, since it includes
-// bin packing, so this is a heuristic.
+// Finds hosts for the backups on a board. It starts from last season's copies, and goes in rounds,
+// so that every backup has its chance of a first copy before any gets a second. In round n, the
+// copies of a backup that has more than n are *surplus*, and may be ended for the sake of another.
+// The best assignment is too hard to find, since it includes bin packing, so this is a heuristic.
 import /src/declaration { max_copies }
 import ./board { Board, Entry, Household, Need }
+import ./draft { Draft, Guest }
+import ./offer
 import ./trade
 
 // How many copies the search may try to move aside. These keep a crowded draw to seconds.
@@ -13,13 +16,9 @@ const moves_per_draw = 200_000
 const max_passes = 6
 
 type Search {
-  board: Board,
-  // For each backup, the former hosts that are set aside for its later rounds.
-  standing: List<List<Size>>,
-  // For each host, the space that's set aside in that way. It's only taken as a last resort.
-  reserved_gb: List<Int>,
-  // For each host, the backups that it has a copy of.
-  guests: List<List<Size>>,
+  draft: Draft,
+  // Each owner's backups, in the order that they listed them.
+  listed: Map<Size, List<Size>>,
   moves_tried: Int = 0,
 }
 
@@ -31,57 +30,27 @@ pub fn assign(households: [Household], needs: [Need]) -> Board {
   // Whatever the members declare, they can't keep the search going. No season opens until it ends.
   claim Search.run_round.calls.size <= 30
 
-  turns = turn_order(needs)
-  var search = Search(Board(households, needs), turns)
+  (empty, turns) = (Board(households, needs), turn_order(needs))
+  listed = indexes(needs.size).group_by(backup => needs[backup].owner)
+  var search = Search { draft: Draft(empty, by_claim_to_space(empty, turns)), listed }
+  for held in 0..max_copies { search.keep_copies(turns, held) }
 
   // A trade or a move can free space for a backup whose turn has passed, so pass over them again.
   for _ in 0..max_passes {
-    before = search.score()
+    start = search.draft.steps.size
     for held in 0..max_copies { search.run_round(turns, held) }
     for backup in turns { search.return_to_former_hosts(backup) }
-    if search.score() <= before { break }
+    if search.draft.steps.size == start { break }
   }
 
-  search.board
+  search.draft.board
 }
 
-fn Search.new(take empty: Board, turns: [Size]) -> Search {
-  kept = with_former_copies(empty, turns)
-  standing = kept.backups.map(entry => entry.hosts)
-  reserved_gb =
-    List.filled_by(empty.households.size, host => empty.room_gb(host) - kept.room_gb(host))
-  guests = List.filled(empty.households.size, List<Size>())
-  Search { board: empty, standing, reserved_gb, guests }
-}
+fn Search.need(self, backup: Size) -> read Need { @draft.board.backups[backup].need }
 
-// How many copies are placed, and how many of those haven't moved.
-fn Search.score(self) -> (Int, Int) {
-  placed = @board.backups.sum(entry => entry.hosts.size)
-  unmoved =
-    @board.backups.sum(entry => entry.hosts.count(host => entry.need.former_hosts.has(host)))
-  (placed, unmoved)
-}
-
-fn Search.add(edit self, backup: Size, host: Size) {
-  @board.add(backup, host)  // allow(slow-guard): a backup has at most five hosts to compare.
-  @guests[host].push(backup)
-}
-
-fn Search.remove(edit self, backup: Size, host: Size) {
-  @board.remove(backup, host)
-  @guests[host].retain(guest => guest != backup)
-}
-
-// Adds those of last season's copies that the rules still allow.
-fn with_former_copies(take kept: Board, turns: [Size]) -> Board {
-  for _ in 0..max_copies {
-    keepers = turns.filter(backup => former_host(kept, backup) is not none)
-    for backup in keeping_order(kept, keepers) {
-      if former_host(kept, backup) is some(host) { kept.add(backup, host) }
-    }
-  }
-
-  kept
+// How much more room the host would need for a copy of the backup.
+fn Search.lacking_gb(self, backup: Size, host: Size) -> Int {
+  @need(backup).size_gb - @draft.board.room_gb(host)
 }
 
 // One that can have the backup now.
@@ -90,8 +59,7 @@ fn former_host(drawn: Board, backup: Size) -> Size? {
 }
 
 // The order in which these backups each get to keep one more existing copy. An owner's offer goes
-// to their backups in turn. A host's space goes to the largest, and then to the one whose owner
-// would be slowest to send it again.
+// to their backups in turn.
 fn keeping_order(drawn: Board, turns: [Size]) -> List<Size> {
   var allowance_gb = List.filled_by(drawn.households.size, owner => drawn.allowance_gb(owner))
   var covered = List<Size>(), uncovered = List<Size>()
@@ -105,12 +73,16 @@ fn keeping_order(drawn: Board, turns: [Size]) -> List<Size> {
     }
   }
 
-  covered.sort_by(backup => {
+  by_claim_to_space(drawn, covered) + uncovered
+}
+
+// A host's space goes to the largest, and then to the one whose owner would be slowest to send it
+// again.
+fn by_claim_to_space(drawn: Board, turns: [Size]) -> List<Size> {
+  turns.sorted_by(backup => {
     need = drawn.backups[backup].need
     (-need.size_gb, drawn.households[need.owner].upload_mbps)
   })
-
-  covered + uncovered
 }
 
 fn indexes(count: Size) -> List<Size> { List.filled_by(count, index => index) }
@@ -128,100 +100,155 @@ fn turn_order(needs: [Need]) -> List<Size> {
 }
 
 // Offers another copy to each backup that has `held` of them. Those that can stay put go first.
-fn Search.run_round(edit self, turns: [Size], held: Int) {
-  waiting = turns.filter(backup => @board.backups[backup].hosts.size == held)
-  keepers = waiting.filter(backup => not @standing[backup].is_empty())
-  for backup in keeping_order(@board, keepers) { @keep_copy(backup) }
-
-  homeless = waiting.filter(backup => @board.backups[backup].hosts.size == held)
-  for backup in homeless { _ = @add_copy(backup) }
-}
-
-// Adds a copy at the first of the backup's standing hosts that can still have it, if any can.
-fn Search.keep_copy(edit self, backup: Size) {
-  while not @standing[backup].is_empty() {
-    host = @standing[backup].remove(0)
-    @reserved_gb[host] -= @board.backups[backup].need.size_gb
-    if @board.can_add(backup, host) { return @add(backup, host) }
+fn Search.run_round(edit self, turns: [Size], held: Size) {
+  @keep_copies(turns, held)
+  for backup in turns {
+    if @draft.copies(backup) == held { @add_copy(backup) }
   }
 }
 
-// Gives the backup one more copy, and returns false if it finds no way to.
-fn Search.add_copy(edit self, backup: Size) -> Bool {
-  if not @board.may_grow(backup) { return false }
-  host = @best_host(backup) else return @trade_hosts(backup) or @squeeze_in(backup)
-  @add(backup, host)
+// Gives each backup that has `held` copies one more of last season's, if the rules allow it.
+fn Search.keep_copies(edit self, turns: [Size], held: Size) {
+  keepers = turns.filter(
+    backup => @draft.copies(backup) == held and former_host(@draft.board, backup) is not none
+  )
+  for backup in keeping_order(@draft.board, keepers) {
+    if former_host(@draft.board, backup) is some(host) { @draft.add(backup, host) }
+  }
+}
+
+// Gives the backup one more copy, or else changes nothing.
+fn Search.add_copy(edit self, backup: Size) {
+  (start, round) = (@draft.steps.size, @draft.copies(backup) + 1)
+  if round > @need(backup).copies { return }
+  if not (@free_offer(backup) and @place(backup, round)) { @draft.undo(start) }
+}
+
+// Ends the owner's later copies until their offer covers one more of this backup, if it can.
+fn Search.free_offer(edit self, backup: Size) -> Bool {
+  givers = offer.giving_way(@draft.board, @listed[@need(backup).owner], backup) else return false
+  for giver in givers {
+    // Where there's a choice of existing copies, end one whose room the backup could use.
+    host = @draft.board.backups[giver].hosts.reversed().min_by(host => {
+      opens_host =
+        0 < @lacking_gb(backup, host) <= @need(giver).size_gb and @draft.board.suits(backup, host)
+      (@need(giver).former_hosts.has(host), not opens_host)
+    })
+
+    @draft.remove(giver, host else panic("only a backup that has a copy gives one up"))
+  }
+
   true
 }
 
-fn Search.trade_hosts(edit self, backup: Size) -> Bool {
-  Entry { need, hosts } = @board.backups[backup]
-  candidates = indexes(@board.households.size)
-    .filter(host => need.size_gb <= @board.room_gb(host) and @board.may_pair(need.owner, host))
+// Finds a host for a copy that its owner's offer covers, or returns false and changes nothing.
+fn Search.place(edit self, backup: Size, round: Size) -> Bool {
+  host =
+    @best_host(backup, round) else return @trade_hosts(backup, round) or @squeeze_in(backup, round)
+  @move_in(backup, host, round)
+  true
+}
+
+// Adds a copy, after ending as many of the host's surplus copies as it has to.
+fn Search.move_in(edit self, backup: Size, host: Size, round: Size) {
+  while @lacking_gb(backup, host) > 0 {
+    surplus = @draft.guests[round][host].cheapest_first
+    at = last_to_leave(surplus, @lacking_gb(backup, host)) else panic("the host has enough surplus")
+    @draft.remove(surplus[at].backup, host)
+  }
+
+  @draft.add(backup, host)
+}
+
+// The position of the last of these guests that has to leave, if they leave in order.
+fn last_to_leave(guests: [Guest], lacking_gb: Int) -> Size? {
+  var freed_gb = 0
+  for at, guest in guests {
+    freed_gb += guest.size_gb
+    if freed_gb >= lacking_gb { return at }
+  }
+
+  none
+}
+
+// Whether the host would have room without its surplus copies.
+fn Search.could_fit(self, backup: Size, host: Size, round: Size) -> Bool {
+  @lacking_gb(backup, host) <= @draft.guests[round][host].total_gb
+}
+
+fn Search.trade_hosts(edit self, backup: Size, round: Size) -> Bool {
+  Entry { need, hosts } = @draft.board.backups[backup]
+  candidates = indexes(@draft.board.households.size)
+    .filter(host => @could_fit(backup, host, round) and @draft.board.may_pair(need.owner, host))
     .map(host => (@drawbacks(backup, host), host))
     .sorted()
     .map(ranked => ranked.1)
 
-  found = trade.find(@board.households, hosts, candidates) else return false
-  for host in found.given_up { @remove(backup, host) }
-  for host in found.gained { @add(backup, host) }
+  found = trade.find(@draft.board.households, hosts, candidates) else return false
+  start = @draft.steps.size
+  for host in found.given_up { @draft.remove(backup, host) }
+  for host in found.gained {
+    // Two of these hosts may have counted on a backup that has only one copy to spare.
+    if not @could_fit(backup, host, round) {
+      @draft.undo(start)
+      return false
+    }
+
+    @move_in(backup, host, round)
+  }
+
   true
 }
 
 // Adds a copy at a host that's too full for it, by moving some of that host's copies elsewhere.
-fn Search.squeeze_in(edit self, backup: Size) -> Bool {
-  size_gb = @board.backups[backup].need.size_gb
+fn Search.squeeze_in(edit self, backup: Size, round: Size) -> Bool {
   move_limit = min(@moves_tried + moves_per_copy, moves_per_draw)
-  crowded = indexes(@board.households.size)
-    .filter(host => size_gb <= @board.households[host].offered_gb and @board.suits(backup, host))
-    .sorted_by(host => -@board.room_gb(host))
+  crowded = indexes(@draft.board.households.size)
+    .filter(host => @could_fit(backup, host, 0) and @draft.board.suits(backup, host))
+    .sorted_by(host => -@draft.board.room_gb(host))
 
+  start = @draft.steps.size
   for host in crowded {
-    if @moves_tried >= move_limit { break }
-    if @make_room(host, size_gb, move_limit) {
-      @add(backup, host)
-      return true
+    for guest in copy @draft.guests[0][host].cheapest_first.first_items(move_limit - @moves_tried) {
+      @moves_tried += 1
+      _ = @move_aside(guest.backup, host, round)
+      if @could_fit(backup, host, round) {
+        @move_in(backup, host, round)
+        return true
+      }
     }
+
+    @draft.undo(start)
   }
 
   false
 }
 
-// If it can't free enough, it puts back what it moved and returns false.
-fn Search.make_room(edit self, host: Size, size_gb: Int, move_limit: Int) -> Bool {
-  // A copy that hasn't been uploaded yet costs nothing to move. Of the others, small ones cost
-  // least.
-  cheapest_first = @guests[host].sorted_by(guest => {
-    need = @board.backups[guest].need
-    (need.former_hosts.has(host), need.size_gb)
-  })
-
-  var moved = List<(Size, Size)>()
-  for guest in cheapest_first {
-    if @board.room_gb(host) >= size_gb or @moves_tried >= move_limit { break }
-    @moves_tried += 1
-    @remove(guest, host)
-    other = @best_host(guest, other_than: host)
-    @add(guest, other else host)
-    if other is some(new_host) { moved.push((guest, new_host)) }
+// Returns false, and changes nothing, if no other host can have the copy.
+fn Search.move_aside(edit self, backup: Size, host: Size, round: Size) -> Bool {
+  start = @draft.steps.size
+  @draft.remove(backup, host)
+  other = @best_host(backup, round, other_than: host) else {
+    @draft.undo(start)
+    return false
   }
 
-  if @board.room_gb(host) >= size_gb { return true }
-  for (guest, new_host) in moved {
-    @remove(guest, new_host)
-    @add(guest, host)
-  }
-
-  false
+  @move_in(backup, other, round)
+  true
 }
 
 // Undoes each move that has turned out not to be needed.
 fn Search.return_to_former_hosts(edit self, backup: Size) {
-  Entry { need, hosts } = copy @board.backups[backup]
+  Entry { need, hosts } = copy @draft.board.backups[backup]
+  if need.former_hosts.all(host => hosts.has(host)) { return }
   for host in hosts {
     if need.former_hosts.has(host) { continue }
-    @remove(backup, host)
-    @add(backup, former_host(@board, backup) else host)
+    start = @draft.steps.size
+    @draft.remove(backup, host)
+    match former_host(@draft.board, backup) {
+      some(former) => @draft.add(backup, former)
+      none => @draft.undo(start)
+    }
   }
 }
 
@@ -237,26 +264,28 @@ data Drawbacks {
 Drawbacks is Ordered
 
 fn Search.drawbacks(self, backup: Size, host: Size) -> Drawbacks {
-  need = @board.backups[backup].need
-  home = @board.households[need.owner]
-  away = @board.households[host]
+  need = @need(backup)
+  home = @draft.board.households[need.owner]
+  away = @draft.board.households[host]
   Drawbacks {
-    displaces_a_copy: @board.room_gb(host) - @reserved_gb[host] < need.size_gb,
+    displaces_a_copy: @lacking_gb(backup, host) > 0,
     needs_upload: not need.former_hosts.has(host),
     risks_shared_with_owner: Int(away.region == home.region) + Int(away.provider == home.provider),
     // A restore goes at the host's upload speed, and shouldn't take longer than the backup did.
     is_slower_than_owner: away.upload_mbps < home.upload_mbps,
     // Using the roomiest host leaves later backups the widest choice.
-    fullness: @reserved_gb[host] - @board.room_gb(host),
+    fullness: -@draft.board.room_gb(host),
   }
 }
 
-fn Search.best_host(self, backup: Size, other_than: Size? = none) -> Size? {
+// The best of the hosts that can have the backup without any copy moving aside.
+fn Search.best_host(self, backup: Size, round: Size, other_than: Size? = none) -> Size? {
   var best: (Size, Drawbacks)? = none
-  for host in 0..@board.households.size {
+  for host in 0..@draft.board.households.size {
+    if host == other_than or not @could_fit(backup, host, round) { continue }
     drawbacks = @drawbacks(backup, host)
     if best is some((_, fewest)) and fewest <= drawbacks { continue }
-    if host != other_than and @board.can_add(backup, host) { best = (host, drawbacks) }
+    if @draft.board.suits(backup, host) { best = (host, drawbacks) }
   }
 
   best.map(found => found.0)

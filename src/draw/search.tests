@@ -83,7 +83,7 @@ test "a newcomer goes around an existing second copy if it can" {
 test "an existing second copy gives way to a first one, and an existing first copy doesn't" {
   households = [house(0, 0, avoids: [3]), house(1, 1, 10), house(2, 2, 10), house(3, 3)]
   needs = [Need { ..two_copies, owner: 3 }, Need { ..two_copies, former_hosts: [1, 2] }]
-  expect hosts(households, needs) == [[2], [1]]
+  expect hosts(households, needs) == [[1], [2]]
 }
 
 test "when two hosts come to share a provider, one copy moves" {
@@ -145,6 +145,19 @@ test "one member's first backup goes before another's second, however large" {
 test "a host that shuts out two others is traded for them" {
   households = [house(0, 0), house(1, 1), house(1, 2, 10), house(2, 1, 10)]
   expect hosts(households, [two_copies]) == [[2, 3]]
+}
+
+test "a trade doesn't end two copies of a backup that has only one to spare" {
+  households = [
+    house(0, 0, avoids: [4, 5]),
+    house(1, 1, 10),
+    house(1, 2, 10),
+    house(2, 1, 10),
+    house(3, 3, 10),
+    house(4, 4),
+  ]
+  settled = Need { owner: 5, size_gb: 10, copies: 3, former_hosts: [2, 3, 4] }
+  expect hosts(households, [two_copies, settled]) == [[1], [2, 3, 4]]
 }
 
 type Few = Int where 0 <= it < 4
