@@ -1,7 +1,7 @@
 // Small clubs, each drawn for two seasons. What they expect holds whatever the lots.
 import random
 import /src/declaration { Backup, BackupSize, CopyCount, Declaration, Gigabytes, Person, Site }
-import /src/placement { Placements }
+import /src/placement { Arrangement, Placements }
 import ./draw { Entrant }
 
 fn person(name: Str) -> Person { Person { id: name, name } }
@@ -68,4 +68,24 @@ test "twenty small copies move for a large one, in one group or in each of eleve
     expect hosts(next["ann {number}"]).all(held => held == ["ed {number}"])
     expect hosts(next["flo {number}"]) == [["cy {number}"]]
   }
+}
+
+// With an offer of 100, Bo only has room for the taxes once the films have gone.
+test "a new backup that's listed first takes the offer from an existing one" (seed: Int) {
+  (films, bo) = (backup("films", 95), member("bo", each(500, 100)))
+  first = drawn(seed, [member("ann", 100, [films]), bo])
+  next = drawn(seed, [member("ann", 100, [backup("taxes", 10), films]), bo], first)
+  expect hosts(next["ann"]) == [["bo"], []]
+  expect not next["ann"].backups[1].offer_covers_more
+  expect next["ann"].no_longer_stored
+    == [Arrangement { buddy: person("bo"), backup: "films", size_gb: 95 }]
+  expect next["bo"].no_longer_hosting
+    == [Arrangement { buddy: person("ann"), backup: "films", size_gb: 95 }]
+}
+
+test "an existing copy doesn't give way to a backup that no host can take" (seed: Int) {
+  (films, bo) = (backup("films", 95), member("bo", 100))
+  first = drawn(seed, [member("ann", 200, [films]), bo])
+  next = drawn(seed, [member("ann", 200, [backup("vms", 150), films]), bo], first)
+  expect hosts(next["ann"]) == [[], ["bo"]] and upload_gb(next["ann"]) == 0
 }
