@@ -42,6 +42,37 @@ test "an offer covers the same copies whether all of them are new or all exist" 
     == hosts(households, fresh).map(held => held.size)
 }
 
+test "an offer covers the same copies whichever of them exist already" (seed: Int) {
+  var rng = random.new(seed)
+  households = apart([rng.below(400), 200, 200, 200])
+  fresh = List.filled_by(rng.below(6), _ => Need {
+    owner: 0,
+    size_gb: if rng.below(5) == 0 { 201 } else { 1 + rng.below(40) },
+    copies: 1 + rng.below(3),
+  })
+
+  mixed =
+    fresh.map(need => Need { ..need, former_hosts: indexes(4).filter(_ => rng.below(2) == 0) })
+  expect hosts(households, mixed).map(held => held.size)
+    == hosts(households, fresh).map(held => held.size)
+}
+
+test "no backup lacks a copy that it could have without its owner's later ones" (seed: Int) {
+  (households, needs) = clubs.crowded(seed)
+  drawn = assign(households, needs)
+  for backup, need in needs {
+    var without = copy drawn
+    for other in indexes(needs.size).filter(other => needs[other].owner == need.owner) {
+      earlier_copies = drawn.backups[backup].hosts.size + Int(other < backup)
+      for at, host in drawn.backups[other].hosts {
+        if at >= earlier_copies { without.remove(other, host) }
+      }
+    }
+
+    expect not indexes(households.size).any(host => without.can_add(backup, host))
+  }
+}
+
 test "a host that won't fail with the owner is preferred, but a neighbor beats nobody" {
   expect hosts([house(0, 0), house(0, 1), house(1, 0), house(1, 1, 10)], [one_copy]) == [[3]]
   expect hosts([house(0, 0), house(0, 0)], [one_copy]) == [[1]]
