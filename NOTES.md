@@ -13,8 +13,6 @@
   the backup with fewer copies: an old third copy gives way to a newcomer's first.
 - **Does a declaration carry over to the next season?** Taken as no. A member who doesn't declare
   loses their copies and hosts none, so closing a season before anyone has declared ends them all.
-- **Should a new backup displace its owner's less important existing one?** Taken as no. If the offer
-  doesn't cover both, the existing copy stays, even if the new backup is listed first.
 - **How hard should the draw search?** It favors speed. A large backup can get no copy because over
   100 small ones would have to move, and a newcomer can displace a large copy at one host where a
   small one at another would have done. Shortages are reported. A deeper search would take longer.
@@ -50,11 +48,12 @@
 - A declaration that asks for more than it offers is accepted, and its backups come out short.
 - Only a current member can be named in `avoid`. It also covers anyone who takes that name later.
 - A backup is known across seasons by its name, ignoring case. A renamed backup is a new one.
-- Every backup has its chance of a first copy before any gets a second. Within a round, existing
-  copies go first, then backups in the order that their owners listed them, then the larger. Ties go
-  by lot.
-- Within a round, when a member's offer no longer covers all their existing copies, those listed
-  first stay. When a host no longer has room for them all, the larger stays, and then the slower
+- Every backup has its chance of a first copy before any gets a second. Within a round, a host's
+  space goes to existing copies, then to backups in the order that their owners listed them, then to
+  the larger. Ties go by lot.
+- Within a round, an owner's offer goes to their backups in the order listed, whether new or existing.
+  An existing copy gives way only if the earlier backup really gets a host.
+- When a host no longer has room for all its existing copies, the larger stays, and then the slower
   uploader's.
 - A new copy goes, in order of preference, where it displaces no existing copy, where it shares
   neither region nor provider with its owner, to a host that uploads at least as fast as its owner,

@@ -30,6 +30,12 @@ pub fn Draft.new(take empty: Board, keeping_order: [Size]) -> Draft {
 
 pub fn Draft.copies(self, backup: Size) -> Size { @board.backups[backup].hosts.size }
 
+// The host's copies that are new this season.
+pub fn Draft.newcomers(self, host: Size) -> [Guest] {
+  guests = @guests[0][host].cheapest_first
+  guests[..guests.partition_point(guest => guest.cost_gb == 0)]
+}
+
 pub fn Draft.add(edit self, backup: Size, host: Size) {
   @board.add(backup, host)  // allow(slow-guard): a backup has at most five hosts to compare.
   @steps.push(:add(backup, host))

@@ -1,4 +1,6 @@
-// An owner's offer goes to their first copies, then to their second ones, and so on.
+// An owner's offer goes to their first copies, then to their second ones, and so on. Within
+// each of those rounds it goes in the order that they listed their backups, whether new or
+// existing.
 import /src/declaration { max_copies }
 import ./board { Board }
 
@@ -7,9 +9,11 @@ import ./board { Board }
 pub fn giving_way(drawn: Board, listed: [Size], backup: Size) -> List<Size>? {
   if drawn.offer_covers_more(backup) { return [] }
 
-  var later = List<Size>()
-  for held in drawn.backups[backup].hosts.size + 1..max_copies {
-    later.append(listed.filter(other => drawn.backups[other].hosts.size > held))
+  // These are the copies that come after the one that's wanted.
+  held = drawn.backups[backup].hosts.size
+  var later = listed.filter(other => other > backup and drawn.backups[other].hosts.size > held)
+  for more in held + 1..max_copies {
+    later.append(listed.filter(other => drawn.backups[other].hosts.size > more))
   }
 
   need = drawn.backups[backup].need

@@ -19,6 +19,8 @@ type Search {
   draft: Draft,
   // Each owner's backups, in the order that they listed them.
   listed: Map<Size, List<Size>>,
+  // The backups for which one of their owner's other copies has given way.
+  heirs: Set<Size> = Set(),
   moves_tried: Int = 0,
 }
 
@@ -120,8 +122,26 @@ fn Search.keep_copies(edit self, turns: [Size], held: Size) {
 // Gives the backup one more copy, or else changes nothing.
 fn Search.add_copy(edit self, backup: Size) {
   (start, round) = (@draft.steps.size, @draft.copies(backup) + 1)
-  if round > @need(backup).copies { return }
-  if not (@free_offer(backup) and @place(backup, round)) { @draft.undo(start) }
+  if round > @need(backup).copies or not @free_offer(backup) { return }
+  is_heir = @draft.steps.size > start
+  is_placed = @place(backup, round) or (round == 1 and @oust_newcomers(backup))
+  if not is_placed { return @draft.undo(start) }
+  if is_heir { @heirs.add(backup) }
+}
+
+// When one copy gives way, another of last season's may fit again. Rather than have no copy, it
+// takes its place back from any new ones that got there first. Heirs stay, or their owners would
+// have given up a copy for nothing.
+fn Search.oust_newcomers(edit self, backup: Size) -> Bool {
+  for host in @need(backup).former_hosts.filter(host => @draft.board.suits(backup, host)) {
+    newcomers = @draft.newcomers(host).filter(guest => not @heirs.has(guest.backup))
+    last = last_to_leave(newcomers, @lacking_gb(backup, host)) else continue
+    for guest in newcomers[..last + 1] { @draft.remove(guest.backup, host) }
+    @draft.add(backup, host)
+    return true
+  }
+
+  false
 }
 
 // Ends the owner's later copies until their offer covers one more of this backup, if it can.

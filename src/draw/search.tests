@@ -73,6 +73,19 @@ test "no backup lacks a copy that it could have without its owner's later ones" 
   }
 }
 
+// Host 1 has lowered its offer, and has no room for the notes while it has the films.
+test "the room that's given up for an earlier backup goes to it, and then to an existing copy" {
+  (taxes_gb, notes_copies) = each((10, 1), (95, 0))
+  households = [house(0, 0, avoids: [2, 3]), house(1, 1), house(2, 2, avoids: [3]), house(3, 3)]
+  taxes = Need { ..one_copy, size_gb: taxes_gb }
+  films = Need { ..one_copy, size_gb: 95, former_hosts: [1] }
+  (vms, keys) =
+    (Need { ..one_copy, owner: 2, size_gb: 500 }, Need { ..one_copy, owner: 3, size_gb: 9 })
+  notes = Need { ..films, owner: 2, size_gb: 90 }
+  expect hosts(households, [taxes, films, vms, notes, keys]).map(held => held.size)
+    == [1, 0, 0, notes_copies, 0]
+}
+
 test "a host that won't fail with the owner is preferred, but a neighbor beats nobody" {
   expect hosts([house(0, 0), house(0, 1), house(1, 0), house(1, 1, 10)], [one_copy]) == [[3]]
   expect hosts([house(0, 0), house(0, 0)], [one_copy]) == [[1]]
