@@ -1,7 +1,7 @@
 // Small clubs, each drawn for two seasons. What they expect holds whatever the lots.
 import random
 import /src/declaration { Backup, BackupSize, CopyCount, Declaration, Gigabytes, Person, Site }
-import /src/placement { Arrangement, Placements }
+import /src/placement { Arrangement, Placements, Replica }
 import ./draw { Entrant }
 
 fn person(name: Str) -> Person { Person { id: name, name } }
@@ -88,4 +88,58 @@ test "an existing copy doesn't give way to a backup that no host can take" (seed
   first = drawn(seed, [member("ann", 200, [films]), bo])
   next = drawn(seed, [member("ann", 200, [backup("vms", 150), films]), bo], first)
   expect hosts(next["ann"]) == [[], ["bo"]] and upload_gb(next["ann"]) == 0
+}
+
+// The films go to Cy and Ed, and the notes to Di and Ed as far as there's room.
+fn films_and_notes(notes_copies: CopyCount, ed_gb: Gigabytes) -> List<Entrant> {
+  var di = member("di", 1)
+  di.declared.upload_mbps = 10
+  [
+    member("ann", 2_000, [backup("films", 1_000, 2)], avoid: ["bo", "di", "flo"]),
+    member("bo", 2, [backup("notes", 1, notes_copies)], avoid: ["cy", "flo"]),
+    member("cy", 1_000),
+    di,
+    member("ed", ed_gb, avoid: ["flo"]),
+  ]
+}
+
+test "a newcomer ends a small copy at a slow host, and not a large one at a fast host" (seed: Int) {
+  club = films_and_notes(2, 1_001)
+  first = drawn(seed, club)
+  expect hosts(first["ann"]) == [["cy", "ed"]] and hosts(first["bo"]) == [["di", "ed"]]
+
+  next = drawn(seed, club + [member("flo", 1, [backup("keys", 1)])], first)
+  expect hosts(next["flo"]) == [["di"]]
+  expect hosts(next["ann"]) == [["cy", "ed"]] and upload_gb(next["ann"]) == 0
+  expect hosts(next["bo"]) == [["ed"]] and next["bo"].backups[0].offer_covers_more
+}
+
+test "a newcomer moves a small copy, though a large one's host has more room" (seed: Int) {
+  club: List<Entrant> = [
+    member("ann", 1_000, [backup("films", 1_000)], avoid: ["bo", "di", "flo"]),
+    member("bo", 10, [backup("notes", 10)], avoid: ["cy", "flo"]),
+    member("cy", 1_005),
+    member("di", 10),
+  ]
+
+  first = drawn(seed, club)
+  expect hosts(first["ann"]) == [["cy"]] and hosts(first["bo"]) == [["di"]]
+
+  next = drawn(
+    seed,
+    club + [member("ed", 1_010, avoid: ["flo"]), member("flo", 10, [backup("keys", 10)])],
+    first,
+  )
+  expect hosts(next["flo"]) == [["di"]] and hosts(next["bo"]) == [["ed"]]
+  expect next["bo"].backups[0].replicas is [Replica { upload_gb: 10, upload_minutes: 67, .. }]
+  expect hosts(next["ann"]) == [["cy"]] and upload_gb(next["ann"]) == 0
+}
+
+test "a newcomer moves a small first copy, and doesn't end a large second one" (seed: Int) {
+  first = drawn(seed, films_and_notes(1, 1_000))
+  expect hosts(first["ann"]) == [["cy", "ed"]] and hosts(first["bo"]) == [["di"]]
+
+  next = drawn(seed, films_and_notes(1, 1_001) + [member("flo", 1, [backup("keys", 1)])], first)
+  expect hosts(next["flo"]) == [["di"]] and hosts(next["bo"]) == [["ed"]]
+  expect hosts(next["ann"]) == [["cy", "ed"]] and upload_gb(next["ann"]) == 0
 }
