@@ -301,3 +301,90 @@ test "if nothing has changed, data only moves to give some backup more copies" (
 
   expect second == first or indexes(needs.size).any(at => second[at].size > first[at].size)
 }
+
+// A club's second season. Hosts have little room to spare, many pairs avoid each other, and there
+// are new hosts and new backups.
+fn joined(seed: Int) -> (List<Household>, List<Need>) {
+  var rng = random.new(seed)
+  (host_count, owner_count) = (3 + rng.below(4), 3 + rng.below(4))
+  var households = List.filled_by(host_count + owner_count, at => {
+    avoids: List<Int> = List
+      .filled_by(host_count + owner_count, other => other)
+      .filter(other => at >= host_count and (other >= host_count or rng.below(3) == 0))
+    house(rng.below(5), rng.below(5), if at == 0 { 0 } else { 1_000 }, avoids)
+  })
+
+  var needs = List.filled_by(owner_count, at => Need {
+    owner: host_count + at,
+    size_gb: 1 + rng.below([3, 10, 100][rng.below(3)]),
+    copies: 1 + rng.below(3),
+  })
+
+  first = assign(households, needs[..owner_count - 1 - rng.below(2)])
+  for at, entry in first.backups { needs[at].former_hosts = entry.hosts }
+  for host in 0..host_count {
+    households[host].offered_gb += rng.below(if host == 0 { 150 } else { 4 }) - first.room_gb(host)
+  }
+
+  (households, needs)
+}
+
+// Whether the backup can have one more copy, if at most one other gives way, and that one is new or
+// under `large_gb`. It has to find a host, or else be a spare that could displace nothing in turn.
+fn fits_for_less(drawn: Board, backup: Size, large_gb: Int) -> Bool {
+  everyone = indexes(drawn.households.size)
+  for small, entry in drawn.backups {
+    for host in entry.hosts {
+      if small == backup or (entry.need.size_gb >= large_gb and entry.need.former_hosts.has(host)) {
+        continue
+      }
+
+      var trial = copy drawn
+      trial.remove(small, host)
+      if not trial.can_add(backup, host) { continue }
+      trial.add(backup, host)
+      is_spare = entry.hosts.size > trial.backups[backup].hosts.size
+        and trial.backups.all(other => other.hosts.size <= entry.hosts.size)
+        and trial.backups.count(other => other.hosts.has(host)) == 1
+        and everyone.all(
+          other => other == host
+            or not trial.may_pair(entry.need.owner, other)
+            or entry.hosts.has(other)
+        )
+      if is_spare or everyone.any(other => trial.can_add(small, other)) { return true }
+    }
+  }
+
+  everyone.any(host => drawn.can_add(backup, host))
+}
+
+// Tries every way to put an existing copy back in a new one's place, and returns its backup.
+fn needlessly_displaced(drawn: Board) -> Size? {
+  for large, Entry { need, hosts: now } in drawn.backups {
+    moved_to: List<Size?> =
+      now.filter(host => not need.former_hosts.has(host)).map(host => some(host))
+    for newcomer, entry in drawn.backups {
+      for host in entry.hosts.filter(
+        host => need.former_hosts.has(host) and not entry.need.former_hosts.has(host)
+      ) {
+        for replacement in moved_to + [none] {
+          var trial = copy drawn
+          trial.remove(newcomer, host)
+          if replacement is some(other) { trial.remove(large, other) }
+          if not trial.can_add(large, host) { continue }
+          trial.add(large, host)
+          if fits_for_less(trial, newcomer, need.size_gb) { return large }
+        }
+      }
+    }
+  }
+
+  none
+}
+
+test "no copy moves or ends for a new one where a single smaller copy would serve" (seed: u32) {
+  for offset in 0..20 {
+    (households, needs) = joined(Int(seed) * 20 + offset)
+    expect needlessly_displaced(assign(households, needs)) is none
+  }
+}
