@@ -55,9 +55,9 @@
   An existing copy gives way only if the earlier backup really gets a host.
 - When a host no longer has room for all its existing copies, the larger stays, and then the slower
   uploader's.
-- A new copy goes, in order of preference, where it displaces no existing copy, where it shares
-  neither region nor provider with its owner, to a host that uploads at least as fast as its owner,
-  and to the host with the most room.
+- A new copy goes, in order of preference, where the fewest gigabytes of existing copies move or end,
+  where it shares neither region nor provider with its owner, to a host that uploads at least as fast
+  as its owner, and to the host with the most room.
 - An existing copy may be moved to let some backup have one more. The search tries to move up to 100
   copies for each one, and stops after six passes. What it hasn't placed by then is reported short.
 - A kept copy's `upload_gb` is what the backup has grown by. `upload_minutes` assumes the owner's full

@@ -52,17 +52,39 @@ pub fn Draft.remove(edit self, backup: Size, host: Size) {
   for level in 0..=others { @unlist(level, backup, host) }
 }
 
-// Undoes all but the first `start` steps.
-pub fn Draft.undo(edit self, start: Size) {
-  undone = @steps.split_off(start)
-  for step in reverse undone {
+pub fn Draft.apply(edit self, steps: [Step]) {
+  for step in steps {
     match step {
-      :add(backup, host) => @remove(backup, host)
-      :remove(backup, host) => @add(backup, host)
+      :add(backup, host) => @add(backup, host)
+      :remove(backup, host) => @remove(backup, host)
     }
   }
+}
 
+// Does the opposite of these steps, but leaves out any copy that no longer fits.
+pub fn Draft.revert(edit self, steps: [Step]) {
+  for step in reverse steps {
+    match step {
+      :add(backup, host) => @remove(backup, host)
+      :remove(backup, host) => if @board.can_add(backup, host) { @add(backup, host) }
+    }
+  }
+}
+
+// Undoes and forgets all but the first `start` steps.
+pub fn Draft.undo(edit self, start: Size) {
+  undone = @steps.split_off(start)
+  @revert(undone)
   @steps.truncate(start)
+}
+
+// The gigabytes of existing copies that have moved or ended since the first `start` steps, less
+// those that have gone back.
+pub fn Draft.cost_gb_since(self, start: Size) -> Int {
+  @steps[start..].sum(step => match step {
+    :add(backup, host) => -@guest(backup, host).cost_gb
+    :remove(backup, host) => @guest(backup, host).cost_gb
+  })
 }
 
 fn Draft.list(edit self, level: Size, backup: Size, host: Size) {

@@ -4,13 +4,16 @@
 // The best assignment is too hard to find, since it includes bin packing, so this is a heuristic.
 import /src/declaration { max_copies }
 import ./board { Board, Entry, Household, Need }
-import ./draft { Draft, Guest }
+import ./draft { Draft, Guest, Step }
 import ./offer
 import ./trade
 
 // How many copies the search may try to move aside. These keep a crowded draw to seconds.
 const moves_per_copy = 100
 const moves_per_draw = 200_000
+
+// How many surplus copies it may try ending, to make room for a move or a trade.
+const trial_endings_per_draw = 200_000
 
 // Ordinary clubs settle within four passes, but declarations can be made to need hundreds.
 const max_passes = 6
@@ -21,8 +24,12 @@ type Search {
   listed: Map<Size, List<Size>>,
   // The backups for which one of their owner's other copies has given way.
   heirs: Set<Size> = Set(),
-  moves_tried: Int = 0,
+  moves_left: Int = moves_per_draw,
+  trial_endings_left: Int = trial_endings_per_draw,
 }
+
+// One way to add a copy.
+data Plan { drawbacks: Drawbacks, steps: List<Step> }
 
 // Ties go to the household or the backup that's listed first.
 pub fn assign(households: [Household], needs: [Need]) -> Board {
@@ -101,10 +108,17 @@ fn turn_order(needs: [Need]) -> List<Size> {
   indexes(needs.size).sorted_by(backup => (ranks[backup], -needs[backup].size_gb))
 }
 
-// Offers another copy to each backup that has `held` of them. Those that can stay put go first.
+// Offers another copy to each backup that has `held` of them. Those that can stay put go first, and
+// then those that could if surplus copies ended.
 fn Search.run_round(edit self, turns: [Size], held: Size) {
   @keep_copies(turns, held)
-  for backup in turns {
+  crowded_out = turns.filter(backup => {
+    @draft.copies(backup) == held and @need(backup).former_hosts.any(host => {
+      @could_fit(backup, host, held + 1) and @draft.board.suits(backup, host)
+    })
+  })
+
+  for backup in keeping_order(@draft.board, crowded_out) + turns {
     if @draft.copies(backup) == held { @add_copy(backup) }
   }
 }
@@ -124,9 +138,18 @@ fn Search.add_copy(edit self, backup: Size) {
   (start, round) = (@draft.steps.size, @draft.copies(backup) + 1)
   if round > @need(backup).copies or not @free_offer(backup) { return }
   is_heir = @draft.steps.size > start
-  is_placed = @place(backup, round) or (round == 1 and @oust_newcomers(backup))
+  var moves = take_share(edit @moves_left)
+  is_placed = @place(backup, edit moves) or (round == 1 and @oust_newcomers(backup))
+  @moves_left += moves
   if not is_placed { return @draft.undo(start) }
   if is_heir { @heirs.add(backup) }
+}
+
+// Takes the moves for one copy. The caller gives back those that it doesn't use.
+fn take_share(edit moves_left: Int) -> Int {
+  share = min(moves_per_copy, moves_left)
+  moves_left -= share
+  share
 }
 
 // When one copy gives way, another of last season's may fit again. Rather than have no copy, it
@@ -135,8 +158,14 @@ fn Search.add_copy(edit self, backup: Size) {
 fn Search.oust_newcomers(edit self, backup: Size) -> Bool {
   for host in @need(backup).former_hosts.filter(host => @draft.board.suits(backup, host)) {
     newcomers = @draft.newcomers(host).filter(guest => not @heirs.has(guest.backup))
-    last = last_to_leave(newcomers, @lacking_gb(backup, host)) else continue
-    for guest in newcomers[..last + 1] { @draft.remove(guest.backup, host) }
+    if not pick_leavers(
+      newcomers,
+      @lacking_gb(backup, host),
+      guest => @draft.remove(guest.backup, host),
+    ) {
+      continue
+    }
+
     @draft.add(backup, host)
     return true
   }
@@ -161,34 +190,83 @@ fn Search.free_offer(edit self, backup: Size) -> Bool {
   true
 }
 
-// Finds a host for a copy that its owner's offer covers, or returns false and changes nothing.
-fn Search.place(edit self, backup: Size, round: Size) -> Bool {
-  host =
-    @best_host(backup, round) else return @trade_hosts(backup, round) or @squeeze_in(backup, round)
-  @move_in(backup, host, round)
+// Adds a copy that its owner's offer covers, where the fewest gigabytes of existing copies move or
+// end. If it finds no way to, it changes nothing and returns false.
+fn Search.place(edit self, backup: Size, edit moves: Int) -> Bool {
+  round = @draft.copies(backup) + 1
+  var best = @best_host(backup, round).map(host => @move_in(backup, host, round))
+  if not is_free(best) { @try_trade(backup, round, edit best) }
+  if not is_free(best) { @try_squeeze(backup, round, edit moves, edit best) }
+  @draft.apply(best?.steps else return false)
   true
 }
 
-// Adds a copy, after ending as many of the host's surplus copies as it has to.
-fn Search.move_in(edit self, backup: Size, host: Size, round: Size) {
-  while @lacking_gb(backup, host) > 0 {
-    surplus = @draft.guests[round][host].cheapest_first
-    at = last_to_leave(surplus, @lacking_gb(backup, host)) else panic("the host has enough surplus")
-    @draft.remove(surplus[at].backup, host)
-  }
+fn is_free(plan: Plan?) -> Bool { plan is some(found) and found.drawbacks.displaced_gb <= 0 }
 
-  @draft.add(backup, host)
+fn beats(drawbacks: Drawbacks, best: Plan?) -> Bool {
+  drawbacks < (best?.drawbacks else return true)
 }
 
-// The position of the last of these guests that has to leave, if they leave in order.
-fn last_to_leave(guests: [Guest], lacking_gb: Int) -> Size? {
-  var freed_gb = 0
-  for at, guest in guests {
-    freed_gb += guest.size_gb
-    if freed_gb >= lacking_gb { return at }
+// Undoes a trial that began at `start`, and keeps it as the best plan if it is.
+fn Search.end_trial(edit self, start: Size, hoped: Drawbacks, edit best: Plan?) {
+  drawbacks = Drawbacks { ..hoped, displaced_gb: @draft.cost_gb_since(start) }
+  if beats(drawbacks, best) { best = Plan { drawbacks, steps: @draft.steps[start..] } }
+  @draft.undo(start)
+}
+
+// The plan that adds a copy here, after ending any surplus copies that it has to.
+fn Search.move_in(self, backup: Size, host: Size, round: Size) -> Plan {
+  var steps = List<Step>()
+  surplus = @draft.guests[round][host].cheapest_first
+  _ = pick_leavers(
+    surplus,
+    @lacking_gb(backup, host),
+    guest => steps.push(:remove(guest.backup, host)),
+  )
+  steps.push(:add(backup, host))
+  Plan { drawbacks: @drawbacks(backup, host, @ending_cost_gb(backup, host, round)), steps }
+}
+
+fn Search.move_in_on_trial(edit self, backup: Size, host: Size, round: Size) {
+  steps = @move_in(backup, host, round).steps
+  @trial_endings_left -= steps.count(step => step is :remove(_, _))
+  @draft.apply(steps)
+}
+
+// Once trials have ended all the copies that they may, they go by the last round, which has no
+// surplus.
+fn Search.trial_round(self, round: Size) -> Size {
+  if @trial_endings_left > 0 { round } else { max_copies }
+}
+
+fn Search.ending_cost_gb(self, backup: Size, host: Size, round: Size) -> Int {
+  cost_to_free(@draft.guests[round][host].cheapest_first, @lacking_gb(backup, host))
+    else panic("the backup could fit at this host")
+}
+
+// Picks the guests that leave to free this much, so that each later one stays if it can. Returns
+// false, and picks none, if they can't free enough.
+fn pick_leavers(guests: [Guest], lacking_gb: Int, leave: fn(Guest)) -> Bool {
+  var spare_gb = -lacking_gb, count = 0
+  while spare_gb < 0 {
+    spare_gb += guests.get(count)?.size_gb else return false
+    count += 1
   }
 
-  none
+  for guest in reverse guests[..count] {
+    if guest.size_gb <= spare_gb { spare_gb -= guest.size_gb } else { leave(guest) }
+  }
+
+  true
+}
+
+fn cost_to_free(guests: [Guest], lacking_gb: Int) -> Int? {
+  var cost_gb = 0
+  if pick_leavers(guests, lacking_gb, guest => { cost_gb += guest.cost_gb }) {
+    cost_gb
+  } else {
+    none
+  }
 }
 
 // Whether the host would have room without its surplus copies.
@@ -196,64 +274,101 @@ fn Search.could_fit(self, backup: Size, host: Size, round: Size) -> Bool {
   @lacking_gb(backup, host) <= @draft.guests[round][host].total_gb
 }
 
-fn Search.trade_hosts(edit self, backup: Size, round: Size) -> Bool {
-  Entry { need, hosts } = @draft.board.backups[backup]
-  candidates = indexes(@draft.board.households.size)
-    .filter(host => @could_fit(backup, host, round) and @draft.board.may_pair(need.owner, host))
-    .map(host => (@drawbacks(backup, host), host))
-    .sorted()
-    .map(ranked => ranked.1)
-
-  found = trade.find(@draft.board.households, hosts, candidates) else return false
-  start = @draft.steps.size
+fn Search.try_trade(edit self, backup: Size, round: Size, edit best: Plan?) {
+  found = @find_trade(backup, @trial_round(round)) else return
+  (start, hoped) = (@draft.steps.size, @drawbacks(backup, found.gained[0], 0))
   for host in found.given_up { @draft.remove(backup, host) }
   for host in found.gained {
     // Two of these hosts may have counted on a backup that has only one copy to spare.
-    if not @could_fit(backup, host, round) {
-      @draft.undo(start)
-      return false
+    if not @could_fit(backup, host, round) { return @draft.undo(start) }
+    @move_in_on_trial(backup, host, round)
+  }
+
+  @end_trial(start, hoped, edit best)
+}
+
+// Prefers a trade that leaves every existing copy where it is.
+fn Search.find_trade(self, backup: Size, round: Size) -> trade.Trade? {
+  (Entry { need, hosts }, households) = (@draft.board.backups[backup], @draft.board.households[..])
+  if hosts.is_empty() { return none }
+  candidates = indexes(households.size)
+    .filter(host => @could_fit(backup, host, round) and @draft.board.may_pair(need.owner, host))
+    .map(host => (@drawbacks(backup, host, @ending_cost_gb(backup, host, round)), host))
+    .sorted()
+
+  // A candidate takes the place of the host that has its provider.
+  kept = hosts.filter(host => need.former_hosts.has(host)).map(host => households[host].provider)
+  harmless = candidates.filter(
+    ((drawbacks, host)) => drawbacks.displaced_gb <= 0 and not kept.has(households[host].provider)
+  )
+  trade.find(households, hosts, harmless.map(ranked => ranked.1))
+    else trade.find(households, hosts, candidates.map(ranked => ranked.1))
+}
+
+// Tries the hosts that are too full, in order of what they'd cost if their cheapest copies could
+// all give way.
+fn Search.try_squeeze(edit self, backup: Size, round: Size, edit moves: Int, edit best: Plan?) {
+  if moves == 0 { return }
+  crowded = indexes(@draft.board.households.size).filter_map(host => {
+    if not @could_fit(backup, host, 0) { return none }
+    reach = moves + @draft.guests[round][host].cheapest_first.size
+    guests = @draft.guests[0][host].cheapest_first.first_items(reach)
+    hoped = @drawbacks(backup, host, try cost_to_free(guests, @lacking_gb(backup, host)))
+    if beats(hoped, best) and @draft.board.suits(backup, host) { (hoped, host) } else { none }
+  })
+
+  start = @draft.steps.size
+  for (hoped, host) in crowded.sorted() {
+    if moves == 0 or not beats(hoped, best) { break }
+    if not @squeeze_in(backup, host, round, edit moves) { continue }
+    @end_trial(start, hoped, edit best)
+  }
+}
+
+// Adds a copy at a host that's too full for it, by having the cheapest of that host's copies give
+// way. If they can't free enough, it changes nothing and returns false.
+fn Search.squeeze_in(edit self, backup: Size, host: Size, round: Size, edit moves: Int) -> Bool {
+  start = @draft.steps.size
+  var gone = List<(Guest, List<Step>)>(), staying = 0
+  while @lacking_gb(backup, host) > 0
+      and @draft.guests[0][host].cheapest_first.get(staying) is some(next) {
+    (guest, before) = (copy next, @draft.steps.size)
+    if @draft.copies(guest.backup) > @trial_round(round) {
+      @trial_endings_left -= 1
+      @draft.remove(guest.backup, host)
+    } else {
+      if moves == 0 { break }
+      moves -= 1
+      if not @move_aside(guest.backup, host, round) { staying += 1 }
     }
 
-    @move_in(backup, host, round)
+    gone.push((guest, @draft.steps[before..]))
+  }
+
+  if @lacking_gb(backup, host) > 0 {
+    @draft.undo(start)
+    return false
+  }
+
+  // A later copy may have freed enough for some of the earlier ones to stay.
+  @draft.add(backup, host)
+  for (guest, steps) in reverse gone {
+    if guest.size_gb <= @draft.board.room_gb(host) { @draft.revert(steps) }
   }
 
   true
-}
-
-// Adds a copy at a host that's too full for it, by moving some of that host's copies elsewhere.
-fn Search.squeeze_in(edit self, backup: Size, round: Size) -> Bool {
-  move_limit = min(@moves_tried + moves_per_copy, moves_per_draw)
-  crowded = indexes(@draft.board.households.size)
-    .filter(host => @could_fit(backup, host, 0) and @draft.board.suits(backup, host))
-    .sorted_by(host => -@draft.board.room_gb(host))
-
-  start = @draft.steps.size
-  for host in crowded {
-    for guest in copy @draft.guests[0][host].cheapest_first.first_items(move_limit - @moves_tried) {
-      @moves_tried += 1
-      _ = @move_aside(guest.backup, host, round)
-      if @could_fit(backup, host, round) {
-        @move_in(backup, host, round)
-        return true
-      }
-    }
-
-    @draft.undo(start)
-  }
-
-  false
 }
 
 // Returns false, and changes nothing, if no other host can have the copy.
 fn Search.move_aside(edit self, backup: Size, host: Size, round: Size) -> Bool {
   start = @draft.steps.size
   @draft.remove(backup, host)
-  other = @best_host(backup, round, other_than: host) else {
+  other = @best_host(backup, @trial_round(round), other_than: host) else {
     @draft.undo(start)
     return false
   }
 
-  @move_in(backup, other, round)
+  @move_in_on_trial(backup, other, round)
   true
 }
 
@@ -274,6 +389,8 @@ fn Search.return_to_former_hosts(edit self, backup: Size) {
 
 // What counts against a host, with the weightiest first.
 data Drawbacks {
+  // The gigabytes of existing copies that would move or end, less this one if it goes back.
+  displaced_gb: Int,
   displaces_a_copy: Bool,
   needs_upload: Bool,
   risks_shared_with_owner: Int,
@@ -283,13 +400,15 @@ data Drawbacks {
 
 Drawbacks is Ordered
 
-fn Search.drawbacks(self, backup: Size, host: Size) -> Drawbacks {
+fn Search.drawbacks(self, backup: Size, host: Size, displaced_gb: Int) -> Drawbacks {
   need = @need(backup)
   home = @draft.board.households[need.owner]
   away = @draft.board.households[host]
+  needs_upload = not need.former_hosts.has(host)
   Drawbacks {
+    displaced_gb: if needs_upload { displaced_gb } else { displaced_gb - need.size_gb },
     displaces_a_copy: @lacking_gb(backup, host) > 0,
-    needs_upload: not need.former_hosts.has(host),
+    needs_upload,
     risks_shared_with_owner: Int(away.region == home.region) + Int(away.provider == home.provider),
     // A restore goes at the host's upload speed, and shouldn't take longer than the backup did.
     is_slower_than_owner: away.upload_mbps < home.upload_mbps,
@@ -303,7 +422,7 @@ fn Search.best_host(self, backup: Size, round: Size, other_than: Size? = none) -
   var best: (Size, Drawbacks)? = none
   for host in 0..@draft.board.households.size {
     if host == other_than or not @could_fit(backup, host, round) { continue }
-    drawbacks = @drawbacks(backup, host)
+    drawbacks = @drawbacks(backup, host, @ending_cost_gb(backup, host, round))
     if best is some((_, fewest)) and fewest <= drawbacks { continue }
     if @draft.board.suits(backup, host) { best = (host, drawbacks) }
   }

@@ -130,6 +130,20 @@ test "an existing second copy gives way to a first one, and an existing first co
   expect hosts(households, needs) == [[1], [2]]
 }
 
+// The keys take the notes' place at host 1, as it's the cheapest. Ending the films' third copy then
+// leaves room for just one second copy.
+test "an existing second copy that has given way still goes before a new one" {
+  households = apart([100, 21, 100, 100]) + [
+    house(4, 4, avoids: [0, 3, 5, 6]),
+    house(5, 5, avoids: [0, 2, 3, 6]),
+    house(6, 6, avoids: [0, 3]),
+  ]
+  films = Need { owner: 0, size_gb: 11, copies: 3, former_hosts: [1, 2, 3] }
+  notes = Need { ..two_copies, owner: 4, former_hosts: [1, 2] }
+  (keys, vms) = (Need { ..one_copy, owner: 5 }, Need { ..two_copies, owner: 6, size_gb: 11 })
+  expect hosts(households, [films, notes, keys, vms]) == [[2, 3], [1, 2], [1], [2]]
+}
+
 test "when two hosts come to share a provider, one copy moves" {
   households = [house(0, 0), house(1, 1), house(2, 1), house(3, 3)]
   expect hosts(households, [Need { ..two_copies, former_hosts: [1, 2] }]) == [[1, 3]]
