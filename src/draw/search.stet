@@ -2,6 +2,8 @@
 // so that every backup has its chance of a first copy before any gets a second. In round n, the
 // copies of a backup that has more than n are *surplus*, and may be ended for the sake of another.
 // The best assignment is too hard to find, since it includes bin packing, so this is a heuristic.
+part second_look
+
 import /src/declaration { max_copies }
 import ./board { Board, Entry, Household, Need }
 import ./draft { Draft, Guest, Step }
@@ -11,6 +13,7 @@ import ./trade
 // How many copies the search may try to move aside. These keep a crowded draw to seconds.
 const moves_per_copy = 100
 const moves_per_draw = 200_000
+const second_look_moves_per_draw = 20_000
 
 // How many surplus copies it may try ending, to make room for a move or a trade.
 const trial_endings_per_draw = 200_000
@@ -18,13 +21,20 @@ const trial_endings_per_draw = 200_000
 // Ordinary clubs settle within four passes, but declarations can be made to need hundreds.
 const max_passes = 6
 
+// In this round, no copy can be surplus.
+const no_surplus = max_copies
+
 type Search {
   draft: Draft,
   // Each owner's backups, in the order that they listed them.
   listed: Map<Size, List<Size>>,
   // The backups for which one of their owner's other copies has given way.
   heirs: Set<Size> = Set(),
+  // The copies for which a second look has made another give way. If one is displaced again, no
+  // more are ended for it, or the search could go round in circles.
+  won_back: Set<(Size, Size)> = Set(),
   moves_left: Int = moves_per_draw,
+  second_look_moves_left: Int = second_look_moves_per_draw,
   trial_endings_left: Int = trial_endings_per_draw,
 }
 
@@ -135,14 +145,27 @@ fn Search.keep_copies(edit self, turns: [Size], held: Size) {
 
 // Gives the backup one more copy, or else changes nothing.
 fn Search.add_copy(edit self, backup: Size) {
-  (start, round) = (@draft.steps.size, @draft.copies(backup) + 1)
-  if round > @need(backup).copies or not @free_offer(backup) { return }
+  start = @draft.steps.size
+  if @draft.copies(backup) == @need(backup).copies or not @free_offer(backup) { return }
   is_heir = @draft.steps.size > start
-  var moves = take_share(edit @moves_left)
-  is_placed = @place(backup, edit moves) or (round == 1 and @oust_newcomers(backup))
-  @moves_left += moves
-  if not is_placed { return @draft.undo(start) }
+  if not @place(backup) { return @draft.undo(start) }
   if is_heir { @heirs.add(backup) }
+}
+
+// Adds a copy that its owner's offer covers, or else changes nothing and returns false.
+fn Search.place(edit self, backup: Size) -> Bool {
+  var moves = take_share(edit @moves_left)
+  plan = @best_plan(backup, edit moves)
+  @moves_left += moves
+
+  if not is_free(plan)
+      and @win_back(backup, under_gb: plan?.drawbacks.displaced_gb else 0, may_end: true) {
+    return true
+  }
+
+  steps = plan?.steps else return @draft.copies(backup) == 0 and @oust_newcomers(backup)
+  @draft.apply(steps)
+  true
 }
 
 // Takes the moves for one copy. The caller gives back those that it doesn't use.
@@ -190,15 +213,13 @@ fn Search.free_offer(edit self, backup: Size) -> Bool {
   true
 }
 
-// Adds a copy that its owner's offer covers, where the fewest gigabytes of existing copies move or
-// end. If it finds no way to, it changes nothing and returns false.
-fn Search.place(edit self, backup: Size, edit moves: Int) -> Bool {
+// The way to add a copy in which the fewest gigabytes of existing copies move or end.
+fn Search.best_plan(edit self, backup: Size, edit moves: Int) -> Plan? {
   round = @draft.copies(backup) + 1
   var best = @best_host(backup, round).map(host => @move_in(backup, host, round))
   if not is_free(best) { @try_trade(backup, round, edit best) }
   if not is_free(best) { @try_squeeze(backup, round, edit moves, edit best) }
-  @draft.apply(best?.steps else return false)
-  true
+  best
 }
 
 fn is_free(plan: Plan?) -> Bool { plan is some(found) and found.drawbacks.displaced_gb <= 0 }
@@ -227,16 +248,14 @@ fn Search.move_in(self, backup: Size, host: Size, round: Size) -> Plan {
   Plan { drawbacks: @drawbacks(backup, host, @ending_cost_gb(backup, host, round)), steps }
 }
 
-fn Search.move_in_on_trial(edit self, backup: Size, host: Size, round: Size) {
-  steps = @move_in(backup, host, round).steps
-  @trial_endings_left -= steps.count(step => step is :remove(_, _))
-  @draft.apply(steps)
+fn Search.apply_on_trial(edit self, plan: Plan) {
+  @trial_endings_left -= plan.steps.count(step => step is :remove(_, _))
+  @draft.apply(plan.steps)
 }
 
-// Once trials have ended all the copies that they may, they go by the last round, which has no
-// surplus.
+// Once trials have ended all the copies that they may, they see no more surplus.
 fn Search.trial_round(self, round: Size) -> Size {
-  if @trial_endings_left > 0 { round } else { max_copies }
+  if @trial_endings_left > 0 { round } else { no_surplus }
 }
 
 fn Search.ending_cost_gb(self, backup: Size, host: Size, round: Size) -> Int {
@@ -281,7 +300,7 @@ fn Search.try_trade(edit self, backup: Size, round: Size, edit best: Plan?) {
   for host in found.gained {
     // Two of these hosts may have counted on a backup that has only one copy to spare.
     if not @could_fit(backup, host, round) { return @draft.undo(start) }
-    @move_in_on_trial(backup, host, round)
+    @apply_on_trial(@move_in(backup, host, round))
   }
 
   @end_trial(start, hoped, edit best)
@@ -368,23 +387,8 @@ fn Search.move_aside(edit self, backup: Size, host: Size, round: Size) -> Bool {
     return false
   }
 
-  @move_in_on_trial(backup, other, round)
+  @apply_on_trial(@move_in(backup, other, round))
   true
-}
-
-// Undoes each move that has turned out not to be needed.
-fn Search.return_to_former_hosts(edit self, backup: Size) {
-  Entry { need, hosts } = copy @draft.board.backups[backup]
-  if need.former_hosts.all(host => hosts.has(host)) { return }
-  for host in hosts {
-    if need.former_hosts.has(host) { continue }
-    start = @draft.steps.size
-    @draft.remove(backup, host)
-    match former_host(@draft.board, backup) {
-      some(former) => @draft.add(backup, former)
-      none => @draft.undo(start)
-    }
-  }
 }
 
 // What counts against a host, with the weightiest first.

@@ -1,5 +1,5 @@
 import random
-import /src/declaration { BackupSize }
+import /src/declaration { BackupSize, CopyCount, Gigabytes }
 import ./clubs { apart, house }
 
 fn hosts(households: [Household], needs: [Need]) -> List<List<Size>> {
@@ -57,7 +57,7 @@ test "an offer covers the same copies whichever of them exist already" (seed: In
     == hosts(households, fresh).map(held => held.size)
 }
 
-test "no backup lacks a copy that it could have without its owner's later ones" (seed: Int) {
+test "no backup lacks a copy because its owner's offer went to later ones" (seed: Int) {
   (households, needs) = clubs.crowded(seed)
   drawn = assign(households, needs)
   for backup, need in needs {
@@ -69,7 +69,8 @@ test "no backup lacks a copy that it could have without its owner's later ones" 
       }
     }
 
-    expect not indexes(households.size).any(host => without.can_add(backup, host))
+    expect not indexes(households.size)
+      .any(host => need.size_gb <= drawn.room_gb(host) and without.can_add(backup, host))
   }
 }
 
@@ -316,6 +317,88 @@ test "if nothing has changed, data only moves to give some backup more copies" (
   expect second == first or indexes(needs.size).any(at => second[at].size > first[at].size)
 }
 
+data Wanted {
+  size_gb: BackupSize,
+  copies: CopyCount = 1,
+  allowed: List<Int>,
+  former_hosts: List<Size> = [],
+}
+
+// Draws among hosts with these offers. Each backup has its own owner, who avoids everyone but the
+// `allowed` hosts.
+fn hosts_among(offers: [Gigabytes], wanted: [Wanted]) -> List<List<Size>> {
+  everyone: List<Int> = List.filled_by(offers.size + wanted.size, at => at)
+  owners = wanted.map(each => house(-1, -1, 5_000, everyone.filter(at => not each.allowed.has(at))))
+  hosts(apart(offers) + owners, List.filled_by(wanted.size, at => {
+    Wanted { size_gb, copies, former_hosts, .. } = wanted[at]
+    Need { owner: offers.size + at, size_gb, copies, former_hosts }
+  }))
+}
+
+test "the smallest copy is found among more hosts than there are moves" {
+  sizes: List<BackupSize> = List.filled_by(150, at => 200 - at)
+  settled =
+    List.filled_by(150, at => Wanted { size_gb: sizes[at], allowed: [at, 150], former_hosts: [at] })
+  keys = Wanted { size_gb: 1, allowed: List.filled_by(150, at => at) }
+  offers: List<Gigabytes> = List.filled_by(151, at => sizes.get(at) else 200)
+  expect hosts_among(offers, settled + [keys])[149..] == [[150], [149]]
+}
+
+test "one copy moves, though two smaller ones are beside it, to spare a larger one elsewhere" {
+  small = Wanted { size_gb: 60, allowed: [0, 2], former_hosts: [0] }
+  large = Wanted { size_gb: 100, allowed: [1, 2], former_hosts: [1] }
+  expect hosts_among(
+    [190, 100, 500],
+    [small, small, Wanted { ..small, size_gb: 70 }, large, Wanted { size_gb: 70, allowed: [0, 1] }],
+  ) == [[0], [0], [2], [1], [0]]
+}
+
+test "the smallest copy stays if it would go on to displace a large one" {
+  notes = Wanted { size_gb: 1, copies: 2, allowed: [0, 1, 3], former_hosts: [0, 3] }
+  films = Wanted { size_gb: 1_000, allowed: [1, 3], former_hosts: [1] }
+  mail = Wanted { size_gb: 5, allowed: [2, 3], former_hosts: [2] }
+  keys = Wanted { size_gb: 1, allowed: [0, 2] }
+  expect hosts_among([1, 1_000, 5, 2_000], [notes, films, mail, keys]) == [[0, 3], [1], [3], [2]]
+}
+
+test "a large copy stays if an earlier newcomer can take a small one's place" {
+  films = Wanted { size_gb: 1_000, allowed: [0, 2], former_hosts: [0] }
+  moved = Wanted { size_gb: 10, allowed: [1, 2], former_hosts: [1] }
+  notes = each(moved, Wanted { ..moved, copies: 2, former_hosts: [1, 2] })
+  (mail, keys) = (Wanted { size_gb: 10, allowed: [0, 1] }, Wanted { size_gb: 10, allowed: [0] })
+  expect hosts_among([1_010, 10, 2_000], [films, notes, mail, keys]) == [[0], [2], [1], [0]]
+}
+
+test "a small second copy still comes before a large third one" {
+  films = Wanted { size_gb: 1_000, copies: 3, allowed: [0, 1, 2], former_hosts: [0, 1, 2] }
+  notes = Wanted { size_gb: 1, copies: 2, allowed: [0, 1], former_hosts: [0, 1] }
+  expect hosts_among([1_001, 1_001, 1_000], [films, notes, Wanted { size_gb: 1, allowed: [0] }])
+    == [[1, 2], [0, 1], [0]]
+}
+
+test "an existing copy is only traded for two if nothing smaller can move" {
+  households = [
+    house(0, 0, 5_000, avoids: [4, 5]),
+    house(1, 1, 50),
+    house(1, 2, 50),
+    house(2, 1, 50),
+    house(4, 4),
+    house(5, 5),
+    house(6, 6, 60),
+  ]
+  films = Need { ..two_copies, size_gb: 50, former_hosts: [1] }
+  other = Need { ..one_copy, owner: 4, size_gb: 49, former_hosts: [6] }
+  expect hosts(households, [films, other])[0] == [1, 6]
+  expect hosts(households, [films, Need { ..other, size_gb: 51 }])[0] == [2, 3]
+}
+
+// In these clubs, a copy could be won back and then displaced again, pass after pass.
+test "a second look leaves no backup short while a host could take it" {
+  (households, needs) = clubs.crowded(each(5_172, 71_477, 93_009))
+  drawn = assign(households, needs)
+  expect not drawn.can_add(each(0..needs.size), each(0..households.size))
+}
+
 // A club's second season. Hosts have little room to spare, many pairs avoid each other, and there
 // are new hosts and new backups.
 fn joined(seed: Int) -> (List<Household>, List<Need>) {
@@ -345,7 +428,7 @@ fn joined(seed: Int) -> (List<Household>, List<Need>) {
 
 // Whether the backup can have one more copy, if at most one other gives way, and that one is new or
 // under `large_gb`. It has to find a host, or else be a spare that could displace nothing in turn.
-fn fits_for_less(drawn: Board, backup: Size, large_gb: Int) -> Bool {
+fn fits_for_less(drawn: Board, backup: Size, large_gb: Int, may_end: Bool) -> Bool {
   everyone = indexes(drawn.households.size)
   for small, entry in drawn.backups {
     for host in entry.hosts {
@@ -357,7 +440,9 @@ fn fits_for_less(drawn: Board, backup: Size, large_gb: Int) -> Bool {
       trial.remove(small, host)
       if not trial.can_add(backup, host) { continue }
       trial.add(backup, host)
-      is_spare = entry.hosts.size > trial.backups[backup].hosts.size
+      is_spare = may_end
+        and entry.need.former_hosts.has(host)
+        and entry.hosts.size > trial.backups[backup].hosts.size
         and trial.backups.all(other => other.hosts.size <= entry.hosts.size)
         and trial.backups.count(other => other.hosts.has(host)) == 1
         and everyone.all(
@@ -387,7 +472,10 @@ fn needlessly_displaced(drawn: Board) -> Size? {
           if replacement is some(other) { trial.remove(large, other) }
           if not trial.can_add(large, host) { continue }
           trial.add(large, host)
-          if fits_for_less(trial, newcomer, need.size_gb) { return large }
+
+          // If it could keep both hosts, a second copy might be ending for the sake of a third.
+          may_end = replacement is none or not drawn.may_grow(large)
+          if fits_for_less(trial, newcomer, need.size_gb, may_end) { return large }
         }
       }
     }
