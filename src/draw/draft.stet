@@ -1,12 +1,7 @@
 // A board whose changes can be undone, with each host's copies in the order that they give way.
-import /src/declaration { BackupSize, Gigabytes, max_copies }
+import /src/declaration { max_copies }
 import ./board { Board }
-
-// One copy at a host. `cost_gb` is the upload that's lost if it moves or ends, so it's 0 for a copy
-// that's new this season.
-pub data Guest { backup: Size, size_gb: BackupSize, cost_gb: Gigabytes }
-
-pub data Guests { cheapest_first: List<Guest> = [], total_gb: Int = 0 }
+import ./guests { Guest, Guests }
 
 pub type Step = add(backup: Size, host: Size) | remove(backup: Size, host: Size)
 
@@ -16,7 +11,6 @@ pub type Draft {
   pub readonly steps: List<Step> = [],
   // `guests[n][host]` has just the backups with more than n copies, so `guests[0]` has them all.
   pub readonly guests: List<List<Guests>>,
-  // Of two backups that cost as much, the one with the lower precedence gives way first.
   precedence: List<Int>,
 }
 
@@ -24,32 +18,32 @@ pub type Draft {
 pub fn Draft.new(take empty: Board, keeping_order: [Size]) -> Draft {
   var precedence = List.filled(keeping_order.size, 0)
   for at, backup in keeping_order { precedence[backup] = -at }
-  guests = List.filled(max_copies + 1, List.filled(empty.households.size, Guests {}))
-  Draft { board: empty, guests, precedence }
+  nobody = List.filled(max_copies + 1, List.filled(empty.households.size, Guests()))
+  Draft { board: empty, guests: nobody, precedence }
 }
 
 pub fn Draft.copies(self, backup: Size) -> Size { @board.backups[backup].hosts.size }
-
-// The host's copies that are new this season.
-pub fn Draft.newcomers(self, host: Size) -> [Guest] {
-  guests = @guests[0][host].cheapest_first
-  guests[..guests.partition_point(guest => guest.cost_gb == 0)]
-}
 
 pub fn Draft.add(edit self, backup: Size, host: Size) {
   @board.add(backup, host)  // allow(slow-guard): a backup has at most five hosts to compare.
   @steps.push(:add(backup, host))
   others = @copies(backup) - 1
-  for at in 0..others { @list(others, backup, @board.backups[backup].hosts[at]) }
-  for level in 0..=others { @list(level, backup, host) }
+  for other in @board.backups[backup].hosts[..others] {
+    @guests[others][other].add(@guest(backup, other))
+  }
+
+  for level in 0..=others { @guests[level][host].add(@guest(backup, host)) }
 }
 
 pub fn Draft.remove(edit self, backup: Size, host: Size) {
   @board.remove(backup, host)
   @steps.push(:remove(backup, host))
   others = @copies(backup)
-  for at in 0..others { @unlist(others, backup, @board.backups[backup].hosts[at]) }
-  for level in 0..=others { @unlist(level, backup, host) }
+  for other in @board.backups[backup].hosts[..others] {
+    @guests[others][other].remove(@guest(backup, other))
+  }
+
+  for level in 0..=others { @guests[level][host].remove(@guest(backup, host)) }
 }
 
 pub fn Draft.apply(edit self, steps: [Step]) {
@@ -87,26 +81,8 @@ pub fn Draft.cost_gb_since(self, start: Size) -> Int {
   })
 }
 
-fn Draft.list(edit self, level: Size, backup: Size, host: Size) {
-  guest = @guest(backup, host)
-  at = @position(@guests[level][host].cheapest_first, guest)
-  @guests[level][host].cheapest_first.insert(at, guest)
-  @guests[level][host].total_gb += guest.size_gb
-}
-
-fn Draft.unlist(edit self, level: Size, backup: Size, host: Size) {
-  at = @position(@guests[level][host].cheapest_first, @guest(backup, host))
-  guest = @guests[level][host].cheapest_first.remove(at)
-  @guests[level][host].total_gb -= guest.size_gb
-}
-
 fn Draft.guest(self, backup: Size, host: Size) -> Guest {
   need = @board.backups[backup].need
   cost_gb = if need.former_hosts.has(host) { need.size_gb } else { 0 }
-  Guest { backup, size_gb: need.size_gb, cost_gb }
-}
-
-fn Draft.position(self, guests: [Guest], guest: Guest) -> Int {
-  key = (guest.cost_gb, @precedence[guest.backup])
-  guests.partition_point(other => (other.cost_gb, @precedence[other.backup]) < key)
+  Guest { cost_gb, precedence: @precedence[backup], backup, size_gb: need.size_gb }
 }

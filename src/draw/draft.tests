@@ -18,7 +18,7 @@ test "the guests follow the board, and an undo puts both back" (seed: Int) {
   }
 
   for level, by_host in draft.guests {
-    for host, guests in by_host {
+    for host, listed in by_host {
       expected = backups
         .filter(
           backup => draft.board.backups[backup].hosts.has(host) and draft.copies(backup) > level
@@ -26,8 +26,8 @@ test "the guests follow the board, and an undo puts both back" (seed: Int) {
         .sorted_by(
           backup => (needs[backup].size_gb * Int(needs[backup].former_hosts.has(host)), -backup)
         )
-      expect guests.cheapest_first.map(guest => guest.backup) == expected
-      expect guests.total_gb == expected.sum(backup => needs[backup].size_gb)
+      expect listed.runs.flat_map(run => run.map(guest => guest.backup)) == expected
+      expect listed.total_gb == expected.sum(backup => needs[backup].size_gb)
     }
   }
 

@@ -6,7 +6,8 @@ part second_look
 
 import /src/declaration { max_copies }
 import ./board { Board, Entry, Household, Need }
-import ./draft { Draft, Guest, Step }
+import ./draft { Draft, Step }
+import ./guests { Guest }
 import ./offer
 import ./trade
 
@@ -180,13 +181,11 @@ fn take_share(edit moves_left: Int) -> Int {
 // have given up a copy for nothing.
 fn Search.oust_newcomers(edit self, backup: Size) -> Bool {
   for host in @need(backup).former_hosts.filter(host => @draft.board.suits(backup, host)) {
-    newcomers = @draft.newcomers(host).filter(guest => not @heirs.has(guest.backup))
-    if not pick_leavers(
-      newcomers,
-      @lacking_gb(backup, host),
-      guest => @draft.remove(guest.backup, host),
-    ) {
-      continue
+    newcomers =
+      @draft.guests[0][host].newcomers(moves_per_copy).filter(guest => not @heirs.has(guest.backup))
+    if newcomers.sum(guest => guest.size_gb) < @lacking_gb(backup, host) { continue }
+    for guest in newcomers {
+      if @lacking_gb(backup, host) > 0 { @draft.remove(guest.backup, host) }
     }
 
     @draft.add(backup, host)
@@ -238,10 +237,10 @@ fn Search.end_trial(edit self, start: Size, hoped: Drawbacks, edit best: Plan?) 
 // The plan that adds a copy here, after ending any surplus copies that it has to.
 fn Search.move_in(self, backup: Size, host: Size, round: Size) -> Plan {
   var steps = List<Step>()
-  surplus = @draft.guests[round][host].cheapest_first
-  _ = pick_leavers(
-    surplus,
+  surplus = @draft.guests[round][host]
+  _ = surplus.pick_leavers(
     @lacking_gb(backup, host),
+    surplus.size,
     guest => steps.push(:remove(guest.backup, host)),
   )
   steps.push(:add(backup, host))
@@ -259,33 +258,9 @@ fn Search.trial_round(self, round: Size) -> Size {
 }
 
 fn Search.ending_cost_gb(self, backup: Size, host: Size, round: Size) -> Int {
-  cost_to_free(@draft.guests[round][host].cheapest_first, @lacking_gb(backup, host))
+  surplus = @draft.guests[round][host]
+  surplus.cost_to_free(@lacking_gb(backup, host), surplus.size)
     else panic("the backup could fit at this host")
-}
-
-// Picks the guests that leave to free this much, so that each later one stays if it can. Returns
-// false, and picks none, if they can't free enough.
-fn pick_leavers(guests: [Guest], lacking_gb: Int, leave: fn(Guest)) -> Bool {
-  var spare_gb = -lacking_gb, count = 0
-  while spare_gb < 0 {
-    spare_gb += guests.get(count)?.size_gb else return false
-    count += 1
-  }
-
-  for guest in reverse guests[..count] {
-    if guest.size_gb <= spare_gb { spare_gb -= guest.size_gb } else { leave(guest) }
-  }
-
-  true
-}
-
-fn cost_to_free(guests: [Guest], lacking_gb: Int) -> Int? {
-  var cost_gb = 0
-  if pick_leavers(guests, lacking_gb, guest => { cost_gb += guest.cost_gb }) {
-    cost_gb
-  } else {
-    none
-  }
 }
 
 // Whether the host would have room without its surplus copies.
@@ -330,9 +305,9 @@ fn Search.try_squeeze(edit self, backup: Size, round: Size, edit moves: Int, edi
   if moves == 0 { return }
   crowded = indexes(@draft.board.households.size).filter_map(host => {
     if not @could_fit(backup, host, 0) { return none }
-    reach = moves + @draft.guests[round][host].cheapest_first.size
-    guests = @draft.guests[0][host].cheapest_first.first_items(reach)
-    hoped = @drawbacks(backup, host, try cost_to_free(guests, @lacking_gb(backup, host)))
+    reach = moves + @draft.guests[round][host].size
+    cost_gb = try @draft.guests[0][host].cost_to_free(@lacking_gb(backup, host), reach)
+    hoped = @drawbacks(backup, host, cost_gb)
     if beats(hoped, best) and @draft.board.suits(backup, host) { (hoped, host) } else { none }
   })
 
@@ -349,9 +324,8 @@ fn Search.try_squeeze(edit self, backup: Size, round: Size, edit moves: Int, edi
 fn Search.squeeze_in(edit self, backup: Size, host: Size, round: Size, edit moves: Int) -> Bool {
   start = @draft.steps.size
   var gone = List<(Guest, List<Step>)>(), staying = 0
-  while @lacking_gb(backup, host) > 0
-      and @draft.guests[0][host].cheapest_first.get(staying) is some(next) {
-    (guest, before) = (copy next, @draft.steps.size)
+  while @lacking_gb(backup, host) > 0 and @draft.guests[0][host].get(staying) is some(guest) {
+    before = @draft.steps.size
     if @draft.copies(guest.backup) > @trial_round(round) {
       @trial_endings_left -= 1
       @draft.remove(guest.backup, host)

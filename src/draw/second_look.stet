@@ -57,7 +57,7 @@ fn Search.win_back(edit self, backup: Size, under_gb: Int, may_end: Bool) -> Boo
 
 // Tries without each of the host's newcomers in turn, the largest first.
 fn Search.win_host(edit self, goal: Goal, edit moves: Int) -> Bool {
-  for newcomer in @draft.newcomers(goal.host).last_items(moves).reversed() {
+  for newcomer in @draft.guests[0][goal.host].newcomers(moves).reversed() {
     if moves == 0 { break }
     moves -= 1
     @draft.remove(newcomer.backup, goal.host)
@@ -98,11 +98,16 @@ fn Search.single_copies(self, backup: Size, under_gb: Int, count: Int) -> List<(
   for host in indexes(@draft.board.households.size)
       .filter(host => @draft.board.suits(backup, host)) {
     lacking_gb = @lacking_gb(backup, host)
-    for guest in @draft.guests[0][host].cheapest_first {
-      if guest.cost_gb >= limit_gb { break }
-      if guest.size_gb < lacking_gb { continue }
-      found.insert(found.partition_point(other => other.0.cost_gb <= guest.cost_gb), (guest, host))
-      if found.size > count { limit_gb = found.remove(count).0.cost_gb }
+    for run in @draft.guests[0][host].runs {
+      for guest in run {
+        if guest.cost_gb >= limit_gb { break }
+        if guest.size_gb < lacking_gb { continue }
+        found.insert(
+          found.partition_point(other => other.0.cost_gb <= guest.cost_gb),
+          (guest, host),
+        )
+        if found.size > count { limit_gb = found.remove(count).0.cost_gb }
+      }
     }
   }
 
