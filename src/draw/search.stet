@@ -400,9 +400,14 @@ fn Search.best_host(self, backup: Size, round: Size, other_than: Size? = none) -
   var best: (Size, Drawbacks)? = none
   for host in 0..@draft.board.households.size {
     if host == other_than or not @could_fit(backup, host, round) { continue }
-    drawbacks = @drawbacks(backup, host, @ending_cost_gb(backup, host, round))
+    var drawbacks = @drawbacks(backup, host, 0)
     if best is some((_, fewest)) and fewest <= drawbacks { continue }
-    if @draft.board.suits(backup, host) { best = (host, drawbacks) }
+    if not @draft.board.suits(backup, host) { continue }
+
+    // This can read all of the host's copies, so it comes last.
+    drawbacks.displaced_gb += @ending_cost_gb(backup, host, round)
+    if best is some((_, fewest)) and fewest <= drawbacks { continue }
+    best = (host, drawbacks)
   }
 
   best.map(found => found.0)
