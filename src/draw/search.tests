@@ -298,6 +298,26 @@ test "up to 200,000 moves are tried in a draw" {
   expect drawn[needs.size].size == copies_placed
 }
 
+// Each backup of 101 GB ends host 1's 100 third copies in vain, since its last copy can't move.
+// The last backup's second copy needs another to move from host 5, and to end one of those.
+test "up to 200,000 copies are ended on trial in a draw" {
+  (hopeless, copies_placed) = each((1_999, 2), (2_000, 1))
+  households = apart([300, 102, 100]) + [
+    house(3, 3, 101, avoids: [0]),
+    house(4, 4, 2, avoids: [0, 2, 3, 5, 6, 7]),
+    house(5, 5, 1),
+    house(6, 6, 1, avoids: [0, 2, 3, 7]),
+    house(7, 7, 2, avoids: [0, 1, 2, 3]),
+    house(8, 8, 101, avoids: [3, 4, 6]),
+  ]
+  var needs = List.filled(100, Need { owner: 0, size_gb: 1, copies: 3, former_hosts: [1, 2, 8] })
+  needs.push(Need { owner: 4, size_gb: 2, copies: 1, former_hosts: [1] })
+  needs.push(Need { owner: 6, size_gb: 1, copies: 1, former_hosts: [5] })
+  needs.grow_by(hopeless, Need { owner: 3, size_gb: 101, copies: 1 })
+  drawn = hosts(households, needs + [Need { owner: 7, size_gb: 1, copies: 2, former_hosts: [8] }])
+  expect drawn[needs.size].size == copies_placed
+}
+
 test "no backup is left short while a host could take it" (seed: Int) {
   (households, needs) = clubs.crowded(seed)
   drawn = assign(households, needs)
@@ -353,12 +373,35 @@ test "one copy moves, though two smaller ones are beside it, to spare a larger o
   ) == [[0], [0], [2], [1], [0]]
 }
 
-test "the smallest copy stays if it would go on to displace a large one" {
+// If the keys take the notes' place at host 0, the notes move the films. The mail could move
+// instead.
+fn knock_on() -> (List<Gigabytes>, List<Wanted>) {
   notes = Wanted { size_gb: 1, copies: 2, allowed: [0, 1, 3], former_hosts: [0, 3] }
   films = Wanted { size_gb: 1_000, allowed: [1, 3], former_hosts: [1] }
   mail = Wanted { size_gb: 5, allowed: [2, 3], former_hosts: [2] }
   keys = Wanted { size_gb: 1, allowed: [0, 2] }
-  expect hosts_among([1, 1_000, 5, 2_000], [notes, films, mail, keys]) == [[0, 3], [1], [3], [2]]
+  ([1, 1_000, 5, 2_000], [notes, films, mail, keys])
+}
+
+test "the smallest copy stays if it would go on to displace a large one" {
+  (offers, wanted) = knock_on()
+  expect hosts_among(offers, wanted) == [[0, 3], [1], [3], [2]]
+}
+
+// Each backup that has outgrown host 4 tries 100 moves in vain, among the newcomers there.
+test "up to 20,000 moves are tried in second looks" {
+  (hopeless, films_host) = each((199, 1), (200, 3))
+  var (offers, wanted) = knock_on()
+  offers.extend([100, 30_000])
+  wanted.grow_by(100, Wanted { size_gb: 1, allowed: [4] })
+  wanted.grow_by(hopeless, Wanted {
+    size_gb: 101,
+    copies: 2,
+    allowed: [4, 5],
+    former_hosts: [4, 5],
+  })
+
+  expect hosts_among(offers, wanted)[1] == [films_host]
 }
 
 test "a large copy stays if an earlier newcomer can take a small one's place" {
