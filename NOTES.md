@@ -1,28 +1,33 @@
 # Notes
 
 ## Open questions
-- **Is the original at home one of the "copies"?** Taken as no. A host may share the owner's region
-  or provider, since that beats having no copy, but the draw prefers one that doesn't.
-- **How private are a host's region and provider?** An outage report can't be given without them, so
-  an owner learns those of their own hosts. Nobody is shown anyone else's offer, speed or avoid list.
-  But those decide who is matched with whom, so a member can still make guesses from that.
-- **Does "offered others" mean what was offered, or what others ended up using?** Taken as what was
-  offered. Every copy counts, so three copies of 100 GB need an offer of 300 GB. A member who avoids
-  everyone that needs space can still receive it, and host nothing.
-- **Which wins when space is short, an existing arrangement or a backup with fewer copies?** Taken as
-  the backup with fewer copies: an old third copy gives way to a newcomer's first.
-- **Does a declaration carry over to the next season?** Taken as no. A member who doesn't declare
-  loses their copies and hosts none, so closing a season before anyone has declared ends them all.
-- **How hard should the draw search?** It favors speed. A large backup can get no copy because over
-  100 small ones would have to move, and a newcomer can displace a large copy at one host where a
-  small one at another would have done. Shortages are reported. A deeper search would take longer.
-- **May a name be used again once its member has left?** Taken as yes, so a stranger can take it, even
-  the organizer's. A departed name can't be put in `avoid`, and someone who returns under a new name
-  isn't avoided. The alternative is to keep every name for good.
-- **Who controls the membership?** Anyone with the join code may make any number of accounts, enough
-  to fill a season, and the organizer can't remove one. Nobody can change a password.
-  The alternative is invitations, and a route that removes a member.
-- **How long are old seasons kept?** For good, and in memory. The largest takes about 90 MB to save.
+- **Does ending a small copy "serve as well" if its backup would then displace the large one anyway?**
+  Taken as no, since a backup with fewer copies beats an existing arrangement. So a small second copy
+  stays where a large third one can end, or where a large one can move and nobody is left short.
+- **At one host, should two small copies give way, or a single one that's less than their sum?** Taken
+  as the two, since the larger stays. The single one goes only to spare a still larger copy elsewhere.
+- **Which gives way for an owner's offer, their smallest copy or their last listed?** Taken as the last
+  listed, however large. The earlier backup may also use the room that this frees at its host.
+- **Should a copy count as free if it will end anyway?** Taken as no, since that isn't known at the
+  newcomer's turn. So where most of a large club's later copies must end, some small ones move in vain.
+
+## Settled questions
+- The original at home isn't a copy. A host may share the owner's region or provider.
+- An owner may learn their hosts' regions and providers. Guesses from who is matched with whom are
+  accepted.
+- "Offered" means offered, even if nobody uses it. Three copies of 100 GB need an offer of 300 GB.
+- A backup with fewer copies beats an existing arrangement.
+- A declaration doesn't carry over, for now. A member who doesn't declare loses their copies and hosts
+  none, so closing a season before anyone has declared ends them all.
+- Within a round, an owner's offer goes to their backups in the order listed, whether new or existing.
+  An existing copy gives way only if the earlier backup really gets a host.
+- The limits of 100 moves and six passes are accepted, since shortages are reported. Within them, a
+  newcomer goes where the fewest gigabytes move or end.
+- A departed member's name may be used again. It can't be put in `avoid` until it is, and someone who
+  returns under a new name isn't avoided.
+- The join code alone controls the membership, for now. Nobody can be removed or change a password.
+  An organizer may leave only while another remains.
+- Old seasons are kept for good.
 
 ## Rules that must always hold
 1. Two copies of my backup never share a region or a provider.
@@ -36,6 +41,10 @@
 7. A season is drawn once, from what was declared before it closed, and the draw never changes.
 8. Only the organizer can close a season before its closing time.
 9. Leaving never leaves the club without an organizer.
+10. Within the search's limits, which README.md gives, my large copy isn't moved or ended for a new
+    one if moving or ending a single smaller copy would serve as well.
+11. If my offer covers a first copy of either of two backups, but not of both, it goes to the one that
+    I listed first, so long as a host is found for it.
 
 ## Other rules
 - One server is one club, and a season opens only once the last is drawn.
@@ -51,15 +60,13 @@
 - Every backup has its chance of a first copy before any gets a second. Within a round, a host's
   space goes to existing copies, then to backups in the order that their owners listed them, then to
   the larger. Ties go by lot.
-- Within a round, an owner's offer goes to their backups in the order listed, whether new or existing.
-  An existing copy gives way only if the earlier backup really gets a host.
 - When a host no longer has room for all its existing copies, the larger stays, and then the slower
   uploader's.
 - A new copy goes, in order of preference, where the fewest gigabytes of existing copies move or end,
   where it shares neither region nor provider with its owner, to a host that uploads at least as fast
   as its owner, and to the host with the most room.
-- An existing copy may be moved to let some backup have one more. The search tries to move up to 100
-  copies for each one, and stops after six passes. What it hasn't placed by then is reported short.
+- An existing copy may be moved to let some backup have one more. It's only ended for another's
+  room if its backup keeps at least as many copies as that one then has.
 - A kept copy's `upload_gb` is what the backup has grown by. `upload_minutes` assumes the owner's full
   speed, one copy at a time.
 - Copies are listed in order of the buddies' names, and then the backups'. The draw's order would give
