@@ -78,8 +78,12 @@ fn Search.try_trade(edit self, backup: Size, round: Size, edit best: Plan?) {
 fn Search.find_trade(self, backup: Size, round: Size) -> trade.Trade? {
   (Entry { need, hosts }, households) = (@draft.board.backups[backup], @draft.board.households[..])
   if hosts.is_empty() { return none }
-  candidates = indexes(households.size)
+  possible = indexes(households.size)
     .filter(host => @could_fit(backup, host, round) and @draft.board.may_pair(need.owner, host))
+
+  // Usually there's none, which is much quicker to find out than the hosts are to rank.
+  if trade.find(households, hosts, possible) is none { return none }
+  candidates = possible
     .map(host => (@drawbacks(backup, host, @ending_cost_gb(backup, host, round)), host))
     .sorted()
 
