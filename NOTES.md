@@ -1,15 +1,13 @@
 # Notes
 
 ## Open questions
-- **Does ending a small copy "serve as well" if its backup would then displace the large one anyway?**
-  Taken as no, since a backup with fewer copies beats an existing arrangement. So a small second copy
-  stays where a large third one can end, or where a large one can move and nobody is left short.
-- **At one host, should two small copies give way, or a single one that's less than their sum?** Taken
-  as the two, since the larger stays. The single one goes only to spare a still larger copy elsewhere.
-- **Which gives way for an owner's offer, their smallest copy or their last listed?** Taken as the last
-  listed, however large. The earlier backup may also use the room that this frees at its host.
-- **Should a copy count as free if it will end anyway?** Taken as no, since that isn't known at the
-  newcomer's turn. So where most of a large club's later copies must end, some small ones move in vain.
+- **Does an earlier season's advice change when someone leaves?** Taken as no, since it keeps what it
+  last had. A departed member's drawn copies still drop out of every season's lists, as before.
+- **A drawn copy is reported gone, and the next draw ends it. Is it `keep`?** Taken as yes, like any
+  copy that wasn't confirmed, since it may have been sent again. A second report makes it `delete`.
+- **Which season ends a copy whose owner leaves?** Taken as the one that's latest then, since its host's
+  list shows it as old at once. So the next draw lists it for the last time. That goes for owners who
+  left before there was advice, too.
 
 ## Settled questions
 - The original at home isn't a copy. A host may share the owner's region or provider.
@@ -22,7 +20,14 @@
 - Within a round, an owner's offer goes to their backups in the order listed, whether new or existing.
   An existing copy gives way only if the earlier backup really gets a host.
 - The limits of 100 moves and six passes are accepted, since shortages are reported. Within them, a
-  newcomer goes where the fewest gigabytes move or end.
+  newcomer goes where the fewest gigabytes move or end. So are the limits on second looks and on
+  endings that are tried.
+- Ending a small copy doesn't "serve as well" if its backup would then displace the large one anyway.
+- At one host, two small copies give way before a single one that's less than their sum, unless that
+  spares a still larger copy elsewhere.
+- An owner's last listed copy gives way for their offer, however large. The earlier backup may also use
+  the room that this frees at its host.
+- A copy doesn't count as free because it will end anyway, so some small ones move in vain.
 - A departed member's name may be used again. It can't be put in `avoid` until it is, and someone who
   returns under a new name isn't avoided.
 - The join code alone controls the membership, for now. Nobody can be removed or change a password.
@@ -36,8 +41,8 @@
 4. If my backup is short of copies, I'm always told so.
 5. I never host for, or am hosted by, someone I avoid, and my copies are never at my own house.
 6. Nobody else, not even the organizer, can read or change my declaration or my placement list.
-   My hosts learn only my name and each hosted backup's name and size, and those I host learn my
-   name, region and provider.
+   My hosts learn only my name, each hosted backup's name and size, and their own copy's state or
+   advice. Those I host learn my name, region and provider.
 7. A season is drawn once, from what was declared before it closed, and the draw never changes.
 8. Only the organizer can close a season before its closing time.
 9. Leaving never leaves the club without an organizer.
@@ -45,6 +50,12 @@
     one if moving or ending a single smaller copy would serve as well.
 11. If my offer covers a first copy of either of two backups, but not of both, it goes to the one that
     I listed first, so long as a host is found for it.
+12. A copy counts as stored only if I confirmed it at that host, and since then it hasn't ended or been
+    reported gone.
+13. In the season that ends my copy, its host isn't told to delete it before its backup has all the
+    stored copies that I want, unless one of us reports it gone, avoids the other or leaves.
+14. Nobody but a copy's owner and host, not even the organizer, can read its state or advice, or report
+    it gone.
 
 ## Other rules
 - One server is one club, and a season opens only once the last is drawn.
@@ -67,15 +78,23 @@
   as its owner, and to the host with the most room.
 - An existing copy may be moved to let some backup have one more. It's only ended for another's
   room if its backup keeps at least as many copies as that one then has.
-- A kept copy's `upload_gb` is what the backup has grown by. `upload_minutes` assumes the owner's full
-  speed, one copy at a time.
+- The draw chooses hosts whatever the copies' states. A confirmation or a report that got 204 while it
+  was under way counts in the new season.
+- A pending copy's `upload_gb` is the whole backup. A stored one's is what the backup is larger by than
+  when that copy was last confirmed. `upload_minutes` assumes the owner's full speed, one copy at a time.
+- A stored copy counts toward `delete` even if the backup has grown since, but not once its host has
+  left. Once an old copy is `delete`, it's never `keep` again.
+- Any old copy that's listed may be reported gone while both sides are members, even if that changes
+  nothing. A wrong season is refused before the copy is looked for.
+- Copies that a draw ended before there was advice have no `advice` field, and aren't listed again.
 - Copies are listed in order of the buddies' names, and then the backups'. The draw's order would give
   away which host is faster or has more room, and which backup its owner puts first.
 - The report covers the regions and providers of a member's home and hosts. A backup survives if a
   copy or the original at home is outside the outage.
-- A member who sits a season out gets a list of what has ended, and no report.
-- Leaving the club deletes a member's declarations and lists. Copies that they hosted count as
-  missing at once, and are replaced at the next draw. Their buddies' stored lists still mention them.
+- A member who sits a season out gets a list of their old copies, and no report.
+- Leaving the club deletes a member's declarations, lists and confirmations. Copies that they hosted
+  count as missing at once, and are replaced at the next draw. Their buddies' stored lists still mention
+  them, and the advice that their hosts were given is kept.
 - Someone who joins under a name that was used before starts afresh, and uploads everything. A copy
   that's drawn with the same names as an old one replaces it, and isn't listed as ended.
 - Starting the server with a new `ORGANIZER_NAME` adds another organizer. The only one can't leave:
