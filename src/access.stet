@@ -1,13 +1,16 @@
 // Who may look inside which private rows. A claim in main.stet keeps these the only ways in.
+import error
 import random
 import server/http
 import server/members { Members }
 import server/private_rows { Private }
+import server/saved_state { Tx }
 import server/store
 import ./audit
 import ./declaration { Declaration, Person }
 import ./draw/draw { Entrant }
-import ./placement { Placements }
+import ./handover { CopyId, Handover }
+import ./placement { Arrangement, Placements }
 import ./sealed { SealedDraw }
 import ./state { State }
 
@@ -30,6 +33,63 @@ pub fn own_placements(state: State, caller: http.SignedIn<Text>, season_id: Str)
   }
 
   read_own(caller, try state.placements.get((season_id, caller.id)))
+}
+
+pub fn own_handover(state: State, caller: http.SignedIn<Text>, season_id: Str) -> Handover {
+  stored = state.handovers.get((season_id, caller.id)) else return Handover()
+  read_own(caller, stored) else Handover()
+}
+
+// All that a host may learn from a guest's handover, about one copy at their own house.
+pub data GuestCopy { is_stored: Bool = false }
+
+pub fn guest_copy(
+  state: State,
+  caller: http.SignedIn<Text>,
+  season_id: Str,
+  hosted: Arrangement,
+) -> GuestCopy {
+  id = CopyId(caller.id, hosted.backup)
+  found = state.handovers.read((season_id, hosted.buddy.id), stored => {
+    guest = unseal(stored)
+    GuestCopy { is_stored: guest.stored.has(id) }
+  })
+
+  found else GuestCopy {}
+}
+
+// Fails with 404 unless it's one of the caller's own drawn copies.
+pub fn confirm(edit state: State, tx: Tx, season_id: Str, id: CopyId) {
+  before = handover_of(state, season_id, tx.user_id)
+  after = error.found(search_own_list(state, tx, season_id, own => before.confirmed(id, own)))
+  state.handovers.put((season_id, tx.user_id), Private(tx.user_id, after))
+}
+
+// This doesn't copy the list, which may have tens of thousands of lines.
+fn search_own_list<R: Owned>(
+  state: State,
+  tx: Tx,
+  season_id: Str,
+  search: fn(Placements) -> R?,
+) -> R? {
+  try state.placements.read((season_id, tx.user_id), stored => {
+    search(try stored.read(private_rows.read_as(tx.user_id)))
+  })
+}
+
+fn handover_of(state: State, season_id: Str, owner_id: Str) -> Handover {
+  stored = state.handovers.get((season_id, owner_id)) else return Handover()
+  unseal(stored)
+}
+
+// Starts a season's handovers from the last season's. Call it in the change that saves the draw,
+// since members go on confirming copies while that's being worked out.
+pub fn carry_handovers_over(edit state: State, season_id: Str) {
+  previous_id = state.season_before(season_id) else return
+  for owner_id, own in unseal_season(state.placements, season_id) {
+    carried = handover_of(state, previous_id, owner_id).carried_into(own)
+    state.handovers.put((season_id, owner_id), Private(owner_id, carried))
+  }
 }
 
 // The draw has to read everyone's rows, so it returns each member's result already sealed for them.
@@ -72,7 +132,7 @@ pub fn passes_audit(state: State, season_id: Str) -> Bool {
   audit.find_fault(declarations, unseal_season(state.placements, season_id)) is none
 }
 
-fn unseal<T: Copy + Owned>(stored: Private<T>) -> T {
+fn unseal<T: Copy + Owned>(stored: Private<T>) -> read T {
   stored.read(private_rows.read_as(stored.owner)) else panic("a row's owner can read it")
 }
 

@@ -3,7 +3,7 @@
 import json { Json }
 import random { Rng }
 import server/scenarios { TestClient, kill, start }
-import ./scenes { close_and_draw, declare, log_in, open_season, sign_up }
+import ./scenes { close_and_draw, confirm, declare, log_in, open_season, sign_up }
 
 const names: List<Text> = ["ann", "bo", "cy", "di", "ed", "flo"]
 const regions: List<Text> = ["North", "South", "East", "West"]
@@ -20,23 +20,34 @@ data Form is Json {
   backups: List<Wanted>,
 }
 
-data Held { host: Text, region: Text, provider: Text, upload_gb: Int, upload_minutes: Int }
+data Held {
+  host: Text,
+  region: Text,
+  provider: Text,
+  state: Text,
+  upload_gb: Int,
+  upload_minutes: Int,
+}
 
 data Listed {
   name: Text,
   size_gb: Int,
   copies_wanted: Int,
+  copies_stored: Int,
   copies_missing: Int,
   short_because: List<Text>,
   copies: List<Held>,
 }
+
+data Hosted { member: Text, backup: Text, size_gb: Int, state: Text }
+Hosted is Ordered
 
 data Line { member: Text, backup: Text, size_gb: Int }
 Line is Ordered
 
 data MemberList is Json {
   backups: List<Listed>,
-  hosting: List<Line>,
+  hosting: List<Hosted>,
   hosting_gb: Int,
   no_longer_stored: List<Line>,
   no_longer_hosting: List<Line>,
@@ -51,7 +62,8 @@ data Report is Json {
   provider_outages: List<Outage>,
 }
 
-data Pairing { owner: Text, host: Text, backup: Text, size_gb: Int }
+// `confirmed_gb` is none while the copy is pending.
+data Pairing { owner: Text, host: Text, backup: Text, size_gb: Int, confirmed_gb: Int? = none }
 
 // Which hosts are `drawn` is the server's choice, and all else in a reply follows from that.
 data Club {
@@ -74,6 +86,7 @@ pub fn play(seed: Int) {
     club.check_rules()
     club.check_replies(path)
 
+    club.hand_over_at_random(path, edit rng)
     leaver = names[rng.below(names.size)]
     if rng.below(2) == 0 { club.leave(leaver) }
 
@@ -97,6 +110,14 @@ fn Club.declare_at_random(edit self, path: Str, edit rng: Rng) {
     @members[name] = sign_up(name)
     @declare_for(name, path, edit rng)
     @rejoined = name
+  }
+}
+
+fn Club.hand_over_at_random(edit self, path: Str, edit rng: Rng) {
+  for edit each in @drawn {
+    if rng.below(3) == 0 { continue }
+    expect confirm(@members[each.owner], path, each.backup, each.host).status() == 204
+    each.confirmed_gb = each.size_gb
   }
 }
 
@@ -132,6 +153,11 @@ fn Club.read_draw(edit self, path: Str) {
         host: held.host,
         backup: listed.name,
         size_gb: listed.size_gb,
+        confirmed_gb: if owner == @rejoined or held.host == @rejoined {
+          none
+        } else {
+          find(@drawn_before, owner, held.host, listed.name)?.confirmed_gb
+        },
       }))
     }
   }
@@ -191,6 +217,10 @@ fn find(pairings: [Pairing], owner: Str, host: Str, backup: Str) -> Pairing? {
 
 fn Pairing.line(self, member: Str) -> Line { Line { member, backup: @backup, size_gb: @size_gb } }
 
+fn Pairing.state(self) -> Text {
+  if @confirmed_gb is none { "pending" } else { "stored" }
+}
+
 fn guests_of(host: Str, pairings: [Pairing]) -> List<Line> {
   pairings.filter(each => each.host == host).map(each => each.line(each.owner)).sorted()
 }
@@ -200,7 +230,12 @@ fn Club.expected_list(self, name: Str) -> MemberList {
     name != @rejoined and find(@drawn, each.owner, each.host, each.backup) is none
   })
 
-  hosting = guests_of(name, @drawn.filter(each => @members.has(each.owner)))
+  hosting = @drawn
+    .filter(each => each.host == name and @members.has(each.owner))
+    .map(each => {
+      Hosted { member: each.owner, backup: each.backup, size_gb: each.size_gb, state: each.state() }
+    })
+    .sorted()
   MemberList {
     backups: (@forms.get(name)?.backups else []).map(wanted => @expected_backup(name, wanted)),
     hosting,
@@ -222,7 +257,8 @@ fn Club.expected_backup(self, owner: Str, wanted: Wanted) -> Listed {
     held_gb = if is_fresh { 0 } else { find(@drawn_before, owner, host, name)?.size_gb else 0 }
     upload_gb = max(size_gb - held_gb, 0)
     upload_minutes = (upload_gb * 8_000).ceil_div(@forms[owner].upload_mbps * 60)
-    Held { host, region, provider, upload_gb, upload_minutes }
+    pairing = find(@drawn, owner, host, name) else panic("it was drawn")
+    Held { host, region, provider, state: pairing.state(), upload_gb, upload_minutes }
   })
 
   var short_because = List<Text>()
@@ -236,6 +272,7 @@ fn Club.expected_backup(self, owner: Str, wanted: Wanted) -> Listed {
     name,
     size_gb,
     copies_wanted,
+    copies_stored: copies.count(held => held.state == "stored"),
     copies_missing: copies_wanted - copies.size,
     short_because,
     copies,

@@ -13,16 +13,20 @@ import ./access
 import ./closing
 import ./privacy
 import ./routes/accounts
+import ./routes/copies
 import ./routes/declarations
 import ./routes/results
 import ./routes/seasons
 import ./state { database, organizer_role, store_options }
 
 // A private row is only read for its owner, for the draw, whose results are private too, and for
-// the audit, which only says yes or no.
+// the audit, which only says yes or no. A host is also told of their own copies in a handover.
 claim never uses private_rows.read_as except [
   access.read_own,
+  access.confirm,
+  access.guest_copy,
   access.sealed_draw,
+  access.carry_handovers_over,
   access.passes_audit,
 ]
 
@@ -37,6 +41,7 @@ fn add_routes(edit router: http.Router<Text>) {
   seasons.add_routes(edit router)
   declarations.add_routes(edit router)
   results.add_routes(edit router)
+  copies.add_routes(edit router)
   closing.add_work(edit router)
   router.health("/healthz", () => true)
 }

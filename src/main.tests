@@ -6,7 +6,7 @@ import server/scenarios { TestClient, anonymous, day, kill, power_loss, start, w
 import server/two_worlds
 import ./club_model
 import ./scenes {
-  close_and_draw, declare, log_in, offer, open_season, sign_up, spring, wait_for_draw,
+  close_and_draw, confirm, declare, log_in, offer, open_season, sign_up, spring, wait_for_draw,
 }
 
 fn with_server(scene: fn()) {
@@ -162,6 +162,7 @@ test "nobody who isn't matched with Ann can tell that she has declared" with sce
     for outsider in [olga, bo, anonymous()] {
       _ = declare(outsider, path, offer("South", "Fiber", avoid: ["ann"]))
       _ = outsider.delete("{path}/declaration")
+      _ = confirm(outsider, path, "photos", "ann")
     }
   })
 }
@@ -222,9 +223,9 @@ test "a copy is shown with its host's region and provider, and the owner's time 
     expect declare(bo, path, offer("South", "Fiber").replace("20", "400")).status() == 200
     close_and_draw(olga, path)
     expect ann.get("{path}/placements").json_at("backups.0.copies")
-      == `[{"host":"bo","region":"South","provider":"Fiber","upload_gb":100,"upload_minutes":667}]`
+      == `[{"host":"bo","region":"South","provider":"Fiber","state":"pending","upload_gb":100,"upload_minutes":667}]`
     expect bo.get("{path}/placements").json_at("backups.0.copies")
-      == `[{"host":"ann","region":"North","provider":"Cable","upload_gb":100,"upload_minutes":34}]`
+      == `[{"host":"ann","region":"North","provider":"Cable","state":"pending","upload_gb":100,"upload_minutes":34}]`
   })
 }
 
@@ -255,6 +256,7 @@ test "Ann's buddies can't tell her speed, her offer, whom she avoids or what the
 
     close_and_draw(olga, path)
     expect hosts_of(bo, path) == ["ann", "cy"] and hosts_of(ann, path) == ["bo", "cy"]
+    for outsider in [bo, cy, olga] { _ = confirm(outsider, path, "films", "ann") }
     close_and_draw(olga, open_season(olga))
   })
 }
@@ -271,8 +273,9 @@ test "Ann's hosts can't tell which of her backups matters more to her" with scen
     next = open_season(olga)
     close_and_draw(olga, next)
 
+    hosted = `[{"member":"ann","backup":"diary","size_gb":100,"state":"pending"},{"member":"ann","backup":"photos","size_gb":100,"state":"pending"}]`
     lines = `[{"member":"ann","backup":"diary","size_gb":100},{"member":"ann","backup":"photos","size_gb":100}]`
-    expect bo.get("{path}/placements").json_at("hosting") == lines
+    expect bo.get("{path}/placements").json_at("hosting") == hosted
     expect bo.get("{next}/placements").json_at("no_longer_hosting") == lines
   })
 }
@@ -619,17 +622,21 @@ fn with_open_season(scene: fn()) {
   })
 }
 
-// Each customer is one member. They take part in a season that's drawn, and declare in the next.
-// They offer nothing, since members who are matched are rightly told of one another.
+// Each customer is a member and their host. They take part in a season that's drawn, and the member
+// declares in the next. There they offer nothing, since members who are matched are rightly told of
+// one another.
 fn set_up_customer(name: Str) -> Customer {
-  (olga, member, spare) = (log_in("olga"), sign_up(name), log_in(name))
-  body = offer("North", "Cable").replace("photos", "{name} photos").replace("500", "0")
+  (olga, member, spare, host) = (log_in("olga"), sign_up(name), log_in(name), sign_up("{name}host"))
+  photos = "{name} photos"
+  hosted = offer("North", "Cable").replace("photos", photos)
+  body = hosted.replace("500", "0")
   path = "/seasons/{member.get("/seasons").text_at("seasons.0.id")}"
-  expect declare(member, path, body).status() == 200
+  for each in [member, host] { expect declare(each, path, hosted).status() == 200 }
   expect olga.post("{path}/close", "").status() == 202
   wait(5s)
   expect member.get("{path}/placements").status() == 200
   expect member.get("{path}/report").status() == 200
+  expect confirm(member, path, photos, "{name}host").status() == 204
 
   next = open_season(olga)
   expect olga.patch(next, spring).status() == 200
@@ -637,7 +644,7 @@ fn set_up_customer(name: Str) -> Customer {
   expect member.delete("{next}/declaration").status() == 204
   expect declare(member, next, body).status() == 200
   Customer {
-    people: [member],
+    people: [member, host],
     staff: [olga],
     staff_only: ["POST /seasons", "PATCH /seasons/:id", "POST /seasons/:id/close"],
     leavers: [(spare, spare.new_request("POST", "/logout", ""))],

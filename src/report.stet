@@ -1,8 +1,11 @@
-// What a member is told about their backups. A draw never changes, but a host may leave the club
-// after it, so these take `departed`, the ids of those who have, and don't count their copies.
+// What a member is told about their backups. A draw never changes, but copies arrive and hosts
+// leave the club after it, so these take the member's `progress`. A departed host's copies don't
+// count.
 import json { Json }
-import ./declaration { Site }
+import ./declaration { Backup, Site }
+import ./handover { CopyId }
 import ./placement { PlacedBackup, Placements, Replica }
+import ./progress { CopyState, Progress }
 
 pub type ShortageReason = offer_too_small | no_host_found | host_left
 
@@ -10,6 +13,7 @@ pub data CopyStatus {
   host: Text,
   region: Text,
   provider: Text,
+  state: CopyState,
   upload_gb: Int,
   upload_minutes: Int,
 }
@@ -18,6 +22,7 @@ pub data BackupStatus {
   name: Text,
   size_gb: Int,
   copies_wanted: Int,
+  copies_stored: Int,
   copies_missing: Int,
   short_because: List<ShortageReason>,
   copies: List<CopyStatus>,
@@ -25,77 +30,96 @@ pub data BackupStatus {
 
 pub BackupStatus is Json
 
-spec fn is_held(replica: Replica, departed: Set<Text>) -> Bool { not departed.has(replica.host.id) }
+spec fn is_held(replica: Replica, progress: Progress) -> Bool {
+  not progress.departed.has(replica.host.id)
+}
 
-spec fn copies_held(placed: PlacedBackup, departed: Set<Text>) -> Int {
-  placed.replicas.count(replica => is_held(replica, departed))
+spec fn copies_held(placed: PlacedBackup, progress: Progress) -> Int {
+  placed.replicas.count(replica => is_held(replica, progress))
+}
+
+spec fn is_stored(replica: Replica, placed: PlacedBackup, progress: Progress) -> Bool {
+  is_held(replica, progress) and progress.stored.has(CopyId(replica.host.id, placed.backup.name))
+}
+
+spec fn copies_stored(placed: PlacedBackup, progress: Progress) -> Int {
+  placed.replicas.count(replica => is_stored(replica, placed, progress))
 }
 
 // Whether `status` says how many copies the backup lacks, with a reason just if it lacks any.
-spec fn tells_shortage(status: BackupStatus, placed: PlacedBackup, departed: Set<Text>) -> Bool {
-  held = copies_held(placed, departed)
+spec fn tells_shortage(status: BackupStatus, placed: PlacedBackup, progress: Progress) -> Bool {
+  held = copies_held(placed, progress)
   status.name == placed.backup.name
     and status.size_gb == placed.backup.size_gb
     and status.copies_wanted == placed.backup.copies
     and status.copies.size == held
+    and status.copies_stored == copies_stored(placed, progress)
     and status.copies_missing == placed.backup.copies - held
     and status.short_because.is_empty() == (held >= placed.backup.copies)
 }
 
-spec fn tells_reasons(status: BackupStatus, placed: PlacedBackup, departed: Set<Text>) -> Bool {
+spec fn tells_reasons(status: BackupStatus, placed: PlacedBackup, progress: Progress) -> Bool {
   was_drawn_short = placed.replicas.size < placed.backup.copies
   status.short_because.has(:no_host_found) == (was_drawn_short and placed.offer_covers_more)
     and status.short_because.has(:offer_too_small)
       == (was_drawn_short and not placed.offer_covers_more)
     and status.short_because.has(:host_left)
-      == (copies_held(placed, departed) < placed.replicas.size)
+      == (copies_held(placed, progress) < placed.replicas.size)
 }
 
-spec fn describes(shown: CopyStatus, replica: Replica) -> Bool {
+spec fn describes(
+  shown: CopyStatus,
+  replica: Replica,
+  placed: PlacedBackup,
+  progress: Progress,
+) -> Bool {
   shown.host == replica.host.name
     and shown.region == replica.site.region
     and shown.provider == replica.site.provider
+    and (shown.state is :stored) == is_stored(replica, placed, progress)
     and shown.upload_gb == replica.upload_gb
     and shown.upload_minutes == replica.upload_minutes
 }
 
 // Whether `status` shows each copy that's still held as it was drawn, and no others.
-spec fn tells_copies(status: BackupStatus, placed: PlacedBackup, departed: Set<Text>) -> Bool {
+spec fn tells_copies(status: BackupStatus, placed: PlacedBackup, progress: Progress) -> Bool {
   (every replica in placed.replicas {
-    if is_held(replica, departed) {
-      any shown in status.copies { describes(shown, replica) }
+    if is_held(replica, progress) {
+      any shown in status.copies { describes(shown, replica, placed, progress) }
     }
   })
     and every shown in status.copies {
-      any replica in placed.replicas { is_held(replica, departed) and describes(shown, replica) }
+      any replica in placed.replicas {
+        is_held(replica, progress) and describes(shown, replica, placed, progress)
+      }
     }
 }
 
 pub spec fn tells_backups(
   listed: [BackupStatus],
   backups: [PlacedBackup],
-  departed: Set<Text>,
+  progress: Progress,
 ) -> Bool {
   listed.size == backups.size and every at, placed in backups {
-    tells_shortage(listed[at], placed, departed)
-      and tells_reasons(listed[at], placed, departed)
-      and tells_copies(listed[at], placed, departed)
+    tells_shortage(listed[at], placed, progress)
+      and tells_reasons(listed[at], placed, progress)
+      and tells_copies(listed[at], placed, progress)
   }
 }
 
-pub fn statuses(backups: [PlacedBackup], departed: Set<Text>) -> List<BackupStatus> {
-  claim tells_backups(result, backups, departed)
+pub fn statuses(backups: [PlacedBackup], progress: Progress) -> List<BackupStatus> {
+  claim tells_backups(result, backups, progress)
 
-  backups.map(placed => status_of(placed, departed))
+  backups.map(placed => status_of(placed, progress))
 }
 
-fn status_of(placed: PlacedBackup, departed: Set<Text>) -> BackupStatus {
-  claim tells_shortage(result, placed, departed)
-  claim tells_reasons(result, placed, departed)
-  claim tells_copies(result, placed, departed)
+fn status_of(placed: PlacedBackup, progress: Progress) -> BackupStatus {
+  claim tells_shortage(result, placed, progress)
+  claim tells_reasons(result, placed, progress)
+  claim tells_copies(result, placed, progress)
 
   PlacedBackup { backup, replicas, offer_covers_more } = placed
-  held = held_replicas(placed, departed)
+  held = held_replicas(placed, progress)
 
   var short_because = List<ShortageReason>()
   if replicas.size < backup.copies {
@@ -108,23 +132,32 @@ fn status_of(placed: PlacedBackup, departed: Set<Text>) -> BackupStatus {
     name: backup.name,
     size_gb: backup.size_gb,
     copies_wanted: backup.copies,
+    copies_stored: stored_replicas(placed, progress).size,
     copies_missing: backup.copies - held.size,
     short_because,
     // The draw's order would tell the owner which host is faster or has more room.
-    copies: held.map(copy_status).sorted_by(shown => shown.host[..]),
+    copies: held
+      .map(replica => copy_status(replica, backup, progress))
+      .sorted_by(shown => shown.host[..]),
   }
 }
 
-fn held_replicas(placed: PlacedBackup, departed: Set<Text>) -> List<Replica> {
-  placed.replicas.filter(replica => not departed.has(replica.host.id))
+fn held_replicas(placed: PlacedBackup, progress: Progress) -> List<Replica> {
+  placed.replicas.filter(replica => not progress.departed.has(replica.host.id))
 }
 
-fn copy_status(replica: Replica) -> CopyStatus {
+fn stored_replicas(placed: PlacedBackup, progress: Progress) -> List<Replica> {
+  held_replicas(placed, progress)
+    .filter(replica => progress.stored.has(CopyId(replica.host.id, placed.backup.name)))
+}
+
+fn copy_status(replica: Replica, backup: Backup, progress: Progress) -> CopyStatus {
   Replica { host, site, upload_gb, upload_minutes } = replica
   CopyStatus {
     host: host.name,
     region: site.region,
     provider: site.provider,
+    state: if progress.stored.has(CopyId(host.id, backup.name)) { :stored } else { :pending },
     upload_gb,
     upload_minutes,
   }
@@ -152,7 +185,7 @@ spec fn is_hit(site: Site, kind: OutageKind, name: Text) -> Bool {
 spec fn tells_survival(
   outage: Outage,
   own: Placements,
-  departed: Set<Text>,
+  progress: Progress,
   kind: OutageKind,
 ) -> Bool {
   outage.home_is_down == (own.home is some(home) and is_hit(home, kind, outage.name))
@@ -161,7 +194,7 @@ spec fn tells_survival(
       Survival { name, copies_left, survives } = outage.backups[at]
       name == placed.backup.name
         and copies_left == placed.replicas.count(replica => {
-          is_held(replica, departed) and not is_hit(replica.site, kind, outage.name)
+          is_held(replica, progress) and not is_hit(replica.site, kind, outage.name)
         })
         and survives == (copies_left > 0 or not outage.home_is_down)
     }
@@ -171,15 +204,15 @@ spec fn tells_survival(
 spec fn tells_outages(
   listed: [Outage],
   own: Placements,
-  departed: Set<Text>,
+  progress: Progress,
   kind: OutageKind,
 ) -> Bool {
   home = own.home else return listed.size == 0
-  (every outage in listed { tells_survival(outage, own, departed, kind) })
+  (every outage in listed { tells_survival(outage, own, progress, kind) })
     and (any outage in listed { is_hit(home, kind, outage.name) })
     and every placed in own.backups {
       every replica in placed.replicas {
-        if is_held(replica, departed) {
+        if is_held(replica, progress) {
           any outage in listed { is_hit(replica.site, kind, outage.name) }
         }
       }
@@ -189,13 +222,13 @@ spec fn tells_outages(
 fn names_at_stake(
   home: Site,
   backups: [PlacedBackup],
-  departed: Set<Text>,
+  progress: Progress,
   kind: OutageKind,
 ) -> List<Text> {
   claim result.has(kind.of(home))
   claim every placed in backups {
     every replica in placed.replicas {
-      if is_held(replica, departed) { result.has(kind.of(replica.site)) }
+      if is_held(replica, progress) { result.has(kind.of(replica.site)) }
     }
   }
 
@@ -203,25 +236,25 @@ fn names_at_stake(
   for done, placed in backups {
     invariant every at in 0..done {
       every replica in backups[at].replicas {
-        if is_held(replica, departed) { names.has(kind.of(replica.site)) }
+        if is_held(replica, progress) { names.has(kind.of(replica.site)) }
       }
     }
 
-    names.extend(held_replicas(placed, departed).map(replica => kind.of(replica.site)))
+    names.extend(held_replicas(placed, progress).map(replica => kind.of(replica.site)))
   }
 
   names.keys().sorted()
 }
 
 // What would be left if each region, or each provider, that the member depends on went down.
-fn outages(own: Placements, departed: Set<Text>, kind: OutageKind) -> List<Outage> {
-  claim tells_outages(result, own, departed, kind)
+fn outages(own: Placements, progress: Progress, kind: OutageKind) -> List<Outage> {
+  claim tells_outages(result, own, progress, kind)
 
   home = own.home else return []
-  names_at_stake(home, own.backups, departed, kind).map(name => {
+  names_at_stake(home, own.backups, progress, kind).map(name => {
     home_is_down = kind.of(home) == name
     backups = own.backups.map(placed => {
-      copies_left = held_replicas(placed, departed).count(replica => kind.of(replica.site) != name)
+      copies_left = held_replicas(placed, progress).count(replica => kind.of(replica.site) != name)
       Survival {
         name: placed.backup.name,
         copies_left,
@@ -242,30 +275,30 @@ pub data OutageReport {
 pub OutageReport is Json
 
 // Whether `listed` has every backup that lacks a copy, and no other.
-spec fn tells_short_backups(listed: [BackupStatus], own: Placements, departed: Set<Text>) -> Bool {
+spec fn tells_short_backups(listed: [BackupStatus], own: Placements, progress: Progress) -> Bool {
   (every placed in own.backups {
-    if copies_held(placed, departed) < placed.backup.copies {
-      any status in listed { tells_shortage(status, placed, departed) }
+    if copies_held(placed, progress) < placed.backup.copies {
+      any status in listed { tells_shortage(status, placed, progress) }
     }
   })
     and every status in listed {
       status.copies_missing > 0
-        and any placed in own.backups { tells_shortage(status, placed, departed) }
+        and any placed in own.backups { tells_shortage(status, placed, progress) }
     }
 }
 
-pub spec fn is_true_to(sent: OutageReport, own: Placements, departed: Set<Text>) -> Bool {
-  tells_short_backups(sent.short_backups, own, departed)
-    and tells_outages(sent.region_outages, own, departed, :region)
-    and tells_outages(sent.provider_outages, own, departed, :provider)
+pub spec fn is_true_to(sent: OutageReport, own: Placements, progress: Progress) -> Bool {
+  tells_short_backups(sent.short_backups, own, progress)
+    and tells_outages(sent.region_outages, own, progress, :region)
+    and tells_outages(sent.provider_outages, own, progress, :provider)
 }
 
-pub fn outage_report(own: Placements, departed: Set<Text>) -> OutageReport {
-  claim is_true_to(result, own, departed)
+pub fn outage_report(own: Placements, progress: Progress) -> OutageReport {
+  claim is_true_to(result, own, progress)
 
   OutageReport {
-    short_backups: statuses(own.backups, departed).filter(status => status.copies_missing > 0),
-    region_outages: outages(own, departed, :region),
-    provider_outages: outages(own, departed, :provider),
+    short_backups: statuses(own.backups, progress).filter(status => status.copies_missing > 0),
+    region_outages: outages(own, progress, :region),
+    provider_outages: outages(own, progress, :provider),
   }
 }

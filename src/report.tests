@@ -22,9 +22,13 @@ fn with_bo_and_cy() -> Placements {
   ann_with([replica("bo", "North", "Fiber"), replica("cy", "South", "Phone")])
 }
 
+fn after_leaving(departed: [Text]) -> Progress {
+  Progress { departed: Set.of(departed), stored: Map() }
+}
+
 // Each outage's name, the copies that it leaves, and whether the photos survive it.
 fn summary(own: Placements, kind: OutageKind, departed: [Text] = []) -> List<(Text, Int, Bool)> {
-  outages(own, Set.of(departed), kind)
+  outages(own, after_leaving(departed), kind)
     .map(outage => (outage.name, outage.backups[0].copies_left, outage.backups[0].survives))
 }
 
@@ -46,7 +50,7 @@ test "a departed host doesn't count, and the original at home does" {
 }
 
 test "a backup can be short for two reasons" {
-  status = statuses(with_bo_and_cy().backups, Set.of(["cy"]))[0]
+  status = statuses(with_bo_and_cy().backups, after_leaving(["cy"]))[0]
   expect status.copies_missing == 2 and status.short_because == [:no_host_found, :host_left]
 }
 

@@ -17,7 +17,7 @@ pub fn log_in(name: Str) -> TestClient {
 }
 
 // Scenes begin on 2027-03-01, so this closes in a week.
-pub const spring = `{"name":"Spring","closes_at":"2027-03-08T09:00:00Z","regions":["North","South","East","West"],"providers":["Cable","Fiber","Phone","Radio"]}`
+pub const spring = `{"name":"Spring","closes_at":"2027-03-08T09:00:00Z","regions":["North","South","East","West"],"providers":["Cable","Fiber","Phone","Radio","Sat"]}`
 
 // Opens a season, and returns its path.
 pub fn open_season(organizer: TestClient) -> Text {
@@ -43,4 +43,8 @@ pub fn wait_for_draw(member: TestClient, season: Str) {
 pub fn close_and_draw(organizer: TestClient, season: Str) {
   expect organizer.post("{season}/close", "").status() == 202
   wait_for_draw(organizer, season)
+}
+
+pub fn confirm(owner: TestClient, season: Str, backup: Str, host: Str) -> Reply {
+  owner.post("{season}/confirm", json.object().put("backup", backup).put("host", host).finish())
 }

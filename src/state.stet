@@ -5,6 +5,7 @@ import server/saved_state { Tx }
 import server/store
 import ./access
 import ./declaration { Declaration }
+import ./handover { Handover }
 import ./placement { Placements }
 import ./sealed
 import ./season { Season, Status }
@@ -32,9 +33,11 @@ pub SeasonIndexes is store.Indexes<Text, Season> {
 pub type State {
   // Ids sort by age, so the last season is the latest.
   pub seasons: store.Table<Text, Season, store.InMemory, SeasonIndexes> = store.Table(),
-  // The key of these two is the season's id and the member's.
+  // The key of these three is the season's id and the member's.
   pub declarations: store.Table<(Text, Text), Private<Declaration>> = store.Table(),
   pub placements: store.Table<(Text, Text), Private<Placements>> = store.Table(),
+  // A member who has no row here has nothing stored.
+  pub handovers: store.Table<(Text, Text), Private<Handover>> = store.Table(),
 }
 
 pub State is store.Tables
@@ -48,6 +51,25 @@ pub fn State.season_if_open(self, id: Str, now: Moment) -> Season {
   }
 
   found
+}
+
+pub fn State.check_is_drawn(self, id: Str) {
+  if error.found(@seasons.get(id)).status is not :drawn {
+    fail error.conflict("the season hasn't been drawn yet", code: "not_drawn")
+  }
+}
+
+pub fn State.check_is_latest_drawn(self, id: Str) {
+  @check_is_drawn(id)
+  if @latest_drawn() != id {
+    fail error.conflict("a later season has been drawn", code: "season_over")
+  }
+}
+
+pub fn State.latest_drawn(self) -> Text? {
+  // A season opens only once the last is drawn, so there's no need to look further back.
+  last = try @seasons.all().reversed().limit(1).keys().first()
+  if @seasons.get(last)?.status == :drawn { last } else { @season_before(last) }
 }
 
 pub fn State.season_before(self, id: Str) -> Text? {
@@ -71,7 +93,7 @@ pub fn State.remove_member(edit self, edit tx: Tx, _member_id: Str) {
   require is_leaving(tx, tx.user_id)
 
   // A new table won't compile until it's listed here.
-  State { seasons: _, declarations: _, placements: _ } = self
+  State { seasons: _, declarations: _, placements: _, handovers: _ } = self
   for season_id in @seasons.all().keys() {
     invariant every key: (Text, Text) {
       @declarations.row(key) == (old @declarations).row(key)
@@ -85,6 +107,7 @@ pub fn State.remove_member(edit self, edit tx: Tx, _member_id: Str) {
 
     @declarations.remove((season_id, tx.user_id))
     @placements.remove((season_id, tx.user_id))
+    @handovers.remove((season_id, tx.user_id))
   }
 }
 
@@ -95,7 +118,7 @@ pub State is saved_state.Stored {
   // Each rule is checked at every change, and a `keeps_rule` is also proved of every route and job.
   fn rules(before: State, after: State, edit tx: Tx) {
     // A new table won't compile until it's listed here.
-    State { seasons: _, declarations: _, placements: _ } = after
+    State { seasons: _, declarations: _, placements: _, handovers: _ } = after
 
     may_set_terms = has_same_terms(before, after) or tx.role >= organizer_role
     kept_terms = tx.keeps_rule("only an organizer sets a season's terms", may_set_terms)

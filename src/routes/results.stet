@@ -6,7 +6,8 @@ import server/members { Members }
 import server/verbs { Verbs }
 import /src/access
 import /src/placement { Placements }
-import /src/placement_list { PlacementList }
+import /src/placement_list { Marks, PlacementList }
+import /src/progress { Progress }
 import /src/report { OutageReport }
 import /src/state { database, State }
 
@@ -35,13 +36,23 @@ pub fn list_for(
 ) -> PlacementList {
   claim if is_drawn(state, season_id)
       and access.own_placements(state, caller, season_id) is some(own) {
-    succeeds and placement_list.is_true_to(result, own, departed_buddies(own, club))
+    succeeds
+      and placement_list.is_true_to(
+        result,
+        own,
+        progress_of(state, club, caller, season_id, own),
+        marks_on(state, caller, season_id, own),
+      )
   } else {
     fails
   }
 
   own = look_up(state, caller, season_id)
-  PlacementList(own, departed_buddies(own, club))
+  PlacementList(
+    own,
+    progress_of(state, club, caller, season_id, own),
+    marks_on(state, caller, season_id, own),
+  )
 }
 
 pub fn report_for(
@@ -53,7 +64,7 @@ pub fn report_for(
   claim if is_drawn(state, season_id)
       and access.own_placements(state, caller, season_id) is some(own)
       and own.home is not none {
-    succeeds and report.is_true_to(result, own, departed_buddies(own, club))
+    succeeds and report.is_true_to(result, own, progress_of(state, club, caller, season_id, own))
   } else {
     fails
   }
@@ -63,15 +74,30 @@ pub fn report_for(
   // An empty report would read as if nothing were at risk.
   if own.home is none { fail error.not_found("you didn't declare this season") }
 
-  report.outage_report(own, departed_buddies(own, club))
+  report.outage_report(own, progress_of(state, club, caller, season_id, own))
 }
 
 fn look_up(state: State, caller: SignedIn<Text>, season_id: Str) -> Placements {
-  if error.found(state.seasons.get(season_id)).status is not :drawn {
-    fail error.conflict("the season hasn't been drawn yet", code: "not_drawn")
-  }
-
+  state.check_is_drawn(season_id)
   error.found(access.own_placements(state, caller, season_id))
+}
+
+fn progress_of(
+  state: State,
+  club: Members,
+  caller: SignedIn<Text>,
+  season_id: Str,
+  own: Placements,
+) -> Progress {
+  Progress {
+    departed: departed_buddies(own, club),
+    stored: access.own_handover(state, caller, season_id).stored,
+  }
+}
+
+fn marks_on(state: State, caller: SignedIn<Text>, season_id: Str, own: Placements) -> Marks {
+  arrived = own.hosting.filter(each => access.guest_copy(state, caller, season_id, each).is_stored)
+  Marks { arrived: Set.of(arrived) }
 }
 
 // The ids of the member's hosts and guests who have since left the club.

@@ -1,0 +1,190 @@
+// Hands copies over through the real server, on a simulated network, disk and clock.
+import json
+import tasks
+import server/scenarios { Reply, TestClient, kill, power_loss, start }
+import ./main
+import ./scenes { close_and_draw, confirm, declare, log_in, open_season, sign_up, wait_for_draw }
+
+with scenarios
+
+// Ann wants two copies of 100 GB of photos, and the others only offer room. Each season they all
+// declare as before, but for what a test changes.
+data Club {
+  path: Text,
+  olga: TestClient,
+  ann: TestClient,
+  bo: TestClient,
+  cy: TestClient,
+  di: TestClient,
+  photos_gb: Int = 100,
+  copies: Int = 2,
+  bo_gb: Int = 100,
+  cy_gb: Int = 100,
+  di_gb: Int = 0,
+}
+
+fn form(region: Str, provider: Str, offered_gb: Int, backups: Str = "") -> Text {
+  """
+    \{"offered_gb":{offered_gb},"upload_mbps":20,"region":"{region}","provider":"{provider}",
+    "backups":[{backups}]}
+    """
+}
+
+fn Club.open_next(edit self) {
+  @path = open_season(@olga)
+  photos = json.object().put("name", "photos").put("size_gb", @photos_gb).put("copies", @copies)
+  @declare(@ann, form("North", "Cable", 300, photos.finish()))
+  @declare(@bo, form("South", "Fiber", @bo_gb))
+  @declare(@cy, form("East", "Phone", @cy_gb))
+  @declare(@di, form("West", "Sat", @di_gb))
+}
+
+fn Club.declare(self, member: TestClient, body: Str) {
+  expect declare(member, @path, body).status() == 200
+}
+
+fn Club.draw_next(edit self) {
+  @open_next()
+  close_and_draw(@olga, @path)
+}
+
+fn Club.confirm(self, host: Str) { expect confirm(@ann, @path, "photos", host).status() == 204 }
+
+fn Club.list(self, member: TestClient) -> Reply { member.get("{@path}/placements") }
+
+// Each of the photos' copies on Ann's list, as its host and its state.
+fn Club.photos(self) -> List<Text> {
+  list = @list(@ann)
+  List.filled_by(list.int_at("backups.0.copies.size"), at => {
+    "{list.text_at("backups.0.copies.{at}.host")} {list.text_at("backups.0.copies.{at}.state")}"
+  })
+}
+
+// The state of the photos on this host's list.
+fn Club.state_at(self, host: TestClient) -> Text { @list(host).text_at("hosting.0.state") }
+
+// The first season is drawn, and the photos are to go to Bo and Cy.
+fn with_pending_copies(scene: fn(edit Club)) {
+  scenarios.run(main.main, settings: scenes.organizer_settings, () => {
+    var club = Club {
+      path: "",
+      olga: log_in("olga"),
+      ann: sign_up("ann"),
+      bo: sign_up("bo"),
+      cy: sign_up("cy"),
+      di: sign_up("di"),
+    }
+
+    club.draw_next()
+    scene(edit club)
+  })
+}
+
+fn with_stored_copies(scene: fn(edit Club)) {
+  with_pending_copies(club => {
+    for host in ["bo", "cy"] { club.confirm(host) }
+    scene(edit club)
+  })
+}
+
+test "a copy is pending until its owner confirms it" {
+  with_pending_copies(club => {
+    expect club.photos() == ["bo pending", "cy pending"] and club.state_at(club.bo) == "pending"
+    list = club.list(club.ann)
+    expect list.int_at("backups.0.copies_stored") == 0
+      and list.int_at("backups.0.copies_missing") == 0
+
+    club.confirm("bo")
+    expect confirm(club.ann, club.path, "PHOTOS", "BO").status() == 204
+    expect club.photos() == ["bo stored", "cy pending"]
+    expect club.state_at(club.bo) == "stored" and club.state_at(club.cy) == "pending"
+    expect club.list(club.ann).int_at("backups.0.copies_stored") == 1
+
+    club.confirm("cy")
+    before = [club.ann, club.bo, club.cy].map(member => club.list(member).body)
+    power_loss()
+    start([])
+    expect [club.ann, club.bo, club.cy].map(member => club.list(member).body) == before
+  })
+}
+
+test "a copy keeps its state at the same host, however its name is now written" {
+  with_pending_copies(club => {
+    club.confirm("bo")
+    club.open_next()
+    club.declare(club.ann, form("North", "Cable", 300, `{"name":"Photos","size_gb":100}`))
+    close_and_draw(club.olga, club.path)
+    expect club.photos() == ["bo stored", "cy pending"] and club.state_at(club.bo) == "stored"
+  })
+}
+
+test "only its owner confirms a copy, and only one that's drawn" {
+  with_pending_copies(club => {
+    missing = confirm(club.ann, club.path, "films", "bo")
+    expect missing.status() == 404
+    for (caller, host) in [
+      (club.bo, "bo"),
+      (club.bo, "ann"),
+      (club.olga, "bo"),
+      (club.ann, "di"),
+      (club.ann, "nobody"),
+    ] {
+      reply = confirm(caller, club.path, "photos", host)
+      expect reply.status() == 404 and reply.body == missing.body
+    }
+
+    expect club.ann.post("{club.path}/confirm", `{"backup":"photos"}`).status() == 400
+    expect confirm(club.ann, "/seasons/other", "photos", "bo").status() == 404
+    expect club.photos() == ["bo pending", "cy pending"]
+  })
+}
+
+fn is_conflict(reply: Reply, code: Str) -> Bool {
+  reply.status() == 409 and reply.text_at("error") == code
+}
+
+test "copies are confirmed in the latest drawn season, until the next is drawn" {
+  with_pending_copies(club => {
+    first = copy club
+    club.open_next()
+    first.confirm("bo")
+    expect is_conflict(confirm(club.ann, club.path, "photos", "cy"), "not_drawn")
+
+    close_and_draw(club.olga, club.path)
+    expect is_conflict(confirm(club.ann, first.path, "photos", "cy"), "season_over")
+    club.confirm("cy")
+    expect club.photos() == ["bo stored", "cy stored"]
+    expect first.photos() == ["bo stored", "cy pending"]
+  })
+}
+
+test "a departed host's copy isn't stored, nor is a namesake's" {
+  with_stored_copies(club => {
+    expect club.cy.delete("/me").status() == 204
+    list = club.list(club.ann)
+    expect list.int_at("backups.0.copies_stored") == 1
+      and list.int_at("backups.0.copies_missing") == 1
+    expect list.json_at("backups.0.short_because") == `["host_left"]`
+    expect confirm(club.ann, club.path, "photos", "cy").status() == 404
+
+    club.cy = sign_up("cy")
+    expect confirm(club.ann, club.path, "photos", "cy").status() == 404
+    club.draw_next()
+    expect club.photos() == ["bo stored", "cy pending"]
+  })
+}
+
+test "a confirmation that races with the next draw counts just if it got 204" {
+  with_pending_copies(club => {
+    first = copy club
+    club.open_next()
+    status = simulate(only: [], () => {
+      expect club.olga.post("{club.path}/close", "").status() == 202
+      confirm(club.ann, first.path, "photos", "bo").status()
+    })
+
+    wait_for_draw(club.ann, club.path)
+    expect (status, club.state_at(club.bo)[..]) is (204, "stored") | (409, "pending")
+    expect first.photos() == club.photos()
+  })
+}

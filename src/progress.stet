@@ -1,0 +1,12 @@
+// What a member's own copies are judged by, besides the draw.
+import ./declaration { BackupSize }
+import ./handover { CopyId }
+
+pub type CopyState = pending | stored
+
+pub data Progress {
+  // The ids of the member's buddies who have left the club since the draw.
+  departed: Set<Text>,
+  // The member's stored copies, each with its backup's size when it was last confirmed.
+  stored: Map<CopyId, BackupSize>,
+}
