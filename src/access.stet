@@ -65,6 +65,23 @@ pub fn confirm(edit state: State, tx: Tx, season_id: Str, id: CopyId) {
   state.handovers.put((season_id, tx.user_id), Private(tx.user_id, after))
 }
 
+// Fails with 404 unless the caller is the copy's owner or its host, and has it on their own list.
+pub fn report_gone(edit state: State, tx: Tx, season_id: Str, owner_id: Str, id: CopyId) {
+  _ = error.found(search_own_list(state, tx, season_id, own => {
+    if tx.user_id == owner_id {
+      own.stored().find_where(each => each.is_about(id.host_id, id.backup_key))
+    } else if tx.user_id == id.host_id {
+      own.hosting.find_where(each => each.is_about(owner_id, id.backup_key))
+    } else {
+      none
+    }
+  }))
+
+  var changed = handover_of(state, season_id, owner_id)
+  changed.report_gone(id)
+  state.handovers.put((season_id, owner_id), Private(owner_id, changed))
+}
+
 // This doesn't copy the list, which may have tens of thousands of lines.
 fn search_own_list<R: Owned>(
   state: State,

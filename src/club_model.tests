@@ -3,7 +3,7 @@
 import json { Json }
 import random { Rng }
 import server/scenarios { TestClient, kill, start }
-import ./scenes { close_and_draw, confirm, declare, log_in, open_season, sign_up }
+import ./scenes { close_and_draw, confirm, declare, log_in, open_season, report_gone, sign_up }
 
 const names: List<Text> = ["ann", "bo", "cy", "di", "ed", "flo"]
 const regions: List<Text> = ["North", "South", "East", "West"]
@@ -89,6 +89,7 @@ pub fn play(seed: Int) {
     club.hand_over_at_random(path, edit rng)
     leaver = names[rng.below(names.size)]
     if rng.below(2) == 0 { club.leave(leaver) }
+    club.hand_over_at_random(path, edit rng)
 
     kill()
     start([])
@@ -113,12 +114,29 @@ fn Club.declare_at_random(edit self, path: Str, edit rng: Rng) {
   }
 }
 
+// Each copy may be confirmed, and then reported gone by anyone.
 fn Club.hand_over_at_random(edit self, path: Str, edit rng: Rng) {
-  for edit each in @drawn {
-    if rng.below(3) == 0 { continue }
-    expect confirm(@members[each.owner], path, each.backup, each.host).status() == 204
-    each.confirmed_gb = each.size_gb
+  for at in 0..@drawn.size {
+    Pairing { owner, host, backup, size_gb, .. } = @drawn[at]
+    are_members = @members.has(owner) and @members.has(host)
+    if @members.has(owner) and rng.below(3) != 0 {
+      expect confirm(@members[owner], path, backup, host).status()
+        == if are_members { 204 } else { 404 }
+      if are_members { @drawn[at].confirmed_gb = size_gb }
+    }
+
+    if @is_reported_gone(@drawn[at], path, edit rng) { @drawn[at].confirmed_gb = none }
   }
+}
+
+fn Club.is_reported_gone(self, pairing: Pairing, path: Str, edit rng: Rng) -> Bool {
+  Pairing { owner, host, backup, .. } = pairing
+  caller = names[rng.below(names.size)]
+  if not @members.has(caller) or rng.below(2) == 0 { return false }
+  is_allowed = (caller == owner or caller == host) and @members.has(owner) and @members.has(host)
+  expect report_gone(@members[caller], path, owner, backup, host).status()
+    == if is_allowed { 204 } else { 404 }
+  is_allowed
 }
 
 fn Club.leave(edit self, name: Str) {

@@ -3,7 +3,9 @@ import json
 import tasks
 import server/scenarios { Reply, TestClient, kill, power_loss, start }
 import ./main
-import ./scenes { close_and_draw, confirm, declare, log_in, open_season, sign_up, wait_for_draw }
+import ./scenes {
+  close_and_draw, confirm, declare, log_in, open_season, report_gone, sign_up, wait_for_draw,
+}
 
 with scenarios
 
@@ -49,6 +51,10 @@ fn Club.draw_next(edit self) {
 }
 
 fn Club.confirm(self, host: Str) { expect confirm(@ann, @path, "photos", host).status() == 204 }
+
+fn Club.report_gone(self, caller: TestClient, host: Str) {
+  expect report_gone(caller, @path, "ann", "photos", host).status() == 204
+}
 
 fn Club.list(self, member: TestClient) -> Reply { member.get("{@path}/placements") }
 
@@ -139,19 +145,61 @@ test "only its owner confirms a copy, and only one that's drawn" {
   })
 }
 
+test "a copy that its owner or host reports gone is pending again, and stays so" {
+  with_stored_copies(club => {
+    caller = each(club.ann, club.bo)
+    club.report_gone(caller, "bo")
+    expect report_gone(caller, club.path, "ANN", "Photos", "BO").status() == 204
+    expect club.photos() == ["bo pending", "cy stored"] and club.state_at(club.bo) == "pending"
+
+    club.draw_next()
+    expect club.photos() == ["bo pending", "cy stored"]
+  })
+}
+
+test "nobody else can report a copy gone, or tell that it exists" {
+  with_stored_copies(club => {
+    missing = report_gone(club.ann, club.path, "ann", "films", "bo")
+    expect missing.status() == 404
+    for caller in [club.di, club.olga, club.cy] {
+      reply = report_gone(caller, club.path, "ann", "photos", "bo")
+      expect reply.status() == 404 and reply.body == missing.body
+    }
+
+    for (owner, host) in [("bo", "ann"), ("ann", "ann"), ("ann", "di"), ("nobody", "ann")] {
+      expect report_gone(club.ann, club.path, owner, "photos", host).body == missing.body
+    }
+
+    expect club.photos() == ["bo stored", "cy stored"]
+  })
+}
+
+test "a copy can't be reported gone once its other side has left, even if the name is taken again" {
+  with_stored_copies(club => {
+    (leaver, name, other) = each((club.ann, "ann", club.bo), (club.bo, "bo", club.ann))
+    expect leaver.delete("/me").status() == 204
+    expect report_gone(other, club.path, "ann", "photos", "bo").status() == 404
+    for caller in [sign_up(name), other] {
+      expect report_gone(caller, club.path, "ann", "photos", "bo").status() == 404
+    }
+  })
+}
+
 fn is_conflict(reply: Reply, code: Str) -> Bool {
   reply.status() == 409 and reply.text_at("error") == code
 }
 
-test "copies are confirmed in the latest drawn season, until the next is drawn" {
+test "copies are confirmed and reported gone in the latest drawn season, until the next is drawn" {
   with_pending_copies(club => {
     first = copy club
     club.open_next()
     first.confirm("bo")
     expect is_conflict(confirm(club.ann, club.path, "photos", "cy"), "not_drawn")
+    expect is_conflict(report_gone(club.bo, club.path, "ann", "photos", "bo"), "not_drawn")
 
     close_and_draw(club.olga, club.path)
     expect is_conflict(confirm(club.ann, first.path, "photos", "cy"), "season_over")
+    expect is_conflict(report_gone(club.bo, first.path, "ann", "photos", "bo"), "season_over")
     club.confirm("cy")
     expect club.photos() == ["bo stored", "cy stored"]
     expect first.photos() == ["bo stored", "cy pending"]
@@ -174,17 +222,24 @@ test "a departed host's copy isn't stored, nor is a namesake's" {
   })
 }
 
-test "a confirmation that races with the next draw counts just if it got 204" {
+test "a confirmation or a report that races with the next draw counts just if it got 204" {
   with_pending_copies(club => {
+    club.confirm("cy")
     first = copy club
     club.open_next()
-    status = simulate(only: [], () => {
-      expect club.olga.post("{club.path}/close", "").status() == 202
-      confirm(club.ann, first.path, "photos", "bo").status()
-    })
+    (closed, confirmed, reported) = simulate(
+      only: [],
+      () => tasks.all(
+        () => club.olga.post("{club.path}/close", "").status(),
+        () => confirm(club.ann, first.path, "photos", "bo").status(),
+        () => report_gone(club.cy, first.path, "ann", "photos", "cy").status(),
+      ),
+    )
 
+    expect closed == 202
     wait_for_draw(club.ann, club.path)
-    expect (status, club.state_at(club.bo)[..]) is (204, "stored") | (409, "pending")
+    expect (confirmed, club.state_at(club.bo)[..]) is (204, "stored") | (409, "pending")
+    expect (reported, club.state_at(club.cy)[..]) is (204, "pending") | (409, "stored")
     expect first.photos() == club.photos()
   })
 }

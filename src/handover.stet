@@ -50,6 +50,15 @@ pub fn Handover.confirmed(self, id: CopyId, own: Placements) -> Handover? {
   next
 }
 
+pub fn Handover.report_gone(edit self, id: CopyId) {
+  claim not @stored.has(id)
+  claim every other: CopyId {
+    other == id or @stored.get(other) == (old @stored).get(other)
+  }
+
+  _ = @stored.swap_remove(id)
+}
+
 // How the next season starts, if `own` is the owner's list in it.
 pub fn Handover.carried_into(self, own: Placements) -> Handover {
   claim every id: CopyId {

@@ -24,6 +24,7 @@ import ./state { database, organizer_role, store_options }
 claim never uses private_rows.read_as except [
   access.read_own,
   access.confirm,
+  access.report_gone,
   access.guest_copy,
   access.sealed_draw,
   access.carry_handovers_over,

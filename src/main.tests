@@ -6,7 +6,8 @@ import server/scenarios { TestClient, anonymous, day, kill, power_loss, start, w
 import server/two_worlds
 import ./club_model
 import ./scenes {
-  close_and_draw, confirm, declare, log_in, offer, open_season, sign_up, spring, wait_for_draw,
+  close_and_draw, confirm, declare, log_in, offer, open_season, report_gone, sign_up, spring,
+  wait_for_draw,
 }
 
 fn with_server(scene: fn()) {
@@ -163,6 +164,7 @@ test "nobody who isn't matched with Ann can tell that she has declared" with sce
       _ = declare(outsider, path, offer("South", "Fiber", avoid: ["ann"]))
       _ = outsider.delete("{path}/declaration")
       _ = confirm(outsider, path, "photos", "ann")
+      _ = report_gone(outsider, path, "ann", "photos", "bo")
     }
   })
 }
@@ -256,7 +258,11 @@ test "Ann's buddies can't tell her speed, her offer, whom she avoids or what the
 
     close_and_draw(olga, path)
     expect hosts_of(bo, path) == ["ann", "cy"] and hosts_of(ann, path) == ["bo", "cy"]
-    for outsider in [bo, cy, olga] { _ = confirm(outsider, path, "films", "ann") }
+    for outsider in [bo, cy, olga] {
+      _ = confirm(outsider, path, "films", "ann")
+      _ = report_gone(outsider, path, "ann", "films", "bo")
+    }
+
     close_and_draw(olga, open_season(olga))
   })
 }
@@ -637,6 +643,7 @@ fn set_up_customer(name: Str) -> Customer {
   expect member.get("{path}/placements").status() == 200
   expect member.get("{path}/report").status() == 200
   expect confirm(member, path, photos, "{name}host").status() == 204
+  expect report_gone(host, path, name, photos, "{name}host").status() == 204
 
   next = open_season(olga)
   expect olga.patch(next, spring).status() == 200

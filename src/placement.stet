@@ -15,6 +15,10 @@ pub data PlacedBackup {
 // A copy as one side sees it. `buddy` is the other side.
 pub data Arrangement { buddy: Person, backup: Label, size_gb: BackupSize }
 
+pub fn Arrangement.is_about(self, buddy_id: Str, backup_key: Str) -> Bool {
+  @buddy.id == buddy_id and label.key(@backup) == backup_key
+}
+
 pub data Placements {
   home: Site? = none,  // This is none for a member who sat the season out.
   backups: List<PlacedBackup> = [],

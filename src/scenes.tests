@@ -48,3 +48,8 @@ pub fn close_and_draw(organizer: TestClient, season: Str) {
 pub fn confirm(owner: TestClient, season: Str, backup: Str, host: Str) -> Reply {
   owner.post("{season}/confirm", json.object().put("backup", backup).put("host", host).finish())
 }
+
+pub fn report_gone(caller: TestClient, season: Str, owner: Str, backup: Str, host: Str) -> Reply {
+  body = json.object().put("owner", owner).put("backup", backup).put("host", host).finish()
+  caller.post("{season}/gone", body)
+}
