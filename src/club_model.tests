@@ -271,11 +271,9 @@ fn Club.expected_backup(self, owner: Str, wanted: Wanted) -> Listed {
   hosts = @hosts(owner, name)
   copies = hosts.filter(host => @members.has(host)).map(host => {
     Form { region, provider, .. } = @forms[host]
-    is_fresh = owner == @rejoined or host == @rejoined
-    held_gb = if is_fresh { 0 } else { find(@drawn_before, owner, host, name)?.size_gb else 0 }
-    upload_gb = max(size_gb - held_gb, 0)
-    upload_minutes = (upload_gb * 8_000).ceil_div(@forms[owner].upload_mbps * 60)
     pairing = find(@drawn, owner, host, name) else panic("it was drawn")
+    upload_gb = max(size_gb - (pairing.confirmed_gb else 0), 0)
+    upload_minutes = (upload_gb * 8_000).ceil_div(@forms[owner].upload_mbps * 60)
     Held { host, region, provider, state: pairing.state(), upload_gb, upload_minutes }
   })
 

@@ -66,6 +66,17 @@ fn Club.photos(self) -> List<Text> {
   })
 }
 
+// The gigabytes and minutes that Ann has left to send of each copy.
+fn Club.uploads(self) -> List<(Int, Int)> {
+  list = @list(@ann)
+  List.filled_by(list.int_at("backups.0.copies.size"), at => {
+    (
+      list.int_at("backups.0.copies.{at}.upload_gb"),
+      list.int_at("backups.0.copies.{at}.upload_minutes"),
+    )
+  })
+}
+
 // The state of the photos on this host's list.
 fn Club.state_at(self, host: TestClient) -> Text { @list(host).text_at("hosting.0.state") }
 
@@ -96,6 +107,7 @@ fn with_stored_copies(scene: fn(edit Club)) {
 test "a copy is pending until its owner confirms it" {
   with_pending_copies(club => {
     expect club.photos() == ["bo pending", "cy pending"] and club.state_at(club.bo) == "pending"
+    expect club.uploads() == [(100, 667), (100, 667)]
     list = club.list(club.ann)
     expect list.int_at("backups.0.copies_stored") == 0
       and list.int_at("backups.0.copies_missing") == 0
@@ -103,6 +115,7 @@ test "a copy is pending until its owner confirms it" {
     club.confirm("bo")
     expect confirm(club.ann, club.path, "PHOTOS", "BO").status() == 204
     expect club.photos() == ["bo stored", "cy pending"]
+    expect club.uploads() == [(0, 0), (100, 667)]
     expect club.state_at(club.bo) == "stored" and club.state_at(club.cy) == "pending"
     expect club.list(club.ann).int_at("backups.0.copies_stored") == 1
 
@@ -121,6 +134,20 @@ test "a copy keeps its state at the same host, however its name is now written" 
     club.declare(club.ann, form("North", "Cable", 300, `{"name":"Photos","size_gb":100}`))
     close_and_draw(club.olga, club.path)
     expect club.photos() == ["bo stored", "cy pending"] and club.state_at(club.bo) == "stored"
+  })
+}
+
+test "what's left to send is the growth since each copy was last confirmed" {
+  with_stored_copies(club => {
+    club = Club { ..club, photos_gb: 110, bo_gb: 150, cy_gb: 150 }
+    club.draw_next()
+    expect club.photos() == ["bo stored", "cy stored"] and club.uploads() == [(10, 67), (10, 67)]
+    club.confirm("bo")
+    expect club.uploads() == [(0, 0), (10, 67)]
+
+    club.photos_gb = 120
+    club.draw_next()
+    expect club.uploads() == [(10, 67), (20, 134)]
   })
 }
 
@@ -218,7 +245,7 @@ test "a departed host's copy isn't stored, nor is a namesake's" {
     club.cy = sign_up("cy")
     expect confirm(club.ann, club.path, "photos", "cy").status() == 404
     club.draw_next()
-    expect club.photos() == ["bo stored", "cy pending"]
+    expect club.photos() == ["bo stored", "cy pending"] and club.uploads() == [(0, 0), (100, 667)]
   })
 }
 

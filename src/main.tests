@@ -350,6 +350,7 @@ test "nobody is told both to keep and to delete a copy when its owner has joined
   with_server(() => {
     trio = Trio()
     close_and_draw(trio.olga, trio.path)
+    expect confirm(trio.ann, trio.path, "photos", "bo").status() == 204
     expect trio.bo.delete("/me").status() == 204
 
     path = open_season(trio.olga)
@@ -413,6 +414,7 @@ test "the next season keeps the same hosts, though a roomier one has joined" wit
   with_server(() => {
     trio = Trio()
     close_and_draw(trio.olga, trio.path)
+    expect confirm(trio.ann, trio.path, "photos", "bo").status() == 204
     first = trio.ann.get("{trio.path}/placements")
 
     path = open_season(trio.olga)
@@ -438,6 +440,7 @@ test "the third season starts from the second, and not from the first" with scen
     expect declare(ann, second, one_copy).status() == 200
     expect declare(cy, second, offer("East", "Phone")).status() == 200
     close_and_draw(olga, second)
+    expect confirm(ann, second, "photos", "cy").status() == 204
 
     third = open_season(olga)
     Trio { path, olga, ann, bo, cy }.declare_in(third)

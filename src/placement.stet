@@ -1,9 +1,11 @@
 // What a draw gives one member.
-import ./declaration { Backup, BackupSize, Gigabytes, Person, Site }
+import server/store
+import ./declaration { Backup, BackupSize, Person, Site }
 import ./label { Label }
 
-// One copy of a backup. `upload_gb` is how much of it the host didn't have last season.
-pub data Replica { host: Person, site: Site, upload_gb: Gigabytes, upload_minutes: Int }
+// One copy of a backup.
+pub data Replica { host: Person, site: Site }
+pub Replica is store.Row { removed = ["upload_gb", "upload_minutes"] }
 
 pub data PlacedBackup {
   backup: Backup,

@@ -1,5 +1,5 @@
 // What a member's own copies are judged by, besides the draw.
-import ./declaration { BackupSize }
+import ./declaration { BackupSize, UploadMbps }
 import ./handover { CopyId }
 
 pub type CopyState = pending | stored
@@ -9,4 +9,5 @@ pub data Progress {
   departed: Set<Text>,
   // The member's stored copies, each with its backup's size when it was last confirmed.
   stored: Map<CopyId, BackupSize>,
+  upload_mbps: UploadMbps?,  // This is none for a member who sat the season out.
 }

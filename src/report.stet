@@ -7,6 +7,8 @@ import ./handover { CopyId }
 import ./placement { PlacedBackup, Placements, Replica }
 import ./progress { CopyState, Progress }
 
+const megabits_per_gb = 8_000
+
 pub type ShortageReason = offer_too_small | no_host_found | host_left
 
 pub data CopyStatus {
@@ -77,8 +79,31 @@ spec fn describes(
     and shown.region == replica.site.region
     and shown.provider == replica.site.provider
     and (shown.state is :stored) == is_stored(replica, placed, progress)
-    and shown.upload_gb == replica.upload_gb
-    and shown.upload_minutes == replica.upload_minutes
+    and is_left_to_send(shown.upload_gb, replica, placed, progress)
+    and progress.upload_mbps is some(upload_mbps)
+    and is_timed_at(shown, upload_mbps)
+}
+
+// Whether it's all of a pending copy, or what the backup has grown by since a stored one was
+// confirmed.
+spec fn is_left_to_send(
+  upload_gb: Int,
+  replica: Replica,
+  placed: PlacedBackup,
+  progress: Progress,
+) -> Bool {
+  size_gb = placed.backup.size_gb
+  match progress.stored.get(CopyId(replica.host.id, placed.backup.name)) {
+    none => upload_gb == size_gb
+    some(confirmed_gb) => upload_gb
+      == if size_gb > confirmed_gb { size_gb - confirmed_gb } else { 0 }
+  }
+}
+
+// Whether `upload_minutes` is the fewest whole minutes in which this speed sends `upload_gb`.
+spec fn is_timed_at(shown: CopyStatus, upload_mbps: Int) -> Bool {
+  (megabits, per_minute) = (shown.upload_gb * 8_000, upload_mbps * 60)
+  (shown.upload_minutes - 1) * per_minute < megabits <= shown.upload_minutes * per_minute
 }
 
 // Whether `status` shows each copy that's still held as it was drawn, and no others.
@@ -152,14 +177,17 @@ fn stored_replicas(placed: PlacedBackup, progress: Progress) -> List<Replica> {
 }
 
 fn copy_status(replica: Replica, backup: Backup, progress: Progress) -> CopyStatus {
-  Replica { host, site, upload_gb, upload_minutes } = replica
+  Replica { host, site } = replica
+  confirmed_gb = progress.stored.get(CopyId(host.id, backup.name))
+  upload_gb = max(backup.size_gb - (confirmed_gb else 0), 0)
+  upload_mbps = progress.upload_mbps else panic("a member who has a copy has declared")
   CopyStatus {
     host: host.name,
     region: site.region,
     provider: site.provider,
-    state: if progress.stored.has(CopyId(host.id, backup.name)) { :stored } else { :pending },
+    state: if confirmed_gb is none { :pending } else { :stored },
     upload_gb,
-    upload_minutes,
+    upload_minutes: (upload_gb * megabits_per_gb).ceil_div(upload_mbps * 60),
   }
 }
 

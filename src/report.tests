@@ -1,12 +1,7 @@
 import ./declaration { Backup, Person }
 
 fn replica(host: Str, region: Str, provider: Str) -> Replica {
-  Replica {
-    host: Person { id: host, name: host },
-    site: Site { region, provider },
-    upload_gb: 0,
-    upload_minutes: 0,
-  }
+  Replica { host: Person { id: host, name: host }, site: Site { region, provider } }
 }
 
 // Ann is in the North, on Cable, and wants three copies of her photos.
@@ -23,7 +18,7 @@ fn with_bo_and_cy() -> Placements {
 }
 
 fn after_leaving(departed: [Text]) -> Progress {
-  Progress { departed: Set.of(departed), stored: Map() }
+  Progress { departed: Set.of(departed), stored: Map(), upload_mbps: 20 }
 }
 
 // Each outage's name, the copies that it leaves, and whether the photos survive it.
@@ -52,6 +47,18 @@ test "a departed host doesn't count, and the original at home does" {
 test "a backup can be short for two reasons" {
   status = statuses(with_bo_and_cy().backups, after_leaving(["cy"]))[0]
   expect status.copies_missing == 2 and status.short_because == [:no_host_found, :host_left]
+}
+
+test "a stored copy only needs its growth uploaded, and a pending one needs it all" {
+  (confirmed_gb, upload_gb, minutes) = each((4, 6, 40), (10, 0, 0), (13, 0, 0))
+  progress = Progress {
+    ..after_leaving([]),
+    stored: Map.of_pairs([(CopyId("bo", "Photos"), confirmed_gb)]),
+  }
+
+  copies = statuses(with_bo_and_cy().backups, progress)[0].copies
+  expect copies.map(shown => (shown.upload_gb, shown.upload_minutes))
+    == [(upload_gb, minutes), (10, 67)]
 }
 
 test "a member who sat out has no outages" { expect summary(Placements {}, :region) == [] }

@@ -130,19 +130,12 @@ spec fn is_copy_of(hosted: Arrangement, owner_id: Text, placed: PlacedBackup) ->
     and hosted.size_gb == placed.backup.size_gb
 }
 
-// Whether the list's home, reasons and upload times follow from its own member's declaration. So
-// none of them can give away a host's offer or speed.
+// Whether the list's home and reasons follow from its own member's declaration. So neither can give
+// away a host's offer.
 pub spec fn fits_its_member(list: Placements, own: Declaration) -> Bool {
   list.home == own.site and every placed in list.backups {
     placed.offer_covers_more == (received_gb(list) + placed.backup.size_gb <= own.offered_gb)
-      and every replica in placed.replicas { is_timed_at(replica, own.upload_mbps) }
   }
-}
-
-// Whether `upload_minutes` is the fewest whole minutes in which this speed sends `upload_gb`.
-pub spec fn is_timed_at(replica: Replica, upload_mbps: Int) -> Bool {
-  (megabits, per_minute) = (replica.upload_gb * 8_000, upload_mbps * 60)
-  (replica.upload_minutes - 1) * per_minute < megabits <= replica.upload_minutes * per_minute
 }
 
 // Whether a host is told of each copy that they may delete, and of none that they have to keep.

@@ -1,14 +1,12 @@
 // Turns a season's declarations into each member's placements.
 part draw_proof
 
-import /src/declaration { Backup, Declaration, Gigabytes, Person, UploadMbps }
+import /src/declaration { Backup, Declaration, Person }
 import /src/label
 import /src/placement { Arrangement, PlacedBackup, Placements, Replica }
 import /src/rules
 import ./board { Board, Entry, Household, Need }
 import ./search
-
-const megabits_per_gb = 8_000
 
 pub data Entrant { person: Person, declared: Declaration }
 
@@ -122,19 +120,6 @@ fn Wish.need(self, positions: Map<Text, Size>) -> Need {
   Need { owner: @owner, size_gb: @backup.size_gb, copies: @backup.copies, former_hosts }
 }
 
-// A host that already has the backup only needs what it has grown by.
-fn Wish.upload_gb(self, host: Person) -> Gigabytes {
-  if @former is some(former) and former.replicas.any(replica => replica.host.id == host.id) {
-    return max(@backup.size_gb - former.backup.size_gb, 0)
-  }
-
-  @backup.size_gb
-}
-
-fn minutes_to_send(size_gb: Gigabytes, upload_mbps: UploadMbps) -> Int {
-  (size_gb * megabits_per_gb).ceil_div(upload_mbps * 60)
-}
-
 fn awards_of(entrants: [Entrant], wishes: [Wish], drawn: Board) -> List<Award> {
   claim are_awards_of(result, wishes, drawn, entrants)
   claim if is_board_of(drawn, wishes, entrants) {
@@ -147,7 +132,7 @@ fn awards_of(entrants: [Entrant], wishes: [Wish], drawn: Board) -> List<Award> {
     hosts = drawn.backups[at].hosts
     placed = PlacedBackup {
       backup: wish.backup,
-      replicas: hosts.map(host => wish.replica(owner, entrants[host])),
+      replicas: hosts.map(host => replica_at(entrants[host])),
       offer_covers_more: drawn.offer_covers_more(at),
     }
 
@@ -188,14 +173,7 @@ fn hand_out(award: Award, edit lists: [Placements]) {
   for host in award.hosts { lists[host].hosting.push(award.hosted) }
 }
 
-fn Wish.replica(self, owner: Entrant, host: Entrant) -> Replica {
-  claim result.host == host.person and result.site == host.declared.site
-  claim rules.is_timed_at(result, owner.declared.upload_mbps)
-
-  upload_gb = @upload_gb(host.person)
-  upload_minutes = minutes_to_send(upload_gb, owner.declared.upload_mbps)
-  Replica { host: host.person, site: host.declared.site, upload_gb, upload_minutes }
-}
+fn replica_at(host: Entrant) -> Replica { Replica { host: host.person, site: host.declared.site } }
 
 fn by_member(entrants: [Entrant], take lists: List<Placements>) -> Map<Text, Placements> {
   require lists.size == entrants.size

@@ -1,4 +1,4 @@
-import /src/declaration { BackupSize, Site }
+import /src/declaration { BackupSize, Gigabytes, Site }
 
 fn person(name: Str) -> Person { Person { id: name, name } }
 
@@ -29,16 +29,13 @@ test "both sides are told of a new copy" {
   outcome = first_season()
   expect outcome["ann"].stored() == [photos_with("bo")]
   expect outcome["bo"].hosting == [photos_with("ann")]
-  expect outcome["ann"].backups[0].replicas is [Replica { upload_gb: 10, upload_minutes: 67, .. }]
 }
 
-test "a kept copy only needs its growth uploaded, however its name is now written" {
-  (size_gb, upload_gb) = each((4, 0), (10, 0), (13, 3))
-  backup = Backup { ..photos(size_gb), name: "Photos" }
+test "a copy stays at its host, whatever its size and however its name is now written" {
+  backup = Backup { ..photos(each(4, 10, 13)), name: "Photos" }
   outcome =
     run([entrant("cy", offered_gb: 900), entrant("bo"), entrant("ann", [backup])], first_season())
-  expect outcome["ann"].backups[0].replicas.map(each => (each.host, each.upload_gb))
-    == [(person("bo"), upload_gb)]
+  expect outcome["ann"].backups[0].replicas.map(each => each.host) == [person("bo")]
   expect outcome["ann"].no_longer_stored == [] and outcome["bo"].no_longer_hosting == []
 }
 
@@ -49,7 +46,6 @@ test "a copy moves when its host sits out, shrinks or avoids its owner" {
 
   outcome = run(entrants, first_season())
   expect outcome["ann"].stored() == [photos_with("cy")]
-  expect outcome["ann"].backups[0].replicas[0].upload_gb == 10
   expect outcome["ann"].no_longer_stored == [photos_with("bo")]
   expect outcome["bo"].no_longer_hosting == [photos_with("ann")]
 }

@@ -223,7 +223,6 @@ spec fn fits_its_owner(award: Award, drawn: Board, entrants: [Entrant]) -> Bool 
   own = entrants.get(award.owner)?.declared else return false
   received_gb = board.received_gb(drawn.backups, award.owner)
   award.placed.offer_covers_more == (received_gb + award.placed.backup.size_gb <= own.offered_gb)
-    and every replica in award.placed.replicas { rules.is_timed_at(replica, own.upload_mbps) }
 }
 
 proof fn list_fits_its_member(

@@ -1,7 +1,7 @@
 // Small clubs, each drawn for two seasons. What they expect holds whatever the lots.
 import random
 import /src/declaration { Backup, BackupSize, CopyCount, Declaration, Gigabytes, Person, Site }
-import /src/placement { Arrangement, Placements, Replica }
+import /src/placement { Arrangement, Placements }
 import ./draw { Entrant }
 
 fn person(name: Str) -> Person { Person { id: name, name } }
@@ -35,10 +35,6 @@ fn drawn(
 // The hosts of each backup, by name.
 fn hosts(list: Placements) -> List<List<Text>> {
   list.backups.map(placed => placed.replicas.map(replica => replica.host.name).sorted())
-}
-
-fn upload_gb(list: Placements) -> Int {
-  list.backups.sum(placed => placed.replicas.sum(replica => replica.upload_gb))
 }
 
 // Only Cy can take Flo's vms, and only Ed can take Ann's twenty copies from Cy.
@@ -87,7 +83,7 @@ test "an existing copy doesn't give way to a backup that no host can take" (seed
   (films, bo) = (backup("films", 95), member("bo", 100))
   first = drawn(seed, [member("ann", 200, [films]), bo])
   next = drawn(seed, [member("ann", 200, [backup("vms", 150), films]), bo], first)
-  expect hosts(next["ann"]) == [[], ["bo"]] and upload_gb(next["ann"]) == 0
+  expect hosts(next["ann"]) == [[], ["bo"]] and next["ann"].no_longer_stored == []
 }
 
 // The films go to Cy and Ed, and the notes to Di and Ed as far as there's room.
@@ -110,7 +106,7 @@ test "a newcomer ends a small copy at a slow host, and not a large one at a fast
 
   next = drawn(seed, club + [member("flo", 1, [backup("keys", 1)])], first)
   expect hosts(next["flo"]) == [["di"]]
-  expect hosts(next["ann"]) == [["cy", "ed"]] and upload_gb(next["ann"]) == 0
+  expect hosts(next["ann"]) == [["cy", "ed"]] and next["ann"].no_longer_stored == []
   expect hosts(next["bo"]) == [["ed"]] and next["bo"].backups[0].offer_covers_more
 }
 
@@ -131,8 +127,7 @@ test "a newcomer moves a small copy, though a large one's host has more room" (s
     first,
   )
   expect hosts(next["flo"]) == [["di"]] and hosts(next["bo"]) == [["ed"]]
-  expect next["bo"].backups[0].replicas is [Replica { upload_gb: 10, upload_minutes: 67, .. }]
-  expect hosts(next["ann"]) == [["cy"]] and upload_gb(next["ann"]) == 0
+  expect hosts(next["ann"]) == [["cy"]] and next["ann"].no_longer_stored == []
 }
 
 test "a newcomer moves a small first copy, and doesn't end a large second one" (seed: Int) {
@@ -141,5 +136,5 @@ test "a newcomer moves a small first copy, and doesn't end a large second one" (
 
   next = drawn(seed, films_and_notes(1, 1_001) + [member("flo", 1, [backup("keys", 1)])], first)
   expect hosts(next["flo"]) == [["di"]] and hosts(next["bo"]) == [["ed"]]
-  expect hosts(next["ann"]) == [["cy", "ed"]] and upload_gb(next["ann"]) == 0
+  expect hosts(next["ann"]) == [["cy", "ed"]] and next["ann"].no_longer_stored == []
 }

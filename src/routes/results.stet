@@ -92,6 +92,7 @@ fn progress_of(
   Progress {
     departed: departed_buddies(own, club),
     stored: access.own_handover(state, caller, season_id).stored,
+    upload_mbps: access.own_declaration(state, caller, season_id)?.upload_mbps,
   }
 }
 
