@@ -53,11 +53,12 @@ data MemberList is Json {
   no_longer_hosting: List<Line>,
 }
 
-data Survival { name: Text, copies_left: Int, survives: Bool }
+data Survival { name: Text, copies_left: Int, survives: Bool, stored_left: Int, survives_now: Bool }
 data Outage { name: Text, home_is_down: Bool, backups: List<Survival> }
 
 data Report is Json {
   short_backups: List<Listed>,
+  unfinished_backups: List<Listed>,
   region_outages: List<Outage>,
   provider_outages: List<Outage>,
 }
@@ -223,6 +224,9 @@ fn Club.check_replies(self, path: Str) {
 
     expect json.decode_strict<Report>(report.body) == Report {
       short_backups: expected.backups.filter(listed => listed.copies.size < listed.copies_wanted),
+      unfinished_backups: expected.backups.filter(
+        listed => listed.copies.any(held => held.state == "pending")
+      ),
       region_outages: @expected_outages(name, expected.backups, form => form.region),
       provider_outages: @expected_outages(name, expected.backups, form => form.provider),
     }
@@ -305,8 +309,15 @@ fn Club.expected_outages(
   Set.of(houses.map(house => depends_on(@forms[house]))).keys().sorted().map(name => {
     home_is_down = depends_on(@forms[owner]) == name
     survivals = backups.map(listed => {
-      copies_left = listed.copies.count(held => depends_on(@forms[held.host]) != name)
-      Survival { name: listed.name, copies_left, survives: copies_left > 0 or not home_is_down }
+      left = listed.copies.filter(held => depends_on(@forms[held.host]) != name)
+      stored_left = left.count(held => held.state == "stored")
+      Survival {
+        name: listed.name,
+        copies_left: left.size,
+        survives: left.size > 0 or not home_is_down,
+        stored_left,
+        survives_now: stored_left > 0 or not home_is_down,
+      }
     })
 
     Outage { name, home_is_down, backups: survivals }

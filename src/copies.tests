@@ -80,6 +80,17 @@ fn Club.uploads(self) -> List<(Int, Int)> {
 // The state of the photos on this host's list.
 fn Club.state_at(self, host: TestClient) -> Text { @list(host).text_at("hosting.0.state") }
 
+fn Club.report(self) -> Reply { @ann.get("{@path}/report") }
+
+// The photos' `stored_left` and `survives_now` in this region's outage.
+fn Club.left_now(self, region: Str) -> (Int, Bool) {
+  report = json.parse(@report().body)
+  outage = report.at("region_outages").items().first_where(each => each.at("name").text() == region)
+    else panic("the report has no such outage")
+  photos = outage.at("backups").item(0)
+  (photos.at("stored_left").int(), photos.at("survives_now").bool())
+}
+
 // The first season is drawn, and the photos are to go to Bo and Cy.
 fn with_pending_copies(scene: fn(edit Club)) {
   scenarios.run(main.main, settings: scenes.organizer_settings, () => {
@@ -124,6 +135,22 @@ test "a copy is pending until its owner confirms it" {
     power_loss()
     start([])
     expect [club.ann, club.bo, club.cy].map(member => club.list(member).body) == before
+  })
+}
+
+test "the report counts only stored copies as surviving now" {
+  with_pending_copies(club => {
+    report = club.report()
+    expect report.json_at("unfinished_backups") == club.list(club.ann).json_at("backups")
+    expect report.json_at("short_backups") == "[]"
+    expect report.json_at("region_outages.1")
+      == `{"name":"North","home_is_down":true,"backups":[{"name":"photos","copies_left":2,"survives":true,"stored_left":0,"survives_now":false}]}`
+
+    club.confirm("bo")
+    expect club.left_now("North") == (1, true) and club.left_now("South") == (0, true)
+    expect club.report().int_at("unfinished_backups.size") == 1
+    club.confirm("cy")
+    expect club.report().json_at("unfinished_backups") == "[]"
   })
 }
 
@@ -240,6 +267,7 @@ test "a departed host's copy isn't stored, nor is a namesake's" {
     expect list.int_at("backups.0.copies_stored") == 1
       and list.int_at("backups.0.copies_missing") == 1
     expect list.json_at("backups.0.short_because") == `["host_left"]`
+    expect club.report().json_at("unfinished_backups") == "[]"
     expect confirm(club.ann, club.path, "photos", "cy").status() == 404
 
     club.cy = sign_up("cy")

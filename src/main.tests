@@ -294,9 +294,9 @@ test "the report says what each outage would leave" with scenarios {
     expect report.int_at("short_backups.size") == 0
     expect report.int_at("region_outages.size") == 3
     expect report.json_at("region_outages.0")
-      == `{"name":"East","home_is_down":false,"backups":[{"name":"photos","copies_left":1,"survives":true}]}`
+      == `{"name":"East","home_is_down":false,"backups":[{"name":"photos","copies_left":1,"survives":true,"stored_left":0,"survives_now":true}]}`
     expect report.json_at("provider_outages.0")
-      == `{"name":"Cable","home_is_down":true,"backups":[{"name":"photos","copies_left":2,"survives":true}]}`
+      == `{"name":"Cable","home_is_down":true,"backups":[{"name":"photos","copies_left":2,"survives":true,"stored_left":0,"survives_now":false}]}`
   })
 }
 
@@ -329,7 +329,7 @@ test "a backup with no copies at all is reported as short, and as lost with the 
     report = ann.get("{path}/report")
     expect report.int_at("short_backups.0.copies_missing") == 2
     expect report.json_at("region_outages")
-      == `[{"name":"North","home_is_down":true,"backups":[{"name":"photos","copies_left":0,"survives":false}]}]`
+      == `[{"name":"North","home_is_down":true,"backups":[{"name":"photos","copies_left":0,"survives":false,"stored_left":0,"survives_now":false}]}]`
   })
 }
 
@@ -368,13 +368,14 @@ test "a copy at a departed host survives no outage" with scenarios {
     Trio { path, olga, ann, bo, cy } = Trio()
     expect declare(cy, path, offer("North", "Cable")).status() == 200
     close_and_draw(olga, path)
+    expect confirm(ann, path, "photos", "bo").status() == 204
     expect bo.delete("/me").status() == 204
 
     report = ann.get("{path}/report")
     for outages in ["region_outages", "provider_outages"] {
       expect report.int_at("{outages}.size") == 1
       expect report.json_at("{outages}.0.backups")
-        == `[{"name":"photos","copies_left":0,"survives":false}]`
+        == `[{"name":"photos","copies_left":0,"survives":false,"stored_left":0,"survives_now":false}]`
     }
   })
 }

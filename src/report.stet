@@ -193,7 +193,13 @@ fn copy_status(replica: Replica, backup: Backup, progress: Progress) -> CopyStat
 
 pub type OutageKind = region | provider
 
-pub data Survival { name: Text, copies_left: Int, survives: Bool }
+pub data Survival {
+  name: Text,
+  copies_left: Int,
+  survives: Bool,
+  stored_left: Int,
+  survives_now: Bool,
+}
 
 pub data Outage { name: Text, home_is_down: Bool, backups: List<Survival> }
 pub Outage is Json
@@ -219,12 +225,16 @@ spec fn tells_survival(
   outage.home_is_down == (own.home is some(home) and is_hit(home, kind, outage.name))
     and outage.backups.size == own.backups.size
     and every at, placed in own.backups {
-      Survival { name, copies_left, survives } = outage.backups[at]
+      Survival { name, copies_left, survives, stored_left, survives_now } = outage.backups[at]
       name == placed.backup.name
         and copies_left == placed.replicas.count(replica => {
           is_held(replica, progress) and not is_hit(replica.site, kind, outage.name)
         })
         and survives == (copies_left > 0 or not outage.home_is_down)
+        and stored_left == placed.replicas.count(replica => {
+          is_stored(replica, placed, progress) and not is_hit(replica.site, kind, outage.name)
+        })
+        and survives_now == (stored_left > 0 or not outage.home_is_down)
     }
 }
 
@@ -283,10 +293,14 @@ fn outages(own: Placements, progress: Progress, kind: OutageKind) -> List<Outage
     home_is_down = kind.of(home) == name
     backups = own.backups.map(placed => {
       copies_left = held_replicas(placed, progress).count(replica => kind.of(replica.site) != name)
+      stored_left =
+        stored_replicas(placed, progress).count(replica => kind.of(replica.site) != name)
       Survival {
         name: placed.backup.name,
         copies_left,
         survives: copies_left > 0 or not home_is_down,
+        stored_left,
+        survives_now: stored_left > 0 or not home_is_down,
       }
     })
 
@@ -296,6 +310,7 @@ fn outages(own: Placements, progress: Progress, kind: OutageKind) -> List<Outage
 
 pub data OutageReport {
   short_backups: List<BackupStatus>,
+  unfinished_backups: List<BackupStatus>,
   region_outages: List<Outage>,
   provider_outages: List<Outage>,
 }
@@ -315,8 +330,26 @@ spec fn tells_short_backups(listed: [BackupStatus], own: Placements, progress: P
     }
 }
 
+// Whether `listed` has every backup with a pending copy, and no other.
+spec fn tells_unfinished_backups(
+  listed: [BackupStatus],
+  own: Placements,
+  progress: Progress,
+) -> Bool {
+  (every placed in own.backups {
+    if copies_stored(placed, progress) < copies_held(placed, progress) {
+      any status in listed { tells_shortage(status, placed, progress) }
+    }
+  })
+    and every status in listed {
+      status.copies_stored < status.copies.size
+        and any placed in own.backups { tells_shortage(status, placed, progress) }
+    }
+}
+
 pub spec fn is_true_to(sent: OutageReport, own: Placements, progress: Progress) -> Bool {
   tells_short_backups(sent.short_backups, own, progress)
+    and tells_unfinished_backups(sent.unfinished_backups, own, progress)
     and tells_outages(sent.region_outages, own, progress, :region)
     and tells_outages(sent.provider_outages, own, progress, :provider)
 }
@@ -324,8 +357,10 @@ pub spec fn is_true_to(sent: OutageReport, own: Placements, progress: Progress) 
 pub fn outage_report(own: Placements, progress: Progress) -> OutageReport {
   claim is_true_to(result, own, progress)
 
+  backups = statuses(own.backups, progress)
   OutageReport {
-    short_backups: statuses(own.backups, progress).filter(status => status.copies_missing > 0),
+    short_backups: backups.filter(status => status.copies_missing > 0),
+    unfinished_backups: backups.filter(status => status.copies_stored < status.copies.size),
     region_outages: outages(own, progress, :region),
     provider_outages: outages(own, progress, :provider),
   }
