@@ -41,7 +41,7 @@ pub fn own_handover(state: State, caller: http.SignedIn<Text>, season_id: Str) -
 }
 
 // All that a host may learn from a guest's handover, about one copy at their own house.
-pub data GuestCopy { is_stored: Bool = false }
+pub data GuestCopy { is_stored: Bool = false, is_released: Bool = false }
 
 pub fn guest_copy(
   state: State,
@@ -52,7 +52,7 @@ pub fn guest_copy(
   id = CopyId(caller.id, hosted.backup)
   found = state.handovers.read((season_id, hosted.buddy.id), stored => {
     guest = unseal(stored)
-    GuestCopy { is_stored: guest.stored.has(id) }
+    GuestCopy { is_stored: guest.stored.has(id), is_released: guest.released.has(id) }
   })
 
   found else GuestCopy {}
@@ -61,25 +61,36 @@ pub fn guest_copy(
 // Fails with 404 unless it's one of the caller's own drawn copies.
 pub fn confirm(edit state: State, tx: Tx, season_id: Str, id: CopyId) {
   before = handover_of(state, season_id, tx.user_id)
-  after = error.found(search_own_list(state, tx, season_id, own => before.confirmed(id, own)))
+  after =
+    error.found(search_own_list(state, tx, season_id, own => before.confirmed(id, own, tx.members)))
   state.handovers.put((season_id, tx.user_id), Private(tx.user_id, after))
 }
 
 // Fails with 404 unless the caller is the copy's owner or its host, and has it on their own list.
 pub fn report_gone(edit state: State, tx: Tx, season_id: Str, owner_id: Str, id: CopyId) {
-  _ = error.found(search_own_list(state, tx, season_id, own => {
+  listing = error.found(search_own_list(state, tx, season_id, own => {
     if tx.user_id == owner_id {
-      own.stored().find_where(each => each.is_about(id.host_id, id.backup_key))
+      own.listing_as_owner(id.host_id, id.backup_key)
     } else if tx.user_id == id.host_id {
-      own.hosting.find_where(each => each.is_about(owner_id, id.backup_key))
+      own.listing_as_host(owner_id, id.backup_key)
     } else {
       none
     }
   }))
 
   var changed = handover_of(state, season_id, owner_id)
-  changed.report_gone(id)
+  changed.report_gone(id, listing)
   state.handovers.put((season_id, owner_id), Private(owner_id, changed))
+}
+
+// Deletes the caller's confirmations in one season.
+pub fn forget_confirmations(edit state: State, tx: Tx, season_id: Str) {
+  rest = handover_of(state, season_id, tx.user_id).advice_only()
+  if rest.released.is_empty() {
+    state.handovers.remove((season_id, tx.user_id))
+  } else {
+    state.handovers.put((season_id, tx.user_id), Private(tx.user_id, rest))
+  }
 }
 
 // This doesn't copy the list, which may have tens of thousands of lines.
@@ -101,10 +112,12 @@ fn handover_of(state: State, season_id: Str, owner_id: Str) -> Handover {
 
 // Starts a season's handovers from the last season's. Call it in the change that saves the draw,
 // since members go on confirming copies while that's being worked out.
-pub fn carry_handovers_over(edit state: State, season_id: Str) {
+pub fn carry_handovers_over(edit state: State, club: Members, season_id: Str) {
   previous_id = state.season_before(season_id) else return
+  declarations = unseal_season(state.declarations, season_id)
   for owner_id, own in unseal_season(state.placements, season_id) {
-    carried = handover_of(state, previous_id, owner_id).carried_into(own)
+    carried =
+      handover_of(state, previous_id, owner_id).carried_into(owner_id, own, declarations, club)
     state.handovers.put((season_id, owner_id), Private(owner_id, carried))
   }
 }

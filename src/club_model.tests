@@ -42,7 +42,7 @@ data Listed {
 data Hosted { member: Text, backup: Text, size_gb: Int, state: Text }
 Hosted is Ordered
 
-data Line { member: Text, backup: Text, size_gb: Int }
+data Line { member: Text, backup: Text, size_gb: Int, advice: Text }
 Line is Ordered
 
 data MemberList is Json {
@@ -66,12 +66,16 @@ data Report is Json {
 // `confirmed_gb` is none while the copy is pending.
 data Pairing { owner: Text, host: Text, backup: Text, size_gb: Int, confirmed_gb: Int? = none }
 
+// A copy that has ended. One side may have left since, and passed their name to a new account.
+data OldCopy { pairing: Pairing, may_go: Bool, has_owner: Bool, has_host: Bool }
+
 // Which hosts are `drawn` is the server's choice, and all else in a reply follows from that.
 data Club {
   members: Map<Text, TestClient>,
   forms: Map<Text, Form> = Map(),
   drawn: List<Pairing> = [],
   drawn_before: List<Pairing> = [],
+  old_copies: List<OldCopy> = [],
   // Who has left and joined again under the same name, since `drawn_before`.
   rejoined: Text? = none,
 }
@@ -84,6 +88,7 @@ pub fn play(seed: Int) {
     club.declare_at_random(path, edit rng)
     close_and_draw(olga, path)
     club.read_draw(path)
+    club.end_copies()
     club.check_rules()
     club.check_replies(path)
 
@@ -124,10 +129,53 @@ fn Club.hand_over_at_random(edit self, path: Str, edit rng: Rng) {
       expect confirm(@members[owner], path, backup, host).status()
         == if are_members { 204 } else { 404 }
       if are_members { @drawn[at].confirmed_gb = size_gb }
+      @release_old_copies()
     }
 
     if @is_reported_gone(@drawn[at], path, edit rng) { @drawn[at].confirmed_gb = none }
   }
+
+  for at in 0..@old_copies.size {
+    OldCopy { pairing, has_owner, has_host, .. } = @old_copies[at]
+    if has_owner and has_host and @is_reported_gone(pairing, path, edit rng) {
+      @old_copies[at].may_go = true
+    }
+  }
+}
+
+fn Club.end_copies(edit self) {
+  ended = @drawn_before.filter(each => find(@drawn, each.owner, each.host, each.backup) is none)
+  @old_copies = ended.map(pairing => OldCopy {
+    pairing,
+    may_go: false,
+    has_owner: pairing.owner != @rejoined,
+    has_host: pairing.host != @rejoined,
+  })
+
+  @release_old_copies()
+}
+
+fn Club.release_old_copies(edit self) {
+  for at in 0..@old_copies.size {
+    if @may_go_now(@old_copies[at]) { @old_copies[at].may_go = true }
+  }
+}
+
+fn Club.may_go_now(self, ended: OldCopy) -> Bool {
+  Pairing { owner, host, backup, .. } = ended.pairing
+  stored = @drawn.count(each => {
+    each.owner == owner
+      and each.backup == backup
+      and each.confirmed_gb is not none
+      and @members.has(each.host)
+  })
+
+  not (ended.has_owner and ended.has_host and @members.has(owner) and @members.has(host))
+    or (@forms.get(owner)?.avoid else []).has(host)
+    or (@forms.get(host)?.avoid else []).has(owner)
+    or (@forms.get(owner)?.backups else []).any(
+      wanted => wanted.name == backup and wanted.copies == stored
+    )
 }
 
 fn Club.is_reported_gone(self, pairing: Pairing, path: Str, edit rng: Rng) -> Bool {
@@ -142,6 +190,7 @@ fn Club.is_reported_gone(self, pairing: Pairing, path: Str, edit rng: Rng) -> Bo
 
 fn Club.leave(edit self, name: Str) {
   if @members.swap_remove(name) is some(member) { expect member.delete("/me").status() == 204 }
+  @release_old_copies()
 }
 
 fn Club.declare_for(edit self, name: Str, path: Str, edit rng: Rng) {
@@ -237,21 +286,23 @@ fn find(pairings: [Pairing], owner: Str, host: Str, backup: Str) -> Pairing? {
   pairings.first_where(each => each.owner == owner and each.host == host and each.backup == backup)
 }
 
-fn Pairing.line(self, member: Str) -> Line { Line { member, backup: @backup, size_gb: @size_gb } }
+fn Pairing.line(self, member: Str, may_go: Bool) -> Line {
+  Line {
+    member,
+    backup: @backup,
+    size_gb: @size_gb,
+    advice: if may_go { "delete" } else { "keep" },
+  }
+}
 
 fn Pairing.state(self) -> Text {
   if @confirmed_gb is none { "pending" } else { "stored" }
 }
 
-fn guests_of(host: Str, pairings: [Pairing]) -> List<Line> {
-  pairings.filter(each => each.host == host).map(each => each.line(each.owner)).sorted()
-}
-
 fn Club.expected_list(self, name: Str) -> MemberList {
-  ended = @drawn_before.filter(each => {
-    name != @rejoined and find(@drawn, each.owner, each.host, each.backup) is none
-  })
-
+  as_owner = @old_copies.filter(each => each.has_owner and each.pairing.owner == name)
+  as_host = @old_copies.filter(each => each.has_host and each.pairing.host == name)
+  abandoned = @drawn.filter(each => each.host == name and not @members.has(each.owner))
   hosting = @drawn
     .filter(each => each.host == name and @members.has(each.owner))
     .map(each => {
@@ -262,11 +313,13 @@ fn Club.expected_list(self, name: Str) -> MemberList {
     backups: (@forms.get(name)?.backups else []).map(wanted => @expected_backup(name, wanted)),
     hosting,
     hosting_gb: hosting.sum(line => line.size_gb),
-    no_longer_stored: ended
-      .filter(each => each.owner == name)
-      .map(each => each.line(each.host))
+    no_longer_stored: as_owner
+      .map(each => each.pairing.line(each.pairing.host, each.may_go))
       .sorted(),
-    no_longer_hosting: guests_of(name, ended + @drawn.filter(each => not @members.has(each.owner))),
+    no_longer_hosting: (
+      as_host.map(each => each.pairing.line(each.pairing.owner, each.may_go))
+        + abandoned.map(each => each.line(each.owner, may_go: true))
+    ).sorted(),
   }
 }
 

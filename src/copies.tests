@@ -80,6 +80,30 @@ fn Club.uploads(self) -> List<(Int, Int)> {
 // The state of the photos on this host's list.
 fn Club.state_at(self, host: TestClient) -> Text { @list(host).text_at("hosting.0.state") }
 
+// The photos' old copies on Ann's list, each as its host and its advice. The hosts who are still in
+// the club are expected to be told the same.
+fn Club.old_copies(self) -> List<Text> {
+  list = @list(@ann)
+  lines = List.filled_by(list.int_at("no_longer_stored.size"), at => {
+    (list.text_at("no_longer_stored.{at}.member"), list.text_at("no_longer_stored.{at}.advice"))
+  })
+
+  for (name, host) in [("bo", @bo), ("cy", @cy), ("di", @di)] {
+    if @list(host).status() == 401 { continue }
+    expect @advice_at(host) == lines.filter(line => line.0 == name).map(line => line.1)
+  }
+
+  lines.map(((name, advice)) => "{name} {advice}")
+}
+
+fn Club.advice_at(self, host: TestClient) -> List<Text> {
+  list = @list(host)
+  List.filled_by(
+    list.int_at("no_longer_hosting.size"),
+    at => list.text_at("no_longer_hosting.{at}.advice"),
+  )
+}
+
 fn Club.report(self) -> Reply { @ann.get("{@path}/report") }
 
 // The photos' `stored_left` and `survives_now` in this region's outage.
@@ -296,5 +320,115 @@ test "a confirmation or a report that races with the next draw counts just if it
     expect (confirmed, club.state_at(club.bo)[..]) is (204, "stored") | (409, "pending")
     expect (reported, club.state_at(club.cy)[..]) is (204, "pending") | (409, "stored")
     expect first.photos() == club.photos()
+  })
+}
+
+// In the second season, Bo's copy moves to Di.
+fn with_moved_copy(scene: fn(edit Club)) {
+  with_stored_copies(club => {
+    club = Club { ..club, bo_gb: 0, di_gb: 100 }
+    club.draw_next()
+    scene(edit club)
+  })
+}
+
+test "an old copy is kept until the new one is stored, and may then go for good" {
+  with_moved_copy(club => {
+    expect club.photos() == ["cy stored", "di pending"] and club.old_copies() == ["bo keep"]
+    expect club.list(club.bo).int_at("hosting_gb") == 0
+    expect confirm(club.ann, club.path, "photos", "bo").status() == 404
+
+    club.confirm("di")
+    expect club.old_copies() == ["bo delete"]
+    club.report_gone(club.di, "di")
+    expect club.photos() == ["cy stored", "di pending"] and club.uploads()[1] == (100, 667)
+    expect club.old_copies() == ["bo delete"]
+  })
+}
+
+test "a backup that outgrows its hosts keeps its old copies, but for one that's reported gone" {
+  with_stored_copies(club => {
+    club.photos_gb = 101
+    club.draw_next()
+    list = club.list(club.ann)
+    expect list.int_at("backups.0.copies_missing") == 2
+    expect list.json_at("backups.0.short_because") == `["no_host_found"]`
+    expect club.old_copies() == ["bo keep", "cy keep"] and club.left_now("North") == (0, false)
+
+    expect report_gone(club.cy, club.path, "ann", "photos", "bo").status() == 404
+    for _ in 0..2 { club.report_gone(each(club.bo, club.ann), "bo") }
+    expect club.old_copies() == ["bo delete", "cy keep"]
+  })
+}
+
+test "an owner who sits out keeps their old copies, unless the host avoids them or they leave" {
+  with_stored_copies(club => {
+    club.open_next()
+    expect club.ann.delete("{club.path}/declaration").status() == 204
+    club.declare(club.cy, scenes.offer("East", "Phone", avoid: ["ann"]).replace("500", "0"))
+    close_and_draw(club.olga, club.path)
+    expect club.old_copies() == ["bo keep", "cy delete"]
+
+    expect club.ann.delete("/me").status() == 204
+    expect club.advice_at(club.bo) == ["delete"]
+  })
+}
+
+test "an old copy may go if its owner avoids the host, but not if the backup is dropped" {
+  with_pending_copies(club => {
+    club.open_next()
+    club.declare(club.ann, scenes.offer("North", "Cable", avoid: ["bo"]).replace("photos", "films"))
+    close_and_draw(club.olga, club.path)
+    expect confirm(club.ann, club.path, "films", "cy").status() == 204
+    expect club.old_copies() == ["bo delete", "cy keep"]
+  })
+}
+
+test "a copy that's no longer wanted may go at once, if the rest are stored" {
+  with_stored_copies(club => {
+    is_lost = each(false, true)
+    if is_lost { club.report_gone(club.cy, "cy") }
+    club = Club { ..club, copies: 1, bo_gb: 0 }
+    club.draw_next()
+    if is_lost {
+      expect club.photos() == ["cy pending"] and club.uploads() == [(100, 667)]
+      expect club.old_copies() == ["bo keep"]
+      club.confirm("cy")
+    }
+
+    expect club.photos() == ["cy stored"] and club.old_copies() == ["bo delete"]
+  })
+}
+
+test "a departed host's copy counts toward an old one's going only if that came first" {
+  with_moved_copy(club => {
+    leaves_first = each(true, false)
+    if not leaves_first { club.confirm("di") }
+    expect club.cy.delete("/me").status() == 204
+    club.confirm("di")
+    expect club.old_copies() == [if leaves_first { "bo keep" } else { "bo delete" }]
+  })
+}
+
+test "an earlier season keeps the advice that it last had, whoever leaves afterward" {
+  with_stored_copies(club => {
+    club.photos_gb = 101
+    club.draw_next()
+    is_released = each(false, true)
+    if is_released { club.report_gone(club.bo, "bo") }
+    expect club.cy.delete("/me").status() == 204
+    advice = club.advice_at(club.bo)
+    expect club.old_copies() == [if is_released { "bo delete" } else { "bo keep" }, "cy delete"]
+    lines = club.list(club.ann).json_at("no_longer_stored")
+
+    close_and_draw(club.olga, open_season(club.olga))
+    bo_leaves = each(false, true)
+    expect (if bo_leaves { club.bo } else { club.ann }).delete("/me").status() == 204
+    close_and_draw(club.olga, open_season(club.olga))
+    if bo_leaves {
+      expect club.list(club.ann).json_at("no_longer_stored") == lines
+    } else {
+      expect club.advice_at(club.bo) == advice
+    }
   })
 }

@@ -1,9 +1,11 @@
-// What has arrived of one owner's copies in one season. The draw never changes, so this is stored
-// beside it. Each copy is recorded here alone, so its owner and its host are told the same.
+// What has arrived of one owner's copies in one season, and which of their old copies may go. The
+// draw never changes, so this is stored beside it. Each copy is recorded here alone, so its owner
+// and its host are told the same.
+import server/members { Members }
 import server/store
-import ./declaration { BackupSize }
+import ./declaration { BackupSize, Declaration }
 import ./label
-import ./placement { Placements }
+import ./placement { Listing, PlacedBackup, Placements }
 
 // One of an owner's copies. It goes by the host's account, since a namesake starts afresh.
 pub data CopyId { host_id: Text, backup_key: Text }
@@ -15,6 +17,8 @@ pub fn CopyId.new(host_id: Str, backup: Str) -> CopyId {
 pub type Handover {
   // The drawn copies that are stored, each with its backup's size when it was last confirmed.
   pub readonly stored: Map<CopyId, BackupSize> = Map(),
+  // The old copies that may be deleted, for any reason but that their owner or host has left.
+  pub readonly released: Set<CopyId> = Set(),
 }
 
 pub Handover is store.Row
@@ -26,18 +30,56 @@ spec fn is_drawn(id: CopyId, own: Placements) -> Bool {
   any placed in own.backups { has_copy(placed, id) }
 }
 
-spec fn has_copy(placed: placement.PlacedBackup, id: CopyId) -> Bool {
+spec fn has_copy(placed: PlacedBackup, id: CopyId) -> Bool {
   label.key(placed.backup.name) == id.backup_key
     and any replica in placed.replicas { replica.host.id == id.host_id }
 }
 
+spec fn has_ended(id: CopyId, own: Placements) -> Bool {
+  any each in own.no_longer_stored {
+    each.buddy.id == id.host_id and label.key(each.backup) == id.backup_key
+  }
+}
+
+// Whether the copy has ended, and its backup is declared and has every copy that its owner wants
+// stored with a current member.
+spec fn is_replaced(
+  id: CopyId,
+  own: Placements,
+  stored: Map<CopyId, BackupSize>,
+  club: Members,
+) -> Bool {
+  has_ended(id, own) and any placed in own.backups {
+    label.key(placed.backup.name) == id.backup_key
+      and placed.backup.copies <= placed.replicas.count(replica => {
+        club.get(replica.host.id) is not none
+          and stored.has(CopyId { host_id: replica.host.id, backup_key: id.backup_key })
+      })
+  }
+}
+
+spec fn is_avoided_by(
+  member_id: Text,
+  other_id: Text,
+  declarations: Map<Text, Declaration>,
+) -> Bool {
+  declarations.get(other_id) is some(other) and any person in other.avoid { person.id == member_id }
+}
+
 // Returns none if the owner's list, `own`, has no such drawn copy.
-pub fn Handover.confirmed(self, id: CopyId, own: Placements) -> Handover? {
+pub fn Handover.confirmed(self, id: CopyId, own: Placements, club: Members) -> Handover? {
   claim (result is not none) == is_drawn(id, own)
   claim if result is some(next) {
     (any placed in own.backups {
       has_copy(placed, id) and next.stored.get(id) == placed.backup.size_gb
     }) and every other: CopyId { other == id or next.stored.get(other) == @stored.get(other) }
+  }
+
+  claim if result is some(next) {
+    every other: CopyId {
+      next.released.has(other)
+        == (@released.has(other) or is_replaced(other, own, next.stored, club))
+    }
   }
 
   placed = try own.backups.first_where(placed => {
@@ -47,24 +89,84 @@ pub fn Handover.confirmed(self, id: CopyId, own: Placements) -> Handover? {
 
   var next = copy self
   next.stored[id] = placed.backup.size_gb
+  next.released.extend(replaced_copies(own, next.stored, club))
   next
 }
 
-pub fn Handover.report_gone(edit self, id: CopyId) {
-  claim not @stored.has(id)
+fn replaced_copies(
+  own: Placements,
+  stored: Map<CopyId, BackupSize>,
+  club: Members,
+) -> List<CopyId> {
+  claim every id: CopyId { result.has(id) == is_replaced(id, own, stored, club) }
+
+  complete = own.backups.filter(placed => is_complete(placed, stored, club))
+  keys = complete.map(placed => label.key(placed.backup.name))
+  ended_copies(own).filter(id => keys.has(id.backup_key))
+}
+
+fn is_complete(placed: PlacedBackup, stored: Map<CopyId, BackupSize>, club: Members) -> Bool {
+  backup_key = label.key(placed.backup.name)
+  placed.backup.copies <= placed.replicas.count(replica => {
+    club.get(replica.host.id) is not none
+      and stored.has(CopyId { host_id: replica.host.id, backup_key })
+  })
+}
+
+fn ended_copies(own: Placements) -> List<CopyId> {
+  claim every id: CopyId { result.has(id) == has_ended(id, own) }
+
+  own.no_longer_stored.map(each => CopyId(each.buddy.id, each.backup))
+}
+
+pub fn Handover.report_gone(edit self, id: CopyId, listing: Listing) {
+  claim if listing is :drawn { not @stored.has(id) }
   claim every other: CopyId {
     other == id or @stored.get(other) == (old @stored).get(other)
   }
 
-  _ = @stored.swap_remove(id)
+  claim every other: CopyId {
+    @released.has(other) == ((old @released).has(other) or (other == id and listing is :ended))
+  }
+
+  match listing {
+    :drawn => _ = @stored.swap_remove(id)
+    :ended => @released.add(id)
+  }
 }
 
-// How the next season starts, if `own` is the owner's list in it.
-pub fn Handover.carried_into(self, own: Placements) -> Handover {
+// How the next season starts, which has these declarations, and `own` as the owner's list.
+pub fn Handover.carried_into(
+  self,
+  owner_id: Text,
+  own: Placements,
+  declarations: Map<Text, Declaration>,
+  club: Members,
+) -> Handover {
   claim every id: CopyId {
     result.stored.get(id) == if is_drawn(id, own) { @stored.get(id) } else { none }
   }
 
+  claim every id: CopyId {
+    is_unwanted = is_avoided_by(owner_id, id.host_id, declarations)
+      or is_avoided_by(id.host_id, owner_id, declarations)
+    result.released.has(id)
+      == (is_replaced(id, own, result.stored, club) or (has_ended(id, own) and is_unwanted))
+  }
+
   drawn = Set.of(own.stored().map(each => CopyId(each.buddy.id, each.backup)))
-  Handover { stored: @stored.filter((id, _) => drawn.has(id)) }
+  stored = @stored.filter((id, _) => drawn.has(id))
+  unwanted = ended_copies(own).filter(id => {
+    avoids(declarations, owner_id, id.host_id) or avoids(declarations, id.host_id, owner_id)
+  })
+
+  released = Set.of(replaced_copies(own, stored, club) + unwanted)
+  Handover { stored, released }
 }
+
+fn avoids(declarations: Map<Text, Declaration>, member_id: Str, other_id: Str) -> Bool {
+  declarations.get(member_id) is some(own) and own.avoid.any(person => person.id == other_id)
+}
+
+// What's kept of an owner who has left. Their hosts' lists in earlier seasons still need it.
+pub fn Handover.advice_only(self) -> Handover { Handover { released: @released } }

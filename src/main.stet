@@ -25,6 +25,7 @@ claim never uses private_rows.read_as except [
   access.read_own,
   access.confirm,
   access.report_gone,
+  access.forget_confirmations,
   access.guest_copy,
   access.sealed_draw,
   access.carry_handovers_over,

@@ -280,7 +280,7 @@ test "Ann's hosts can't tell which of her backups matters more to her" with scen
     close_and_draw(olga, next)
 
     hosted = `[{"member":"ann","backup":"diary","size_gb":100,"state":"pending"},{"member":"ann","backup":"photos","size_gb":100,"state":"pending"}]`
-    lines = `[{"member":"ann","backup":"diary","size_gb":100},{"member":"ann","backup":"photos","size_gb":100}]`
+    lines = `[{"member":"ann","backup":"diary","size_gb":100,"advice":"keep"},{"member":"ann","backup":"photos","size_gb":100,"advice":"keep"}]`
     expect bo.get("{path}/placements").json_at("hosting") == hosted
     expect bo.get("{next}/placements").json_at("no_longer_hosting") == lines
   })
@@ -390,7 +390,8 @@ test "when a member leaves, what they hosted is short and what they stored is re
 
     list = ann.get("{path}/placements")
     expect list.json_at("backups.0.short_because") == `["host_left"]`
-    expect list.json_at("no_longer_hosting") == `[{"member":"bo","backup":"photos","size_gb":100}]`
+    expect list.json_at("no_longer_hosting")
+      == `[{"member":"bo","backup":"photos","size_gb":100,"advice":"delete"}]`
     expect list.int_at("hosting_gb") == 100
 
     // This draw would wait forever if Bo's rows weren't deleted.
@@ -665,10 +666,11 @@ fn set_up_customer(name: Str) -> Customer {
 test "each route keeps members apart" with scenarios {
   set_time_limit(5m)
 
-  // Seasons belong to the whole club.
+  // Seasons belong to the whole club, and a departure is saved with the id of one.
   access_test.run(with_open_season, set_up_customer, [
     :shared_input("/seasons/:id/*", "id"),
     :shared_reply("GET /seasons"),
+    :shared_table("departures"),
   ])
 }
 

@@ -17,10 +17,6 @@ pub data PlacedBackup {
 // A copy as one side sees it. `buddy` is the other side.
 pub data Arrangement { buddy: Person, backup: Label, size_gb: BackupSize }
 
-pub fn Arrangement.is_about(self, buddy_id: Str, backup_key: Str) -> Bool {
-  @buddy.id == buddy_id and label.key(@backup) == backup_key
-}
-
 pub data Placements {
   home: Site? = none,  // This is none for a member who sat the season out.
   backups: List<PlacedBackup> = [],
@@ -28,6 +24,25 @@ pub data Placements {
   // Last season's copies that have ended, as an owner and as a host.
   no_longer_stored: List<Arrangement> = [],
   no_longer_hosting: List<Arrangement> = [],
+  // This is false if those ended before the server gave advice on them.
+  has_advice: Bool = false,
+}
+
+// Whether a copy is part of this season's draw, or has ended.
+pub type Listing = drawn | ended
+
+pub fn Placements.listing_as_owner(self, host_id: Str, backup_key: Str) -> Listing? {
+  if mentions(@stored(), host_id, backup_key) { return :drawn }
+  if mentions(@no_longer_stored, host_id, backup_key) { :ended } else { none }
+}
+
+pub fn Placements.listing_as_host(self, owner_id: Str, backup_key: Str) -> Listing? {
+  if mentions(@hosting, owner_id, backup_key) { return :drawn }
+  if mentions(@no_longer_hosting, owner_id, backup_key) { :ended } else { none }
+}
+
+fn mentions(lines: [Arrangement], buddy_id: Str, backup_key: Str) -> Bool {
+  lines.any(each => each.buddy.id == buddy_id and label.key(each.backup) == backup_key)
 }
 
 // The member's copies at other houses.

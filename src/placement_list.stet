@@ -4,29 +4,49 @@ import ./placement { Arrangement, Placements }
 import ./progress { CopyState, Progress }
 import ./report { BackupStatus }
 
-pub data ArrangementView { member: Text, backup: Text, size_gb: Int }
-pub ArrangementView is Ordered
+pub type Advice = keep | delete
 
 pub data HostedLine { member: Text, backup: Text, size_gb: Int, state: CopyState }
+pub data OldLine { member: Text, backup: Text, size_gb: Int, advice: Advice? }
 
 pub data PlacementList {
   backups: List<BackupStatus>,
-  no_longer_stored: List<ArrangementView>,
+  no_longer_stored: List<OldLine>,
   hosting: List<HostedLine>,
   hosting_gb: Int,
-  no_longer_hosting: List<ArrangementView>,
+  no_longer_hosting: List<OldLine>,
 }
 
 pub PlacementList is Json
 
-// Which lines of a member's list have been marked since the draw.
-pub data Marks { arrived: Set<Arrangement> }
+// Which of a member's hosted copies are stored, and which of the copies that the draw ended may go.
+pub data Marks {
+  arrived: Set<Arrangement>,
+  released_as_owner: Set<Arrangement>,
+  released_as_host: Set<Arrangement>,
+}
 
-// Whether `shown` has a line for each of these copies, in any order, and no other.
-spec fn tells_lines(shown: [ArrangementView], copies: [Arrangement]) -> Bool {
-  is_permutation(shown, copies.map(each => {
-    ArrangementView { member: each.buddy.name, backup: each.backup, size_gb: each.size_gb }
-  }))
+spec fn line_about(each: Arrangement, advice: Advice?) -> OldLine {
+  OldLine { member: each.buddy.name, backup: each.backup, size_gb: each.size_gb, advice }
+}
+
+// Whether `shown` has a line for each of these old copies, in any order, and no other. Those that
+// the draw `ended` are to be kept until they're released, and the `expired` are to be deleted.
+spec fn tells_old(
+  shown: [OldLine],
+  ended: [Arrangement],
+  released: Set<Arrangement>,
+  has_advice: Bool,
+  expired: [Arrangement],
+) -> Bool {
+  advised = ended.map(each => {
+    line_about(
+      each,
+      if not has_advice { none } else if released.has(each) { :delete } else { :keep },
+    )
+  })
+
+  is_permutation(shown, advised + expired.map(each => line_about(each, :delete)))
 }
 
 spec fn tells_hosted(
@@ -51,10 +71,13 @@ spec fn tells_hosting(
   marks: Marks,
 ) -> Bool {
   kept = own.hosting.filter(hosted => not progress.departed.has(hosted.buddy.id))
-  released = own.hosting.filter(hosted => progress.departed.has(hosted.buddy.id))
+  abandoned = own.hosting.filter(hosted => progress.departed.has(hosted.buddy.id))
   tells_hosted(list.hosting, kept, marks.arrived)
     and list.hosting_gb == kept.sum(hosted => hosted.size_gb)
-    and tells_lines(list.no_longer_hosting, own.no_longer_hosting + released)
+    and tells_old(
+      list.no_longer_hosting, own.no_longer_hosting, marks.released_as_host, own.has_advice,
+      abandoned,
+    )
 }
 
 pub spec fn is_true_to(
@@ -64,7 +87,13 @@ pub spec fn is_true_to(
   marks: Marks,
 ) -> Bool {
   report.tells_backups(list.backups, own.backups, progress)
-    and tells_lines(list.no_longer_stored, own.no_longer_stored)
+    and tells_old(
+      list.no_longer_stored,
+      own.no_longer_stored,
+      marks.released_as_owner,
+      own.has_advice,
+      [],
+    )
     and tells_hosting(list, own, progress, marks)
 }
 
@@ -73,17 +102,19 @@ pub fn PlacementList.new(own: Placements, progress: Progress, marks: Marks) -> P
 
   // The draw's order would give away an owner's priorities, or which host is faster or roomier.
   claim result.hosting.is_sorted_by(line => (line.member[..], line.backup[..]))
-    and result.no_longer_hosting.is_sorted()
-    and result.no_longer_stored.is_sorted()
+    and result.no_longer_hosting.is_sorted_by(line => (line.member[..], line.backup[..]))
+    and result.no_longer_stored.is_sorted_by(line => (line.member[..], line.backup[..]))
 
   hosting = own.hosting.filter(hosted => not progress.departed.has(hosted.buddy.id))
   abandoned = own.hosting.filter(hosted => progress.departed.has(hosted.buddy.id))
   PlacementList {
     backups: report.statuses(own.backups, progress),
-    no_longer_stored: lines(own.no_longer_stored),
+    no_longer_stored: old_lines(own.no_longer_stored, marks.released_as_owner, own.has_advice, []),
     hosting: hosted_lines(hosting, marks.arrived),
     hosting_gb: hosting.sum(hosted => hosted.size_gb),
-    no_longer_hosting: lines(own.no_longer_hosting + abandoned),
+    no_longer_hosting: old_lines(
+      own.no_longer_hosting, marks.released_as_host, own.has_advice, abandoned,
+    ),
   }
 }
 
@@ -101,13 +132,25 @@ fn hosted_lines(copies: [Arrangement], arrived: Set<Arrangement>) -> List<Hosted
     .sorted_by(line => (line.member[..], line.backup[..]))
 }
 
-fn lines(copies: [Arrangement]) -> List<ArrangementView> {
-  claim tells_lines(result, copies) and result.is_sorted()
+fn old_lines(
+  ended: [Arrangement],
+  released: Set<Arrangement>,
+  has_advice: Bool,
+  expired: [Arrangement],
+) -> List<OldLine> {
+  claim tells_old(result, ended, released, has_advice, expired)
+  claim result.is_sorted_by(line => (line.member[..], line.backup[..]))
 
-  copies.map(view).sorted()
+  advised = ended.map(each => {
+    advice: Advice = if released.has(each) { :delete } else { :keep }
+    old_line(each, if has_advice { advice } else { none })
+  })
+
+  lines = advised + expired.map(each => old_line(each, :delete))
+  lines.sorted_by(line => (line.member[..], line.backup[..]))
 }
 
-fn view(arrangement: Arrangement) -> ArrangementView {
+fn old_line(arrangement: Arrangement, advice: Advice?) -> OldLine {
   Arrangement { buddy, backup, size_gb } = arrangement
-  ArrangementView { member: buddy.name, backup, size_gb }
+  OldLine { member: buddy.name, backup, size_gb, advice }
 }

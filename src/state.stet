@@ -1,5 +1,6 @@
 // The stored data, and the rules that every change to it has to pass.
 import error
+import server/members { Members }
 import server/private_rows { Private }
 import server/saved_state { Tx }
 import server/store
@@ -36,8 +37,10 @@ pub type State {
   // The key of these three is the season's id and the member's.
   pub declarations: store.Table<(Text, Text), Private<Declaration>> = store.Table(),
   pub placements: store.Table<(Text, Text), Private<Placements>> = store.Table(),
-  // A member who has no row here has nothing stored.
+  // A member who has no row here has nothing stored or released.
   pub handovers: store.Table<(Text, Text), Private<Handover>> = store.Table(),
+  // For each member who has left, the id of the latest drawn season at the time.
+  pub departures: store.Table<Text, Text> = store.Table(),
 }
 
 pub State is store.Tables
@@ -72,6 +75,16 @@ pub fn State.latest_drawn(self) -> Text? {
   if @seasons.get(last)?.status == :drawn { last } else { @season_before(last) }
 }
 
+// Whether the member left the club before this season was over. Someone who leaves later doesn't
+// change its advice.
+pub fn State.has_left_by(self, season_id: Str, member_id: Str, club: Members) -> Bool {
+  claim if club.get(member_id) is not none { not result }
+
+  if club.get(member_id) is not none { return false }
+  left_in = @departures.get(member_id) else return true
+  left_in <= season_id
+}
+
 pub fn State.season_before(self, id: Str) -> Text? {
   // It's the latest of the earlier seasons, if there are any.
   claim if result is some(found) { @seasons.row(found) is not none and found < id }
@@ -93,7 +106,7 @@ pub fn State.remove_member(edit self, edit tx: Tx, _member_id: Str) {
   require is_leaving(tx, tx.user_id)
 
   // A new table won't compile until it's listed here.
-  State { seasons: _, declarations: _, placements: _, handovers: _ } = self
+  State { seasons: _, declarations: _, placements: _, handovers: _, departures: _ } = self
   for season_id in @seasons.all().keys() {
     invariant every key: (Text, Text) {
       @declarations.row(key) == (old @declarations).row(key)
@@ -107,7 +120,7 @@ pub fn State.remove_member(edit self, edit tx: Tx, _member_id: Str) {
 
     @declarations.remove((season_id, tx.user_id))
     @placements.remove((season_id, tx.user_id))
-    @handovers.remove((season_id, tx.user_id))
+    access.forget_confirmations(edit self, tx, season_id)
   }
 }
 
@@ -118,7 +131,7 @@ pub State is saved_state.Stored {
   // Each rule is checked at every change, and a `keeps_rule` is also proved of every route and job.
   fn rules(before: State, after: State, edit tx: Tx) {
     // A new table won't compile until it's listed here.
-    State { seasons: _, declarations: _, placements: _, handovers: _ } = after
+    State { seasons: _, declarations: _, placements: _, handovers: _, departures: _ } = after
 
     may_set_terms = has_same_terms(before, after) or tx.role >= organizer_role
     kept_terms = tx.keeps_rule("only an organizer sets a season's terms", may_set_terms)

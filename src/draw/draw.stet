@@ -203,6 +203,7 @@ fn add_endings(edit outcome: Map<Text, Placements>, previous: Map<Text, Placemen
     edit now = outcome.get_or_insert(member_id, Placements {})
     now.no_longer_stored = ended(before.stored(), now.stored())
     now.no_longer_hosting = ended(before.hosting, now.hosting)
+    now.has_advice = true
   }
 }
 

@@ -51,7 +51,8 @@ test "a copy moves when its host sits out, shrinks or avoids its owner" {
 }
 
 test "an owner who sits out is told that their copies have ended" {
-  expect run([], first_season())["ann"] == Placements { no_longer_stored: [photos_with("bo")] }
+  expect run([], first_season())["ann"]
+    == Placements { no_longer_stored: [photos_with("bo")], has_advice: true }
 }
 
 test "a member who goes on sitting out gets no more lists" {

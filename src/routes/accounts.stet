@@ -62,14 +62,14 @@ fn log_out(caller: SignedIn<Text>, request: Request) -> Response {
 fn leave(caller: SignedIn<Text>, request: Request) -> Response {
   password = account.password_if_sent(request)
   members.confirm_caller(request, caller, password, database, grace: 600s)
-  database.write(request, caller, (_, tx) => {
-    remove_leaver(edit tx)
+  database.write(request, caller, (state, tx) => {
+    remove_leaver(edit state, edit tx)
     http.empty(204)
   })
 }
 
 // The check is in the same change as the removal, since two organizers may leave at once.
-fn remove_leaver(edit tx: Tx) {
+fn remove_leaver(edit state: State, edit tx: Tx) {
   is_last_organizer = tx.role >= organizer_role
     and not tx.members.list().items
       .any(other => other.id != tx.user_id and other.role >= organizer_role)
@@ -78,4 +78,5 @@ fn remove_leaver(edit tx: Tx) {
   }
 
   members.remove_account(edit tx, tx.user_id, members.as_self(), database)
+  if state.latest_drawn() is some(season_id) { state.departures.put(tx.user_id, season_id) }
 }

@@ -5,6 +5,7 @@ import server/http { SignedIn }
 import server/members { Members }
 import server/verbs { Verbs }
 import /src/access
+import /src/handover { CopyId }
 import /src/placement { Placements }
 import /src/placement_list { Marks, PlacementList }
 import /src/progress { Progress }
@@ -41,7 +42,7 @@ pub fn list_for(
         result,
         own,
         progress_of(state, club, caller, season_id, own),
-        marks_on(state, caller, season_id, own),
+        marks_on(state, club, caller, season_id, own),
       )
   } else {
     fails
@@ -51,7 +52,7 @@ pub fn list_for(
   PlacementList(
     own,
     progress_of(state, club, caller, season_id, own),
-    marks_on(state, caller, season_id, own),
+    marks_on(state, club, caller, season_id, own),
   )
 }
 
@@ -96,9 +97,27 @@ fn progress_of(
   }
 }
 
-fn marks_on(state: State, caller: SignedIn<Text>, season_id: Str, own: Placements) -> Marks {
-  arrived = own.hosting.filter(each => access.guest_copy(state, caller, season_id, each).is_stored)
-  Marks { arrived: Set.of(arrived) }
+fn marks_on(
+  state: State,
+  club: Members,
+  caller: SignedIn<Text>,
+  season_id: Str,
+  own: Placements,
+) -> Marks {
+  released = access.own_handover(state, caller, season_id).released
+  Marks {
+    arrived: Set.of(
+      own.hosting.filter(each => access.guest_copy(state, caller, season_id, each).is_stored)
+    ),
+    released_as_owner: Set.of(own.no_longer_stored.filter(each => {
+      released.has(CopyId(each.buddy.id, each.backup))
+        or state.has_left_by(season_id, each.buddy.id, club)
+    })),
+    released_as_host: Set.of(own.no_longer_hosting.filter(each => {
+      access.guest_copy(state, caller, season_id, each).is_released
+        or state.has_left_by(season_id, each.buddy.id, club)
+    })),
+  }
 }
 
 // The ids of the member's hosts and guests who have since left the club.
