@@ -67,7 +67,7 @@ data Report is Json {
 data Pairing { owner: Text, host: Text, backup: Text, size_gb: Int, confirmed_gb: Int? = none }
 
 // A copy that has ended. One side may have left since, and passed their name to a new account.
-data OldCopy { pairing: Pairing, may_go: Bool, has_owner: Bool, has_host: Bool }
+data OldCopy { pairing: Pairing, may_go: Bool, has_owner: Bool, has_host: Bool, is_repeat: Bool }
 
 // Which hosts are `drawn` is the server's choice, and all else in a reply follows from that.
 data Club {
@@ -144,13 +144,22 @@ fn Club.hand_over_at_random(edit self, path: Str, edit rng: Rng) {
 }
 
 fn Club.end_copies(edit self) {
-  ended = @drawn_before.filter(each => find(@drawn, each.owner, each.host, each.backup) is none)
-  @old_copies = ended.map(pairing => OldCopy {
-    pairing,
-    may_go: false,
-    has_owner: pairing.owner != @rejoined,
-    has_host: pairing.host != @rejoined,
+  // A copy whose owner has left was shown to its host as old already.
+  ended = @drawn_before.map(pairing => {
+    is_repeat = not @members.has(pairing.owner) or pairing.owner == @rejoined
+    OldCopy { pairing, may_go: false, has_owner: true, has_host: true, is_repeat }
   })
+
+  repeats = @old_copies
+    .filter(each => not each.is_repeat)
+    .map(each => OldCopy { ..each, may_go: true, is_repeat: true })
+  @old_copies = (ended + repeats).filter(
+    each => find(@drawn, each.pairing.owner, each.pairing.host, each.pairing.backup) is none
+  )
+  for edit each in @old_copies {
+    if each.pairing.owner == @rejoined { each.has_owner = false }
+    if each.pairing.host == @rejoined { each.has_host = false }
+  }
 
   @release_old_copies()
 }
@@ -262,7 +271,10 @@ fn Club.check_replies(self, path: Str) {
   for name, member in @members {
     (list, report) = (member.get("{path}/placements"), member.get("{path}/report"))
     expected = @expected_list(name)
-    if @forms.has(name) or @drawn_before.any(each => each.owner == name or each.host == name) {
+    has_old_copies = expected.no_longer_stored.size + expected.no_longer_hosting.size > 0
+    if @forms.has(name)
+        or has_old_copies
+        or @drawn_before.any(each => each.owner == name or each.host == name) {
       expect json.decode_strict<MemberList>(list.body) == expected
     }
 

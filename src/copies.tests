@@ -358,6 +358,29 @@ test "a backup that outgrows its hosts keeps its old copies, but for one that's 
     expect report_gone(club.cy, club.path, "ann", "photos", "bo").status() == 404
     for _ in 0..2 { club.report_gone(each(club.bo, club.ann), "bo") }
     expect club.old_copies() == ["bo delete", "cy keep"]
+
+    // The next draw lists each once more, unless it goes back to that host.
+    club.bo_gb = 101
+    club.draw_next()
+    expect club.photos() == ["bo pending"] and club.uploads() == [(101, 674)]
+    expect club.old_copies() == ["cy delete"]
+    club.report_gone(club.cy, "cy")
+
+    club.draw_next()
+    expect club.old_copies() == []
+    expect report_gone(club.cy, club.path, "ann", "photos", "cy").status() == 404
+  })
+}
+
+test "a departed owner's copy is old at once, and the next draw lists it for the last time" {
+  with_stored_copies(club => {
+    expect club.ann.delete("/me").status() == 204
+    for season in 1..=3 {
+      expect club.advice_at(club.bo) == if season < 3 { ["delete"] } else { [] }
+      club.path = open_season(club.olga)
+      club.declare(club.bo, form("South", "Fiber", 100))
+      close_and_draw(club.olga, club.path)
+    }
   })
 }
 

@@ -132,6 +132,7 @@ pub fn Handover.report_gone(edit self, id: CopyId, listing: Listing) {
   match listing {
     :drawn => _ = @stored.swap_remove(id)
     :ended => @released.add(id)
+    :expired => {}
   }
 }
 

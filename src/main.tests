@@ -452,7 +452,11 @@ test "the third season starts from the second, and not from the first" with scen
     list = ann.get("{third}/placements")
     expect hosts_of(ann, third) == ["cy"]
     expect list.int_at("backups.0.copies.0.upload_gb") == 0
-    expect list.int_at("no_longer_stored.size") == 0 and list.int_at("no_longer_hosting.size") == 0
+
+    // What the second season ended is listed once more, and the third ends nothing.
+    expect list.json_at("no_longer_stored")
+      == `[{"member":"bo","backup":"photos","size_gb":100,"advice":"delete"}]`
+    expect list.json_at("no_longer_hosting") == "[]"
   })
 }
 

@@ -26,19 +26,24 @@ pub data Placements {
   no_longer_hosting: List<Arrangement> = [],
   // This is false if those ended before the server gave advice on them.
   has_advice: Bool = false,
+  // The copies that were already old on last season's list, which are listed once more.
+  expired_stored: List<Arrangement> = [],
+  expired_hosting: List<Arrangement> = [],
 }
 
-// Whether a copy is part of this season's draw, or has ended.
-pub type Listing = drawn | ended
+// Whether a copy is part of this season's draw, was ended by it, or was old before it.
+pub type Listing = drawn | ended | expired
 
 pub fn Placements.listing_as_owner(self, host_id: Str, backup_key: Str) -> Listing? {
   if mentions(@stored(), host_id, backup_key) { return :drawn }
-  if mentions(@no_longer_stored, host_id, backup_key) { :ended } else { none }
+  if mentions(@no_longer_stored, host_id, backup_key) { return :ended }
+  if mentions(@expired_stored, host_id, backup_key) { :expired } else { none }
 }
 
 pub fn Placements.listing_as_host(self, owner_id: Str, backup_key: Str) -> Listing? {
   if mentions(@hosting, owner_id, backup_key) { return :drawn }
-  if mentions(@no_longer_hosting, owner_id, backup_key) { :ended } else { none }
+  if mentions(@no_longer_hosting, owner_id, backup_key) { return :ended }
+  if mentions(@expired_hosting, owner_id, backup_key) { :expired } else { none }
 }
 
 fn mentions(lines: [Arrangement], buddy_id: Str, backup_key: Str) -> Bool {

@@ -75,8 +75,11 @@ spec fn tells_hosting(
   tells_hosted(list.hosting, kept, marks.arrived)
     and list.hosting_gb == kept.sum(hosted => hosted.size_gb)
     and tells_old(
-      list.no_longer_hosting, own.no_longer_hosting, marks.released_as_host, own.has_advice,
-      abandoned,
+      list.no_longer_hosting,
+      own.no_longer_hosting,
+      marks.released_as_host,
+      own.has_advice,
+      own.expired_hosting + abandoned,
     )
 }
 
@@ -88,11 +91,8 @@ pub spec fn is_true_to(
 ) -> Bool {
   report.tells_backups(list.backups, own.backups, progress)
     and tells_old(
-      list.no_longer_stored,
-      own.no_longer_stored,
-      marks.released_as_owner,
-      own.has_advice,
-      [],
+      list.no_longer_stored, own.no_longer_stored, marks.released_as_owner, own.has_advice,
+      own.expired_stored,
     )
     and tells_hosting(list, own, progress, marks)
 }
@@ -109,11 +109,16 @@ pub fn PlacementList.new(own: Placements, progress: Progress, marks: Marks) -> P
   abandoned = own.hosting.filter(hosted => progress.departed.has(hosted.buddy.id))
   PlacementList {
     backups: report.statuses(own.backups, progress),
-    no_longer_stored: old_lines(own.no_longer_stored, marks.released_as_owner, own.has_advice, []),
+    no_longer_stored: old_lines(
+      own.no_longer_stored, marks.released_as_owner, own.has_advice, own.expired_stored,
+    ),
     hosting: hosted_lines(hosting, marks.arrived),
     hosting_gb: hosting.sum(hosted => hosted.size_gb),
     no_longer_hosting: old_lines(
-      own.no_longer_hosting, marks.released_as_host, own.has_advice, abandoned,
+      own.no_longer_hosting,
+      marks.released_as_host,
+      own.has_advice,
+      own.expired_hosting + abandoned,
     ),
   }
 }

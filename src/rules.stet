@@ -138,10 +138,20 @@ pub spec fn fits_its_member(list: Placements, own: Declaration) -> Bool {
   }
 }
 
-// Whether a host is told of each copy that they may delete, and of none that they have to keep.
-pub spec fn releases_host(list: Placements?, before: Placements) -> Bool {
-  now = list else return before.hosting.size == 0
-  are_endings(now.no_longer_hosting, before.hosting, now.hosting)
+// Whether a host is told of each copy that ends, and once more of each that was already old, but of
+// none that they have to keep. `previous` has last season's lists of all who haven't left.
+pub spec fn releases_host(
+  list: Placements?,
+  before: Placements,
+  previous: Map<Text, Placements>,
+) -> Bool {
+  advised = if before.has_advice { before.no_longer_hosting } else { [] }
+  now = list else return before.hosting.size == 0 and advised.size == 0
+  held = before.hosting.filter(hosted => previous.has(hosted.buddy.id))
+  abandoned = before.hosting.filter(hosted => not previous.has(hosted.buddy.id))
+  now.has_advice
+    and are_endings(now.no_longer_hosting, held, now.hosting)
+    and are_endings(now.expired_hosting, advised + abandoned, now.hosting)
 }
 
 // Whether `ended` has just those of last season's copies that don't go on.

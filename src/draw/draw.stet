@@ -34,7 +34,7 @@ pub fn run(entrants: [Entrant], previous: Map<Text, Placements>) -> Map<Text, Pl
     }
   }
 
-  claim every id, before in previous { rules.releases_host(result.get(id), before) }
+  claim every id, before in previous { rules.releases_host(result.get(id), before, previous) }
 
   positions = positions_by(entrants, entrant => entrant.person.id)
   wishes = wishes_of(entrants, previous)
@@ -191,20 +191,40 @@ fn add_endings(edit outcome: Map<Text, Placements>, previous: Map<Text, Placemen
     has_same_copies(now, (old outcome).get(id) else Placements {})
   }
 
-  claim every id, before in previous { rules.releases_host(outcome.get(id), before) }
+  claim every id, before in previous { rules.releases_host(outcome.get(id), before, previous) }
 
   for member_id, before in previous {
     invariant every id, done in previous {
-      _rest.has(id) or rules.releases_host(outcome.get(id), done)
+      _rest.has(id) or rules.releases_host(outcome.get(id), done, previous)
     }
 
-    had_nothing = before.backups.is_empty() and before.hosting.is_empty()
+    had_nothing = before.backups.is_empty()
+      and before.hosting.is_empty()
+      and advised(before.no_longer_stored, before).is_empty()
+      and advised(before.no_longer_hosting, before).is_empty()
     if had_nothing and not outcome.has(member_id) { continue }
     edit now = outcome.get_or_insert(member_id, Placements {})
-    now.no_longer_stored = ended(before.stored(), now.stored())
-    now.no_longer_hosting = ended(before.hosting, now.hosting)
-    now.has_advice = true
+    list_old_copies(edit now, before, previous)
   }
+}
+
+fn list_old_copies(edit now: Placements, before: Placements, previous: Map<Text, Placements>) {
+  claim has_same_copies(now, old now) and rules.releases_host(now, before, previous)
+
+  // An owner who has left has no list, and their copies were shown as old from then on.
+  held = before.hosting.filter(hosted => previous.has(hosted.buddy.id))
+  abandoned = before.hosting.filter(hosted => not previous.has(hosted.buddy.id))
+  stored = now.stored()
+  now.no_longer_stored = ended(before.stored(), stored)
+  now.no_longer_hosting = ended(held, now.hosting)
+  now.has_advice = true
+  now.expired_stored = ended(advised(before.no_longer_stored, before), stored)
+  now.expired_hosting = ended(advised(before.no_longer_hosting, before) + abandoned, now.hosting)
+}
+
+// Copies that ended before there was advice aren't listed again.
+fn advised(ended_copies: [Arrangement], list: Placements) -> List<Arrangement> {
+  if list.has_advice { copy ended_copies } else { [] }
 }
 
 fn ended(before: [Arrangement], now: [Arrangement]) -> List<Arrangement> {

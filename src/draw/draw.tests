@@ -55,6 +55,16 @@ test "an owner who sits out is told that their copies have ended" {
     == Placements { no_longer_stored: [photos_with("bo")], has_advice: true }
 }
 
-test "a member who goes on sitting out gets no more lists" {
-  expect run([], run([], first_season())).is_empty()
+test "a member who goes on sitting out gets one more list, and then no more" {
+  third = run([], run([], first_season()))
+  expect third["ann"] == Placements { expired_stored: [photos_with("bo")], has_advice: true }
+  expect third["bo"] == Placements { expired_hosting: [photos_with("ann")], has_advice: true }
+  expect run([], third).is_empty()
+}
+
+test "copies that ended before there was advice aren't listed again" {
+  var second = run([], first_season())
+  for name in ["ann", "bo"] { second[name].has_advice = false }
+  expect run([], second).is_empty()
+  expect run([entrant("bo")], second)["bo"].expired_hosting == []
 }
