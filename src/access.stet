@@ -106,8 +106,20 @@ fn search_own_list<R: Owned>(
 }
 
 fn handover_of(state: State, season_id: Str, owner_id: Str) -> Handover {
-  stored = state.handovers.get((season_id, owner_id)) else return Handover()
-  unseal(stored)
+  open_handover(state.handovers.get((season_id, owner_id)))
+}
+
+fn open_handover(stored: Private<Handover>?) -> Handover { unseal(stored else return Handover()) }
+
+// Whether this member may make this change to a handover of a season that's already drawn.
+pub fn may_change_handover(
+  user_id: Str,
+  owner_id: Str,
+  was: Private<Handover>?,
+  now: Private<Handover>?,
+) -> Bool {
+  (before, after) = (open_handover(was), open_handover(now))
+  after.keeps_advice_of(before) and (user_id == owner_id or after.only_loses_at(user_id, before))
 }
 
 // Starts a season's handovers from the last season's. Call it in the change that saves the draw,

@@ -171,3 +171,14 @@ fn avoids(declarations: Map<Text, Declaration>, member_id: Str, other_id: Str) -
 
 // What's kept of an owner who has left. Their hosts' lists in earlier seasons still need it.
 pub fn Handover.advice_only(self) -> Handover { Handover { released: @released } }
+
+pub fn Handover.keeps_advice_of(self, earlier: Handover) -> Bool {
+  @released.has_all(earlier.released)
+}
+
+// Whether it differs from `earlier` by no more than that copies at this host are gone.
+pub fn Handover.only_loses_at(self, host_id: Str, earlier: Handover) -> Bool {
+  @stored.all((id, size_gb) => earlier.stored.get(id) == size_gb)
+    and earlier.stored.all((id, _) => @stored.has(id) or id.host_id == host_id)
+    and @released.all(id => earlier.released.has(id) or id.host_id == host_id)
+}

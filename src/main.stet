@@ -20,7 +20,8 @@ import ./routes/seasons
 import ./state { database, organizer_role, store_options }
 
 // A private row is only read for its owner, for the draw, whose results are private too, and for
-// the audit, which only says yes or no. A host is also told of their own copies in a handover.
+// the audit and the store's rules, which only say yes or no. A host may also read and report on
+// their own copies in a guest's handover.
 claim never uses private_rows.read_as except [
   access.read_own,
   access.confirm,
@@ -30,6 +31,7 @@ claim never uses private_rows.read_as except [
   access.sealed_draw,
   access.carry_handovers_over,
   access.passes_audit,
+  access.may_change_handover,
 ]
 
 // Nobody loses their account or their role without the check that an organizer remains.

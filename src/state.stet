@@ -183,6 +183,21 @@ pub State is saved_state.Stored {
     }
 
     tx.guard_rule("a draw passes the audit", draws_pass_audit(before, after))
+
+    tx.guard_rule(
+      "copies are tracked only in the latest drawn season",
+      tracks_only_latest(before, after, tx),
+    )
+    tx.guard_rule(
+      "only a copy's owner confirms it, only they or its host report it gone, and delete is final",
+      handovers_change_rightly(before, after, tx),
+    )
+
+    kept_departures = tx.keeps_rule(
+      "a departure is saved only for the member who leaves",
+      saves_own_departure(before, after, tx),
+    )
+    proved require kept_departures
   }
 }
 
@@ -237,6 +252,28 @@ fn placements_are_final(before: State, after: State, tx: Tx) -> Bool {
 fn draws_pass_audit(before: State, after: State) -> Bool {
   after.seasons.all_changes(before.seasons, (id, _, _) => {
     not is_being_drawn(before, after, id) or access.passes_audit(after, id)
+  })
+}
+
+fn tracks_only_latest(before: State, after: State, tx: Tx) -> Bool {
+  after.handovers.all_changes(before.handovers, ((season_id, owner_id), _, _) => {
+    is_being_drawn(before, after, season_id)
+      or is_leaving(tx, owner_id)
+      or before.latest_drawn() == season_id
+  })
+}
+
+fn handovers_change_rightly(before: State, after: State, tx: Tx) -> Bool {
+  after.handovers.all_changes(before.handovers, ((season_id, owner_id), was, now) => {
+    (now is none or now?.owner == owner_id)
+      and (is_being_drawn(before, after, season_id)
+        or access.may_change_handover(tx.user_id, owner_id, was, now))
+  })
+}
+
+fn saves_own_departure(before: State, after: State, tx: Tx) -> Bool {
+  after.departures.all_changes(before.departures, (member_id, _, now) => {
+    is_leaving(tx, member_id) and now is not none
   })
 }
 

@@ -1,6 +1,8 @@
 // These tests break each rule in `State.rules` on purpose. The routes never do, so nothing else
 // would notice if a rule were weakened or removed.
-import ./declaration { Site }
+import ./declaration { Backup, Person, Site }
+import ./handover { CopyId }
+import ./placement { Listing, PlacedBackup, Replica }
 import ./season { Terms }
 
 const closing_time = Moment.from_seconds(100)
@@ -168,6 +170,92 @@ test "a draw passes the audit" {
     place(edit state, "ann")
     mark_drawn(edit state)
   }) is none
+}
+
+// Ann's handover, once she has confirmed her photos at these hosts.
+fn confirmed_at(hosts: [Text]) -> Handover {
+  replicas = hosts.map(id => Replica { host: Person { id, name: id }, site: home })
+  backup = Backup { name: "photos", size_gb: 1, copies: 5 }
+  own = Placements { backups: [PlacedBackup { backup, replicas, offer_covers_more: true }] }
+  tx = saved_state.fake_tx("ann", Moment.epoch())
+  var confirmed = Handover()
+  for host in hosts {
+    confirmed =
+      confirmed.confirmed(CopyId(host, "photos"), own, tx.members) else panic("it's drawn")
+  }
+
+  confirmed
+}
+
+fn gone_from(take changed: Handover, host: Str, listing: Listing) -> Handover {
+  changed.report_gone(CopyId(host, "photos"), listing)
+  changed
+}
+
+fn track(edit state: State, anns: Handover) {
+  state.handovers.put(("1", "ann"), Private("ann", anns))
+}
+
+// The rule that `user_id` breaks by changing Ann's handover in the latest drawn season, if any.
+fn rule_against(user_id: Str, was: Handover, now: Handover) -> Text? {
+  var before = club(:drawn)
+  track(edit before, was)
+  broken_rule(before, user_id, state => track(edit state, now))
+}
+
+const handover_rule =
+  "only a copy's owner confirms it, only they or its host report it gone, and delete is final"
+
+test "only a copy's owner confirms it" {
+  expect rule_against("ann", Handover(), confirmed_at(["bo"])) is none
+  expect rule_against(each("bo", "olga", ""), Handover(), confirmed_at(["bo"])) == handover_rule
+  expect broken_rule(
+    club(:drawn),
+    "ann",
+    state => state.handovers.put(("1", "ann"), Private("bo", Handover())),
+  ) == handover_rule
+}
+
+test "only a copy's owner or its host reports it gone" {
+  was = confirmed_at(["bo", "cy"])
+  now = gone_from(was, "bo", each(Listing.drawn, Listing.ended))
+  expect rule_against(each("ann", "bo"), was, now) is none
+  expect rule_against(each("cy", "olga", ""), was, now) == handover_rule
+}
+
+test "advice to delete is never taken back" {
+  was = gone_from(Handover(), "bo", :ended)
+  expect rule_against(each("ann", "bo", ""), was, Handover()) == handover_rule
+}
+
+test "copies are tracked only in the latest drawn season" {
+  var over = club(:drawn)
+  track(edit over, confirmed_at(["bo"]))
+  over.seasons.put("2", season_that_is(:drawn))
+  before = each(over, club(:open), club(:drawing))
+  expect broken_rule(before, "bo", state => track(edit state, Handover()))
+    == "copies are tracked only in the latest drawn season"
+}
+
+test "a departure is saved only for the member who leaves" {
+  rule = "a departure is saved only for the member who leaves"
+  expect broken_rule(club(:drawn), "ann", state => state.departures.put("ann", "1")) is none
+  expect broken_rule(
+    club(:drawn),
+    each("bo", "olga", ""),
+    state => state.departures.put("ann", "1"),
+  ) == rule
+}
+
+test "a removed member's confirmations are deleted, and their hosts' advice is kept" {
+  var state = club(:drawn), tx = saved_state.fake_tx("ann", Moment.epoch())
+  track(edit state, confirmed_at(["bo"]))
+  state.remove_member(edit tx, "ann")
+  expect state.handovers.size() == 0
+
+  track(edit state, gone_from(confirmed_at(["bo"]), "cy", :ended))
+  state.remove_member(edit tx, "ann")
+  expect state.handovers.get(("1", "ann")) == Private("ann", gone_from(Handover(), "cy", :ended))
 }
 
 test "a removed member's rows are deleted, and nobody else's are" {

@@ -78,5 +78,6 @@ fn remove_leaver(edit state: State, edit tx: Tx) {
   }
 
   members.remove_account(edit tx, tx.user_id, members.as_self(), database)
+  tx.allow_when_full()
   if state.latest_drawn() is some(season_id) { state.departures.put(tx.user_id, season_id) }
 }
