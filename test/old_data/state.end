@@ -1,0 +1,2 @@
+
+209520660 13993 29 2 4648
