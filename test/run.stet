@@ -26,9 +26,11 @@ data Form is Json {
   backups: List<Backup>,
 }
 
-data Site { region: Text, provider: Text }
-data Placed { size_gb: Int, copies_missing: Int, copies: List<Site> }
+data Site { host: Text, region: Text, provider: Text, state: Text }
+data Placed { name: Text, size_gb: Int, copies_missing: Int, copies: List<Site> }
 data PlacementList is Json { backups: List<Placed>, hosting_gb: Int }
+data Arrival is Json { backup: Text, host: Text }
+data Loss is Json { owner: Text, backup: Text, host: Text }
 
 // The second season renames every backup, which gives the most to save. The third is short of both
 // space and providers, which gives the most to search. The fourth takes the longest to settle.
@@ -161,6 +163,7 @@ fn run_season(organizer: Client, members: [Client], shape: Shape) -> Text {
   }
 
   id = organizer.post_json<Season>("/seasons", json.encode(terms)).id
+  opened_at = Clock.monotonic()
   for at, member in members {
     _ = member.request("/seasons/{id}/declaration", web.Request {
       method: "PUT",
@@ -169,6 +172,7 @@ fn run_season(organizer: Client, members: [Client], shape: Shape) -> Text {
   }
 
   closed_at = Clock.monotonic()
+  Console.print("Declaring took {(closed_at - opened_at) / members.size} each.")
   _ = organizer.request("/seasons/{id}/close", web.Request { method: "POST" })
   while organizer.get_json<Season>("/seasons/{id}").status != "drawn" {
     if Clock.monotonic() - closed_at > 2m { panic("the draw didn't finish") }
@@ -198,6 +202,35 @@ fn check_results(member: Client, id: Str, form: Form, is_roomy: Bool) {
   }
 }
 
+// Each member confirms every copy of their first backup, and then one of its hosts reports it gone.
+fn hand_over(members: [Client], id: Str) {
+  positions = Map.of_pairs(List.filled_by(members.size, at => (long_name("member", at), at)))
+  var confirming = 0s, confirmations = 0
+  for at, member in members {
+    first = member.get_json<PlacementList>("/seasons/{id}/placements").backups.first() else continue
+    lost = first.copies.first() else continue
+    for site in first.copies {
+      asked_at = Clock.monotonic()
+      _ = member.post("/seasons/{id}/confirm", :json(json.encode(Arrival {
+        backup: first.name,
+        host: site.host,
+      })))
+
+      confirming += Clock.monotonic() - asked_at
+      confirmations += 1
+    }
+
+    loss = Loss { owner: long_name("member", at), backup: first.name, host: lost.host }
+    _ = members[positions[lost.host]].post("/seasons/{id}/gone", :json(json.encode(loss)))
+    copies = member.get_json<PlacementList>("/seasons/{id}/placements").backups[0].copies
+    if copies.any(site => (site.state == "pending") != (site.host == lost.host)) {
+      panic("a copy has the wrong state")
+    }
+  }
+
+  Console.print("Confirming took {confirming / confirmations} each.")
+}
+
 fn main() {
   var server = start(), members = List<Client>()
   organizer = sign_in("login", "olga")
@@ -217,6 +250,7 @@ fn main() {
     asked_at = Clock.monotonic()
     for route in ["placements", "report"] { _ = members[0].get("/seasons/{id}/{route}") }
     Console.print("Its longest list and report were read in {Clock.monotonic() - asked_at}.")
+    if shape is :renamed { hand_over(members, id) }
   }
 
   if exec.stop(server, :term, 30s) is not :exited(0) { panic("the server didn't stop cleanly") }
