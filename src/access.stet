@@ -36,6 +36,12 @@ pub fn own_placements(state: State, caller: http.SignedIn<Text>, season_id: Str)
 }
 
 pub fn own_handover(state: State, caller: http.SignedIn<Text>, season_id: Str) -> Handover {
+  claim if state.handovers.row((season_id, caller.id)) is some(row) and row.owner != caller.id {
+    identical(result, Handover())
+  } else {
+    identical(result, handover_in(state, season_id, caller.id))
+  }
+
   stored = state.handovers.get((season_id, caller.id)) else return Handover()
   read_own(caller, stored) else Handover()
 }
@@ -49,6 +55,11 @@ pub fn guest_copy(
   season_id: Str,
   hosted: Arrangement,
 ) -> GuestCopy {
+  claim result.is_stored
+    == handover_in(state, season_id, hosted.buddy.id).stored.has(CopyId(caller.id, hosted.backup))
+  claim result.is_released
+    == handover_in(state, season_id, hosted.buddy.id).released.has(CopyId(caller.id, hosted.backup))
+
   id = CopyId(caller.id, hosted.backup)
   found = state.handovers.read((season_id, hosted.buddy.id), stored => {
     guest = unseal(stored)
@@ -60,6 +71,15 @@ pub fn guest_copy(
 
 // Fails with 404 unless it's one of the caller's own drawn copies.
 pub fn confirm(edit state: State, tx: Tx, season_id: Str, id: CopyId) {
+  claim state.handovers.differs_only_at((old state).handovers, (season_id, tx.user_id))
+  claim if succeeds {
+    contents((old state).placements.row((season_id, tx.user_id))) is some(own)
+      and identical(
+        handover_in(old state, season_id, tx.user_id).confirmed(id, own, tx.members),
+        some(handover_in(state, season_id, tx.user_id)),
+      )
+  }
+
   before = handover_of(state, season_id, tx.user_id)
   after =
     error.found(search_own_list(state, tx, season_id, own => before.confirmed(id, own, tx.members)))
@@ -68,6 +88,9 @@ pub fn confirm(edit state: State, tx: Tx, season_id: Str, id: CopyId) {
 
 // Fails with 404 unless the caller is the copy's owner or its host, and has it on their own list.
 pub fn report_gone(edit state: State, tx: Tx, season_id: Str, owner_id: Str, id: CopyId) {
+  claim state.handovers.differs_only_at((old state).handovers, (season_id, owner_id))
+  claim if succeeds { tx.user_id == owner_id or tx.user_id == id.host_id }
+
   listing = error.found(search_own_list(state, tx, season_id, own => {
     if tx.user_id == owner_id {
       own.listing_as_owner(id.host_id, id.backup_key)
@@ -194,6 +217,11 @@ fn unseal_season<T: store.Row + Copy + Owned>(
 pub spec fn contents<T: Copy + Owned>(stored: Private<T>?) -> T? {
   row = try stored
   row.read(private_rows.read_as(row.owner))
+}
+
+// An owner's handover in one season. Only claims can call this.
+pub spec fn handover_in(state: State, season_id: Str, owner_id: Str) -> Handover {
+  contents(state.handovers.row((season_id, owner_id))) else Handover()
 }
 
 // Whether `opened` has just what these rows hold, by member id.

@@ -50,12 +50,21 @@ spec fn is_replaced(
   club: Members,
 ) -> Bool {
   has_ended(id, own) and any placed in own.backups {
-    label.key(placed.backup.name) == id.backup_key
-      and placed.backup.copies <= placed.replicas.count(replica => {
-        club.get(replica.host.id) is not none
-          and stored.has(CopyId { host_id: replica.host.id, backup_key: id.backup_key })
-      })
+    label.key(placed.backup.name) == id.backup_key and has_all_wanted(placed, stored, club)
   }
+}
+
+spec fn has_all_wanted(
+  placed: PlacedBackup,
+  stored: Map<CopyId, BackupSize>,
+  club: Members,
+) -> Bool {
+  opaque
+  backup_key = label.key(placed.backup.name)
+  placed.backup.copies <= placed.replicas.count(replica => {
+    club.get(replica.host.id) is not none
+      and stored.has(CopyId { host_id: replica.host.id, backup_key })
+  })
 }
 
 spec fn is_avoided_by(
@@ -106,11 +115,26 @@ fn replaced_copies(
 }
 
 fn is_complete(placed: PlacedBackup, stored: Map<CopyId, BackupSize>, club: Members) -> Bool {
+  claim result == has_all_wanted(placed, stored, club)
+
   backup_key = label.key(placed.backup.name)
   placed.backup.copies <= placed.replicas.count(replica => {
     club.get(replica.host.id) is not none
       and stored.has(CopyId { host_id: replica.host.id, backup_key })
   })
+}
+
+fn drawn_copies(own: Placements) -> Set<CopyId> {
+  claim every id: CopyId { result.has(id) == is_drawn(id, own) }
+
+  Set.of(own.backups.flat_map(copies_of))
+}
+
+fn copies_of(placed: PlacedBackup) -> List<CopyId> {
+  claim every id: CopyId { result.has(id) == has_copy(placed, id) }
+
+  backup_key = label.key(placed.backup.name)
+  placed.replicas.map(replica => CopyId { host_id: replica.host.id, backup_key })
 }
 
 fn ended_copies(own: Placements) -> List<CopyId> {
@@ -155,7 +179,7 @@ pub fn Handover.carried_into(
       == (is_replaced(id, own, result.stored, club) or (has_ended(id, own) and is_unwanted))
   }
 
-  drawn = Set.of(own.stored().map(each => CopyId(each.buddy.id, each.backup)))
+  drawn = drawn_copies(own)
   stored = @stored.filter((id, _) => drawn.has(id))
   unwanted = ended_copies(own).filter(id => {
     avoids(declarations, owner_id, id.host_id) or avoids(declarations, id.host_id, owner_id)

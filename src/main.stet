@@ -11,6 +11,7 @@ import server/private_rows
 import server/saved_state
 import ./access
 import ./closing
+import ./handover
 import ./privacy
 import ./routes/accounts
 import ./routes/copies
@@ -33,6 +34,11 @@ claim never uses private_rows.read_as except [
   access.passes_audit,
   access.may_change_handover,
 ]
+
+// A handover changes only by a confirmation, a report or a draw, each in its one place.
+claim never uses handover.Handover.confirmed except [access.confirm]
+claim never uses handover.Handover.report_gone except [access.report_gone]
+claim never uses handover.Handover.carried_into except [access.carry_handovers_over]
 
 // Nobody loses their account or their role without the check that an organizer remains.
 claim never uses members.delete_account

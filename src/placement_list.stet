@@ -30,6 +30,10 @@ spec fn line_about(each: Arrangement, advice: Advice?) -> OldLine {
   OldLine { member: each.buddy.name, backup: each.backup, size_gb: each.size_gb, advice }
 }
 
+spec fn due_advice(ended: Arrangement, released: Set<Arrangement>, has_advice: Bool) -> Advice? {
+  if not has_advice { none } else if released.has(ended) { :delete } else { :keep }
+}
+
 // Whether `shown` has a line for each of these old copies, in any order, and no other. Those that
 // the draw `ended` are to be kept until they're released, and the `expired` are to be deleted.
 spec fn tells_old(
@@ -39,13 +43,7 @@ spec fn tells_old(
   has_advice: Bool,
   expired: [Arrangement],
 ) -> Bool {
-  advised = ended.map(each => {
-    line_about(
-      each,
-      if not has_advice { none } else if released.has(each) { :delete } else { :keep },
-    )
-  })
-
+  advised = ended.map(each => line_about(each, due_advice(each, released, has_advice)))
   is_permutation(shown, advised + expired.map(each => line_about(each, :delete)))
 }
 
@@ -147,11 +145,13 @@ fn old_lines(
   claim result.is_sorted_by(line => (line.member[..], line.backup[..]))
 
   advised = ended.map(each => {
-    advice: Advice = if released.has(each) { :delete } else { :keep }
-    old_line(each, if has_advice { advice } else { none })
+    old_line(each, if not has_advice { none } else if released.has(each) { :delete } else { :keep })
   })
 
-  lines = advised + expired.map(each => old_line(each, :delete))
+  prove advised == ended.map(each => line_about(each, due_advice(each, released, has_advice)))
+  deleted = expired.map(each => old_line(each, :delete))
+  prove deleted == expired.map(each => line_about(each, :delete))
+  lines = advised + deleted
   lines.sorted_by(line => (line.member[..], line.backup[..]))
 }
 

@@ -1,10 +1,13 @@
 // Proves that what a member is sent doesn't depend on anyone else's stored declaration or placement
-// list. Nothing calls this code. It says nothing of what the draw puts in the member's own list.
+// list, or on what's recorded of copies that they neither own nor host. Nothing calls this code. It
+// says nothing of what the draw puts in the member's own list, or of when their advice changes.
 import error
 import server/http { SignedIn }
 import server/members { Members }
 import server/private_rows { Private }
+import ./access
 import ./declaration { Declaration }
+import ./handover { CopyId, Handover }
 import ./placement { Placements }
 import ./placement_list { PlacementList }
 import ./report { OutageReport }
@@ -61,4 +64,43 @@ pub fn others_rows_change_no_reply(
   if placed is some(row) { state.placements.put(key, row) } else { state.placements.remove(key) }
   after = reply_to(state, club, caller, get)
   proof_only(identical(before, after))
+}
+
+// Another member's handover may change in any way, but for its copies at the caller's house, and
+// that changes no reply and no refusal.
+pub fn others_copies_change_no_reply(
+  edit state: State,
+  club: Members,
+  caller: SignedIn<Text>,
+  get: Get,
+  key: (Text, Text),
+  changed: Handover,
+) -> ProofOnly<Bool> fails nothing {
+  proved require agree_at(caller.id, access.handover_in(state, key.0, key.1), changed)
+  claim result
+
+  (_, owner_id) = key
+  if owner_id == caller.id { return proof_only(true) }
+
+  before = reply_to(state, club, caller, get)
+  state.handovers.put(key, Private(owner_id, changed))
+  prove identical(
+    access.own_handover(state, caller, get.season_id),
+    access.own_handover(old state, caller, get.season_id),
+  )
+  prove every each: placement.Arrangement {
+    access.guest_copy(state, caller, get.season_id, each)
+      == access.guest_copy(old state, caller, get.season_id, each)
+  }
+
+  after = reply_to(state, club, caller, get)
+  proof_only(identical(before, after))
+}
+
+spec fn agree_at(host_id: Text, one: Handover, other: Handover) -> Bool {
+  every id: CopyId {
+    if id.host_id == host_id {
+      one.stored.has(id) == other.stored.has(id) and one.released.has(id) == other.released.has(id)
+    }
+  }
 }

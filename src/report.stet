@@ -2,8 +2,9 @@
 // leave the club after it, so these take the member's `progress`. A departed host's copies don't
 // count.
 import json { Json }
-import ./declaration { Backup, Site }
+import ./declaration { Site }
 import ./handover { CopyId }
+import ./label
 import ./placement { PlacedBackup, Placements, Replica }
 import ./progress { CopyState, Progress }
 
@@ -40,12 +41,14 @@ spec fn copies_held(placed: PlacedBackup, progress: Progress) -> Int {
   placed.replicas.count(replica => is_held(replica, progress))
 }
 
-spec fn is_stored(replica: Replica, placed: PlacedBackup, progress: Progress) -> Bool {
-  is_held(replica, progress) and progress.stored.has(CopyId(replica.host.id, placed.backup.name))
+spec fn is_stored(replica: Replica, backup_key: Text, progress: Progress) -> Bool {
+  is_held(replica, progress)
+    and progress.stored.has(CopyId { host_id: replica.host.id, backup_key })
 }
 
 spec fn copies_stored(placed: PlacedBackup, progress: Progress) -> Int {
-  placed.replicas.count(replica => is_stored(replica, placed, progress))
+  backup_key = label.key(placed.backup.name)
+  placed.replicas.count(replica => is_stored(replica, backup_key, progress))
 }
 
 // Whether `status` says how many copies the backup lacks, with a reason just if it lacks any.
@@ -75,10 +78,11 @@ spec fn describes(
   placed: PlacedBackup,
   progress: Progress,
 ) -> Bool {
+  opaque
   shown.host == replica.host.name
     and shown.region == replica.site.region
     and shown.provider == replica.site.provider
-    and (shown.state is :stored) == is_stored(replica, placed, progress)
+    and (shown.state is :stored) == is_stored(replica, label.key(placed.backup.name), progress)
     and is_left_to_send(shown.upload_gb, replica, placed, progress)
     and progress.upload_mbps is some(upload_mbps)
     and is_timed_at(shown, upload_mbps)
@@ -106,14 +110,14 @@ spec fn is_timed_at(shown: CopyStatus, upload_mbps: Int) -> Bool {
   (shown.upload_minutes - 1) * per_minute < megabits <= shown.upload_minutes * per_minute
 }
 
-// Whether `status` shows each copy that's still held as it was drawn, and no others.
-spec fn tells_copies(status: BackupStatus, placed: PlacedBackup, progress: Progress) -> Bool {
+// Whether `copies` shows each copy that's still held as it was drawn, and no others.
+spec fn tells_copies(copies: [CopyStatus], placed: PlacedBackup, progress: Progress) -> Bool {
   (every replica in placed.replicas {
     if is_held(replica, progress) {
-      any shown in status.copies { describes(shown, replica, placed, progress) }
+      any shown in copies { describes(shown, replica, placed, progress) }
     }
   })
-    and every shown in status.copies {
+    and every shown in copies {
       any replica in placed.replicas {
         is_held(replica, progress) and describes(shown, replica, placed, progress)
       }
@@ -128,7 +132,7 @@ pub spec fn tells_backups(
   listed.size == backups.size and every at, placed in backups {
     tells_shortage(listed[at], placed, progress)
       and tells_reasons(listed[at], placed, progress)
-      and tells_copies(listed[at], placed, progress)
+      and tells_copies(listed[at].copies, placed, progress)
   }
 }
 
@@ -141,7 +145,7 @@ pub fn statuses(backups: [PlacedBackup], progress: Progress) -> List<BackupStatu
 fn status_of(placed: PlacedBackup, progress: Progress) -> BackupStatus {
   claim tells_shortage(result, placed, progress)
   claim tells_reasons(result, placed, progress)
-  claim tells_copies(result, placed, progress)
+  claim tells_copies(result.copies, placed, progress)
 
   PlacedBackup { backup, replicas, offer_covers_more } = placed
   held = held_replicas(placed, progress)
@@ -160,11 +164,17 @@ fn status_of(placed: PlacedBackup, progress: Progress) -> BackupStatus {
     copies_stored: stored_replicas(placed, progress).size,
     copies_missing: backup.copies - held.size,
     short_because,
-    // The draw's order would tell the owner which host is faster or has more room.
-    copies: held
-      .map(replica => copy_status(replica, backup, progress))
-      .sorted_by(shown => shown.host[..]),
+    copies: copy_statuses(placed, progress),
   }
+}
+
+fn copy_statuses(placed: PlacedBackup, progress: Progress) -> List<CopyStatus> {
+  claim result.size == copies_held(placed, progress) and tells_copies(result, placed, progress)
+
+  // The draw's order would tell the owner which host is faster or has more room.
+  held_replicas(placed, progress)
+    .map(replica => copy_status(replica, placed, progress))
+    .sorted_by(shown => shown.host[..])
 }
 
 fn held_replicas(placed: PlacedBackup, progress: Progress) -> List<Replica> {
@@ -172,11 +182,19 @@ fn held_replicas(placed: PlacedBackup, progress: Progress) -> List<Replica> {
 }
 
 fn stored_replicas(placed: PlacedBackup, progress: Progress) -> List<Replica> {
-  held_replicas(placed, progress)
-    .filter(replica => progress.stored.has(CopyId(replica.host.id, placed.backup.name)))
+  claim result.size == copies_stored(placed, progress)
+
+  backup_key = label.key(placed.backup.name)
+  placed.replicas.filter(replica => {
+    host_id = replica.host.id
+    not progress.departed.has(host_id) and progress.stored.has(CopyId { host_id, backup_key })
+  })
 }
 
-fn copy_status(replica: Replica, backup: Backup, progress: Progress) -> CopyStatus {
+fn copy_status(replica: Replica, placed: PlacedBackup, progress: Progress) -> CopyStatus {
+  claim if is_held(replica, progress) { describes(result, replica, placed, progress) }
+
+  backup = placed.backup
   Replica { host, site } = replica
   confirmed_gb = progress.stored.get(CopyId(host.id, backup.name))
   upload_gb = max(backup.size_gb - (confirmed_gb else 0), 0)
@@ -215,6 +233,37 @@ spec fn is_hit(site: Site, kind: OutageKind, name: Text) -> Bool {
   if kind is :region { site.region == name } else { site.provider == name }
 }
 
+// The stored copies that the outage of this region or provider would leave.
+spec fn stored_outside(
+  placed: PlacedBackup,
+  progress: Progress,
+  kind: OutageKind,
+  name: Text,
+) -> Int {
+  backup_key = label.key(placed.backup.name)
+  placed.replicas.count(
+    replica => is_stored(replica, backup_key, progress) and not is_hit(replica.site, kind, name)
+  )
+}
+
+spec fn tells_left(
+  shown: Survival,
+  placed: PlacedBackup,
+  progress: Progress,
+  kind: OutageKind,
+  name: Text,
+  home_is_down: Bool,
+) -> Bool {
+  opaque
+  shown.name == placed.backup.name
+    and shown.copies_left == placed.replicas.count(replica => {
+      is_held(replica, progress) and not is_hit(replica.site, kind, name)
+    })
+    and shown.survives == (shown.copies_left > 0 or not home_is_down)
+    and shown.stored_left == stored_outside(placed, progress, kind, name)
+    and shown.survives_now == (shown.stored_left > 0 or not home_is_down)
+}
+
 // Whether `outage` says what it would leave of every backup.
 spec fn tells_survival(
   outage: Outage,
@@ -225,16 +274,7 @@ spec fn tells_survival(
   outage.home_is_down == (own.home is some(home) and is_hit(home, kind, outage.name))
     and outage.backups.size == own.backups.size
     and every at, placed in own.backups {
-      Survival { name, copies_left, survives, stored_left, survives_now } = outage.backups[at]
-      name == placed.backup.name
-        and copies_left == placed.replicas.count(replica => {
-          is_held(replica, progress) and not is_hit(replica.site, kind, outage.name)
-        })
-        and survives == (copies_left > 0 or not outage.home_is_down)
-        and stored_left == placed.replicas.count(replica => {
-          is_stored(replica, placed, progress) and not is_hit(replica.site, kind, outage.name)
-        })
-        and survives_now == (stored_left > 0 or not outage.home_is_down)
+      tells_left(outage.backups[at], placed, progress, kind, outage.name, outage.home_is_down)
     }
 }
 
@@ -291,21 +331,29 @@ fn outages(own: Placements, progress: Progress, kind: OutageKind) -> List<Outage
   home = own.home else return []
   names_at_stake(home, own.backups, progress, kind).map(name => {
     home_is_down = kind.of(home) == name
-    backups = own.backups.map(placed => {
-      copies_left = held_replicas(placed, progress).count(replica => kind.of(replica.site) != name)
-      stored_left =
-        stored_replicas(placed, progress).count(replica => kind.of(replica.site) != name)
-      Survival {
-        name: placed.backup.name,
-        copies_left,
-        survives: copies_left > 0 or not home_is_down,
-        stored_left,
-        survives_now: stored_left > 0 or not home_is_down,
-      }
-    })
-
+    backups = own.backups.map(placed => survival(placed, progress, kind, name, home_is_down))
     Outage { name, home_is_down, backups }
   })
+}
+
+fn survival(
+  placed: PlacedBackup,
+  progress: Progress,
+  kind: OutageKind,
+  name: Text,
+  home_is_down: Bool,
+) -> Survival {
+  claim tells_left(result, placed, progress, kind, name, home_is_down)
+
+  copies_left = held_replicas(placed, progress).count(replica => kind.of(replica.site) != name)
+  stored_left = stored_replicas(placed, progress).count(replica => kind.of(replica.site) != name)
+  Survival {
+    name: placed.backup.name,
+    copies_left,
+    survives: copies_left > 0 or not home_is_down,
+    stored_left,
+    survives_now: stored_left > 0 or not home_is_down,
+  }
 }
 
 pub data OutageReport {

@@ -193,11 +193,10 @@ pub State is saved_state.Stored {
       handovers_change_rightly(before, after, tx),
     )
 
-    kept_departures = tx.keeps_rule(
+    tx.guard_rule(
       "a departure is saved only for the member who leaves",
       saves_own_departure(before, after, tx),
     )
-    proved require kept_departures
   }
 }
 

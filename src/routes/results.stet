@@ -6,7 +6,7 @@ import server/members { Members }
 import server/verbs { Verbs }
 import /src/access
 import /src/handover { CopyId }
-import /src/placement { Placements }
+import /src/placement { Arrangement, Placements }
 import /src/placement_list { Marks, PlacementList }
 import /src/progress { Progress }
 import /src/report { OutageReport }
@@ -104,20 +104,52 @@ fn marks_on(
   season_id: Str,
   own: Placements,
 ) -> Marks {
-  released = access.own_handover(state, caller, season_id).released
-  Marks {
-    arrived: Set.of(
-      own.hosting.filter(each => access.guest_copy(state, caller, season_id, each).is_stored)
-    ),
-    released_as_owner: Set.of(own.no_longer_stored.filter(each => {
-      released.has(CopyId(each.buddy.id, each.backup))
-        or state.has_left_by(season_id, each.buddy.id, club)
-    })),
-    released_as_host: Set.of(own.no_longer_hosting.filter(each => {
-      access.guest_copy(state, caller, season_id, each).is_released
-        or state.has_left_by(season_id, each.buddy.id, club)
-    })),
+  claim every each in own.hosting {
+    result.arrived.has(each) == access.handover_in(state, season_id, each.buddy.id).stored
+      .has(CopyId(caller.id, each.backup))
   }
+
+  claim every each in own.no_longer_hosting {
+    released = access.handover_in(state, season_id, each.buddy.id).released
+    result.released_as_host.has(each)
+      == (released.has(CopyId(caller.id, each.backup))
+        or state.has_left_by(season_id, each.buddy.id, club))
+  }
+
+  claim every each in own.no_longer_stored {
+    released = access.own_handover(state, caller, season_id).released
+    result.released_as_owner.has(each)
+      == (released.has(CopyId(each.buddy.id, each.backup))
+        or state.has_left_by(season_id, each.buddy.id, club))
+  }
+
+  // The privacy proof can follow another member's rows through `map`, but not through `filter`.
+  released = access.own_handover(state, caller, season_id).released
+  arrived =
+    own.hosting.map(each => (each, access.guest_copy(state, caller, season_id, each).is_stored))
+  as_owner = own.no_longer_stored.map(each => {
+    has_left = state.has_left_by(season_id, each.buddy.id, club)
+    (each, has_left or released.has(CopyId(each.buddy.id, each.backup)))
+  })
+
+  as_host = own.no_longer_hosting.map(each => {
+    has_left = state.has_left_by(season_id, each.buddy.id, club)
+    (each, has_left or access.guest_copy(state, caller, season_id, each).is_released)
+  })
+
+  Marks {
+    arrived: marked(arrived),
+    released_as_owner: marked(as_owner),
+    released_as_host: marked(as_host),
+  }
+}
+
+fn marked(lines: [(Arrangement, Bool)]) -> Set<Arrangement> {
+  claim every each: Arrangement {
+    result.has(each) == any line in lines { line.0 == each and line.1 }
+  }
+
+  Set.of(lines.filter(line => line.1).map(line => line.0))
 }
 
 // The ids of the member's hosts and guests who have since left the club.
