@@ -2,6 +2,7 @@
 import json
 import tasks
 import server/scenarios { Reply, TestClient, kill, power_loss, start }
+import server/two_worlds
 import ./main
 import ./scenes {
   close_and_draw, confirm, declare, log_in, open_season, report_gone, sign_up, wait_for_draw,
@@ -116,18 +117,27 @@ fn Club.left_now(self, region: Str) -> (Int, Bool) {
 }
 
 // The first season is drawn, and the photos are to go to Bo and Cy.
-fn with_pending_copies(scene: fn(edit Club)) {
-  scenarios.run(main.main, settings: scenes.organizer_settings, () => {
-    var club = Club {
-      path: "",
-      olga: log_in("olga"),
-      ann: sign_up("ann"),
-      bo: sign_up("bo"),
-      cy: sign_up("cy"),
-      di: sign_up("di"),
-    }
+fn Club.new() -> Club {
+  var club = Club {
+    path: "",
+    olga: log_in("olga"),
+    ann: sign_up("ann"),
+    bo: sign_up("bo"),
+    cy: sign_up("cy"),
+    di: sign_up("di"),
+  }
 
-    club.draw_next()
+  club.draw_next()
+  club
+}
+
+fn with_server(scene: fn()) {
+  scenarios.run(main.main, settings: scenes.organizer_settings, scene)
+}
+
+fn with_pending_copies(scene: fn(edit Club)) {
+  with_server(() => {
+    var club = Club()
     scene(edit club)
   })
 }
@@ -452,6 +462,58 @@ test "an earlier season keeps the advice that it last had, whoever leaves afterw
       expect club.list(club.ann).json_at("no_longer_stored") == lines
     } else {
       expect club.advice_at(club.bo) == advice
+    }
+  })
+}
+
+test "an owner and both hosts can speak of one backup at once, and nothing is lost" {
+  with_moved_copy(club => {
+    statuses = simulate(
+      only: [],
+      () => tasks.all(
+        () => confirm(club.ann, club.path, "photos", "di").status(),
+        () => report_gone(club.cy, club.path, "ann", "photos", "cy").status(),
+        () => report_gone(club.bo, club.path, "ann", "photos", "bo").status(),
+      ),
+    )
+
+    expect statuses == (204, 204, 204)
+    expect club.photos() == ["cy pending", "di stored"] and club.old_copies() == ["bo delete"]
+  })
+}
+
+test "a host's name may be in any case, in any alphabet, or look like an email address" {
+  with_pending_copies(club => {
+    (name, typed) = each(("émile", "ÉMILE"), ("ed@example.com", "Ed@Example.com"))
+    club = Club { ..club, di: sign_up(name), bo_gb: 0, di_gb: 100 }
+    club.draw_next()
+    club.confirm(typed)
+    expect club.state_at(club.di) == "stored"
+    club.report_gone(club.di, typed)
+    expect club.state_at(club.di) == "pending"
+  })
+}
+
+test "nobody but Ann and Bo can tell the state of her copy at his house, or its advice" {
+  set_time_limit(120s)
+  is_old = each(false, true)
+  two_worlds.run(with_server, worlds => {
+    var club = Club()
+    if is_old {
+      club = Club { ..club, bo_gb: 0, di_gb: 100 }
+      club.draw_next()
+    }
+
+    outsiders = [club.cy, club.di, club.olga]
+    _ = worlds.secretly(owner: club.ann, outsiders, () => if is_old {
+      report_gone(club.ann, club.path, "ann", "photos", "bo")
+    } else {
+      confirm(club.ann, club.path, "photos", "bo")
+    })
+
+    for outsider in outsiders {
+      _ = confirm(outsider, club.path, "photos", "bo")
+      _ = report_gone(outsider, club.path, "ann", "photos", "bo")
     }
   })
 }
