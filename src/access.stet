@@ -90,6 +90,13 @@ pub fn confirm(edit state: State, tx: Tx, season_id: Str, id: CopyId) {
 pub fn report_gone(edit state: State, tx: Tx, season_id: Str, owner_id: Str, id: CopyId) {
   claim state.handovers.differs_only_at((old state).handovers, (season_id, owner_id))
   claim if succeeds { tx.user_id == owner_id or tx.user_id == id.host_id }
+  claim every other: CopyId {
+    (was, now) =
+      (handover_in(old state, season_id, owner_id), handover_in(state, season_id, owner_id))
+    other == id
+      or (now.stored.get(other) == was.stored.get(other)
+        and now.released.has(other) == was.released.has(other))
+  }
 
   listing = error.found(search_own_list(state, tx, season_id, own => {
     if tx.user_id == owner_id {

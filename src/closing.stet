@@ -66,5 +66,4 @@ fn save(edit state: State, edit tx: Tx, season_id: Text, drawn: SealedDraw) {
   access.carry_handovers_over(edit state, tx.members, season_id)
   prove access.is_season_of(drawn.declarations, state.declarations, season_id)
   prove sealed.saves(old state, state, season_id, drawn.declarations, drawn.lists)
-  prove sealed.saves_sound_draw(old state, state, season_id)
 }

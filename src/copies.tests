@@ -512,6 +512,7 @@ test "nobody but Ann and Bo can tell the state of her copy at his house, or its 
     })
 
     for outsider in outsiders {
+      _ = outsider.delete("{club.path}/declaration")
       _ = confirm(outsider, club.path, "photos", "bo")
       _ = report_gone(outsider, club.path, "ann", "photos", "bo")
     }

@@ -347,6 +347,9 @@ fn survival(
 
   copies_left = held_replicas(placed, progress).count(replica => kind.of(replica.site) != name)
   stored_left = stored_replicas(placed, progress).count(replica => kind.of(replica.site) != name)
+
+  // Without this, the proof needs the longer search.
+  prove stored_left == stored_outside(placed, progress, kind, name)
   Survival {
     name: placed.backup.name,
     copies_left,

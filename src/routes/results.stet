@@ -90,6 +90,12 @@ fn progress_of(
   season_id: Str,
   own: Placements,
 ) -> Progress {
+  claim identical(result.departed, departed_buddies(own, club))
+  claim identical(result.stored, access.own_handover(state, caller, season_id).stored)
+  claim if state.declarations.row((season_id, caller.id)) is some(row) and row.owner == caller.id {
+    result.upload_mbps == access.contents(some(row))?.upload_mbps
+  }
+
   Progress {
     departed: departed_buddies(own, club),
     stored: access.own_handover(state, caller, season_id).stored,
