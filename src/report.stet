@@ -346,10 +346,7 @@ fn survival(
   claim tells_left(result, placed, progress, kind, name, home_is_down)
 
   copies_left = held_replicas(placed, progress).count(replica => kind.of(replica.site) != name)
-  stored_left = stored_replicas(placed, progress).count(replica => kind.of(replica.site) != name)
-
-  // Without this, the proof needs the longer search.
-  prove stored_left == stored_outside(placed, progress, kind, name)
+  stored_left = count_stored_outside(placed, progress, kind, name)
   Survival {
     name: placed.backup.name,
     copies_left,
@@ -357,6 +354,17 @@ fn survival(
     stored_left,
     survives_now: stored_left > 0 or not home_is_down,
   }
+}
+
+fn count_stored_outside(
+  placed: PlacedBackup,
+  progress: Progress,
+  kind: OutageKind,
+  name: Text,
+) -> Int {
+  claim result == stored_outside(placed, progress, kind, name)
+
+  stored_replicas(placed, progress).count(replica => kind.of(replica.site) != name)
 }
 
 pub data OutageReport {
