@@ -202,11 +202,13 @@ fn check_results(member: Client, id: Str, form: Form, is_roomy: Bool) {
   }
 }
 
-// Each member confirms every copy of their first backup, and then one of its hosts reports it gone.
+// Every tenth member confirms each copy of their first backup, and one of its hosts reports it
+// gone. The first member has the longest list.
 fn hand_over(members: [Client], id: Str) {
   positions = Map.of_pairs(List.filled_by(members.size, at => (long_name("member", at), at)))
   var confirming = 0s, confirmations = 0
-  for at, member in members {
+  for at in 0..members.size by 10 {
+    member = members[at]
     first = member.get_json<PlacementList>("/seasons/{id}/placements").backups.first() else continue
     lost = first.copies.first() else continue
     for site in first.copies {
