@@ -1,13 +1,9 @@
 # Notes
 
 ## Open questions
-- **Does an earlier season's advice change when someone leaves?** Taken as no, since it keeps what it
-  last had. A departed member's drawn copies still drop out of every season's lists, as before.
-- **A drawn copy is reported gone, and the next draw ends it. Is it `keep`?** Taken as yes, like any
-  copy that wasn't confirmed, since it may have been sent again. A second report makes it `delete`.
-- **Which season ends a copy whose owner leaves?** Taken as the one that's latest then, since its host's
-  list shows it as old at once. So the next draw lists it for the last time. That goes for owners who
-  left before there was advice, too.
+- **What if the new season doesn't list a renewing member's region or provider?** Taken as no renewal,
+  so they sit out unless they declare. It may be listed under another name, and two copies could then
+  share it, against rule 1. Adding it after the season has opened renews nobody, and nobody is warned.
 
 ## Settled questions
 - The original at home isn't a copy. A host may share the owner's region or provider.
@@ -15,8 +11,8 @@
   accepted.
 - "Offered" means offered, even if nobody uses it. Three copies of 100 GB need an offer of 300 GB.
 - A backup with fewer copies beats an existing arrangement.
-- A declaration doesn't carry over, for now. A member who doesn't declare loses their copies and hosts
-  none, so closing a season before anyone has declared ends them all.
+- A member without a declaration, sent or renewed, loses their copies and hosts none. So closing a
+  season that has no declarations ends them all.
 - Within a round, an owner's offer goes to their backups in the order listed, whether new or existing.
   An existing copy gives way only if the earlier backup really gets a host.
 - The limits of 100 moves and six passes are accepted, since shortages are reported. Within them, a
@@ -33,6 +29,12 @@
 - The join code alone controls the membership, for now. Nobody can be removed or change a password.
   An organizer may leave only while another remains.
 - Old seasons are kept for good.
+- An earlier season's advice doesn't change when someone leaves. Their drawn copies still drop out of
+  every season's lists.
+- A drawn copy that's reported gone, and that the next draw ends, is `keep`, since it may have been
+  sent again. A second report makes it `delete`.
+- A copy whose owner leaves ends in the season that's latest then, so the next draw lists it for the
+  last time. That goes for owners who left before there was advice, too.
 
 ## Rules that must always hold
 1. Two copies of my backup never share a region or a provider.
@@ -56,6 +58,8 @@
     stored copies that I want, unless one of us reports it gone, avoids the other or leaves.
 14. Nobody but a copy's owner and host, not even the organizer, can read its state or advice, or report
     it gone.
+15. My declaration is renewed only if I asked for that, in the season just before.
+16. A renewal never overrides what I send or withdraw.
 
 ## Other rules
 - One server is one club, and a season opens only once the last is drawn.
@@ -67,6 +71,9 @@
 - A member may use 1,000 `idempotency-key`s a day, and then gets 429. Writes without one aren't counted.
 - A declaration that asks for more than it offers is accepted, and its backups come out short.
 - Only a current member can be named in `avoid`. It also covers anyone who takes that name later.
+- A renewal takes the new season's spelling of its region and provider, which may differ in case or in
+  the spaces around it.
+- A renewal keeps every avoided name, even of someone who has left.
 - A backup is known across seasons by its name, ignoring case. A renamed backup is a new one.
 - Every backup has its chance of a first copy before any gets a second. Within a round, a host's
   space goes to existing copies, then to backups in the order that their owners listed them, then to
