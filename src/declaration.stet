@@ -27,10 +27,15 @@ pub data Site { region: Label, provider: Label }
 
 pub data Person { id: Text, name: Text }
 
+// A member may ask for their declaration to be renewed in the next season. The renewed one can't
+// ask in turn, so someone who has vanished isn't given copies forever.
+pub type Renewal = unasked | asked | renewed
+
 pub data Declaration {
   offered_gb: Gigabytes,
   upload_mbps: UploadMbps,
   site: Site,
   avoid: List<Person>,
   backups: Backups,
+  renewal: Renewal = :unasked,
 }

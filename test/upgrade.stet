@@ -65,6 +65,11 @@ fn main() {
   (olga, ann, bo, cy) = (log_in("olga"), log_in("ann"), log_in("bo"), log_in("cy"))
   id = ann.get_json<json.Tree>("/seasons").at("seasons").item(0).at("id").text()
 
+  declared = ann.get_json<json.Tree>("/seasons/{id}/declaration")
+  if declared.at("declaration").at("renew").bool() or declared.at("renewed").bool() {
+    panic("an old declaration has a renewal")
+  }
+
   // That release showed Cy's copy with nothing to upload.
   expect_listed(
     ann,

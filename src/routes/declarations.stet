@@ -26,6 +26,7 @@ data Form is Json {
   provider: Label,
   avoid: AvoidedNames = [],
   backups: Backups,
+  renew: Bool = false,
 }
 
 fn Form.of(declared: Declaration) -> Form {
@@ -36,6 +37,7 @@ fn Form.of(declared: Declaration) -> Form {
     provider: declared.site.provider,
     avoid: declared.avoid.map(person => person.name),
     backups: declared.backups,
+    renew: declared.renewal is :asked,
   }
 }
 
@@ -46,7 +48,14 @@ fn Form.to_declaration(self, terms: Terms, club: Members) -> Declaration {
   }
 
   avoid = @avoid.map(name => person_to_avoid(name, club))
-  Declaration { offered_gb: @offered_gb, upload_mbps: @upload_mbps, site, avoid, backups: @backups }
+  Declaration {
+    offered_gb: @offered_gb,
+    upload_mbps: @upload_mbps,
+    site,
+    avoid,
+    backups: @backups,
+    renewal: if @renew { :asked } else { :unasked },
+  }
 }
 
 fn choose(field: Str, typed: Label, choices: [Label]) -> Label {
@@ -63,12 +72,16 @@ fn person_to_avoid(name: Str, club: Members) -> Person {
 
 // `needed_gb` is the offer that it takes to be allowed every copy. It lets a member see that theirs
 // is too small while they can still change it.
-pub type DeclarationView { declaration: Form, needed_gb: Int }
+pub type DeclarationView { declaration: Form, needed_gb: Int, renewed: Bool }
 DeclarationView is Json
 
 fn view(declared: Declaration) -> DeclarationView {
   needed_gb = declared.backups.sum(backup => backup.size_gb * backup.copies)
-  DeclarationView { declaration: Form.of(declared), needed_gb }
+  DeclarationView {
+    declaration: Form.of(declared),
+    needed_gb,
+    renewed: declared.renewal is :renewed,
+  }
 }
 
 fn show(caller: SignedIn<Text>, id: Str) -> DeclarationView {
