@@ -11,7 +11,9 @@ import ./declaration { Declaration, Person }
 import ./draw/draw { Entrant }
 import ./handover { CopyId, Handover }
 import ./placement { Arrangement, Placements }
+import ./renewal { Spellings }
 import ./sealed { SealedDraw }
+import ./season { Terms }
 import ./state { State }
 
 fn read_own<T: Copy + Owned>(caller: http.SignedIn<Text>, stored: Private<T>) -> T? {
@@ -162,6 +164,29 @@ pub fn carry_handovers_over(edit state: State, club: Members, season_id: Str) {
       handover_of(state, previous_id, owner_id).carried_into(owner_id, own, declarations, club)
     state.handovers.put((season_id, owner_id), Private(owner_id, carried))
   }
+}
+
+// Gives a season the declarations that were asked to be renewed. Call it in the change that opens
+// the season, so that no member can have sent or withdrawn one yet.
+pub fn renew_declarations(edit state: State, season_id: Str, terms: Terms) {
+  previous_id = state.season_before(season_id) else return
+  spellings = Spellings(terms)
+  for member_id, earlier in unseal_season(state.declarations, previous_id) {
+    renewed = renewal.renewed(earlier, spellings) else continue
+    state.declarations.insert((season_id, member_id), Private(member_id, renewed))
+  }
+}
+
+pub fn is_renewal_of(
+  later: Private<Declaration>,
+  earlier: Private<Declaration>,
+  terms: Terms,
+) -> Bool {
+  renewal.is_renewal_of(unseal(later), unseal(earlier), terms)
+}
+
+pub fn is_marked_renewed(stored: Private<Declaration>) -> Bool {
+  unseal(stored).renewal is :renewed
 }
 
 // The draw has to read everyone's rows, so it returns each member's result already sealed for them.

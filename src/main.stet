@@ -20,9 +20,9 @@ import ./routes/results
 import ./routes/seasons
 import ./state { database, organizer_role, store_options }
 
-// A private row is only read for its owner, for the draw, whose results are private too, and for
-// the audit and the store's rules, which only say yes or no. A host may also read and report on
-// their own copies in a guest's handover.
+// A private row is only read for its owner, for the draw and for renewals, whose results are
+// private too, and for the audit and the store's rules, which only say yes or no. A host may also
+// read and report on their own copies in a guest's handover.
 claim never uses private_rows.read_as except [
   access.read_own,
   access.confirm,
@@ -31,6 +31,9 @@ claim never uses private_rows.read_as except [
   access.guest_copy,
   access.sealed_draw,
   access.carry_handovers_over,
+  access.renew_declarations,
+  access.is_renewal_of,
+  access.is_marked_renewed,
   access.passes_audit,
   access.may_change_handover,
 ]

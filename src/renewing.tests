@@ -1,7 +1,7 @@
 // Renews declarations through the real server, on a simulated network, disk and clock.
-import server/scenarios { Reply, TestClient }
+import server/scenarios { Reply, TestClient, day, kill, start, wait }
 import ./main
-import ./scenes { close_and_draw, confirm, declare, log_in, open_season, sign_up }
+import ./scenes { close_and_draw, confirm, declare, log_in, open_season, sign_up, wait_for_draw }
 
 with scenarios
 
@@ -49,6 +49,34 @@ fn Club.photos(self) -> List<Text> {
     held = "backups.0.copies.{at}"
     "{list.text_at("{held}.host")} {list.text_at("{held}.state")} {list.int_at("{held}.upload_gb")}"
   })
+}
+
+fn Club.open_next(edit self) { @path = open_season(@olga) }
+
+fn Club.draw_with_cy(self) {
+  @declare(@cy, room("East", "Phone", 100))
+  close_and_draw(@olga, @path)
+}
+
+// How many copies the photos lack, and why, as JSON.
+fn Club.shortage(self) -> (Int, Text) {
+  list = @list(@ann)
+  (list.int_at("backups.0.copies_missing"), list.json_at("backups.0.short_because"))
+}
+
+const one_lacks_a_host: (Int, Text) = (1, `["no_host_found"]`)
+
+// The photos' old copies, each as its host and its advice.
+fn Club.old_copies(self) -> List<Text> {
+  list = @list(@ann)
+  List.filled_by(list.int_at("no_longer_stored.size"), at => {
+    "{list.text_at("no_longer_stored.{at}.member")} {list.text_at("no_longer_stored.{at}.advice")}"
+  })
+}
+
+fn restart() {
+  kill()
+  start([])
 }
 
 // The first season is drawn, and the photos are stored at Bo and Cy. Ann and Bo asked to be
@@ -104,5 +132,147 @@ test "renew is true or false, and a member can't send renewed" {
     for bad in [`"yes"`, `"true"`, "1", "null", `false,"renewed":true`] {
       expect declare(ann, path, with_renew(anns_form, bad)).status() == 400
     }
+  })
+}
+
+test "a member who asked starts the next season with their declaration, and keeps their copies" {
+  with_club(club => {
+    first = copy club
+    club.open_next()
+    for _ in 0..2 {
+      renewed = club.declaration(club.ann)
+      expect renewed.json_at("declaration") == with_renew(anns_form, "false")
+      expect renewed.int_at("needed_gb") == 200 and flags(renewed) == (false, true)
+      for other in [club.cy, club.olga] { expect club.declaration(other).status() == 404 }
+      restart()
+    }
+
+    club.draw_with_cy()
+    expect club.photos() == ["bo stored 0", "cy stored 0"] and club.old_copies() == []
+    for host in [club.bo, club.cy] { expect club.list(host).json_at("no_longer_hosting") == "[]" }
+    expect club.ann.get("{club.path}/report").status() == 200
+    expect flags(club.declaration(club.ann)) == (false, true)
+    expect flags(first.declaration(club.ann)) == (true, false)
+  })
+}
+
+test "a declaration renews once" {
+  with_club(club => {
+    club.open_next()
+    club.draw_with_cy()
+    club.open_next()
+    for member in [club.ann, club.bo] { expect club.declaration(member).status() == 404 }
+
+    club.draw_with_cy()
+    expect club.ann.get("{club.path}/report").status() == 404
+    expect club.old_copies() == ["bo keep", "cy keep"]
+  })
+}
+
+test "a member may replace a renewed declaration, and ask again" {
+  with_club(club => {
+    club.open_next()
+    expect flags(declare(club.bo, club.path, with_renew(room("South", "Fiber", 0))))
+      == (true, false)
+    club.declare(club.di, room("West", "Sat", 100))
+    club.draw_with_cy()
+    expect club.photos() == ["cy stored 0", "di pending 100"] and club.old_copies() == ["bo keep"]
+
+    club.open_next()
+    renewed = club.declaration(club.bo)
+    expect flags(renewed) == (false, true) and renewed.int_at("declaration.offered_gb") == 0
+    expect club.declaration(club.ann).status() == 404
+  })
+}
+
+test "a renewed declaration that's withdrawn doesn't come back" {
+  with_club(club => {
+    club.open_next()
+    expect club.bo.delete("{club.path}/declaration").status() == 204
+    expect club.declaration(club.bo).status() == 404
+    expect club.olga.patch(club.path, `{"name":"Summer"}`).status() == 200
+    expect club.declaration(club.bo).status() == 404
+    restart()
+    expect club.declaration(club.bo).status() == 404
+
+    club.draw_with_cy()
+    expect club.photos() == ["cy stored 0"] and club.shortage() == one_lacks_a_host
+    expect club.old_copies() == ["bo keep"]
+    club.open_next()
+    expect club.declaration(club.bo).status() == 404
+  })
+}
+
+test "a renewed declaration avoids the same names" {
+  with_club(club => {
+    club.open_next()
+    club.declare(club.ann, with_renew(anns_form.replace("[]", `["di"]`)))
+    club.draw_with_cy()
+
+    // Di may leave before the renewal, and come back after it.
+    rejoins = each(false, true)
+    if rejoins { expect club.di.delete("/me").status() == 204 }
+    club.open_next()
+    if rejoins { club.di = sign_up("DI") }
+    renewed = club.declaration(club.ann)
+    expect flags(renewed) == (false, true) and renewed.json_at("declaration.avoid") == `["di"]`
+    expect club.declaration(club.bo).status() == 404
+
+    club.declare(club.di, room("West", "Sat", 100))
+    club.draw_with_cy()
+    expect club.photos() == ["cy stored 0"] and club.shortage() == one_lacks_a_host
+  })
+}
+
+test "someone who takes a departed member's name doesn't get their renewal" {
+  with_club(club => {
+    expect club.bo.delete("/me").status() == 204
+    club.bo = sign_up("bo")
+    club.open_next()
+    expect flags(club.declaration(club.ann)) == (false, true)
+    expect club.declaration(club.bo).status() == 404
+  })
+}
+
+test "renewed members are drawn in a season that closes by itself" {
+  with_club(club => {
+    club.open_next()
+    wait(day * 7)
+    wait_for_draw(club.olga, club.path)
+    expect club.list(club.bo).int_at("hosting_gb") == 100
+    expect club.photos() == ["bo stored 0"] and club.shortage() == one_lacks_a_host
+    expect club.old_copies() == ["cy keep"]
+  })
+}
+
+fn Club.open_with(edit self, terms: Str) {
+  @path = "/seasons/{@olga.post("/seasons", terms).text_at("id")}"
+}
+
+test "a renewed host shares no region or provider with another, though the season respells it" {
+  with_club(club => {
+    club.open_with(scenes.spring.replace("South", "SOUTH ").replace("Fiber", "fiber"))
+    renewed = club.declaration(club.bo)
+    expect renewed.text_at("declaration.region") == "SOUTH "
+    expect renewed.text_at("declaration.provider") == "fiber"
+
+    club.declare(club.di, each(room("South", "Sat", 100), room("West", "Fiber", 100)))
+    close_and_draw(club.olga, club.path)
+    expect club.photos() == ["bo stored 0"] and club.shortage() == one_lacks_a_host
+  })
+}
+
+test "a declaration isn't renewed if the season no longer lists its region or its provider" {
+  with_club(club => {
+    (was, now, dis_form) = each(
+      ("South", "The South", room("The South", "Sat", 100)),
+      ("Fiber", "Fibre", room("West", "Fibre", 100)),
+    )
+
+    club.open_with(scenes.spring.replace(was, now))
+    expect club.declaration(club.bo).status() == 404
+    club.declare(club.di, dis_form)
+    close_and_draw(club.olga, club.path)
+    expect club.photos() == ["di pending 100"] and club.old_copies() == ["bo keep", "cy keep"]
   })
 }

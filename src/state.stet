@@ -163,6 +163,13 @@ pub State is saved_state.Stored {
       tx.keeps_rule("declarations are fixed at closing", declares_in_time(before, after, tx))
     proved require kept_in_time
 
+    // The two rules above let a season open with declarations, and this one says which.
+    kept_asked = tx.keeps_rule(
+      "a declaration is renewed only as its member asked, when the next season opens",
+      renews_only_as_asked(before, after),
+    )
+    proved require kept_asked
+
     tx.guard_rule(
       "a season has a limited size",
       has_room(before, after),
@@ -223,16 +230,37 @@ fn closes_on_time(before: State, after: State, tx: Tx) -> Bool {
 }
 
 fn changes_only_own(before: State, after: State, tx: Tx) -> Bool {
-  after.declarations.all_changes(before.declarations, ((_, member_id), _, now) => {
-    member_id == tx.user_id and (now is none or now?.owner == member_id)
+  after.declarations.all_changes(before.declarations, ((season_id, member_id), _, now) => {
+    (member_id == tx.user_id or is_being_opened(before, after, season_id))
+      and (now is none or now?.owner == member_id)
   })
 }
 
 fn declares_in_time(before: State, after: State, tx: Tx) -> Bool {
   after.declarations.all_changes(before.declarations, ((season_id, member_id), _, now) => {
     (now is none and is_leaving(tx, member_id))
+      or is_being_opened(before, after, season_id)
       or (before.seasons.get(season_id) is some(current) and current.is_open(tx.now))
   })
+}
+
+fn renews_only_as_asked(before: State, after: State) -> Bool {
+  after.declarations.all_changes(before.declarations, ((season_id, member_id), was, now) => {
+    if is_being_opened(before, after, season_id) {
+      was is none and is_renewal(before, after, season_id, member_id)
+    } else {
+      not (now is some(row) and access.is_marked_renewed(row))
+    }
+  })
+}
+
+// Whether the member's declaration renews the one that they had in the season just before.
+fn is_renewal(before: State, after: State, season_id: Str, member_id: Str) -> Bool {
+  before.season_before(season_id) is some(previous_id)
+    and before.declarations.get((previous_id, member_id)) is some(earlier)
+    and after.declarations.get((season_id, member_id)) is some(later)
+    and after.seasons.get(season_id) is some(opened)
+    and access.is_renewal_of(later, earlier, opened.terms)
 }
 
 fn has_room(before: State, after: State) -> Bool {
@@ -274,6 +302,10 @@ fn saves_own_departure(before: State, after: State, tx: Tx) -> Bool {
   after.departures.all_changes(before.departures, (member_id, _, now) => {
     is_leaving(tx, member_id) and now is not none
   })
+}
+
+fn is_being_opened(before: State, after: State, season_id: Str) -> Bool {
+  before.seasons.get(season_id) is none and after.seasons.get(season_id)?.status == :open
 }
 
 fn is_being_drawn(before: State, after: State, season_id: Str) -> Bool {

@@ -1,6 +1,6 @@
 // These tests break each rule in `State.rules` on purpose. The routes never do, so nothing else
 // would notice if a rule were weakened or removed.
-import ./declaration { Backup, Person, Site }
+import ./declaration { Backup, Person, Renewal, Site }
 import ./handover { CopyId }
 import ./placement { Listing, PlacedBackup, Replica }
 import ./season { Terms }
@@ -89,8 +89,12 @@ test "a season closes only at its closing time, which only an organizer can brin
 
 const home = Site { region: "North", provider: "Cable" }
 
+fn declaration_that_is(renewal: Renewal) -> Declaration {
+  Declaration { offered_gb: 10, upload_mbps: 1, site: home, avoid: [], backups: [], renewal }
+}
+
 fn declaration_of(owner: Str) -> Private<Declaration> {
-  Private(owner, Declaration { offered_gb: 10, upload_mbps: 1, site: home, avoid: [], backups: [] })
+  Private(owner, declaration_that_is(:unasked))
 }
 
 fn declare(edit state: State, member: Str) {
@@ -127,6 +131,74 @@ test "nobody else can remove a declaration" {
     before,
     each("bo", "olga", ""),
     state => state.declarations.remove(("1", "ann")),
+  ) == "a member changes only their own declaration"
+}
+
+const renewal_rule = "a declaration is renewed only as its member asked, when the next season opens"
+
+// The first season is drawn, and Ann declared in it.
+fn club_where_ann(renewal: Renewal) -> State {
+  var state = club(:drawn)
+  state.declarations.put(("1", "ann"), Private("ann", declaration_that_is(renewal)))
+  state
+}
+
+// The rule that Olga breaks by opening the last season, "3", with this declaration, if any.
+fn rule_against_opening(before: State, member: Str, declared: Declaration) -> Text? {
+  broken_rule(before, "olga", state => {
+    state.seasons.put("3", season_that_is(:open))
+    state.declarations.put(("3", member), Private(member, declared))
+  })
+}
+
+test "a declaration is renewed only if its member asked, in the season just before" {
+  renewed = declaration_that_is(:renewed)
+  var asked = club_where_ann(:asked)
+  expect rule_against_opening(asked, "ann", renewed) is none
+  expect rule_against_opening(asked, each("bo", "olga"), renewed) == renewal_rule
+  expect rule_against_opening(
+    club_where_ann(each(Renewal.unasked, Renewal.renewed)),
+    "ann",
+    renewed,
+  ) == renewal_rule
+
+  asked.seasons.put("2", season_that_is(:drawn))
+  expect rule_against_opening(asked, "ann", renewed) == renewal_rule
+}
+
+test "a renewal says what its member said, as the season spells it, and doesn't ask again" {
+  renewed = declaration_that_is(:renewed)
+  for wrong in [
+    declaration_that_is(:asked),
+    declaration_that_is(:unasked),
+    Declaration { ..renewed, offered_gb: 11 },
+    Declaration { ..renewed, site: Site { ..home, region: "NORTH" } },
+    Declaration { ..renewed, site: Site { ..home, provider: "CABLE" } },
+  ] {
+    expect rule_against_opening(club_where_ann(:asked), "ann", wrong) == renewal_rule
+  }
+
+  var moved = club(:drawn)
+  site = each(Site { ..home, region: "South" }, Site { ..home, provider: "Fiber" })
+  moved.declarations.put(("1", "ann"), Private("ann", Declaration {
+    ..renewed,
+    site,
+    renewal: :asked,
+  }))
+
+  expect rule_against_opening(moved, "ann", renewed) == renewal_rule
+}
+
+test "nothing is renewed once its season is open" {
+  var before = club_where_ann(:asked)
+  before.seasons.put("2", season_that_is(:open))
+  renewed = Private("ann", declaration_that_is(:renewed))
+  expect broken_rule(before, "ann", state => state.declarations.put(("2", "ann"), renewed))
+    == renewal_rule
+  expect broken_rule(
+    before,
+    each("olga", ""),
+    state => state.declarations.put(("2", "ann"), renewed),
   ) == "a member changes only their own declaration"
 }
 
