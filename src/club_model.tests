@@ -18,7 +18,10 @@ data Form is Json {
   provider: Text,
   avoid: List<Text>,
   backups: List<Wanted>,
+  renew: Bool,
 }
+
+data Declared is Json { declaration: Form, renewed: Bool }
 
 data Held {
   host: Text,
@@ -73,6 +76,8 @@ data OldCopy { pairing: Pairing, may_go: Bool, has_owner: Bool, has_host: Bool, 
 data Club {
   members: Map<Text, TestClient>,
   forms: Map<Text, Form> = Map(),
+  // Whose form was renewed, and not sent.
+  renewed: Set<Text> = Set(),
   drawn: List<Pairing> = [],
   drawn_before: List<Pairing> = [],
   old_copies: List<OldCopy> = [],
@@ -85,6 +90,8 @@ pub fn play(seed: Int) {
   var rng = random.new(seed), club = Club { members: Map.of(names, name => (name, sign_up(name))) }
   for _ in 0..4 {
     path = open_season(olga)
+    club.renew()
+    club.check_declarations(path)
     club.declare_at_random(path, edit rng)
     close_and_draw(olga, path)
     club.read_draw(path)
@@ -103,10 +110,16 @@ pub fn play(seed: Int) {
   }
 }
 
+fn Club.renew(edit self) {
+  @forms.retain((name, form) => form.renew and @members.has(name))
+  @renewed = Set.of(@forms.keys())
+  for name in @renewed { @forms[name].renew = false }
+}
+
 fn Club.declare_at_random(edit self, path: Str, edit rng: Rng) {
-  @forms.clear()
   for name in @members.keys() {
-    if rng.below(6) != 0 { @declare_for(name, path, edit rng) }
+    if @renewed.has(name) and rng.below(2) == 0 { continue }
+    if rng.below(6) != 0 { @declare_for(name, path, edit rng) } else { @withdraw(name, path) }
   }
 
   // This comes last, so that others may already be avoiding the old account.
@@ -214,11 +227,31 @@ fn Club.declare_for(edit self, name: Str, path: Str, edit rng: Rng) {
       size_gb: 1 + rng.below(15),
       copies: 1 + rng.below(4),
     }),
+    renew: rng.below(2) == 0,
   }
 
   reply = declare(@members[name], path, json.encode(form))
-  expect json.decode<Form>(reply.json_at("declaration")) == form
+  expect json.decode<Declared>(reply.body) == Declared { declaration: form, renewed: false }
   @forms[name] = form
+  _ = @renewed.swap_remove(name)
+}
+
+fn Club.withdraw(edit self, name: Str, path: Str) {
+  expect @members[name].delete("{path}/declaration").status()
+    == if @forms.has(name) { 204 } else { 404 }
+  _ = @forms.swap_remove(name)
+}
+
+fn Club.check_declarations(self, path: Str) {
+  for name, member in @members {
+    reply = member.get("{path}/declaration")
+    if @forms.get(name) is some(declaration) {
+      expect json.decode<Declared>(reply.body)
+        == Declared { declaration, renewed: @renewed.has(name) }
+    } else {
+      expect reply.status() == 404
+    }
+  }
 }
 
 fn Club.read_draw(edit self, path: Str) {
@@ -268,6 +301,7 @@ fn Club.check_rules(self) {
 }
 
 fn Club.check_replies(self, path: Str) {
+  @check_declarations(path)
   for name, member in @members {
     (list, report) = (member.get("{path}/placements"), member.get("{path}/report"))
     expected = @expected_list(name)
