@@ -1,7 +1,11 @@
 // Renews declarations through the real server, on a simulated network, disk and clock.
-import server/scenarios { Reply, TestClient, day, kill, start, wait }
+import tasks
+import server/scenarios { Reply, TestClient, day, kill, power_loss, start, wait }
+import server/two_worlds
 import ./main
-import ./scenes { close_and_draw, confirm, declare, log_in, open_season, sign_up, wait_for_draw }
+import ./scenes {
+  close_and_draw, confirm, declare, log_in, open_season, report_gone, sign_up, wait_for_draw,
+}
 
 with scenarios
 
@@ -274,5 +278,100 @@ test "a declaration isn't renewed if the season no longer lists its region or it
     club.declare(club.di, dis_form)
     close_and_draw(club.olga, club.path)
     expect club.photos() == ["di pending 100"] and club.old_copies() == ["bo keep", "cy keep"]
+  })
+}
+
+fn latest_season(member: TestClient) -> Text {
+  "/seasons/{member.get("/seasons").text_at("seasons.0.id")}"
+}
+
+test "what members send or withdraw as the season opens is never overridden" {
+  with_club(club => {
+    (opened, sent, withdrawn) = simulate(
+      only: [],
+      () => tasks.all(
+        () => club.olga.post("/seasons", scenes.spring).status(),
+        () => declare(club.ann, latest_season(club.ann), anns_form.replace("300", "400")).status(),
+        () => club.bo.delete("{latest_season(club.bo)}/declaration").status(),
+      ),
+    )
+
+    expect opened == 201
+    club.path = latest_season(club.olga)
+    club.draw_with_cy()
+    anns = club.declaration(club.ann)
+    expect (sent, anns.int_at("declaration.offered_gb"), flags(anns).1) is (200, 400, false)
+      | (409, 300, true)
+    expect (withdrawn, club.declaration(club.bo).status()) is (204, 404) | (409, 200)
+  })
+}
+
+test "a member who leaves as the season opens isn't drawn" {
+  with_club(club => {
+    statuses = simulate(
+      only: [],
+      () => tasks.all(
+        () => club.olga.post("/seasons", scenes.spring).status(),
+        () => club.bo.delete("/me").status(),
+      ),
+    )
+
+    expect statuses == (201, 204)
+    club.path = latest_season(club.olga)
+    club.draw_with_cy()
+    expect club.photos() == ["cy stored 0"] and club.shortage() == one_lacks_a_host
+  })
+}
+
+test "whatever fails, a season opens with all its renewals, and opening it again repeats none" {
+  with_club(club => {
+    club.olga = club.olga.with_header("idempotency-key", "open")
+    simulate(() => { _ = club.olga.post("/seasons", scenes.spring) })
+    club.open_next()
+    expect club.bo.delete("{club.path}/declaration").status() == 204
+
+    power_loss()
+    start([])
+    club.open_next()
+    expect flags(club.declaration(club.ann)) == (false, true)
+    expect club.declaration(club.bo).status() == 404
+  })
+}
+
+// Sends the writes that two_worlds can't make up by itself.
+fn probe(outsider: TestClient, path: Str) {
+  _ = outsider.patch(path, scenes.spring)
+  _ = outsider.delete("{path}/declaration")
+  _ = confirm(outsider, path, "photos", "bo")
+  _ = report_gone(outsider, path, "ann", "photos", "bo")
+}
+
+test "Ann's buddies and the organizer can't tell whether she sent her declaration or was renewed" {
+  two_worlds.run(with_server, worlds => {
+    var club = Club()
+    club.open_next()
+    outsiders = [club.bo, club.cy, club.olga]
+    _ = worlds.secretly(owner: club.ann, outsiders, () => declare(club.ann, club.path, anns_form))
+    for outsider in outsiders { probe(outsider, club.path) }
+    club.declare(club.bo, room("South", "Fiber", 100))
+    club.draw_with_cy()
+    expect club.photos() == ["bo stored 0", "cy stored 0"]
+  })
+}
+
+// Ann avoids Olga, who will also close the season and read her own results.
+test "opening a season doesn't tell the organizer who asked to be renewed" {
+  two_worlds.run(with_server, worlds => {
+    (olga, ann) = (log_in("olga"), sign_up("ann"))
+    (path, form) = (open_season(olga), anns_form.replace("[]", `["olga"]`))
+    _ = worlds.secretly_either(
+      owner: ann,
+      outsiders: [olga],
+      () => declare(ann, path, with_renew(form)),
+      () => declare(ann, path, form),
+    )
+
+    close_and_draw(olga, path)
+    probe(olga, open_season(olga))
   })
 }
