@@ -305,7 +305,7 @@ fn saves_own_departure(before: State, after: State, tx: Tx) -> Bool {
 }
 
 fn is_being_opened(before: State, after: State, season_id: Str) -> Bool {
-  before.seasons.get(season_id) is none and after.seasons.get(season_id)?.status == :open
+  not before.seasons.has(season_id) and after.seasons.has(season_id)
 }
 
 fn is_being_drawn(before: State, after: State, season_id: Str) -> Bool {

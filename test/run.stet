@@ -24,7 +24,10 @@ data Form is Json {
   provider: Text,
   avoid: List<Text>,
   backups: List<Backup>,
+  renew: Bool = true,
 }
+
+data Declared is Json { renewed: Bool }
 
 data Site { host: Text, region: Text, provider: Text, state: Text }
 data Placed { name: Text, size_gb: Int, copies_missing: Int, copies: List<Site> }
@@ -153,6 +156,19 @@ fn sign_in(route: Str, name: Str) -> Client {
   client
 }
 
+// Everyone asked to be renewed, so the season opens full.
+fn check_renewals(organizer: Client, members: [Client], id: Str) {
+  path: Url = "/seasons/{id}/declaration"
+  if not members[members.size - 1].get_json<Declared>(path).renewed {
+    panic("a declaration wasn't renewed")
+  }
+
+  body = json.encode(form_of(0, :roomy))
+  if organizer.send(path, web.Request { method: "PUT", body: :json(body) }).status() != 409 {
+    panic("the renewed declarations didn't fill the season")
+  }
+}
+
 // Returns the season's id, once it's drawn.
 fn run_season(organizer: Client, members: [Client], shape: Shape) -> Text {
   terms = Terms {
@@ -162,7 +178,11 @@ fn run_season(organizer: Client, members: [Client], shape: Shape) -> Text {
     providers: List.filled_by(choice_count, at => long_name("provider", at)),
   }
 
+  asked_at = Clock.monotonic()
   id = organizer.post_json<Season>("/seasons", json.encode(terms)).id
+  Console.print("Opening took {Clock.monotonic() - asked_at}.")
+  if shape is not :roomy { check_renewals(organizer, members, id) }
+
   opened_at = Clock.monotonic()
   for at, member in members {
     _ = member.request("/seasons/{id}/declaration", web.Request {

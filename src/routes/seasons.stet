@@ -11,9 +11,11 @@ import /src/state { database }
 pub fn add_routes(edit router: http.Router<Text>) {
   router.read("GET /seasons", list)
   router.read("GET /seasons/:id", show)
-  router.write("POST /seasons", open)
   router.write("PATCH /seasons/:id", revise)
   router.write("POST /seasons/:id/close", close_early)
+
+  // This may renew 1,000 declarations, and if a slow machine stopped it, no season could open.
+  router.with(http.Options { cpu: 5s }, group => group.write("POST /seasons", open))
 }
 
 data SeasonView is Json {
