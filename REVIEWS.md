@@ -1,5 +1,70 @@
 # Reviews
 
+## 2027-01-08, at c292f86
+
+A second review of the same code, which looked where the one below didn't. It found one more bug, which
+is rare. The bugs and questions are numbered on from that review's, which are all still open. Sizes and
+offers are in GB, and "× 2" means two copies.
+
+### Bugs
+
+**3. A newcomer can end a 1,000 GB copy where ending a 1 GB copy would do.** Everyone is at 20 Mbps, and
+avoids nobody. Ann, Bo and Cy declare this in both seasons, and Di only in the second.
+
+| Member | Site | Offer | Backup | Its hosts in the first season |
+|-|-|-|-|-|
+| Ann | North, Cable | 2,300 | films, 1,000 × 2 | Bo and Cy |
+| Bo | North, Cable | 1,200 | notes, 1 × 2 | Ann and Cy |
+| Cy | South, Fiber | 1,100 | vms, 1,100 × 1 | Ann |
+| Di | South, Fiber | 1,200 | mail, 1,200 × 1 | |
+
+- **The right answer** leaves the films alone, and puts the mail at Ann's, who lacks just 1 GB for it.
+  Either the notes lose their copy there, or the vms move to Di and nobody is short. That's rule 10 in
+  NOTES.md. Its exception for a small copy that would displace the large one anyway doesn't apply, since
+  the notes could go back to Ann's without touching the films. The club is far from the search's limits.
+- **What it did,** in 20 draws of 20: the mail went to Bo, and the films' stored copy there ended. They
+  were one short, with `no_host_found`. With the same declarations in a third season they still were,
+  and Bo was told `delete`.
+- If Cy avoids Di, the films keep both copies, and the notes lose one, in 20 draws of 20.
+- In about 25,000 random clubs that took in newcomers, I saw a larger copy end like this once. I
+  looked only where there was a single newcomer with a single copy.
+
+### For the owner to decide
+
+A ticket, NOTES.md or a claim allows each of these. I saw each, and each could hurt a member.
+
+8. **Should `delete` stand once the replacement is lost?** Ann confirms her one new copy at Cy's, which
+   releases the old one at Bo's. Cy then reports his gone, or leaves. Bo is still told to delete what's
+   now the only copy.
+9. **Should the draw favor a host who's still keeping an old copy?** Ann's one copy is stored at Bo's.
+   She misses a season, and he's told `keep`. When she's back, Bo has room, but the copy goes to Cy, who
+   has more. She has all 100 to send again, and Bo is told `delete` before any of it has arrived.
+10. **Should the advice give away who avoids whom?** Ann's copy at Bo's ends, since he offers 0. Straight
+    after the draw he reads `delete` if she avoids him, and `keep` if she doesn't, with the same hosts
+    drawn. No reason is shown, but there are few others. README.md's "buddies can't tell their speed,
+    offer or avoid list when the same hosts are drawn" doesn't hold of old copies.
+11. **Should a backup that shrinks and grows again have nothing to send?** Ann's copy is confirmed at
+    100. She declares 10 in the next season, when Bo offers and hosts just 10, and 100 in the third. It's
+    then `stored`, with an `upload_gb` of 0, though 90 may be missing.
+
+### What else I tried, and found right
+
+- 42,000 draws of random clubs of 4 to 40, six seasons at a time. None left usable room free, gave
+  room to a third copy that another backup's second could use, or moved a copy that could have stayed in
+  free room. Declaring the same again changed six draws, each to give some backup another copy, and cost
+  nobody their only one.
+- 22 draws of 1,000 members, made to be crowded or lopsided. The slowest took 13 s. A club of
+  1,000 that renewed, with 200 avoided names each and long accented names throughout, took 10 s.
+- Data written by builds of the two earlier releases, and opened after a kill: with a season open, just
+  closed, or drawn and with an owner gone.
+- Writes that failed while a draw was being saved, and a draw that ran out of memory. Each season stayed
+  `drawing`, and was drawn once there was room.
+- The three busiest hosts leaving during a draw, after eight full seasons, and then a kill. The 1,001st
+  declaration, 1,200 seasons and their pages, and a closing time moved each way.
+- Organizers added under a member's name, an email address and a departed organizer's name. One
+  idempotency key used by two members, after logging out, and by a namesake. Misspelled and repeated
+  fields, which are refused.
+
 ## 2027-01-08, at 9f2dbda
 
 Two bugs, both seen in the built server, and both rare. Sizes and offers are in GB.
