@@ -21,6 +21,7 @@ data Club {
   di: TestClient,
   photos_gb: Int = 100,
   copies: Int = 2,
+  ann_gb: Int = 300,
   bo_gb: Int = 100,
   cy_gb: Int = 100,
   di_gb: Int = 0,
@@ -36,7 +37,7 @@ fn form(region: Str, provider: Str, offered_gb: Int, backups: Str = "") -> Text 
 fn Club.open_next(edit self) {
   @path = open_season(@olga)
   photos = json.object().put("name", "photos").put("size_gb", @photos_gb).put("copies", @copies)
-  @declare(@ann, form("North", "Cable", 300, photos.finish()))
+  @declare(@ann, form("North", "Cable", @ann_gb, photos.finish()))
   @declare(@bo, form("South", "Fiber", @bo_gb))
   @declare(@cy, form("East", "Phone", @cy_gb))
   @declare(@di, form("West", "Sat", @di_gb))
@@ -116,9 +117,8 @@ fn Club.left_now(self, region: Str) -> (Int, Bool) {
   (photos.at("stored_left").int(), photos.at("survives_now").bool())
 }
 
-// The first season is drawn, and the photos are to go to Bo and Cy.
-fn Club.new() -> Club {
-  var club = Club {
+fn Club.before_first_season() -> Club {
+  Club {
     path: "",
     olga: log_in("olga"),
     ann: sign_up("ann"),
@@ -126,7 +126,11 @@ fn Club.new() -> Club {
     cy: sign_up("cy"),
     di: sign_up("di"),
   }
+}
 
+// The first season is drawn, and the photos are to go to Bo and Cy.
+fn Club.new() -> Club {
+  var club = Club.before_first_season()
   club.draw_next()
   club
 }
@@ -145,6 +149,16 @@ fn with_pending_copies(scene: fn(edit Club)) {
 fn with_stored_copies(scene: fn(edit Club)) {
   with_pending_copies(club => {
     for host in ["bo", "cy"] { club.confirm(host) }
+    scene(edit club)
+  })
+}
+
+// Ann wants one copy, and it's stored at Bo's.
+fn with_only_copy(scene: fn(edit Club)) {
+  with_server(() => {
+    var club = Club { ..Club.before_first_season(), copies: 1, ann_gb: 100, cy_gb: 0 }
+    club.draw_next()
+    club.confirm("bo")
     scene(edit club)
   })
 }
@@ -209,6 +223,19 @@ test "what's left to send is the growth since each copy was last confirmed" {
     club.photos_gb = 120
     club.draw_next()
     expect club.uploads() == [(10, 67), (20, 134)]
+  })
+}
+
+test "a backup that shrinks and grows again has the difference to send" {
+  with_only_copy(club => {
+    for (photos_gb, upload) in [(10, (0, 0)), (100, (90, 600)), (50, (40, 267))] {
+      club.photos_gb = photos_gb
+      club.draw_next()
+      expect club.photos() == ["bo stored"] and club.uploads() == [upload]
+    }
+
+    club.confirm("bo")
+    expect club.uploads() == [(0, 0)]
   })
 }
 
