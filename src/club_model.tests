@@ -66,8 +66,14 @@ data Report is Json {
   provider_outages: List<Outage>,
 }
 
-// `confirmed_gb` is none while the copy is pending.
-data Pairing { owner: Text, host: Text, backup: Text, size_gb: Int, confirmed_gb: Int? = none }
+data Pairing {
+  owner: Text,
+  host: Text,
+  backup: Text,
+  size_gb: Int,
+  // Its size in each season from its last confirmation on. A pending copy has none.
+  stored_sizes: List<Int> = [],
+}
 
 // A copy that has ended. One side may have left since, and passed their name to a new account.
 data OldCopy { pairing: Pairing, may_go: Bool, has_owner: Bool, has_host: Bool, is_repeat: Bool }
@@ -76,6 +82,7 @@ data OldCopy { pairing: Pairing, may_go: Bool, has_owner: Bool, has_host: Bool, 
 data Club {
   members: Map<Text, TestClient>,
   forms: Map<Text, Form> = Map(),
+  forms_before: Map<Text, Form> = Map(),
   // Whose form was renewed, and not sent.
   renewed: Set<Text> = Set(),
   drawn: List<Pairing> = [],
@@ -88,7 +95,7 @@ data Club {
 pub fn play(seed: Int) {
   olga = log_in("olga")
   var rng = random.new(seed), club = Club { members: Map.of(names, name => (name, sign_up(name))) }
-  for _ in 0..4 {
+  for _ in 0..7 {
     path = open_season(olga)
     club.renew()
     club.check_declarations(path)
@@ -111,6 +118,7 @@ pub fn play(seed: Int) {
 }
 
 fn Club.renew(edit self) {
+  @forms_before = copy @forms
   @forms.retain((name, form) => form.renew and @members.has(name))
   @renewed = Set.of(@forms.keys())
   for name in @renewed { @forms[name].renew = false }
@@ -141,11 +149,11 @@ fn Club.hand_over_at_random(edit self, path: Str, edit rng: Rng) {
     if @members.has(owner) and rng.below(3) != 0 {
       expect confirm(@members[owner], path, backup, host).status()
         == if are_members { 204 } else { 404 }
-      if are_members { @drawn[at].confirmed_gb = size_gb }
+      if are_members { @drawn[at].stored_sizes = [size_gb] }
       @release_old_copies()
     }
 
-    if @is_reported_gone(@drawn[at], path, edit rng) { @drawn[at].confirmed_gb = none }
+    if @is_reported_gone(@drawn[at], path, edit rng) { @drawn[at].stored_sizes = [] }
   }
 
   for at in 0..@old_copies.size {
@@ -186,10 +194,7 @@ fn Club.release_old_copies(edit self) {
 fn Club.may_go_now(self, ended: OldCopy) -> Bool {
   Pairing { owner, host, backup, .. } = ended.pairing
   stored = @drawn.count(each => {
-    each.owner == owner
-      and each.backup == backup
-      and each.confirmed_gb is not none
-      and @members.has(each.host)
+    each.owner == owner and each.backup == backup and each.is_stored() and @members.has(each.host)
   })
 
   not (ended.has_owner and ended.has_host and @members.has(owner) and @members.has(host))
@@ -216,7 +221,7 @@ fn Club.leave(edit self, name: Str) {
 }
 
 fn Club.declare_for(edit self, name: Str, path: Str, edit rng: Rng) {
-  form = Form {
+  var form = Form {
     offered_gb: rng.below(80),
     upload_mbps: 1 + rng.below(50),
     region: regions[rng.below(regions.size)],
@@ -228,6 +233,12 @@ fn Club.declare_for(edit self, name: Str, path: Str, edit rng: Rng) {
       copies: 1 + rng.below(4),
     }),
     renew: rng.below(2) == 0,
+  }
+
+  // Most members only resize their backups, so that some copies last for several seasons.
+  if @forms_before.get(name) is some(before) and rng.below(3) != 0 {
+    backups = before.backups.map(wanted => Wanted { ..wanted, size_gb: 1 + rng.below(15) })
+    form = Form { ..before, avoid: form.avoid, backups, renew: form.renew }
   }
 
   reply = declare(@members[name], path, json.encode(form))
@@ -258,16 +269,22 @@ fn Club.read_draw(edit self, path: Str) {
   @drawn_before = replace(edit @drawn, [])
   for owner, _ in @forms {
     for listed in json.decode<MemberList>(@members[owner].get("{path}/placements").body).backups {
-      @drawn.append(listed.copies.map(held => Pairing {
-        owner,
-        host: held.host,
-        backup: listed.name,
-        size_gb: listed.size_gb,
-        confirmed_gb: if owner == @rejoined or held.host == @rejoined {
-          none
-        } else {
-          find(@drawn_before, owner, held.host, listed.name)?.confirmed_gb
-        },
+      @drawn.append(listed.copies.map(held => {
+        var pairing = Pairing {
+          owner,
+          host: held.host,
+          backup: listed.name,
+          size_gb: listed.size_gb,
+        }
+
+        if owner != @rejoined
+            and held.host != @rejoined
+            and find(@drawn_before, owner, held.host, listed.name) is some(before)
+            and before.is_stored() {
+          pairing.stored_sizes = before.stored_sizes + [listed.size_gb]
+        }
+
+        pairing
       }))
     }
   }
@@ -341,9 +358,13 @@ fn Pairing.line(self, member: Str, may_go: Bool) -> Line {
   }
 }
 
+fn Pairing.is_stored(self) -> Bool { not @stored_sizes.is_empty() }
+
 fn Pairing.state(self) -> Text {
-  if @confirmed_gb is none { "pending" } else { "stored" }
+  if @is_stored() { "stored" } else { "pending" }
 }
+
+fn Pairing.upload_gb(self) -> Int { @size_gb - (@stored_sizes.min() else 0) }
 
 fn Club.expected_list(self, name: Str) -> MemberList {
   as_owner = @old_copies.filter(each => each.has_owner and each.pairing.owner == name)
@@ -375,7 +396,7 @@ fn Club.expected_backup(self, owner: Str, wanted: Wanted) -> Listed {
   copies = hosts.filter(host => @members.has(host)).map(host => {
     Form { region, provider, .. } = @forms[host]
     pairing = find(@drawn, owner, host, name) else panic("it was drawn")
-    upload_gb = max(size_gb - (pairing.confirmed_gb else 0), 0)
+    upload_gb = pairing.upload_gb()
     upload_minutes = (upload_gb * 8_000).ceil_div(@forms[owner].upload_mbps * 60)
     Held { host, region, provider, state: pairing.state(), upload_gb, upload_minutes }
   })

@@ -169,7 +169,14 @@ pub fn Handover.carried_into(
   club: Members,
 ) -> Handover {
   claim every id: CopyId {
-    result.stored.get(id) == if is_drawn(id, own) { @stored.get(id) } else { none }
+    result.stored.has(id) == (is_drawn(id, own) and @stored.has(id))
+  }
+
+  // A host keeps only what's drawn, so a copy holds no more than that, or than it did before.
+  claim every id, held_gb in result.stored {
+    @stored.get(id) is some(earlier_gb) and any placed in own.backups {
+      has_copy(placed, id) and held_gb == min(earlier_gb, placed.backup.size_gb)
+    }
   }
 
   claim every id: CopyId {
