@@ -60,6 +60,8 @@
     it gone.
 15. My declaration is renewed only if I asked for that, in the season just before.
 16. A renewal never overrides what I send or withdraw.
+17. A copy has nothing to send only if I confirmed it at today's size or more, and it hasn't since been
+    drawn below today's size.
 
 ## Other rules
 - One server is one club, and a season opens only once the last is drawn.
@@ -87,8 +89,8 @@
   room if its backup keeps at least as many copies as that one then has.
 - The draw chooses hosts whatever the copies' states. A confirmation or a report that got 204 while it
   was under way counts in the new season.
-- A pending copy's `upload_gb` is the whole backup. A stored one's is what the backup is larger by than
-  when that copy was last confirmed. `upload_minutes` assumes the owner's full speed, one copy at a time.
+- `upload_minutes` assumes the owner's full speed, one copy at a time.
+- A stored copy in older data holds the size that it was confirmed at, whatever it has shrunk to since.
 - A stored copy counts toward `delete` even if the backup has grown since, but not once its host has
   left. Once an old copy is `delete`, it's never `keep` again.
 - Any old copy that's listed may be reported gone while both sides are members, even if that changes

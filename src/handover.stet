@@ -15,7 +15,8 @@ pub fn CopyId.new(host_id: Str, backup: Str) -> CopyId {
 }
 
 pub type Handover {
-  // The drawn copies that are stored, each with its backup's size when it was last confirmed.
+  // The drawn copies that are stored, each with what it holds. That's the smallest size that it's
+  // been drawn at since it was last confirmed, counting the size then.
   pub readonly stored: Map<CopyId, BackupSize> = Map(),
   // The old copies that may be deleted, for any reason but that their owner or host has left.
   pub readonly released: Set<CopyId> = Set(),
@@ -124,17 +125,26 @@ fn is_complete(placed: PlacedBackup, stored: Map<CopyId, BackupSize>, club: Memb
   })
 }
 
-fn drawn_copies(own: Placements) -> Set<CopyId> {
+fn drawn_sizes(own: Placements) -> Map<CopyId, BackupSize> {
   claim every id: CopyId { result.has(id) == is_drawn(id, own) }
+  claim every id, size_gb in result {
+    any placed in own.backups { has_copy(placed, id) and size_gb == placed.backup.size_gb }
+  }
 
-  Set.of(own.backups.flat_map(copies_of))
+  Map.of_pairs(own.backups.flat_map(copies_of))
 }
 
-fn copies_of(placed: PlacedBackup) -> List<CopyId> {
-  claim every id: CopyId { result.has(id) == has_copy(placed, id) }
+fn copies_of(placed: PlacedBackup) -> List<(CopyId, BackupSize)> {
+  claim every id: CopyId {
+    (any each in result { each.0 == id }) == has_copy(placed, id)
+  }
+
+  claim every each in result { each.1 == placed.backup.size_gb }
 
   backup_key = label.key(placed.backup.name)
-  placed.replicas.map(replica => CopyId { host_id: replica.host.id, backup_key })
+  placed.replicas.map(
+    replica => (CopyId { host_id: replica.host.id, backup_key }, placed.backup.size_gb)
+  )
 }
 
 fn ended_copies(own: Placements) -> List<CopyId> {
@@ -186,8 +196,12 @@ pub fn Handover.carried_into(
       == (is_replaced(id, own, result.stored, club) or (has_ended(id, own) and is_unwanted))
   }
 
-  drawn = drawn_copies(own)
-  stored = @stored.filter((id, _) => drawn.has(id))
+  drawn = drawn_sizes(own)
+  var stored = Map<CopyId, BackupSize>()
+  for id, held_gb in @stored {
+    if drawn.get(id) is some(size_gb) { stored[id] = min(held_gb, size_gb) }
+  }
+
   unwanted = ended_copies(own).filter(id => {
     avoids(declarations, owner_id, id.host_id) or avoids(declarations, id.host_id, owner_id)
   })

@@ -88,8 +88,7 @@ spec fn describes(
     and is_timed_at(shown, upload_mbps)
 }
 
-// Whether it's all of a pending copy, or what the backup has grown by since a stored one was
-// confirmed.
+// Whether it's all of a pending copy, or what the backup is larger by than a stored one holds.
 spec fn is_left_to_send(
   upload_gb: Int,
   replica: Replica,
@@ -99,8 +98,7 @@ spec fn is_left_to_send(
   size_gb = placed.backup.size_gb
   match progress.stored.get(CopyId(replica.host.id, placed.backup.name)) {
     none => upload_gb == size_gb
-    some(confirmed_gb) => upload_gb
-      == if size_gb > confirmed_gb { size_gb - confirmed_gb } else { 0 }
+    some(held_gb) => upload_gb == if size_gb > held_gb { size_gb - held_gb } else { 0 }
   }
 }
 
@@ -196,14 +194,14 @@ fn copy_status(replica: Replica, placed: PlacedBackup, progress: Progress) -> Co
 
   backup = placed.backup
   Replica { host, site } = replica
-  confirmed_gb = progress.stored.get(CopyId(host.id, backup.name))
-  upload_gb = max(backup.size_gb - (confirmed_gb else 0), 0)
+  held_gb = progress.stored.get(CopyId(host.id, backup.name))
+  upload_gb = max(backup.size_gb - (held_gb else 0), 0)
   upload_mbps = progress.upload_mbps else panic("a member who has a copy has declared")
   CopyStatus {
     host: host.name,
     region: site.region,
     provider: site.provider,
-    state: if confirmed_gb is none { :pending } else { :stored },
+    state: if held_gb is none { :pending } else { :stored },
     upload_gb,
     upload_minutes: (upload_gb * megabits_per_gb).ceil_div(upload_mbps * 60),
   }
