@@ -460,6 +460,25 @@ test "a copy that's no longer wanted may go at once, if the rest are stored" {
   })
 }
 
+test "a copy that its backup has outgrown doesn't release a whole one" {
+  with_server(() => {
+    var club = Club { ..Club.before_first_season(), photos_gb: 10, ann_gb: 200 }
+    club.draw_next()
+    for host in ["bo", "cy"] { club.confirm(host) }
+    club.photos_gb = 100
+    club.draw_next()
+    club.confirm("cy")
+
+    club = Club { ..club, copies: 1, cy_gb: 0 }
+    club.draw_next()
+    expect club.photos() == ["bo stored"] and club.uploads() == [(90, 600)]
+    expect club.list(club.ann).int_at("backups.0.copies_stored") == 1
+    expect club.old_copies() == ["cy keep"]
+    club.confirm("bo")
+    expect club.old_copies() == ["cy delete"]
+  })
+}
+
 test "a departed host's copy counts toward an old one's going only if that came first" {
   with_moved_copy(club => {
     leaves_first = each(true, false)
