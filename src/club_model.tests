@@ -193,15 +193,18 @@ fn Club.release_old_copies(edit self) {
 
 fn Club.may_go_now(self, ended: OldCopy) -> Bool {
   Pairing { owner, host, backup, .. } = ended.pairing
-  stored = @drawn.count(each => {
-    each.owner == owner and each.backup == backup and each.is_stored() and @members.has(each.host)
+  whole = @drawn.count(each => {
+    each.owner == owner
+      and each.backup == backup
+      and each.upload_gb() == 0
+      and @members.has(each.host)
   })
 
   not (ended.has_owner and ended.has_host and @members.has(owner) and @members.has(host))
     or (@forms.get(owner)?.avoid else []).has(host)
     or (@forms.get(host)?.avoid else []).has(owner)
     or (@forms.get(owner)?.backups else []).any(
-      wanted => wanted.name == backup and wanted.copies == stored
+      wanted => wanted.name == backup and wanted.copies == whole
     )
 }
 

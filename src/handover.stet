@@ -42,8 +42,8 @@ spec fn has_ended(id: CopyId, own: Placements) -> Bool {
   }
 }
 
-// Whether the copy has ended, and its backup is declared and has every copy that its owner wants
-// stored with a current member.
+// Whether the copy has ended, and its backup is declared and has as many whole copies as its owner
+// wants.
 spec fn is_replaced(
   id: CopyId,
   own: Placements,
@@ -60,11 +60,17 @@ spec fn has_all_wanted(
   stored: Map<CopyId, BackupSize>,
   club: Members,
 ) -> Bool {
+  placed.backup.copies <= whole_copies(placed, stored, club)
+}
+
+// A copy is whole if it's drawn at a current member, stored, and has nothing left to send.
+spec fn whole_copies(placed: PlacedBackup, stored: Map<CopyId, BackupSize>, club: Members) -> Int {
   opaque
   backup_key = label.key(placed.backup.name)
-  placed.backup.copies <= placed.replicas.count(replica => {
+  placed.replicas.count(replica => {
     club.get(replica.host.id) is not none
-      and stored.has(CopyId { host_id: replica.host.id, backup_key })
+      and stored.get(CopyId { host_id: replica.host.id, backup_key }) is some(held_gb)
+      and held_gb >= placed.backup.size_gb
   })
 }
 
