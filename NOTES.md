@@ -55,7 +55,7 @@
 12. A copy counts as stored only if I confirmed it at that host, and since then it hasn't ended or been
     reported gone.
 13. In the season that ends my copy, its host isn't told to delete it before its backup has all the
-    stored copies that I want, unless one of us reports it gone, avoids the other or leaves.
+    whole copies that I want, unless one of us reports it gone, avoids the other or leaves.
 14. Nobody but a copy's owner and host, not even the organizer, can read its state or advice, or report
     it gone.
 15. My declaration is renewed only if I asked for that, in the season just before.
@@ -91,8 +91,6 @@
   was under way counts in the new season.
 - `upload_minutes` assumes the owner's full speed, one copy at a time.
 - A stored copy in older data holds the size that it was confirmed at, whatever it has shrunk to since.
-- A stored copy counts toward `delete` even if the backup has grown since, but not once its host has
-  left. Once an old copy is `delete`, it's never `keep` again.
 - Any old copy that's listed may be reported gone while both sides are members, even if that changes
   nothing. A wrong season is refused before the copy is looked for.
 - Copies that a draw ended before there was advice have no `advice` field, and aren't listed again.

@@ -51,16 +51,9 @@ spec fn is_replaced(
   club: Members,
 ) -> Bool {
   has_ended(id, own) and any placed in own.backups {
-    label.key(placed.backup.name) == id.backup_key and has_all_wanted(placed, stored, club)
+    label.key(placed.backup.name) == id.backup_key
+      and whole_copies(placed, stored, club) >= placed.backup.copies
   }
-}
-
-spec fn has_all_wanted(
-  placed: PlacedBackup,
-  stored: Map<CopyId, BackupSize>,
-  club: Members,
-) -> Bool {
-  placed.backup.copies <= whole_copies(placed, stored, club)
 }
 
 // A copy is whole if it's drawn at a current member, stored, and has nothing left to send.
@@ -116,18 +109,18 @@ fn replaced_copies(
 ) -> List<CopyId> {
   claim every id: CopyId { result.has(id) == is_replaced(id, own, stored, club) }
 
-  complete = own.backups.filter(placed => is_complete(placed, stored, club))
+  complete = own.backups.filter(placed => count_whole(placed, stored, club) >= placed.backup.copies)
   keys = complete.map(placed => label.key(placed.backup.name))
   ended_copies(own).filter(id => keys.has(id.backup_key))
 }
 
-fn is_complete(placed: PlacedBackup, stored: Map<CopyId, BackupSize>, club: Members) -> Bool {
-  claim result == has_all_wanted(placed, stored, club)
+fn count_whole(placed: PlacedBackup, stored: Map<CopyId, BackupSize>, club: Members) -> Int {
+  claim result == whole_copies(placed, stored, club)
 
   backup_key = label.key(placed.backup.name)
-  placed.backup.copies <= placed.replicas.count(replica => {
-    club.get(replica.host.id) is not none
-      and stored.has(CopyId { host_id: replica.host.id, backup_key })
+  placed.replicas.count(replica => {
+    held_gb = stored.get(CopyId { host_id: replica.host.id, backup_key }) else 0
+    held_gb >= placed.backup.size_gb and club.get(replica.host.id) is not none
   })
 }
 
