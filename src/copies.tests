@@ -396,16 +396,97 @@ test "a backup that outgrows its hosts keeps its old copies, but for one that's 
     for _ in 0..2 { club.report_gone(each(club.bo, club.ann), "bo") }
     expect club.old_copies() == ["bo delete", "cy keep"]
 
-    // The next draw lists each once more, unless it goes back to that host.
+    // The next draw lists each again, unless it goes back to that host.
     club.bo_gb = 101
     club.draw_next()
     expect club.photos() == ["bo pending"] and club.uploads() == [(101, 674)]
+    expect club.old_copies() == ["cy keep"]
+    club.report_gone(club.cy, "cy")
+
+    club.draw_next()
     expect club.old_copies() == ["cy delete"]
     club.report_gone(club.cy, "cy")
 
     club.draw_next()
     expect club.old_copies() == []
     expect report_gone(club.cy, club.path, "ann", "photos", "cy").status() == 404
+  })
+}
+
+// In the second season, Ann's only copy moves from Bo to Cy, where it's pending.
+fn with_only_copy_moved(scene: fn(edit Club)) {
+  with_only_copy(club => {
+    club = Club { ..club, bo_gb: 0, cy_gb: 100 }
+    club.draw_next()
+    expect club.photos() == ["cy pending"] and club.old_copies() == ["bo keep"]
+    scene(edit club)
+  })
+}
+
+fn Club.draw_next_without_ann(edit self) {
+  @open_next()
+  expect @ann.delete("{@path}/declaration").status() == 204
+  close_and_draw(@olga, @path)
+}
+
+test "the last stored copy is kept through later draws, until another is whole" {
+  with_only_copy_moved(club => {
+    club.draw_next()
+    third = copy club
+    club.draw_next()
+    kill()
+    start([])
+    expect third.old_copies() == ["bo keep"] and club.old_copies() == ["bo keep"]
+    expect club.list(club.bo).int_at("hosting_gb") == 0
+
+    club.confirm("cy")
+    expect third.old_copies() == ["bo keep"] and club.old_copies() == ["bo delete"]
+    club.draw_next()
+    expect club.old_copies() == ["bo delete"]
+    club.draw_next()
+    expect club.old_copies() == []
+  })
+}
+
+test "the last stored copy goes once its backup has missed two seasons" {
+  with_only_copy_moved(club => {
+    club.draw_next_without_ann()
+    expect club.old_copies() == ["bo keep", "cy keep"]
+    club.draw_next_without_ann()
+    expect club.old_copies() == ["bo delete", "cy delete"]
+    club.draw_next()
+    expect club.old_copies() == []
+  })
+}
+
+test "the last stored copy outlasts one missed season, and may be reported gone" {
+  with_only_copy_moved(club => {
+    club.draw_next_without_ann()
+    club.draw_next()
+    expect club.photos() == ["cy pending"] and club.old_copies() == ["bo keep"]
+    club.report_gone(each(club.bo, club.ann), "bo")
+    expect club.old_copies() == ["bo delete"]
+  })
+}
+
+test "after the next draw one whole copy releases an old one, and a pending one isn't kept" {
+  with_pending_copies(club => {
+    was_stored = each(true, false)
+    if was_stored {
+      for host in ["bo", "cy"] { club.confirm(host) }
+    }
+
+    club.photos_gb = 101
+    club.draw_next()
+    expect club.old_copies() == ["bo keep", "cy keep"]
+
+    club.bo_gb = 101
+    club.draw_next()
+    expect club.photos() == ["bo pending"]
+    expect club.old_copies() == [if was_stored { "cy keep" } else { "cy delete" }]
+    club.confirm("bo")
+    expect club.list(club.ann).int_at("backups.0.copies_missing") == 1
+    expect club.old_copies() == ["cy delete"]
   })
 }
 
