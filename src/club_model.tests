@@ -76,7 +76,15 @@ data Pairing {
 }
 
 // A copy that has ended. One side may have left since, and passed their name to a new account.
-data OldCopy { pairing: Pairing, may_go: Bool, has_owner: Bool, has_host: Bool, is_repeat: Bool }
+data OldCopy {
+  pairing: Pairing,
+  may_go: Bool = false,
+  has_owner: Bool = true,
+  has_host: Bool = true,
+  // Whether it was already old before this season's draw, and whether that draw said to delete it.
+  is_repeat: Bool,
+  is_last_listing: Bool = false,
+}
 
 // Which hosts are `drawn` is the server's choice, and all else in a reply follows from that.
 data Club {
@@ -168,12 +176,12 @@ fn Club.end_copies(edit self) {
   // A copy whose owner has left was shown to its host as old already.
   ended = @drawn_before.map(pairing => {
     is_repeat = not @members.has(pairing.owner) or pairing.owner == @rejoined
-    OldCopy { pairing, may_go: false, has_owner: true, has_host: true, is_repeat }
+    OldCopy { pairing, is_repeat }
   })
 
   repeats = @old_copies
-    .filter(each => not each.is_repeat)
-    .map(each => OldCopy { ..each, may_go: true, is_repeat: true })
+    .filter(each => not each.is_last_listing)
+    .map(each => OldCopy { ..each, is_repeat: true })
   @old_copies = (ended + repeats).filter(
     each => find(@drawn, each.pairing.owner, each.pairing.host, each.pairing.backup) is none
   )
@@ -183,29 +191,52 @@ fn Club.end_copies(edit self) {
   }
 
   @release_old_copies()
+  for edit each in @old_copies { each.is_last_listing = each.is_repeat and each.may_go }
 }
 
 fn Club.release_old_copies(edit self) {
   for at in 0..@old_copies.size {
-    if @may_go_now(@old_copies[at]) { @old_copies[at].may_go = true }
+    ended = @old_copies[at]
+    if ended.may_go or not @may_go_now(ended) { continue }
+
+    // Whatever the rules for advice are, they mustn't cost anyone their backup.
+    expect @whole_copies(ended.pairing) > 0
+      or declared(@forms, ended.pairing) is none
+      or not ended.pairing.is_stored()
+      or @have_parted(ended)
+    @old_copies[at].may_go = true
   }
 }
 
 fn Club.may_go_now(self, ended: OldCopy) -> Bool {
-  Pairing { owner, host, backup, .. } = ended.pairing
-  whole = @drawn.count(each => {
-    each.owner == owner
-      and each.backup == backup
-      and each.upload_gb() == 0
-      and @members.has(each.host)
-  })
+  if @have_parted(ended) { return true }
+  whole = @whole_copies(ended.pairing)
+  wanted = declared(@forms, ended.pairing)
+  if not ended.is_repeat { return wanted?.copies == whole }
+  is_dropped = wanted is none and declared(@forms_before, ended.pairing) is none
+  whole > 0 or is_dropped or not ended.pairing.is_stored()
+}
 
+// Whether either side avoids the other, or has left.
+fn Club.have_parted(self, ended: OldCopy) -> Bool {
+  Pairing { owner, host, .. } = ended.pairing
   not (ended.has_owner and ended.has_host and @members.has(owner) and @members.has(host))
     or (@forms.get(owner)?.avoid else []).has(host)
     or (@forms.get(host)?.avoid else []).has(owner)
-    or (@forms.get(owner)?.backups else []).any(
-      wanted => wanted.name == backup and wanted.copies == whole
-    )
+}
+
+// How many the pairing's backup has.
+fn Club.whole_copies(self, pairing: Pairing) -> Int {
+  @drawn.count(each => {
+    each.owner == pairing.owner
+      and each.backup == pairing.backup
+      and each.upload_gb() == 0
+      and @members.has(each.host)
+  })
+}
+
+fn declared(forms: Map<Text, Form>, pairing: Pairing) -> Wanted? {
+  (try forms.get(pairing.owner)).backups.first_where(wanted => wanted.name == pairing.backup)
 }
 
 fn Club.is_reported_gone(self, pairing: Pairing, path: Str, edit rng: Rng) -> Bool {
