@@ -1,11 +1,14 @@
 # Notes
 
 ## Open questions
-- **What if the new season doesn't list a renewing member's region or provider?** Taken as no renewal,
-  so they sit out unless they declare. It may be listed under another name, and two copies could then
-  share it, against rule 1. Adding it after the season has opened renews nobody, and nobody is warned.
+- **Should an old copy that's drawn back to its host, and ends again before it's confirmed, be kept
+  through later draws?** Taken as no, since it was pending when it last ended. But its host may still
+  have the only stored copy, and is told `delete` at the next draw.
 
 ## Settled questions
+- A declaration isn't renewed if the new season doesn't list its region or provider, and nobody is warned.
+- `delete` is final, even if the copies that replaced the old one are then lost.
+- The draw doesn't favor a host who's keeping an old copy, and that copy doesn't count toward their offer.
 - The original at home isn't a copy. A host may share the owner's region or provider.
 - An owner may learn their hosts' regions and providers. Guesses from who is matched with whom are
   accepted.
@@ -62,6 +65,8 @@
 16. A renewal never overrides what I send or withdraw.
 17. A copy has nothing to send only if I confirmed it at today's size or more, and it hasn't since been
     drawn below today's size.
+18. A copy that was stored when it ended never turns `delete` while I declare its backup and have no
+    whole copy, unless one of us reports it gone, avoids the other or leaves.
 
 ## Other rules
 - One server is one club, and a season opens only once the last is drawn.
@@ -93,6 +98,8 @@
 - A stored copy in older data holds the size that it was confirmed at, whatever it has shrunk to since.
 - Any old copy that's listed may be reported gone while both sides are members, even if that changes
   nothing. A wrong season is refused before the copy is looked for.
+- In older data, a `keep` copy was stored if the season before shows it so. It's also taken to have
+  been if nothing is recorded of its owner's copies in that season, which may be from before there were states.
 - Copies that a draw ended before there was advice have no `advice` field, and aren't listed again.
 - Copies are listed in order of the buddies' names, and then the backups'. The draw's order would give
   away which host is faster or has more room, and which backup its owner puts first.

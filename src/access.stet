@@ -71,6 +71,23 @@ pub fn guest_copy(
   found else GuestCopy {}
 }
 
+// And whether to keep one that was already old before this season's draw.
+pub fn keeps_older_guest_copy(
+  state: State,
+  caller: http.SignedIn<Text>,
+  season_id: Str,
+  hosted: Arrangement,
+) -> Bool {
+  claim result
+    == handover_in(state, season_id, hosted.buddy.id).keeps_older(caller.id, hosted.backup)
+
+  found = state.handovers.read(
+    (season_id, hosted.buddy.id),
+    stored => unseal(stored).keeps_older(caller.id, hosted.backup),
+  )
+  found else false
+}
+
 // Fails with 404 unless it's one of the caller's own drawn copies.
 pub fn confirm(edit state: State, tx: Tx, season_id: Str, id: CopyId) {
   claim state.handovers.differs_only_at((old state).handovers, (season_id, tx.user_id))
@@ -118,7 +135,7 @@ pub fn report_gone(edit state: State, tx: Tx, season_id: Str, owner_id: Str, id:
 // Deletes the caller's confirmations in one season.
 pub fn forget_confirmations(edit state: State, tx: Tx, season_id: Str) {
   rest = handover_of(state, season_id, tx.user_id).advice_only()
-  if rest.released.is_empty() {
+  if rest == Handover() {
     state.handovers.remove((season_id, tx.user_id))
   } else {
     state.handovers.put((season_id, tx.user_id), Private(tx.user_id, rest))
@@ -160,10 +177,25 @@ pub fn carry_handovers_over(edit state: State, club: Members, season_id: Str) {
   previous_id = state.season_before(season_id) else return
   declarations = unseal_season(state.declarations, season_id)
   for owner_id, own in unseal_season(state.placements, season_id) {
-    carried =
-      handover_of(state, previous_id, owner_id).carried_into(owner_id, own, declarations, club)
+    earlier_backups =
+      state.declarations.read((previous_id, owner_id), stored => copy unseal(stored).backups)
+    carried = upgraded_handover(state, previous_id, owner_id)
+      .carried_into(owner_id, own, earlier_backups else [], declarations, club)
     state.handovers.put((season_id, owner_id), Private(owner_id, carried))
   }
+}
+
+// An owner's handover, with what an earlier release didn't record.
+fn upgraded_handover(state: State, season_id: Str, owner_id: Str) -> Handover {
+  saved = handover_of(state, season_id, owner_id)
+  if saved.ended_stored is not none { return saved }
+  earlier_id = state.season_before(season_id) else return saved
+  earlier = state.handovers.read((earlier_id, owner_id), stored => copy unseal(stored))
+  upgraded = state.placements.read(
+    (season_id, owner_id),
+    stored => saved.with_ended_stored(unseal(stored), earlier),
+  )
+  upgraded else saved
 }
 
 // Gives a season the declarations that were asked to be renewed. Call it in the change that opens
@@ -235,16 +267,19 @@ pub fn is_marked_renewed(stored: Private<Declaration>) -> Bool {
 // The draw has to read everyone's rows, so it returns each member's result already sealed for them.
 // Returns none if there are still rows of someone who has left.
 pub fn sealed_draw(state: State, club: Members, season_id: Str, seed: u64) -> SealedDraw? {
-  var previous = Map<Text, Placements>()
+  var previous = Map<Text, Placements>(), held_over = Map<Text, Set<CopyId>>()
   if state.season_before(season_id) is some(previous_id) {
     previous = unseal_season(state.placements, previous_id)
     if previous.any((id, _) => club.get(id) is none) { return none }
+    for owner_id, last in unseal_season(state.handovers, previous_id) {
+      if not last.held_over.is_empty() { held_over[owner_id] = last.held_over }
+    }
   }
 
   basis = state.declarations.all().under(season_id).to_list()
   declarations = unseal_season(state.declarations, season_id)
   entrants = try entrants_by_lot(declarations, club, seed)
-  SealedDraw(basis, declarations, draw.run(entrants, previous))
+  SealedDraw(basis, declarations, draw.run(entrants, previous, held_over))
 }
 
 // Returns none if one of them has left.

@@ -8,7 +8,11 @@ fn drawn(
   declarations: Map<Text, Declaration>,
   previous: Map<Text, Placements>,
 ) -> Map<Text, Placements> {
-  draw.run(declarations.map((id, declared) => Entrant { person: person(id), declared }), previous)
+  draw.run(
+    declarations.map((id, declared) => Entrant { person: person(id), declared }),
+    previous,
+    Map(),
+  )
 }
 
 // Regions and providers have the same names, so that mixing them up would show.

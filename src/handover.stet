@@ -3,7 +3,7 @@
 // and its host are told the same.
 import server/members { Members }
 import server/store
-import ./declaration { BackupSize, Declaration }
+import ./declaration { Backup, BackupSize, Declaration }
 import ./label
 import ./placement { Listing, PlacedBackup, Placements }
 
@@ -20,6 +20,13 @@ pub type Handover {
   pub readonly stored: Map<CopyId, BackupSize> = Map(),
   // The old copies that may be deleted, for any reason but that their owner or host has left.
   pub readonly released: Set<CopyId> = Set(),
+  // The copies that were stored when this season's draw ended them. An earlier release left it
+  // none.
+  pub readonly ended_stored: Set<CopyId>? = none,
+  // The copies that were already old before this season's draw, and that it said to keep. It never
+  // changes after the draw, so the next one can be worked out from it while members go on
+  // confirming.
+  pub readonly held_over: Set<CopyId> = Set(),
 }
 
 pub Handover is store.Row
@@ -56,6 +63,17 @@ spec fn is_replaced(
   }
 }
 
+spec fn has_whole_copy(
+  backup_key: Text,
+  own: Placements,
+  stored: Map<CopyId, BackupSize>,
+  club: Members,
+) -> Bool {
+  any placed in own.backups {
+    label.key(placed.backup.name) == backup_key and whole_copies(placed, stored, club) > 0
+  }
+}
+
 // A copy is whole if it's drawn at a current member, stored, and has nothing left to send.
 spec fn whole_copies(placed: PlacedBackup, stored: Map<CopyId, BackupSize>, club: Members) -> Int {
   opaque
@@ -65,6 +83,20 @@ spec fn whole_copies(placed: PlacedBackup, stored: Map<CopyId, BackupSize>, club
       and stored.get(CopyId { host_id: replica.host.id, backup_key }) is some(held_gb)
       and held_gb >= placed.backup.size_gb
   })
+}
+
+// Whether it's an old copy that was stored when it ended, and hasn't been released.
+spec fn Handover.still_needs(self, id: CopyId) -> Bool {
+  (@held_over.has(id) or (@ended_stored is some(ended) and ended.has(id))) and not @released.has(id)
+}
+
+spec fn is_declared(backup_key: Text, own: Placements, earlier_backups: [Backup]) -> Bool {
+  (any placed in own.backups { label.key(placed.backup.name) == backup_key })
+    or any backup in earlier_backups { label.key(backup.name) == backup_key }
+}
+
+spec fn is_unwanted(owner_id: Text, host_id: Text, declarations: Map<Text, Declaration>) -> Bool {
+  is_avoided_by(owner_id, host_id, declarations) or is_avoided_by(host_id, owner_id, declarations)
 }
 
 spec fn is_avoided_by(
@@ -87,8 +119,19 @@ pub fn Handover.confirmed(self, id: CopyId, own: Placements, club: Members) -> H
   claim if result is some(next) {
     every other: CopyId {
       next.released.has(other)
-        == (@released.has(other) or is_replaced(other, own, next.stored, club))
+        == (@released.has(other)
+          or is_replaced(other, own, next.stored, club)
+          or (@held_over.has(other) and has_whole_copy(other.backup_key, own, next.stored, club)))
     }
+  }
+
+  // It never has a host delete a copy of a backup that would be left with no whole one.
+  claim if result is some(next) {
+    next.held_over == @held_over
+      and next.ended_stored == @ended_stored
+      and every other in next.released {
+        @released.has(other) or has_whole_copy(other.backup_key, own, next.stored, club)
+      }
   }
 
   placed = try own.backups.first_where(placed => {
@@ -99,7 +142,21 @@ pub fn Handover.confirmed(self, id: CopyId, own: Placements, club: Members) -> H
   var next = copy self
   next.stored[id] = placed.backup.size_gb
   next.released.extend(replaced_copies(own, next.stored, club))
+  safe = keys_with_whole_copy(own, next.stored, club)
+  next.released.extend(@held_over.keys().filter(other => safe.has(other.backup_key)))
   next
+}
+
+fn keys_with_whole_copy(
+  own: Placements,
+  stored: Map<CopyId, BackupSize>,
+  club: Members,
+) -> List<Text> {
+  claim every key: Text { result.has(key) == has_whole_copy(key, own, stored, club) }
+
+  own.backups
+    .filter(placed => count_whole(placed, stored, club) > 0)
+    .map(placed => label.key(placed.backup.name))
 }
 
 fn replaced_copies(
@@ -154,6 +211,7 @@ fn ended_copies(own: Placements) -> List<CopyId> {
 
 pub fn Handover.report_gone(edit self, id: CopyId, listing: Listing) {
   claim if listing is :drawn { not @stored.has(id) }
+  claim @held_over == old @held_over and @ended_stored == old @ended_stored
   claim every other: CopyId {
     other == id or @stored.get(other) == (old @stored).get(other)
   }
@@ -165,15 +223,16 @@ pub fn Handover.report_gone(edit self, id: CopyId, listing: Listing) {
   match listing {
     :drawn => _ = @stored.swap_remove(id)
     :ended => @released.add(id)
-    :expired => {}
   }
 }
 
 // How the next season starts, which has these declarations, and `own` as the owner's list.
+// `earlier_backups` are those that the owner declared in this handover's season.
 pub fn Handover.carried_into(
   self,
   owner_id: Text,
   own: Placements,
+  earlier_backups: [Backup],
   declarations: Map<Text, Declaration>,
   club: Members,
 ) -> Handover {
@@ -189,10 +248,28 @@ pub fn Handover.carried_into(
   }
 
   claim every id: CopyId {
-    is_unwanted = is_avoided_by(owner_id, id.host_id, declarations)
-      or is_avoided_by(id.host_id, owner_id, declarations)
     result.released.has(id)
-      == (is_replaced(id, own, result.stored, club) or (has_ended(id, own) and is_unwanted))
+      == (is_replaced(id, own, result.stored, club)
+        or (has_ended(id, own) and is_unwanted(owner_id, id.host_id, declarations)))
+  }
+
+  claim result.ended_stored is some(ended)
+    and every id: CopyId { ended.has(id) == (@stored.has(id) and not is_drawn(id, own)) }
+
+  claim every id: CopyId {
+    result.held_over.has(id)
+      == (@still_needs(id)
+        and not is_drawn(id, own)
+        and not has_whole_copy(id.backup_key, own, result.stored, club)
+        and is_declared(id.backup_key, own, earlier_backups)
+        and not is_unwanted(owner_id, id.host_id, declarations)
+        and club.get(id.host_id) is not none)
+  }
+
+  // It never has a host delete a copy of a backup that has no whole one, unless they've fallen out.
+  claim every id in result.released {
+    has_whole_copy(id.backup_key, own, result.stored, club)
+      or is_unwanted(owner_id, id.host_id, declarations)
   }
 
   drawn = drawn_sizes(own)
@@ -201,23 +278,70 @@ pub fn Handover.carried_into(
     if drawn.get(id) is some(size_gb) { stored[id] = min(held_gb, size_gb) }
   }
 
-  unwanted = ended_copies(own).filter(id => {
-    avoids(declarations, owner_id, id.host_id) or avoids(declarations, id.host_id, owner_id)
-  })
-
+  unwanted = ended_copies(own).filter(id => either_avoids(declarations, owner_id, id.host_id))
   released = Set.of(replaced_copies(own, stored, club) + unwanted)
-  Handover { stored, released }
+
+  (safe, declared) = (keys_with_whole_copy(own, stored, club), declared_keys(own, earlier_backups))
+  held_over = Set.of(@needed_copies().filter(id => {
+    not drawn.has(id)
+      and not safe.has(id.backup_key)
+      and declared.has(id.backup_key)
+      and not either_avoids(declarations, owner_id, id.host_id)
+      and club.get(id.host_id) is not none
+  }))
+
+  Handover { stored, released, ended_stored: @stored_outside(drawn), held_over }
+}
+
+fn Handover.needed_copies(self) -> List<CopyId> {
+  claim every id: CopyId { result.has(id) == @still_needs(id) }
+
+  ended = @ended_stored?.keys() else []
+  (@held_over.keys() + ended).filter(id => not @released.has(id))
+}
+
+fn Handover.stored_outside(self, drawn: Map<CopyId, BackupSize>) -> Set<CopyId> {
+  claim every id: CopyId { result.has(id) == (@stored.has(id) and not drawn.has(id)) }
+
+  Set.of(@stored.keys().filter(id => not drawn.has(id)))
+}
+
+fn declared_keys(own: Placements, earlier_backups: [Backup]) -> List<Text> {
+  claim every key: Text { result.has(key) == is_declared(key, own, earlier_backups) }
+
+  own.backups.map(placed => label.key(placed.backup.name))
+    + earlier_backups.map(backup => label.key(backup.name))
+}
+
+fn either_avoids(declarations: Map<Text, Declaration>, owner_id: Text, host_id: Text) -> Bool {
+  claim result == is_unwanted(owner_id, host_id, declarations)
+
+  avoids(declarations, owner_id, host_id) or avoids(declarations, host_id, owner_id)
 }
 
 fn avoids(declarations: Map<Text, Declaration>, member_id: Str, other_id: Str) -> Bool {
   declarations.get(member_id) is some(own) and own.avoid.any(person => person.id == other_id)
 }
 
+// Works out the `ended_stored` that an earlier release left out, from the owner's list and their
+// handover of the season before. If they had none, that season may be from before copies had
+// states, so every copy that ended is taken to have been stored.
+pub fn Handover.with_ended_stored(self, own: Placements, earlier: Handover?) -> Handover {
+  ended_stored = match earlier {
+    some(before) => before.stored_outside(drawn_sizes(own))
+    none => if own.has_advice { Set.of(ended_copies(own)) } else { Set() }
+  }
+
+  Handover { ..self, ended_stored }
+}
+
 // What's kept of an owner who has left. Their hosts' lists in earlier seasons still need it.
-pub fn Handover.advice_only(self) -> Handover { Handover { released: @released } }
+pub fn Handover.advice_only(self) -> Handover {
+  Handover { ..self, stored: Map(), ended_stored: none }
+}
 
 pub fn Handover.keeps_advice_of(self, earlier: Handover) -> Bool {
-  @released.has_all(earlier.released)
+  @released.has_all(earlier.released) and @held_over == earlier.held_over
 }
 
 // Whether it differs from `earlier` by no more than that copies at this host are gone.
@@ -225,4 +349,16 @@ pub fn Handover.only_loses_at(self, host_id: Str, earlier: Handover) -> Bool {
   @stored.all((id, size_gb) => earlier.stored.get(id) == size_gb)
     and earlier.stored.all((id, _) => @stored.has(id) or id.host_id == host_id)
     and @released.all(id => earlier.released.has(id) or id.host_id == host_id)
+    and @ended_stored == earlier.ended_stored
+}
+
+// Whether a copy that was already old before this season's draw is still to be kept.
+pub fn Handover.keeps_older(self, host_id: Str, backup: Str) -> Bool {
+  claim result
+    == (@held_over.has(CopyId(host_id, backup)) and not @released.has(CopyId(host_id, backup)))
+
+  // Most owners have none, and a name's key is slow to make for each line of a long list.
+  if @held_over.is_empty() { return false }
+  id = CopyId(host_id, backup)
+  @held_over.has(id) and not @released.has(id)
 }

@@ -29,6 +29,7 @@ claim never uses private_rows.read_as except [
   access.report_gone,
   access.forget_confirmations,
   access.guest_copy,
+  access.keeps_older_guest_copy,
   access.sealed_draw,
   access.carry_handovers_over,
   access.renew_declarations,

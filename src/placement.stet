@@ -26,24 +26,29 @@ pub data Placements {
   no_longer_hosting: List<Arrangement> = [],
   // This is false if those ended before the server gave advice on them.
   has_advice: Bool = false,
-  // The copies that were already old on last season's list, which are listed once more.
-  expired_stored: List<Arrangement> = [],
-  expired_hosting: List<Arrangement> = [],
+  // The copies that were already old on last season's list, and are listed again.
+  older_stored: List<Arrangement> = [],
+  older_hosting: List<Arrangement> = [],
 }
 
-// Whether a copy is part of this season's draw, was ended by it, or was old before it.
-pub type Listing = drawn | ended | expired
+pub Placements is store.Row {
+  older_stored as "expired_stored"
+  older_hosting as "expired_hosting"
+}
+
+// Whether a copy is part of this season's draw, or has been ended by it or an earlier one.
+pub type Listing = drawn | ended
 
 pub fn Placements.listing_as_owner(self, host_id: Str, backup_key: Str) -> Listing? {
   if mentions(@stored(), host_id, backup_key) { return :drawn }
   if mentions(@no_longer_stored, host_id, backup_key) { return :ended }
-  if mentions(@expired_stored, host_id, backup_key) { :expired } else { none }
+  if mentions(@older_stored, host_id, backup_key) { :ended } else { none }
 }
 
 pub fn Placements.listing_as_host(self, owner_id: Str, backup_key: Str) -> Listing? {
   if mentions(@hosting, owner_id, backup_key) { return :drawn }
   if mentions(@no_longer_hosting, owner_id, backup_key) { return :ended }
-  if mentions(@expired_hosting, owner_id, backup_key) { :expired } else { none }
+  if mentions(@older_hosting, owner_id, backup_key) { :ended } else { none }
 }
 
 fn mentions(lines: [Arrangement], buddy_id: Str, backup_key: Str) -> Bool {

@@ -19,11 +19,14 @@ pub data PlacementList {
 
 pub PlacementList is Json
 
-// Which of a member's hosted copies are stored, and which of the copies that the draw ended may go.
+// Which of a member's hosted copies are stored, which of the copies that the draw ended may go, and
+// which of the older ones are still to be kept.
 pub data Marks {
   arrived: Set<Arrangement>,
   released_as_owner: Set<Arrangement>,
   released_as_host: Set<Arrangement>,
+  kept_as_owner: Set<Arrangement>,
+  kept_as_host: Set<Arrangement>,
 }
 
 spec fn line_about(each: Arrangement, advice: Advice?) -> OldLine {
@@ -34,17 +37,22 @@ spec fn due_advice(ended: Arrangement, released: Set<Arrangement>, has_advice: B
   if not has_advice { none } else if released.has(ended) { :delete } else { :keep }
 }
 
+spec fn older_advice(older: Arrangement, kept: Set<Arrangement>) -> Advice? {
+  if kept.has(older) { :keep } else { :delete }
+}
+
 // Whether `shown` has a line for each of these old copies, in any order, and no other. Those that
-// the draw `ended` are to be kept until they're released, and the `expired` are to be deleted.
+// the draw `ended` are to be kept until they're released, and the `older` only if they're `kept`.
 spec fn tells_old(
   shown: [OldLine],
   ended: [Arrangement],
   released: Set<Arrangement>,
   has_advice: Bool,
-  expired: [Arrangement],
+  older: [Arrangement],
+  kept: Set<Arrangement>,
 ) -> Bool {
   advised = ended.map(each => line_about(each, due_advice(each, released, has_advice)))
-  is_permutation(shown, advised + expired.map(each => line_about(each, :delete)))
+  is_permutation(shown, advised + older.map(each => line_about(each, older_advice(each, kept))))
 }
 
 spec fn tells_hosted(
@@ -77,7 +85,8 @@ spec fn tells_hosting(
       own.no_longer_hosting,
       marks.released_as_host,
       own.has_advice,
-      own.expired_hosting + abandoned,
+      own.older_hosting + abandoned,
+      marks.kept_as_host,
     )
 }
 
@@ -90,7 +99,7 @@ pub spec fn is_true_to(
   report.tells_backups(list.backups, own.backups, progress)
     and tells_old(
       list.no_longer_stored, own.no_longer_stored, marks.released_as_owner, own.has_advice,
-      own.expired_stored,
+      own.older_stored, marks.kept_as_owner,
     )
     and tells_hosting(list, own, progress, marks)
 }
@@ -108,7 +117,8 @@ pub fn PlacementList.new(own: Placements, progress: Progress, marks: Marks) -> P
   PlacementList {
     backups: report.statuses(own.backups, progress),
     no_longer_stored: old_lines(
-      own.no_longer_stored, marks.released_as_owner, own.has_advice, own.expired_stored,
+      own.no_longer_stored, marks.released_as_owner, own.has_advice, own.older_stored,
+      marks.kept_as_owner,
     ),
     hosting: hosted_lines(hosting, marks.arrived),
     hosting_gb: hosting.sum(hosted => hosted.size_gb),
@@ -116,7 +126,8 @@ pub fn PlacementList.new(own: Placements, progress: Progress, marks: Marks) -> P
       own.no_longer_hosting,
       marks.released_as_host,
       own.has_advice,
-      own.expired_hosting + abandoned,
+      own.older_hosting + abandoned,
+      marks.kept_as_host,
     ),
   }
 }
@@ -139,9 +150,10 @@ fn old_lines(
   ended: [Arrangement],
   released: Set<Arrangement>,
   has_advice: Bool,
-  expired: [Arrangement],
+  older: [Arrangement],
+  kept: Set<Arrangement>,
 ) -> List<OldLine> {
-  claim tells_old(result, ended, released, has_advice, expired)
+  claim tells_old(result, ended, released, has_advice, older, kept)
   claim result.is_sorted_by(line => (line.member[..], line.backup[..]))
 
   advised = ended.map(each => {
@@ -149,9 +161,9 @@ fn old_lines(
   })
 
   prove advised == ended.map(each => line_about(each, due_advice(each, released, has_advice)))
-  deleted = expired.map(each => old_line(each, :delete))
-  prove deleted == expired.map(each => line_about(each, :delete))
-  lines = advised + deleted
+  relisted = older.map(each => old_line(each, if kept.has(each) { :keep } else { :delete }))
+  prove relisted == older.map(each => line_about(each, older_advice(each, kept)))
+  lines = advised + relisted
   lines.sorted_by(line => (line.member[..], line.backup[..]))
 }
 

@@ -90,7 +90,9 @@ pub fn others_copies_change_no_reply(
   )
   prove every each: placement.Arrangement {
     access.guest_copy(state, caller, get.season_id, each)
-      == access.guest_copy(old state, caller, get.season_id, each)
+        == access.guest_copy(old state, caller, get.season_id, each)
+      and access.keeps_older_guest_copy(state, caller, get.season_id, each)
+        == access.keeps_older_guest_copy(old state, caller, get.season_id, each)
   }
 
   after = reply_to(state, club, caller, get)
@@ -100,7 +102,9 @@ pub fn others_copies_change_no_reply(
 spec fn agree_at(host_id: Text, one: Handover, other: Handover) -> Bool {
   every id: CopyId {
     if id.host_id == host_id {
-      one.stored.has(id) == other.stored.has(id) and one.released.has(id) == other.released.has(id)
+      one.stored.has(id) == other.stored.has(id)
+        and one.released.has(id) == other.released.has(id)
+        and one.held_over.has(id) == other.held_over.has(id)
     }
   }
 }

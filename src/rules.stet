@@ -1,7 +1,8 @@
 // The placement rules of NOTES.md, stated of a season's declarations and placement lists as they're
-// stored. Both are keyed by member id. Only claims use these. They share just `label.key` with the
-// code that they judge.
+// stored. Both are keyed by member id. Only claims use these. They share just `label.key` and
+// `CopyId.new` with the code that they judge.
 import ./declaration { Declaration }
+import ./handover { CopyId }
 import ./label
 import ./placement { Arrangement, PlacedBackup, Placements, Replica }
 
@@ -138,20 +139,43 @@ pub spec fn fits_its_member(list: Placements, own: Declaration) -> Bool {
   }
 }
 
-// Whether a host is told of each copy that ends, and once more of each that was already old, but of
-// none that they have to keep. `previous` has last season's lists of all who haven't left.
+// Whether a host is told of each copy that ends, and again of each old one that's due, but of none
+// that goes on. `previous` has last season's lists of all who haven't left.
 pub spec fn releases_host(
+  host_id: Text,
   list: Placements?,
   before: Placements,
   previous: Map<Text, Placements>,
+  held_over: Map<Text, Set<CopyId>>,
 ) -> Bool {
-  advised = if before.has_advice { before.no_longer_hosting } else { [] }
-  now = list else return before.hosting.size == 0 and advised.size == 0
+  relisted = relisted_at(host_id, before, held_over)
+  now = list else return before.hosting.size == 0 and relisted.size == 0
+  lists_old_copies(now, before, relisted, previous)
+}
+
+// The old copies that the last draw ended, and the older ones that it said to keep.
+pub spec fn relisted_at(
+  host_id: Text,
+  before: Placements,
+  held_over: Map<Text, Set<CopyId>>,
+) -> [Arrangement] {
+  if not before.has_advice { return [] }
+  before.no_longer_hosting + before.older_hosting.filter(each => {
+    held_over.get(each.buddy.id) is some(held) and held.has(CopyId(host_id, each.backup))
+  })
+}
+
+pub spec fn lists_old_copies(
+  now: Placements,
+  before: Placements,
+  relisted: [Arrangement],
+  previous: Map<Text, Placements>,
+) -> Bool {
   held = before.hosting.filter(hosted => previous.has(hosted.buddy.id))
   abandoned = before.hosting.filter(hosted => not previous.has(hosted.buddy.id))
   now.has_advice
     and are_endings(now.no_longer_hosting, held, now.hosting)
-    and are_endings(now.expired_hosting, advised + abandoned, now.hosting)
+    and are_endings(now.older_hosting, relisted + abandoned, now.hosting)
 }
 
 // Whether `ended` has just those of last season's copies that don't go on.

@@ -2,6 +2,7 @@
 part draw_proof
 
 import /src/declaration { Backup, Declaration, Person }
+import /src/handover { CopyId }
 import /src/label
 import /src/placement { Arrangement, PlacedBackup, Placements, Replica }
 import /src/rules
@@ -25,16 +26,22 @@ pub spec fn are_entrants_of(entrants: [Entrant], declarations: Map<Text, Declara
     }
 }
 
-// `previous` is the last season's result. Both are keyed by member id. Ties go to the entrant who
-// is listed first.
-pub fn run(entrants: [Entrant], previous: Map<Text, Placements>) -> Map<Text, Placements> {
+// `previous` is the last season's result, and `held_over` has each owner's older copies that it
+// said to keep. All are keyed by member id. Ties go to the entrant who is listed first.
+pub fn run(
+  entrants: [Entrant],
+  previous: Map<Text, Placements>,
+  held_over: Map<Text, Set<CopyId>>,
+) -> Map<Text, Placements> {
   claim every declarations: Map<Text, Declaration> {
     if are_entrants_of(entrants, declarations) {
       rules.is_sound_draw(declarations, result) and rules.keeps_names_apart(declarations, result)
     }
   }
 
-  claim every id, before in previous { rules.releases_host(result.get(id), before, previous) }
+  claim every id, before in previous {
+    rules.releases_host(id, result.get(id), before, previous, held_over)
+  }
 
   positions = positions_by(entrants, entrant => entrant.person.id)
   wishes = wishes_of(entrants, previous)
@@ -43,7 +50,7 @@ pub fn run(entrants: [Entrant], previous: Map<Text, Placements>) -> Map<Text, Pl
   lists = placements(entrants, awards)
   spec listed = lists
   var outcome = by_member(entrants, lists)
-  add_endings(edit outcome, previous)
+  add_endings(edit outcome, previous, held_over)
 
   prove every declarations: Map<Text, Declaration> {
     if are_entrants_of(entrants, declarations) {
@@ -185,31 +192,66 @@ fn by_member(entrants: [Entrant], take lists: List<Placements>) -> Map<Text, Pla
 }
 
 // Those who sit this season out are told what has ended too.
-fn add_endings(edit outcome: Map<Text, Placements>, previous: Map<Text, Placements>) {
+fn add_endings(
+  edit outcome: Map<Text, Placements>,
+  previous: Map<Text, Placements>,
+  held_over: Map<Text, Set<CopyId>>,
+) {
   claim every id, _ in old outcome { outcome.has(id) }
   claim every id, now in outcome {
     has_same_copies(now, (old outcome).get(id) else Placements {})
   }
 
-  claim every id, before in previous { rules.releases_host(outcome.get(id), before, previous) }
+  claim every id, before in previous {
+    rules.releases_host(id, outcome.get(id), before, previous, held_over)
+  }
 
   for member_id, before in previous {
     invariant every id, done in previous {
-      _rest.has(id) or rules.releases_host(outcome.get(id), done, previous)
+      _rest.has(id) or rules.releases_host(id, outcome.get(id), done, previous, held_over)
     }
 
+    relisted = Relisted(member_id, before, held_over)
     had_nothing = before.backups.is_empty()
       and before.hosting.is_empty()
-      and advised(before.no_longer_stored, before).is_empty()
-      and advised(before.no_longer_hosting, before).is_empty()
+      and relisted.stored.is_empty()
+      and relisted.hosting.is_empty()
     if had_nothing and not outcome.has(member_id) { continue }
     edit now = outcome.get_or_insert(member_id, Placements {})
-    list_old_copies(edit now, before, previous)
+    list_old_copies(edit now, before, relisted, previous)
   }
 }
 
-fn list_old_copies(edit now: Placements, before: Placements, previous: Map<Text, Placements>) {
-  claim has_same_copies(now, old now) and rules.releases_host(now, before, previous)
+// The old copies on a member's last list that the next one has too, unless they're drawn again.
+data Relisted { stored: List<Arrangement>, hosting: List<Arrangement> }
+
+fn Relisted.new(
+  member_id: Text,
+  before: Placements,
+  held_over: Map<Text, Set<CopyId>>,
+) -> Relisted {
+  claim result.hosting == rules.relisted_at(member_id, before, held_over)
+
+  // Copies that ended before there was advice aren't listed again.
+  if not before.has_advice { return Relisted { stored: [], hosting: [] } }
+  Relisted {
+    stored: before.no_longer_stored + before.older_stored.filter(each => {
+      held_over.get(member_id) is some(held) and held.has(CopyId(each.buddy.id, each.backup))
+    }),
+    hosting: before.no_longer_hosting + before.older_hosting.filter(each => {
+      held_over.get(each.buddy.id) is some(held) and held.has(CopyId(member_id, each.backup))
+    }),
+  }
+}
+
+fn list_old_copies(
+  edit now: Placements,
+  before: Placements,
+  relisted: Relisted,
+  previous: Map<Text, Placements>,
+) {
+  claim has_same_copies(now, old now)
+    and rules.lists_old_copies(now, before, relisted.hosting, previous)
 
   // An owner who has left has no list, and their copies were shown as old from then on.
   held = before.hosting.filter(hosted => previous.has(hosted.buddy.id))
@@ -218,13 +260,8 @@ fn list_old_copies(edit now: Placements, before: Placements, previous: Map<Text,
   now.no_longer_stored = ended(before.stored(), stored)
   now.no_longer_hosting = ended(held, now.hosting)
   now.has_advice = true
-  now.expired_stored = ended(advised(before.no_longer_stored, before), stored)
-  now.expired_hosting = ended(advised(before.no_longer_hosting, before) + abandoned, now.hosting)
-}
-
-// Copies that ended before there was advice aren't listed again.
-fn advised(ended_copies: [Arrangement], list: Placements) -> List<Arrangement> {
-  if list.has_advice { copy ended_copies } else { [] }
+  now.older_stored = ended(relisted.stored, stored)
+  now.older_hosting = ended(relisted.hosting + abandoned, now.hosting)
 }
 
 fn ended(before: [Arrangement], now: [Arrangement]) -> List<Arrangement> {

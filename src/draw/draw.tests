@@ -20,9 +20,13 @@ fn photos_with(buddy: Str) -> Arrangement {
   Arrangement { buddy: person(buddy), backup: "photos", size_gb: 10 }
 }
 
+fn drawn(entrants: [Entrant], previous: Map<Text, Placements>) -> Map<Text, Placements> {
+  run(entrants, previous, held_over: Map())
+}
+
 // Bo hosts 10 GB of Ann's photos.
 fn first_season() -> Map<Text, Placements> {
-  run([entrant("ann", [photos(10)]), entrant("bo")], Map())
+  drawn([entrant("ann", [photos(10)]), entrant("bo")], Map())
 }
 
 test "both sides are told of a new copy" {
@@ -34,7 +38,7 @@ test "both sides are told of a new copy" {
 test "a copy stays at its host, whatever its size and however its name is now written" {
   backup = Backup { ..photos(each(4, 10, 13)), name: "Photos" }
   outcome =
-    run([entrant("cy", offered_gb: 900), entrant("bo"), entrant("ann", [backup])], first_season())
+    drawn([entrant("cy", offered_gb: 900), entrant("bo"), entrant("ann", [backup])], first_season())
   expect outcome["ann"].backups[0].replicas.map(each => each.host) == [person("bo")]
   expect outcome["ann"].no_longer_stored == [] and outcome["bo"].no_longer_hosting == []
 }
@@ -44,27 +48,27 @@ test "a copy moves when its host sits out, shrinks or avoids its owner" {
   bo: Entrant? = each(none, entrant("bo", offered_gb: 9), entrant("bo", avoid: ["ann"]))
   if bo is some(changed) { entrants.push(changed) }
 
-  outcome = run(entrants, first_season())
+  outcome = drawn(entrants, first_season())
   expect outcome["ann"].stored() == [photos_with("cy")]
   expect outcome["ann"].no_longer_stored == [photos_with("bo")]
   expect outcome["bo"].no_longer_hosting == [photos_with("ann")]
 }
 
 test "an owner who sits out is told that their copies have ended" {
-  expect run([], first_season())["ann"]
+  expect drawn([], first_season())["ann"]
     == Placements { no_longer_stored: [photos_with("bo")], has_advice: true }
 }
 
 test "a member who goes on sitting out gets one more list, and then no more" {
-  third = run([], run([], first_season()))
-  expect third["ann"] == Placements { expired_stored: [photos_with("bo")], has_advice: true }
-  expect third["bo"] == Placements { expired_hosting: [photos_with("ann")], has_advice: true }
-  expect run([], third).is_empty()
+  third = drawn([], drawn([], first_season()))
+  expect third["ann"] == Placements { older_stored: [photos_with("bo")], has_advice: true }
+  expect third["bo"] == Placements { older_hosting: [photos_with("ann")], has_advice: true }
+  expect drawn([], third).is_empty()
 }
 
 test "copies that ended before there was advice aren't listed again" {
-  var second = run([], first_season())
+  var second = drawn([], first_season())
   for name in ["ann", "bo"] { second[name].has_advice = false }
-  expect run([], second).is_empty()
-  expect run([entrant("bo")], second)["bo"].expired_hosting == []
+  expect drawn([], second).is_empty()
+  expect drawn([entrant("bo")], second)["bo"].older_hosting == []
 }

@@ -29,7 +29,7 @@ fn drawn(
 ) -> Map<Text, Placements> {
   var lots = random.new(seed), shuffled = copy entrants
   lots.shuffle(edit shuffled)
-  draw.run(shuffled, previous)
+  draw.run(shuffled, previous, Map())
 }
 
 // The hosts of each backup, by name.

@@ -129,13 +129,27 @@ fn marks_on(
         or state.has_left_by(season_id, each.buddy.id, club))
   }
 
+  claim every each: Arrangement {
+    guest = access.handover_in(state, season_id, each.buddy.id)
+    result.kept_as_host.has(each)
+      == (own.older_hosting.has(each)
+        and guest.keeps_older(caller.id, each.backup)
+        and not state.has_left_by(season_id, each.buddy.id, club))
+  }
+
+  claim every each in own.older_stored {
+    result.kept_as_owner.has(each)
+      == (access.own_handover(state, caller, season_id).keeps_older(each.buddy.id, each.backup)
+        and not state.has_left_by(season_id, each.buddy.id, club))
+  }
+
   // The privacy proof can follow another member's rows through `map`, but not through `filter`.
-  released = access.own_handover(state, caller, season_id).released
+  own_handover = access.own_handover(state, caller, season_id)
   arrived =
     own.hosting.map(each => (each, access.guest_copy(state, caller, season_id, each).is_stored))
   as_owner = own.no_longer_stored.map(each => {
     has_left = state.has_left_by(season_id, each.buddy.id, club)
-    (each, has_left or released.has(CopyId(each.buddy.id, each.backup)))
+    (each, has_left or own_handover.released.has(CopyId(each.buddy.id, each.backup)))
   })
 
   as_host = own.no_longer_hosting.map(each => {
@@ -143,10 +157,22 @@ fn marks_on(
     (each, has_left or access.guest_copy(state, caller, season_id, each).is_released)
   })
 
+  older_as_owner = own.older_stored.map(each => {
+    is_kept = own_handover.keeps_older(each.buddy.id, each.backup)
+    (each, is_kept and not state.has_left_by(season_id, each.buddy.id, club))
+  })
+
+  older_as_host = own.older_hosting.map(each => {
+    is_kept = access.keeps_older_guest_copy(state, caller, season_id, each)
+    (each, is_kept and not state.has_left_by(season_id, each.buddy.id, club))
+  })
+
   Marks {
     arrived: marked(arrived),
     released_as_owner: marked(as_owner),
     released_as_host: marked(as_host),
+    kept_as_owner: marked(older_as_owner),
+    kept_as_host: marked(older_as_host),
   }
 }
 
