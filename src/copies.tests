@@ -469,6 +469,60 @@ test "the last stored copy outlasts one missed season, and may be reported gone"
   })
 }
 
+test "a copy that's kept through later draws goes when either side avoids the other" {
+  with_only_copy_moved(club => {
+    club.draw_next()
+    club.open_next()
+    (member, body) = each(
+      (club.ann, scenes.offer("North", "Cable", avoid: ["bo"])),
+      (club.bo, scenes.offer("South", "Fiber", avoid: ["ann"]).replace("500", "0")),
+    )
+    club.declare(member, body)
+    close_and_draw(club.olga, club.path)
+    expect club.old_copies() == ["bo delete"]
+    club.draw_next()
+    expect club.old_copies() == []
+  })
+}
+
+test "a copy that's kept through later draws goes when its owner leaves, from that season on" {
+  with_only_copy_moved(club => {
+    club.draw_next()
+    third = copy club
+    club.draw_next()
+    expect club.ann.delete("/me").status() == 204
+    for season in 4..=6 {
+      expect club.advice_at(club.bo) == if season < 6 { ["delete"] } else { [] }
+      club.path = open_season(club.olga)
+      club.declare(club.bo, form("South", "Fiber", 0))
+      close_and_draw(club.olga, club.path)
+    }
+
+    expect third.advice_at(club.bo) == ["keep"]
+  })
+}
+
+test "a confirmation that races with a later draw releases the last copy just if it got 204" {
+  with_only_copy_moved(club => {
+    club.draw_next()
+    third = copy club
+    club.open_next()
+    (closed, confirmed) = simulate(
+      only: [],
+      () => tasks.all(
+        () => club.olga.post("{club.path}/close", "").status(),
+        () => confirm(club.ann, third.path, "photos", "cy").status(),
+      ),
+    )
+
+    expect closed == 202 and confirmed is 204 | 409
+    wait_for_draw(club.ann, club.path)
+    expect club.old_copies() == [if confirmed == 204 { "bo delete" } else { "bo keep" }]
+    club.draw_next()
+    expect club.old_copies() == if confirmed == 204 { [] } else { ["bo keep"] }
+  })
+}
+
 test "after the next draw one whole copy releases an old one, and a pending one isn't kept" {
   with_pending_copies(club => {
     was_stored = each(true, false)

@@ -300,6 +300,18 @@ test "advice to delete is never taken back" {
   expect rule_against(each("ann", "bo", ""), was, Handover()) == handover_rule
 }
 
+// Ann's handover in the season after this one, in which she declares her photos and gets no host.
+fn a_season_later(last: Handover) -> Handover {
+  backup = Backup { name: "photos", size_gb: 1 }
+  own = Placements { backups: [PlacedBackup { backup, replicas: [], offer_covers_more: true }] }
+  last.carried_into("ann", own, [], Map(), saved_state.fake_tx("ann", Moment.epoch()).members)
+}
+
+test "a host can't change which copies were stored when they ended" {
+  was = a_season_later(confirmed_at(["bo"]))
+  expect rule_against(each("bo", "olga", ""), was, a_season_later(Handover())) == handover_rule
+}
+
 test "copies are tracked only in the latest drawn season" {
   var over = club(:drawn)
   track(edit over, confirmed_at(["bo"]))

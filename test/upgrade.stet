@@ -1,7 +1,4 @@
-// Starts the built server on data from before copies had states, and runs another season.
-//
-// The last release without them wrote old_data/. Ann's 100 GB of photos went to Bo and Cy in its
-// first season, and Bo's copy moved to Di in its second.
+// Starts the built server on data from two earlier releases, and runs another season on each.
 import exec
 import io
 import json
@@ -9,11 +6,24 @@ import settings
 import tasks
 import web { Client }
 
+// The last release before copies had states wrote this. Ann's 100 GB of photos went to Bo and Cy in
+// its first season, and Bo's copy moved to Di in its second.
 const old_files = embed "old_data/"
 
-fn start() -> exec.Child {
+// The last release that kept an old copy for just one season wrote this. In its first season, Ann's
+// photos went to Bo and Di, and she confirmed Bo's. Cy's 10 GB of mail went to Bo, and he confirmed
+// nothing. In its second, they declared those again, but nobody offered any room.
+const advised_files = embed "advised_data/"
+
+fn start(folder: Setting) -> exec.Child {
   program = settings.program("PROGRAM") else panic("PROGRAM isn't set")
-  options = exec.Start { output: :pipe, error: :inherit, overrides: exec.any_environment() }
+  options = exec.Start {
+    output: :pipe,
+    error: :inherit,
+    overrides: exec.any_environment(),
+    settings: [exec.EnvVar { name: "DATA", value: folder }],
+  }
+
   :started(server) = exec.start(program, options) else panic("the server didn't start")
   if Exec.stream(server, :output)?.next() is none { panic("the server didn't start") }
   server
@@ -58,10 +68,14 @@ fn run_season(olga: Client, ann: Client, cy: Client) -> Text {
   panic("the draw didn't finish")
 }
 
-fn main() {
+fn stop(server: exec.Child) {
+  if exec.stop(server, :term, 30s) is not :exited(0) { panic("the server didn't stop cleanly") }
+}
+
+fn open_old_data() {
   io.make_folders("data")
   for (name, bytes) in old_files { io.save("data/{name}", bytes) }
-  server = start()
+  server = start("data")
   (olga, ann, bo, cy) = (log_in("olga"), log_in("ann"), log_in("bo"), log_in("cy"))
   id = ann.get_json<json.Tree>("/seasons").at("seasons").item(0).at("id").text()
 
@@ -96,5 +110,31 @@ fn main() {
     next,
     `"no_longer_stored":[{"member":"di","backup":"photos","size_gb":100,"advice":"keep"}]`,
   )
-  if exec.stop(server, :term, 30s) is not :exited(0) { panic("the server didn't stop cleanly") }
+  stop(server)
+}
+
+fn open_advised_data() {
+  io.make_folders("advised")
+  for (name, bytes) in advised_files { io.save("advised/{name}", bytes) }
+  server = start("advised")
+  (olga, ann, bo, cy) = (log_in("olga"), log_in("ann"), log_in("bo"), log_in("cy"))
+  photos_at_bo = `{"member":"bo","backup":"photos","size_gb":100,"advice":"keep"}`
+  anns_photos = `{"member":"ann","backup":"photos","size_gb":100,"advice":"keep"}`
+
+  // Di's copy is known to have been pending, but nothing is recorded of Cy's.
+  third = run_season(olga, ann, cy)
+  expect_listed(ann, third, photos_at_bo)
+  expect_listed(ann, third, `{"member":"di","backup":"photos","size_gb":100,"advice":"delete"}`)
+  expect_listed(bo, third, anns_photos)
+  expect_listed(bo, third, `{"member":"cy","backup":"mail","size_gb":10,"advice":"keep"}`)
+
+  fourth = run_season(olga, ann, cy)
+  expect_listed(ann, fourth, "\"no_longer_stored\":[{photos_at_bo}]")
+  expect_listed(bo, fourth, anns_photos)
+  stop(server)
+}
+
+fn main() {
+  open_old_data()
+  open_advised_data()
 }

@@ -1,0 +1,2 @@
+
+3108897898 15211 26 2 5200
