@@ -138,3 +138,22 @@ test "a newcomer moves a small first copy, and doesn't end a large second one" (
   expect hosts(next["flo"]) == [["di"]] and hosts(next["bo"]) == [["ed"]]
   expect hosts(next["ann"]) == [["cy", "ed"]] and next["ann"].no_longer_stored == []
 }
+
+// Ending the notes' copy at Ann's makes room for the mail, but they can get it back by moving the
+// vms.
+test "a newcomer doesn't end a large copy, though the small one could move a larger" (seed: Int) {
+  club: List<Entrant> = [
+    member("ann", 2_300, [backup("films", 1_000, 2)]),
+    member("bo", 1_200, [backup("notes", 1, 2)]),
+    member("cy", 1_100, [backup("vms", 1_100)]),
+  ]
+
+  first = drawn(seed, club)
+  expect hosts(first["ann"]) == [["bo", "cy"]] and hosts(first["bo"]) == [["ann", "cy"]]
+  expect hosts(first["cy"]) == [["ann"]]
+
+  next = drawn(seed, club + [member("di", 1_200, [backup("mail", 1_200)])], first)
+  expect hosts(next["ann"]) == [["bo", "cy"]] and next["ann"].no_longer_stored == []
+  expect hosts(next["di"]) == [["ann"]]
+  expect hosts(next["bo"]) == [["ann", "cy"]] and hosts(next["cy"]) == [["di"]]
+}
