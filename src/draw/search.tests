@@ -533,3 +533,77 @@ test "no copy moves or ends for a new one where a single smaller copy would serv
     expect needlessly_displaced(assign(households, needs)) is none
   }
 }
+
+// A small club's second season, in which there's one more member. The others are just short of room
+// for that one's backup, and their own copies can often move to the new house.
+fn outgrown(seed: Int) -> (List<Household>, List<Need>) {
+  var rng = random.new(seed)
+  (size, site_count) = (3 + rng.below(3), 2 + rng.below(2))
+  var households = List.filled_by(size + 1, at => {
+    site = rng.below(site_count)
+    house(site, site, if at == size { 0 } else { 10_000 })
+  })
+
+  var needs = List.filled_by(size + rng.below(2), at => Need {
+    owner: at % size,
+    size_gb: 1 + rng.below([3, 100, 100][rng.below(3)]),
+    copies: 1 + rng.below(2),
+  })
+
+  first = assign(households, needs)
+  for at, entry in first.backups { needs[at].former_hosts = entry.hosts }
+  new_gb: BackupSize = 1 + rng.below(150)
+  for host in 0..size {
+    room_gb = max(new_gb - 1 - rng.below([3, 100][rng.below(2)]), 0)
+    unused_gb = min(first.room_gb(host) - room_gb, first.allowance_gb(host))
+    households[host].offered_gb -= unused_gb
+  }
+
+  households[size].offered_gb = new_gb + rng.below(100)
+  (households, needs + [Need { owner: size, size_gb: new_gb, copies: 1 + rng.below(2) }])
+}
+
+// Whether the backup can have one more copy in the place of an existing one that's smaller than
+// `large`'s. That one's backup has to keep as many copies as this then has, and to have had as many
+// as `large`, or it would displace that anyway.
+fn can_end_smaller(drawn: Board, backup: Size, large: Entry) -> Bool {
+  for small, Entry { need, hosts: now } in drawn.backups {
+    is_spare = now.size > drawn.backups[backup].hosts.size + 1 and now.size >= large.hosts.size
+    if not is_spare or need.size_gb >= large.need.size_gb { continue }
+    for host in now.filter(host => need.former_hosts.has(host)) {
+      var trial = copy drawn
+      trial.remove(small, host)
+      if trial.can_add(backup, host) { return true }
+    }
+  }
+
+  false
+}
+
+// Returns a backup that's short since a new copy has its place, though a smaller one could have
+// ended.
+fn needlessly_ended(drawn: Board) -> Size? {
+  for large in indexes(drawn.backups.size).filter(backup => drawn.may_grow(backup)) {
+    former_hosts = drawn.backups[large].need.former_hosts
+    for newcomer, Entry { need, hosts: now } in drawn.backups {
+      for host in now.filter(host => former_hosts.has(host) and not need.former_hosts.has(host)) {
+        var trial = copy drawn
+        trial.remove(newcomer, host)
+        if not trial.can_add(large, host) { continue }
+        trial.add(large, host)
+        if can_end_smaller(trial, newcomer, trial.backups[large]) { return large }
+      }
+    }
+  }
+
+  none
+}
+
+// About one of these clubs in 3,000 has a small copy that could go on to displace another.
+test "no copy ends for a new one where a smaller could, whatever that then displaces" (seed: u32) {
+  for offset in 0..200 {
+    number = Int(seed) * 200 + offset
+    (households, needs) = if offset % 4 == 0 { joined(number) } else { outgrown(number) }
+    expect needlessly_ended(assign(households, needs)) is none
+  }
+}
