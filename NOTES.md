@@ -22,6 +22,7 @@
   newcomer goes where the fewest gigabytes move or end. So are the limits on second looks and on
   endings that are tried.
 - Ending a small copy doesn't "serve as well" if its backup would then displace the large one anyway.
+  That it could displace some other copy is no reason to end the large one, even if the other is larger still.
 - At one host, two small copies give way before a single one that's less than their sum, unless that
   spares a still larger copy elsewhere.
 - An owner's last listed copy gives way for their offer, however large. The earlier backup may also use

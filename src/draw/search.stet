@@ -157,7 +157,12 @@ fn Search.place(edit self, backup: Size) -> Bool {
   @moves_left += moves
 
   if not is_free(plan)
-      and @win_back(backup, under_gb: plan?.drawbacks.displaced_gb else 0, may_end: true) {
+      and @win_back(
+        backup,
+        under_gb: plan?.drawbacks.displaced_gb else 0,
+        may_end: true,
+        is_only_way: plan is none,
+      ) {
     return true
   }
 

@@ -470,7 +470,8 @@ fn joined(seed: Int) -> (List<Household>, List<Need>) {
 }
 
 // Whether the backup can have one more copy, if at most one other gives way, and that one is new or
-// under `large_gb`. It has to find a host, or else be a spare that could displace nothing in turn.
+// under `large_gb`. It has to find a host, or else be a spare that could displace nothing in turn,
+// and that no smaller one could end in place of.
 fn fits_for_less(drawn: Board, backup: Size, large_gb: Int, may_end: Bool) -> Bool {
   everyone = indexes(drawn.households.size)
   for small, entry in drawn.backups {
@@ -484,6 +485,7 @@ fn fits_for_less(drawn: Board, backup: Size, large_gb: Int, may_end: Bool) -> Bo
       if not trial.can_add(backup, host) { continue }
       trial.add(backup, host)
       is_spare = may_end
+        and not can_end_smaller(drawn, backup, entry)
         and entry.need.former_hosts.has(host)
         and entry.hosts.size > trial.backups[backup].hosts.size
         and trial.backups.all(other => other.hosts.size <= entry.hosts.size)
@@ -525,6 +527,14 @@ fn needlessly_displaced(drawn: Board) -> Size? {
   }
 
   none
+}
+
+// In these clubs a large copy moves, since the one that could end for it is spared by a smaller
+// one.
+test "a copy doesn't end to spare a move if a smaller one could have ended" {
+  (households, needs) = joined(each(148_344, 164_264))
+  drawn = assign(households, needs)
+  expect needlessly_ended(drawn) is none and needlessly_displaced(drawn) is none
 }
 
 test "no copy moves or ends for a new one where a single smaller copy would serve" (seed: u32) {
