@@ -675,6 +675,73 @@ test "a host's name may be in any case, in any alphabet, or look like an email a
   })
 }
 
+const one_copy = `{"name":"photos","size_gb":100,"copies":1}`
+
+test "avoiding a member shuts out no other, however alike their names are" {
+  with_server(() => {
+    (avoided, other) = each(("Weiß", "Weiss"), ("ﬁn", "fin"), ("Weil", "Weiss"))
+    (olga, ann, _, host) = (log_in("olga"), sign_up("ann"), sign_up(avoided), sign_up(other))
+    avoids_host = each(false, true)
+    avoid = json.quote(if avoids_host { other.upper_ascii() } else { copy avoided })
+
+    path = open_season(olga)
+    body = form("North", "Cable", 100, one_copy).replace("20,", "20,\"avoid\":[{avoid}],")
+    expect declare(ann, path, body).status() == 200
+    expect declare(host, path, form("East", "Phone", 100)).status() == 200
+    close_and_draw(olga, path)
+
+    list = ann.get("{path}/placements")
+    if avoids_host {
+      expect list.json_at("backups.0.short_because") == `["no_host_found"]`
+    } else {
+      expect list.json_at("backups.0.short_because") == "[]"
+      expect list.text_at("backups.0.copies.0.host") == other
+    }
+  })
+}
+
+// The photos that the member no longer stores, and no longer hosts, as a name and its advice.
+fn old_lines(member: TestClient, path: Str) -> List<Text> {
+  list = member.get("{path}/placements")
+  ["no_longer_stored", "no_longer_hosting"].flat_map(side => {
+    List.filled_by(list.int_at("{side}.size"), at => {
+      "{list.text_at("{side}.{at}.member")} {list.text_at("{side}.{at}.advice")}"
+    })
+  })
+}
+
+test "an old copy stays listed when a member with a like name takes its buddy's place" {
+  with_server(() => {
+    name = each("Weiß", "Weil")
+    (olga, ann, first, weiss) = (log_in("olga"), sign_up("ann"), sign_up(name), sign_up("Weiss"))
+    var path = open_season(olga)
+    expect declare(ann, path, form("North", "Cable", 100, one_copy)).status() == 200
+    expect declare(first, path, form("South", "Fiber", 100, one_copy)).status() == 200
+    close_and_draw(olga, path)
+    expect confirm(ann, path, "photos", name).status() == 204
+    expect confirm(first, path, "photos", "ann").status() == 204
+
+    path = open_season(olga)
+    expect declare(ann, path, form("North", "Cable", 100, one_copy)).status() == 200
+    expect declare(weiss, path, form("East", "Phone", 100, one_copy)).status() == 200
+    close_and_draw(olga, path)
+    expect weiss.get("{path}/placements").text_at("backups.0.copies.0.state") == "pending"
+    expect weiss.get("{path}/placements").text_at("hosting.0.state") == "pending"
+    expect old_lines(ann, path) == ["{name} keep", "{name} keep"]
+    expect old_lines(first, path) == ["ann keep", "ann keep"]
+
+    expect confirm(ann, path, "photos", "Weiss").status() == 204
+    expect old_lines(ann, path) == ["{name} delete", "{name} keep"]
+    expect old_lines(first, path) == ["ann keep", "ann delete"]
+
+    before = weiss.get("{path}/placements").body
+    expect report_gone(ann, path, name, "photos", "ann").status() == 204
+    expect old_lines(ann, path) == ["{name} delete", "{name} delete"]
+    expect old_lines(first, path) == ["ann delete", "ann delete"]
+    expect weiss.get("{path}/placements").body == before
+  })
+}
+
 test "nobody but Ann and Bo can tell the state of her copy at his house, or its advice" {
   set_time_limit(120s)
   is_old = each(false, true)
