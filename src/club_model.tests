@@ -5,7 +5,8 @@ import random { Rng }
 import server/scenarios { TestClient, kill, start }
 import ./scenes { close_and_draw, confirm, declare, log_in, open_season, report_gone, sign_up }
 
-const names: List<Text> = ["ann", "bo", "cy", "di", "ed", "flo"]
+// Each pair is two accounts, though Unicode's case folding makes their names equal.
+const names: List<Text> = ["weiß", "weiss", "ﬁn", "fin", "ſam", "sam"]
 const regions: List<Text> = ["North", "South", "East", "West"]
 const providers: List<Text> = ["Cable", "Fiber", "Phone", "Radio"]
 

@@ -345,6 +345,35 @@ test "someone I avoid can't get round it by leaving and joining again" with scen
   })
 }
 
+// The accounts' own rule for names is no standard folding, so the test asks them.
+test "avoiding someone who leaves covers just the names that theirs kept from joining"
+    with scenarios {
+  with_server(() => {
+    (first, second) = each(
+      ("weiß", "weiss"),
+      ("weiß", "WEIẞ"),
+      ("ſam", "sam"),
+      ("\u{212a}im", "kim"),
+      ("\u{212b}sa", "åsa"),
+      ("İpek", "i\u{307}pek"),
+      ("zoé", "ZOE\u{301}"),
+      ("νικος", "ΝΙΚΟΣ"),
+      ("θρᾳξ", "θραιξ"),
+    )
+    (olga, ann, avoided) = (log_in("olga"), sign_up("ann"), sign_up(first))
+    path = open_season(olga)
+    expect declare(ann, path, offer("North", "Cable", avoid: [first])).status() == 200
+    joined = anonymous().post("/join", "name={second}&password={second}+password", :form).status()
+    expect joined is 200 | 409
+
+    expect avoided.delete("/me").status() == 204
+    other = if joined == 200 { log_in(second) } else { sign_up(second) }
+    expect declare(other, path, offer("South", "Fiber")).status() == 200
+    close_and_draw(olga, path)
+    expect hosts_of(ann, path).size == Int(joined == 200)
+  })
+}
+
 test "nobody is told both to keep and to delete a copy when its owner has joined again"
     with scenarios {
   with_server(() => {
