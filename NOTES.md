@@ -68,6 +68,7 @@
     drawn below today's size.
 18. A copy that was stored when it ended never turns `delete` while I declare its backup and have no
     whole copy, unless one of us reports it gone, avoids the other or leaves.
+19. Two members with their own accounts are never taken for one.
 
 ## Other rules
 - One server is one club, and a season opens only once the last is drawn.
@@ -79,6 +80,7 @@
 - A member may use 1,000 `idempotency-key`s a day, and then gets 429. Writes without one aren't counted.
 - A declaration that asks for more than it offers is accepted, and its backups come out short.
 - Only a current member can be named in `avoid`. It also covers anyone who takes that name later.
+- Two members' names are the same just if they couldn't both join. So case is ignored, but Weiß isn't Weiss.
 - A renewal takes the new season's spelling of its region and provider, which may differ in case or in
   the spaces around it.
 - A renewal keeps every avoided name, even of someone who has left.

@@ -279,7 +279,7 @@ pub fn sealed_draw(state: State, club: Members, season_id: Str, seed: u64) -> Se
   basis = state.declarations.all().under(season_id).to_list()
   declarations = unseal_season(state.declarations, season_id)
   entrants = try entrants_by_lot(declarations, club, seed)
-  SealedDraw(basis, declarations, draw.run(entrants, previous, held_over))
+  SealedDraw(basis, declarations, draw.run(entrants, previous, held_over, club), club)
 }
 
 // Returns none if one of them has left.

@@ -1,5 +1,6 @@
 import random { Rng }
 import ./declaration { Backup, Person, Site }
+import ./draw/clubs
 import ./draw/draw { Entrant }
 
 fn person(id: Str) -> Person { Person { id, name: id } }
@@ -12,6 +13,7 @@ fn drawn(
     declarations.map((id, declared) => Entrant { person: person(id), declared }),
     previous,
     Map(),
+    clubs.no_accounts(),
   )
 }
 

@@ -35,12 +35,17 @@ test "a draw waits for a departed member's last list to be deleted too" {
 
 test "a draw that includes a departed member is queued again, and not saved" {
   var state = State {}, tx = saved_state.fake_tx("", Moment.epoch())
-  save(edit state, edit tx, "1", SealedDraw([], Map(), Map.of_pairs([("ann", Placements {})])))
+  save(
+    edit state,
+    edit tx,
+    "1",
+    SealedDraw([], Map(), Map.of_pairs([("ann", Placements {})]), tx.members),
+  )
   expect state.placements.size() == 0 and Draws {}.count_for(tx, "1") == 1
 }
 
 test "a draw of other declarations than the stored ones is queued again, and not saved" {
   var state = with_anns_declaration(), tx = saved_state.fake_tx("", Moment.epoch())
-  save(edit state, edit tx, "1", SealedDraw([], Map(), Map()))
+  save(edit state, edit tx, "1", SealedDraw([], Map(), Map(), tx.members))
   expect Draws {}.count_for(tx, "1") == 1
 }

@@ -1,5 +1,6 @@
 // What a member privately declares for one season.
 import json { Json }
+import server/members { Members }
 import ./label { Label }
 
 pub const max_gb = 10_000_000
@@ -26,6 +27,19 @@ fn have_distinct_names(backups: [Backup]) -> Bool {
 pub data Site { region: Label, provider: Label }
 
 pub data Person { id: Text, name: Text }
+
+// The account that this person's name now stands for. Compare members by this, and never by a key
+// made from their names, since only the accounts can say which names are the same.
+pub fn Person.current_id(self, club: Members) -> Text {
+  // A member is never taken for another, and someone who has left only for whoever has their name.
+  claim result == @id or (club.get(@id) is none and club.any_by_name(@name)?.id == result)
+  claim if club.get(@id) is none and club.any_by_name(@name) is some(namesake) {
+    result == namesake.id
+  }
+
+  if club.get(@id) is not none { return @id }
+  club.any_by_name(@name)?.id else @id
+}
 
 // A member may ask for their declaration to be renewed in the next season. The renewed one can't
 // ask in turn, so someone who has vanished isn't given copies forever.

@@ -1,4 +1,4 @@
-// The short names that people type, for seasons, regions, providers, backups and members.
+// The short names that people type, for seasons, regions, providers and backups.
 import unicode
 
 pub type Label = Text where is_label(it), "must be 1 to 64 bytes of printable text"

@@ -1,6 +1,7 @@
 // The placement rules of NOTES.md, stated of a season's declarations and placement lists as they're
-// stored. Both are keyed by member id. Only claims use these. They share just `label.key` and
-// `CopyId.new` with the code that they judge.
+// stored. Both are keyed by member id. Only claims use these. They share just `label.key`,
+// `CopyId.new` and `Person.current_id` with the code that they judge.
+import server/members { Members }
 import ./declaration { Declaration }
 import ./handover { CopyId }
 import ./label
@@ -72,21 +73,22 @@ spec fn is_welcome(owner_id: Text, replica: Replica, declarations: Map<Text, Dec
 pub spec fn keeps_names_apart(
   declarations: Map<Text, Declaration>,
   lists: Map<Text, Placements>,
+  club: Members,
 ) -> Bool {
   every id, own in declarations {
-    lists.get(id) is some(list) and names_nobody_avoided(list, own)
+    lists.get(id) is some(list) and names_nobody_avoided(list, own, club)
   }
 }
 
-pub spec fn names_nobody_avoided(list: Placements, own: Declaration) -> Bool {
+pub spec fn names_nobody_avoided(list: Placements, own: Declaration, club: Members) -> Bool {
   (every placed in list.backups {
-    every replica in placed.replicas { not avoids_name(own, replica.host.name) }
-  }) and every hosted in list.hosting { not avoids_name(own, hosted.buddy.name) }
+    every replica in placed.replicas { not avoids_name_of(own, replica.host.id, club) }
+  }) and every hosted in list.hosting { not avoids_name_of(own, hosted.buddy.id, club) }
 }
 
-pub spec fn avoids_name(own: Declaration, name: Text) -> Bool {
+pub spec fn avoids_name_of(own: Declaration, member_id: Text, club: Members) -> Bool {
   opaque
-  any person in own.avoid { label.key(person.name) == label.key(name) }
+  any person in own.avoid { person.current_id(club) == member_id }
 }
 
 // Whether each copy on an owner's list is on its host's list.
@@ -147,10 +149,11 @@ pub spec fn releases_host(
   before: Placements,
   previous: Map<Text, Placements>,
   held_over: Map<Text, Set<CopyId>>,
+  club: Members,
 ) -> Bool {
   relisted = relisted_at(host_id, before, held_over)
   now = list else return before.hosting.size == 0 and relisted.size == 0
-  lists_old_copies(now, before, relisted, previous)
+  lists_old_copies(now, before, relisted, previous, club)
 }
 
 // The old copies that the last draw ended, and the older ones that it said to keep.
@@ -170,24 +173,30 @@ pub spec fn lists_old_copies(
   before: Placements,
   relisted: [Arrangement],
   previous: Map<Text, Placements>,
+  club: Members,
 ) -> Bool {
   held = before.hosting.filter(hosted => previous.has(hosted.buddy.id))
   abandoned = before.hosting.filter(hosted => not previous.has(hosted.buddy.id))
   now.has_advice
-    and are_endings(now.no_longer_hosting, held, now.hosting)
-    and are_endings(now.older_hosting, relisted + abandoned, now.hosting)
+    and are_endings(now.no_longer_hosting, held, now.hosting, club)
+    and are_endings(now.older_hosting, relisted + abandoned, now.hosting, club)
 }
 
 // Whether `ended` has just those of last season's copies that don't go on.
-pub spec fn are_endings(ended: [Arrangement], before: [Arrangement], now: [Arrangement]) -> Bool {
-  (every each in before { goes_on(each, now) or ended.has(each) })
-    and every each in ended { before.has(each) and not goes_on(each, now) }
+pub spec fn are_endings(
+  ended: [Arrangement],
+  before: [Arrangement],
+  now: [Arrangement],
+  club: Members,
+) -> Bool {
+  (every each in before { goes_on(each, now, club) or ended.has(each) })
+    and every each in ended { before.has(each) and not goes_on(each, now, club) }
 }
 
 // A list shows only names, so these decide whether two of its lines are about the same copy.
-spec fn goes_on(former: Arrangement, now: [Arrangement]) -> Bool {
+spec fn goes_on(former: Arrangement, now: [Arrangement], club: Members) -> Bool {
   any each in now {
-    label.key(each.buddy.name) == label.key(former.buddy.name)
+    each.buddy.id == former.buddy.current_id(club)
       and label.key(each.backup) == label.key(former.backup)
   }
 }

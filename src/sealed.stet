@@ -1,5 +1,6 @@
 // A finished draw on its way to the store. Its claims bring the proof of the placement rules to the
 // change that saves it.
+import server/members { Members }
 import server/private_rows { Private }
 import server/store
 import ./access
@@ -32,13 +33,13 @@ pub fn SealedDraw.new(
   take basis: Basis,
   declarations: Map<Text, Declaration>,
   lists: Map<Text, Placements>,
+  club: Members,
 ) -> SealedDraw {
   proved require rules.is_sound_draw(declarations, lists)
   proved require access.opens_to(basis, declarations)
 
-  // This isn't among the type's claims, since the store's rule can't be proved with `label.key`
-  // there.
-  proved require rules.keeps_names_apart(declarations, lists)
+  // This isn't among the type's claims, since it depends on who has which name as it's drawn.
+  proved require rules.keeps_names_apart(declarations, lists, club)
 
   rows = lists.map((id, list) => Private(id, list))
   SealedDraw { rows, basis, lists: proof_only(lists), declarations: proof_only(declarations) }

@@ -1,6 +1,7 @@
 // Turns a season's declarations into each member's placements.
 part draw_proof
 
+import server/members { Members }
 import /src/declaration { Backup, Declaration, Person }
 import /src/handover { CopyId }
 import /src/label
@@ -32,33 +33,37 @@ pub fn run(
   entrants: [Entrant],
   previous: Map<Text, Placements>,
   held_over: Map<Text, Set<CopyId>>,
+  club: Members,
 ) -> Map<Text, Placements> {
   claim every declarations: Map<Text, Declaration> {
     if are_entrants_of(entrants, declarations) {
-      rules.is_sound_draw(declarations, result) and rules.keeps_names_apart(declarations, result)
+      rules.is_sound_draw(declarations, result)
+        and rules.keeps_names_apart(declarations, result, club)
     }
   }
 
   claim every id, before in previous {
-    rules.releases_host(id, result.get(id), before, previous, held_over)
+    rules.releases_host(id, result.get(id), before, previous, held_over, club)
   }
 
   positions = positions_by(entrants, entrant => entrant.person.id)
   wishes = wishes_of(entrants, previous)
-  drawn = search.assign(households(entrants, positions), wishes.map(wish => wish.need(positions)))
+  drawn =
+    search.assign(households(entrants, positions, club), wishes.map(wish => wish.need(positions)))
   awards = awards_of(entrants, wishes, drawn)
   lists = placements(entrants, awards)
   spec listed = lists
   var outcome = by_member(entrants, lists)
-  add_endings(edit outcome, previous, held_over)
+  add_endings(edit outcome, previous, held_over, club)
 
   prove every declarations: Map<Text, Declaration> {
     if are_entrants_of(entrants, declarations) {
-      rules.is_sound_draw(declarations, outcome) and rules.keeps_names_apart(declarations, outcome)
+      rules.is_sound_draw(declarations, outcome)
+        and rules.keeps_names_apart(declarations, outcome, club)
     }
   } by {
     prove are_positions_of(positions, entrants)
-    draw_is_sound(declarations, entrants, wishes, drawn, awards, listed, outcome)
+    draw_is_sound(declarations, entrants, wishes, drawn, awards, listed, outcome, club)
   }
 
   outcome
@@ -86,36 +91,33 @@ fn wishes_of(entrants: [Entrant], previous: Map<Text, Placements>) -> List<Wish>
   wishes
 }
 
-fn households(entrants: [Entrant], positions: Map<Text, Size>) -> List<Household> {
-  claim if are_positions_of(positions, entrants) { are_households_of(result, entrants) }
+fn households(entrants: [Entrant], positions: Map<Text, Size>, club: Members) -> List<Household> {
+  claim if are_positions_of(positions, entrants) {
+    are_households_of(result, entrants) and avoid_names(result, entrants, club)
+  }
 
   regions = positions_by(entrants, entrant => entrant.declared.site.region)
   providers = positions_by(entrants, entrant => entrant.declared.site.provider)
-  name_keys = entrants.map(entrant => label.key(entrant.person.name))
   entrants.map(entrant => {
     Declaration { offered_gb, upload_mbps, site, avoid, .. } = entrant.declared
     (region, provider) = (regions[site.region], providers[site.provider])
-    avoids = avoided(avoid, positions, name_keys)
+    avoids = avoided(avoid, positions, club)
     Household { region, provider, offered_gb, upload_mbps, avoids }
   })
 }
 
 // The positions of these people, and of anyone who has joined since under one of their names.
-fn avoided(people: [Person], positions: Map<Text, Size>, name_keys: [Text]) -> Set<Int> {
-  claim every person in people {
-    (if positions.get(person.id) is some(at) { result.has(at) }) and every at, key in name_keys {
-      if key == label.key(person.name) { result.has(at) }
+fn avoided(people: [Person], positions: Map<Text, Size>, club: Members) -> Set<Int> {
+  claim every at: Int {
+    result.has(at) == any person in people {
+      (positions.get(person.id) is some(own) and own == at)
+        or (positions.get(person.current_id(club)) is some(namesake) and namesake == at)
     }
   }
 
   by_id: List<Int> = people.filter_map(person => positions.get(person.id))
-  unwanted = Set.of(people.map(person => label.key(person.name)))
-  var found = Set.of(by_id)
-  for at, key in name_keys {
-    if unwanted.has(key) { found.add(at) }
-  }
-
-  found
+  by_name: List<Int> = people.filter_map(person => positions.get(person.current_id(club)))
+  Set.of(by_id + by_name)
 }
 
 fn Wish.need(self, positions: Map<Text, Size>) -> Need {
@@ -196,6 +198,7 @@ fn add_endings(
   edit outcome: Map<Text, Placements>,
   previous: Map<Text, Placements>,
   held_over: Map<Text, Set<CopyId>>,
+  club: Members,
 ) {
   claim every id, _ in old outcome { outcome.has(id) }
   claim every id, now in outcome {
@@ -203,12 +206,12 @@ fn add_endings(
   }
 
   claim every id, before in previous {
-    rules.releases_host(id, outcome.get(id), before, previous, held_over)
+    rules.releases_host(id, outcome.get(id), before, previous, held_over, club)
   }
 
   for member_id, before in previous {
     invariant every id, done in previous {
-      _rest.has(id) or rules.releases_host(id, outcome.get(id), done, previous, held_over)
+      _rest.has(id) or rules.releases_host(id, outcome.get(id), done, previous, held_over, club)
     }
 
     relisted = Relisted(member_id, before, held_over)
@@ -218,7 +221,7 @@ fn add_endings(
       and relisted.hosting.is_empty()
     if had_nothing and not outcome.has(member_id) { continue }
     edit now = outcome.get_or_insert(member_id, Placements {})
-    list_old_copies(edit now, before, relisted, previous)
+    list_old_copies(edit now, before, relisted, previous, club)
   }
 }
 
@@ -249,30 +252,27 @@ fn list_old_copies(
   before: Placements,
   relisted: Relisted,
   previous: Map<Text, Placements>,
+  club: Members,
 ) {
   claim has_same_copies(now, old now)
-    and rules.lists_old_copies(now, before, relisted.hosting, previous)
+    and rules.lists_old_copies(now, before, relisted.hosting, previous, club)
 
   // An owner who has left has no list, and their copies were shown as old from then on.
   held = before.hosting.filter(hosted => previous.has(hosted.buddy.id))
   abandoned = before.hosting.filter(hosted => not previous.has(hosted.buddy.id))
   stored = now.stored()
-  now.no_longer_stored = ended(before.stored(), stored)
-  now.no_longer_hosting = ended(held, now.hosting)
+  now.no_longer_stored = ended(before.stored(), stored, club)
+  now.no_longer_hosting = ended(held, now.hosting, club)
   now.has_advice = true
-  now.older_stored = ended(relisted.stored, stored)
-  now.older_hosting = ended(relisted.hosting + abandoned, now.hosting)
+  now.older_stored = ended(relisted.stored, stored, club)
+  now.older_hosting = ended(relisted.hosting + abandoned, now.hosting, club)
 }
 
-fn ended(before: [Arrangement], now: [Arrangement]) -> List<Arrangement> {
-  claim rules.are_endings(result, before, now)
+// This goes by who has the buddy's name now, since that's all that a list shows. Otherwise someone
+// who has joined again would have one copy listed both to keep and to delete.
+fn ended(before: [Arrangement], now: [Arrangement], club: Members) -> List<Arrangement> {
+  claim rules.are_endings(result, before, now, club)
 
-  current = Set.of(now.map(copy_key))
-  before.filter(each => not current.has(copy_key(each)))
-}
-
-// This goes by the buddy's name, which is all that a list shows. By id, someone who has joined
-// again would have one copy listed both to keep and to delete.
-fn copy_key(arrangement: Arrangement) -> (Text, Text) {
-  (label.key(arrangement.buddy.name), label.key(arrangement.backup))
+  current = Set.of(now.map(each => (each.buddy.id, label.key(each.backup))))
+  before.filter(each => not current.has((each.buddy.current_id(club), label.key(each.backup))))
 }

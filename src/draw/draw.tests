@@ -1,4 +1,5 @@
 import /src/declaration { BackupSize, Gigabytes, Site }
+import ./clubs
 
 fn person(name: Str) -> Person { Person { id: name, name } }
 
@@ -21,7 +22,7 @@ fn photos_with(buddy: Str) -> Arrangement {
 }
 
 fn drawn(entrants: [Entrant], previous: Map<Text, Placements>) -> Map<Text, Placements> {
-  run(entrants, previous, held_over: Map())
+  run(entrants, previous, held_over: Map(), club: clubs.no_accounts())
 }
 
 // Bo hosts 10 GB of Ann's photos.

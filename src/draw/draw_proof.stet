@@ -29,12 +29,19 @@ spec fn are_households_of(houses: [Household], entrants: [Entrant]) -> Bool {
             == (one.declared.site.region == other.declared.site.region)
           and (houses[i].provider == houses[j].provider)
             == (one.declared.site.provider == other.declared.site.provider)
-          and (if rules.avoids_name(one.declared, other.person.name) { houses[i].avoids.has(j) })
           and every person in one.declared.avoid {
             if person.id == other.person.id { houses[i].avoids.has(j) }
           }
       }
     }
+}
+
+spec fn avoid_names(houses: [Household], entrants: [Entrant], club: Members) -> Bool {
+  houses.size == entrants.size and every i, one in entrants {
+    every j, other in entrants {
+      if rules.avoids_name_of(one.declared, other.person.id, club) { houses[i].avoids.has(j) }
+    }
+  }
 }
 
 spec fn has_no_repeats(entrants: [Entrant]) -> Bool {
@@ -117,14 +124,16 @@ proof fn draw_is_sound(
   awards: [Award],
   lists: [Placements],
   outcome: Map<Text, Placements>,
+  club: Members,
 ) {
   require are_entrants_of(entrants, declarations), are_wishes_of(wishes, entrants)
+  require avoid_names(drawn.households, entrants, club)
   require is_board_of(drawn, wishes, entrants), are_awards_of(awards, wishes, drawn, entrants)
   require every award in awards { fits_its_owner(award, drawn, entrants) }
   require is_keyed_from(outcome, lists, entrants)
   require every at, entrant in entrants { is_list_of(lists[at], at, entrant, awards) }
   claim rules.is_sound_draw(declarations, outcome)
-  claim rules.keeps_names_apart(declarations, outcome)
+  claim rules.keeps_names_apart(declarations, outcome, club)
 
   prove every at, entrant in entrants {
     rules.list_keeps_rules(entrant.person.id, lists[at], declarations)
@@ -138,9 +147,9 @@ proof fn draw_is_sound(
 
   prove every at, entrant in entrants {
     outcome.get(entrant.person.id) is some(list)
-      and rules.names_nobody_avoided(list, entrant.declared)
+      and rules.names_nobody_avoided(list, entrant.declared, club)
   } by {
-    list_names_nobody_avoided(entrants, wishes, drawn, awards, at, outcome[entrant.person.id])
+    list_names_nobody_avoided(entrants, wishes, drawn, awards, at, outcome[entrant.person.id], club)
   }
 
   hosts_are_told(entrants, wishes, awards, lists, outcome)
@@ -248,15 +257,17 @@ proof fn list_names_nobody_avoided(
   awards: [Award],
   at: Int,
   list: Placements,
+  club: Members,
 ) {
   require is_board_of(drawn, wishes, entrants), are_awards_of(awards, wishes, drawn, entrants)
+  require avoid_names(drawn.households, entrants, club)
   require 0 <= at < entrants.size, is_list_of(list, at, entrants[at], awards)
-  claim rules.names_nobody_avoided(list, entrants[at].declared)
+  claim rules.names_nobody_avoided(list, entrants[at].declared, club)
 
   prove every award in awards {
     every host in award.hosts {
-      not rules.avoids_name(entrants[award.owner].declared, entrants[host].person.name)
-        and not rules.avoids_name(entrants[host].declared, entrants[award.owner].person.name)
+      not rules.avoids_name_of(entrants[award.owner].declared, entrants[host].person.id, club)
+        and not rules.avoids_name_of(entrants[host].declared, entrants[award.owner].person.id, club)
     }
   }
 }

@@ -2,6 +2,7 @@
 import random
 import /src/declaration { Backup, BackupSize, CopyCount, Declaration, Gigabytes, Person, Site }
 import /src/placement { Arrangement, Placements }
+import ./clubs
 import ./draw { Entrant }
 
 fn person(name: Str) -> Person { Person { id: name, name } }
@@ -29,7 +30,7 @@ fn drawn(
 ) -> Map<Text, Placements> {
   var lots = random.new(seed), shuffled = copy entrants
   lots.shuffle(edit shuffled)
-  draw.run(shuffled, previous, Map())
+  draw.run(shuffled, previous, Map(), clubs.no_accounts())
 }
 
 // The hosts of each backup, by name.
