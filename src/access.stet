@@ -114,7 +114,8 @@ pub fn report_gone(edit state: State, tx: Tx, season_id: Str, owner_id: Str, id:
       (handover_in(old state, season_id, owner_id), handover_in(state, season_id, owner_id))
     other == id
       or (now.stored.get(other) == was.stored.get(other)
-        and now.released.has(other) == was.released.has(other))
+        and now.released.has(other) == was.released.has(other)
+        and now.held_over.has(other) == was.held_over.has(other))
   }
 
   listing = error.found(search_own_list(state, tx, season_id, own => {

@@ -20,12 +20,10 @@ pub type Handover {
   pub readonly stored: Map<CopyId, BackupSize> = Map(),
   // The old copies that may be deleted, for any reason but that their owner or host has left.
   pub readonly released: Set<CopyId> = Set(),
-  // The copies that were stored when this season's draw ended them. An earlier release left it
-  // none.
+  // The copies that were stored when this season's draw ended them, if that was recorded.
   pub readonly ended_stored: Set<CopyId>? = none,
-  // The copies that were already old before this season's draw, and that it said to keep. It never
-  // changes after the draw, so the next one can be worked out from it while members go on
-  // confirming.
+  // The copies that were already old before this season's draw, and that it said to keep. This
+  // never changes afterward, so the next draw can rely on it while members go on confirming.
   pub readonly held_over: Set<CopyId> = Set(),
 }
 
@@ -142,9 +140,23 @@ pub fn Handover.confirmed(self, id: CopyId, own: Placements, club: Members) -> H
   var next = copy self
   next.stored[id] = placed.backup.size_gb
   next.released.extend(replaced_copies(own, next.stored, club))
-  safe = keys_with_whole_copy(own, next.stored, club)
-  next.released.extend(@held_over.keys().filter(other => safe.has(other.backup_key)))
+  next.released.extend(with_whole_copy(@held_over, own, next.stored, club))
   next
+}
+
+// Those of these copies whose backups have a whole one.
+fn with_whole_copy(
+  copies: Set<CopyId>,
+  own: Placements,
+  stored: Map<CopyId, BackupSize>,
+  club: Members,
+) -> List<CopyId> {
+  claim every id: CopyId {
+    result.has(id) == (copies.has(id) and has_whole_copy(id.backup_key, own, stored, club))
+  }
+
+  safe = keys_with_whole_copy(own, stored, club)
+  copies.keys().filter(id => safe.has(id.backup_key))
 }
 
 fn keys_with_whole_copy(
