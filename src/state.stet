@@ -17,8 +17,9 @@ pub const organizer_role = 1
 const max_declarations_per_season = 1_000
 
 pub const store_options = saved_state.Options {
-  // A draw is saved in one change, and the largest takes about 90 MB.
-  max_change_bytes: 256 << 20,
+  // A draw is saved in one change. The largest club's takes about 90 MB, or about three times that
+  // with all the old copies that it could be keeping.
+  max_change_bytes: 512 << 20,
   // Each key keeps its reply in memory for a day, and a declaration's can be 16 KB.
   max_idempotency_keys_per_caller: 1_000,
 }
