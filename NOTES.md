@@ -6,9 +6,11 @@
   have the only stored copy, and is told `delete` at the next draw.
 
 ## Settled questions
-- A declaration isn't renewed if the new season doesn't list its region or provider, and nobody is warned.
+- A declaration isn't renewed if the new season doesn't list its region or provider, and nobody is
+  warned.
 - `delete` is final, even if the copies that replaced the old one are then lost.
-- The draw doesn't favor a host who's keeping an old copy, and that copy doesn't count toward their offer.
+- The draw doesn't favor a host who's keeping an old copy, and that copy doesn't count toward their
+  offer.
 - The original at home isn't a copy. A host may share the owner's region or provider.
 - An owner may learn their hosts' regions and providers. Guesses from who is matched with whom are
   accepted.
@@ -22,7 +24,8 @@
   newcomer goes where the fewest gigabytes move or end. So are the limits on second looks and on
   endings that are tried.
 - Ending a small copy doesn't "serve as well" if its backup would then displace the large one anyway.
-  That it could displace some other copy is no reason to end the large one, even if the other is larger still.
+  That it could displace some other copy is no reason to end the large one, even if the other is
+  larger still. That other one may then move.
 - At one host, two small copies give way before a single one that's less than their sum, unless that
   spares a still larger copy elsewhere.
 - An owner's last listed copy gives way for their offer, however large. The earlier backup may also use
@@ -80,7 +83,8 @@
 - A member may use 1,000 `idempotency-key`s a day, and then gets 429. Writes without one aren't counted.
 - A declaration that asks for more than it offers is accepted, and its backups come out short.
 - Only a current member can be named in `avoid`. It also covers anyone who takes that name later.
-- Two members' names are the same just if they couldn't both join. So case is ignored, but Weiß isn't Weiss.
+- Two members' names are the same just if they couldn't both join. So case is ignored, but Weiß
+  isn't Weiss.
 - A renewal takes the new season's spelling of its region and provider, which may differ in case or in
   the spaces around it.
 - A renewal keeps every avoided name, even of someone who has left.
@@ -102,7 +106,10 @@
 - Any old copy that's listed may be reported gone while both sides are members, even if that changes
   nothing. A wrong season is refused before the copy is looked for.
 - In older data, a `keep` copy was stored if the season before shows it so. It's also taken to have
-  been if nothing is recorded of its owner's copies in that season, which may be from before there were states.
+  been if nothing is recorded of its owner's copies in that season, which may be from before there
+  were states.
+- An old copy that an earlier release left off one side's list, by taking two members for one, stays
+  off it. The other side's advice follows the usual rules.
 - Copies that a draw ended before there was advice have no `advice` field, and aren't listed again.
 - Copies are listed in order of the buddies' names, and then the backups'. The draw's order would give
   away which host is faster or has more room, and which backup its owner puts first.
