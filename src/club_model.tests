@@ -252,7 +252,11 @@ fn Club.is_reported_gone(self, pairing: Pairing, path: Str, edit rng: Rng) -> Bo
 
 fn Club.leave(edit self, name: Str) {
   if @members.swap_remove(name) is some(member) { expect member.delete("/me").status() == 204 }
-  @release_old_copies()
+
+  // The forms may already be next season's, so nothing else is judged here.
+  for edit each in @old_copies {
+    if each.pairing.owner == name or each.pairing.host == name { each.may_go = true }
+  }
 }
 
 fn Club.declare_for(edit self, name: Str, path: Str, edit rng: Rng) {

@@ -523,6 +523,16 @@ test "a confirmation that races with a later draw releases the last copy just if
   })
 }
 
+test "a copy that was whole last season doesn't release an old one once it's outgrown" {
+  with_moved_copy(club => {
+    club = Club { ..club, copies: 1, photos_gb: 101, cy_gb: 101 }
+    club.open_next()
+    expect club.di.delete("/me").status() == 204
+    close_and_draw(club.olga, club.path)
+    expect club.photos() == ["cy stored"] and club.old_copies() == ["bo keep", "di delete"]
+  })
+}
+
 test "after the next draw one whole copy releases an old one, and a pending one isn't kept" {
   with_pending_copies(club => {
     was_stored = each(true, false)
