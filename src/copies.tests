@@ -502,6 +502,135 @@ test "a copy that's kept through later draws goes when its owner leaves, from th
   })
 }
 
+test "a copy that's drawn back to its host loses its keep, unless it's confirmed again" {
+  with_only_copy_moved(club => {
+    club.draw_next()
+    club = Club { ..club, bo_gb: 100, cy_gb: 0 }
+    club.draw_next()
+    expect club.photos() == ["bo pending"] and club.uploads() == [(100, 667)]
+    expect club.old_copies() == ["cy keep"]
+
+    club.bo_gb = 0
+    club.draw_next()
+    expect club.old_copies() == ["bo keep", "cy delete"]
+    club.draw_next()
+    expect club.old_copies() == ["bo delete"]
+    club.draw_next()
+    expect club.old_copies() == []
+  })
+}
+
+test "a copy that's kept through later draws goes when its host leaves, from that season on" {
+  with_only_copy_moved(club => {
+    club.draw_next()
+    third = copy club
+    club.draw_next()
+    expect club.bo.delete("/me").status() == 204
+    expect club.old_copies() == ["bo delete"] and third.old_copies() == ["bo keep"]
+    expect report_gone(club.ann, club.path, "ann", "photos", "bo").status() == 404
+
+    for season in 5..=6 {
+      club.path = open_season(club.olga)
+      club.declare(club.ann, form("North", "Cable", 100, one_copy))
+      club.declare(club.cy, form("East", "Phone", 100))
+      club.declare(club.di, form("West", "Sat", 0))
+      close_and_draw(club.olga, club.path)
+      expect club.old_copies() == if season == 5 { ["bo delete"] } else { [] }
+    }
+  })
+}
+
+fn Club.draw_next_with(edit self, anns_backups: Str) {
+  @open_next()
+  @declare(@ann, form("North", "Cable", @ann_gb, anns_backups))
+  close_and_draw(@olga, @path)
+}
+
+// The old copies on one side of the member's list, each as its backup, its size and its advice.
+fn Club.old_backups(self, member: TestClient, side: Str) -> List<Text> {
+  list = @list(member)
+  List.filled_by(list.int_at("{side}.size"), at => {
+    (backup, size_gb) = (list.text_at("{side}.{at}.backup"), list.int_at("{side}.{at}.size_gb"))
+    "{backup} {size_gb} {list.text_at("{side}.{at}.advice")}"
+  })
+}
+
+fn Club.expect_old_at_bo(self, lines: [Text]) {
+  expect @old_backups(@ann, "no_longer_stored") == lines
+  expect @old_backups(@bo, "no_longer_hosting") == lines
+}
+
+test "an old copy is listed as it was, though its backup's name is respelled and its size changes" {
+  with_only_copy_moved(club => {
+    for _ in 3..=5 {
+      club.draw_next_with(`{"name":"PHOTOS","size_gb":80,"copies":1}`)
+    }
+
+    expect club.photos() == ["cy pending"] and club.uploads() == [(80, 534)]
+    club.expect_old_at_bo(["photos 100 keep"])
+    club.confirm("cy")
+    club.expect_old_at_bo(["photos 100 delete"])
+  })
+}
+
+test "a renamed backup's old copies are kept for a season, though its new one is whole" {
+  with_only_copy_moved(club => {
+    pictures = `{"name":"pictures","size_gb":100,"copies":1}`
+    club.draw_next_with(pictures)
+    expect confirm(club.ann, club.path, "pictures", "cy").status() == 204
+    expect club.old_copies() == ["bo keep", "cy keep"]
+    club.draw_next_with(pictures)
+    expect club.old_copies() == ["bo delete", "cy delete"]
+    club.draw_next_with(pictures)
+    expect club.old_copies() == []
+  })
+}
+
+test "a renewed declaration keeps the last stored copy as long as one that was sent" {
+  with_only_copy_moved(club => {
+    club.open_next()
+    club.declare(club.ann, form("North", "Cable", 100, one_copy).replace("20,", `20,"renew":true,`))
+    close_and_draw(club.olga, club.path)
+
+    for advice in [`["bo keep"]`, `["bo keep","cy keep"]`, `["bo delete","cy delete"]`] {
+      club.path = open_season(club.olga)
+      club.declare(club.bo, form("South", "Fiber", 0))
+      club.declare(club.cy, form("East", "Phone", 100))
+      club.declare(club.di, form("West", "Sat", 0))
+      close_and_draw(club.olga, club.path)
+      expect json.encode(club.old_copies()) == advice
+      if club.old_copies().size == 1 { expect club.photos() == ["cy pending"] }
+    }
+  })
+}
+
+fn small_backups(names: [Str]) -> Text {
+  names
+    .map(name => json.object().put("name", name).put("size_gb", 10).put("copies", 1).finish())
+    .join(",")
+}
+
+test "old copies of different ages are listed in one order, each with its own advice" {
+  with_server(() => {
+    var club = Club { ..Club.before_first_season(), ann_gb: 100, cy_gb: 0 }
+    all_four = small_backups(["photos", "notes", "mail", "films"])
+    club.draw_next_with(all_four)
+    for name in ["photos", "notes", "mail"] {
+      expect confirm(club.ann, club.path, name, "bo").status() == 204
+    }
+
+    club.draw_next_with(small_backups(["notes", "mail"]))
+    club.expect_old_at_bo(["films 10 keep", "photos 10 keep"])
+
+    club.bo_gb = 0
+    club.draw_next_with(all_four)
+    expect report_gone(club.bo, club.path, "ann", "notes", "bo").status() == 204
+    club.expect_old_at_bo(["films 10 delete", "mail 10 keep", "notes 10 delete", "photos 10 keep"])
+    club.draw_next_with(all_four)
+    club.expect_old_at_bo(["mail 10 keep", "notes 10 delete", "photos 10 keep"])
+  })
+}
+
 test "a confirmation that races with a later draw releases the last copy just if it got 204" {
   with_only_copy_moved(club => {
     club.draw_next()

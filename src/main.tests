@@ -53,6 +53,23 @@ test "the organizer can postpone a season and add choices, but not remove any" w
   })
 }
 
+test "seasons are listed fifty to a page, with the newest first" with scenarios {
+  with_server(() => {
+    olga = log_in("olga")
+    for number in 1..=51 {
+      id = olga.post("/seasons", spring.replace("Spring", "{number}")).text_at("id")
+      close_and_draw(olga, "/seasons/{id}")
+    }
+
+    first = olga.get("/seasons")
+    expect List.filled_by(first.int_at("seasons.size"), at => first.text_at("seasons.{at}.name"))
+      == List.filled_by(50, at => "{51 - at}")
+    last = olga.get("/seasons?from={first.text_at("next")}")
+    expect last.int_at("seasons.size") == 1 and last.text_at("seasons.0.name") == "1"
+    expect last.json_at("next") == "null"
+  })
+}
+
 test "a declaration is saved, replaced and withdrawn by its owner alone" with scenarios {
   with_server(() => {
     (olga, ann, bo) = (log_in("olga"), sign_up("ann"), sign_up("bo"))
@@ -101,6 +118,21 @@ test "a declaration that makes no sense is refused" with scenarios {
     }
 
     expect declare(ann, "/seasons/other", good).status() == 404
+  })
+}
+
+fn with_disks(count: Size) -> Text {
+  disks = List.filled_by(count, at => "\{\"name\":\"disk {at}\",\"size_gb\":1,\"copies\":1}")
+  offer("North", "Cable").replace(`{"name":"photos","size_gb":100}`, disks.join(","))
+}
+
+test "a declaration has up to twenty backups" with scenarios {
+  with_server(() => {
+    (path, ann) = (open_season(log_in("olga")), sign_up("ann"))
+    expect declare(ann, path, with_disks(20)).int_at("needed_gb") == 20
+    refusal = declare(ann, path, with_disks(21))
+    expect refusal.status() == 400 and refusal.text_at("field") == "backups"
+    expect ann.get("{path}/declaration").int_at("declaration.backups.size") == 20
   })
 }
 
