@@ -6,11 +6,13 @@ import server/members { Members }
 import server/private_rows { Private }
 import server/saved_state { Tx }
 import server/store
+import ./advice { Advice, OldCopy }
 import ./audit
 import ./declaration { Declaration, Person }
 import ./draw/draw { Entrant }
 import ./handover { CopyId, Handover }
 import ./placement { Arrangement, Placements }
+import ./progress { CopyState }
 import ./renewal { Spellings }
 import ./sealed { SealedDraw }
 import ./season { Terms }
@@ -48,44 +50,52 @@ pub fn own_handover(state: State, caller: http.SignedIn<Text>, season_id: Str) -
   read_own(caller, stored) else Handover()
 }
 
-// All that a host may learn from a guest's handover, about one copy at their own house.
-pub data GuestCopy { is_stored: Bool = false, is_released: Bool = false }
-
-pub fn guest_copy(
+// A host may learn two things from an owner's handover, each about one copy at their own house: the
+// state of a drawn copy, and the advice on an old one.
+pub fn state_for_host(
   state: State,
   caller: http.SignedIn<Text>,
   season_id: Str,
   hosted: Arrangement,
-) -> GuestCopy {
-  claim result.is_stored
+) -> CopyState {
+  claim (result is :stored)
     == handover_in(state, season_id, hosted.buddy.id).stored.has(CopyId(caller.id, hosted.backup))
-  claim result.is_released
-    == handover_in(state, season_id, hosted.buddy.id).released.has(CopyId(caller.id, hosted.backup))
 
   id = CopyId(caller.id, hosted.backup)
-  found = state.handovers.read((season_id, hosted.buddy.id), stored => {
-    guest = unseal(stored)
-    GuestCopy { is_stored: guest.stored.has(id), is_released: guest.released.has(id) }
-  })
-
-  found else GuestCopy {}
+  is_stored = ask_handover(state, season_id, hosted.buddy.id, owners => owners.stored.has(id))
+  if is_stored { :stored } else { :pending }
 }
 
-// And whether to keep one that was already old before this season's draw.
-pub fn keeps_older_guest_copy(
+pub fn advice_for_host(
   state: State,
+  club: Members,
   caller: http.SignedIn<Text>,
   season_id: Str,
-  hosted: Arrangement,
-) -> Bool {
-  claim result
-    == handover_in(state, season_id, hosted.buddy.id).keeps_older(caller.id, hosted.backup)
-
-  found = state.handovers.read(
-    (season_id, hosted.buddy.id),
-    stored => unseal(stored).keeps_older(caller.id, hosted.backup),
+  hosted: OldCopy,
+) -> Advice? {
+  claim result == advice.due(
+    hosted.kind,
+    CopyId(caller.id, hosted.arrangement.backup),
+    handover_in(state, season_id, hosted.arrangement.buddy.id),
+    state.has_left_by(season_id, hosted.arrangement.buddy.id, club),
   )
-  found else false
+
+  owner_id = hosted.arrangement.buddy.id[..]
+  has_left = state.has_left_by(season_id, owner_id, club)
+  ask_handover(state, season_id, owner_id, owners => hosted.advice(caller.id, owners, has_left))
+}
+
+// This doesn't copy the handover, since a long list asks for each of its lines.
+fn ask_handover<R: Owned>(
+  state: State,
+  season_id: Str,
+  owner_id: Str,
+  ask: fn(Handover) -> R,
+) -> R {
+  match state.handovers.read((season_id, owner_id), stored => ask(unseal(stored))) {
+    some(answer) => answer
+    none => ask(Handover())
+  }
 }
 
 // Fails with 404 unless it's one of the caller's own drawn copies.

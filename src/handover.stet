@@ -364,13 +364,11 @@ pub fn Handover.only_loses_at(self, host_id: Str, earlier: Handover) -> Bool {
     and @ended_stored == earlier.ended_stored
 }
 
-// Whether a copy that was already old before this season's draw is still to be kept.
-pub fn Handover.keeps_older(self, host_id: Str, backup: Str) -> Bool {
-  claim result
-    == (@held_over.has(CopyId(host_id, backup)) and not @released.has(CopyId(host_id, backup)))
+// These two sets are usually empty, and a name's key is slow to make for each line of a long list.
+pub fn Handover.is_released(self, host_id: Str, backup: Str) -> Bool {
+  not @released.is_empty() and @released.has(CopyId(host_id, backup))
+}
 
-  // Most owners have none, and a name's key is slow to make for each line of a long list.
-  if @held_over.is_empty() { return false }
-  id = CopyId(host_id, backup)
-  @held_over.has(id) and not @released.has(id)
+pub fn Handover.is_held_over(self, host_id: Str, backup: Str) -> Bool {
+  not @held_over.is_empty() and @held_over.has(CopyId(host_id, backup))
 }

@@ -28,8 +28,8 @@ claim never uses private_rows.read_as except [
   access.confirm,
   access.report_gone,
   access.forget_confirmations,
-  access.guest_copy,
-  access.keeps_older_guest_copy,
+  access.state_for_host,
+  access.advice_for_host,
   access.sealed_draw,
   access.carry_handovers_over,
   access.renew_declarations,

@@ -6,6 +6,7 @@ import server/http { SignedIn }
 import server/members { Members }
 import server/private_rows { Private }
 import ./access
+import ./advice
 import ./declaration { Declaration }
 import ./handover { CopyId, Handover }
 import ./placement { Placements }
@@ -89,10 +90,13 @@ pub fn others_copies_change_no_reply(
     access.own_handover(old state, caller, get.season_id),
   )
   prove every each: placement.Arrangement {
-    access.guest_copy(state, caller, get.season_id, each)
-        == access.guest_copy(old state, caller, get.season_id, each)
-      and access.keeps_older_guest_copy(state, caller, get.season_id, each)
-        == access.keeps_older_guest_copy(old state, caller, get.season_id, each)
+    access.state_for_host(state, caller, get.season_id, each)
+      == access.state_for_host(old state, caller, get.season_id, each)
+  }
+
+  prove every each: advice.OldCopy {
+    access.advice_for_host(state, club, caller, get.season_id, each)
+      == access.advice_for_host(old state, club, caller, get.season_id, each)
   }
 
   after = reply_to(state, club, caller, get)

@@ -5,9 +5,10 @@ import server/http { SignedIn }
 import server/members { Members }
 import server/verbs { Verbs }
 import /src/access
+import /src/advice { Advice, OldCopy }
 import /src/handover { CopyId }
 import /src/placement { Arrangement, Placements }
-import /src/placement_list { Marks, PlacementList }
+import /src/placement_list { HostedLine, OldLine, PlacementList }
 import /src/progress { Progress }
 import /src/report { OutageReport }
 import /src/state { database, State }
@@ -37,23 +38,29 @@ pub fn list_for(
 ) -> PlacementList {
   claim if is_drawn(state, season_id)
       and access.own_placements(state, caller, season_id) is some(own) {
-    succeeds
-      and placement_list.is_true_to(
-        result,
-        own,
-        progress_of(state, club, caller, season_id, own),
-        marks_on(state, club, caller, season_id, own),
-      )
+    succeeds and is_true_to(result, state, club, caller, season_id, own) and result.is_sorted()
   } else {
     fails
   }
 
   own = look_up(state, caller, season_id)
-  PlacementList(
-    own,
-    progress_of(state, club, caller, season_id, own),
-    marks_on(state, club, caller, season_id, own),
-  )
+  departed = departed_buddies(own, club)
+  current = own.hosting.filter(hosted => not departed.has(hosted.buddy.id))
+  list = PlacementList {
+    backups: report.statuses(own.backups, progress_of(state, caller, season_id, departed)),
+    no_longer_stored: owners_lines(state, club, caller, season_id, advice.owned_copies(own)),
+    hosting: hosted_lines(state, caller, season_id, current),
+    hosting_gb: current.sum(hosted => hosted.size_gb),
+    no_longer_hosting: hosts_lines(
+      state,
+      club,
+      caller,
+      season_id,
+      advice.hosted_copies(own, departed),
+    ),
+  }
+
+  list.sorted()
 }
 
 pub fn report_for(
@@ -65,7 +72,12 @@ pub fn report_for(
   claim if is_drawn(state, season_id)
       and access.own_placements(state, caller, season_id) is some(own)
       and own.home is not none {
-    succeeds and report.is_true_to(result, own, progress_of(state, club, caller, season_id, own))
+    succeeds
+      and report.is_true_to(
+        result,
+        own,
+        progress_of(state, caller, season_id, departed_buddies(own, club)),
+      )
   } else {
     fails
   }
@@ -75,7 +87,7 @@ pub fn report_for(
   // An empty report would read as if nothing were at risk.
   if own.home is none { fail error.not_found("you didn't declare this season") }
 
-  report.outage_report(own, progress_of(state, club, caller, season_id, own))
+  report.outage_report(own, progress_of(state, caller, season_id, departed_buddies(own, club)))
 }
 
 fn look_up(state: State, caller: SignedIn<Text>, season_id: Str) -> Placements {
@@ -85,103 +97,138 @@ fn look_up(state: State, caller: SignedIn<Text>, season_id: Str) -> Placements {
 
 fn progress_of(
   state: State,
-  club: Members,
   caller: SignedIn<Text>,
   season_id: Str,
-  own: Placements,
+  departed: Set<Text>,
 ) -> Progress {
-  claim identical(result.departed, departed_buddies(own, club))
+  claim identical(result.departed, departed)
   claim identical(result.stored, access.own_handover(state, caller, season_id).stored)
   claim if state.declarations.row((season_id, caller.id)) is some(row) and row.owner == caller.id {
     result.upload_mbps == access.contents(some(row))?.upload_mbps
   }
 
   Progress {
-    departed: departed_buddies(own, club),
+    departed,
     stored: access.own_handover(state, caller, season_id).stored,
     upload_mbps: access.own_declaration(state, caller, season_id)?.upload_mbps,
   }
 }
 
-fn marks_on(
+// Whether `list` has the member's backups, has them host just what was drawn for those who are
+// still in the club, and has each old copy with the advice that's due. Lines may be in any order.
+spec fn is_true_to(
+  list: PlacementList,
   state: State,
   club: Members,
   caller: SignedIn<Text>,
   season_id: Str,
   own: Placements,
-) -> Marks {
-  claim every each in own.hosting {
-    result.arrived.has(each) == access.handover_in(state, season_id, each.buddy.id).stored
-      .has(CopyId(caller.id, each.backup))
-  }
-
-  claim every each in own.no_longer_hosting {
-    released = access.handover_in(state, season_id, each.buddy.id).released
-    result.released_as_host.has(each)
-      == (released.has(CopyId(caller.id, each.backup))
-        or state.has_left_by(season_id, each.buddy.id, club))
-  }
-
-  claim every each in own.no_longer_stored {
-    released = access.own_handover(state, caller, season_id).released
-    result.released_as_owner.has(each)
-      == (released.has(CopyId(each.buddy.id, each.backup))
-        or state.has_left_by(season_id, each.buddy.id, club))
-  }
-
-  claim every each: Arrangement {
-    guest = access.handover_in(state, season_id, each.buddy.id)
-    result.kept_as_host.has(each)
-      == (own.older_hosting.has(each)
-        and guest.keeps_older(caller.id, each.backup)
-        and not state.has_left_by(season_id, each.buddy.id, club))
-  }
-
-  claim every each in own.older_stored {
-    result.kept_as_owner.has(each)
-      == (access.own_handover(state, caller, season_id).keeps_older(each.buddy.id, each.backup)
-        and not state.has_left_by(season_id, each.buddy.id, club))
-  }
-
-  // The privacy proof can follow another member's rows through `map`, but not through `filter`.
-  own_handover = access.own_handover(state, caller, season_id)
-  arrived =
-    own.hosting.map(each => (each, access.guest_copy(state, caller, season_id, each).is_stored))
-  as_owner = own.no_longer_stored.map(each => {
-    has_left = state.has_left_by(season_id, each.buddy.id, club)
-    (each, has_left or own_handover.released.has(CopyId(each.buddy.id, each.backup)))
-  })
-
-  as_host = own.no_longer_hosting.map(each => {
-    has_left = state.has_left_by(season_id, each.buddy.id, club)
-    (each, has_left or access.guest_copy(state, caller, season_id, each).is_released)
-  })
-
-  older_as_owner = own.older_stored.map(each => {
-    is_kept = own_handover.keeps_older(each.buddy.id, each.backup)
-    (each, is_kept and not state.has_left_by(season_id, each.buddy.id, club))
-  })
-
-  older_as_host = own.older_hosting.map(each => {
-    is_kept = access.keeps_older_guest_copy(state, caller, season_id, each)
-    (each, is_kept and not state.has_left_by(season_id, each.buddy.id, club))
-  })
-
-  Marks {
-    arrived: marked(arrived),
-    released_as_owner: marked(as_owner),
-    released_as_host: marked(as_host),
-    kept_as_owner: marked(older_as_owner),
-    kept_as_host: marked(older_as_host),
-  }
+) -> Bool {
+  departed = departed_buddies(own, club)
+  current = own.hosting.filter(hosted => not departed.has(hosted.buddy.id))
+  (as_owner, as_host) = (advice.old_as_owner(own), advice.old_as_host(own, departed))
+  report.tells_backups(list.backups, own.backups, progress_of(state, caller, season_id, departed))
+    and is_permutation(list.hosting, due_hosting(state, caller, season_id, current))
+    and list.hosting_gb == current.sum(hosted => hosted.size_gb)
+    and is_permutation(
+      list.no_longer_stored,
+      due_to_owner(state, club, caller, season_id, as_owner),
+    )
+    and is_permutation(list.no_longer_hosting, due_to_host(state, club, caller, season_id, as_host))
 }
 
-fn marked(lines: [(Arrangement, Bool)]) -> Set<Arrangement> {
-  claim every each: Arrangement {
-    result.has(each) == any line in lines { line.0 == each and line.1 }
-  }
+spec fn due_hosting(
+  state: State,
+  caller: SignedIn<Text>,
+  season_id: Str,
+  copies: [Arrangement],
+) -> [HostedLine] {
+  copies.map(each => {
+    owners = access.handover_in(state, season_id, each.buddy.id)
+    HostedLine {
+      member: each.buddy.name,
+      backup: each.backup,
+      size_gb: each.size_gb,
+      state: if owners.stored.has(CopyId(caller.id, each.backup)) { :stored } else { :pending },
+    }
+  })
+}
 
-  Set.of(lines.filter(line => line.1).map(line => line.0))
+spec fn due_to_owner(
+  state: State,
+  club: Members,
+  caller: SignedIn<Text>,
+  season_id: Str,
+  copies: [OldCopy],
+) -> [OldLine] {
+  owners = access.own_handover(state, caller, season_id)
+  copies.map(each => {
+    Arrangement { buddy, backup, .. } = each.arrangement
+    has_left = state.has_left_by(season_id, buddy.id, club)
+    line_about(each.arrangement, advice.due(each.kind, CopyId(buddy.id, backup), owners, has_left))
+  })
+}
+
+spec fn due_to_host(
+  state: State,
+  club: Members,
+  caller: SignedIn<Text>,
+  season_id: Str,
+  copies: [OldCopy],
+) -> [OldLine] {
+  copies.map(each => {
+    Arrangement { buddy, backup, .. } = each.arrangement
+    owners = access.handover_in(state, season_id, buddy.id)
+    has_left = state.has_left_by(season_id, buddy.id, club)
+    line_about(each.arrangement, advice.due(each.kind, CopyId(caller.id, backup), owners, has_left))
+  })
+}
+
+spec fn line_about(each: Arrangement, advice: Advice?) -> OldLine {
+  OldLine { member: each.buddy.name, backup: each.backup, size_gb: each.size_gb, advice }
+}
+
+fn hosted_lines(
+  state: State,
+  caller: SignedIn<Text>,
+  season_id: Str,
+  copies: [Arrangement],
+) -> List<HostedLine> {
+  claim result == due_hosting(state, caller, season_id, copies)
+
+  // The privacy proof can follow another member's rows through `map`, but not through a loop.
+  copies.map(each => HostedLine(each, access.state_for_host(state, caller, season_id, each)))
+}
+
+fn owners_lines(
+  state: State,
+  club: Members,
+  caller: SignedIn<Text>,
+  season_id: Str,
+  copies: [OldCopy],
+) -> List<OldLine> {
+  claim result == due_to_owner(state, club, caller, season_id, copies)
+
+  own_handover = access.own_handover(state, caller, season_id)
+  copies.map(each => {
+    host_id = each.arrangement.buddy.id[..]
+    has_left = state.has_left_by(season_id, host_id, club)
+    OldLine(each.arrangement, each.advice(host_id, own_handover, has_left))
+  })
+}
+
+fn hosts_lines(
+  state: State,
+  club: Members,
+  caller: SignedIn<Text>,
+  season_id: Str,
+  copies: [OldCopy],
+) -> List<OldLine> {
+  claim result == due_to_host(state, club, caller, season_id, copies)
+
+  copies.map(each => {
+    OldLine(each.arrangement, access.advice_for_host(state, club, caller, season_id, each))
+  })
 }
 
 // The ids of the member's hosts and guests who have since left the club.
