@@ -1,4 +1,13 @@
 // The one place that decides whether an old copy is `keep` or `delete`, for its owner and its host.
+//
+// A copy on a list is either *drawn* or *old*, and these are all the words for an old one:
+// - Its `Kind` is on the list. Mostly it's *ended* for one season, and *older* after that.
+// - It's *held over* if it's older, and this season's draw said to keep it. The next draw lists it
+//   again, as it does an ended one. Any other older copy is being listed for the last time.
+// - It's *released* once something in this season has let it go, such as a confirmation.
+//
+// Those last two are recorded in the owner's `Handover`. So an ended copy is `keep` until it's
+// released, and an older one has to be held over as well.
 import ./handover { CopyId, Handover }
 import ./placement { Arrangement, Placements }
 
@@ -15,10 +24,10 @@ pub data OldCopy { arrangement: Arrangement, kind: Kind }
 
 pub spec fn due(kind: Kind, id: CopyId, owners: Handover, has_buddy_left: Bool) -> Advice? {
   if kind is :unadvised { return none }
-  is_kept = (kind is :ended or (kind is :older and owners.held_over.has(id)))
+  must_stay = (kind is :ended or (kind is :older and owners.held_over.has(id)))
     and not owners.released.has(id)
     and not has_buddy_left
-  if is_kept { :keep } else { :delete }
+  if must_stay { :keep } else { :delete }
 }
 
 // `owners` is the handover of the copy's owner.

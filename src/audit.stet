@@ -31,7 +31,9 @@ pub fn find_fault(declarations: Map<Text, Declaration>, outcome: Map<Text, Place
 
     offered_gb = declared?.offered_gb else 0
     if placements.hosting.sum(each => each.size_gb) > offered_gb { return :hosts_too_much }
-    if placements.stored().sum(each => each.size_gb) > offered_gb { return :receives_too_much }
+    if placements.drawn_copies().sum(each => each.size_gb) > offered_gb {
+      return :receives_too_much
+    }
   }
 
   if lists_agree(outcome) { none } else { :lists_disagree }
@@ -67,7 +69,7 @@ fn backup_fault(
 fn lists_agree(outcome: Map<Text, Placements>) -> Bool {
   var unmatched = Set<(Text, Text, Text, Int)>()
   for id, placements in outcome {
-    for each in placements.stored() {
+    for each in placements.drawn_copies() {
       unmatched.add((id, each.buddy.id, each.backup, each.size_gb))
     }
   }

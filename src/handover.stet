@@ -1,6 +1,6 @@
 // What has arrived of one owner's copies in one season, and which of their old copies may go. The
 // draw never changes, so this is stored beside it. Each copy is recorded here alone, so its owner
-// and its host are told the same.
+// and its host are told the same. advice.stet explains the words for old copies.
 import server/members { Members }
 import server/store
 import ./declaration { Backup, BackupSize, Declaration }
@@ -22,8 +22,8 @@ pub type Handover {
   pub readonly released: Set<CopyId> = Set(),
   // The copies that were stored when this season's draw ended them, if that was recorded.
   pub readonly ended_stored: Set<CopyId>? = none,
-  // The copies that were already old before this season's draw, and that it said to keep. This
-  // never changes afterward, so the next draw can rely on it while members go on confirming.
+  // The older copies that this season's draw said to keep. This never changes afterward, so the
+  // next draw can rely on it while members go on confirming.
   pub readonly held_over: Set<CopyId> = Set(),
 }
 
@@ -78,13 +78,13 @@ spec fn whole_copies(placed: PlacedBackup, stored: Map<CopyId, BackupSize>, club
   backup_key = label.key(placed.backup.name)
   placed.replicas.count(replica => {
     club.get(replica.host.id) is not none
-      and stored.get(CopyId { host_id: replica.host.id, backup_key }) is some(held_gb)
-      and held_gb >= placed.backup.size_gb
+      and stored.get(CopyId { host_id: replica.host.id, backup_key }) is some(stored_gb)
+      and stored_gb >= placed.backup.size_gb
   })
 }
 
 // Whether it's an old copy that was stored when it ended, and hasn't been released.
-spec fn Handover.still_needs(self, id: CopyId) -> Bool {
+spec fn Handover.may_hold_over(self, id: CopyId) -> Bool {
   (@held_over.has(id) or (@ended_stored is some(ended) and ended.has(id))) and not @released.has(id)
 }
 
@@ -188,8 +188,8 @@ fn count_whole(placed: PlacedBackup, stored: Map<CopyId, BackupSize>, club: Memb
 
   backup_key = label.key(placed.backup.name)
   placed.replicas.count(replica => {
-    held_gb = stored.get(CopyId { host_id: replica.host.id, backup_key }) else 0
-    held_gb >= placed.backup.size_gb and club.get(replica.host.id) is not none
+    stored_gb = stored.get(CopyId { host_id: replica.host.id, backup_key }) else 0
+    stored_gb >= placed.backup.size_gb and club.get(replica.host.id) is not none
   })
 }
 
@@ -229,12 +229,12 @@ pub fn Handover.report_gone(edit self, id: CopyId, listing: Listing) {
   }
 
   claim every other: CopyId {
-    @released.has(other) == ((old @released).has(other) or (other == id and listing is :ended))
+    @released.has(other) == ((old @released).has(other) or (other == id and listing is :old))
   }
 
   match listing {
     :drawn => _ = @stored.swap_remove(id)
-    :ended => @released.add(id)
+    :old => @released.add(id)
   }
 }
 
@@ -253,9 +253,9 @@ pub fn Handover.carried_into(
   }
 
   // A host keeps only what's drawn, so a copy holds no more than that, or than it did before.
-  claim every id, held_gb in result.stored {
+  claim every id, stored_gb in result.stored {
     @stored.get(id) is some(earlier_gb) and any placed in own.backups {
-      has_copy(placed, id) and held_gb == min(earlier_gb, placed.backup.size_gb)
+      has_copy(placed, id) and stored_gb == min(earlier_gb, placed.backup.size_gb)
     }
   }
 
@@ -270,7 +270,7 @@ pub fn Handover.carried_into(
 
   claim every id: CopyId {
     result.held_over.has(id)
-      == (@still_needs(id)
+      == (@may_hold_over(id)
         and not is_drawn(id, own)
         and not has_whole_copy(id.backup_key, own, result.stored, club)
         and is_declared(id.backup_key, own, earlier_backups)
@@ -286,15 +286,15 @@ pub fn Handover.carried_into(
 
   drawn = drawn_sizes(own)
   var stored = Map<CopyId, BackupSize>()
-  for id, held_gb in @stored {
-    if drawn.get(id) is some(size_gb) { stored[id] = min(held_gb, size_gb) }
+  for id, stored_gb in @stored {
+    if drawn.get(id) is some(size_gb) { stored[id] = min(stored_gb, size_gb) }
   }
 
   unwanted = ended_copies(own).filter(id => either_avoids(declarations, owner_id, id.host_id))
   released = Set.of(replaced_copies(own, stored, club) + unwanted)
 
   (safe, declared) = (keys_with_whole_copy(own, stored, club), declared_keys(own, earlier_backups))
-  held_over = Set.of(@needed_copies().filter(id => {
+  held_over = Set.of(@hold_over_candidates().filter(id => {
     not drawn.has(id)
       and not safe.has(id.backup_key)
       and declared.has(id.backup_key)
@@ -305,8 +305,8 @@ pub fn Handover.carried_into(
   Handover { stored, released, ended_stored: @stored_outside(drawn), held_over }
 }
 
-fn Handover.needed_copies(self) -> List<CopyId> {
-  claim every id: CopyId { result.has(id) == @still_needs(id) }
+fn Handover.hold_over_candidates(self) -> List<CopyId> {
+  claim every id: CopyId { result.has(id) == @may_hold_over(id) }
 
   ended = @ended_stored?.keys() else []
   (@held_over.keys() + ended).filter(id => not @released.has(id))

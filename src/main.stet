@@ -22,7 +22,7 @@ import ./state { database, organizer_role, store_options }
 
 // A private row is only read for its owner, for the draw and for renewals, whose results are
 // private too, and for the audit and the store's rules, which only say yes or no. A host may also
-// read and report on their own copies in a guest's handover.
+// read and report on the copies at their own house, in an owner's handover.
 claim never uses private_rows.read_as except [
   access.read_own,
   access.confirm,

@@ -26,7 +26,7 @@ pub data Placements {
   no_longer_hosting: List<Arrangement> = [],
   // This is false if those ended before the server gave advice on them.
   has_advice: Bool = false,
-  // The copies that were already old on last season's list, and are listed again.
+  // The copies that were already old on last season's list, as an owner and as a host.
   older_stored: List<Arrangement> = [],
   older_hosting: List<Arrangement> = [],
 }
@@ -36,27 +36,27 @@ pub Placements is store.Row {
   older_hosting as "expired_hosting"
 }
 
-// Whether a copy is part of this season's draw, or has been ended by it or an earlier one.
-pub type Listing = drawn | ended
+// Whether a copy is part of this season's draw. advice.stet has the kinds of old copy.
+pub type Listing = drawn | old
 
 pub fn Placements.listing_as_owner(self, host_id: Str, backup_key: Str) -> Listing? {
-  if mentions(@stored(), host_id, backup_key) { return :drawn }
-  if mentions(@no_longer_stored, host_id, backup_key) { return :ended }
-  if mentions(@older_stored, host_id, backup_key) { :ended } else { none }
+  if mentions(@drawn_copies(), host_id, backup_key) { return :drawn }
+  if mentions(@no_longer_stored, host_id, backup_key) { return :old }
+  if mentions(@older_stored, host_id, backup_key) { :old } else { none }
 }
 
 pub fn Placements.listing_as_host(self, owner_id: Str, backup_key: Str) -> Listing? {
   if mentions(@hosting, owner_id, backup_key) { return :drawn }
-  if mentions(@no_longer_hosting, owner_id, backup_key) { return :ended }
-  if mentions(@older_hosting, owner_id, backup_key) { :ended } else { none }
+  if mentions(@no_longer_hosting, owner_id, backup_key) { return :old }
+  if mentions(@older_hosting, owner_id, backup_key) { :old } else { none }
 }
 
 fn mentions(lines: [Arrangement], buddy_id: Str, backup_key: Str) -> Bool {
   lines.any(each => each.buddy.id == buddy_id and label.key(each.backup) == backup_key)
 }
 
-// The member's copies at other houses.
-pub fn Placements.stored(self) -> List<Arrangement> {
+// The member's copies at other houses, whether they're pending or stored.
+pub fn Placements.drawn_copies(self) -> List<Arrangement> {
   claim result.sum(each => each.size_gb)
     == @backups.sum(placed => placed.backup.size_gb * placed.replicas.size)
   claim every placed in @backups {

@@ -33,16 +33,16 @@ pub data BackupStatus {
 
 pub BackupStatus is Json
 
-spec fn is_held(replica: Replica, progress: Progress) -> Bool {
+spec fn has_current_host(replica: Replica, progress: Progress) -> Bool {
   not progress.departed.has(replica.host.id)
 }
 
-spec fn copies_held(placed: PlacedBackup, progress: Progress) -> Int {
-  placed.replicas.count(replica => is_held(replica, progress))
+spec fn current_copies(placed: PlacedBackup, progress: Progress) -> Int {
+  placed.replicas.count(replica => has_current_host(replica, progress))
 }
 
 spec fn is_stored(replica: Replica, backup_key: Text, progress: Progress) -> Bool {
-  is_held(replica, progress)
+  has_current_host(replica, progress)
     and progress.stored.has(CopyId { host_id: replica.host.id, backup_key })
 }
 
@@ -53,14 +53,14 @@ spec fn copies_stored(placed: PlacedBackup, progress: Progress) -> Int {
 
 // Whether `status` says how many copies the backup lacks, with a reason just if it lacks any.
 spec fn tells_shortage(status: BackupStatus, placed: PlacedBackup, progress: Progress) -> Bool {
-  held = copies_held(placed, progress)
+  current = current_copies(placed, progress)
   status.name == placed.backup.name
     and status.size_gb == placed.backup.size_gb
     and status.copies_wanted == placed.backup.copies
-    and status.copies.size == held
+    and status.copies.size == current
     and status.copies_stored == copies_stored(placed, progress)
-    and status.copies_missing == placed.backup.copies - held
-    and status.short_because.is_empty() == (held >= placed.backup.copies)
+    and status.copies_missing == placed.backup.copies - current
+    and status.short_because.is_empty() == (current >= placed.backup.copies)
 }
 
 spec fn tells_reasons(status: BackupStatus, placed: PlacedBackup, progress: Progress) -> Bool {
@@ -69,7 +69,7 @@ spec fn tells_reasons(status: BackupStatus, placed: PlacedBackup, progress: Prog
     and status.short_because.has(:offer_too_small)
       == (was_drawn_short and not placed.offer_covers_more)
     and status.short_because.has(:host_left)
-      == (copies_held(placed, progress) < placed.replicas.size)
+      == (current_copies(placed, progress) < placed.replicas.size)
 }
 
 spec fn describes(
@@ -98,7 +98,7 @@ spec fn is_left_to_send(
   size_gb = placed.backup.size_gb
   match progress.stored.get(CopyId(replica.host.id, placed.backup.name)) {
     none => upload_gb == size_gb
-    some(held_gb) => upload_gb == if size_gb > held_gb { size_gb - held_gb } else { 0 }
+    some(stored_gb) => upload_gb == if size_gb > stored_gb { size_gb - stored_gb } else { 0 }
   }
 }
 
@@ -108,16 +108,16 @@ spec fn is_timed_at(shown: CopyStatus, upload_mbps: Int) -> Bool {
   (shown.upload_minutes - 1) * per_minute < megabits <= shown.upload_minutes * per_minute
 }
 
-// Whether `copies` shows each copy that's still held as it was drawn, and no others.
+// Whether `copies` shows each copy at a current host as it was drawn, and no others.
 spec fn tells_copies(copies: [CopyStatus], placed: PlacedBackup, progress: Progress) -> Bool {
   (every replica in placed.replicas {
-    if is_held(replica, progress) {
+    if has_current_host(replica, progress) {
       any shown in copies { describes(shown, replica, placed, progress) }
     }
   })
     and every shown in copies {
       any replica in placed.replicas {
-        is_held(replica, progress) and describes(shown, replica, placed, progress)
+        has_current_host(replica, progress) and describes(shown, replica, placed, progress)
       }
     }
 }
@@ -146,36 +146,36 @@ fn status_of(placed: PlacedBackup, progress: Progress) -> BackupStatus {
   claim tells_copies(result.copies, placed, progress)
 
   PlacedBackup { backup, replicas, offer_covers_more } = placed
-  held = held_replicas(placed, progress)
+  current = current_replicas(placed, progress)
 
   var short_because = List<ShortageReason>()
   if replicas.size < backup.copies {
     short_because.push(if offer_covers_more { :no_host_found } else { :offer_too_small })
   }
 
-  if held.size < replicas.size { short_because.push(:host_left) }
+  if current.size < replicas.size { short_because.push(:host_left) }
 
   BackupStatus {
     name: backup.name,
     size_gb: backup.size_gb,
     copies_wanted: backup.copies,
     copies_stored: stored_replicas(placed, progress).size,
-    copies_missing: backup.copies - held.size,
+    copies_missing: backup.copies - current.size,
     short_because,
     copies: copy_statuses(placed, progress),
   }
 }
 
 fn copy_statuses(placed: PlacedBackup, progress: Progress) -> List<CopyStatus> {
-  claim result.size == copies_held(placed, progress) and tells_copies(result, placed, progress)
+  claim result.size == current_copies(placed, progress) and tells_copies(result, placed, progress)
 
   // The draw's order would tell the owner which host is faster or has more room.
-  held_replicas(placed, progress)
+  current_replicas(placed, progress)
     .map(replica => copy_status(replica, placed, progress))
     .sorted_by(shown => shown.host[..])
 }
 
-fn held_replicas(placed: PlacedBackup, progress: Progress) -> List<Replica> {
+fn current_replicas(placed: PlacedBackup, progress: Progress) -> List<Replica> {
   placed.replicas.filter(replica => not progress.departed.has(replica.host.id))
 }
 
@@ -190,18 +190,18 @@ fn stored_replicas(placed: PlacedBackup, progress: Progress) -> List<Replica> {
 }
 
 fn copy_status(replica: Replica, placed: PlacedBackup, progress: Progress) -> CopyStatus {
-  claim if is_held(replica, progress) { describes(result, replica, placed, progress) }
+  claim if has_current_host(replica, progress) { describes(result, replica, placed, progress) }
 
   backup = placed.backup
   Replica { host, site } = replica
-  held_gb = progress.stored.get(CopyId(host.id, backup.name))
-  upload_gb = max(backup.size_gb - (held_gb else 0), 0)
+  stored_gb = progress.stored.get(CopyId(host.id, backup.name))
+  upload_gb = max(backup.size_gb - (stored_gb else 0), 0)
   upload_mbps = progress.upload_mbps else panic("a member who has a copy has declared")
   CopyStatus {
     host: host.name,
     region: site.region,
     provider: site.provider,
-    state: if held_gb is none { :pending } else { :stored },
+    state: if stored_gb is none { :pending } else { :stored },
     upload_gb,
     upload_minutes: (upload_gb * megabits_per_gb).ceil_div(upload_mbps * 60),
   }
@@ -255,7 +255,7 @@ spec fn tells_left(
   opaque
   shown.name == placed.backup.name
     and shown.copies_left == placed.replicas.count(replica => {
-      is_held(replica, progress) and not is_hit(replica.site, kind, name)
+      has_current_host(replica, progress) and not is_hit(replica.site, kind, name)
     })
     and shown.survives == (shown.copies_left > 0 or not home_is_down)
     and shown.stored_left == stored_outside(placed, progress, kind, name)
@@ -288,7 +288,7 @@ spec fn tells_outages(
     and (any outage in listed { is_hit(home, kind, outage.name) })
     and every placed in own.backups {
       every replica in placed.replicas {
-        if is_held(replica, progress) {
+        if has_current_host(replica, progress) {
           any outage in listed { is_hit(replica.site, kind, outage.name) }
         }
       }
@@ -304,7 +304,7 @@ fn names_at_stake(
   claim result.has(kind.of(home))
   claim every placed in backups {
     every replica in placed.replicas {
-      if is_held(replica, progress) { result.has(kind.of(replica.site)) }
+      if has_current_host(replica, progress) { result.has(kind.of(replica.site)) }
     }
   }
 
@@ -312,11 +312,11 @@ fn names_at_stake(
   for done, placed in backups {
     invariant every at in 0..done {
       every replica in backups[at].replicas {
-        if is_held(replica, progress) { names.has(kind.of(replica.site)) }
+        if has_current_host(replica, progress) { names.has(kind.of(replica.site)) }
       }
     }
 
-    names.extend(held_replicas(placed, progress).map(replica => kind.of(replica.site)))
+    names.extend(current_replicas(placed, progress).map(replica => kind.of(replica.site)))
   }
 
   names.keys().sorted()
@@ -343,7 +343,7 @@ fn survival(
 ) -> Survival {
   claim tells_left(result, placed, progress, kind, name, home_is_down)
 
-  copies_left = held_replicas(placed, progress).count(replica => kind.of(replica.site) != name)
+  copies_left = current_replicas(placed, progress).count(replica => kind.of(replica.site) != name)
   stored_left = count_stored_outside(placed, progress, kind, name)
   Survival {
     name: placed.backup.name,
@@ -377,7 +377,7 @@ pub OutageReport is Json
 // Whether `listed` has every backup that lacks a copy, and no other.
 spec fn tells_short_backups(listed: [BackupStatus], own: Placements, progress: Progress) -> Bool {
   (every placed in own.backups {
-    if copies_held(placed, progress) < placed.backup.copies {
+    if current_copies(placed, progress) < placed.backup.copies {
       any status in listed { tells_shortage(status, placed, progress) }
     }
   })
@@ -394,7 +394,7 @@ spec fn tells_unfinished_backups(
   progress: Progress,
 ) -> Bool {
   (every placed in own.backups {
-    if copies_stored(placed, progress) < copies_held(placed, progress) {
+    if copies_stored(placed, progress) < current_copies(placed, progress) {
       any status in listed { tells_shortage(status, placed, progress) }
     }
   })

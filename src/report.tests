@@ -50,10 +50,10 @@ test "a backup can be short for two reasons" {
 }
 
 test "a stored copy only needs its growth uploaded, and a pending one needs it all" {
-  (held_gb, upload_gb, minutes) = each((4, 6, 40), (10, 0, 0), (13, 0, 0))
+  (stored_gb, upload_gb, minutes) = each((4, 6, 40), (10, 0, 0), (13, 0, 0))
   progress = Progress {
     ..after_leaving([]),
-    stored: Map.of_pairs([(CopyId("bo", "Photos"), held_gb)]),
+    stored: Map.of_pairs([(CopyId("bo", "Photos"), stored_gb)]),
   }
 
   copies = statuses(with_bo_and_cy().backups, progress)[0].copies

@@ -68,7 +68,7 @@ spec fn is_welcome(owner_id: Text, replica: Replica, declarations: Map<Text, Dec
     and every person in host.avoid { person.id != owner_id }
 }
 
-// Whether no name that a member avoids is on their list, as a host or as a guest. Ids aren't
+// Whether no name that a member avoids is on their list, as a host or as an owner. Ids aren't
 // enough, since someone who leaves can join again under the same name.
 pub spec fn keeps_names_apart(
   declarations: Map<Text, Declaration>,
@@ -143,7 +143,7 @@ pub spec fn fits_its_member(list: Placements, own: Declaration) -> Bool {
 
 // Whether a host is told of each copy that ends, and again of each old one that's due, but of none
 // that goes on. `previous` has last season's lists of all who haven't left.
-pub spec fn releases_host(
+pub spec fn tells_host_of_old_copies(
   host_id: Text,
   list: Placements?,
   before: Placements,
@@ -151,35 +151,35 @@ pub spec fn releases_host(
   held_over: Map<Text, Set<CopyId>>,
   club: Members,
 ) -> Bool {
-  relisted = relisted_at(host_id, before, held_over)
-  now = list else return before.hosting.size == 0 and relisted.size == 0
-  lists_old_copies(now, before, relisted, previous, club)
+  older = older_at(host_id, before, held_over)
+  now = list else return before.hosting.size == 0 and older.size == 0
+  lists_old_copies(now, before, older, previous, club)
 }
 
-// The old copies that the last draw ended, and the older ones that it said to keep.
-pub spec fn relisted_at(
+// The old copies that the last draw ended or held over.
+pub spec fn older_at(
   host_id: Text,
   before: Placements,
   held_over: Map<Text, Set<CopyId>>,
 ) -> [Arrangement] {
   if not before.has_advice { return [] }
   before.no_longer_hosting + before.older_hosting.filter(each => {
-    held_over.get(each.buddy.id) is some(held) and held.has(CopyId(host_id, each.backup))
+    held_over.get(each.buddy.id) is some(ids) and ids.has(CopyId(host_id, each.backup))
   })
 }
 
 pub spec fn lists_old_copies(
   now: Placements,
   before: Placements,
-  relisted: [Arrangement],
+  older: [Arrangement],
   previous: Map<Text, Placements>,
   club: Members,
 ) -> Bool {
-  held = before.hosting.filter(hosted => previous.has(hosted.buddy.id))
+  of_members = before.hosting.filter(hosted => previous.has(hosted.buddy.id))
   abandoned = before.hosting.filter(hosted => not previous.has(hosted.buddy.id))
   now.has_advice
-    and are_endings(now.no_longer_hosting, held, now.hosting, club)
-    and are_endings(now.older_hosting, relisted + abandoned, now.hosting, club)
+    and are_endings(now.no_longer_hosting, of_members, now.hosting, club)
+    and are_endings(now.older_hosting, older + abandoned, now.hosting, club)
 }
 
 // Whether `ended` has just those of last season's copies that don't go on.

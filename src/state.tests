@@ -290,13 +290,13 @@ test "only a copy's owner confirms it" {
 
 test "only a copy's owner or its host reports it gone" {
   was = confirmed_at(["bo", "cy"])
-  now = gone_from(was, "bo", each(Listing.drawn, Listing.ended))
+  now = gone_from(was, "bo", each(Listing.drawn, Listing.old))
   expect rule_against(each("ann", "bo"), was, now) is none
   expect rule_against(each("cy", "olga", ""), was, now) == handover_rule
 }
 
 test "advice to delete is never taken back" {
-  was = gone_from(Handover(), "bo", :ended)
+  was = gone_from(Handover(), "bo", :old)
   expect rule_against(each("ann", "bo", ""), was, Handover()) == handover_rule
 }
 
@@ -337,9 +337,9 @@ test "a removed member's confirmations are deleted, and their hosts' advice is k
   state.remove_member(edit tx, "ann")
   expect state.handovers.size() == 0
 
-  track(edit state, gone_from(confirmed_at(["bo"]), "cy", :ended))
+  track(edit state, gone_from(confirmed_at(["bo"]), "cy", :old))
   state.remove_member(edit tx, "ann")
-  expect state.handovers.get(("1", "ann")) == Private("ann", gone_from(Handover(), "cy", :ended))
+  expect state.handovers.get(("1", "ann")) == Private("ann", gone_from(Handover(), "cy", :old))
 }
 
 test "a removed member's rows are deleted, and nobody else's are" {

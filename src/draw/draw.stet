@@ -43,7 +43,7 @@ pub fn run(
   }
 
   claim every id, before in previous {
-    rules.releases_host(id, result.get(id), before, previous, held_over, club)
+    rules.tells_host_of_old_copies(id, result.get(id), before, previous, held_over, club)
   }
 
   positions = positions_by(entrants, entrant => entrant.person.id)
@@ -206,43 +206,44 @@ fn add_endings(
   }
 
   claim every id, before in previous {
-    rules.releases_host(id, outcome.get(id), before, previous, held_over, club)
+    rules.tells_host_of_old_copies(id, outcome.get(id), before, previous, held_over, club)
   }
 
   for member_id, before in previous {
     invariant every id, done in previous {
-      _rest.has(id) or rules.releases_host(id, outcome.get(id), done, previous, held_over, club)
+      _rest.has(id)
+        or rules.tells_host_of_old_copies(id, outcome.get(id), done, previous, held_over, club)
     }
 
-    relisted = Relisted(member_id, before, held_over)
+    older = OlderCopies(member_id, before, held_over)
     had_nothing = before.backups.is_empty()
       and before.hosting.is_empty()
-      and relisted.stored.is_empty()
-      and relisted.hosting.is_empty()
+      and older.as_owner.is_empty()
+      and older.as_host.is_empty()
     if had_nothing and not outcome.has(member_id) { continue }
     edit now = outcome.get_or_insert(member_id, Placements {})
-    list_old_copies(edit now, before, relisted, previous, club)
+    list_old_copies(edit now, before, older, previous, club)
   }
 }
 
 // The old copies on a member's last list that the next one has too, unless they're drawn again.
-data Relisted { stored: List<Arrangement>, hosting: List<Arrangement> }
+data OlderCopies { as_owner: List<Arrangement>, as_host: List<Arrangement> }
 
-fn Relisted.new(
+fn OlderCopies.new(
   member_id: Text,
   before: Placements,
   held_over: Map<Text, Set<CopyId>>,
-) -> Relisted {
-  claim result.hosting == rules.relisted_at(member_id, before, held_over)
+) -> OlderCopies {
+  claim result.as_host == rules.older_at(member_id, before, held_over)
 
   // Copies that ended before there was advice aren't listed again.
-  if not before.has_advice { return Relisted { stored: [], hosting: [] } }
-  Relisted {
-    stored: before.no_longer_stored + before.older_stored.filter(each => {
-      held_over.get(member_id) is some(held) and held.has(CopyId(each.buddy.id, each.backup))
+  if not before.has_advice { return OlderCopies { as_owner: [], as_host: [] } }
+  OlderCopies {
+    as_owner: before.no_longer_stored + before.older_stored.filter(each => {
+      held_over.get(member_id) is some(ids) and ids.has(CopyId(each.buddy.id, each.backup))
     }),
-    hosting: before.no_longer_hosting + before.older_hosting.filter(each => {
-      held_over.get(each.buddy.id) is some(held) and held.has(CopyId(member_id, each.backup))
+    as_host: before.no_longer_hosting + before.older_hosting.filter(each => {
+      held_over.get(each.buddy.id) is some(ids) and ids.has(CopyId(member_id, each.backup))
     }),
   }
 }
@@ -250,27 +251,27 @@ fn Relisted.new(
 fn list_old_copies(
   edit now: Placements,
   before: Placements,
-  relisted: Relisted,
+  older: OlderCopies,
   previous: Map<Text, Placements>,
   club: Members,
 ) {
   claim has_same_copies(now, old now)
-    and rules.lists_old_copies(now, before, relisted.hosting, previous, club)
+    and rules.lists_old_copies(now, before, older.as_host, previous, club)
 
   // An owner who has left has no list, and their copies were shown as old from then on.
-  held = before.hosting.filter(hosted => previous.has(hosted.buddy.id))
+  of_members = before.hosting.filter(hosted => previous.has(hosted.buddy.id))
   abandoned = before.hosting.filter(hosted => not previous.has(hosted.buddy.id))
-  stored = now.stored()
-  now.no_longer_stored = ended(before.stored(), stored, club)
-  now.no_longer_hosting = ended(held, now.hosting, club)
+  drawn = now.drawn_copies()
+  now.no_longer_stored = not_drawn_again(before.drawn_copies(), drawn, club)
+  now.no_longer_hosting = not_drawn_again(of_members, now.hosting, club)
   now.has_advice = true
-  now.older_stored = ended(relisted.stored, stored, club)
-  now.older_hosting = ended(relisted.hosting + abandoned, now.hosting, club)
+  now.older_stored = not_drawn_again(older.as_owner, drawn, club)
+  now.older_hosting = not_drawn_again(older.as_host + abandoned, now.hosting, club)
 }
 
 // This goes by who has the buddy's name now, since that's all that a list shows. Otherwise someone
 // who has joined again would have one copy listed both to keep and to delete.
-fn ended(before: [Arrangement], now: [Arrangement], club: Members) -> List<Arrangement> {
+fn not_drawn_again(before: [Arrangement], now: [Arrangement], club: Members) -> List<Arrangement> {
   claim rules.are_endings(result, before, now, club)
 
   current = Set.of(now.map(each => (each.buddy.id, label.key(each.backup))))

@@ -32,7 +32,7 @@ fn first_season() -> Map<Text, Placements> {
 
 test "both sides are told of a new copy" {
   outcome = first_season()
-  expect outcome["ann"].stored() == [photos_with("bo")]
+  expect outcome["ann"].drawn_copies() == [photos_with("bo")]
   expect outcome["bo"].hosting == [photos_with("ann")]
 }
 
@@ -50,7 +50,7 @@ test "a copy moves when its host sits out, shrinks or avoids its owner" {
   if bo is some(changed) { entrants.push(changed) }
 
   outcome = drawn(entrants, first_season())
-  expect outcome["ann"].stored() == [photos_with("cy")]
+  expect outcome["ann"].drawn_copies() == [photos_with("cy")]
   expect outcome["ann"].no_longer_stored == [photos_with("bo")]
   expect outcome["bo"].no_longer_hosting == [photos_with("ann")]
 }

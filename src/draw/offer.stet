@@ -10,9 +10,9 @@ pub fn giving_way(drawn: Board, listed: [Size], backup: Size) -> List<Size>? {
   if drawn.offer_covers_more(backup) { return [] }
 
   // These are the copies that come after the one that's wanted.
-  held = drawn.backups[backup].hosts.size
-  var later = listed.filter(other => other > backup and drawn.backups[other].hosts.size > held)
-  for more in held + 1..max_copies {
+  copies = drawn.backups[backup].hosts.size
+  var later = listed.filter(other => other > backup and drawn.backups[other].hosts.size > copies)
+  for more in copies + 1..max_copies {
     later.append(listed.filter(other => drawn.backups[other].hosts.size > more))
   }
 

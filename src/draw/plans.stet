@@ -88,9 +88,11 @@ fn Search.find_trade(self, backup: Size, round: Size) -> trade.Trade? {
     .sorted()
 
   // A candidate takes the place of the host that has its provider.
-  kept = hosts.filter(host => need.former_hosts.has(host)).map(host => households[host].provider)
+  former_providers =
+    hosts.filter(host => need.former_hosts.has(host)).map(host => households[host].provider)
   harmless = candidates.filter(
-    ((drawbacks, host)) => drawbacks.displaced_gb <= 0 and not kept.has(households[host].provider)
+    ((drawbacks, host)) => drawbacks.displaced_gb <= 0
+      and not former_providers.has(households[host].provider)
   )
   trade.find(households, hosts, harmless.map(ranked => ranked.1))
     else trade.find(households, hosts, candidates.map(ranked => ranked.1))

@@ -50,12 +50,12 @@ pub fn assign(households: [Household], needs: [Need]) -> Board {
   (empty, turns) = (Board(households, needs), turn_order(needs))
   listed = indexes(needs.size).group_by(backup => needs[backup].owner)
   var search = Search { draft: Draft(empty, by_claim_to_space(empty, turns)), listed }
-  for held in 0..max_copies { search.keep_copies(turns, held) }
+  for copies in 0..max_copies { search.keep_copies(turns, copies) }
 
   // A trade or a move can free space for a backup whose turn has passed, so pass over them again.
   for _ in 0..max_passes {
     start = search.draft.steps.size
-    for held in 0..max_copies { search.run_round(turns, held) }
+    for copies in 0..max_copies { search.run_round(turns, copies) }
     for backup in turns { search.return_to_former_hosts(backup) }
     if search.draft.steps.size == start { break }
   }
@@ -116,25 +116,25 @@ fn turn_order(needs: [Need]) -> List<Size> {
   indexes(needs.size).sorted_by(backup => (ranks[backup], -needs[backup].size_gb))
 }
 
-// Offers another copy to each backup that has `held` of them. Those that can stay put go first, and
-// then those that could if surplus copies ended.
-fn Search.run_round(edit self, turns: [Size], held: Size) {
-  @keep_copies(turns, held)
+// Offers another copy to each backup that has this many `copies`. Those that can stay put go first,
+// and then those that could if surplus copies ended.
+fn Search.run_round(edit self, turns: [Size], copies: Size) {
+  @keep_copies(turns, copies)
   crowded_out = turns.filter(backup => {
-    @draft.copies(backup) == held and @need(backup).former_hosts.any(host => {
-      @could_fit(backup, host, held + 1) and @draft.board.suits(backup, host)
+    @draft.copies(backup) == copies and @need(backup).former_hosts.any(host => {
+      @could_fit(backup, host, copies + 1) and @draft.board.suits(backup, host)
     })
   })
 
   for backup in keeping_order(@draft.board, crowded_out) + turns {
-    if @draft.copies(backup) == held { @add_copy(backup) }
+    if @draft.copies(backup) == copies { @add_copy(backup) }
   }
 }
 
-// Gives each backup that has `held` copies one more of last season's, if the rules allow it.
-fn Search.keep_copies(edit self, turns: [Size], held: Size) {
+// Gives each backup that has this many `copies` one more of last season's, if the rules allow it.
+fn Search.keep_copies(edit self, turns: [Size], copies: Size) {
   keepers = turns.filter(
-    backup => @draft.copies(backup) == held and former_host(@draft.board, backup) is not none
+    backup => @draft.copies(backup) == copies and former_host(@draft.board, backup) is not none
   )
   for backup in keeping_order(@draft.board, keepers) {
     if former_host(@draft.board, backup) is some(host) { @draft.add(backup, host) }

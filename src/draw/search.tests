@@ -38,8 +38,8 @@ test "an offer covers the same copies whether all of them are new or all exist" 
   })
 
   settled = fresh.map(need => Need { ..need, former_hosts: [1, 2, 3] })
-  expect hosts(households, settled).map(held => held.size)
-    == hosts(households, fresh).map(held => held.size)
+  expect hosts(households, settled).map(each => each.size)
+    == hosts(households, fresh).map(each => each.size)
 }
 
 test "an offer covers the same copies whichever of them exist already" (seed: Int) {
@@ -53,8 +53,8 @@ test "an offer covers the same copies whichever of them exist already" (seed: In
 
   mixed =
     fresh.map(need => Need { ..need, former_hosts: indexes(4).filter(_ => rng.below(2) == 0) })
-  expect hosts(households, mixed).map(held => held.size)
-    == hosts(households, fresh).map(held => held.size)
+  expect hosts(households, mixed).map(each => each.size)
+    == hosts(households, fresh).map(each => each.size)
 }
 
 test "no backup lacks a copy because its owner's offer went to later ones" (seed: Int) {
@@ -83,7 +83,7 @@ test "the room that's given up for an earlier backup goes to it, and then to an 
   (vms, keys) =
     (Need { ..one_copy, owner: 2, size_gb: 500 }, Need { ..one_copy, owner: 3, size_gb: 9 })
   notes = Need { ..films, owner: 2, size_gb: 90 }
-  expect hosts(households, [taxes, films, vms, notes, keys]).map(held => held.size)
+  expect hosts(households, [taxes, films, vms, notes, keys]).map(each => each.size)
     == [1, 0, 0, notes_copies, 0]
 }
 

@@ -61,8 +61,8 @@ test "twenty small copies move for a large one, in one group or in each of eleve
   first = drawn(seed, groups.flat_map(members => copy members[..2]))
   next = drawn(seed, groups.flat_map(members => copy members), first)
   for number in numbers {
-    expect hosts(first["ann {number}"]).all(held => held == ["cy {number}"])
-    expect hosts(next["ann {number}"]).all(held => held == ["ed {number}"])
+    expect hosts(first["ann {number}"]).all(names => names == ["cy {number}"])
+    expect hosts(next["ann {number}"]).all(names => names == ["ed {number}"])
     expect hosts(next["flo {number}"]) == [["cy {number}"]]
   }
 }

@@ -231,7 +231,7 @@ fn hosts_lines(
   })
 }
 
-// The ids of the member's hosts and guests who have since left the club.
+// The ids of the member's hosts, and of the owners that they host, who have since left the club.
 fn departed_buddies(own: Placements, club: Members) -> Set<Text> {
   claim every placed in own.backups {
     every replica in placed.replicas {
@@ -243,6 +243,6 @@ fn departed_buddies(own: Placements, club: Members) -> Set<Text> {
     result.has(hosted.buddy.id) == (club.get(hosted.buddy.id) is none)
   }
 
-  buddies = (own.stored() + own.hosting).map(arrangement => arrangement.buddy.id)
+  buddies = (own.drawn_copies() + own.hosting).map(arrangement => arrangement.buddy.id)
   Set.of(buddies.filter(id => club.get(id) is none))
 }
