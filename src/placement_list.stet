@@ -1,9 +1,9 @@
 // A member's placement list, as it's sent.
 import json { Json }
 import ./advice { Advice }
+import ./backup_status { BackupStatus }
 import ./placement { Arrangement }
 import ./progress { CopyState }
-import ./report { BackupStatus }
 
 pub data HostedLine { member: Text, backup: Text, size_gb: Int, state: CopyState }
 

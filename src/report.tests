@@ -1,25 +1,4 @@
-import ./declaration { Backup, Person }
-
-fn replica(host: Str, region: Str, provider: Str) -> Replica {
-  Replica { host: Person { id: host, name: host }, site: Site { region, provider } }
-}
-
-// Ann is in the North, on Cable, and wants three copies of her photos.
-fn ann_with(replicas: [Replica]) -> Placements {
-  backup = Backup { name: "photos", size_gb: 10, copies: 3 }
-  Placements {
-    home: Site { region: "North", provider: "Cable" },
-    backups: [PlacedBackup { backup, replicas, offer_covers_more: true }],
-  }
-}
-
-fn with_bo_and_cy() -> Placements {
-  ann_with([replica("bo", "North", "Fiber"), replica("cy", "South", "Phone")])
-}
-
-fn after_leaving(departed: [Text]) -> Progress {
-  Progress { departed: Set.of(departed), stored: Map(), upload_mbps: 20 }
-}
+import ./samples { after_leaving, ann_with, with_bo_and_cy }
 
 // Each outage's name, the copies that it leaves, and whether the photos survive it.
 fn summary(own: Placements, kind: OutageKind, departed: [Text] = []) -> List<(Text, Int, Bool)> {
@@ -42,23 +21,6 @@ test "a departed host doesn't count, and the original at home does" {
   expect summary(with_bo_and_cy(), :region, departed: ["cy"]) == [("North", 0, false)]
   expect summary(with_bo_and_cy(), :provider, departed: ["cy"])
     == [("Cable", 1, true), ("Fiber", 0, true)]
-}
-
-test "a backup can be short for two reasons" {
-  status = statuses(with_bo_and_cy().backups, after_leaving(["cy"]))[0]
-  expect status.copies_missing == 2 and status.short_because == [:no_host_found, :host_left]
-}
-
-test "a stored copy only needs its growth uploaded, and a pending one needs it all" {
-  (stored_gb, upload_gb, minutes) = each((4, 6, 40), (10, 0, 0), (13, 0, 0))
-  progress = Progress {
-    ..after_leaving([]),
-    stored: Map.of_pairs([(CopyId("bo", "Photos"), stored_gb)]),
-  }
-
-  copies = statuses(with_bo_and_cy().backups, progress)[0].copies
-  expect copies.map(shown => (shown.upload_gb, shown.upload_minutes))
-    == [(upload_gb, minutes), (10, 67)]
 }
 
 test "a member who sat out has no outages" { expect summary(Placements {}, :region) == [] }

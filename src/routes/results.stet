@@ -6,6 +6,7 @@ import server/members { Members }
 import server/verbs { Verbs }
 import /src/access
 import /src/advice { Advice, OldCopy }
+import /src/backup_status
 import /src/handover { CopyId }
 import /src/placement { Arrangement, Placements }
 import /src/placement_list { HostedLine, OldLine, PlacementList }
@@ -47,7 +48,7 @@ pub fn list_for(
   departed = departed_buddies(own, club)
   current = own.hosting.filter(hosted => not departed.has(hosted.buddy.id))
   list = PlacementList {
-    backups: report.statuses(own.backups, progress_of(state, caller, season_id, departed)),
+    backups: backup_status.statuses(own.backups, progress_of(state, caller, season_id, departed)),
     no_longer_stored: owners_lines(state, club, caller, season_id, advice.owned_copies(own)),
     hosting: hosted_lines(state, caller, season_id, current),
     hosting_gb: current.sum(hosted => hosted.size_gb),
@@ -127,7 +128,11 @@ spec fn is_true_to(
   departed = departed_buddies(own, club)
   current = own.hosting.filter(hosted => not departed.has(hosted.buddy.id))
   (as_owner, as_host) = (advice.old_as_owner(own), advice.old_as_host(own, departed))
-  report.tells_backups(list.backups, own.backups, progress_of(state, caller, season_id, departed))
+  backup_status.tells_backups(
+    list.backups,
+    own.backups,
+    progress_of(state, caller, season_id, departed),
+  )
     and is_permutation(list.hosting, due_hosting(state, caller, season_id, current))
     and list.hosting_gb == current.sum(hosted => hosted.size_gb)
     and is_permutation(
