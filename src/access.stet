@@ -1,6 +1,5 @@
-// Who may look inside which private rows. A claim in main.stet keeps these the only ways in.
+// Who may look inside which private rows. A claim in main.stet lists the only ways in.
 import error
-import random
 import server/http
 import server/members { Members }
 import server/private_rows { Private }
@@ -8,13 +7,11 @@ import server/saved_state { Tx }
 import server/store
 import ./advice { Advice, OldCopy }
 import ./audit
-import ./declaration { Declaration, Person }
-import ./draw/draw { Entrant }
+import ./declaration { Declaration }
 import ./handover { CopyId, Handover }
 import ./placement { Arrangement, Placements }
 import ./progress { CopyState }
-import ./renewal { Spellings }
-import ./sealed { SealedDraw }
+import ./renewal
 import ./season { Terms }
 import ./state { State }
 
@@ -209,60 +206,6 @@ fn upgraded_handover(state: State, season_id: Str, owner_id: Str) -> Handover {
   upgraded else saved
 }
 
-// Gives a season the declarations that were asked to be renewed. Call it in the change that opens
-// the season, so that no member can have sent or withdrawn one yet.
-pub fn renew_declarations(edit state: State, season_id: Str, terms: Terms) {
-  claim identical(state, State { ..old state, declarations: state.declarations })
-  claim every key: (Text, Text) {
-    now = state.declarations.row(key)
-    now == (old state).declarations.row(key) or (key.0 == season_id and now?.owner == key.1)
-  }
-
-  claim if (old state).season_before(season_id) is some(previous_id) {
-    every key: (Text, Text) {
-      (was, now) = ((old state).declarations.row(key), state.declarations.row(key))
-      if key.0 == season_id
-          and contents((old state).declarations.row((previous_id, key.1))) is some(earlier)
-          and renewal.is_due(earlier, terms) {
-        was is none and holds_renewal(now, key.1, earlier, terms)
-      } else {
-        now == was
-      }
-    }
-  } else {
-    identical(state, old state)
-  }
-
-  previous_id = state.season_before(season_id) else return
-  (previous, spellings) = (unseal_season(state.declarations, previous_id), Spellings(terms))
-  for member_id, earlier in previous {
-    invariant every key: (Text, Text) {
-      (was, now) = ((old state).declarations.row(key), state.declarations.row(key))
-      if key.0 == season_id
-          and not _rest.has(key.1)
-          and previous.get(key.1) is some(done)
-          and renewal.is_due(done, terms) {
-        was is none and holds_renewal(now, key.1, done, terms)
-      } else {
-        now == was
-      }
-    }
-
-    renewed = renewal.renewed(earlier, spellings) else continue
-    state.declarations.insert((season_id, member_id), Private(member_id, renewed))
-  }
-}
-
-// Whether the row renews `earlier`, and is sealed for this member.
-spec fn holds_renewal(
-  row: Private<Declaration>?,
-  member_id: Text,
-  earlier: Declaration,
-  terms: Terms,
-) -> Bool {
-  row?.owner == member_id and contents(row) is some(later) and renewal.renews(later, earlier, terms)
-}
-
 pub fn is_renewal_of(
   later: Private<Declaration>,
   earlier: Private<Declaration>,
@@ -275,54 +218,17 @@ pub fn is_marked_renewed(stored: Private<Declaration>) -> Bool {
   unseal(stored).renewal is :renewed
 }
 
-// The draw has to read everyone's rows, so it returns each member's result already sealed for them.
-// Returns none if there are still rows of someone who has left.
-pub fn sealed_draw(state: State, club: Members, season_id: Str, seed: u64) -> SealedDraw? {
-  var previous = Map<Text, Placements>(), held_over = Map<Text, Set<CopyId>>()
-  if state.season_before(season_id) is some(previous_id) {
-    previous = unseal_season(state.placements, previous_id)
-    if previous.any((id, _) => club.get(id) is none) { return none }
-    for owner_id, last in unseal_season(state.handovers, previous_id) {
-      if not last.held_over.is_empty() { held_over[owner_id] = last.held_over }
-    }
-  }
-
-  basis = state.declarations.all().under(season_id).to_list()
-  declarations = unseal_season(state.declarations, season_id)
-  entrants = try entrants_by_lot(declarations, club, seed)
-  SealedDraw(basis, declarations, draw.run(entrants, previous, held_over, club), club)
-}
-
-// Returns none if one of them has left.
-fn entrants_by_lot(
-  declarations: Map<Text, Declaration>,
-  club: Members,
-  seed: u64,
-) -> List<Entrant>? {
-  claim if result is some(entrants) { draw.are_entrants_of(entrants, declarations) }
-
-  if declarations.any((id, _) => club.get(id) is none) { return none }
-  var lots = random.new(seed)
-  var entrants = declarations.map((id, declared) => {
-    member = club.get(id) else panic("nobody who declared has left")
-    Entrant { person: Person { id, name: member.name }, declared }
-  })
-
-  prove draw.are_entrants_of(entrants, declarations)
-  lots.shuffle(edit entrants)
-  entrants
-}
-
 pub fn passes_audit(state: State, season_id: Str) -> Bool {
   declarations = unseal_season(state.declarations, season_id)
   audit.find_fault(declarations, unseal_season(state.placements, season_id)) is none
 }
 
-fn unseal<T: Copy + Owned>(stored: Private<T>) -> read T {
+// These two open anyone's rows, so only the functions that main.stet lists may lead to them.
+pub fn unseal<T: Copy + Owned>(stored: Private<T>) -> read T {
   stored.read(private_rows.read_as(stored.owner)) else panic("a row's owner can read it")
 }
 
-fn unseal_season<T: store.Row + Copy + Owned>(
+pub fn unseal_season<T: store.Row + Copy + Owned>(
   rows: store.Table<(Text, Text), Private<T>>,
   season_id: Str,
 ) -> Map<Text, T> {

@@ -43,7 +43,7 @@ fn queue_draw(edit tx: Tx, season_id: Str) {
 
 fn work_out(job: jobs.Job<Text>) -> SealedDraw {
   (state, club, seed) = (database.state(), database.members(), Random.bytes(8).load_le64(0))
-  drawn = cores.compute(() => access.sealed_draw(state.value, club.value, job.value, seed))
+  drawn = cores.compute(() => sealed.draw_season(state.value, club.value, job.value, seed))
     else fail error.unavailable("the draw was interrupted")
 
   // Someone has just left, and their rows are about to be deleted.

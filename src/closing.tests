@@ -14,7 +14,7 @@ fn with_anns_declaration() -> State {
 // A fake Tx has no members, so to these tests Ann has just left.
 test "a draw waits for a departed member's rows to be deleted" {
   state = with_anns_declaration()
-  expect access.sealed_draw(state, saved_state.fake_tx("", Moment.epoch()).members, "1", seed: 0)
+  expect sealed.draw_season(state, saved_state.fake_tx("", Moment.epoch()).members, "1", seed: 0)
     is none
 }
 
@@ -29,7 +29,7 @@ test "a draw waits for a departed member's last list to be deleted too" {
 
   state.seasons.put("1", Season { terms, status: :drawn })
   state.placements.put(("1", "ann"), Private("ann", Placements {}))
-  expect access.sealed_draw(state, saved_state.fake_tx("", Moment.epoch()).members, "2", seed: 0)
+  expect sealed.draw_season(state, saved_state.fake_tx("", Moment.epoch()).members, "2", seed: 0)
     is none
 }
 

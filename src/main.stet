@@ -12,12 +12,14 @@ import server/saved_state
 import ./access
 import ./closing
 import ./handover
+import ./opening
 import ./privacy
 import ./routes/accounts
 import ./routes/copies
 import ./routes/declarations
 import ./routes/results
 import ./routes/seasons
+import ./sealed
 import ./state { database, organizer_role, store_options }
 
 // A private row is only read for its owner, for the draw and for renewals, whose results are
@@ -30,9 +32,9 @@ claim never uses private_rows.read_as except [
   access.forget_confirmations,
   access.state_for_host,
   access.advice_for_host,
-  access.sealed_draw,
+  sealed.draw_season,
   access.carry_handovers_over,
-  access.renew_declarations,
+  opening.renew_declarations,
   access.is_renewal_of,
   access.is_marked_renewed,
   access.passes_audit,

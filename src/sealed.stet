@@ -1,10 +1,13 @@
-// A finished draw on its way to the store. Its claims bring the proof of the placement rules to the
-// change that saves it.
+// Takes a draw from the store's rows and back to them. `SealedDraw`'s claims bring the proof of the
+// placement rules to the change that saves it.
 import server/members { Members }
 import server/private_rows { Private }
 import server/store
 import ./access
 import ./declaration { Declaration }
+import ./draw/draw
+import ./draw/lots
+import ./handover { CopyId }
 import ./placement { Placements }
 import ./rules
 import ./state { State }
@@ -28,6 +31,24 @@ pub type SealedDraw {
   claim every id, _ in @lists {
     any row in @rows { row.owner == id }
   }
+
+// The draw has to read everyone's rows, so it returns each member's result already sealed for them.
+// Returns none if there are still rows of someone who has left.
+pub fn draw_season(state: State, club: Members, season_id: Str, seed: u64) -> SealedDraw? {
+  var previous = Map<Text, Placements>(), held_over = Map<Text, Set<CopyId>>()
+  if state.season_before(season_id) is some(previous_id) {
+    previous = access.unseal_season(state.placements, previous_id)
+    if previous.any((id, _) => club.get(id) is none) { return none }
+    for owner_id, last in access.unseal_season(state.handovers, previous_id) {
+      if not last.held_over.is_empty() { held_over[owner_id] = last.held_over }
+    }
+  }
+
+  basis = state.declarations.all().under(season_id).to_list()
+  declarations = access.unseal_season(state.declarations, season_id)
+  entrants = try lots.entrants_by_lot(declarations, club, seed)
+  SealedDraw(basis, declarations, draw.run(entrants, previous, held_over, club), club)
+}
 
 pub fn SealedDraw.new(
   take basis: Basis,

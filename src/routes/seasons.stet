@@ -3,8 +3,8 @@ import error
 import json { Json }
 import server/http { Request, Response, SignedIn, Staff }
 import server/verbs { Verbs }
-import /src/access
 import /src/closing
+import /src/opening
 import /src/season { Choices, Season, Status, Terms }
 import /src/state { database }
 
@@ -56,7 +56,7 @@ fn open(caller: Staff<Text>, request: Request, terms: Terms) -> Response {
     }
 
     (id, opened) = (tx.new_id(), Season { terms, status: :open })
-    access.renew_declarations(edit state, id, terms)
+    opening.renew_declarations(edit state, id, terms)
     state.seasons.insert(id, opened)
     http.json_of(201, view(id, opened))
   })
