@@ -142,11 +142,9 @@ pub fn report_gone(edit state: State, tx: Tx, season_id: Str, owner_id: Str, id:
 
 // Deletes the caller's confirmations in one season.
 pub fn forget_confirmations(edit state: State, tx: Tx, season_id: Str) {
-  rest = handover_of(state, season_id, tx.user_id).advice_only()
-  if rest == Handover() {
-    state.handovers.remove((season_id, tx.user_id))
-  } else {
-    state.handovers.put((season_id, tx.user_id), Private(tx.user_id, rest))
+  match handover_of(state, season_id, tx.user_id).advice_only() {
+    some(rest) => state.handovers.put((season_id, tx.user_id), Private(tx.user_id, rest))
+    none => state.handovers.remove((season_id, tx.user_id))
   }
 }
 
@@ -162,10 +160,6 @@ fn search_own_list<R: Owned>(
   })
 }
 
-fn handover_of(state: State, season_id: Str, owner_id: Str) -> Handover {
-  open_handover(state.handovers.get((season_id, owner_id)))
-}
-
 fn open_handover(stored: Private<Handover>?) -> Handover { unseal(stored else return Handover()) }
 
 // Whether this member may make this change to a handover of a season that's already drawn.
@@ -177,33 +171,6 @@ pub fn may_change_handover(
 ) -> Bool {
   (before, after) = (open_handover(was), open_handover(now))
   after.keeps_advice_of(before) and (user_id == owner_id or after.only_loses_at(user_id, before))
-}
-
-// Starts a season's handovers from the last season's. Call it in the change that saves the draw,
-// since members go on confirming copies while that's being worked out.
-pub fn carry_handovers_over(edit state: State, club: Members, season_id: Str) {
-  previous_id = state.season_before(season_id) else return
-  declarations = unseal_season(state.declarations, season_id)
-  for owner_id, own in unseal_season(state.placements, season_id) {
-    earlier_backups =
-      state.declarations.read((previous_id, owner_id), stored => copy unseal(stored).backups)
-    carried = upgraded_handover(state, previous_id, owner_id)
-      .carried_into(owner_id, own, earlier_backups else [], declarations, club)
-    state.handovers.put((season_id, owner_id), Private(owner_id, carried))
-  }
-}
-
-// An owner's handover, with what an earlier release didn't record.
-fn upgraded_handover(state: State, season_id: Str, owner_id: Str) -> Handover {
-  saved = handover_of(state, season_id, owner_id)
-  if saved.ended_stored is not none { return saved }
-  earlier_id = state.season_before(season_id) else return saved
-  earlier = state.handovers.read((earlier_id, owner_id), stored => copy unseal(stored))
-  upgraded = state.placements.read(
-    (season_id, owner_id),
-    stored => saved.with_ended_stored(unseal(stored), earlier),
-  )
-  upgraded else saved
 }
 
 pub fn is_renewal_of(
@@ -223,7 +190,11 @@ pub fn passes_audit(state: State, season_id: Str) -> Bool {
   audit.find_fault(declarations, unseal_season(state.placements, season_id)) is none
 }
 
-// These two open anyone's rows, so only the functions that main.stet lists may lead to them.
+// These three open anyone's rows, so only the functions that main.stet lists may lead to them.
+pub fn handover_of(state: State, season_id: Str, owner_id: Str) -> Handover {
+  open_handover(state.handovers.get((season_id, owner_id)))
+}
+
 pub fn unseal<T: Copy + Owned>(stored: Private<T>) -> read T {
   stored.read(private_rows.read_as(stored.owner)) else panic("a row's owner can read it")
 }

@@ -7,6 +7,7 @@ import server/http
 import server/jobs
 import server/saved_state { Tx }
 import ./access
+import ./carry_over
 import ./sealed { SealedDraw }
 import ./state { database, State }
 
@@ -63,7 +64,7 @@ fn save(edit state: State, edit tx: Tx, season_id: Text, drawn: SealedDraw) {
 
   _ = state.seasons.update(season_id, season => { season.status = :drawn })
   drawn.insert_into(edit state.placements, season_id)
-  access.carry_handovers_over(edit state, tx.members, season_id)
+  carry_over.start_handovers(edit state, tx.members, season_id)
   prove access.is_season_of(drawn.declarations, state.declarations, season_id)
   prove sealed.saves(old state, state, season_id, drawn.declarations, drawn.lists)
 }

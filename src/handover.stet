@@ -20,7 +20,8 @@ pub type Handover {
   pub readonly stored: Map<CopyId, BackupSize> = Map(),
   // The old copies that may be deleted, for any reason but that their owner or host has left.
   pub readonly released: Set<CopyId> = Set(),
-  // The copies that were stored when this season's draw ended them, if that was recorded.
+  // The copies that were stored when this season's draw ended them. It's none only if that was
+  // never recorded, and then upgrade.stet works it out.
   pub readonly ended_stored: Set<CopyId>? = none,
   // The older copies that this season's draw said to keep. This never changes afterward, so the
   // next draw can rely on it while members go on confirming.
@@ -193,7 +194,7 @@ fn count_whole(placed: PlacedBackup, stored: Map<CopyId, BackupSize>, club: Memb
   })
 }
 
-fn drawn_sizes(own: Placements) -> Map<CopyId, BackupSize> {
+pub fn drawn_sizes(own: Placements) -> Map<CopyId, BackupSize> {
   claim every id: CopyId { result.has(id) == is_drawn(id, own) }
   claim every id, size_gb in result {
     any placed in own.backups { has_copy(placed, id) and size_gb == placed.backup.size_gb }
@@ -215,7 +216,7 @@ fn copies_of(placed: PlacedBackup) -> List<(CopyId, BackupSize)> {
   )
 }
 
-fn ended_copies(own: Placements) -> List<CopyId> {
+pub fn ended_copies(own: Placements) -> List<CopyId> {
   claim every id: CopyId { result.has(id) == has_ended(id, own) }
 
   own.no_longer_stored.map(each => CopyId(each.buddy.id, each.backup))
@@ -312,7 +313,7 @@ fn Handover.hold_over_candidates(self) -> List<CopyId> {
   (@held_over.keys() + ended).filter(id => not @released.has(id))
 }
 
-fn Handover.stored_outside(self, drawn: Map<CopyId, BackupSize>) -> Set<CopyId> {
+pub fn Handover.stored_outside(self, drawn: Map<CopyId, BackupSize>) -> Set<CopyId> {
   claim every id: CopyId { result.has(id) == (@stored.has(id) and not drawn.has(id)) }
 
   Set.of(@stored.keys().filter(id => not drawn.has(id)))
@@ -335,21 +336,16 @@ fn avoids(declarations: Map<Text, Declaration>, member_id: Str, other_id: Str) -
   declarations.get(member_id) is some(own) and own.avoid.any(person => person.id == other_id)
 }
 
-// Works out the `ended_stored` that an earlier release left out, from the owner's list and their
-// handover of the season before. If they had none, that season may be from before copies had
-// states, so every copy that ended is taken to have been stored.
-pub fn Handover.with_ended_stored(self, own: Placements, earlier: Handover?) -> Handover {
-  ended_stored = match earlier {
-    some(before) => before.stored_outside(drawn_sizes(own))
-    none => if own.has_advice { Set.of(ended_copies(own)) } else { Set() }
-  }
+pub fn Handover.with_ended_stored(self, ended_stored: Set<CopyId>) -> Handover {
+  require @ended_stored is none
 
   Handover { ..self, ended_stored }
 }
 
-// What's kept of an owner who has left. Their hosts' lists in earlier seasons still need it.
-pub fn Handover.advice_only(self) -> Handover {
-  Handover { ..self, stored: Map(), ended_stored: none }
+// What's kept of an owner who has left, if their hosts' lists in earlier seasons need any of it.
+pub fn Handover.advice_only(self) -> Handover? {
+  if @released.is_empty() and @held_over.is_empty() { return none }
+  Handover { ..self, stored: Map(), ended_stored: Set() }
 }
 
 pub fn Handover.keeps_advice_of(self, earlier: Handover) -> Bool {

@@ -10,6 +10,7 @@ import server/members
 import server/private_rows
 import server/saved_state
 import ./access
+import ./carry_over
 import ./closing
 import ./handover
 import ./opening
@@ -33,7 +34,7 @@ claim never uses private_rows.read_as except [
   access.state_for_host,
   access.advice_for_host,
   sealed.draw_season,
-  access.carry_handovers_over,
+  carry_over.start_handovers,
   opening.renew_declarations,
   access.is_renewal_of,
   access.is_marked_renewed,
@@ -44,7 +45,7 @@ claim never uses private_rows.read_as except [
 // A handover changes only by a confirmation, a report or a draw, each in its one place.
 claim never uses handover.Handover.confirmed except [access.confirm]
 claim never uses handover.Handover.report_gone except [access.report_gone]
-claim never uses handover.Handover.carried_into except [access.carry_handovers_over]
+claim never uses handover.Handover.carried_into except [carry_over.start_handovers]
 
 // Nobody loses their account or their role without the check that an organizer remains.
 claim never uses members.delete_account

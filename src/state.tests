@@ -339,7 +339,8 @@ test "a removed member's confirmations are deleted, and their hosts' advice is k
 
   track(edit state, gone_from(confirmed_at(["bo"]), "cy", :old))
   state.remove_member(edit tx, "ann")
-  expect state.handovers.get(("1", "ann")) == Private("ann", gone_from(Handover(), "cy", :old))
+  advice = gone_from(Handover(), "cy", :old).with_ended_stored(Set())
+  expect state.handovers.get(("1", "ann")) == Private("ann", advice)
 }
 
 test "a removed member's rows are deleted, and nobody else's are" {
