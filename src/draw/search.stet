@@ -31,8 +31,7 @@ type Search {
   listed: Map<Size, List<Size>>,
   // The backups for which one of their owner's other copies has given way.
   heirs: Set<Size> = Set(),
-  // The copies for which a second look has made another give way. If one is displaced again, no
-  // more are ended for it, or the search could go round in circles.
+  // The copies for which a second look has made another give way, each as its backup and host.
   won_back: Set<(Size, Size)> = Set(),
   moves_left: Int = moves_per_draw,
   second_look_moves_left: Int = second_look_moves_per_draw,
@@ -156,14 +155,9 @@ fn Search.place(edit self, backup: Size) -> Bool {
   plan = @best_plan(backup, edit moves)
   @moves_left += moves
 
-  if not is_free(plan)
-      and @win_back(
-        backup,
-        under_gb: plan?.drawbacks.displaced_gb else 0,
-        may_end: true,
-        is_only_way: plan is none,
-      ) {
-    return true
+  if not is_free(plan) {
+    stake = if plan is none { Stake.ending } else { Stake.move }
+    if @win_back(backup, stake, under_gb: plan?.drawbacks.displaced_gb else 0) { return true }
   }
 
   steps = plan?.steps else return @draft.copies(backup) == 0 and @oust_newcomers(backup)

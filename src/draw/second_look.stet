@@ -1,22 +1,27 @@
 // A new copy goes where it costs least at its turn, but later turns can show that to have been
 // dear. The small copy that it ended may go on to displace a large one, or a later newcomer may
 // have needed its room. So each existing copy that has lost its place to a new one gets a second
-// look.
+// look. That may move a smaller copy, or end one if `may_end` allows it.
 part of search
+
+// What a second look would spare a copy.
+type Stake =
+  | ending            // It has no other place.
+  | move              // It would have to move, or to displace others.
+  | move_while_short  // It has moved, and its backup could take another copy as well.
 
 // Undoes each move that has turned out not to be needed.
 fn Search.return_to_former_hosts(edit self, backup: Size) {
   Entry { need, hosts } = copy @draft.board.backups[backup]
   if need.former_hosts.all(host => hosts.has(host)) { return }
 
-  // One that's short might keep both hosts, and then a second copy would have ended for a third.
-  may_end = not @draft.board.may_grow(backup)
+  stake = if @draft.board.may_grow(backup) { Stake.move_while_short } else { Stake.move }
   for host in hosts.filter(host => not need.former_hosts.has(host)) {
     start = @draft.steps.size
     @draft.remove(backup, host)
     if former_host(@draft.board, backup) is some(former) {
       @draft.add(backup, former)
-    } else if @win_back(backup, under_gb: 0, may_end: may_end, is_only_way: false) {
+    } else if @win_back(backup, stake, under_gb: 0) {
       // Its other new copies may have moved, so they wait for the next pass.
       return
     } else {
@@ -26,17 +31,8 @@ fn Search.return_to_former_hosts(edit self, backup: Size) {
 }
 
 // A trial, begun at step `start`, that has to leave `backup` with this many `copies`, one of them
-// at `host`, at a cost of under `under_gb`. Unless it `may_end` a copy, it can only move them. If
-// it `is_only_way` for the backup to have the copy, that's at stake, and not just an upload.
-data Goal {
-  backup: Size,
-  host: Size,
-  copies: Int,
-  start: Size,
-  under_gb: Int,
-  may_end: Bool,
-  is_only_way: Bool,
-}
+// at `host`, at a cost of under `under_gb`.
+data Goal { backup: Size, host: Size, copies: Int, start: Size, under_gb: Int, stake: Stake }
 
 fn Search.has_reached(self, goal: Goal) -> Bool {
   hosts = @draft.board.backups[goal.backup].hosts
@@ -47,28 +43,11 @@ fn Search.has_reached(self, goal: Goal) -> Bool {
 
 // Adds a copy at a former host, if its newcomers can be made to give way at a cost of under
 // `under_gb`. Otherwise it changes nothing and returns false.
-fn Search.win_back(
-  edit self,
-  backup: Size,
-  under_gb: Int,
-  may_end: Bool,
-  is_only_way: Bool,
-) -> Bool {
+fn Search.win_back(edit self, backup: Size, stake: Stake, under_gb: Int) -> Bool {
   var moves = take_share(edit @second_look_moves_left), is_won = false
   (start, copies) = (@draft.steps.size, @draft.copies(backup) + 1)
   for host in @need(backup).former_hosts.filter(host => @draft.board.suits(backup, host)) {
-    is_first_time = not @won_back.has((backup, host))
-    goal = Goal {
-      backup,
-      host,
-      copies,
-      start,
-      under_gb,
-      may_end: may_end and is_first_time,
-      is_only_way,
-    }
-
-    is_won = @win_host(goal, edit moves)
+    is_won = @win_host(Goal { backup, host, copies, start, under_gb, stake }, edit moves)
     if is_won {
       @won_back.add((backup, host))
       break
@@ -93,40 +72,74 @@ fn Search.win_host(edit self, goal: Goal, edit moves: Int) -> Bool {
   false
 }
 
-// An existing copy that could end, and how many its backup has.
-data Spare { size_gb: Int, copies: Int }
+// A copy whose place is tried for a newcomer. Its backup has this many `copies`, counting it.
+data Evicted { backup: Size, size_gb: Int, copies: Int, is_new: Bool }
 
-// Ending a smaller copy serves as well, unless its backup has fewer and could end this one in turn.
-fn Spare.goes_before(self, other: Spare) -> Bool {
-  @size_gb < other.size_gb and @copies >= other.copies
+// Ending a smaller existing copy serves as well, unless its backup has fewer and could end this one
+// in turn.
+fn Evicted.goes_before(self, other: Evicted) -> Bool {
+  not @is_new and @size_gb < other.size_gb and @copies >= other.copies
 }
 
 // Looks for a way to reach the goal by giving the newcomer free room, or a single copy's place.
 fn Search.rehouse(edit self, newcomer: Size, goal: Goal, edit moves: Int) -> Bool {
-  if @best_host(newcomer, no_surplus) is some(host) {
-    @draft.add(newcomer, host)
-    return @has_reached(goal)
-  }
+  if @give_free_room(newcomer) { return @has_reached(goal) }
 
   start = @draft.steps.size
   under_gb = goal.under_gb - @draft.cost_gb_since(goal.start)
-  var tried = List<Spare>()
-  for (guest, host) in @single_copies(newcomer, under_gb, moves) {
+  var tried = List<Evicted>()
+  for (Guest { backup, size_gb, cost_gb, .. }, host) in @single_copies(newcomer, under_gb, moves) {
     if moves == 0 { break }
     moves -= 1
-    spare = Spare { size_gb: guest.size_gb, copies: @draft.copies(guest.backup) }
-    @draft.remove(guest.backup, host)
+    evicted = Evicted { backup, size_gb, copies: @draft.copies(backup), is_new: cost_gb == 0 }
+    @draft.remove(backup, host)
     @draft.add(newcomer, host)
-    may_end = goal.may_end
-      and guest.cost_gb > 0
-      and spare.copies > @draft.copies(newcomer)
-      and not tried.any(other => other.goes_before(spare))
-    if @settle(guest.backup, goal, may_end, edit moves) and @has_reached(goal) { return true }
-    if may_end { tried.push(spare) }
+    is_settled = @give_free_room(backup) or @may_end(evicted, newcomer, tried, goal, edit moves)
+    if is_settled and @has_reached(goal) { return true }
+    tried.push(evicted)
     @draft.undo(start)
   }
 
   false
+}
+
+// The whole rule on when a second look may end a copy. The newcomer has taken its place, no host
+// has free room for it, and the cheaper copies that were `tried` didn't reach the goal.
+fn Search.may_end(
+  edit self,
+  evicted: Evicted,
+  newcomer: Size,
+  tried: [Evicted],
+  goal: Goal,
+  edit moves: Int,
+) -> Bool {
+  // It has to be an existing copy, whose backup keeps as many as the newcomer now has.
+  if evicted.is_new or evicted.copies <= @draft.copies(newcomer) { return false }
+  if tried.any(other => other.goes_before(evicted)) { return false }
+
+  // Ending more for a copy that was won back before could send the search round in circles.
+  if @won_back.has((goal.backup, goal.host)) { return false }
+
+  match goal.stake {
+    // It only mustn't be able to end that copy in its turn.
+    :ending => evicted.copies >= goal.copies or @has_no_way_in(evicted.backup, edit moves)
+    :move => @has_no_way_in(evicted.backup, edit moves)
+    // That backup might keep both hosts, and then a second copy would have ended for a third.
+    :move_while_short => false
+  }
+}
+
+// Whether the backup couldn't get its copy back by displacing any other. If the moves run out, that
+// isn't known.
+fn Search.has_no_way_in(edit self, backup: Size, edit moves: Int) -> Bool {
+  @best_plan(backup, edit moves) is none and moves > 0
+}
+
+// Adds a copy where nothing has to give way, or else changes nothing and returns false.
+fn Search.give_free_room(edit self, backup: Size) -> Bool {
+  host = @best_host(backup, no_surplus) else return false
+  @draft.add(backup, host)
+  true
 }
 
 // The cheapest `count` copies whose place alone would do for the backup, each with its host.
@@ -149,20 +162,4 @@ fn Search.single_copies(self, backup: Size, under_gb: Int, count: Int) -> List<(
   }
 
   found
-}
-
-// Gives free room to a backup that has lost a copy, and returns whether that's the end of the
-// matter.
-fn Search.settle(edit self, backup: Size, goal: Goal, may_end: Bool, edit moves: Int) -> Bool {
-  host =
-    @best_host(backup, no_surplus) else return may_end and @may_go_without(backup, goal, edit moves)
-  @draft.add(backup, host)
-  true
-}
-
-// To spare a move, the backup mustn't be able to displace any other copy in its turn. To save a
-// copy from ending, it only mustn't be able to end that one.
-fn Search.may_go_without(edit self, backup: Size, goal: Goal, edit moves: Int) -> Bool {
-  (goal.is_only_way and @draft.copies(backup) + 1 >= goal.copies)
-    or (@best_plan(backup, edit moves) is none and moves > 0)
 }
