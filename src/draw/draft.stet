@@ -5,12 +5,16 @@ import ./guests { Guest, Guests }
 
 pub type Step = add(backup: Size, host: Size) | remove(backup: Size, host: Size)
 
+// In round n, backups get their nth copies. The copies of a backup that has more than n are then
+// *surplus*, and may be ended for the sake of another.
+pub type Round = Int where 1 <= it <= max_copies
+
 pub type Draft {
   pub readonly board: Board,
   // Every change that hasn't been undone.
   pub readonly steps: List<Step> = [],
   // `guests[n][host]` has just the backups with more than n copies, so `guests[0]` has them all.
-  pub readonly guests: List<List<Guests>>,
+  guests: List<List<Guests>>,
   precedence: List<Int>,
 }
 
@@ -23,6 +27,13 @@ pub fn Draft.new(take empty: Board, keeping_order: [Size]) -> Draft {
 }
 
 pub fn Draft.copies(self, backup: Size) -> Size { @board.backups[backup].hosts.size }
+
+pub fn Draft.guests_at(self, host: Size) -> read Guests { @guests[0][host] }
+
+pub fn Draft.surplus_at(self, host: Size, round: Round) -> read Guests { @guests[round][host] }
+
+// The round in which the backup would get another copy.
+pub fn Draft.next_round(self, backup: Size) -> Int { @copies(backup) + 1 }
 
 pub fn Draft.add(edit self, backup: Size, host: Size) {
   @board.add(backup, host)  // allow(slow-guard): a backup has at most five hosts to compare.

@@ -7,7 +7,7 @@ data Plan { drawbacks: Drawbacks, steps: List<Step> }
 
 // The way to add a copy in which the fewest gigabytes of existing copies move or end.
 fn Search.best_plan(edit self, backup: Size, edit moves: Int) -> Plan? {
-  round = @draft.copies(backup) + 1
+  round: Round = @draft.next_round(backup)
   var best = @best_host(backup, round).map(host => @move_in(backup, host, round))
   if not is_free(best) { @try_trade(backup, round, edit best) }
   if not is_free(best) { @try_squeeze(backup, round, edit moves, edit best) }
@@ -28,9 +28,9 @@ fn Search.end_trial(edit self, start: Size, hoped: Drawbacks, edit best: Plan?) 
 }
 
 // The plan that adds a copy here, after ending any surplus copies that it has to.
-fn Search.move_in(self, backup: Size, host: Size, round: Size) -> Plan {
+fn Search.move_in(self, backup: Size, host: Size, round: Round) -> Plan {
   var steps = List<Step>()
-  surplus = @draft.guests[round][host]
+  surplus = @draft.surplus_at(host, round)
   _ = surplus.pick_leavers(
     @lacking_gb(backup, host),
     surplus.size,
@@ -46,22 +46,22 @@ fn Search.apply_on_trial(edit self, plan: Plan) {
 }
 
 // Once trials have ended all the copies that they may, they see no more surplus.
-fn Search.trial_round(self, round: Size) -> Size {
+fn Search.trial_round(self, round: Round) -> Round {
   if @trial_endings_left > 0 { round } else { no_surplus }
 }
 
-fn Search.ending_cost_gb(self, backup: Size, host: Size, round: Size) -> Int {
-  surplus = @draft.guests[round][host]
+fn Search.ending_cost_gb(self, backup: Size, host: Size, round: Round) -> Int {
+  surplus = @draft.surplus_at(host, round)
   surplus.cost_to_free(@lacking_gb(backup, host), surplus.size)
     else panic("the backup could fit at this host")
 }
 
 // Whether the host would have room without its surplus copies.
-fn Search.could_fit(self, backup: Size, host: Size, round: Size) -> Bool {
-  @lacking_gb(backup, host) <= @draft.guests[round][host].total_gb
+fn Search.could_fit(self, backup: Size, host: Size, round: Round) -> Bool {
+  @lacking_gb(backup, host) <= @draft.surplus_at(host, round).total_gb
 }
 
-fn Search.try_trade(edit self, backup: Size, round: Size, edit best: Plan?) {
+fn Search.try_trade(edit self, backup: Size, round: Round, edit best: Plan?) {
   found = @find_trade(backup, @trial_round(round)) else return
   (start, hoped) = (@draft.steps.size, @drawbacks(backup, found.gained[0], 0))
   for host in found.given_up { @draft.remove(backup, host) }
@@ -75,7 +75,7 @@ fn Search.try_trade(edit self, backup: Size, round: Size, edit best: Plan?) {
 }
 
 // Prefers a trade that leaves every existing copy where it is.
-fn Search.find_trade(self, backup: Size, round: Size) -> trade.Trade? {
+fn Search.find_trade(self, backup: Size, round: Round) -> trade.Trade? {
   (Entry { need, hosts }, households) = (@draft.board.backups[backup], @draft.board.households[..])
   if hosts.is_empty() { return none }
   possible = indexes(households.size)
@@ -100,12 +100,14 @@ fn Search.find_trade(self, backup: Size, round: Size) -> trade.Trade? {
 
 // Tries the hosts that are too full, in order of what they'd cost if their cheapest copies could
 // all give way.
-fn Search.try_squeeze(edit self, backup: Size, round: Size, edit moves: Int, edit best: Plan?) {
+fn Search.try_squeeze(edit self, backup: Size, round: Round, edit moves: Int, edit best: Plan?) {
   if moves == 0 { return }
   crowded = indexes(@draft.board.households.size).filter_map(host => {
-    if not @could_fit(backup, host, 0) { return none }
-    reach = moves + @draft.guests[round][host].size
-    cost_gb = try @draft.guests[0][host].cost_to_free(@lacking_gb(backup, host), reach)
+    guests = @draft.guests_at(host)
+    lacking_gb = @lacking_gb(backup, host)
+    if guests.total_gb < lacking_gb { return none }
+    reach = moves + @draft.surplus_at(host, round).size
+    cost_gb = try guests.cost_to_free(lacking_gb, reach)
     hoped = @drawbacks(backup, host, cost_gb)
     if beats(hoped, best) and @draft.board.suits(backup, host) { (hoped, host) } else { none }
   })
@@ -120,10 +122,10 @@ fn Search.try_squeeze(edit self, backup: Size, round: Size, edit moves: Int, edi
 
 // Adds a copy at a host that's too full for it, by having the cheapest of that host's copies give
 // way. If they can't free enough, it changes nothing and returns false.
-fn Search.squeeze_in(edit self, backup: Size, host: Size, round: Size, edit moves: Int) -> Bool {
+fn Search.squeeze_in(edit self, backup: Size, host: Size, round: Round, edit moves: Int) -> Bool {
   start = @draft.steps.size
   var gone = List<(Guest, List<Step>)>(), staying = 0
-  while @lacking_gb(backup, host) > 0 and @draft.guests[0][host].get(staying) is some(guest) {
+  while @lacking_gb(backup, host) > 0 and @draft.guests_at(host).get(staying) is some(guest) {
     before = @draft.steps.size
     if @draft.copies(guest.backup) > @trial_round(round) {
       @trial_endings_left -= 1
@@ -152,7 +154,7 @@ fn Search.squeeze_in(edit self, backup: Size, host: Size, round: Size, edit move
 }
 
 // Returns false, and changes nothing, if no other host can have the copy.
-fn Search.move_aside(edit self, backup: Size, host: Size, round: Size) -> Bool {
+fn Search.move_aside(edit self, backup: Size, host: Size, round: Round) -> Bool {
   start = @draft.steps.size
   @draft.remove(backup, host)
   other = @best_host(backup, @trial_round(round), other_than: host) else {
@@ -195,7 +197,7 @@ fn Search.drawbacks(self, backup: Size, host: Size, displaced_gb: Int) -> Drawba
 }
 
 // The best of the hosts that can have the backup without any copy moving aside.
-fn Search.best_host(self, backup: Size, round: Size, other_than: Size? = none) -> Size? {
+fn Search.best_host(self, backup: Size, round: Round, other_than: Size? = none) -> Size? {
   var best: (Size, Drawbacks)? = none
   for host in 0..@draft.board.households.size {
     if host == other_than or not @could_fit(backup, host, round) { continue }

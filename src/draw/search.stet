@@ -1,12 +1,11 @@
 // Finds hosts for the backups on a board. It starts from last season's copies, and goes in rounds,
-// so that every backup has its chance of a first copy before any gets a second. In round n, the
-// copies of a backup that has more than n are *surplus*, and may be ended for the sake of another.
-// The best assignment is too hard to find, since it includes bin packing, so this is a heuristic.
+// so that every backup has its chance of a first copy before any gets a second. The best
+// assignment is too hard to find, since it includes bin packing, so this is a heuristic.
 part plans, second_look
 
 import /src/declaration { max_copies }
 import ./board { Board, Entry, Household, Need }
-import ./draft { Draft, Step }
+import ./draft { Draft, Round, Step }
 import ./guests { Guest }
 import ./offer
 import ./trade
@@ -23,7 +22,7 @@ const trial_endings_per_draw = 200_000
 const max_passes = 6
 
 // In this round, no copy can be surplus.
-const no_surplus = max_copies
+const no_surplus: Round = max_copies
 
 type Search {
   draft: Draft,
@@ -49,12 +48,12 @@ pub fn assign(households: [Household], needs: [Need]) -> Board {
   (empty, turns) = (Board(households, needs), turn_order(needs))
   listed = indexes(needs.size).group_by(backup => needs[backup].owner)
   var search = Search { draft: Draft(empty, by_claim_to_space(empty, turns)), listed }
-  for copies in 0..max_copies { search.keep_copies(turns, copies) }
+  for round in 1..=max_copies { search.keep_copies(turns, round) }
 
   // A trade or a move can free space for a backup whose turn has passed, so pass over them again.
   for _ in 0..max_passes {
     start = search.draft.steps.size
-    for copies in 0..max_copies { search.run_round(turns, copies) }
+    for round in 1..=max_copies { search.run_round(turns, round) }
     for backup in turns { search.return_to_former_hosts(backup) }
     if search.draft.steps.size == start { break }
   }
@@ -115,25 +114,25 @@ fn turn_order(needs: [Need]) -> List<Size> {
   indexes(needs.size).sorted_by(backup => (ranks[backup], -needs[backup].size_gb))
 }
 
-// Offers another copy to each backup that has this many `copies`. Those that can stay put go first,
-// and then those that could if surplus copies ended.
-fn Search.run_round(edit self, turns: [Size], copies: Size) {
-  @keep_copies(turns, copies)
+// Offers another copy to each backup whose round it is. Those that can stay put go first, and then
+// those that could if surplus copies ended.
+fn Search.run_round(edit self, turns: [Size], round: Round) {
+  @keep_copies(turns, round)
   crowded_out = turns.filter(backup => {
-    @draft.copies(backup) == copies and @need(backup).former_hosts.any(host => {
-      @could_fit(backup, host, copies + 1) and @draft.board.suits(backup, host)
+    @draft.next_round(backup) == round and @need(backup).former_hosts.any(host => {
+      @could_fit(backup, host, round) and @draft.board.suits(backup, host)
     })
   })
 
   for backup in keeping_order(@draft.board, crowded_out) + turns {
-    if @draft.copies(backup) == copies { @add_copy(backup) }
+    if @draft.next_round(backup) == round { @add_copy(backup) }
   }
 }
 
-// Gives each backup that has this many `copies` one more of last season's, if the rules allow it.
-fn Search.keep_copies(edit self, turns: [Size], copies: Size) {
+// Gives each backup whose round it is one more of last season's, if the rules allow it.
+fn Search.keep_copies(edit self, turns: [Size], round: Round) {
   keepers = turns.filter(
-    backup => @draft.copies(backup) == copies and former_host(@draft.board, backup) is not none
+    backup => @draft.next_round(backup) == round and former_host(@draft.board, backup) is not none
   )
   for backup in keeping_order(@draft.board, keepers) {
     if former_host(@draft.board, backup) is some(host) { @draft.add(backup, host) }
@@ -178,7 +177,7 @@ fn take_share(edit moves_left: Int) -> Int {
 fn Search.oust_newcomers(edit self, backup: Size) -> Bool {
   for host in @need(backup).former_hosts.filter(host => @draft.board.suits(backup, host)) {
     newcomers =
-      @draft.guests[0][host].newcomers(moves_per_copy).filter(guest => not @heirs.has(guest.backup))
+      @draft.guests_at(host).newcomers(moves_per_copy).filter(guest => not @heirs.has(guest.backup))
     if newcomers.sum(guest => guest.size_gb) < @lacking_gb(backup, host) { continue }
     for guest in newcomers {
       if @lacking_gb(backup, host) > 0 { @draft.remove(guest.backup, host) }

@@ -60,7 +60,7 @@ fn Search.win_back(edit self, backup: Size, stake: Stake, under_gb: Int) -> Bool
 
 // Tries without each of the host's newcomers in turn, the largest first.
 fn Search.win_host(edit self, goal: Goal, edit moves: Int) -> Bool {
-  for newcomer in @draft.guests[0][goal.host].newcomers(moves).reversed() {
+  for newcomer in @draft.guests_at(goal.host).newcomers(moves).reversed() {
     if moves == 0 { break }
     moves -= 1
     @draft.remove(newcomer.backup, goal.host)
@@ -148,7 +148,7 @@ fn Search.single_copies(self, backup: Size, under_gb: Int, count: Int) -> List<(
   for host in indexes(@draft.board.households.size)
       .filter(host => @draft.board.suits(backup, host)) {
     lacking_gb = @lacking_gb(backup, host)
-    for run in @draft.guests[0][host].runs {
+    for run in @draft.guests_at(host).runs {
       for guest in run {
         if guest.cost_gb >= limit_gb { break }
         if guest.size_gb < lacking_gb { continue }
