@@ -1,20 +1,10 @@
 import random { Rng }
 import ./declaration { Backup, Person, Site }
-import ./draw/clubs
 import ./draw/draw { Entrant }
+import ./draw/entrants { drawn, person }
 
-fn person(id: Str) -> Person { Person { id, name: id } }
-
-fn drawn(
-  declarations: Map<Text, Declaration>,
-  previous: Map<Text, Placements>,
-) -> Map<Text, Placements> {
-  draw.run(
-    declarations.map((id, declared) => Entrant { person: person(id), declared }),
-    previous,
-    Map(),
-    clubs.no_accounts(),
-  )
+fn entrants_of(declarations: Map<Text, Declaration>) -> List<Entrant> {
+  declarations.map((id, declared) => Entrant { person: person(id), declared })
 }
 
 // Regions and providers have the same names, so that mixing them up would show.
@@ -36,7 +26,7 @@ test "season after season, every draw passes the audit" (seed: Int) {
       declarations["{rng.below(12)}"] = random_declaration(edit rng)
     }
 
-    outcome = drawn(declarations, outcome)
+    outcome = drawn(entrants_of(declarations), outcome)
     expect find_fault(declarations, outcome) is none
   }
 }
@@ -51,7 +41,7 @@ fn fault_after(tamper: fn(edit Map<Text, Declaration>, edit Map<Text, Placements
   }
 
   declarations["ann"].backups = [Backup { name: "photos", size_gb: 10 }]
-  var outcome = drawn(declarations, Map())
+  var outcome = drawn(entrants_of(declarations))
   tamper(edit declarations, edit outcome)
   find_fault(declarations, outcome)
 }

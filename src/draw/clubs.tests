@@ -1,12 +1,7 @@
 // Small clubs for the tests of the draw.
 import random
-import server/members { Members }
-import server/saved_state
 import /src/declaration { Gigabytes }
 import ./board { Household, Need }
-
-// In these, no name has passed to anyone else.
-pub fn no_accounts() -> Members { saved_state.fake_tx("", Moment.epoch()).members }
 
 pub fn house(
   region: Int,

@@ -1,19 +1,5 @@
-import /src/declaration { BackupSize, Gigabytes, Site }
-import ./clubs
-
-fn person(name: Str) -> Person { Person { id: name, name } }
-
-// Each entrant has a region and a provider of their own.
-fn entrant(
-  name: Str,
-  backups: [Backup] = [],
-  offered_gb: Gigabytes = 100,
-  avoid: [Str] = [],
-) -> Entrant {
-  site = Site { region: name, provider: name }
-  declared = Declaration { offered_gb, upload_mbps: 20, site, avoid: avoid.map(person), backups }
-  Entrant { person: person(name), declared }
-}
+import /src/declaration { BackupSize }
+import ./entrants { drawn, entrant, person }
 
 fn photos(size_gb: BackupSize) -> Backup { Backup { name: "photos", size_gb, copies: 1 } }
 
@@ -21,13 +7,9 @@ fn photos_with(buddy: Str) -> Arrangement {
   Arrangement { buddy: person(buddy), backup: "photos", size_gb: 10 }
 }
 
-fn drawn(entrants: [Entrant], previous: Map<Text, Placements>) -> Map<Text, Placements> {
-  run(entrants, previous, held_over: Map(), club: clubs.no_accounts())
-}
-
 // Bo hosts 10 GB of Ann's photos.
 fn first_season() -> Map<Text, Placements> {
-  drawn([entrant("ann", [photos(10)]), entrant("bo")], Map())
+  drawn([entrant("ann", backups: [photos(10)]), entrant("bo")])
 }
 
 test "both sides are told of a new copy" {
@@ -38,18 +20,20 @@ test "both sides are told of a new copy" {
 
 test "a copy stays at its host, whatever its size and however its name is now written" {
   backup = Backup { ..photos(each(4, 10, 13)), name: "Photos" }
-  outcome =
-    drawn([entrant("cy", offered_gb: 900), entrant("bo"), entrant("ann", [backup])], first_season())
+  outcome = drawn(
+    [entrant("cy", offered_gb: 900), entrant("bo"), entrant("ann", backups: [backup])],
+    first_season(),
+  )
   expect outcome["ann"].backups[0].replicas.map(each => each.host) == [person("bo")]
   expect outcome["ann"].no_longer_stored == [] and outcome["bo"].no_longer_hosting == []
 }
 
 test "a copy moves when its host sits out, shrinks or avoids its owner" {
-  var entrants: List<Entrant> = [entrant("ann", [photos(10)]), entrant("cy")]
+  var club: List<Entrant> = [entrant("ann", backups: [photos(10)]), entrant("cy")]
   bo: Entrant? = each(none, entrant("bo", offered_gb: 9), entrant("bo", avoid: ["ann"]))
-  if bo is some(changed) { entrants.push(changed) }
+  if bo is some(changed) { club.push(changed) }
 
-  outcome = drawn(entrants, first_season())
+  outcome = drawn(club, first_season())
   expect outcome["ann"].drawn_copies() == [photos_with("cy")]
   expect outcome["ann"].no_longer_stored == [photos_with("bo")]
   expect outcome["bo"].no_longer_hosting == [photos_with("ann")]

@@ -1,11 +1,9 @@
 // Small clubs, each drawn for two seasons. What they expect holds whatever the lots.
 import random
-import /src/declaration { Backup, BackupSize, CopyCount, Declaration, Gigabytes, Person, Site }
+import /src/declaration { Backup, BackupSize, CopyCount, Gigabytes, Site }
 import /src/placement { Arrangement, Placements }
-import ./clubs
 import ./draw { Entrant }
-
-fn person(name: Str) -> Person { Person { id: name, name } }
+import ./entrants { drawn, entrant, person }
 
 // A name may be followed by the number of a group, as in "ann 3".
 fn member(name: Str, offered_gb: Gigabytes, backups: [Backup] = [], avoid: [Str] = []) -> Entrant {
@@ -15,22 +13,17 @@ fn member(name: Str, offered_gb: Gigabytes, backups: [Backup] = [], avoid: [Str]
     else => Site { region: "North", provider: "Cable" }
   }
 
-  declared = Declaration { offered_gb, upload_mbps: 20, site, avoid: avoid.map(person), backups }
-  Entrant { person: person(name), declared }
+  entrant(name, offered_gb, backups, avoid, site)
 }
 
 fn backup(name: Str, size_gb: BackupSize, copies: CopyCount = 1) -> Backup {
   Backup { name, size_gb, copies }
 }
 
-fn drawn(
-  seed: Int,
-  entrants: [Entrant],
-  previous: Map<Text, Placements> = Map(),
-) -> Map<Text, Placements> {
-  var lots = random.new(seed), shuffled = copy entrants
-  lots.shuffle(edit shuffled)
-  draw.run(shuffled, previous, Map(), clubs.no_accounts())
+fn by_lot(seed: Int, take club: List<Entrant>) -> List<Entrant> {
+  var lots = random.new(seed)
+  lots.shuffle(edit club)
+  club
 }
 
 // The hosts of each backup, by name.
@@ -54,12 +47,12 @@ test "twenty small copies move for a large one, in one group or in each of eleve
   groups = numbers.map(number => {
     strangers = numbers.filter(other => other != number).flat_map(group).map(each => each.person)
     var members = group(number)
-    for edit entrant in members { entrant.declared.avoid.extend(strangers) }
+    for edit each in members { each.declared.avoid.extend(strangers) }
     members
   })
 
-  first = drawn(seed, groups.flat_map(members => copy members[..2]))
-  next = drawn(seed, groups.flat_map(members => copy members), first)
+  first = drawn(by_lot(seed, groups.flat_map(members => copy members[..2])))
+  next = drawn(by_lot(seed, groups.flat_map(members => copy members)), first)
   for number in numbers {
     expect hosts(first["ann {number}"]).all(names => names == ["cy {number}"])
     expect hosts(next["ann {number}"]).all(names => names == ["ed {number}"])
@@ -70,8 +63,8 @@ test "twenty small copies move for a large one, in one group or in each of eleve
 // With an offer of 100, Bo only has room for the taxes once the films have gone.
 test "a new backup that's listed first takes the offer from an existing one" (seed: Int) {
   (films, bo) = (backup("films", 95), member("bo", each(500, 100)))
-  first = drawn(seed, [member("ann", 100, [films]), bo])
-  next = drawn(seed, [member("ann", 100, [backup("taxes", 10), films]), bo], first)
+  first = drawn(by_lot(seed, [member("ann", 100, [films]), bo]))
+  next = drawn(by_lot(seed, [member("ann", 100, [backup("taxes", 10), films]), bo]), first)
   expect hosts(next["ann"]) == [["bo"], []]
   expect not next["ann"].backups[1].offer_covers_more
   expect next["ann"].no_longer_stored
@@ -82,8 +75,8 @@ test "a new backup that's listed first takes the offer from an existing one" (se
 
 test "an existing copy doesn't give way to a backup that no host can take" (seed: Int) {
   (films, bo) = (backup("films", 95), member("bo", 100))
-  first = drawn(seed, [member("ann", 200, [films]), bo])
-  next = drawn(seed, [member("ann", 200, [backup("vms", 150), films]), bo], first)
+  first = drawn(by_lot(seed, [member("ann", 200, [films]), bo]))
+  next = drawn(by_lot(seed, [member("ann", 200, [backup("vms", 150), films]), bo]), first)
   expect hosts(next["ann"]) == [[], ["bo"]] and next["ann"].no_longer_stored == []
 }
 
@@ -102,10 +95,10 @@ fn films_and_notes(notes_copies: CopyCount, ed_gb: Gigabytes) -> List<Entrant> {
 
 test "a newcomer ends a small copy at a slow host, and not a large one at a fast host" (seed: Int) {
   club = films_and_notes(2, 1_001)
-  first = drawn(seed, club)
+  first = drawn(by_lot(seed, club))
   expect hosts(first["ann"]) == [["cy", "ed"]] and hosts(first["bo"]) == [["di", "ed"]]
 
-  next = drawn(seed, club + [member("flo", 1, [backup("keys", 1)])], first)
+  next = drawn(by_lot(seed, club + [member("flo", 1, [backup("keys", 1)])]), first)
   expect hosts(next["flo"]) == [["di"]]
   expect hosts(next["ann"]) == [["cy", "ed"]] and next["ann"].no_longer_stored == []
   expect hosts(next["bo"]) == [["ed"]] and next["bo"].backups[0].offer_covers_more
@@ -119,23 +112,24 @@ test "a newcomer moves a small copy, though a large one's host has more room" (s
     member("di", 10),
   ]
 
-  first = drawn(seed, club)
+  first = drawn(by_lot(seed, club))
   expect hosts(first["ann"]) == [["cy"]] and hosts(first["bo"]) == [["di"]]
 
-  next = drawn(
-    seed,
-    club + [member("ed", 1_010, avoid: ["flo"]), member("flo", 10, [backup("keys", 10)])],
-    first,
-  )
+  newcomers: List<Entrant> = [
+    member("ed", 1_010, avoid: ["flo"]),
+    member("flo", 10, [backup("keys", 10)]),
+  ]
+  next = drawn(by_lot(seed, club + newcomers), first)
   expect hosts(next["flo"]) == [["di"]] and hosts(next["bo"]) == [["ed"]]
   expect hosts(next["ann"]) == [["cy"]] and next["ann"].no_longer_stored == []
 }
 
 test "a newcomer moves a small first copy, and doesn't end a large second one" (seed: Int) {
-  first = drawn(seed, films_and_notes(1, 1_000))
+  first = drawn(by_lot(seed, films_and_notes(1, 1_000)))
   expect hosts(first["ann"]) == [["cy", "ed"]] and hosts(first["bo"]) == [["di"]]
 
-  next = drawn(seed, films_and_notes(1, 1_001) + [member("flo", 1, [backup("keys", 1)])], first)
+  next =
+    drawn(by_lot(seed, films_and_notes(1, 1_001) + [member("flo", 1, [backup("keys", 1)])]), first)
   expect hosts(next["flo"]) == [["di"]] and hosts(next["bo"]) == [["ed"]]
   expect hosts(next["ann"]) == [["cy", "ed"]] and next["ann"].no_longer_stored == []
 }
@@ -149,11 +143,11 @@ test "a newcomer doesn't end a large copy, though the small one could move a lar
     member("cy", 1_100, [backup("vms", 1_100)]),
   ]
 
-  first = drawn(seed, club)
+  first = drawn(by_lot(seed, club))
   expect hosts(first["ann"]) == [["bo", "cy"]] and hosts(first["bo"]) == [["ann", "cy"]]
   expect hosts(first["cy"]) == [["ann"]]
 
-  next = drawn(seed, club + [member("di", 1_200, [backup("mail", 1_200)])], first)
+  next = drawn(by_lot(seed, club + [member("di", 1_200, [backup("mail", 1_200)])]), first)
   expect hosts(next["ann"]) == [["bo", "cy"]] and next["ann"].no_longer_stored == []
   expect hosts(next["di"]) == [["ann"]]
   expect hosts(next["bo"]) == [["ann", "cy"]] and hosts(next["cy"]) == [["di"]]
