@@ -3,7 +3,7 @@
 import json { Json }
 import random { Rng }
 import server/scenarios { TestClient, kill, start }
-import ./scenes { close_and_draw, confirm, declare, log_in, open_season, report_gone, sign_up }
+import ./scenes { close_and_draw, confirm, declare_json, log_in, open_season, report_gone, sign_up }
 
 // Each pair is two accounts, though Unicode's case folding makes their names equal.
 const names: List<Text> = ["weiß", "weiss", "ﬁn", "fin", "ſam", "sam"]
@@ -280,7 +280,7 @@ fn Club.declare_for(edit self, name: Str, path: Str, edit rng: Rng) {
     form = Form { ..before, avoid: form.avoid, backups, renew: form.renew }
   }
 
-  reply = declare(@members[name], path, json.encode(form))
+  reply = declare_json(@members[name], path, json.encode(form))
   expect json.decode<Declared>(reply.body) == Declared { declaration: form, renewed: false }
   @forms[name] = form
   _ = @renewed.swap_remove(name)

@@ -3,9 +3,9 @@ import json
 import tasks
 import server/scenarios { Reply, TestClient, kill, power_loss, start }
 import server/two_worlds
-import ./main
 import ./scenes {
-  close_and_draw, confirm, declare, log_in, open_season, report_gone, sign_up, wait_for_draw,
+  Form, Wanted, backup, close_and_draw, confirm, declare, log_in, offer, open_season, report_gone,
+  room, sign_up, wait_for_draw, with_server,
 }
 
 with scenarios
@@ -27,24 +27,16 @@ data Club {
   di_gb: Int = 0,
 }
 
-fn form(region: Str, provider: Str, offered_gb: Int, backups: Str = "") -> Text {
-  """
-    \{"offered_gb":{offered_gb},"upload_mbps":20,"region":"{region}","provider":"{provider}",
-    "backups":[{backups}]}
-    """
-}
-
 fn Club.open_next(edit self) {
   @path = open_season(@olga)
-  photos = json.object().put("name", "photos").put("size_gb", @photos_gb).put("copies", @copies)
-  @declare(@ann, form("North", "Cable", @ann_gb, photos.finish()))
-  @declare(@bo, form("South", "Fiber", @bo_gb))
-  @declare(@cy, form("East", "Phone", @cy_gb))
-  @declare(@di, form("West", "Sat", @di_gb))
+  @declare(@ann, offer("North", "Cable", @ann_gb, [backup("photos", @photos_gb, @copies)]))
+  @declare(@bo, room("South", "Fiber", @bo_gb))
+  @declare(@cy, room("East", "Phone", @cy_gb))
+  @declare(@di, room("West", "Sat", @di_gb))
 }
 
-fn Club.declare(self, member: TestClient, body: Str) {
-  expect declare(member, @path, body).status() == 200
+fn Club.declare(self, member: TestClient, form: Form) {
+  expect declare(member, @path, form).status() == 200
 }
 
 fn Club.draw_next(edit self) {
@@ -135,10 +127,6 @@ fn Club.new() -> Club {
   club
 }
 
-fn with_server(scene: fn()) {
-  scenarios.run(main.main, settings: scenes.organizer_settings, scene)
-}
-
 fn with_pending_copies(scene: fn(edit Club)) {
   with_server(() => {
     var club = Club()
@@ -206,7 +194,7 @@ test "a copy keeps its state at the same host, however its name is now written" 
   with_pending_copies(club => {
     club.confirm("bo")
     club.open_next()
-    club.declare(club.ann, form("North", "Cable", 300, `{"name":"Photos","size_gb":100}`))
+    club.declare(club.ann, offer("North", "Cable", 300, [backup("Photos")]))
     close_and_draw(club.olga, club.path)
     expect club.photos() == ["bo stored", "cy pending"] and club.state_at(club.bo) == "stored"
   })
@@ -474,8 +462,8 @@ test "a copy that's kept through later draws goes when either side avoids the ot
     club.draw_next()
     club.open_next()
     (member, body) = each(
-      (club.ann, scenes.offer("North", "Cable", avoid: ["bo"])),
-      (club.bo, scenes.offer("South", "Fiber", avoid: ["ann"]).replace("500", "0")),
+      (club.ann, offer("North", "Cable", avoid: ["bo"])),
+      (club.bo, offer("South", "Fiber", offered_gb: 0, avoid: ["ann"])),
     )
     club.declare(member, body)
     close_and_draw(club.olga, club.path)
@@ -494,7 +482,7 @@ test "a copy that's kept through later draws goes when its owner leaves, from th
     for season in 4..=6 {
       expect club.advice_at(club.bo) == if season < 6 { ["delete"] } else { [] }
       club.path = open_season(club.olga)
-      club.declare(club.bo, form("South", "Fiber", 0))
+      club.declare(club.bo, room("South", "Fiber", 0))
       close_and_draw(club.olga, club.path)
     }
 
@@ -531,18 +519,18 @@ test "a copy that's kept through later draws goes when its host leaves, from tha
 
     for season in 5..=6 {
       club.path = open_season(club.olga)
-      club.declare(club.ann, form("North", "Cable", 100, one_copy))
-      club.declare(club.cy, form("East", "Phone", 100))
-      club.declare(club.di, form("West", "Sat", 0))
+      club.declare(club.ann, offer("North", "Cable", 100, one_copy))
+      club.declare(club.cy, room("East", "Phone", 100))
+      club.declare(club.di, room("West", "Sat", 0))
       close_and_draw(club.olga, club.path)
       expect club.old_copies() == if season == 5 { ["bo delete"] } else { [] }
     }
   })
 }
 
-fn Club.draw_next_with(edit self, anns_backups: Str) {
+fn Club.draw_next_with(edit self, anns_backups: [Wanted]) {
   @open_next()
-  @declare(@ann, form("North", "Cable", @ann_gb, anns_backups))
+  @declare(@ann, offer("North", "Cable", @ann_gb, anns_backups))
   close_and_draw(@olga, @path)
 }
 
@@ -550,8 +538,8 @@ fn Club.draw_next_with(edit self, anns_backups: Str) {
 fn Club.old_backups(self, member: TestClient, side: Str) -> List<Text> {
   list = @list(member)
   List.filled_by(list.int_at("{side}.size"), at => {
-    (backup, size_gb) = (list.text_at("{side}.{at}.backup"), list.int_at("{side}.{at}.size_gb"))
-    "{backup} {size_gb} {list.text_at("{side}.{at}.advice")}"
+    (name, size_gb) = (list.text_at("{side}.{at}.backup"), list.int_at("{side}.{at}.size_gb"))
+    "{name} {size_gb} {list.text_at("{side}.{at}.advice")}"
   })
 }
 
@@ -562,9 +550,7 @@ fn Club.expect_old_at_bo(self, lines: [Text]) {
 
 test "an old copy is listed as it was, though its backup's name is respelled and its size changes" {
   with_only_copy_moved(club => {
-    for _ in 3..=5 {
-      club.draw_next_with(`{"name":"PHOTOS","size_gb":80,"copies":1}`)
-    }
+    for _ in 3..=5 { club.draw_next_with([backup("PHOTOS", 80, copies: 1)]) }
 
     expect club.photos() == ["cy pending"] and club.uploads() == [(80, 534)]
     club.expect_old_at_bo(["photos 100 keep"])
@@ -575,7 +561,7 @@ test "an old copy is listed as it was, though its backup's name is respelled and
 
 test "a renamed backup's old copies are kept for a season, though its new one is whole" {
   with_only_copy_moved(club => {
-    pictures = `{"name":"pictures","size_gb":100,"copies":1}`
+    pictures = [backup("pictures", copies: 1)]
     club.draw_next_with(pictures)
     expect confirm(club.ann, club.path, "pictures", "cy").status() == 204
     expect club.old_copies() == ["bo keep", "cy keep"]
@@ -589,14 +575,14 @@ test "a renamed backup's old copies are kept for a season, though its new one is
 test "a renewed declaration keeps the last stored copy as long as one that was sent" {
   with_only_copy_moved(club => {
     club.open_next()
-    club.declare(club.ann, form("North", "Cable", 100, one_copy).replace("20,", `20,"renew":true,`))
+    club.declare(club.ann, offer("North", "Cable", 100, one_copy, renew: true))
     close_and_draw(club.olga, club.path)
 
     for advice in [`["bo keep"]`, `["bo keep","cy keep"]`, `["bo delete","cy delete"]`] {
       club.path = open_season(club.olga)
-      club.declare(club.bo, form("South", "Fiber", 0))
-      club.declare(club.cy, form("East", "Phone", 100))
-      club.declare(club.di, form("West", "Sat", 0))
+      club.declare(club.bo, room("South", "Fiber", 0))
+      club.declare(club.cy, room("East", "Phone", 100))
+      club.declare(club.di, room("West", "Sat", 0))
       close_and_draw(club.olga, club.path)
       expect json.encode(club.old_copies()) == advice
       if club.old_copies().size == 1 { expect club.photos() == ["cy pending"] }
@@ -604,11 +590,7 @@ test "a renewed declaration keeps the last stored copy as long as one that was s
   })
 }
 
-fn small_backups(names: [Str]) -> Text {
-  names
-    .map(name => json.object().put("name", name).put("size_gb", 10).put("copies", 1).finish())
-    .join(",")
-}
+fn small_backups(names: [Str]) -> List<Wanted> { names.map(name => backup(name, 10, copies: 1)) }
 
 test "old copies of different ages are listed in one order, each with its own advice" {
   with_server(() => {
@@ -689,7 +671,7 @@ test "a departed owner's copy is old at once, and the next draw lists it for the
     for season in 1..=3 {
       expect club.advice_at(club.bo) == if season < 3 { ["delete"] } else { [] }
       club.path = open_season(club.olga)
-      club.declare(club.bo, form("South", "Fiber", 100))
+      club.declare(club.bo, room("South", "Fiber", 100))
       close_and_draw(club.olga, club.path)
     }
   })
@@ -699,7 +681,7 @@ test "an owner who sits out keeps their old copies, unless the host avoids them 
   with_stored_copies(club => {
     club.open_next()
     expect club.ann.delete("{club.path}/declaration").status() == 204
-    club.declare(club.cy, scenes.offer("East", "Phone", avoid: ["ann"]).replace("500", "0"))
+    club.declare(club.cy, offer("East", "Phone", offered_gb: 0, avoid: ["ann"]))
     close_and_draw(club.olga, club.path)
     expect club.old_copies() == ["bo keep", "cy delete"]
 
@@ -711,7 +693,7 @@ test "an owner who sits out keeps their old copies, unless the host avoids them 
 test "an old copy may go if its owner avoids the host, but not if the backup is dropped" {
   with_pending_copies(club => {
     club.open_next()
-    club.declare(club.ann, scenes.offer("North", "Cable", avoid: ["bo"]).replace("photos", "films"))
+    club.declare(club.ann, offer("North", "Cable", backups: [backup("films")], avoid: ["bo"]))
     close_and_draw(club.olga, club.path)
     expect confirm(club.ann, club.path, "films", "cy").status() == 204
     expect club.old_copies() == ["bo delete", "cy keep"]
@@ -814,19 +796,19 @@ test "a host's name may be in any case, in any alphabet, or look like an email a
   })
 }
 
-const one_copy = `{"name":"photos","size_gb":100,"copies":1}`
+const one_copy: List<Wanted> = [backup("photos", copies: 1)]
 
 test "avoiding a member shuts out no other, however alike their names are" {
   with_server(() => {
     (avoided, other) = each(("Weiß", "Weiss"), ("ﬁn", "fin"), ("Weil", "Weiss"))
     (olga, ann, _, host) = (log_in("olga"), sign_up("ann"), sign_up(avoided), sign_up(other))
     avoids_host = each(false, true)
-    avoid = json.quote(if avoids_host { other.upper_ascii() } else { copy avoided })
+    avoid = if avoids_host { other.upper_ascii() } else { copy avoided }
 
     path = open_season(olga)
-    body = form("North", "Cable", 100, one_copy).replace("20,", "20,\"avoid\":[{avoid}],")
+    body = offer("North", "Cable", 100, one_copy, avoid: [avoid])
     expect declare(ann, path, body).status() == 200
-    expect declare(host, path, form("East", "Phone", 100)).status() == 200
+    expect declare(host, path, room("East", "Phone", 100)).status() == 200
     close_and_draw(olga, path)
 
     list = ann.get("{path}/placements")
@@ -854,15 +836,15 @@ test "an old copy stays listed when a member with a like name takes its buddy's 
     name = each("Weiß", "Weil")
     (olga, ann, first, weiss) = (log_in("olga"), sign_up("ann"), sign_up(name), sign_up("Weiss"))
     var path = open_season(olga)
-    expect declare(ann, path, form("North", "Cable", 100, one_copy)).status() == 200
-    expect declare(first, path, form("South", "Fiber", 100, one_copy)).status() == 200
+    expect declare(ann, path, offer("North", "Cable", 100, one_copy)).status() == 200
+    expect declare(first, path, offer("South", "Fiber", 100, one_copy)).status() == 200
     close_and_draw(olga, path)
     expect confirm(ann, path, "photos", name).status() == 204
     expect confirm(first, path, "photos", "ann").status() == 204
 
     path = open_season(olga)
-    expect declare(ann, path, form("North", "Cable", 100, one_copy)).status() == 200
-    expect declare(weiss, path, form("East", "Phone", 100, one_copy)).status() == 200
+    expect declare(ann, path, offer("North", "Cable", 100, one_copy)).status() == 200
+    expect declare(weiss, path, offer("East", "Phone", 100, one_copy)).status() == 200
     close_and_draw(olga, path)
     expect weiss.get("{path}/placements").text_at("backups.0.copies.0.state") == "pending"
     expect weiss.get("{path}/placements").text_at("hosting.0.state") == "pending"

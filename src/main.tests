@@ -1,4 +1,5 @@
 // These tests run the real server on a simulated network, disk and clock.
+import json
 import tasks
 import server/access_test { Customer }
 import server/request_search
@@ -6,12 +7,8 @@ import server/scenarios { TestClient, anonymous, day, kill, power_loss, start, w
 import server/two_worlds
 import ./club_model
 import ./scenes {
-  close_and_draw, confirm, declare, log_in, offer, open_season, report_gone, sign_up, spring,
-  wait_for_draw,
-}
-
-fn with_server(scene: fn()) {
-  scenarios.run(main, settings: scenes.organizer_settings, scene)
+  Form, backup, close_and_draw, confirm, declare, declare_json, log_in, offer, open_season,
+  report_gone, sign_up, spring, wait_for_draw, with_server,
 }
 
 test "only the organizer opens a season, and only one at a time" with scenarios {
@@ -75,8 +72,7 @@ test "a declaration is saved, replaced and withdrawn by its owner alone" with sc
     (olga, ann, bo) = (log_in("olga"), sign_up("ann"), sign_up("bo"))
     path = open_season(olga)
     expect declare(ann, path, offer("South", "Fiber")).int_at("needed_gb") == 200
-    two_backups =
-      offer("South", "Fiber").replace("100", `100,"copies":3},{"name":"mail","size_gb":7`)
+    two_backups = offer("South", "Fiber", backups: [backup("photos", copies: 3), backup("mail", 7)])
     expect declare(ann, path, two_backups).int_at("needed_gb") == 314
     expect declare(ann, path, offer(" north", "CABLE", avoid: ["BO"])).status() == 200
     for other in [olga, bo] {
@@ -90,7 +86,7 @@ test "a declaration is saved, replaced and withdrawn by its owner alone" with sc
     expect saved.text_at("declaration.region") == "North"
     expect saved.text_at("declaration.provider") == "Cable"
     expect saved.json_at("declaration.avoid") == `["bo"]`
-    expect declare(ann, path, saved.json_at("declaration")).body == saved.body
+    expect declare_json(ann, path, saved.json_at("declaration")).body == saved.body
 
     expect ann.delete("{path}/declaration").status() == 204
     expect ann.get("{path}/declaration").status() == 404
@@ -105,25 +101,33 @@ test "a declaration that makes no sense is refused" with scenarios {
       offer("Nroth", "Cable"),
       offer("North", "Pigeon"),
       offer("North", "Cable", avoid: ["nobody"]),
-      good.replace("500", "-1"),
-      good.replace("500", "499.5"),
-      good.replace("500", "10000001"),
-      good.replace("20", "0"),
-      good.replace("100", "0"),
-      good.replace("100", `100,"copies":0`),
-      good.replace("100", `100,"copies":6`),
-      good.replace("100", `100},{"name":"Photos","size_gb":1`),
+      Form { ..good, offered_gb: -1 },
+      Form { ..good, offered_gb: 10_000_001 },
+      Form { ..good, upload_mbps: 0 },
+      Form { ..good, backups: [backup("photos", size_gb: 0)] },
+      Form { ..good, backups: [backup("photos", copies: 0)] },
+      Form { ..good, backups: [backup("photos", copies: 6)] },
+      Form { ..good, backups: [backup("photos"), backup("Photos", 1)] },
     ] {
       expect declare(ann, path, bad).status() == 400
     }
 
+    expect declare_json(ann, path, good.with_json("offered_gb", "499.5")).status() == 400
     expect declare(ann, "/seasons/other", good).status() == 404
   })
 }
 
-fn with_disks(count: Size) -> Text {
-  disks = List.filled_by(count, at => "\{\"name\":\"disk {at}\",\"size_gb\":1,\"copies\":1}")
-  offer("North", "Cable").replace(`{"name":"photos","size_gb":100}`, disks.join(","))
+test "a declaration may leave out whom it avoids, its numbers of copies and renew" with scenarios {
+  with_server(() => {
+    (path, ann) = (open_season(log_in("olga")), sign_up("ann"))
+    body = `{"offered_gb":500,"upload_mbps":20,"region":"North","provider":"Cable","backups":[{"name":"photos","size_gb":100}]}`
+    expect declare_json(ann, path, body).json_at("declaration")
+      == json.encode(offer("North", "Cable", backups: [backup("photos", copies: 2)], renew: false))
+  })
+}
+
+fn with_disks(count: Size) -> Form {
+  offer("North", "Cable", backups: List.filled_by(count, at => backup("disk {at}", 1, copies: 1)))
 }
 
 test "a declaration has up to twenty backups" with scenarios {
@@ -254,7 +258,7 @@ test "a copy is shown with its host's region and provider, and the owner's time 
   with_server(() => {
     Trio { path, olga, ann, bo, cy } = Trio()
     expect cy.delete("{path}/declaration").status() == 204
-    expect declare(bo, path, offer("South", "Fiber").replace("20", "400")).status() == 200
+    expect declare(bo, path, offer("South", "Fiber", upload_mbps: 400)).status() == 200
     close_and_draw(olga, path)
     expect ann.get("{path}/placements").json_at("backups.0.copies")
       == `[{"host":"bo","region":"South","provider":"Fiber","state":"pending","upload_gb":100,"upload_minutes":667}]`
@@ -268,11 +272,15 @@ test "a copy is shown with its host's region and provider, and the owner's time 
 // lists every copy as ended.
 test "Ann's buddies can't tell her speed, her offer, whom she avoids or what they don't host"
     with scenarios {
-  modest = offer("North", "Cable").replace("20", "1").replace("500", "200")
-  generous = offer("North", "Cable", avoid: ["olga"])
-    .replace("20", "900")
-    .replace("500", "9000")
-    .replace("100", `100,"copies":3},{"name":"films","size_gb":800`)
+  modest = offer("North", "Cable", offered_gb: 200, upload_mbps: 1)
+  generous = offer(
+    "North",
+    "Cable",
+    offered_gb: 9_000,
+    backups: [backup("photos", copies: 3), backup("films", 800)],
+    avoid: ["olga"],
+    upload_mbps: 900,
+  )
 
   two_worlds.run(with_server, worlds => {
     Trio { path, olga, ann, bo, cy } = Trio()
@@ -303,8 +311,7 @@ test "Ann's hosts can't tell which of her backups matters more to her" with scen
   with_server(() => {
     Trio { path, olga, ann, bo, cy } = Trio()
     (first, second) = each(("diary", "photos"), ("photos", "diary"))
-    body = offer("North", "Cable")
-      .replace(`"photos"`, "\"{first}\",\"size_gb\":100},\{\"name\":\"{second}\"")
+    body = offer("North", "Cable", backups: [backup(first), backup(second)])
     expect declare(ann, path, body).status() == 200
     expect cy.delete("{path}/declaration").status() == 204
     close_and_draw(olga, path)
@@ -336,7 +343,8 @@ test "a backup that's short is reported, with the reason" with scenarios {
   with_server(() => {
     Trio { path, olga, ann, bo, cy } = Trio()
     expect declare(bo, path, offer("South", "Fiber", avoid: ["ann"])).status() == 200
-    expect declare(cy, path, offer("East", "Phone").replace("100", "300")).int_at("needed_gb")
+    expect declare(cy, path, offer("East", "Phone", backups: [backup("photos", 300)]))
+        .int_at("needed_gb")
       == 600
     close_and_draw(olga, path)
     for (member, reason) in [
@@ -482,8 +490,7 @@ test "the next season keeps the same hosts, though a roomier one has joined" wit
 
     path = open_season(trio.olga)
     trio.declare_in(path)
-    expect declare(sign_up("di"), path, offer("West", "Radio").replace("500", "9000")).status()
-      == 200
+    expect declare(sign_up("di"), path, offer("West", "Radio", offered_gb: 9_000)).status() == 200
     close_and_draw(trio.olga, path)
     expect hosts_of(trio.ann, path) == ["bo", "cy"]
     expect trio.ann.get("{path}/placements").int_at("backups.0.copies.0.upload_gb") == 0
@@ -498,7 +505,7 @@ test "the third season starts from the second, and not from the first" with scen
     close_and_draw(olga, path)
     expect hosts_of(ann, path) == ["bo"]
 
-    one_copy = offer("North", "Cable").replace("100", `100,"copies":1`)
+    one_copy = offer("North", "Cable", backups: [backup("photos", copies: 1)])
     second = open_season(olga)
     expect declare(ann, second, one_copy).status() == 200
     expect declare(cy, second, offer("East", "Phone")).status() == 200
@@ -527,9 +534,7 @@ test "a tie between two hosts goes by a new lot each season" with scenarios {
     trio = Trio()
     var path = trio.path, winners = Set<Text>()
     for season in 0..24 {
-      body = offer("North", "Cable")
-        .replace("100", `100,"copies":1`)
-        .replace("photos", "photos {season}")
+      body = offer("North", "Cable", backups: [backup("photos {season}", copies: 1)])
       trio.declare_in(path)
       expect declare(trio.ann, path, body).status() == 200
       close_and_draw(trio.olga, path)
@@ -704,8 +709,8 @@ fn with_open_season(scene: fn()) {
 fn set_up_customer(name: Str) -> Customer {
   (olga, member, spare, host) = (log_in("olga"), sign_up(name), log_in(name), sign_up("{name}host"))
   photos = "{name} photos"
-  hosted = offer("North", "Cable").replace("photos", photos)
-  body = hosted.replace("500", "0")
+  hosted = offer("North", "Cable", backups: [backup(photos)])
+  body = Form { ..hosted, offered_gb: 0 }
   path = "/seasons/{member.get("/seasons").text_at("seasons.0.id")}"
   for each in [member, host] { expect declare(each, path, hosted).status() == 200 }
   expect olga.post("{path}/close", "").status() == 202

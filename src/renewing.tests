@@ -1,10 +1,11 @@
 // Renews declarations through the real server, on a simulated network, disk and clock.
+import json
 import tasks
 import server/scenarios { Reply, TestClient, day, kill, power_loss, start, wait }
 import server/two_worlds
-import ./main
 import ./scenes {
-  close_and_draw, confirm, declare, log_in, open_season, report_gone, sign_up, wait_for_draw,
+  Form, backup, close_and_draw, confirm, declare, declare_json, log_in, offer, open_season,
+  report_gone, room, sign_up, wait_for_draw, with_server,
 }
 
 with scenarios
@@ -20,25 +21,16 @@ data Club {
 }
 
 // Ann wants two copies of 100 GB of photos, and the others only offer room.
-const anns_form = `{"offered_gb":300,"upload_mbps":20,"region":"North","provider":"Cable","avoid":[],"backups":[{"name":"photos","size_gb":100,"copies":2}]}`
+const anns_form = offer("North", "Cable", 300, [backup("photos", copies: 2)])
 
-fn room(region: Str, provider: Str, offered_gb: Int) -> Text {
-  """
-    \{"offered_gb":{offered_gb},"upload_mbps":20,"region":"{region}","provider":"{provider}",
-    "backups":[]}
-    """
-}
-
-fn with_renew(form: Str, value: Str = "true") -> Text {
-  "{form.trim_suffix("}")},\"renew\":{value}}"
-}
+fn with_renew(form: Form, renew: Bool = true) -> Form { Form { ..form, renew } }
 
 // A declaration's `renew` and `renewed`.
 fn flags(reply: Reply) -> (Bool, Bool) {
   (reply.json_at("declaration.renew") == "true", reply.json_at("renewed") == "true")
 }
 
-fn Club.declare(self, member: TestClient, form: Str) {
+fn Club.declare(self, member: TestClient, form: Form) {
   expect declare(member, @path, form).status() == 200
 }
 
@@ -108,10 +100,6 @@ fn Club.new() -> Club {
   club
 }
 
-fn with_server(scene: fn()) {
-  scenarios.run(main.main, settings: scenes.organizer_settings, scene)
-}
-
 fn with_club(scene: fn(edit Club)) {
   with_server(() => {
     var club = Club()
@@ -132,10 +120,13 @@ test "renew is true or false, and a member can't send renewed" {
   with_server(() => {
     (path, ann) = (open_season(log_in("olga")), sign_up("ann"))
     expect flags(declare(ann, path, with_renew(anns_form))) == (true, false)
-    expect flags(declare(ann, path, with_renew(anns_form, "false"))) == (false, false)
-    for bad in [`"yes"`, `"true"`, "1", "null", `false,"renewed":true`] {
-      expect declare(ann, path, with_renew(anns_form, bad)).status() == 400
+    expect flags(declare(ann, path, with_renew(anns_form, false))) == (false, false)
+    for bad in [`"yes"`, `"true"`, "1", "null"] {
+      expect declare_json(ann, path, anns_form.with_json("renew", bad)).status() == 400
     }
+
+    claims_renewed = with_renew(anns_form, false).with_json("renewed", "true")
+    expect declare_json(ann, path, claims_renewed).status() == 400
   })
 }
 
@@ -145,7 +136,7 @@ test "a member who asked starts the next season with their declaration, and keep
     club.open_next()
     for _ in 0..2 {
       renewed = club.declaration(club.ann)
-      expect renewed.json_at("declaration") == with_renew(anns_form, "false")
+      expect renewed.json_at("declaration") == json.encode(with_renew(anns_form, false))
       expect renewed.int_at("needed_gb") == 200 and flags(renewed) == (false, true)
       for other in [club.cy, club.olga] { expect club.declaration(other).status() == 404 }
       restart()
@@ -210,7 +201,7 @@ test "a renewed declaration that's withdrawn doesn't come back" {
 test "a renewed declaration avoids the same names" {
   with_club(club => {
     club.open_next()
-    club.declare(club.ann, with_renew(anns_form.replace("[]", `["di"]`)))
+    club.declare(club.ann, with_renew(Form { ..anns_form, avoid: ["di"] }))
     club.draw_with_cy()
 
     // Di may leave before the renewal, and come back after it.
@@ -291,7 +282,8 @@ test "what members send or withdraw as the season opens is never overridden" {
       only: [],
       () => tasks.all(
         () => club.olga.post("/seasons", scenes.spring).status(),
-        () => declare(club.ann, latest_season(club.ann), anns_form.replace("300", "400")).status(),
+        () => declare(club.ann, latest_season(club.ann), Form { ..anns_form, offered_gb: 400 })
+          .status(),
         () => club.bo.delete("{latest_season(club.bo)}/declaration").status(),
       ),
     )
@@ -363,7 +355,7 @@ test "Ann's buddies and the organizer can't tell whether she sent her declaratio
 test "opening a season doesn't tell the organizer who asked to be renewed" {
   two_worlds.run(with_server, worlds => {
     (olga, ann) = (log_in("olga"), sign_up("ann"))
-    (path, form) = (open_season(olga), anns_form.replace("[]", `["olga"]`))
+    (path, form) = (open_season(olga), Form { ..anns_form, avoid: ["olga"] })
     _ = worlds.secretly_either(
       owner: ann,
       outsiders: [olga],

@@ -1,11 +1,12 @@
 // Steps for the tests that run the real server on a simulated network, disk and clock.
-import json
+import json { Json }
 import server/scenarios { Reply, TestClient, anonymous, as_user, becomes_true }
+import ./main
 
-pub const organizer_settings: List<Text> = [
-  "ORGANIZER_NAME=olga",
-  "ORGANIZER_PASSWORD=olga password",
-]
+pub fn with_server(scene: fn()) {
+  settings: List<Text> = ["ORGANIZER_NAME=olga", "ORGANIZER_PASSWORD=olga password"]
+  scenarios.run(main.main, settings: settings, scene)
+}
 
 pub fn sign_up(name: Str) -> TestClient {
   as_user(name).with_login(anonymous().post("/join", "name={name}&password={name}+password", :form))
@@ -24,15 +25,55 @@ pub fn open_season(organizer: TestClient) -> Text {
   "/seasons/{organizer.post("/seasons", spring).text_at("id")}"
 }
 
-// A declaration that offers 500 GB, and asks for two copies of 100 GB of photos.
-pub fn offer(region: Str, provider: Str, avoid: [Text] = []) -> Text {
-  """
-    \{"offered_gb":500,"upload_mbps":20,"region":"{region}","provider":"{provider}",
-    "avoid":{json.encode(copy avoid)},"backups":[\{"name":"photos","size_gb":100}]}
-    """
+// A declaration as it's sent, which needn't be valid. A field that's none is left out.
+pub data Form {
+  offered_gb: Int,
+  upload_mbps: Int,
+  region: Text,
+  provider: Text,
+  avoid: List<Text>,
+  backups: List<Wanted>,
+  renew: Bool?,
 }
 
-pub fn declare(member: TestClient, season: Str, body: Str) -> Reply {
+pub Form is Json
+
+pub data Wanted { name: Text, size_gb: Int, copies: Int? }
+
+pub fn backup(name: Str, size_gb: Int = 100, copies: Int? = none) -> Wanted {
+  Wanted { name, size_gb, copies }
+}
+
+// Unless it says otherwise, it offers 500 GB, and asks for two copies of 100 GB of photos.
+pub fn offer(
+  region: Str,
+  provider: Str,
+  offered_gb: Int = 500,
+  backups: [Wanted] = [backup("photos")],
+  avoid: [Text] = [],
+  upload_mbps: Int = 20,
+  renew: Bool? = none,
+) -> Form {
+  Form { offered_gb, upload_mbps, region, provider, avoid, backups, renew }
+}
+
+// It asks for nothing.
+pub fn room(region: Str, provider: Str, offered_gb: Int) -> Form {
+  offer(region, provider, offered_gb, backups: [])
+}
+
+// The form as JSON, with a value that its type can't hold.
+pub fn Form.with_json(self, field: Str, value: Str) -> Text {
+  var body = json.parse(json.encode(self)).tree()
+  expect body.put(field, json.parse(value).tree())
+  body.json()
+}
+
+pub fn declare(member: TestClient, season: Str, form: Form) -> Reply {
+  declare_json(member, season, json.encode(form))
+}
+
+pub fn declare_json(member: TestClient, season: Str, body: Str) -> Reply {
   member.put("{season}/declaration", body)
 }
 
