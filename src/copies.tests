@@ -4,99 +4,26 @@ import tasks
 import server/scenarios { Reply, TestClient, kill, power_loss, start }
 import server/two_worlds
 import ./scenes {
-  Form, Wanted, backup, close_and_draw, confirm, declare, log_in, offer, open_season, report_gone,
-  room, sign_up, wait_for_draw, with_server,
+  Form, Wanted, backup, close_and_draw, confirm, declare, lines_at, log_in, offer, open_season,
+  report_gone, room, sign_up, wait_for_draw, with_server,
 }
+import ./small_club { Club }
 
 with scenarios
 
 // Ann wants two copies of 100 GB of photos, and the others only offer room. Each season they all
 // declare as before, but for what a test changes.
-data Club {
-  path: Text,
-  olga: TestClient,
-  ann: TestClient,
-  bo: TestClient,
-  cy: TestClient,
-  di: TestClient,
-  photos_gb: Int = 100,
-  copies: Int = 2,
-  ann_gb: Int = 300,
-  bo_gb: Int = 100,
-  cy_gb: Int = 100,
-  di_gb: Int = 0,
-}
-
-fn Club.open_next(edit self) {
-  @path = open_season(@olga)
-  @declare(@ann, offer("North", "Cable", @ann_gb, [backup("photos", @photos_gb, @copies)]))
-  @declare(@bo, room("South", "Fiber", @bo_gb))
-  @declare(@cy, room("East", "Phone", @cy_gb))
-  @declare(@di, room("West", "Sat", @di_gb))
-}
-
-fn Club.declare(self, member: TestClient, form: Form) {
-  expect declare(member, @path, form).status() == 200
-}
-
-fn Club.draw_next(edit self) {
-  @open_next()
-  close_and_draw(@olga, @path)
-}
-
-fn Club.confirm(self, host: Str) { expect confirm(@ann, @path, "photos", host).status() == 204 }
-
-fn Club.report_gone(self, caller: TestClient, host: Str) {
-  expect report_gone(caller, @path, "ann", "photos", host).status() == 204
-}
-
-fn Club.list(self, member: TestClient) -> Reply { member.get("{@path}/placements") }
-
-// Each of the photos' copies on Ann's list, as its host and its state.
-fn Club.photos(self) -> List<Text> {
-  list = @list(@ann)
-  List.filled_by(list.int_at("backups.0.copies.size"), at => {
-    "{list.text_at("backups.0.copies.{at}.host")} {list.text_at("backups.0.copies.{at}.state")}"
-  })
-}
-
-// The gigabytes and minutes that Ann has left to send of each copy.
-fn Club.uploads(self) -> List<(Int, Int)> {
-  list = @list(@ann)
-  List.filled_by(list.int_at("backups.0.copies.size"), at => {
-    (
-      list.int_at("backups.0.copies.{at}.upload_gb"),
-      list.int_at("backups.0.copies.{at}.upload_minutes"),
-    )
-  })
+fn before_first_season() -> Club {
+  Club([
+    ("ann", offer("North", "Cable", 300, [backup("photos", copies: 2)])),
+    ("bo", room("South", "Fiber", 100)),
+    ("cy", room("East", "Phone", 100)),
+    ("di", room("West", "Sat", 0)),
+  ])
 }
 
 // The state of the photos on this host's list.
 fn Club.state_at(self, host: TestClient) -> Text { @list(host).text_at("hosting.0.state") }
-
-// The photos' old copies on Ann's list, each as its host and its advice. The hosts who are still in
-// the club are expected to be told the same.
-fn Club.old_copies(self) -> List<Text> {
-  list = @list(@ann)
-  lines = List.filled_by(list.int_at("no_longer_stored.size"), at => {
-    (list.text_at("no_longer_stored.{at}.member"), list.text_at("no_longer_stored.{at}.advice"))
-  })
-
-  for (name, host) in [("bo", @bo), ("cy", @cy), ("di", @di)] {
-    if @list(host).status() == 401 { continue }
-    expect @advice_at(host) == lines.filter(line => line.0 == name).map(line => line.1)
-  }
-
-  lines.map(((name, advice)) => "{name} {advice}")
-}
-
-fn Club.advice_at(self, host: TestClient) -> List<Text> {
-  list = @list(host)
-  List.filled_by(
-    list.int_at("no_longer_hosting.size"),
-    at => list.text_at("no_longer_hosting.{at}.advice"),
-  )
-}
 
 fn Club.report(self) -> Reply { @ann.get("{@path}/report") }
 
@@ -109,27 +36,11 @@ fn Club.left_now(self, region: Str) -> (Int, Bool) {
   (photos.at("stored_left").int(), photos.at("survives_now").bool())
 }
 
-fn Club.before_first_season() -> Club {
-  Club {
-    path: "",
-    olga: log_in("olga"),
-    ann: sign_up("ann"),
-    bo: sign_up("bo"),
-    cy: sign_up("cy"),
-    di: sign_up("di"),
-  }
-}
-
 // The first season is drawn, and the photos are to go to Bo and Cy.
-fn Club.new() -> Club {
-  var club = Club.before_first_season()
-  club.draw_next()
-  club
-}
-
 fn with_pending_copies(scene: fn(edit Club)) {
   with_server(() => {
-    var club = Club()
+    var club = before_first_season()
+    club.draw_next()
     scene(edit club)
   })
 }
@@ -144,7 +55,10 @@ fn with_stored_copies(scene: fn(edit Club)) {
 // Ann wants one copy, and it's stored at Bo's.
 fn with_only_copy(scene: fn(edit Club)) {
   with_server(() => {
-    var club = Club { ..Club.before_first_season(), copies: 1, ann_gb: 100, cy_gb: 0 }
+    var club = before_first_season()
+    club.want_copies(1)
+    club.set_offer("ann", 100)
+    club.set_offer("cy", 0)
     club.draw_next()
     club.confirm("bo")
     scene(edit club)
@@ -195,20 +109,22 @@ test "a copy keeps its state at the same host, however its name is now written" 
     club.confirm("bo")
     club.open_next()
     club.declare(club.ann, offer("North", "Cable", 300, [backup("Photos")]))
-    close_and_draw(club.olga, club.path)
+    club.draw()
     expect club.photos() == ["bo stored", "cy pending"] and club.state_at(club.bo) == "stored"
   })
 }
 
 test "what's left to send is the growth since each copy was last confirmed" {
   with_stored_copies(club => {
-    club = Club { ..club, photos_gb: 110, bo_gb: 150, cy_gb: 150 }
+    club.resize_photos(110)
+    club.set_offer("bo", 150)
+    club.set_offer("cy", 150)
     club.draw_next()
     expect club.photos() == ["bo stored", "cy stored"] and club.uploads() == [(10, 67), (10, 67)]
     club.confirm("bo")
     expect club.uploads() == [(0, 0), (10, 67)]
 
-    club.photos_gb = 120
+    club.resize_photos(120)
     club.draw_next()
     expect club.uploads() == [(10, 67), (20, 134)]
   })
@@ -217,7 +133,7 @@ test "what's left to send is the growth since each copy was last confirmed" {
 test "a backup that shrinks and grows again has the difference to send" {
   with_only_copy(club => {
     for (photos_gb, upload) in [(10, (0, 0)), (100, (90, 600)), (50, (40, 267))] {
-      club.photos_gb = photos_gb
+      club.resize_photos(photos_gb)
       club.draw_next()
       expect club.photos() == ["bo stored"] and club.uploads() == [upload]
     }
@@ -300,7 +216,7 @@ test "copies are confirmed and reported gone in the latest drawn season, until t
     expect is_conflict(confirm(club.ann, club.path, "photos", "cy"), "not_drawn")
     expect is_conflict(report_gone(club.bo, club.path, "ann", "photos", "bo"), "not_drawn")
 
-    close_and_draw(club.olga, club.path)
+    club.draw()
     expect is_conflict(confirm(club.ann, first.path, "photos", "cy"), "season_over")
     expect is_conflict(report_gone(club.bo, first.path, "ann", "photos", "bo"), "season_over")
     club.confirm("cy")
@@ -351,7 +267,8 @@ test "a confirmation or a report that races with the next draw counts just if it
 // In the second season, Bo's copy moves to Di.
 fn with_moved_copy(scene: fn(edit Club)) {
   with_stored_copies(club => {
-    club = Club { ..club, bo_gb: 0, di_gb: 100 }
+    club.set_offer("bo", 0)
+    club.set_offer("di", 100)
     club.draw_next()
     scene(edit club)
   })
@@ -373,7 +290,7 @@ test "an old copy is kept until the new one is stored, and may then go for good"
 
 test "a backup that outgrows its hosts keeps its old copies, but for one that's reported gone" {
   with_stored_copies(club => {
-    club.photos_gb = 101
+    club.resize_photos(101)
     club.draw_next()
     list = club.list(club.ann)
     expect list.int_at("backups.0.copies_missing") == 2
@@ -385,7 +302,7 @@ test "a backup that outgrows its hosts keeps its old copies, but for one that's 
     expect club.old_copies() == ["bo delete", "cy keep"]
 
     // The next draw lists each again, unless it goes back to that host.
-    club.bo_gb = 101
+    club.set_offer("bo", 101)
     club.draw_next()
     expect club.photos() == ["bo pending"] and club.uploads() == [(101, 674)]
     expect club.old_copies() == ["cy keep"]
@@ -404,7 +321,8 @@ test "a backup that outgrows its hosts keeps its old copies, but for one that's 
 // In the second season, Ann's only copy moves from Bo to Cy, where it's pending.
 fn with_only_copy_moved(scene: fn(edit Club)) {
   with_only_copy(club => {
-    club = Club { ..club, bo_gb: 0, cy_gb: 100 }
+    club.set_offer("bo", 0)
+    club.set_offer("cy", 100)
     club.draw_next()
     expect club.photos() == ["cy pending"] and club.old_copies() == ["bo keep"]
     scene(edit club)
@@ -414,7 +332,7 @@ fn with_only_copy_moved(scene: fn(edit Club)) {
 fn Club.draw_next_without_ann(edit self) {
   @open_next()
   expect @ann.delete("{@path}/declaration").status() == 204
-  close_and_draw(@olga, @path)
+  @draw()
 }
 
 test "the last stored copy is kept through later draws, until another is whole" {
@@ -466,7 +384,7 @@ test "a copy that's kept through later draws goes when either side avoids the ot
       (club.bo, offer("South", "Fiber", offered_gb: 0, avoid: ["ann"])),
     )
     club.declare(member, body)
-    close_and_draw(club.olga, club.path)
+    club.draw()
     expect club.old_copies() == ["bo delete"]
     club.draw_next()
     expect club.old_copies() == []
@@ -479,11 +397,10 @@ test "a copy that's kept through later draws goes when its owner leaves, from th
     third = copy club
     club.draw_next()
     expect club.ann.delete("/me").status() == 204
+    club.stop_declaring(["ann", "cy", "di"])
     for season in 4..=6 {
       expect club.advice_at(club.bo) == if season < 6 { ["delete"] } else { [] }
-      club.path = open_season(club.olga)
-      club.declare(club.bo, room("South", "Fiber", 0))
-      close_and_draw(club.olga, club.path)
+      club.draw_next()
     }
 
     expect third.advice_at(club.bo) == ["keep"]
@@ -493,12 +410,13 @@ test "a copy that's kept through later draws goes when its owner leaves, from th
 test "a copy that's drawn back to its host loses its keep, unless it's confirmed again" {
   with_only_copy_moved(club => {
     club.draw_next()
-    club = Club { ..club, bo_gb: 100, cy_gb: 0 }
+    club.set_offer("bo", 100)
+    club.set_offer("cy", 0)
     club.draw_next()
     expect club.photos() == ["bo pending"] and club.uploads() == [(100, 667)]
     expect club.old_copies() == ["cy keep"]
 
-    club.bo_gb = 0
+    club.set_offer("bo", 0)
     club.draw_next()
     expect club.old_copies() == ["bo keep", "cy delete"]
     club.draw_next()
@@ -517,35 +435,24 @@ test "a copy that's kept through later draws goes when its host leaves, from tha
     expect club.old_copies() == ["bo delete"] and third.old_copies() == ["bo keep"]
     expect report_gone(club.ann, club.path, "ann", "photos", "bo").status() == 404
 
+    club.stop_declaring(["bo"])
     for season in 5..=6 {
-      club.path = open_season(club.olga)
-      club.declare(club.ann, offer("North", "Cable", 100, one_copy))
-      club.declare(club.cy, room("East", "Phone", 100))
-      club.declare(club.di, room("West", "Sat", 0))
-      close_and_draw(club.olga, club.path)
+      club.draw_next()
       expect club.old_copies() == if season == 5 { ["bo delete"] } else { [] }
     }
   })
 }
 
 fn Club.draw_next_with(edit self, anns_backups: [Wanted]) {
-  @open_next()
-  @declare(@ann, offer("North", "Cable", @ann_gb, anns_backups))
-  close_and_draw(@olga, @path)
+  @forms["ann"].backups = anns_backups
+  @draw_next()
 }
 
-// The old copies on one side of the member's list, each as its backup, its size and its advice.
-fn Club.old_backups(self, member: TestClient, side: Str) -> List<Text> {
-  list = @list(member)
-  List.filled_by(list.int_at("{side}.size"), at => {
-    (name, size_gb) = (list.text_at("{side}.{at}.backup"), list.int_at("{side}.{at}.size_gb"))
-    "{name} {size_gb} {list.text_at("{side}.{at}.advice")}"
-  })
-}
-
+// Both lists have these old copies, each as its backup, its size and its advice.
 fn Club.expect_old_at_bo(self, lines: [Text]) {
-  expect @old_backups(@ann, "no_longer_stored") == lines
-  expect @old_backups(@bo, "no_longer_hosting") == lines
+  fields = ["backup", "size_gb", "advice"]
+  expect lines_at(@list(@ann), "no_longer_stored", fields) == lines
+  expect lines_at(@list(@bo), "no_longer_hosting", fields) == lines
 }
 
 test "an old copy is listed as it was, though its backup's name is respelled and its size changes" {
@@ -574,19 +481,15 @@ test "a renamed backup's old copies are kept for a season, though its new one is
 
 test "a renewed declaration keeps the last stored copy as long as one that was sent" {
   with_only_copy_moved(club => {
-    club.open_next()
-    club.declare(club.ann, offer("North", "Cable", 100, one_copy, renew: true))
-    close_and_draw(club.olga, club.path)
-
-    for advice in [`["bo keep"]`, `["bo keep","cy keep"]`, `["bo delete","cy delete"]`] {
-      club.path = open_season(club.olga)
-      club.declare(club.bo, room("South", "Fiber", 0))
-      club.declare(club.cy, room("East", "Phone", 100))
-      club.declare(club.di, room("West", "Sat", 0))
-      close_and_draw(club.olga, club.path)
-      expect json.encode(club.old_copies()) == advice
-      if club.old_copies().size == 1 { expect club.photos() == ["cy pending"] }
-    }
+    club.forms["ann"].renew = true
+    club.draw_next()
+    club.stop_declaring(["ann"])
+    club.draw_next()
+    expect club.photos() == ["cy pending"] and club.old_copies() == ["bo keep"]
+    club.draw_next()
+    expect club.old_copies() == ["bo keep", "cy keep"]
+    club.draw_next()
+    expect club.old_copies() == ["bo delete", "cy delete"]
   })
 }
 
@@ -594,7 +497,9 @@ fn small_backups(names: [Str]) -> List<Wanted> { names.map(name => backup(name, 
 
 test "old copies of different ages are listed in one order, each with its own advice" {
   with_server(() => {
-    var club = Club { ..Club.before_first_season(), ann_gb: 100, cy_gb: 0 }
+    var club = before_first_season()
+    club.set_offer("ann", 100)
+    club.set_offer("cy", 0)
     all_four = small_backups(["photos", "notes", "mail", "films"])
     club.draw_next_with(all_four)
     for name in ["photos", "notes", "mail"] {
@@ -604,7 +509,7 @@ test "old copies of different ages are listed in one order, each with its own ad
     club.draw_next_with(small_backups(["notes", "mail"]))
     club.expect_old_at_bo(["films 10 keep", "photos 10 keep"])
 
-    club.bo_gb = 0
+    club.set_offer("bo", 0)
     club.draw_next_with(all_four)
     expect report_gone(club.bo, club.path, "ann", "notes", "bo").status() == 204
     club.expect_old_at_bo(["films 10 delete", "mail 10 keep", "notes 10 delete", "photos 10 keep"])
@@ -636,10 +541,12 @@ test "a confirmation that races with a later draw releases the last copy just if
 
 test "a copy that was whole last season doesn't release an old one once it's outgrown" {
   with_moved_copy(club => {
-    club = Club { ..club, copies: 1, photos_gb: 101, cy_gb: 101 }
+    club.want_copies(1)
+    club.resize_photos(101)
+    club.set_offer("cy", 101)
     club.open_next()
     expect club.di.delete("/me").status() == 204
-    close_and_draw(club.olga, club.path)
+    club.draw()
     expect club.photos() == ["cy stored"] and club.old_copies() == ["bo keep", "di delete"]
   })
 }
@@ -651,11 +558,11 @@ test "after the next draw one whole copy releases an old one, and a pending one 
       for host in ["bo", "cy"] { club.confirm(host) }
     }
 
-    club.photos_gb = 101
+    club.resize_photos(101)
     club.draw_next()
     expect club.old_copies() == ["bo keep", "cy keep"]
 
-    club.bo_gb = 101
+    club.set_offer("bo", 101)
     club.draw_next()
     expect club.photos() == ["bo pending"]
     expect club.old_copies() == [if was_stored { "cy keep" } else { "cy delete" }]
@@ -668,11 +575,10 @@ test "after the next draw one whole copy releases an old one, and a pending one 
 test "a departed owner's copy is old at once, and the next draw lists it for the last time" {
   with_stored_copies(club => {
     expect club.ann.delete("/me").status() == 204
+    club.stop_declaring(["ann", "cy", "di"])
     for season in 1..=3 {
       expect club.advice_at(club.bo) == if season < 3 { ["delete"] } else { [] }
-      club.path = open_season(club.olga)
-      club.declare(club.bo, room("South", "Fiber", 100))
-      close_and_draw(club.olga, club.path)
+      club.draw_next()
     }
   })
 }
@@ -682,7 +588,7 @@ test "an owner who sits out keeps their old copies, unless the host avoids them 
     club.open_next()
     expect club.ann.delete("{club.path}/declaration").status() == 204
     club.declare(club.cy, offer("East", "Phone", offered_gb: 0, avoid: ["ann"]))
-    close_and_draw(club.olga, club.path)
+    club.draw()
     expect club.old_copies() == ["bo keep", "cy delete"]
 
     expect club.ann.delete("/me").status() == 204
@@ -694,7 +600,7 @@ test "an old copy may go if its owner avoids the host, but not if the backup is 
   with_pending_copies(club => {
     club.open_next()
     club.declare(club.ann, offer("North", "Cable", backups: [backup("films")], avoid: ["bo"]))
-    close_and_draw(club.olga, club.path)
+    club.draw()
     expect confirm(club.ann, club.path, "films", "cy").status() == 204
     expect club.old_copies() == ["bo delete", "cy keep"]
   })
@@ -704,7 +610,8 @@ test "a copy that's no longer wanted may go at once, if the rest are stored" {
   with_stored_copies(club => {
     is_lost = each(false, true)
     if is_lost { club.report_gone(club.cy, "cy") }
-    club = Club { ..club, copies: 1, bo_gb: 0 }
+    club.want_copies(1)
+    club.set_offer("bo", 0)
     club.draw_next()
     if is_lost {
       expect club.photos() == ["cy pending"] and club.uploads() == [(100, 667)]
@@ -718,14 +625,17 @@ test "a copy that's no longer wanted may go at once, if the rest are stored" {
 
 test "a copy that its backup has outgrown doesn't release a whole one" {
   with_server(() => {
-    var club = Club { ..Club.before_first_season(), photos_gb: 10, ann_gb: 200 }
+    var club = before_first_season()
+    club.resize_photos(10)
+    club.set_offer("ann", 200)
     club.draw_next()
     for host in ["bo", "cy"] { club.confirm(host) }
-    club.photos_gb = 100
+    club.resize_photos(100)
     club.draw_next()
     club.confirm("cy")
 
-    club = Club { ..club, copies: 1, cy_gb: 0 }
+    club.want_copies(1)
+    club.set_offer("cy", 0)
     club.draw_next()
     expect club.photos() == ["bo stored"] and club.uploads() == [(90, 600)]
     expect club.list(club.ann).int_at("backups.0.copies_stored") == 1
@@ -747,7 +657,7 @@ test "a departed host's copy counts toward an old one's going only if that came 
 
 test "an earlier season keeps the advice that it last had, whoever leaves afterward" {
   with_stored_copies(club => {
-    club.photos_gb = 101
+    club.resize_photos(101)
     club.draw_next()
     is_released = each(false, true)
     if is_released { club.report_gone(club.bo, "bo") }
@@ -787,7 +697,9 @@ test "an owner and both hosts can speak of one backup at once, and nothing is lo
 test "a host's name may be in any case, in any alphabet, or look like an email address" {
   with_pending_copies(club => {
     (name, typed) = each(("émile", "ÉMILE"), ("ed@example.com", "Ed@Example.com"))
-    club = Club { ..club, di: sign_up(name), bo_gb: 0, di_gb: 100 }
+    club.di = sign_up(name)
+    club.set_offer("bo", 0)
+    club.set_offer("di", 100)
     club.draw_next()
     club.confirm(typed)
     expect club.state_at(club.di) == "stored"
@@ -824,11 +736,9 @@ test "avoiding a member shuts out no other, however alike their names are" {
 // The photos that the member no longer stores, and no longer hosts, as a name and its advice.
 fn old_lines(member: TestClient, path: Str) -> List<Text> {
   list = member.get("{path}/placements")
-  ["no_longer_stored", "no_longer_hosting"].flat_map(side => {
-    List.filled_by(list.int_at("{side}.size"), at => {
-      "{list.text_at("{side}.{at}.member")} {list.text_at("{side}.{at}.advice")}"
-    })
-  })
+  ["no_longer_stored", "no_longer_hosting"].flat_map(side => lines_at(list, side, [
+    "member", "advice",
+  ]))
 }
 
 test "an old copy stays listed when a member with a like name takes its buddy's place" {
@@ -867,9 +777,11 @@ test "nobody but Ann and Bo can tell the state of her copy at his house, or its 
   set_time_limit(120s)
   is_old = each(false, true)
   two_worlds.run(with_server, worlds => {
-    var club = Club()
+    var club = before_first_season()
+    club.draw_next()
     if is_old {
-      club = Club { ..club, bo_gb: 0, di_gb: 100 }
+      club.set_offer("bo", 0)
+      club.set_offer("di", 100)
       club.draw_next()
     }
 

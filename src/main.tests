@@ -7,9 +7,10 @@ import server/scenarios { TestClient, anonymous, day, kill, power_loss, start, w
 import server/two_worlds
 import ./club_model
 import ./scenes {
-  Form, backup, close_and_draw, confirm, declare, declare_json, log_in, offer, open_season,
-  report_gone, sign_up, spring, wait_for_draw, with_server,
+  Form, backup, close_and_draw, confirm, declare, declare_json, lines_at, log_in, offer,
+  open_season, report_gone, sign_up, spring, wait_for_draw, with_server,
 }
+import ./small_club { Club }
 
 test "only the organizer opens a season, and only one at a time" with scenarios {
   with_server(() => {
@@ -54,13 +55,11 @@ test "seasons are listed fifty to a page, with the newest first" with scenarios 
   with_server(() => {
     olga = log_in("olga")
     for number in 1..=51 {
-      id = olga.post("/seasons", spring.replace("Spring", "{number}")).text_at("id")
-      close_and_draw(olga, "/seasons/{id}")
+      close_and_draw(olga, open_season(olga, spring.replace("Spring", "{number}")))
     }
 
     first = olga.get("/seasons")
-    expect List.filled_by(first.int_at("seasons.size"), at => first.text_at("seasons.{at}.name"))
-      == List.filled_by(50, at => "{51 - at}")
+    expect lines_at(first, "seasons", ["name"]) == List.filled_by(50, at => "{51 - at}")
     last = olga.get("/seasons?from={first.text_at("next")}")
     expect last.int_at("seasons.size") == 1 and last.text_at("seasons.0.name") == "1"
     expect last.json_at("next") == "null"
@@ -205,43 +204,26 @@ test "nobody who isn't matched with Ann can tell that she has declared" with sce
   })
 }
 
-// An open season in which three members, who share nothing, can each host the other two.
-data Trio { path: Text, olga: TestClient, ann: TestClient, bo: TestClient, cy: TestClient }
+// An open season in which Ann, Bo and Cy, who share nothing, can each host the other two.
+fn trio() -> Club {
+  var club = Club([
+    ("ann", offer("North", "Cable")),
+    ("bo", offer("South", "Fiber")),
+    ("cy", offer("East", "Phone")),
+  ])
 
-fn Trio.new() -> Trio {
-  olga = log_in("olga")
-  trio = Trio {
-    path: open_season(olga),
-    olga,
-    ann: sign_up("ann"),
-    bo: sign_up("bo"),
-    cy: sign_up("cy"),
-  }
-
-  trio.declare_in(trio.path)
-  trio
-}
-
-fn Trio.declare_in(self, path: Str) {
-  expect declare(@ann, path, offer("North", "Cable")).status() == 200
-  expect declare(@bo, path, offer("South", "Fiber")).status() == 200
-  expect declare(@cy, path, offer("East", "Phone")).status() == 200
+  club.open_next()
+  club
 }
 
 // The hosts of the member's first backup, by name.
 fn hosts_of(member: TestClient, path: Str) -> List<Text> {
-  list = member.get("{path}/placements")
-  List
-    .filled_by(
-      list.int_at("backups.0.copies.size"),
-      at => list.text_at("backups.0.copies.{at}.host"),
-    )
-    .sorted()
+  lines_at(member.get("{path}/placements"), "backups.0.copies", ["host"]).sorted()
 }
 
 test "each member gets their own placement list once the season is drawn" with scenarios {
   with_server(() => {
-    Trio { path, olga, ann, bo, .. } = Trio()
+    Club { path, olga, ann, bo, .. } = trio()
     expect ann.get("{path}/placements").status() == 409
     close_and_draw(olga, path)
     expect hosts_of(ann, path) == ["bo", "cy"] and hosts_of(bo, path) == ["ann", "cy"]
@@ -256,7 +238,7 @@ test "each member gets their own placement list once the season is drawn" with s
 test "a copy is shown with its host's region and provider, and the owner's time to upload it"
     with scenarios {
   with_server(() => {
-    Trio { path, olga, ann, bo, cy } = Trio()
+    Club { path, olga, ann, bo, cy, .. } = trio()
     expect cy.delete("{path}/declaration").status() == 204
     expect declare(bo, path, offer("South", "Fiber", upload_mbps: 400)).status() == 200
     close_and_draw(olga, path)
@@ -283,7 +265,7 @@ test "Ann's buddies can't tell her speed, her offer, whom she avoids or what the
   )
 
   two_worlds.run(with_server, worlds => {
-    Trio { path, olga, ann, bo, cy } = Trio()
+    Club { path, olga, ann, bo, cy, .. } = trio()
     _ = worlds.secretly_either(
       owner: ann,
       outsiders: [bo, cy, olga],
@@ -309,7 +291,7 @@ test "Ann's buddies can't tell her speed, her offer, whom she avoids or what the
 
 test "Ann's hosts can't tell which of her backups matters more to her" with scenarios {
   with_server(() => {
-    Trio { path, olga, ann, bo, cy } = Trio()
+    Club { path, olga, ann, bo, cy, .. } = trio()
     (first, second) = each(("diary", "photos"), ("photos", "diary"))
     body = offer("North", "Cable", backups: [backup(first), backup(second)])
     expect declare(ann, path, body).status() == 200
@@ -327,7 +309,7 @@ test "Ann's hosts can't tell which of her backups matters more to her" with scen
 
 test "the report says what each outage would leave" with scenarios {
   with_server(() => {
-    Trio { path, olga, ann, .. } = Trio()
+    Club { path, olga, ann, .. } = trio()
     close_and_draw(olga, path)
     report = ann.get("{path}/report")
     expect report.int_at("short_backups.size") == 0
@@ -341,7 +323,7 @@ test "the report says what each outage would leave" with scenarios {
 
 test "a backup that's short is reported, with the reason" with scenarios {
   with_server(() => {
-    Trio { path, olga, ann, bo, cy } = Trio()
+    Club { path, olga, ann, bo, cy, .. } = trio()
     expect declare(bo, path, offer("South", "Fiber", avoid: ["ann"])).status() == 200
     expect declare(cy, path, offer("East", "Phone", backups: [backup("photos", 300)]))
         .int_at("needed_gb")
@@ -363,7 +345,7 @@ test "a backup that's short is reported, with the reason" with scenarios {
 test "a backup with no copies at all is reported as short, and as lost with the home"
     with scenarios {
   with_server(() => {
-    Trio { path, olga, ann, .. } = Trio()
+    Club { path, olga, ann, .. } = trio()
     expect declare(ann, path, offer("North", "Cable", avoid: ["bo", "cy"])).status() == 200
     close_and_draw(olga, path)
     report = ann.get("{path}/report")
@@ -375,7 +357,7 @@ test "a backup with no copies at all is reported as short, and as lost with the 
 
 test "someone I avoid can't get round it by leaving and joining again" with scenarios {
   with_server(() => {
-    Trio { path, olga, ann, bo, .. } = Trio()
+    Club { path, olga, ann, bo, .. } = trio()
     expect declare(ann, path, offer("North", "Cable", avoid: ["bo"])).status() == 200
     expect bo.delete("/me").status() == 204
     returned = sign_up(each("bo", "BO"))
@@ -417,16 +399,15 @@ test "avoiding someone who leaves covers just the names that theirs kept from jo
 test "nobody is told both to keep and to delete a copy when its owner has joined again"
     with scenarios {
   with_server(() => {
-    trio = Trio()
-    close_and_draw(trio.olga, trio.path)
-    expect confirm(trio.ann, trio.path, "photos", "bo").status() == 204
-    expect trio.bo.delete("/me").status() == 204
+    var club = trio()
+    club.draw()
+    club.confirm("bo")
+    expect club.bo.delete("/me").status() == 204
 
-    path = open_season(trio.olga)
-    Trio { ..trio, bo: sign_up("bo") }.declare_in(path)
-    close_and_draw(trio.olga, path)
-    list = trio.ann.get("{path}/placements")
-    expect hosts_of(trio.ann, path) == ["bo", "cy"] and list.int_at("hosting.size") == 2
+    club.bo = sign_up("bo")
+    club.draw_next()
+    list = club.list(club.ann)
+    expect hosts_of(club.ann, club.path) == ["bo", "cy"] and list.int_at("hosting.size") == 2
     expect list.int_at("backups.0.copies.0.upload_gb") == 100
     expect list.json_at("no_longer_hosting") == "[]" and list.json_at("no_longer_stored") == "[]"
   })
@@ -434,7 +415,7 @@ test "nobody is told both to keep and to delete a copy when its owner has joined
 
 test "a copy at a departed host survives no outage" with scenarios {
   with_server(() => {
-    Trio { path, olga, ann, bo, cy } = Trio()
+    Club { path, olga, ann, bo, cy, .. } = trio()
     expect declare(cy, path, offer("North", "Cable")).status() == 200
     close_and_draw(olga, path)
     expect confirm(ann, path, "photos", "bo").status() == 204
@@ -452,7 +433,7 @@ test "a copy at a departed host survives no outage" with scenarios {
 test "when a member leaves, what they hosted is short and what they stored is released"
     with scenarios {
   with_server(() => {
-    Trio { path, olga, ann, bo, .. } = Trio()
+    Club { path, olga, ann, bo, .. } = trio()
     close_and_draw(olga, path)
     expect bo.delete("/me").status() == 204
     expect hosts_of(ann, path) == ["cy"]
@@ -470,7 +451,7 @@ test "when a member leaves, what they hosted is short and what they stored is re
 
 test "a member who sits out is told what has ended, and gets no all-clear" with scenarios {
   with_server(() => {
-    Trio { path, olga, ann, .. } = Trio()
+    Club { path, olga, ann, .. } = trio()
     close_and_draw(olga, path)
     next = open_season(olga)
     close_and_draw(olga, next)
@@ -483,42 +464,34 @@ test "a member who sits out is told what has ended, and gets no all-clear" with 
 
 test "the next season keeps the same hosts, though a roomier one has joined" with scenarios {
   with_server(() => {
-    trio = Trio()
-    close_and_draw(trio.olga, trio.path)
-    expect confirm(trio.ann, trio.path, "photos", "bo").status() == 204
-    first = trio.ann.get("{trio.path}/placements")
+    var club = trio()
+    club.draw()
+    club.confirm("bo")
+    (first_path, first) = (copy club.path, club.list(club.ann))
 
-    path = open_season(trio.olga)
-    trio.declare_in(path)
-    expect declare(sign_up("di"), path, offer("West", "Radio", offered_gb: 9_000)).status() == 200
-    close_and_draw(trio.olga, path)
-    expect hosts_of(trio.ann, path) == ["bo", "cy"]
-    expect trio.ann.get("{path}/placements").int_at("backups.0.copies.0.upload_gb") == 0
-    expect trio.ann.get("{trio.path}/placements").body == first.body
+    club.forms["di"] = offer("West", "Radio", offered_gb: 9_000)
+    club.draw_next()
+    expect hosts_of(club.ann, club.path) == ["bo", "cy"] and club.uploads()[0] == (0, 0)
+    expect club.ann.get("{first_path}/placements").body == first.body
   })
 }
 
 test "the third season starts from the second, and not from the first" with scenarios {
   with_server(() => {
-    Trio { path, olga, ann, bo, cy } = Trio()
-    expect cy.delete("{path}/declaration").status() == 204
-    close_and_draw(olga, path)
-    expect hosts_of(ann, path) == ["bo"]
+    var club = trio()
+    expect club.cy.delete("{club.path}/declaration").status() == 204
+    club.draw()
+    expect hosts_of(club.ann, club.path) == ["bo"]
 
-    one_copy = offer("North", "Cable", backups: [backup("photos", copies: 1)])
-    second = open_season(olga)
-    expect declare(ann, second, one_copy).status() == 200
-    expect declare(cy, second, offer("East", "Phone")).status() == 200
-    close_and_draw(olga, second)
-    expect confirm(ann, second, "photos", "cy").status() == 204
+    club.want_copies(1)
+    club.open_next()
+    expect club.bo.delete("{club.path}/declaration").status() == 204
+    club.draw()
+    club.confirm("cy")
 
-    third = open_season(olga)
-    Trio { path, olga, ann, bo, cy }.declare_in(third)
-    expect declare(ann, third, one_copy).status() == 200
-    close_and_draw(olga, third)
-
-    list = ann.get("{third}/placements")
-    expect hosts_of(ann, third) == ["cy"]
+    club.draw_next()
+    list = club.list(club.ann)
+    expect hosts_of(club.ann, club.path) == ["cy"]
     expect list.int_at("backups.0.copies.0.upload_gb") == 0
 
     // What the second season ended is listed once more, and the third ends nothing.
@@ -531,15 +504,13 @@ test "the third season starts from the second, and not from the first" with scen
 // The backup is renamed each season, so that it has no former host to favor.
 test "a tie between two hosts goes by a new lot each season" with scenarios {
   with_server(() => {
-    trio = Trio()
-    var path = trio.path, winners = Set<Text>()
+    var club = trio(), winners = Set<Text>()
     for season in 0..24 {
-      body = offer("North", "Cable", backups: [backup("photos {season}", copies: 1)])
-      trio.declare_in(path)
-      expect declare(trio.ann, path, body).status() == 200
-      close_and_draw(trio.olga, path)
-      winners.extend(hosts_of(trio.ann, path))
-      path = open_season(trio.olga)
+      backups = [backup("photos {season}", copies: 1)]
+      club.declare(club.ann, offer("North", "Cable", backups: backups))
+      club.draw()
+      winners.extend(hosts_of(club.ann, club.path))
+      club.open_next()
     }
 
     expect winners.keys().sorted() == ["bo", "cy"]
@@ -554,7 +525,7 @@ test "season after season, every reply follows from what the members declared" (
 test "one member can't fill the server's memory with stored replies" with scenarios {
   set_time_limit(120s)
   with_server(() => {
-    Trio { path, ann, bo, .. } = Trio()
+    Club { path, ann, bo, .. } = trio()
     body = offer("North", "Cable")
     for key in 0..=1_000 {
       reply = declare(ann.with_header("idempotency-key", "{key}"), path, body)
@@ -568,7 +539,7 @@ test "one member can't fill the server's memory with stored replies" with scenar
 
 test "a session that has logged out can't read its member's declaration" with scenarios {
   with_server(() => {
-    Trio { path, ann, .. } = Trio()
+    Club { path, ann, .. } = trio()
     expect ann.post("/logout", "").status() == 204
     expect ann.get("{path}/declaration").status() == 401
   })
@@ -642,24 +613,24 @@ test "a club with a join code only admits those who know it" with scenarios {
 
 test "a declaration that races with closing is drawn just if it was accepted" with scenarios {
   with_server(() => {
-    (trio, di) = (Trio(), sign_up("di"))
+    Club { path, olga, di, .. } = trio()
     (declared, closed) = simulate(
       only: [],
       () => tasks.all(
-        () => declare(di, trio.path, offer("West", "Radio")).status(),
-        () => trio.olga.post("{trio.path}/close", "").status(),
+        () => declare(di, path, offer("West", "Radio")).status(),
+        () => olga.post("{path}/close", "").status(),
       ),
     )
 
     expect closed == 202
-    wait_for_draw(di, trio.path)
-    expect (declared, di.get("{trio.path}/placements").status()) is (200, 200) | (409, 404)
+    wait_for_draw(di, path)
+    expect (declared, di.get("{path}/placements").status()) is (200, 200) | (409, 404)
   })
 }
 
 test "a member who leaves during the draw is never counted as a host" with scenarios {
   with_server(() => {
-    Trio { path, olga, ann, bo, .. } = Trio()
+    Club { path, olga, ann, bo, .. } = trio()
     simulate(only: [], () => {
       expect tasks.all(
         () => olga.post("{path}/close", "").status(),
@@ -677,7 +648,7 @@ test "a member who leaves during the draw is never counted as a host" with scena
 test "whatever fails, a closed season is drawn whole, and the draw then stays as it is"
     with scenarios {
   with_server(() => {
-    Trio { path, olga, ann, cy, .. } = Trio()
+    Club { path, olga, ann, cy, .. } = trio()
     closer = olga.with_header("idempotency-key", "close")
     simulate(() => {
       _ = closer.post("{path}/close", "")

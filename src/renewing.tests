@@ -7,18 +7,9 @@ import ./scenes {
   Form, backup, close_and_draw, confirm, declare, declare_json, log_in, offer, open_season,
   report_gone, room, sign_up, wait_for_draw, with_server,
 }
+import ./small_club { Club }
 
 with scenarios
-
-// `path` is the latest season's.
-data Club {
-  path: Text,
-  olga: TestClient,
-  ann: TestClient,
-  bo: TestClient,
-  cy: TestClient,
-  di: TestClient,
-}
 
 // Ann wants two copies of 100 GB of photos, and the others only offer room.
 const anns_form = offer("North", "Cable", 300, [backup("photos", copies: 2)])
@@ -30,28 +21,11 @@ fn flags(reply: Reply) -> (Bool, Bool) {
   (reply.json_at("declaration.renew") == "true", reply.json_at("renewed") == "true")
 }
 
-fn Club.declare(self, member: TestClient, form: Form) {
-  expect declare(member, @path, form).status() == 200
-}
-
 fn Club.declaration(self, member: TestClient) -> Reply { member.get("{@path}/declaration") }
-
-fn Club.list(self, member: TestClient) -> Reply { member.get("{@path}/placements") }
-
-// Each of the photos' copies, as its host, its state and the gigabytes left to send.
-fn Club.photos(self) -> List<Text> {
-  list = @list(@ann)
-  List.filled_by(list.int_at("backups.0.copies.size"), at => {
-    held = "backups.0.copies.{at}"
-    "{list.text_at("{held}.host")} {list.text_at("{held}.state")} {list.int_at("{held}.upload_gb")}"
-  })
-}
-
-fn Club.open_next(edit self) { @path = open_season(@olga) }
 
 fn Club.draw_with_cy(self) {
   @declare(@cy, room("East", "Phone", 100))
-  close_and_draw(@olga, @path)
+  @draw()
 }
 
 // How many copies the photos lack, and why, as JSON.
@@ -62,47 +36,30 @@ fn Club.shortage(self) -> (Int, Text) {
 
 const one_lacks_a_host: (Int, Text) = (1, `["no_host_found"]`)
 
-// The photos' old copies, each as its host and its advice.
-fn Club.old_copies(self) -> List<Text> {
-  list = @list(@ann)
-  List.filled_by(list.int_at("no_longer_stored.size"), at => {
-    "{list.text_at("no_longer_stored.{at}.member")} {list.text_at("no_longer_stored.{at}.advice")}"
-  })
-}
-
 fn restart() {
   kill()
   start([])
 }
 
 // The first season is drawn, and the photos are stored at Bo and Cy. Ann and Bo asked to be
-// renewed.
-fn Club.new() -> Club {
-  olga = log_in("olga")
-  club = Club {
-    path: open_season(olga),
-    olga,
-    ann: sign_up("ann"),
-    bo: sign_up("bo"),
-    cy: sign_up("cy"),
-    di: sign_up("di"),
-  }
+// renewed. After that, members only send what a test has them send.
+fn after_first_season() -> Club {
+  var club = Club([
+    ("ann", with_renew(anns_form)),
+    ("bo", with_renew(room("South", "Fiber", 100))),
+    ("cy", room("East", "Phone", 100)),
+    ("di", room("West", "Sat", 0)),
+  ])
 
-  club.declare(club.ann, with_renew(anns_form))
-  club.declare(club.bo, with_renew(room("South", "Fiber", 100)))
-  club.declare(club.cy, room("East", "Phone", 100))
-  club.declare(club.di, room("West", "Sat", 0))
-  close_and_draw(olga, club.path)
-  for host in ["bo", "cy"] {
-    expect confirm(club.ann, club.path, "photos", host).status() == 204
-  }
-
+  club.draw_next()
+  for host in ["bo", "cy"] { club.confirm(host) }
+  club.stop_declaring(["ann", "bo", "cy", "di"])
   club
 }
 
 fn with_club(scene: fn(edit Club)) {
   with_server(() => {
-    var club = Club()
+    var club = after_first_season()
     scene(edit club)
   })
 }
@@ -112,7 +69,7 @@ test "a declaration shows whether it asks to be renewed, and that its member sen
     expect flags(club.declaration(club.ann)) == (true, false)
     expect club.declaration(club.cy).json_at("declaration.renew") == "false"
     expect club.declaration(club.cy).json_at("renewed") == "false"
-    expect club.photos() == ["bo stored 0", "cy stored 0"]
+    expect club.photos() == ["bo stored", "cy stored"] and club.uploads() == [(0, 0), (0, 0)]
   })
 }
 
@@ -143,7 +100,8 @@ test "a member who asked starts the next season with their declaration, and keep
     }
 
     club.draw_with_cy()
-    expect club.photos() == ["bo stored 0", "cy stored 0"] and club.old_copies() == []
+    expect club.photos() == ["bo stored", "cy stored"] and club.uploads() == [(0, 0), (0, 0)]
+    expect club.old_copies() == []
     for host in [club.bo, club.cy] { expect club.list(host).json_at("no_longer_hosting") == "[]" }
     expect club.ann.get("{club.path}/report").status() == 200
     expect flags(club.declaration(club.ann)) == (false, true)
@@ -171,7 +129,8 @@ test "a member may replace a renewed declaration, and ask again" {
       == (true, false)
     club.declare(club.di, room("West", "Sat", 100))
     club.draw_with_cy()
-    expect club.photos() == ["cy stored 0", "di pending 100"] and club.old_copies() == ["bo keep"]
+    expect club.photos() == ["cy stored", "di pending"] and club.uploads() == [(0, 0), (100, 667)]
+    expect club.old_copies() == ["bo keep"]
 
     club.open_next()
     renewed = club.declaration(club.bo)
@@ -191,7 +150,8 @@ test "a renewed declaration that's withdrawn doesn't come back" {
     expect club.declaration(club.bo).status() == 404
 
     club.draw_with_cy()
-    expect club.photos() == ["cy stored 0"] and club.shortage() == one_lacks_a_host
+    expect club.photos() == ["cy stored"] and club.uploads() == [(0, 0)]
+    expect club.shortage() == one_lacks_a_host
     expect club.old_copies() == ["bo keep"]
     club.open_next()
     expect club.declaration(club.bo).status() == 404
@@ -215,7 +175,8 @@ test "a renewed declaration avoids the same names" {
 
     club.declare(club.di, room("West", "Sat", 100))
     club.draw_with_cy()
-    expect club.photos() == ["cy stored 0"] and club.shortage() == one_lacks_a_host
+    expect club.photos() == ["cy stored"] and club.uploads() == [(0, 0)]
+    expect club.shortage() == one_lacks_a_host
   })
 }
 
@@ -235,25 +196,23 @@ test "renewed members are drawn in a season that closes by itself" {
     wait(day * 7)
     wait_for_draw(club.olga, club.path)
     expect club.list(club.bo).int_at("hosting_gb") == 100
-    expect club.photos() == ["bo stored 0"] and club.shortage() == one_lacks_a_host
+    expect club.photos() == ["bo stored"] and club.uploads() == [(0, 0)]
+    expect club.shortage() == one_lacks_a_host
     expect club.old_copies() == ["cy keep"]
   })
 }
 
-fn Club.open_with(edit self, terms: Str) {
-  @path = "/seasons/{@olga.post("/seasons", terms).text_at("id")}"
-}
-
 test "a renewed host shares no region or provider with another, though the season respells it" {
   with_club(club => {
-    club.open_with(scenes.spring.replace("South", "SOUTH ").replace("Fiber", "fiber"))
+    club.open_next(scenes.spring.replace("South", "SOUTH ").replace("Fiber", "fiber"))
     renewed = club.declaration(club.bo)
     expect renewed.text_at("declaration.region") == "SOUTH "
     expect renewed.text_at("declaration.provider") == "fiber"
 
     club.declare(club.di, each(room("South", "Sat", 100), room("West", "Fiber", 100)))
-    close_and_draw(club.olga, club.path)
-    expect club.photos() == ["bo stored 0"] and club.shortage() == one_lacks_a_host
+    club.draw()
+    expect club.photos() == ["bo stored"] and club.uploads() == [(0, 0)]
+    expect club.shortage() == one_lacks_a_host
   })
 }
 
@@ -264,11 +223,12 @@ test "a declaration isn't renewed if the season no longer lists its region or it
       ("Fiber", "Fibre", room("West", "Fibre", 100)),
     )
 
-    club.open_with(scenes.spring.replace(was, now))
+    club.open_next(scenes.spring.replace(was, now))
     expect club.declaration(club.bo).status() == 404
     club.declare(club.di, dis_form)
-    close_and_draw(club.olga, club.path)
-    expect club.photos() == ["di pending 100"] and club.old_copies() == ["bo keep", "cy keep"]
+    club.draw()
+    expect club.photos() == ["di pending"] and club.uploads() == [(100, 667)]
+    expect club.old_copies() == ["bo keep", "cy keep"]
   })
 }
 
@@ -311,7 +271,8 @@ test "a member who leaves as the season opens isn't drawn" {
     expect statuses == (201, 204)
     club.path = latest_season(club.olga)
     club.draw_with_cy()
-    expect club.photos() == ["cy stored 0"] and club.shortage() == one_lacks_a_host
+    expect club.photos() == ["cy stored"] and club.uploads() == [(0, 0)]
+    expect club.shortage() == one_lacks_a_host
   })
 }
 
@@ -340,14 +301,14 @@ fn probe(outsider: TestClient, path: Str) {
 
 test "Ann's buddies and the organizer can't tell whether she sent her declaration or was renewed" {
   two_worlds.run(with_server, worlds => {
-    var club = Club()
+    var club = after_first_season()
     club.open_next()
     outsiders = [club.bo, club.cy, club.olga]
     _ = worlds.secretly(owner: club.ann, outsiders, () => declare(club.ann, club.path, anns_form))
     for outsider in outsiders { probe(outsider, club.path) }
     club.declare(club.bo, room("South", "Fiber", 100))
     club.draw_with_cy()
-    expect club.photos() == ["bo stored 0", "cy stored 0"]
+    expect club.photos() == ["bo stored", "cy stored"] and club.uploads() == [(0, 0), (0, 0)]
   })
 }
 

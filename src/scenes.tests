@@ -21,8 +21,8 @@ pub fn log_in(name: Str) -> TestClient {
 pub const spring = `{"name":"Spring","closes_at":"2027-03-08T09:00:00Z","regions":["North","South","East","West"],"providers":["Cable","Fiber","Phone","Radio","Sat"]}`
 
 // Opens a season, and returns its path.
-pub fn open_season(organizer: TestClient) -> Text {
-  "/seasons/{organizer.post("/seasons", spring).text_at("id")}"
+pub fn open_season(organizer: TestClient, terms: Str = spring) -> Text {
+  "/seasons/{organizer.post("/seasons", terms).text_at("id")}"
 }
 
 // A declaration as it's sent, which needn't be valid. A field that's none is left out.
@@ -93,4 +93,11 @@ pub fn confirm(owner: TestClient, season: Str, backup: Str, host: Str) -> Reply 
 pub fn report_gone(caller: TestClient, season: Str, owner: Str, backup: Str, host: Str) -> Reply {
   body = json.object().put("owner", owner).put("backup", backup).put("host", host).finish()
   caller.post("{season}/gone", body)
+}
+
+// Each item of the list at `path`, as these fields with spaces between them.
+pub fn lines_at(reply: Reply, path: Str, fields: [Str]) -> List<Text> {
+  List.filled_by(reply.int_at("{path}.size"), at => {
+    fields.map(field => reply.text_at("{path}.{at}.{field}")).join(" ")
+  })
 }
