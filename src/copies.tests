@@ -710,29 +710,6 @@ test "a host's name may be in any case, in any alphabet, or look like an email a
 
 const one_copy: List<Wanted> = [backup("photos", copies: 1)]
 
-test "avoiding a member shuts out no other, however alike their names are" {
-  with_server(() => {
-    (avoided, other) = each(("Weiß", "Weiss"), ("ﬁn", "fin"), ("Weil", "Weiss"))
-    (olga, ann, _, host) = (log_in("olga"), sign_up("ann"), sign_up(avoided), sign_up(other))
-    avoids_host = each(false, true)
-    avoid = if avoids_host { other.upper_ascii() } else { copy avoided }
-
-    path = open_season(olga)
-    body = offer("North", "Cable", 100, one_copy, avoid: [avoid])
-    expect declare(ann, path, body).status() == 200
-    expect declare(host, path, room("East", "Phone", 100)).status() == 200
-    close_and_draw(olga, path)
-
-    list = ann.get("{path}/placements")
-    if avoids_host {
-      expect list.json_at("backups.0.short_because") == `["no_host_found"]`
-    } else {
-      expect list.json_at("backups.0.short_because") == "[]"
-      expect list.text_at("backups.0.copies.0.host") == other
-    }
-  })
-}
-
 // The photos that the member no longer stores, and no longer hosts, as a name and its advice.
 fn old_lines(member: TestClient, path: Str) -> List<Text> {
   list = member.get("{path}/placements")

@@ -8,7 +8,7 @@ import server/two_worlds
 import ./club_model
 import ./scenes {
   Form, backup, close_and_draw, confirm, declare, declare_json, lines_at, log_in, offer,
-  open_season, report_gone, sign_up, spring, wait_for_draw, with_server,
+  open_season, report_gone, room, sign_up, spring, wait_for_draw, with_server,
 }
 import ./small_club { Club }
 
@@ -364,6 +364,29 @@ test "someone I avoid can't get round it by leaving and joining again" with scen
     expect declare(returned, path, offer("South", "Fiber")).status() == 200
     close_and_draw(olga, path)
     expect hosts_of(ann, path) == ["cy"] and hosts_of(returned, path) == ["cy"]
+  })
+}
+
+test "avoiding a member shuts out no other, however alike their names are" with scenarios {
+  with_server(() => {
+    (avoided, other) = each(("Weiß", "Weiss"), ("ﬁn", "fin"), ("Weil", "Weiss"))
+    (olga, ann, _, host) = (log_in("olga"), sign_up("ann"), sign_up(avoided), sign_up(other))
+    avoids_host = each(false, true)
+    avoid = if avoids_host { other.upper_ascii() } else { copy avoided }
+
+    path = open_season(olga)
+    body = offer("North", "Cable", 100, [backup("photos", copies: 1)], avoid: [avoid])
+    expect declare(ann, path, body).status() == 200
+    expect declare(host, path, room("East", "Phone", 100)).status() == 200
+    close_and_draw(olga, path)
+
+    list = ann.get("{path}/placements")
+    if avoids_host {
+      expect list.json_at("backups.0.short_because") == `["no_host_found"]`
+    } else {
+      expect list.json_at("backups.0.short_because") == "[]"
+      expect list.text_at("backups.0.copies.0.host") == other
+    }
   })
 }
 
