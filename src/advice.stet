@@ -20,7 +20,8 @@ pub type Kind =
   | abandoned  // It's drawn, but its owner has left the club.
   | unadvised  // This season's draw ended it, before the server gave advice.
 
-pub data OldCopy { arrangement: Arrangement, kind: Kind }
+// It borrows, since a host's list can have tens of thousands.
+pub data OldCopy { arrangement: read Arrangement, kind: Kind }
 
 pub spec fn due(kind: Kind, id: CopyId, owners: Handover, has_buddy_left: Bool) -> Advice? {
   if kind is :unadvised { return none }
@@ -57,7 +58,7 @@ pub spec fn old_as_owner(own: Placements) -> [OldCopy] {
 pub spec fn old_as_host(own: Placements, departed: Set<Text>) -> [OldCopy] {
   all_as(if own.has_advice { :ended } else { :unadvised }, own.no_longer_hosting)
     + all_as(:older, own.older_hosting)
-    + all_as(:abandoned, own.hosting.filter(hosted => departed.has(hosted.buddy.id)))
+    + all_as(:abandoned, own.hosting).filter(each => departed.has(each.arrangement.buddy.id))
 }
 
 // The member's old copies at other houses.
@@ -73,7 +74,7 @@ pub fn hosted_copies(own: Placements, departed: Set<Text>) -> List<OldCopy> {
 
   of_kind(ended_kind(own), own.no_longer_hosting)
     + of_kind(:older, own.older_hosting)
-    + of_kind(:abandoned, own.hosting.filter(hosted => departed.has(hosted.buddy.id)))
+    + of_kind(:abandoned, own.hosting).filter(each => departed.has(each.arrangement.buddy.id))
 }
 
 fn ended_kind(own: Placements) -> Kind {
